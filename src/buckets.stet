@@ -1,4 +1,5 @@
 // Token buckets, and the rule for charging two of them together. A token pays for one line.
+import json { Json }
 
 // A bucket counts millionths of a token and the clock counts microseconds, so a refill is exact and
 // nothing is lost to rounding, however often it's done.
@@ -7,7 +8,7 @@ pub const parts_per_token = 1_000_000
 // The upper bound keeps a count of parts well within an Int.
 pub type Lines = Int where 1 <= it <= 1_000_000_000
 
-pub data Allowance {
+pub data Allowance is Json {
   lines_per_second: Lines,
   burst: Lines,  // the bucket's capacity
 }

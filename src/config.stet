@@ -1,0 +1,55 @@
+// The operator's file of allowances and limits.
+import json { Json }
+import ./batches { ByteLimit }
+import ./buckets { Allowance }
+
+// A name is also a folder's name and an HTTP header's value.
+pub type TenantName = Text
+  where is_tenant_name(it),
+    "a tenant's name has only letters, digits, dots, - and _, and doesn't begin with a dot"
+
+const name_characters =
+  ascii_set_where(c => c is 'a'..='z' | 'A'..='Z' | '0'..='9' | '.' | '-' | '_')
+
+fn is_tenant_name(name: Str) -> Bool {
+  name.size > 0 and not name.starts_with(".") and name.bytes.all(c => name_characters.has(c))
+}
+
+pub data Config is Json {
+  max_batch_bytes: ByteLimit,
+  fleet: Allowance,
+  tenants: Map<TenantName, Allowance>,
+} where not tenants.is_empty(), "there has to be a tenant"
+
+pub data Invalid { reason: Text }
+
+// An unknown field is refused, since it's probably a misspelled limit.
+pub fn parse(contents: [u8]) -> Config {
+  // The error's usual text would hide the tenant's name.
+  json.decode_strict<Config>(contents) catch e { fail Invalid { reason: e.public_message() } }
+}
+
+pub data Tenant {
+  id: Size,  // its position in the config
+  name: Text,
+  allowance: Allowance,
+  limits: batches.Limits,
+}
+
+pub fn Config.tenant_list(self) -> List<Tenant> {
+  // A batch is never too large for the collector, or for either bucket ever to pay for.
+  claim every tenant in result {
+    tenant.limits.max_bytes == @max_batch_bytes
+      and tenant.limits.max_lines <= tenant.allowance.burst
+      and tenant.limits.max_lines <= @fleet.burst
+  }
+
+  var tenants = List<Tenant>()
+  for name, allowance in @tenants {
+    max_lines = min(allowance.burst, @fleet.burst)
+    limits = batches.Limits { max_bytes: @max_batch_bytes, max_lines }
+    tenants.push(Tenant { id: tenants.size, name, allowance, limits })
+  }
+
+  tenants
+}

@@ -1,0 +1,35 @@
+const example = `{"max_batch_bytes": 100, "fleet": {"lines_per_second": 50, "burst": 20}, `
+  + `"tenants": {"acme": {"lines_per_second": 5, "burst": 10}, `
+  + `"bolt": {"lines_per_second": 7, "burst": 30}}}`
+
+fn refusal(text: Str) -> Text {
+  _ = parse(text.bytes) catch e { return e.reason }
+  "accepted"
+}
+
+test "a tenant's batches have no more lines than the smaller bucket holds" {
+  tenants = parse(example.bytes).tenant_list()
+  expect tenants.map(tenant => "{tenant.id} {tenant.name} {tenant.limits.max_lines}")
+    == ["0 acme 10", "1 bolt 20"]
+}
+
+test "a number out of range is refused" {
+  expect refusal(example.replace("100", "0")).contains("max_batch_bytes")
+  expect refusal(example.replace("7", each("0", "-7", "0.5", "1000000001")))
+    .contains("lines_per_second")
+}
+
+test "a misspelled field is refused" {
+  expect refusal(example.replace("burst", "brust")).contains("brust")
+}
+
+test "a name that isn't safe as a folder or a header is refused" {
+  expect refusal(example.replace("acme", each("", "..", ".a", "a/b", "a b", `a\nb`, "é")))
+    .contains("a tenant's name")
+}
+
+test "a tenant can't be listed twice, and there has to be one" {
+  expect refusal(example.replace("acme", "bolt")).contains("bolt")
+  expect refusal(`{"max_batch_bytes":1,"fleet":{"lines_per_second":1,"burst":1},"tenants":{}}`)
+    .contains("there has to be a tenant")
+}
