@@ -1,0 +1,40 @@
+import sim
+import ./buckets { Allowance }
+import ./limiter { Buckets, FleetQueue }
+
+const allowance = Allowance { lines_per_second: 1, burst: 10 }
+
+with Buckets = limiter.new_buckets(allowance, [allowance]), FleetQueue = limiter.new_fleet_queue()
+
+// Delivers a batch of two lines, which takes 2 s to afford, and returns how long that took.
+fn deliver_batch(max_attempts: Int) -> Duration {
+  sim.set_max_delay(0ms)
+  limits = batches.Limits { max_bytes: 100, max_lines: 10 }
+  tenant = Tenant { id: 0, name: "acme", allowance, limits }
+  client = web.Client { site: web.site("https://collector.example/ingest") }
+  start = Clock.monotonic()
+  Collector { client, max_attempts }.deliver(tenant, Batch { body: "a\nb\n".bytes, lines: 2 }, "k1")
+  Clock.monotonic() - start
+}
+
+test "a batch is posted once it's paid for" with Http = web.FakeHttp { replies: [web.reply(204)] } {
+  expect deliver_batch(max_attempts: 1) == 2s
+  [request] = Http.sent else panic("there should be one request")
+  expect request.url == "https://collector.example/ingest" and request.body == "a\nb\n".bytes
+  expect request.header("x-tenant") == "acme" and request.header("idempotency-key") == "k1"
+}
+
+test "each retry is paid for, and has the same key" {
+  var http = web.FakeHttp {
+    replies: [web.reply(each(302, 303, 400, 409, 413, 429, 500)), web.reply(503), web.reply(200)],
+  }
+
+  with Http = edit http { expect deliver_batch(max_attempts: 3) == 6s }
+  expect http.sent.size == 3 and http.sent.all(sent => sent.header("idempotency-key") == "k1")
+}
+
+test "it gives up after the last attempt" {
+  var http = web.FakeHttp { replies: [web.reply(503), web.reply(503), web.reply(200)] }
+  with Http = edit http { expect deliver_batch(max_attempts: 2) fails GaveUp {} }
+  expect http.sent.size == 2
+}
