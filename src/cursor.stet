@@ -1,0 +1,111 @@
+// A place in a spool file, which is saved so that a later run carries on from it. A file is known
+// by its inode and not its name, so it's followed when log rotation renames it.
+import codec
+import io
+import json { Json }
+import sha256
+import uuid { Uuid }
+
+// How many bytes before the offset have to be unchanged for a file to count as the same one.
+const tail_size = 1024
+
+data Position {
+  // Stands for this file's contents, and is replaced if the file is.
+  stream: Uuid,
+  // The file's creation time, if the disk keeps one, since a new file can get an old one's inode.
+  created: Int?,
+  // Everything before this has been dealt with.
+  offset: Size,
+  tail_hash: Text,
+  // The size of the batch at `offset` that the collector may already have.
+  unconfirmed: Size? = none,
+}
+
+Position is Json { is_saved = true }
+
+fn hash(bytes: [u8]) -> Text { codec.hex(sha256.sha256(bytes)) }
+
+fn new_position(created: Int?) -> Position {
+  Position { stream: uuid.v4(Random.bytes(16)), created, offset: 0, tail_hash: hash([]) }
+}
+
+pub type Cursor {
+  file: io.File,
+  saved_at: Path,
+  position: Position,
+  tail: List<u8> = [],  // the bytes that `position.tail_hash` was made from, once they've been read
+  has_unsaved_progress: Bool = false,
+}
+
+// Starts from the position that's saved at this path, or from the beginning if there's none.
+pub fn Cursor.open(take file: io.File, saved_at: Path) -> Cursor {
+  created = match FileInfo.id_of(file.handle) {
+    :ok(identity) => identity.created
+    :unsupported => none
+    :failed(reason) => fail file.error(reason)
+  }
+
+  position = if load(saved_at) is some(saved) and saved.created == created {
+    saved
+  } else {
+    new_position(created)
+  }
+
+  Cursor { file, saved_at, position }
+}
+
+// A damaged position is a failure, since starting again would ship the whole file a second time.
+fn load(path: Path) -> Position? {
+  contents = io.read(path) catch io.Error { reason: :missing, .. } { return none }
+  json.decode_saved<Position>(contents) catch _ { fail io.error(path, :invalid) }
+}
+
+pub fn Cursor.offset(self) -> Size { @position.offset }
+
+// Returns the next bytes, without moving past them. If what came before them has changed, the file
+// was truncated or rewritten, and the cursor goes back to its beginning.
+pub fn Cursor.peek(edit self, max_bytes: Size) -> List<u8> {
+  // The tail is read along with the new bytes, so that the file can't change in between.
+  before = min(@position.offset, tail_size)
+  var bytes = List<u8>()
+  @file.read_with(@position.offset - before, before + max_bytes, chunk => bytes.extend(chunk))
+  if bytes.size < before or hash(bytes[..before]) != @position.tail_hash {
+    @position = new_position(@position.created)
+    return @peek(max_bytes)
+  }
+
+  var unread = bytes.split_off(before)
+  @tail = bytes
+
+  // A batch that may have arrived has to be cut in the same place again, even if the file has
+  // grown, or the collector couldn't tell that it's a repeat.
+  if @position.unconfirmed is some(size) and unread.get(size - 1) == '\n' { unread.truncate(size) }
+  unread
+}
+
+// Records that a batch of the next bytes is about to be sent, and returns its idempotency key.
+pub fn Cursor.begin_batch(edit self, body: [u8]) -> Text {
+  @position.unconfirmed = body.size
+  @save()
+
+  // The body is part of the key, since a power cut can leave a file with new lines at old offsets.
+  hash(concat(["{@position.stream} {@position.offset} ", body]))
+}
+
+// Moves past the next bytes. That's saved with the next batch, or by `close`.
+pub fn Cursor.advance(edit self, bytes: [u8]) {
+  @tail = copy concat([@tail, bytes.last_items(tail_size)]).last_items(tail_size)
+  @position.offset += bytes.size
+  @position.tail_hash = hash(@tail)
+  @position.unconfirmed = none
+  @has_unsaved_progress = true
+}
+
+pub fn Cursor.close(edit self) {
+  if @has_unsaved_progress { as_cleanup(() => @save()) }
+}
+
+fn Cursor.save(edit self) {
+  io.save(@saved_at, json.encode(@position))
+  @has_unsaved_progress = false
+}

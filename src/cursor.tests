@@ -1,0 +1,86 @@
+import system { FakeDisk }
+import unix
+
+with Fs, Disk, FileInfo, FileControl = FakeDisk.new()
+
+fn open_log() -> Cursor { Cursor.open(io.open("log"), "position") }
+
+fn append(text: Str) { io.open_to_write("log").add(text) }
+
+// Replaces what's in the file, and keeps its inode.
+fn rewrite(text: Str) {
+  io.open_to_write("log").resize(0)
+  append(text)
+}
+
+// Reads all that's new, as one run of the shipper would.
+fn read_on() -> Text {
+  var cursor = open_log()
+  bytes = cursor.peek(10_000)
+  cursor.advance(bytes)
+  cursor.close()
+  bytes.utf8_lossy()
+}
+
+// Begins a batch of all that's new, and crashes. Returns the batch and its key.
+fn send_and_crash() -> (Text, Text) {
+  var cursor = open_log()
+  body = cursor.peek(100)
+  (body.utf8_lossy(), cursor.begin_batch(body))
+}
+
+test "each run reads only what was added" {
+  first = each("a\n", "a\n".repeat(2000))
+  append(first)
+  expect read_on() == first
+  expect read_on() == ""
+  append("b\n")
+  expect read_on() == "b\n"
+}
+
+test "a file that was rewritten is read from its beginning, whatever its new size" {
+  append("aa\n")
+  _ = read_on()
+  contents = each("", "b\n", "bb\n", "bb\ncc\n")
+  rewrite(contents)
+  expect read_on() == contents
+}
+
+test "a new file with an old one's inode and first lines is read from its beginning" {
+  append("a\n")
+  for created in [100, 200] {
+    FileInfo.id_of.answer_next(:ok(unix.FileIdentity { mount: 1, created }))
+    expect read_on() == "a\n"
+  }
+}
+
+test "an unconfirmed batch is sent again as it was, though the file has grown" {
+  append("a\n")
+  first = send_and_crash()
+  append("b\n")
+  expect send_and_crash() == first
+}
+
+test "different batches have different keys, even with the same lines or the same offset" {
+  append("a\n")
+  (_, first) = send_and_crash()
+  rewrite("b\n")
+  (_, second) = send_and_crash()
+  _ = read_on()
+  append("b\n")
+  (_, third) = send_and_crash()
+  expect Set.of([first, second, third]).size == 3
+}
+
+test "an unconfirmed batch doesn't cut a line of a rewritten file" {
+  append("a\n")
+  _ = send_and_crash()
+  rewrite("longer\n")
+  expect read_on() == "longer\n"
+}
+
+test "a damaged position isn't taken for a new file" {
+  append("a\n")
+  io.save("position", each("", "junk"))
+  expect read_on() fails io.Error { reason: :invalid, .. }
+}
