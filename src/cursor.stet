@@ -5,9 +5,13 @@ import io
 import json { Json }
 import sha256
 import uuid { Uuid }
+import ./batches { Piece }
 
 // How many bytes before the offset have to be unchanged for a file to count as the same one.
 const tail_size = 1024
+
+// A line that's too large is copied this much at a time, since it may not fit in memory.
+const copy_size = 256 << 10
 
 data Position {
   // Stands for this file's contents, and is replaced if the file is.
@@ -19,6 +23,9 @@ data Position {
   tail_hash: Text,
   // The size of the batch at `offset` that the collector may already have.
   unconfirmed: Size? = none,
+  // How much of the line at `offset` has been set aside, if `offset` is inside one that's too
+  // large.
+  long_line_bytes: Size = 0,
 }
 
 Position is Json { is_saved = true }
@@ -62,9 +69,20 @@ fn load(path: Path) -> Position? {
 
 pub fn Cursor.offset(self) -> Size { @position.offset }
 
+// Returns the next pieces, or an empty list if no more lines are complete.
+pub fn Cursor.next_pieces(edit self, limits: batches.Limits) -> List<Piece> {
+  unread = @peek(if @is_inside_line() { copy_size } else { limits.max_bytes })
+
+  // This is asked again, since `peek` may have gone back to the beginning.
+  if not @is_inside_line() { return batches.split(unread, limits) }
+  if unread.is_empty() { [] } else { [:too_large(copy batches.first_line(unread))] }
+}
+
+pub fn Cursor.is_inside_line(self) -> Bool { @position.long_line_bytes > 0 }
+
 // Returns the next bytes, without moving past them. If what came before them has changed, the file
 // was truncated or rewritten, and the cursor goes back to its beginning.
-pub fn Cursor.peek(edit self, max_bytes: Size) -> List<u8> {
+fn Cursor.peek(edit self, max_bytes: Size) -> List<u8> {
   // The tail is read along with the new bytes, so that the file can't change in between.
   before = min(@position.offset, tail_size)
   var bytes = List<u8>()
@@ -92,12 +110,34 @@ pub fn Cursor.begin_batch(edit self, body: [u8]) -> Text {
   hash(concat(["{@position.stream} {@position.offset} ", body]))
 }
 
+// Copies the next bytes, which are a line that's too large or a part of one, to that line's own
+// file in `folder`. Returns the file's path. It's safe to repeat this after a crash.
+pub fn Cursor.set_aside(edit self, part: [u8], folder: Path) -> Path {
+  // The stream is saved first, so that a repeat uses the same name.
+  if not @is_inside_line() { @save() }
+  copied = @position.long_line_bytes
+  name = "{@position.stream}-{@position.offset - copied}.line"
+  path: Path = "{folder}/{name}"
+  io.make_folders(folder)
+  line_file = io.open_to_write(path)
+  line_file.resize(copied)
+  line_file.write_at(copied, part)
+  line_file.sync()
+  path
+}
+
 // Moves past the next bytes. That's saved with the next batch, or by `close`.
 pub fn Cursor.advance(edit self, bytes: [u8]) {
   @tail = copy concat([@tail, bytes.last_items(tail_size)]).last_items(tail_size)
   @position.offset += bytes.size
   @position.tail_hash = hash(@tail)
   @position.unconfirmed = none
+  @position.long_line_bytes = if bytes.ends_with("\n") {
+    0
+  } else {
+    @position.long_line_bytes + bytes.size
+  }
+
   @has_unsaved_progress = true
 }
 

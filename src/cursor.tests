@@ -84,3 +84,56 @@ test "a damaged position isn't taken for a new file" {
   io.save("position", each("", "junk"))
   expect read_on() fails io.Error { reason: :invalid, .. }
 }
+
+// Deals with all that's new under a limit of 4 bytes, and returns what would be shipped.
+fn split_on(saves: Bool = true) -> Text {
+  var cursor = open_log(), shipped = ""
+  loop {
+    pieces = cursor.next_pieces(batches.Limits { max_bytes: 4, max_lines: 10 })
+    if pieces.is_empty() { break }
+    for piece in pieces {
+      match piece {
+        :batch(batch) => shipped.add(batch.body.utf8_lossy())
+        :too_large(part) => _ = cursor.set_aside(part, "aside")
+      }
+
+      cursor.advance(piece.bytes())
+    }
+  }
+
+  if saves { cursor.close() }
+  shipped
+}
+
+fn lines_set_aside() -> List<Text> {
+  io.list_names("aside").map(name => io.read_text("aside/{name}")).sorted()
+}
+
+test "each line that's too large gets a file of its own" {
+  long = "x".repeat(each(4, 5, copy_size + 3, copy_size + 4, copy_size * 2)) + "\n"
+  append("a\n{long}yyyyy\nb\n")
+  expect split_on() == "a\nb\n"
+  expect lines_set_aside() == [long, "yyyyy\n"]
+}
+
+test "the end of a line that's too large isn't shipped when it arrives later" {
+  append("xxxxx")
+  expect split_on() == ""
+  append("x\na\n")
+  expect split_on() == "a\n"
+  expect lines_set_aside() == ["xxxxxx\n"]
+}
+
+test "a line is set aside once, though a crash loses the progress" {
+  append("xxxxxxx\n")
+  _ = split_on(saves: false)
+  _ = split_on()
+  expect lines_set_aside() == ["xxxxxxx\n"]
+}
+
+test "a file that's rewritten in the middle of a long line starts afresh" {
+  append("xxxxx")
+  _ = split_on()
+  rewrite("a\nb\nc\n")
+  expect split_on() == "a\nb\nc\n"
+}
