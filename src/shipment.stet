@@ -1,0 +1,114 @@
+// Ships one tenant's spool folder, a batch at a time, so that its lines arrive in order.
+import io
+import tasks
+import ./batches { Piece }
+import ./config { Tenant }
+import ./cursor { Cursor }
+import ./delivery { Collector }
+import ./limiter { Stopped }
+
+// Each of these has a subfolder for each tenant.
+pub data Folders { spool: Path, state: Path }
+
+pub type Shipment {
+  tenant: Tenant,
+  collector: Collector,
+  folders: Folders,
+  problems: Set<Text> = Set(),  // what went wrong in the latest pass
+}
+
+pub fn Shipment.new(tenant: Tenant, collector: Collector, folders: Folders) -> Shipment {
+  Shipment { tenant, collector, folders }
+}
+
+fn Shipment.positions(self) -> Path { "{@folders.state}/{@tenant.name}/positions" }
+fn Shipment.set_aside_folder(self) -> Path { "{@folders.state}/{@tenant.name}/set-aside" }
+
+// Makes a pass over the folder, and returns true if all that it found was dealt with.
+pub fn Shipment.ship_new_lines(edit self) -> Bool {
+  @problems.clear()
+  loop {
+    is_done = @ship_listed_files() catch e {
+      if e is io.Error(error) { @note_problem(error) }
+      return false
+    }
+
+    if is_done { return @problems.is_empty() }
+  }
+}
+
+fn Shipment.note_problem(edit self, error: io.Error) {
+  // Stopping makes file calls fail, which isn't worth reporting.
+  if tasks.is_canceled() { return }
+  if @problems.add("{error}") { Log.line("{@tenant.name}: {error}") }
+}
+
+// Returns false if a file was renamed or removed meanwhile, so that the listing is out of date.
+fn Shipment.ship_listed_files(edit self) -> Bool {
+  // Tenants can write here, so it's opened in a way that follows none of their links.
+  folder = io.Folder.open_to_read("{@folders.spool}/{@tenant.name}")
+  entries = folder.list()
+  io.make_folders(@positions())
+
+  // The oldest file goes first, so that a rotated log is finished before its successor begins.
+  for entry in entries.filter(is_spool_file).sorted_by(entry => entry.stat.modified) {
+    was_found = @ship_file(folder, entry) catch io.Error(error) {
+      if tasks.is_canceled() { fail Stopped {} }
+      @note_problem(error)
+      continue
+    }
+
+    if not was_found { return false }
+  }
+
+  true
+}
+
+fn is_spool_file(entry: io.Entry) -> Bool {
+  entry.stat.kind is :file and not entry.name.starts_with(".")
+}
+
+// Returns false if the name no longer leads to the file that was listed.
+fn Shipment.ship_file(self, folder: io.Folder, entry: io.Entry) -> Bool {
+  file = folder.open(entry.name) catch io.Error { reason: :missing, .. } { return false }
+  stat = file.stat()
+  if not stat.is_same_file(entry.stat) { return false }
+
+  var place = Cursor.open(file, "{@positions()}/{stat.inode}")
+  @ship_up_to(edit place, stat.size, entry.name) catch e {
+    place.close()
+    fail e
+  }
+
+  place.close()
+  true
+}
+
+// This stops at `size`, so that a file that keeps growing doesn't hold up the tenant's others.
+fn Shipment.ship_up_to(self, edit place: Cursor, size: Int, name: Str) {
+  loop {
+    if not tasks.yield_now() { fail Stopped {} }
+    pieces = place.next_pieces(@tenant.limits)
+    for piece in pieces { @ship_piece(edit place, piece, name) }
+    if pieces.is_empty() or place.offset() >= size { return }
+  }
+}
+
+fn Shipment.ship_piece(self, edit place: Cursor, piece: Piece, name: Str) {
+  // The cursor never moves past lines that are neither with the collector nor set aside.
+  claim before Cursor.advance(_, _) { Collector.deliver returned _ or Cursor.set_aside returned _ }
+
+  match piece {
+    :batch(batch) => @collector.deliver(@tenant, batch, place.begin_batch(batch.body))
+    :too_large(part) => {
+      path = place.set_aside(part, @set_aside_folder())
+      if not place.is_inside_line() {
+        Log.line(
+          "{@tenant.name}: the line at byte {place.offset()} of {name} is too large to send, and is set aside in {path.display()}"
+        )
+      }
+    }
+  }
+
+  place.advance(piece.bytes())
+}
