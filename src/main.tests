@@ -89,6 +89,29 @@ test "a rotated log is finished before its successor begins" {
   })
 }
 
+test "a removed file is forgotten, but not one that's hidden or whose folder is away" {
+  with_shipper(() => {
+    for name in ["a", "b", "c"] { append("acme", name, "{name}\n") }
+    _ = ship()
+    on_machine(() => {
+      io.remove("spool/acme/a")
+      io.rename("spool/acme/b", "spool/acme/.b")
+    })
+
+    _ = ship()
+    expect on_machine(() => io.list_names("state/acme/positions")).size == 2
+
+    on_machine(() => io.rename("spool/acme", "away"))
+    _ = ship()
+    on_machine(() => {
+      io.rename("away", "spool/acme")
+      io.rename("spool/acme/.b", "spool/acme/b")
+    })
+
+    expect ship().exit_code == 0 and stored("acme") == "a\nb\nc\n"
+  })
+}
+
 test "a line that's too large is set aside and reported, and its neighbors are shipped" {
   with_shipper(() => {
     long = "x".repeat(20) + "\n"

@@ -49,6 +49,7 @@ fn Shipment.ship_listed_files(edit self) -> Bool {
   folder = io.Folder.open_to_read("{@folders.spool}/{@tenant.name}")
   entries = folder.list()
   io.make_folders(@positions())
+  @forget_removed_files(folder, entries)
 
   // The oldest file goes first, so that a rotated log is finished before its successor begins.
   for entry in entries.filter(is_spool_file).sorted_by(entry => entry.stat.modified) {
@@ -64,6 +65,20 @@ fn Shipment.ship_listed_files(edit self) -> Bool {
   true
 }
 
+fn Shipment.forget_removed_files(edit self, folder: io.Folder, entries: [io.Entry]) {
+  var present = Set.of(entries.map(entry => position_name(entry.stat)))
+  absent = io.list_names(@positions()).filter(name => not present.has(name))
+  if absent.is_empty() { return }
+
+  // A listing can miss a file that's being renamed, and forgetting that would ship it all again.
+  present.extend(folder.list().map(entry => position_name(entry.stat)))
+  for name in absent {
+    if not present.has(name) { io.remove("{@positions()}/{name}", durable: false) }
+  }
+}
+
+fn position_name(stat: io.Stat) -> Text { "{stat.inode}" }
+
 fn is_spool_file(entry: io.Entry) -> Bool {
   entry.stat.kind is :file and not entry.name.starts_with(".")
 }
@@ -74,7 +89,7 @@ fn Shipment.ship_file(self, folder: io.Folder, entry: io.Entry) -> Bool {
   stat = file.stat()
   if not stat.is_same_file(entry.stat) { return false }
 
-  var place = Cursor.open(file, "{@positions()}/{stat.inode}")
+  var place = Cursor.open(file, "{@positions()}/{position_name(stat)}")
   @ship_up_to(edit place, stat.size, entry.name) catch e {
     place.close()
     fail e
