@@ -2,13 +2,15 @@
 import cli
 import io
 import settings
+import sockets
 import system
 import tasks
 import web
-import ./config { Config }
+import ./config { Config, Tenant }
 import ./delivery { Collector }
 import ./limiter { Buckets, FleetQueue }
 import ./shipment { Folders, Shipment }
+import ./watcher
 
 // Ships the new lines in each tenant's spool folder to a collector.
 data Options {
@@ -16,6 +18,7 @@ data Options {
   spool: cli.File,         // has a folder of logs for each tenant
   state: cli.File,         // where to keep progress, and lines that are too large
   collector: cli.Setting,  // where to post the batches
+  once: Bool,              // ship what's there and exit, instead of watching
 }
 
 Options is cli.Cli {
@@ -25,7 +28,11 @@ Options is cli.Cli {
   collector as "--collector URL"
 }
 
-const max_attempts = 5
+// With --once, a tenant's work ends if a batch fails this many times. Otherwise there's no limit.
+const attempts_if_once = 5
+
+// After a signal, this leaves time to hear back about the batches that are on their way.
+const grace = delivery.send_timeout + 5s
 
 data CannotStart { reason: Text }
 
@@ -39,6 +46,7 @@ fn new_collector(options: Options) -> Collector {
   not_a_url = "--collector has to be an http or https URL"
   url = settings.parse_url(options.collector.setting()) else cannot_start(not_a_url)
   site = web.site(url) catch _ { cannot_start(not_a_url) }
+  max_attempts = if options.once { attempts_if_once } else { Int.max_value() }
   Collector { client: web.Client { site }, max_attempts }
 }
 
@@ -55,7 +63,26 @@ fn lock_state(folders: Folders) -> io.Lock {
 }
 
 // Returns true if everything was shipped or set aside.
-fn run(options: Options) -> Bool {
+fn ship_once(tenants: [Tenant], collector: Collector, folders: Folders) -> Bool {
+  outcomes = tasks.map(tenants, tenant => {
+    var work = Shipment.new(tenant, collector, folders)
+    work.ship_new_lines()
+  })
+
+  not outcomes.has(false)
+}
+
+fn ship_until_stopped(tenants: [Tenant], collector: Collector, folders: Folders) {
+  _ = tasks.all(
+    () => watcher.watch_spool(folders.spool, Set.of(tenants.map(tenant => tenant.name))),
+    () => tasks.map(tenants, tenant => {
+      var work = Shipment.new(tenant, collector, folders)
+      watcher.on_each_change(tenant.name, () => { _ = work.ship_new_lines() })
+    }),
+  )
+}
+
+fn run(options: Options) -> u8 {
   limits = read_config(options.config)
   collector = new_collector(options)
   folders = Folders { spool: options.spool.path(), state: options.state.path() }
@@ -64,23 +91,26 @@ fn run(options: Options) -> Bool {
   tenants = limits.tenant_list()
   with Buckets = limiter.new_buckets(limits.fleet, tenants.map(tenant => tenant.allowance)),
       FleetQueue = limiter.new_fleet_queue() {
-    outcomes = tasks.map(tenants, tenant => {
-      var work = Shipment.new(tenant, collector, folders)
-      work.ship_new_lines()
+    (exit_code, received) = sockets.until_signal([:int, :term, :hup], grace, () => {
+      if options.once {
+        return if ship_once(tenants, collector, folders) { 0 } else { 1 }
+      }
+
+      ship_until_stopped(tenants, collector, folders)
+      u8(0)
     })
 
-    not outcomes.has(false)
+    if received is some(signal) { Signals.exit_with_signal(signal) }
+    exit_code
   }
 }
 
 fn main() -> u8 {
   options = cli.read<Options>("shipper") catch e { return cli.report(e) }
-  is_complete = run(options) catch e {
-    return match e {
+  run(options) catch e {
+    match e {
       CannotStart(refusal) => io.report(2, "shipper: {system.unquoted_line(refusal.reason)}")
       io.Error(error) => io.report(2, "shipper: {error}")
     }
   }
-
-  if is_complete { 0 } else { 1 }
 }

@@ -2,8 +2,8 @@
 import file_details
 import io
 import server/scenarios {
-  CommandResult, FakeResponse, PeerRequest, Peers, main_host, peer_address, read_file, run_command,
-  set_peer, start_command, wait, write_file,
+  CommandResult, FakeResponse, PeerRequest, Peers, becomes_true, main_host, peer_address, read_file,
+  run_command, set_peer, start_command, wait, write_file,
 }
 
 // The fleet's allowance is less than the tenants' together.
@@ -47,7 +47,7 @@ fn arguments() -> Text {
   "--config limits --spool spool --state state --collector {peer_address("collector")}"
 }
 
-fn ship() -> CommandResult { run_command(arguments()) }
+fn ship() -> CommandResult { run_command("{arguments()} --once") }
 
 // Runs file calls as another program on the machine would.
 fn on_machine<R>(calls: fn() -> R fails io.Error) -> R {
@@ -168,12 +168,76 @@ test "it refuses to start with a bad setting, or beside another shipper" {
     expect refusal(arguments().replace("--state state", "--state spool/acme")).contains("inside")
 
     append("acme", "log", numbered("a", 10))
-    first = start_command(arguments())
+    first = start_command("{arguments()} --once")
     wait(1s)
     expect refusal(arguments()) == "shipper: another shipper is using state\n"
     expect first.wait_for_exit(1m) == 0
 
     write_file("limits", limits.replace("3", "0"))
     expect refusal(arguments()).contains("tenants.acme.burst")
+  })
+}
+
+test "new lines, files and folders are noticed at once" {
+  with_shipper(() => {
+    on_machine(() => io.remove_tree("spool/bolt"))
+    _ = start_command(arguments())
+    wait(3s)
+    append("acme", "log", "one\n")
+    expect becomes_true(1s, () => stored("acme") == "one\n")
+    append("acme", "log", "two\n")
+    expect becomes_true(1s, () => stored("acme") == "one\ntwo\n")
+    on_machine(() => io.make_folders("spool/bolt"))
+    append("bolt", "log", "three\n")
+    expect becomes_true(1s, () => stored("bolt") == "three\n")
+  })
+}
+
+test "a spool that can't be watched is still shipped, and lasting problems are logged once" {
+  with_shipper(() => {
+    main_host().edit_disk(disk => { disk.max_watches = 0 })
+    on_machine(() => io.remove_tree("spool/bolt"))
+    shipper = start_command(arguments())
+    wait(1m)
+    append("acme", "log", "one\n")
+    expect becomes_true(11s, () => stored("acme") == "one\n")
+    expect shipper.stderr().lines().size == 2 and shipper.stderr().contains("can't watch")
+  })
+}
+
+test "a rotation during a backlog keeps the lines in order" {
+  with_shipper(() => {
+    append("acme", "first", numbered("a", 10))
+    wait(1s)
+    append("acme", "log", numbered("b", 10))
+    _ = start_command(arguments())
+    wait(2s)
+    on_machine(() => io.rename("spool/acme/log", "spool/acme/log.1"))
+    append("acme", "log", "c\n")
+    expect becomes_true(20s, () => stored("acme") == numbered("a", 10) + numbered("b", 10) + "c\n")
+  })
+}
+
+test "a batch outlasts a long outage" {
+  with_shipper(() => {
+    set_peer("collector", :down)
+    append("acme", "log", "one\n")
+    _ = start_command(arguments())
+    wait(5m)
+    set_peer("collector", :ok)
+    expect becomes_true(31s, () => stored("acme") == "one\n")
+  })
+}
+
+test "after SIGTERM, the next run repeats nothing, even a batch that was on its way" {
+  with_shipper(() => {
+    set_peer("collector", :slow(1s))
+    append("acme", "log", numbered("a", 9))
+    shipper = start_command(arguments())
+    wait(each(1s, 2s, 2750ms))
+    shipper.signal(:term)
+    expect shipper.wait_for_exit(2s) == 143 and shipper.stderr() == ""
+    expect ship().exit_code == 0
+    expect stored("acme") == numbered("a", 9) and Peers.arrivals.size == 3
   })
 }

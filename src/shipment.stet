@@ -14,7 +14,12 @@ pub type Shipment {
   tenant: Tenant,
   collector: Collector,
   folders: Folders,
-  problems: Set<Text> = Set(),  // what went wrong in the latest pass
+  // Each file that has been read to its end, by inode, so that it's only opened again if it
+  // changes.
+  finished: Map<Int, io.Stat> = Map(),
+  // What has gone wrong in this pass and in the last, so that a lasting problem is logged once.
+  problems: Set<Text> = Set(),
+  earlier_problems: Set<Text> = Set(),
 }
 
 pub fn Shipment.new(tenant: Tenant, collector: Collector, folders: Folders) -> Shipment {
@@ -26,7 +31,7 @@ fn Shipment.set_aside_folder(self) -> Path { "{@folders.state}/{@tenant.name}/se
 
 // Makes a pass over the folder, and returns true if all that it found was dealt with.
 pub fn Shipment.ship_new_lines(edit self) -> Bool {
-  @problems.clear()
+  @earlier_problems = replace(edit @problems, Set())
   loop {
     is_done = @ship_listed_files() catch e {
       if e is io.Error(error) { @note_problem(error) }
@@ -40,7 +45,8 @@ pub fn Shipment.ship_new_lines(edit self) -> Bool {
 fn Shipment.note_problem(edit self, error: io.Error) {
   // Stopping makes file calls fail, which isn't worth reporting.
   if tasks.is_canceled() { return }
-  if @problems.add("{error}") { Log.line("{@tenant.name}: {error}") }
+  text = "{error}"
+  if @problems.add(text) and not @earlier_problems.has(text) { Log.line("{@tenant.name}: {error}") }
 }
 
 // Returns false if a file was renamed or removed meanwhile, so that the listing is out of date.
@@ -52,7 +58,9 @@ fn Shipment.ship_listed_files(edit self) -> Bool {
   @forget_removed_files(folder, entries)
 
   // The oldest file goes first, so that a rotated log is finished before its successor begins.
-  for entry in entries.filter(is_spool_file).sorted_by(entry => entry.stat.modified) {
+  changed =
+    entries.filter(entry => is_spool_file(entry) and @finished.get(entry.stat.inode) != entry.stat)
+  for entry in changed.sorted_by(entry => entry.stat.modified) {
     was_found = @ship_file(folder, entry) catch io.Error(error) {
       if tasks.is_canceled() { fail Stopped {} }
       @note_problem(error)
@@ -67,6 +75,7 @@ fn Shipment.ship_listed_files(edit self) -> Bool {
 
 fn Shipment.forget_removed_files(edit self, folder: io.Folder, entries: [io.Entry]) {
   var present = Set.of(entries.map(entry => position_name(entry.stat)))
+  @finished.retain((_, stat) => present.has(position_name(stat)))
   absent = io.list_names(@positions()).filter(name => not present.has(name))
   if absent.is_empty() { return }
 
@@ -84,7 +93,7 @@ fn is_spool_file(entry: io.Entry) -> Bool {
 }
 
 // Returns false if the name no longer leads to the file that was listed.
-fn Shipment.ship_file(self, folder: io.Folder, entry: io.Entry) -> Bool {
+fn Shipment.ship_file(edit self, folder: io.Folder, entry: io.Entry) -> Bool {
   file = folder.open(entry.name) catch io.Error { reason: :missing, .. } { return false }
   stat = file.stat()
   if not stat.is_same_file(entry.stat) { return false }
@@ -96,6 +105,7 @@ fn Shipment.ship_file(self, folder: io.Folder, entry: io.Entry) -> Bool {
   }
 
   place.close()
+  @finished[stat.inode] = stat
   true
 }
 
