@@ -5,6 +5,7 @@ import web
 import ./batches { Batch }
 import ./config { Tenant }
 import ./limiter
+import ./report { Tallies }
 
 pub const send_timeout = 10s
 const first_retry_delay = 500ms
@@ -23,8 +24,9 @@ pub fn Collector.deliver(self, tenant: Tenant, batch: Batch, key: Str) {
   var retries = backoff.Backoff.new(@max_attempts, first_retry_delay, longest_retry_delay)
   loop {
     match @attempt(tenant, batch, key) {
-      :accepted => return
+      :accepted => return Tallies.add_sent(tenant.id, batch.lines, batch.body.size)
       :failed(reason, retry_after) => {
+        Tallies.add_failed_send(tenant.id)
         Log.line("{tenant.name}: the collector didn't confirm a batch: {reason}")
         if retries.wait(at_least: retry_after) { continue }
         if tasks.is_canceled() { fail limiter.Stopped {} }
@@ -41,7 +43,7 @@ fn Collector.attempt(self, tenant: Tenant, batch: Batch, key: Str) -> Outcome {
   claim before post(sender: sender, sent: sent) { limiter.pay(sender.id, sent.lines) returned _ }
   claim post.calls.size <= 1
 
-  _ = limiter.pay(tenant.id, batch.lines)
+  Tallies.add_waits(tenant.id, limiter.pay(tenant.id, batch.lines))
 
   // A batch that's been paid for is seen through, even if the shipper is stopping.
   tasks.uncanceled(send_timeout, () => post(@client, tenant, batch, key))

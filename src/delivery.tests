@@ -1,10 +1,13 @@
 import sim
 import ./buckets { Allowance }
 import ./limiter { Buckets, FleetQueue }
+import ./report { Tally }
 
 const allowance = Allowance { lines_per_second: 1, burst: 10 }
 
-with Buckets = limiter.new_buckets(allowance, [allowance]), FleetQueue = limiter.new_fleet_queue()
+with Buckets = limiter.new_buckets(allowance, [allowance]),
+  FleetQueue = limiter.new_fleet_queue(),
+  Tallies = Tally.new("acme")
 
 // Delivers a batch of two lines, which takes 2 s to afford, and returns how long that took.
 fn deliver_batch(max_attempts: Int) -> Duration {

@@ -9,23 +9,28 @@ import web
 import ./config { Config, Tenant }
 import ./delivery { Collector }
 import ./limiter { Buckets, FleetQueue }
+import ./report { Tallies, Tally }
 import ./shipment { Folders, Shipment }
 import ./watcher
 
 // Ships the new lines in each tenant's spool folder to a collector.
 data Options {
-  config: cli.File,        // a JSON file of the allowances and the byte limit
-  spool: cli.File,         // has a folder of logs for each tenant
-  state: cli.File,         // where to keep progress, and lines that are too large
-  collector: cli.Setting,  // where to post the batches
-  once: Bool,              // ship what's there and exit, instead of watching
+  config: cli.File,             // a JSON file of the allowances and the byte limit
+  spool: cli.File,              // has a folder of logs for each tenant
+  state: cli.File,              // where to keep progress, and lines that are too large
+  collector: cli.Setting,       // where to post the batches
+  once: Bool,                   // ship what's there and exit, instead of watching
+  report_every: Interval = 1m,  // how often to print the totals so far
 }
+
+type Interval = Duration where it >= 1s, "has to be at least 1s"
 
 Options is cli.Cli {
   config as "--config FILE"
   spool as "--spool FOLDER"
   state as "--state FOLDER"
   collector as "--collector URL"
+  report_every as "--report-every DURATION"
 }
 
 // With --once, a tenant's work ends if a batch fails this many times. Otherwise there's no limit.
@@ -82,6 +87,22 @@ fn ship_until_stopped(tenants: [Tenant], collector: Collector, folders: Folders)
   )
 }
 
+fn ship_all(tenants: [Tenant], collector: Collector, folders: Folders, once: Bool) -> u8 {
+  if once {
+    return if ship_once(tenants, collector, folders) { 0 } else { 1 }
+  }
+
+  ship_until_stopped(tenants, collector, folders)
+  0
+}
+
+// Shipping goes on even if nobody is reading the reports.
+fn print_report(tenant_count: Size) {
+  io.write_stdout("{report.format(tenant_count)}\n") catch e {
+    if not tasks.is_canceled() { Log.line("can't print the report: {e}") }
+  }
+}
+
 fn run(options: Options) -> u8 {
   limits = read_config(options.config)
   collector = new_collector(options)
@@ -90,14 +111,16 @@ fn run(options: Options) -> u8 {
 
   tenants = limits.tenant_list()
   with Buckets = limiter.new_buckets(limits.fleet, tenants.map(tenant => tenant.allowance)),
-      FleetQueue = limiter.new_fleet_queue() {
+      FleetQueue = limiter.new_fleet_queue(),
+      Tallies = tenants.map(tenant => Tally.new(tenant.name)) {
     (exit_code, received) = sockets.until_signal([:int, :term, :hup], grace, () => {
-      if options.once {
-        return if ship_once(tenants, collector, folders) { 0 } else { 1 }
-      }
+      code = tasks.cancel_when(
+        () => ship_all(tenants, collector, folders, options.once),
+        () => while tasks.sleep(options.report_every) is :woke { print_report(tenants.size) },
+      )
 
-      ship_until_stopped(tenants, collector, folders)
-      u8(0)
+      as_cleanup(() => print_report(tenants.size))
+      code
     })
 
     if received is some(signal) { Signals.exit_with_signal(signal) }

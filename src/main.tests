@@ -1,6 +1,7 @@
 // These tests run the real main on a simulated machine, against a fake collector.
 import file_details
 import io
+import sim
 import server/scenarios {
   CommandResult, FakeResponse, PeerRequest, Peers, becomes_true, main_host, peer_address, read_file,
   run_command, set_peer, start_command, wait, write_file,
@@ -239,5 +240,59 @@ test "after SIGTERM, the next run repeats nothing, even a batch that was on its 
     expect shipper.wait_for_exit(2s) == 143 and shipper.stderr() == ""
     expect ship().exit_code == 0
     expect stored("acme") == numbered("a", 9) and Peers.arrivals.size == 3
+  })
+}
+
+test "the report has what each tenant sent, what waited and what was set aside" {
+  with_shipper(() => {
+    sim.set_max_delay(0ms)
+    append("acme", "log", "a\nb\nc\n{"x".repeat(30)}\nhalf")
+    append("bolt", "log", numbered("b", 4))
+    expect ship().stdout == """
+      tenant  lines  batches  bytes  waited for tenant  waited for fleet  failed sends  set aside  unfinished
+      acme        3        1      6           1 (1.5s)                 0             0          1           1
+      bolt        4        1     12           1 (0.8s)                 0             0          0           0
+
+
+      """
+  })
+}
+
+// Returns the words of a tenant's row in the latest report.
+fn reported(output: Str, tenant: Str) -> List<Text> {
+  row = output.lines().last_where(line => line.starts_with(tenant)) else panic("it has a row")
+  row.words().map(word => copy word)
+}
+
+test "the report counts waits for the fleet, and failed sends" {
+  with_shipper(() => {
+    write_file("limits", limits.replace(`"lines_per_second": 6`, `"lines_per_second": 1`))
+    append("bolt", "log", "b\n")
+    set_peer("collector", :status(503))
+    row = reported(ship().stdout, "bolt")
+    expect row[..5] == ["bolt", "0", "0", "0", "1"] and row[6] != "0"
+    expect row[row.size - 3] == "5"
+  })
+}
+
+test "the report is printed regularly, and at a signal" {
+  with_shipper(() => {
+    shipper = start_command("{arguments()} --report-every 10s")
+    wait(25s)
+    expect shipper.stdout().count("acme") == 2 and reported(shipper.stdout(), "acme")[1] == "0"
+    append("acme", "log", "one\n")
+    wait(1s)
+    shipper.signal(:int)
+    expect shipper.wait_for_exit(1s) == 130 and reported(shipper.stdout(), "acme")[1] == "1"
+  })
+}
+
+test "shipping goes on when nobody reads the report" {
+  with_shipper(() => {
+    shipper = start_command("{arguments()} --report-every 1s")
+    shipper.close_output()
+    wait(3s)
+    append("acme", "log", "one\n")
+    expect becomes_true(1s, () => stored("acme") == "one\n")
   })
 }

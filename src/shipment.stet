@@ -6,9 +6,12 @@ import ./config { Tenant }
 import ./cursor { Cursor }
 import ./delivery { Collector }
 import ./limiter { Stopped }
+import ./report { Tallies }
 
 // Each of these has a subfolder for each tenant.
 pub data Folders { spool: Path, state: Path }
+
+data FinishedFile { stat: io.Stat, has_unfinished_line: Bool }
 
 pub type Shipment {
   tenant: Tenant,
@@ -16,7 +19,7 @@ pub type Shipment {
   folders: Folders,
   // Each file that has been read to its end, by inode, so that it's only opened again if it
   // changes.
-  finished: Map<Int, io.Stat> = Map(),
+  finished: Map<Int, FinishedFile> = Map(),
   // What has gone wrong in this pass and in the last, so that a lasting problem is logged once.
   problems: Set<Text> = Set(),
   earlier_problems: Set<Text> = Set(),
@@ -38,8 +41,11 @@ pub fn Shipment.ship_new_lines(edit self) -> Bool {
       return false
     }
 
-    if is_done { return @problems.is_empty() }
+    if is_done { break }
   }
+
+  Tallies.set_unfinished(@tenant.id, @finished.count((_, file) => file.has_unfinished_line))
+  @problems.is_empty()
 }
 
 fn Shipment.note_problem(edit self, error: io.Error) {
@@ -58,8 +64,9 @@ fn Shipment.ship_listed_files(edit self) -> Bool {
   @forget_removed_files(folder, entries)
 
   // The oldest file goes first, so that a rotated log is finished before its successor begins.
-  changed =
-    entries.filter(entry => is_spool_file(entry) and @finished.get(entry.stat.inode) != entry.stat)
+  changed = entries.filter(
+    entry => is_spool_file(entry) and @finished.get(entry.stat.inode)?.stat != entry.stat
+  )
   for entry in changed.sorted_by(entry => entry.stat.modified) {
     was_found = @ship_file(folder, entry) catch io.Error(error) {
       if tasks.is_canceled() { fail Stopped {} }
@@ -75,7 +82,7 @@ fn Shipment.ship_listed_files(edit self) -> Bool {
 
 fn Shipment.forget_removed_files(edit self, folder: io.Folder, entries: [io.Entry]) {
   var present = Set.of(entries.map(entry => position_name(entry.stat)))
-  @finished.retain((_, stat) => present.has(position_name(stat)))
+  @finished.retain((_, file) => present.has(position_name(file.stat)))
   absent = io.list_names(@positions()).filter(name => not present.has(name))
   if absent.is_empty() { return }
 
@@ -105,7 +112,7 @@ fn Shipment.ship_file(edit self, folder: io.Folder, entry: io.Entry) -> Bool {
   }
 
   place.close()
-  @finished[stat.inode] = stat
+  @finished[stat.inode] = FinishedFile { stat, has_unfinished_line: place.offset() < stat.size }
   true
 }
 
@@ -128,6 +135,7 @@ fn Shipment.ship_piece(self, edit place: Cursor, piece: Piece, name: Str) {
     :too_large(part) => {
       path = place.set_aside(part, @set_aside_folder())
       if not place.is_inside_line() {
+        Tallies.add_set_aside(@tenant.id)
         Log.line(
           "{@tenant.name}: the line at byte {place.offset()} of {name} is too large to send, and is set aside in {path.display()}"
         )
