@@ -71,7 +71,8 @@ pub fn Cursor.offset(self) -> Size { @position.offset }
 
 // Returns the next pieces, or an empty list if no more lines are complete.
 pub fn Cursor.next_pieces(edit self, limits: batches.Limits) -> List<Piece> {
-  unread = @peek(if @is_inside_line() { copy_size } else { limits.max_bytes })
+  unread =
+    @peek(if @is_inside_line() { max(copy_size, limits.max_bytes) } else { limits.max_bytes })
 
   // This is asked again, since `peek` may have gone back to the beginning.
   if not @is_inside_line() { return batches.split(unread, limits) }

@@ -137,3 +137,12 @@ test "a file that's rewritten in the middle of a long line starts afresh" {
   rewrite("a\nb\nc\n")
   expect split_on() == "a\nb\nc\n"
 }
+
+test "a large line that fits is found in a file that was rewritten during a longer one" {
+  limits = batches.Limits { max_bytes: copy_size * 2, max_lines: 10 }
+  append("x".repeat(limits.max_bytes))
+  var cursor = open_log()
+  for piece in cursor.next_pieces(limits) { cursor.advance(piece.bytes()) }
+  rewrite("y".repeat(copy_size) + "\n")
+  expect cursor.next_pieces(limits) is [:batch(_)]
+}
