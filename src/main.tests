@@ -296,3 +296,115 @@ test "shipping goes on when nobody reads the report" {
     expect becomes_true(1s, () => stored("acme") == "one\n")
   })
 }
+
+// Whether every stretch of time has no more of these lines than the allowance gives. The collector
+// sees a batch a few milliseconds after it's paid for, which is the margin here.
+fn keeps_to(arrivals: [Arrival], lines_per_second: Int, burst: Int) -> Bool {
+  for first, start in arrivals {
+    var lines = 0
+    for arrival in arrivals[first..] {
+      lines += arrival.body.count("\n")
+      if 1s * (lines - burst) > (arrival.at - start.at + 50ms) * lines_per_second { return false }
+    }
+  }
+
+  true
+}
+
+fn expect_allowances_kept() {
+  expect keeps_to(Peers.arrivals, 6, 4)
+  expect keeps_to(Peers.arrivals.filter(arrival => arrival.tenant == "acme"), 2, 3)
+  expect keeps_to(Peers.arrivals.filter(arrival => arrival.tenant == "bolt"), 5, 10)
+}
+
+test "backlogs keep to every allowance, even through restarts" {
+  with_shipper(() => {
+    append("acme", "log", numbered("a", 30))
+    append("bolt", "log", numbered("b", 60))
+    for _ in 0..4 {
+      shipper = start_command(arguments())
+      wait(each(900ms, 1700ms, 3100ms))
+      shipper.signal(:kill)
+      expect shipper.wait_for_exit(1s) is not none
+    }
+
+    expect ship().exit_code == 0
+    expect stored("acme") == numbered("a", 30) and stored("bolt") == numbered("b", 60)
+    expect_allowances_kept()
+  })
+}
+
+test "a batch that's unconfirmed when the limits are lowered is cut to fit them" {
+  with_shipper(() => {
+    append("acme", "log", "a\nb\nc\n")
+    set_peer("collector", :status(413))
+    _ = ship()
+    write_file("limits", each(limits.replace("20", "2"), limits.replace("3", "1")))
+    set_peer("collector", :ok)
+    expect ship().exit_code == 0
+    expect Peers.arrivals.map(arrival => arrival.body) == ["a\n", "b\n", "c\n"]
+  })
+}
+
+fn lines_set_aside(tenant: Str) -> List<Text> {
+  on_machine(() => {
+    folder: Path = "state/{tenant}/set-aside"
+    if io.exists(folder) {
+      io.list_names(folder).map(name => io.read_text("{folder}/{name}"))
+    } else {
+      []
+    }
+  })
+}
+
+test "whatever fails, each line is stored or set aside exactly once, in order" {
+  set_time_limit(120s)
+  with_shipper(() => {
+    long = "x".repeat(30) + "\n"
+    write_file("spool/acme/log", "a\n{long}b\n")
+    write_file("spool/bolt/log", numbered("b", 5))
+    _ = simulate(ship)
+
+    // The last batches would now be larger, if they were cut afresh.
+    append("acme", "log", "c\n")
+    append("bolt", "log", "more\n")
+    expect ship().exit_code == 0
+    expect stored("acme") == "a\nb\nc\n" and stored("bolt") == numbered("b", 5) + "more\n"
+    expect lines_set_aside("acme") == [long]
+  })
+}
+
+type LineSize = Int where 0 <= it <= 24
+data Write { size: LineSize, ends_line: Bool, then: After }
+type After = nothing | pause | rotate | kill
+
+test "matches a simple model, however the lines are written" (writes: [Write; 8]) {
+  set_time_limit(120s)
+  with_shipper(() => {
+    var shipper = start_command(arguments()), written = ""
+    for number, write in writes {
+      text = "{number}".repeat(write.size) + if write.ends_line { "\n" } else { "" }
+      append("bolt", "log", text)
+      written.add(text)
+      match write.then {
+        :nothing => {}
+        :pause => wait(300ms)
+        :rotate => if write.ends_line {
+          on_machine(() => io.rename("spool/bolt/log", "spool/bolt/log.{number}"))
+          wait(10ms)  // Files are ordered by their times.
+        }
+        :kill => {
+          shipper.signal(:kill)
+          _ = shipper.wait_for_exit(1s)
+          shipper = start_command(arguments())
+        }
+      }
+    }
+
+    append("bolt", "log", "\n")
+    wait(3s)
+    lines = written.split('\n').map(line => "{line}\n")
+    expect stored("bolt") == lines.filter(line => line.size <= 20).join("")
+    expect lines_set_aside("bolt").sorted() == lines.filter(line => line.size > 20).sorted()
+  })
+}
