@@ -1,0 +1,153 @@
+#!/usr/bin/env python3
+"""Runs the built program, $PROGRAM, against a real collector, with real files, time and signals."""
+import collections
+import http.server
+import json
+import os
+import pathlib
+import signal
+import subprocess
+import threading
+import time
+
+MAX_BATCH_BYTES = 65536
+Arrival = collections.namedtuple("Arrival", "tenant key body at")
+arrivals = []
+
+
+class Handler(http.server.BaseHTTPRequestHandler):
+    protocol_version = "HTTP/1.1"
+
+    def do_POST(self):
+        size = int(self.headers["content-length"])
+        body = self.rfile.read(size)
+        if len(body) < size:  # The shipper was killed as it wrote.
+            return
+        key = self.headers["idempotency-key"]
+        arrivals.append(Arrival(self.headers["x-tenant"], key, body, time.monotonic()))
+        self.send_response(204)
+        self.end_headers()
+
+    def log_message(self, *_):
+        pass
+
+
+class Collector(http.server.ThreadingHTTPServer):
+    request_queue_size = 1024
+
+
+def stored():
+    """Returns each tenant's lines, without the batches that were repeats."""
+    bodies = collections.defaultdict(dict)
+    for arrival in list(arrivals):
+        assert len(arrival.body) <= MAX_BATCH_BYTES
+        bodies[arrival.tenant].setdefault(arrival.key, arrival.body)
+    return {tenant: b"".join(by_key.values()) for tenant, by_key in bodies.items()}
+
+
+def numbered(prefix, count):
+    return b"".join(b"%s %d \xff\r\n" % (prefix.encode(), n) for n in range(count))
+
+
+def append(path, data):
+    with open(path, "ab") as file:
+        file.write(data)
+
+
+def set_up(name, fleet, tenants):
+    """Makes a folder for one test, and returns the command that ships its spool."""
+    arrivals.clear()
+    for tenant in tenants:
+        os.makedirs(f"{name}/spool/{tenant}")
+    allowance = lambda rate, burst: {"lines_per_second": rate, "burst": burst}
+    pathlib.Path(name, "limits.json").write_text(json.dumps({
+        "max_batch_bytes": MAX_BATCH_BYTES,
+        "fleet": allowance(*fleet),
+        "tenants": {tenant: allowance(*limits) for tenant, limits in tenants.items()},
+    }))
+    return [
+        os.environ["PROGRAM"], "--config", f"{name}/limits.json", "--spool", f"{name}/spool",
+        "--state", f"{name}/state", "--collector", os.environ["URL"],
+    ]
+
+
+def ship_once(command):
+    subprocess.run(command + ["--once"], check=True, timeout=120, stdout=subprocess.DEVNULL)
+
+
+def wait_until(condition):
+    deadline = time.monotonic() + 8  # This is too soon for a recheck to stand in for the watch.
+    while not condition():
+        assert time.monotonic() < deadline, "timed out"
+        time.sleep(0.05)
+
+
+def test_watching():
+    command = set_up("watch", (1000, 100), {"acme": (1000, 100)})
+    log = "watch/spool/acme/log"
+    os.mkfifo("watch/spool/acme/pipe")
+    os.symlink("../../limits.json", "watch/spool/acme/link")
+    shipper = subprocess.Popen(command + ["--report-every", "1s"], stdout=subprocess.PIPE)
+    try:
+        assert shipper.stdout.readline().startswith(b"tenant")
+        shipper.stdout.close()
+        time.sleep(1.5)  # It goes on, though a report can't be printed.
+
+        append(log, b"one\n")
+        wait_until(lambda: stored() == {"acme": b"one\n"})
+        os.rename(log, log + ".1")
+        append(log, b"two\n")
+        wait_until(lambda: stored() == {"acme": b"one\ntwo\n"})
+        os.remove(log)
+        append(log, b"two\n")  # This is likely to get the same inode.
+        wait_until(lambda: stored() == {"acme": b"one\ntwo\ntwo\n"})
+
+        shipper.terminate()
+        assert shipper.wait(20) == -signal.SIGTERM
+    finally:
+        shipper.kill()
+
+
+def test_rates_through_kills():
+    command = set_up("rates", (1500, 100), {"acme": (300, 50), "bolt": (5000, 500)})
+    expected = {"acme": numbered("a", 600), "bolt": numbered("b", 3000)}
+    for tenant, lines in expected.items():
+        append(f"rates/spool/{tenant}/log", lines)
+
+    start = time.monotonic()
+    for _ in range(4):
+        shipper = subprocess.Popen(command, stdout=subprocess.DEVNULL)
+        time.sleep(0.3)
+        shipper.kill()
+        shipper.wait()
+    ship_once(command)
+
+    assert stored() == expected
+    for tenants, rate in [(["acme"], 300), (["acme", "bolt"], 1500)]:
+        lines = 0
+        for arrival in sorted(arrivals, key=lambda arrival: arrival.at):
+            lines += arrival.body.count(b"\n") if arrival.tenant in tenants else 0
+            assert lines <= (arrival.at - start) * rate
+
+
+def test_large_spool():
+    most = (10**9, 10**9)
+    expected = {f"t{n}": numbered(f"t{n}", 5000) for n in range(200)}
+    command = set_up("large", most, {tenant: most for tenant in expected})
+    for tenant, lines in expected.items():
+        append(f"large/spool/{tenant}/log", lines)
+    long_line = b"x" * (32 << 20) + b"\n"
+    append("large/spool/t0/log", long_line + b"last\n")
+    expected["t0"] += b"last\n"
+
+    ship_once(command)
+    assert stored() == expected
+    [set_aside] = pathlib.Path("large/state/t0/set-aside").iterdir()
+    assert set_aside.read_bytes() == long_line
+
+
+collector = Collector(("127.0.0.1", int(os.environ["PORT"])), Handler)
+threading.Thread(target=collector.serve_forever, daemon=True).start()
+test_watching()
+test_rates_through_kills()
+test_large_spool()
