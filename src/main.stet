@@ -13,6 +13,9 @@ import ./report { Tallies, Tally }
 import ./shipment { Folders, Shipment }
 import ./watcher
 
+// Nothing reaches the collector by any other way than the one that pays first.
+claim never uses network except [Collector.attempt]
+
 // Ships the new lines in each tenant's spool folder to a collector.
 data Options {
   config: cli.File,             // a JSON file of the allowances and the byte limit
