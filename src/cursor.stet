@@ -107,7 +107,7 @@ pub fn Cursor.begin_batch(edit self, body: [u8]) -> Text {
   @position.unconfirmed = body.size
   @save()
 
-  // The body is part of the key, since a power cut can leave a file with new lines at old offsets.
+  // The body is part of the key, since the lines after the offset may be rewritten or cut again.
   hash(concat(["{@position.stream} {@position.offset} ", body]))
 }
 
@@ -147,6 +147,9 @@ pub fn Cursor.close(edit self) {
 }
 
 fn Cursor.save(edit self) {
+  // If a power cut took back lines that the position covers, the file would look rewritten, and all
+  // of it would be shipped again. A disk that can't be written has nothing to sync.
+  @file.sync() catch io.Error { reason: :unsupported | :read_only, .. } {}
   io.save(@saved_at, json.encode(@position))
   @has_unsaved_progress = false
 }

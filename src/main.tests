@@ -3,8 +3,8 @@ import file_details
 import io
 import sim
 import server/scenarios {
-  CommandResult, FakeResponse, PeerRequest, Peers, becomes_true, main_host, peer_address, read_file,
-  run_command, set_peer, start_command, wait, write_file,
+  CommandResult, FakeResponse, PeerRequest, Peers, becomes_true, main_host, peer_address,
+  power_loss, read_file, run_command, set_peer, start_command, wait, write_file,
 }
 
 // The fleet's allowance is less than the tenants' together.
@@ -371,6 +371,17 @@ test "whatever fails, each line is stored or set aside exactly once, in order" {
     expect ship().exit_code == 0
     expect stored("acme") == "a\nb\nc\n" and stored("bolt") == numbered("b", 5) + "more\n"
     expect lines_set_aside("acme") == [long]
+  })
+}
+
+test "a power cut repeats nothing, though the tenant never synced its log" {
+  with_shipper(() => {
+    write_file("spool/acme/log", "one\n")
+    append("acme", "log", "two\n")
+    _ = ship()
+    power_loss()
+    append("acme", "log", "three\n")
+    expect ship().exit_code == 0 and stored("acme") == "one\ntwo\nthree\n"
   })
 }
 
