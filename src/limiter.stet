@@ -48,6 +48,7 @@ pub data Stopped {}
 // Holds a batch until both its tenant and the fleet can afford it, and then charges them.
 pub fn pay(tenant: Size, lines: Lines) -> Waits {
   claim succeeds == (try_charge returned none)
+  claim before try_charge(payer, amount) { payer == tenant and amount == lines }
 
   var waits = Waits {}
   loop {
