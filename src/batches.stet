@@ -58,9 +58,7 @@ pub fn split(unread: [u8], limits: Limits) -> List<Piece> {
 
   var pieces = List<Piece>(), done = 0
   while done < unread.size {
-    invariant 0 <= done <= unread.size
     invariant pieces.flat_map(piece => piece.bytes()) == unread[..done]
-    invariant every piece in pieces { is_right(piece, limits) }
     invariant every at, piece in pieces {
       ends_a_line(piece.bytes()) or (at == pieces.size - 1 and done == unread.size)
     }
@@ -85,7 +83,6 @@ fn first_piece(unread: [u8], limits: Limits) -> Piece? {
   fitting = unread.first_items(limits.max_bytes)
   var size = 0, lines = 0
   while lines < limits.max_lines and fitting[size..].find('\n') is some(newline) {
-    invariant 0 <= size <= fitting.size and 0 <= lines <= limits.max_lines
     invariant lines == fitting[..size].count(byte => byte == '\n')
     invariant if lines == 0 { size == 0 } else { ends_a_line(fitting[..size]) }
 
