@@ -17,3 +17,36 @@
 4. Every line of a spool file is shipped or set aside, exactly once and in order.
 5. No batch is over the byte limit, and a line that's over it on its own is set aside and reported.
 6. One tenant's backlog or broken spool never stops another tenant's lines.
+
+## Other rules
+Allowances:
+- Buckets start empty, so a restart earns nobody a new burst, and the first batches wait.
+- A batch has no more lines than the smaller of its two buckets holds.
+- Every attempt to send a batch is charged, including a retry. A line that's set aside costs nothing.
+- Batches whose tenants can afford them take turns at the fleet's bucket, in the order they came.
+- The config is read once, at the start. An unknown field is refused.
+- A tenant's name has only letters, digits, dots, - and _, and doesn't begin with a dot.
+
+Spool files:
+- Every regular file directly in a listed tenant's folder is shipped, unless its name begins with a
+  dot. Links, subfolders and unlisted tenants are ignored, and a tenant's folder can't be a link out
+  of the spool.
+- A tenant sends one batch at a time. Its files go in the order they were last changed, then by name.
+- A last line waits for its newline, even with `--once`.
+- A renamed file is followed. A copy is a new file, so copy or compress old logs somewhere else.
+- A file is shipped from its beginning again if it's truncated, or if the 1,024 bytes before the
+  shipper's place change. On a disk that keeps no creation times, a new file that has a removed one's
+  inode and those same bytes can be taken for it.
+- The shipper never changes or removes a spool file. Lines that are removed before they're read are
+  lost, so keep files for longer than the longest backlog.
+- A folder is looked at every 10 s even if no change is noticed.
+
+Failures:
+- A batch that isn't confirmed is never skipped, even after a 4xx. It holds up its own tenant, and
+  is tried again after up to 30 s, or later if the collector's Retry-After says so.
+- If the limits are lowered below the size of an unconfirmed batch, it's cut again and gets new keys,
+  so its lines may be stored twice.
+- A missing tenant folder, an unreadable file or a damaged position is logged once, and tried again
+  at each look. To ship such a file from its beginning, remove the position that the message names.
+- A signal lets the batches that are on their way finish, for up to 10 s.
+- Only one shipper can use a state folder, and neither it nor the spool may be inside the other.
