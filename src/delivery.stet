@@ -42,6 +42,7 @@ type Outcome = accepted | failed(reason: LogLine, retry_after: Duration)
 fn Collector.attempt(self, tenant: Tenant, batch: Batch, key: Str) -> Outcome {
   claim before post(sender: sender, sent: sent) { limiter.pay(sender.id, sent.lines) returned _ }
   claim post.calls.size <= 1
+  claim never uses network except [post]
 
   Tallies.add_waits(tenant.id, limiter.pay(tenant.id, batch.lines))
 
@@ -50,6 +51,9 @@ fn Collector.attempt(self, tenant: Tenant, batch: Batch, key: Str) -> Outcome {
 }
 
 fn post(client: web.Client, sender: Tenant, sent: Batch, key: Str) -> Outcome {
+  claim web.Client.send.calls.size <= 1
+  claim never uses network except [web.Client.send]
+
   request = web.Request {
     method: "POST",
     headers: [("x-tenant", sender.name), ("idempotency-key", key)],
