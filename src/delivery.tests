@@ -41,3 +41,25 @@ test "it gives up after the last attempt" {
   with Http = edit http { expect deliver_batch(max_attempts: 2) fails GaveUp {} }
   expect http.sent.size == 2
 }
+
+test "a retry waits as long as Retry-After says, whatever the status" {
+  refusal = web.reply(each(400, 429, 500, 503), headers: [("retry-after", "120")])
+  with Http = web.FakeHttp { replies: [refusal, web.reply(200)] } {
+    expect deliver_batch(max_attempts: 2) == 2s + 120s
+  }
+}
+
+// A test's clock starts within a second after 09:00 on this day.
+test "Retry-After may be a date" {
+  refusal = web.reply(503, headers: [("retry-after", "Mon, 01 Mar 2027 09:05:00 GMT")])
+  with Http = web.FakeHttp { replies: [refusal, web.reply(200)] } {
+    expect deliver_batch(max_attempts: 2) == 5m
+  }
+}
+
+test "Retry-After only holds back the next attempt" {
+  refusal = web.reply(429, headers: [("retry-after", "120")])
+  with Http = web.FakeHttp { replies: [refusal, web.reply(503), web.reply(200)] } {
+    expect 2s + 120s < deliver_batch(max_attempts: 3) <= 2s + 120s + 30s
+  }
+}
