@@ -219,6 +219,25 @@ test "a rotation during a backlog keeps the lines in order" {
   })
 }
 
+test "a file that keeps growing doesn't hold up the tenant's others" {
+  with_shipper(() => {
+    append("acme", "busy", numbered("a", 6))
+    wait(1s)
+    append("acme", "quiet", "quiet\n")
+    _ = start_command(arguments())
+
+    // It gets lines faster than the tenant's allowance ships them.
+    for _ in 0..15 {
+      wait(1s)
+      append("acme", "busy", "more\n".repeat(3))
+    }
+
+    expect stored("acme").contains("quiet\n")
+    all_of_busy = numbered("a", 6) + "more\n".repeat(45)
+    expect becomes_true(20s, () => stored("acme").replace("quiet\n", "") == all_of_busy)
+  })
+}
+
 test "a batch outlasts a long outage" {
   with_shipper(() => {
     set_peer("collector", :down)
