@@ -1,0 +1,47 @@
+// These tests make one tenant's passes by hand, so that they can choose what each one finds.
+import system { FakeDisk }
+import web
+import ./buckets { Allowance }
+import ./limiter { Buckets, FleetQueue }
+import ./report { Tally }
+
+const allowance = Allowance { lines_per_second: 100, burst: 100 }
+const address = "https://collector.example/ingest"
+
+with Fs, Disk, FileInfo, FileControl = FakeDisk.new(),
+  Http = web.FakeHttp { by_url: Map.of_pairs([(address, web.reply(204))]) },
+  Buckets = limiter.new_buckets(allowance, [allowance]),
+  FleetQueue = limiter.new_fleet_queue(),
+  Tallies = Tally.new("acme")
+
+fn new_shipment() -> Shipment {
+  limits = batches.Limits { max_bytes: 20, max_lines: 10 }
+  Shipment.new(
+    Tenant { id: 0, name: "acme", allowance, limits },
+    Collector { client: web.Client { site: web.site(address) }, max_attempts: 1 },
+    Folders { spool: "spool", state: "state" },
+  )
+}
+
+fn append(name: Str, text: Str) {
+  io.make_folders("spool/acme")
+  io.open_to_write("spool/acme/{name}").add(text)
+}
+
+// The body of every request, including repeats.
+fn posted() -> List<Text> { Http.sent.map(request => request.body.utf8_lossy()) }
+
+test "a file that one listing misses during its rename isn't shipped again" {
+  var shipment = new_shipment()
+  append("log", "one\n")
+  expect shipment.ship_new_lines()
+
+  // The listing has the old name, which is gone by the time that it's looked up.
+  io.rename("spool/acme/log", "spool/acme/log.1")
+  Fs.list_with_stat.answer_next(:ok([]))
+  expect shipment.ship_new_lines()
+
+  append("log.1", "two\n")
+  expect shipment.ship_new_lines()
+  expect posted() == ["one\n", "two\n"]
+}
