@@ -89,7 +89,10 @@ fn Cursor.peek(edit self, max_bytes: Size) -> List<u8> {
   var bytes = List<u8>()
   @file.read_with(@position.offset - before, before + max_bytes, chunk => bytes.extend(chunk))
   if bytes.size < before or hash(bytes[..before]) != @position.tail_hash {
+    // This is saved even if no line follows, or the old place would match again once the file had
+    // been refilled with the same lines.
     @position = new_position(@position.created)
+    @has_unsaved_progress = true
     return @peek(max_bytes)
   }
 

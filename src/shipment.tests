@@ -45,3 +45,17 @@ test "a file that one listing misses during its rename isn't shipped again" {
   expect shipment.ship_new_lines()
   expect posted() == ["one\n", "two\n"]
 }
+
+test "a file that was seen truncated is shipped from its beginning, though it gets the same lines" {
+  var shipment = new_shipment()
+  append("log", "ping\n")
+  expect shipment.ship_new_lines()
+
+  io.open_to_write("spool/acme/log").resize(each(0, 2))
+  expect shipment.ship_new_lines()
+
+  io.open_to_write("spool/acme/log").write_at(0, "ping\n")
+  expect shipment.ship_new_lines()
+  expect posted() == ["ping\n", "ping\n"]
+  expect Http.sent[0].header("idempotency-key") != Http.sent[1].header("idempotency-key")
+}
