@@ -61,7 +61,7 @@ fn Shipment.ship_listed_files(edit self) -> Bool {
   folder = io.Folder.open_to_read("{@folders.spool}/{@tenant.name}")
   entries = folder.list()
   io.make_folders(@positions())
-  @forget_removed_files(folder, entries)
+  if not @forget_removed_files(folder, entries) { return false }
 
   // The oldest file goes first, so that a rotated log is finished before its successor begins.
   changed = entries.filter(
@@ -80,17 +80,23 @@ fn Shipment.ship_listed_files(edit self) -> Bool {
   true
 }
 
-fn Shipment.forget_removed_files(edit self, folder: io.Folder, entries: [io.Entry]) {
-  var present = Set.of(entries.map(entry => position_name(entry.stat)))
+// Returns false, and removes no position, if `entries` turns out to have missed a file.
+fn Shipment.forget_removed_files(edit self, folder: io.Folder, entries: [io.Entry]) -> Bool {
+  present = position_names(entries)
   @finished.retain((_, file) => present.has(position_name(file.stat)))
   absent = io.list_names(@positions()).filter(name => not present.has(name))
-  if absent.is_empty() { return }
+  if absent.is_empty() { return true }
 
-  // A listing can miss a file that's being renamed, and forgetting that would ship it all again.
-  present.extend(folder.list().map(entry => position_name(entry.stat)))
-  for name in absent {
-    if not present.has(name) { io.remove("{@positions()}/{name}", durable: false) }
-  }
+  // A listing can miss a file that's being renamed. Forgetting that would ship it all again, and
+  // going on without it would ship its successor first.
+  present_now = position_names(folder.list())
+  if absent.any(name => present_now.has(name)) { return false }
+  for name in absent { io.remove("{@positions()}/{name}", durable: false) }
+  true
+}
+
+fn position_names(entries: [io.Entry]) -> Set<Text> {
+  Set.of(entries.map(entry => position_name(entry.stat)))
 }
 
 fn position_name(stat: io.Stat) -> Text { "{stat.inode}" }

@@ -59,3 +59,18 @@ test "a file that was seen truncated is shipped from its beginning, though it ge
   expect posted() == ["ping\n", "ping\n"]
   expect Http.sent[0].header("idempotency-key") != Http.sent[1].header("idempotency-key")
 }
+
+test "a rotated file that one listing misses is still finished before its successor" {
+  var shipment = new_shipment()
+  append("log", "one\n")
+  expect shipment.ship_new_lines()
+
+  append("log", "two\n")
+  io.rename("spool/acme/log", "spool/acme/log.1")
+  Fs.time += 1_000_000_000
+  append("log", "three\n")
+  only_the_successor = io.list("spool/acme").filter(entry => entry.name == "log")
+  Fs.list_with_stat.answer_next(:ok(only_the_successor))
+  expect shipment.ship_new_lines()
+  expect posted() == ["one\n", "two\n", "three\n"]
+}
