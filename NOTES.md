@@ -9,6 +9,10 @@
   it's a limit on every second, choose a fleet rate and burst that add up to it.
 - **How does the collector take a batch?** The spec doesn't say. It gets an HTTP POST of the lines,
   with no credentials.
+- **How much may a tenant have set aside?** The spec gives no limit, and no line may be lost, so one
+  tenant can use up the room on the state's disk. The last 16 MiB are kept for positions, so the
+  others' batches still go. But until room is made, any tenant's file stops at its next line that's
+  too large, which falls short of rule 6. Closing that takes a quota for each tenant.
 
 ## Rules that must always hold
 1. A batch is charged to its tenant and to the fleet together, or to neither.
@@ -34,9 +38,10 @@ Spool files:
 - A tenant sends one batch at a time. Its files go in the order they were last changed, then by name.
 - A last line waits for its newline, even with `--once`.
 - A renamed file is followed. A copy is a new file, so copy or compress old logs somewhere else.
-- A file is shipped from its beginning again if it's truncated, or if the 1,024 bytes before the
-  shipper's place change. On a disk that keeps no creation times, a new file that has a removed one's
-  inode and those same bytes can be taken for it.
+- A file is shipped from its beginning again if it's seen truncated, or if the 1,024 bytes before the
+  shipper's place change. So one that's emptied and gets those same bytes back between two looks
+  passes for unchanged. On a disk that keeps no creation times, so can a new file that has a removed
+  one's inode and those same bytes.
 - The shipper never changes or removes a spool file. Lines that are removed before they're read are
   lost, so keep files for longer than the longest backlog.
 - A folder is looked at every 10 s even if no change is noticed.
@@ -48,5 +53,7 @@ Failures:
   so its lines may be stored twice.
 - A missing tenant folder, an unreadable file or a damaged position is logged once, and tried again
   at each look. To ship such a file from its beginning, remove the position that the message names.
+- A line isn't set aside if that would leave less than 16 MiB free on the state's disk. Its file
+  waits there, and the disk is reported as full. Set-aside files are never removed.
 - A signal lets the batches that are on their way finish, for up to 10 s.
 - Only one shipper can use a state folder, and neither it nor the spool may be inside the other.

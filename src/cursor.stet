@@ -13,6 +13,10 @@ const tail_size = 1024
 // A line that's too large is copied this much at a time, since it may not fit in memory.
 const copy_size = 256 << 10
 
+// Setting a line aside leaves this much of the state's disk free. If one tenant's long lines filled
+// it, no tenant could save a position, and so none could send a batch.
+const reserved_bytes = 16 << 20
+
 data Position {
   // Stands for this file's contents, and is replaced if the file is.
   stream: Uuid,
@@ -125,6 +129,10 @@ pub fn Cursor.set_aside(edit self, part: [u8], folder: Path) -> Path {
   io.make_folders(folder)
   line_file = io.open_to_write(path)
   line_file.resize(copied)
+  if Disk.free_space(line_file.handle) is :ok(free) and free - part.size < reserved_bytes {
+    fail line_file.error(:full)
+  }
+
   line_file.write_at(copied, part)
   line_file.sync()
   path

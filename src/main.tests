@@ -146,6 +146,24 @@ test "a missing folder or an unreadable file stops nothing else" {
   })
 }
 
+test "a line that would fill the state's disk waits for room, and stops no other tenant" {
+  with_shipper(() => {
+    long = "x".repeat(600_000) + "\n"
+    append("acme", "log", "{long}after\n")
+    append("bolt", "log", numbered("b", 10))
+
+    // There's room for none of the line, or for only a part, beside the 16 MiB that's kept free.
+    main_host().edit_disk(disk => { disk.free_bytes = each(0, 16 << 20) + 300_000 })
+    outcome = ship()
+    expect outcome.exit_code == 1 and outcome.stderr.contains("the disk is full")
+    expect stored("acme") == "" and stored("bolt") == numbered("b", 10)
+
+    main_host().edit_disk(disk => { disk.free_bytes = 20 << 20 })
+    expect ship().exit_code == 0
+    expect stored("acme") == "after\n" and lines_set_aside("acme") == [long]
+  })
+}
+
 test "lines that the collector refused are shipped by the next run" {
   with_shipper(() => {
     append("acme", "log", "one\n")
