@@ -40,11 +40,11 @@ spec fn level_at(bucket: Bucket, now: MonotonicTime) -> Int {
   )
 }
 
-spec fn can_afford(bucket: Bucket, lines: Int, now: MonotonicTime) -> Bool {
+pub spec fn can_afford(bucket: Bucket, lines: Int, now: MonotonicTime) -> Bool {
   level_at(bucket, now) >= lines * parts_per_token
 }
 
-spec fn has_paid(before: Bucket, after: Bucket, lines: Int, now: MonotonicTime) -> Bool {
+pub spec fn has_paid(before: Bucket, after: Bucket, lines: Int, now: MonotonicTime) -> Bool {
   after.level == level_at(before, now) - lines * parts_per_token
     and after.allowance == before.allowance
     and after.refilled_at == max(before.refilled_at, now)

@@ -1,15 +1,24 @@
 // The buckets that all tasks share, and the wait until a batch can be paid for.
 import semaphore
 import tasks
-import ./buckets { Allowance, Bucket, Lines, Shortfall }
+import ./buckets { Allowance, Bucket, Lines, Shortfall, can_afford, has_paid }
 
 // The fleet's bucket comes first, and then each tenant's.
 pub locked port Buckets = Slot { get, set }
 
 pub type Slot { bucket: Bucket }
 
-fn Slot.get(self, _key: Int) -> Bucket { @bucket }
-fn Slot.set(edit self, _key: Int, bucket: Bucket) { @bucket = bucket }
+fn Slot.get(self, _key: Int) -> Bucket {
+  claim result == @bucket
+
+  @bucket
+}
+
+fn Slot.set(edit self, _key: Int, bucket: Bucket) {
+  claim @bucket == bucket
+
+  @bucket = bucket
+}
 
 const fleet_key = 0
 
@@ -29,6 +38,22 @@ pub fn new_fleet_queue() -> semaphore.Semaphore { semaphore.Semaphore.new(1) }
 
 // Charges a batch to its tenant and to the fleet in one step, or else says which of them is short.
 fn try_charge(tenant: Size, lines: Lines) -> Shortfall? {
+  // It reads and stores this tenant's bucket and the fleet's, once each, and no other.
+  claim Buckets.get.calls.map(call => call.args._key) == [tenant + 1, 0]
+  claim Buckets.set.calls.map(call => call.args._key) == [tenant + 1, 0]
+
+  // If both can afford it now, both are charged. Otherwise both stay as they were.
+  claim any Clock.monotonic() returned now {
+    Buckets.get.calls.map(call => call.result) is [some(own), some(fleet)]
+      and Buckets.set.calls.map(call => call.args.bucket) is [own_after, fleet_after]
+      and (result is none) == (can_afford(own, lines, now) and can_afford(fleet, lines, now))
+      and if result is none {
+        has_paid(own, own_after, lines, now) and has_paid(fleet, fleet_after, lines, now)
+      } else {
+        own_after == own and fleet_after == fleet
+      }
+  }
+
   key = tenant_key(tenant)
   atomic Buckets[key, fleet_key] {
     var own = Buckets.get(key), fleet = Buckets.get(fleet_key)
@@ -49,6 +74,7 @@ pub data Stopped {}
 pub fn pay(tenant: Size, lines: Lines) -> Waits {
   claim succeeds == (try_charge returned none)
   claim before try_charge(payer, amount) { payer == tenant and amount == lines }
+  claim before try_charge(_, _) { not try_charge returned none }  // It never pays twice.
 
   var waits = Waits {}
   loop {

@@ -16,6 +16,9 @@ import ./watcher
 // Nothing reaches the collector by any other way than the one that pays first.
 claim never uses network except [Collector.attempt]
 
+// A bucket only changes in a charge of both.
+claim never uses Buckets.set except [limiter.try_charge]
+
 // Ships the new lines in each tenant's spool folder to a collector.
 data Options {
   config: cli.File,             // a JSON file of the allowances and the byte limit
