@@ -37,6 +37,12 @@ pub data Tenant {
 }
 
 pub fn Config.tenant_list(self) -> List<Tenant> {
+  // Every tenant is listed once, at the position that's its id, and has its own allowance.
+  claim result.map(tenant => tenant.name) == @tenants.keys()
+  claim every at, tenant in result {
+    tenant.id == at and @tenants.get(tenant.name) == tenant.allowance
+  }
+
   // A batch is never too large for the collector, or for either bucket ever to pay for.
   claim every tenant in result {
     tenant.limits.max_bytes == @max_batch_bytes

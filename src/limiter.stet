@@ -26,6 +26,14 @@ fn tenant_key(tenant: Size) -> Int { tenant + 1 }
 
 // Returns the provider of `Buckets`. From here on, a tenant is known by its position in `tenants`.
 pub fn new_buckets(fleet: Allowance, tenants: [Allowance]) -> List<Slot> {
+  claim result.size == tenants.size + 1 and result[0].bucket.allowance == fleet
+  claim every id, allowance in tenants { result[id + 1].bucket.allowance == allowance }
+
+  // They're all empty, and earn nothing for any time before now.
+  claim any Clock.monotonic() returned now {
+    every slot in result { slot.bucket.level == 0 and slot.bucket.refilled_at == now }
+  }
+
   now = Clock.monotonic()
   ([fleet] + tenants).map(allowance => Slot { bucket: Bucket.empty(allowance, now) })
 }

@@ -110,6 +110,15 @@ fn print_report(tenant_count: Size) {
 }
 
 fn run(options: Options) -> u8 {
+  // The buckets are made once, with the config's allowances, and each tenant's id leads to its own.
+  claim limiter.new_buckets.calls.size <= 1
+  claim before ship_all(tenants, _, _, _) {
+    any read_config(_) returned read {
+      tenants == read.tenant_list()
+        and limiter.new_buckets(read.fleet, tenants.map(tenant => tenant.allowance)) returned _
+    }
+  }
+
   limits = read_config(options.config)
   collector = new_collector(options)
   folders = Folders { spool: options.spool.path(), state: options.state.path() }
