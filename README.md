@@ -45,7 +45,7 @@ copied to a file in state/TENANT/set-aside, and a message on standard error says
 Each batch is a POST of whole lines, exactly as they are in the file. The `x-tenant` header names
 the tenant, and a 2xx status confirms the batch. After a crash or a lost reply, a batch is sent
 again with the same `idempotency-key` header. **The collector has to drop those repeats,** or it
-will store some lines twice.
+will store some lines twice. It can answer one with a 2xx, or with a 409 and `x-already-done: 1`.
 
 ## What's proved
 - The charging rule takes a batch's cost from both buckets if both can afford it, and otherwise

@@ -14,13 +14,27 @@ const longest_retry_delay = 30s
 pub data Collector {
   client: web.Client,
   max_attempts: Int,  // for each batch
-}
+} where client.retry is none  // The client's own retries wouldn't be paid for.
 
 // The collector didn't confirm the batch at any attempt, though it may have stored it.
 pub data GaveUp {}
 
 // The key is the same each time that a batch is sent, so the collector can drop a repeat.
 pub fn Collector.deliver(self, tenant: Tenant, batch: Batch, key: Str) {
+  // It returns if the collector has confirmed this batch, and not otherwise.
+  claim before Collector.attempt(_, sender, sent, sent_key) {
+    sender == tenant and sent == batch and sent_key == key
+  }
+
+  claim succeeds == (Collector.attempt returned :accepted)
+
+  // It only tries again after a failure, and after a wait that's given the collector's Retry-After.
+  claim before Collector.attempt(_, _, _, _) {
+    after Collector.attempt(_, _, _, _) returned outcome {
+      outcome is :failed(_, asked) and backoff.Backoff.wait(at_least: asked) returned true
+    }
+  }
+
   var retries = backoff.Backoff.new(@max_attempts, first_retry_delay, longest_retry_delay)
   loop {
     match @attempt(tenant, batch, key) {
@@ -42,6 +56,11 @@ type Outcome = accepted | failed(reason: LogLine, retry_after: Duration)
 fn Collector.attempt(self, tenant: Tenant, batch: Batch, key: Str) -> Outcome {
   claim before post(sender: sender, sent: sent) { limiter.pay(sender.id, sent.lines) returned _ }
   claim post.calls.size <= 1
+  claim before post(client, sender, sent, sent_key) {
+    client.retry is none and sender == tenant and sent == batch and sent_key == key
+  }
+
+  claim if succeeds { (result is :accepted) == (post returned :accepted) }
   claim never uses network except [post]
 
   Tallies.add_waits(tenant.id, limiter.pay(tenant.id, batch.lines))
@@ -52,6 +71,18 @@ fn Collector.attempt(self, tenant: Tenant, batch: Batch, key: Str) -> Outcome {
 
 fn post(client: web.Client, sender: Tenant, sent: Batch, key: Str) -> Outcome {
   claim web.Client.send.calls.size <= 1
+  claim if client.retry is none { web.Http.send.calls.size <= 1 }
+  claim before web.Client.send(_, _, call) {
+    call.method == "POST"
+      and call.body is :bytes(_, body)
+      and body == sent.body
+      and call.headers == [("x-tenant", sender.name), ("idempotency-key", key)]
+  }
+
+  claim if result is :accepted {
+    any web.Client.send(_, _, _) returned answer { confirms(answer) }
+  }
+
   claim never uses network except [web.Client.send]
 
   request = web.Request {
@@ -66,4 +97,10 @@ fn post(client: web.Client, sender: Tenant, sent: Batch, key: Str) -> Outcome {
     :done(_) => :accepted
     :give_up(e, _) | :retry(e) | :busy(e) | :outcome_unknown(e) => :failed("{e}", e.wait())
   }
+}
+
+// A 409 counts too if its x-already-done header says that the collector has this key's batch.
+spec fn confirms(answer: web.SendResult) -> Bool {
+  answer.status() is some(200..=299)
+    or (answer is :response(response) and response.status == 409 and response.already_done)
 }

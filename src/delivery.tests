@@ -63,3 +63,19 @@ test "Retry-After only holds back the next attempt" {
     expect 2s + 120s < deliver_batch(max_attempts: 3) <= 2s + 120s + 30s
   }
 }
+
+test "any 2xx confirms a batch, and so does a 409 that says it's already stored" {
+  reply = each(
+    web.reply(200),
+    web.reply(202),
+    web.reply(299),
+    web.reply(409, headers: [("x-already-done", "1")]),
+  )
+  with Http = web.FakeHttp { replies: [reply] } { expect deliver_batch(max_attempts: 2) == 2s }
+}
+
+test "a batch that gets no answer isn't confirmed" {
+  with Http = web.FakeHttp { replies: [:timed_out] } {
+    expect deliver_batch(max_attempts: 1) fails GaveUp {}
+  }
+}
