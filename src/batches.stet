@@ -24,9 +24,14 @@ pub fn Piece.bytes(self) -> [u8] {
   }
 }
 
-spec fn ends_a_line(bytes: [u8]) -> Bool { bytes.size > 0 and bytes[bytes.size - 1] == '\n' }
+pub spec fn ends_a_line(bytes: [u8]) -> Bool { bytes.size > 0 and bytes[bytes.size - 1] == '\n' }
 
-spec fn is_right(piece: Piece, limits: Limits) -> Bool {
+// No line begins partway through these bytes.
+pub spec fn is_within_one_line(bytes: [u8]) -> Bool {
+  bytes.size == 0 or not bytes[..bytes.size - 1].has('\n')
+}
+
+pub spec fn is_right(piece: Piece, limits: Limits) -> Bool {
   match piece {
     :batch(batch) => ends_a_line(batch.body)
       and batch.body.size <= limits.max_bytes
@@ -34,13 +39,13 @@ spec fn is_right(piece: Piece, limits: Limits) -> Bool {
       and batch.lines <= limits.max_lines
     // It's a single line, and has reached the limit before its newline.
     :too_large(line) => line.size >= limits.max_bytes
-      and not line[..line.size - 1].has('\n')
+      and is_within_one_line(line)
       and line[limits.max_bytes - 1] != '\n'
   }
 }
 
 // The start of a line that may yet turn out to fit in a batch.
-spec fn is_unfinished(bytes: [u8], limits: Limits) -> Bool {
+pub spec fn is_unfinished(bytes: [u8], limits: Limits) -> Bool {
   bytes.size < limits.max_bytes and not bytes.has('\n')
 }
 
@@ -97,5 +102,8 @@ fn first_piece(unread: [u8], limits: Limits) -> Piece? {
 
 // Returns the bytes up to and including the first newline, or all of them if there's none.
 pub fn first_line(bytes: [u8]) -> [u8] {
+  claim result.is_prefix_of(bytes) and is_within_one_line(result)
+  claim ends_a_line(result) or result == bytes
+
   if bytes.find('\n') is some(newline) { bytes[..newline + 1] } else { bytes }
 }

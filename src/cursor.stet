@@ -5,7 +5,7 @@ import io
 import json { Json }
 import sha256
 import uuid { Uuid }
-import ./batches { Piece }
+import ./batches { Piece, ends_a_line, is_right, is_unfinished, is_within_one_line }
 
 // How many bytes before the offset have to be unchanged for a file to count as the same one.
 const tail_size = 1024
@@ -46,6 +46,8 @@ pub type Cursor {
   position: Position,
   tail: List<u8> = [],  // the bytes that `position.tail_hash` was made from, once they've been read
   has_unsaved_progress: Bool = false,
+  // The bytes from the offset on, as far as the last read gave them. Only proofs use this.
+  pub readonly ahead: ProofOnly<List<u8>> = proof_only([]),
 }
 
 // Starts from the position that's saved at this path, or from the beginning if there's none.
@@ -73,8 +75,60 @@ fn load(path: Path) -> Position? {
 
 pub fn Cursor.offset(self) -> Size { @position.offset }
 
+// Whether a read of this file found these bytes at this offset.
+spec fn was_read(name: Str, offset: Int, bytes: [u8]) -> Bool {
+  any io.File.read_at(file, at, into) returned count {
+    file.name == name
+      and 0 <= offset - at <= count <= into.size
+      and bytes.is_prefix_of(into[offset - at..count])
+  }
+}
+
+// What follows the start of a line that's too large is set aside, up to its newline and no further.
+pub spec fn may_come_next(piece: Piece, is_inside_line: Bool, limits: batches.Limits) -> Bool {
+  if is_inside_line {
+    piece is :too_large(part) and part.size > 0 and is_within_one_line(part)
+  } else {
+    is_right(piece, limits)
+  }
+}
+
 // Returns the next pieces, or an empty list if no more lines are complete.
 pub fn Cursor.next_pieces(edit self, limits: batches.Limits) -> List<Piece> {
+  // It skips nothing: the place stays where it was, or else goes back to the beginning.
+  claim @is_at(old self) or (@offset() == 0 and not @is_inside_line())
+
+  // It doesn't go back if the bytes before its place are still the same.
+  claim every contents: List<u8> {
+    if succeeds and io.holds(@file.name, contents) and (old self).has_place_in(contents) {
+      @is_at(old self)
+    }
+  }
+
+  // The pieces are the file's bytes from that place on, each exactly once and in order.
+  claim if succeeds {
+    result.flat_map(piece => piece.bytes()).is_prefix_of(@ahead)
+      and was_read(@file.name, @offset(), @ahead)
+  }
+
+  claim if succeeds {
+    every at, piece in result {
+      may_come_next(piece, at == 0 and @is_inside_line(), limits)
+        and (at == result.size - 1 or ends_a_line(piece.bytes()))
+    }
+  }
+
+  // If the file is left alone meanwhile, no line that's ready is left waiting.
+  claim every contents: List<u8> {
+    if succeeds and result.is_empty() and io.holds(@file.name, contents) {
+      @offset() <= contents.size
+        and is_unfinished(contents[@offset()..], limits)
+        and (not @is_inside_line() or @offset() == contents.size)
+    }
+  }
+
+  claim never uses files except [files.read]
+
   unread =
     @peek(if @is_inside_line() { max(copy_size, limits.max_bytes) } else { limits.max_bytes })
 
@@ -85,13 +139,43 @@ pub fn Cursor.next_pieces(edit self, limits: batches.Limits) -> List<Piece> {
 
 pub fn Cursor.is_inside_line(self) -> Bool { @position.long_line_bytes > 0 }
 
+pub spec fn Cursor.is_at(self, other: Cursor) -> Bool {
+  @position.offset == other.position.offset
+    and @position.long_line_bytes == other.position.long_line_bytes
+}
+
+spec fn Cursor.has_place_in(self, contents: [u8]) -> Bool {
+  @offset() <= contents.size
+    and hash(contents[max(@offset() - tail_size, 0)..@offset()]) == @position.tail_hash
+}
+
 // Returns the next bytes, without moving past them. If what came before them has changed, the file
 // was truncated or rewritten, and the cursor goes back to its beginning.
 fn Cursor.peek(edit self, max_bytes: Size) -> List<u8> {
+  // These are what the claims of `next_pieces` rest on.
+  claim @is_at(old self) or (@offset() == 0 and not @is_inside_line())
+  claim @file.name == old @file.name
+  claim if succeeds { result == @ahead and was_read(@file.name, @offset(), result) }
+  claim every contents: List<u8> {
+    if succeeds and io.holds(@file.name, contents) {
+      @offset() <= contents.size
+        and result.is_prefix_of(contents[@offset()..])
+        and (result.size == min(max_bytes, contents.size - @offset()) or ends_a_line(result))
+    }
+  }
+
+  claim every contents: List<u8> {
+    if succeeds and io.holds(@file.name, contents) and (old self).has_place_in(contents) {
+      @is_at(old self)
+    }
+  }
+
   // The tail is read along with the new bytes, so that the file can't change in between.
   before = min(@position.offset, tail_size)
-  var bytes = List<u8>()
-  @file.read_with(@position.offset - before, before + max_bytes, chunk => bytes.extend(chunk))
+  start = @position.offset - before
+  var bytes = List.filled((@file.size() - start).clamp(0, before + max_bytes), u8(0))
+  count = @file.read_at(start, edit bytes)
+  bytes.truncate(count)
   if bytes.size < before or hash(bytes[..before]) != @position.tail_hash {
     // This is saved even if no line follows, or the old place would match again once the file had
     // been refilled with the same lines.
@@ -106,6 +190,7 @@ fn Cursor.peek(edit self, max_bytes: Size) -> List<u8> {
   // A batch that may have arrived has to be cut in the same place again, even if the file has
   // grown, or the collector couldn't tell that it's a repeat.
   if @position.unconfirmed is some(size) and unread.get(size - 1) == '\n' { unread.truncate(size) }
+  @ahead = proof_only(unread)
   unread
 }
 
