@@ -49,6 +49,10 @@ pub type Cursor {
   // The bytes from the offset on, as far as the last read gave them. Only proofs use this.
   pub readonly ahead: ProofOnly<List<u8>> = proof_only([]),
 }
+  // Only reading and advancing can change the place.
+  claim every method except [next_pieces, peek, advance] {
+    @is_at(old self) and @ahead == old @ahead
+  }
 
 // Starts from the position that's saved at this path, or from the beginning if there's none.
 pub fn Cursor.open(take file: io.File, saved_at: Path) -> Cursor {
@@ -196,6 +200,11 @@ fn Cursor.peek(edit self, max_bytes: Size) -> List<u8> {
 
 // Records that a batch of the next bytes is about to be sent, and returns its idempotency key.
 pub fn Cursor.begin_batch(edit self, body: [u8]) -> Text {
+  proved require body.is_prefix_of(@ahead) and not @is_inside_line()
+  claim if succeeds {
+    @position.unconfirmed == body.size and Cursor.save returned _
+  }
+
   @position.unconfirmed = body.size
   @save()
 
@@ -206,6 +215,20 @@ pub fn Cursor.begin_batch(edit self, body: [u8]) -> Text {
 // Copies the next bytes, which are a line that's too large or a part of one, to that line's own
 // file in `folder`. Returns the file's path. It's safe to repeat this after a crash.
 pub fn Cursor.set_aside(edit self, part: [u8], folder: Path) -> Path {
+  proved require part.is_prefix_of(@ahead)
+
+  // The part is written after what's been copied of its line so far, and is then synced.
+  claim before io.File.write_at(_, at, data) {
+    at == old @position.long_line_bytes and data == part
+  }
+
+  claim if succeeds {
+    any io.File.write_at(written, _, _) returned _ { written.name == result.display() }
+      and after io.File.write_at(written, _, _) returned _ {
+        any io.File.sync(synced) returned _ { synced.name == written.name }
+      }
+  }
+
   // The stream is saved first, so that a repeat uses the same name.
   if not @is_inside_line() { @save() }
   copied = @position.long_line_bytes
@@ -225,6 +248,11 @@ pub fn Cursor.set_aside(edit self, part: [u8], folder: Path) -> Path {
 
 // Moves past the next bytes. That's saved with the next batch, or by `close`.
 pub fn Cursor.advance(edit self, bytes: [u8]) {
+  proved require bytes.size > 0 and bytes.is_prefix_of(@ahead)
+  claim @offset() == (old self).offset() + bytes.size and @ahead == (old @ahead)[bytes.size..]
+  claim @is_inside_line() == not ends_a_line(bytes)
+
+  @ahead = proof_only(@ahead[bytes.size..])
   @tail = copy concat([@tail, bytes.last_items(tail_size)]).last_items(tail_size)
   @position.offset += bytes.size
   @position.tail_hash = hash(@tail)

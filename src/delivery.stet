@@ -21,6 +21,10 @@ pub data GaveUp {}
 
 // The key is the same each time that a batch is sent, so the collector can drop a repeat.
 pub fn Collector.deliver(self, tenant: Tenant, batch: Batch, key: Str) {
+  // Every batch is whole lines, is within the tenant's limits, and has as many lines as it pays
+  // for.
+  proved require batches.is_right(:batch(batch), tenant.limits)
+
   // It returns if the collector has confirmed this batch, and not otherwise.
   claim before Collector.attempt(_, sender, sent, sent_key) {
     sender == tenant and sent == batch and sent_key == key

@@ -7,6 +7,7 @@ import system
 import tasks
 import web
 import ./config { Config, Tenant }
+import ./cursor
 import ./delivery { Collector }
 import ./limiter { Buckets, FleetQueue }
 import ./report { Tallies, Tally }
@@ -15,6 +16,11 @@ import ./watcher
 
 // Nothing reaches the collector by any other way than the one that pays first.
 claim never uses network except [Collector.attempt]
+
+// Lines are only sent, and only moved past, where that's proved to go together.
+claim never uses Collector.attempt except [Collector.deliver]
+claim never uses Collector.deliver except [Shipment.ship_piece]
+claim never uses cursor.Cursor.advance except [Shipment.ship_piece]
 
 // A bucket only changes in a charge of both.
 claim never uses Buckets.set except [limiter.try_charge]

@@ -3,7 +3,7 @@ import io
 import tasks
 import ./batches { Piece }
 import ./config { Tenant }
-import ./cursor { Cursor }
+import ./cursor { Cursor, may_come_next }
 import ./delivery { Collector }
 import ./limiter { Stopped }
 import ./report { Tallies }
@@ -124,17 +124,67 @@ fn Shipment.ship_file(edit self, folder: io.Folder, entry: io.Entry) -> Bool {
 
 // This stops at `size`, so that a file that keeps growing doesn't hold up the tenant's others.
 fn Shipment.ship_up_to(self, edit place: Cursor, size: Int, name: Str) {
+  // It reads on until it has reached `size` or no more lines are complete, and no longer.
+  claim if succeeds {
+    place.offset() >= size or (last Cursor.next_pieces returned pieces and pieces.is_empty())
+  }
+
+  claim before Cursor.next_pieces(reader, _) {
+    not Cursor.next_pieces called or reader.offset() < size
+  }
+
   loop {
     if not tasks.yield_now() { fail Stopped {} }
     pieces = place.next_pieces(@tenant.limits)
-    for piece in pieces { @ship_piece(edit place, piece, name) }
+    for at, piece in pieces {
+      invariant pieces[at..].flat_map(later => later.bytes()).is_prefix_of(place.ahead)
+      invariant if at < pieces.size {
+        may_come_next(pieces[at], place.is_inside_line(), @tenant.limits)
+      }
+
+      @ship_piece(edit place, piece, name)
+    }
+
     if pieces.is_empty() or place.offset() >= size { return }
   }
 }
 
 fn Shipment.ship_piece(self, edit place: Cursor, piece: Piece, name: Str) {
-  // The cursor never moves past lines that are neither with the collector nor set aside.
-  claim before Cursor.advance(_, _) { Collector.deliver returned _ or Cursor.set_aside returned _ }
+  proved require piece.bytes().is_prefix_of(place.ahead)
+    and may_come_next(piece, place.is_inside_line(), @tenant.limits)
+
+  // The cursor only moves past the very bytes that the collector has confirmed for this tenant, or
+  // that are set aside.
+  claim before Cursor.advance(_, passed) {
+    passed == piece.bytes() and match piece {
+      :batch(batch) => any Collector.deliver(_, sender, sent, _) returned _ {
+        sender == @tenant and sent == batch and sent.body == passed
+      }
+      :too_large(_) => Cursor.set_aside(part: passed) returned _
+    }
+  }
+
+  // That's done once, and the cursor follows if and only if it succeeds.
+  claim Collector.deliver.calls.size + Cursor.set_aside.calls.size <= 1
+  claim if succeeds {
+    place.offset() == (old place).offset() + piece.bytes().size
+  } else {
+    place.is_at(old place)
+  }
+
+  claim succeeds == (Collector.deliver returned _ or Cursor.set_aside returned _)
+
+  // A batch goes with its own key, once that's saved.
+  claim before Collector.deliver(_, _, sent, key) {
+    any Cursor.begin_batch(_, body) returned saved_key { body == sent.body and saved_key == key }
+  }
+
+  // A line that's too large is counted and logged before the cursor enters it.
+  claim before Cursor.advance(moved, _) {
+    if piece is :too_large(_) and not moved.is_inside_line() {
+      Tallies.add_set_aside(@tenant.id) called and Log.line called
+    }
+  }
 
   match piece {
     :batch(batch) => @collector.deliver(@tenant, batch, place.begin_batch(batch.body))
