@@ -46,6 +46,22 @@ test "a file that was rewritten is read from its beginning, whatever its new siz
   expect read_on() == contents
 }
 
+test "a change is noticed if it's within the 1,024 bytes before the place" {
+  append("a".repeat(1999) + "\n")
+  _ = read_on()
+  back = each(1, 1024, 1025)
+  io.open_to_write("log").write_at(2000 - back, "b")
+  expect read_on().size == if back <= 1024 { 2000 } else { 0 }
+}
+
+test "a rewritten file is read once, on a disk that keeps creation times" {
+  for (contents, expected) in [("a\n", "a\n"), ("b\n", "b\n"), ("b\n", "")] {
+    rewrite(contents)
+    FileInfo.id_of.answer_next(:ok(unix.FileIdentity { mount: 1, created: 100 }))
+    expect read_on() == expected
+  }
+}
+
 test "a new file with an old one's inode and first lines is read from its beginning" {
   append("a\n")
   for created in [100, 200] {
@@ -83,6 +99,37 @@ test "a damaged position isn't taken for a new file" {
   append("a\n")
   io.save("position", each("", "junk"))
   expect read_on() fails io.Error { reason: :invalid, .. }
+}
+
+test "a passing disk error isn't taken for a new file" {
+  append("a\n")
+  _ = read_on()
+  if each(true, false) {
+    Fs.read.answer_next(:failed(:denied))
+  } else {
+    FileInfo.id_of.answer_next(:failed(:denied))
+  }
+
+  expect read_on() fails io.Error { reason: :denied, .. }
+  expect read_on() == ""
+}
+
+test "no batch is begun in a file that can't be synced, unless it has nothing to sync" {
+  append("a\n")
+  Disk.sync_yielding.answer_next(:failed(:full))
+  expect send_and_crash() fails io.Error { reason: :full, .. }
+  expect not io.exists("position")
+
+  Disk.sync_yielding.answer_next(:failed(each(:read_only, :unsupported)))
+  expect send_and_crash().0 == "a\n"
+}
+
+test "a confirmed batch doesn't limit the next one" {
+  append("a\n")
+  _ = send_and_crash()
+  _ = read_on()
+  append("b\nc\n")
+  expect read_on() == "b\nc\n"
 }
 
 // Deals with all that's new under a limit of 4 bytes, and returns what would be shipped.
@@ -129,6 +176,24 @@ test "a line is set aside once, though a crash loses the progress" {
   _ = split_on(saves: false)
   _ = split_on()
   expect lines_set_aside() == ["xxxxxxx\n"]
+}
+
+test "a line that's set aside again has nothing left of its earlier copy" {
+  append("xxxxxxxxx\n")
+  _ = split_on(saves: false)
+  rewrite("yyyyy\n")
+  _ = split_on()
+  expect lines_set_aside() == ["yyyyy\n"]
+}
+
+test "a part is only set aside if all of it fits beside the reserved room" {
+  append("xxxxx")
+  _ = split_on()
+  append("x".repeat(99_999) + "\n")
+  Fs.free_bytes = (16 << 20) + 99_999
+  expect split_on() fails io.Error { reason: :full, .. }
+  Fs.free_bytes = (16 << 20) + 100_000
+  expect split_on() == "" and lines_set_aside() == ["x".repeat(100_004) + "\n"]
 }
 
 test "a file that's rewritten in the middle of a long line starts afresh" {
