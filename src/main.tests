@@ -237,6 +237,27 @@ test "a rotation during a backlog keeps the lines in order" {
   })
 }
 
+test "a rotation at any moment of a run loses and repeats nothing" {
+  set_time_limit(120s)
+  with_shipper(() => {
+    append("bolt", "log", "one\n")
+    _ = ship()
+    append("bolt", "log", "two\n")
+    operation = each(1..=90)
+    (_, rotation) = sim.pause_at_file_operation(operation, 1m, ship, _ => {
+      append("bolt", "log", "three\n")
+      on_machine(() => io.rename("spool/bolt/log", "spool/bolt/log.1"))
+      wait(10ms)  // Files are ordered by their times.
+      append("bolt", "log", "four\n")
+    })
+
+    if operation <= 20 { expect rotation is not none }
+    if operation == 90 { expect rotation is none }  // So no operation was left out.
+    expect ship().exit_code == 0
+    expect stored("bolt") == if rotation is none { "one\ntwo\n" } else { "one\ntwo\nthree\nfour\n" }
+  })
+}
+
 test "a file that keeps growing doesn't hold up the tenant's others" {
   with_shipper(() => {
     append("acme", "busy", numbered("a", 6))

@@ -1,5 +1,5 @@
 // These tests make one tenant's passes by hand, so that they can choose what each one finds.
-import system { FakeDisk }
+import system { FakeDisk, FakeLog }
 import web
 import ./buckets { Allowance }
 import ./limiter { Buckets, FleetQueue }
@@ -73,4 +73,50 @@ test "a rotated file that one listing misses is still finished before its succes
   Fs.list_with_stat.answer_next(:ok(only_the_successor))
   expect shipment.ship_new_lines()
   expect posted() == ["one\n", "two\n", "three\n"]
+}
+
+test "a file that's renamed after it was listed is shipped in the same pass, and in its turn" {
+  append("log", "one\n")
+  Fs.time += 1_000_000_000
+  append("other", "two\n")
+  Fs.list_with_stat.answer_next(:ok(io.list("spool/acme")))
+  io.rename("spool/acme/log", "spool/acme/log.1")
+  if each(true, false) { append("log", "") }
+
+  var shipment = new_shipment()
+  expect shipment.ship_new_lines()
+  expect posted() == ["one\n", "two\n"]
+}
+
+test "a file that's rewritten to the same size is shipped again" {
+  var shipment = new_shipment()
+  for contents in ["one\n", "two\n"] {
+    append("log", "")
+    Fs.time += 1_000_000_000
+    io.open_to_write("spool/acme/log").write_at(0, contents)
+    expect shipment.ship_new_lines()
+  }
+
+  expect posted() == ["one\n", "two\n"]
+}
+
+test "a line stops counting as unfinished when it ends, or its file is removed" {
+  var shipment = new_shipment()
+  for name in ["a", "b"] { append(name, "half") }
+  expect shipment.ship_new_lines() and Tallies.row(0).last() == "2"
+  append("a", "\n")
+  expect shipment.ship_new_lines() and Tallies.row(0).last() == "1"
+  io.remove("spool/acme/b")
+  expect shipment.ship_new_lines() and Tallies.row(0).last() == "0"
+}
+
+test "a problem is logged again if it comes back" with Log = FakeLog.new() {
+  var shipment = new_shipment()
+  for outage in 1..=2 {
+    for _ in 0..3 { expect not shipment.ship_new_lines() }
+    expect Log.lines.size == outage
+    io.make_folders("spool/acme")
+    expect shipment.ship_new_lines()
+    io.remove("spool/acme")
+  }
 }
