@@ -13,14 +13,23 @@ const limits = `{"max_batch_bytes": 20, "fleet": {"lines_per_second": 6, "burst"
 
 data Arrival { tenant: Text, key: Text, body: Text, at: Moment }
 
-// It has every request, including repeats.
-shared type FakeCollector { arrivals: List<Arrival> = [] }
+shared type FakeCollector {
+  arrivals: List<Arrival> = [],  // every request that it stored, including repeats
+  // If this is set, acme's batches get it and aren't stored.
+  answer_for_acme: FakeResponse? = none,
+  turned_away_at: List<Moment> = [],
+}
 
 FakeCollector is Peers {
   fn respond(edit self, request: PeerRequest) -> FakeResponse {
     expect request.route == ["POST"] and request.body.size <= 20 and request.body.ends_with("\n")
     tenant = request.header("x-tenant") else panic("a batch names its tenant")
     key = request.header("idempotency-key") else panic("a batch has a key")
+    if tenant == "acme" and @answer_for_acme is some(answer) {
+      @turned_away_at.push(request.at)
+      return answer
+    }
+
     @arrivals.push(Arrival { tenant, key, body: request.body, at: request.at })
     FakeResponse {}
   }
@@ -174,6 +183,61 @@ test "lines that the collector refused are shipped by the next run" {
   })
 }
 
+test "a tenant whose batch is refused or unanswered holds up nobody else" {
+  with_shipper(() => {
+    Peers.answer_for_acme = each(FakeResponse { status: 400 }, FakeResponse { delay_ms: 60_000 })
+    append("acme", "log", "one\n")
+    _ = start_command(arguments())
+    wait(3s)
+    append("bolt", "log", numbered("b", 20))
+    expect becomes_true(5s, () => stored("bolt") == numbered("b", 20))
+
+    Peers.answer_for_acme = none
+    expect becomes_true(41s, () => stored("acme") == "one\n")
+  })
+}
+
+test "a tenant's backlog leaves the others their own allowance" {
+  with_shipper(() => {
+    append("acme", "log", numbered("a", 1000))
+    _ = start_command(arguments())
+    wait(1m)
+    append("bolt", "log", numbered("b", 4))
+    expect becomes_true(2s, () => stored("bolt") == numbered("b", 4))
+    expect stored("acme").count("\n") >= 117  // It has used its two lines a second.
+  })
+}
+
+// The time from each attempt that the collector turned away to the next.
+fn retry_gaps() -> List<Duration> {
+  times = Peers.turned_away_at
+  List.filled_by(times.size - 1, at => times[at + 1] - times[at])
+}
+
+test "retries slow down to one in 15 to 30 s, and never stop" {
+  with_shipper(() => {
+    Peers.answer_for_acme = FakeResponse { status: 500 }
+    append("acme", "log", "one\n")
+    _ = start_command(arguments())
+    for _ in 0..6 { wait(10m) }  // In a longer wait, the clock would move in jumps.
+    expect retry_gaps().size >= 120
+    expect retry_gaps()[6..].all(gap => 15s <= gap <= 30s + 100ms)
+  })
+}
+
+test "Retry-After is obeyed every time, even when new lines come" {
+  with_shipper(() => {
+    Peers.answer_for_acme = FakeResponse { status: 429, headers: [("retry-after", "60")] }
+    _ = start_command(arguments())
+    for _ in 0..20 {
+      append("acme", "log", "one\n")
+      wait(30s)
+    }
+
+    expect retry_gaps().size == 9 and retry_gaps().all(gap => 60s <= gap <= 61s)
+  })
+}
+
 fn refusal(command: Str) -> Text {
   outcome = run_command(command)
   expect outcome.exit_code == 2
@@ -185,6 +249,7 @@ test "it refuses to start with a bad setting, or beside another shipper" {
     expect refusal(arguments().replace("limits", "absent")).contains("no such file")
     expect refusal(arguments().replace("http", "ftp")).contains("an http or https URL")
     expect refusal(arguments().replace("--state state", "--state spool/acme")).contains("inside")
+    expect refusal(arguments().replace("--state state", "--state .")).contains("inside")
 
     append("acme", "log", numbered("a", 10))
     first = start_command("{arguments()} --once")
