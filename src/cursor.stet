@@ -4,6 +4,7 @@ import codec
 import io
 import json { Json }
 import sha256
+import tasks
 import uuid { Uuid }
 import ./batches { Piece, ends_a_line, is_right, is_unfinished, is_within_one_line }
 
@@ -266,8 +267,9 @@ pub fn Cursor.advance(edit self, bytes: [u8]) {
   @has_unsaved_progress = true
 }
 
+// This works even while the shipper is stopping.
 pub fn Cursor.close(edit self) {
-  if @has_unsaved_progress { as_cleanup(() => @save()) }
+  if @has_unsaved_progress { tasks.uncanceled(forever, () => @save()) }
 }
 
 fn Cursor.save(edit self) {

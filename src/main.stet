@@ -48,7 +48,9 @@ Options is cli.Cli {
 // With --once, a tenant's work ends if a batch fails this many times. Otherwise there's no limit.
 const attempts_if_once = 5
 
-// After a signal, this leaves time to hear back about the batches that are on their way.
+// After a signal, this leaves time to hear back about the batches that are on their way, and then
+// to save the positions and print the report. It's the only limit on those last steps, since the 5
+// s that `as_cleanup` gives may be over before they begin.
 const grace = delivery.send_timeout + 5s
 
 data CannotStart { reason: Text }
@@ -140,7 +142,7 @@ fn run(options: Options) -> u8 {
         () => while tasks.sleep(options.report_every) is :woke { print_report(tenants.size) },
       )
 
-      as_cleanup(() => print_report(tenants.size))
+      tasks.uncanceled(forever, () => print_report(tenants.size))
       code
     })
 

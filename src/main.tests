@@ -366,6 +366,29 @@ test "after SIGTERM, the next run repeats nothing, even a batch that was on its 
   })
 }
 
+test "a batch that's confirmed 9 s after a signal is reported, and isn't repeated" {
+  with_shipper(() => {
+    set_peer("collector", :slow(9500ms))
+    append("acme", "log", "one\n")
+    shipper = start_command(arguments())
+    wait(1s)
+    shipper.signal(:hup)
+    expect shipper.wait_for_exit(10s) == 129 and reported(shipper.stdout(), "acme")[1] == "1"
+    expect ship().exit_code == 0 and Peers.arrivals.size == 1
+  })
+}
+
+test "a signal waits at most 10 s for an answer, and the report is still printed" {
+  with_shipper(() => {
+    set_peer("collector", :stall)
+    append("acme", "log", "one\n")
+    shipper = start_command(arguments())
+    wait(1s)
+    shipper.signal(:term)
+    expect shipper.wait_for_exit(10s) == 143 and reported(shipper.stdout(), "acme")[1] == "0"
+  })
+}
+
 test "the report has what each tenant sent, what waited and what was set aside" {
   with_shipper(() => {
     sim.set_max_delay(0ms)
