@@ -13,6 +13,11 @@ test "a tenant's batches have no more lines than the smaller bucket holds" {
     == ["0 acme 10", "1 bolt 20"]
 }
 
+test "a batch may have as many lines as the largest buckets hold" {
+  text = example.replace(`: 20`, `: 1000000000`).replace(`: 30`, `: 1000000000`)
+  expect parse(text.bytes).tenant_list()[1].limits.max_lines == 1_000_000_000
+}
+
 test "a number out of range is refused" {
   expect refusal(example.replace("100", "0")).contains("max_batch_bytes")
   expect refusal(example.replace("7", each("0", "-7", "0.5", "1000000001")))

@@ -79,3 +79,10 @@ test "a batch that gets no answer isn't confirmed" {
     expect deliver_batch(max_attempts: 1) fails GaveUp {}
   }
 }
+
+test "a refusal's Retry-After counts, however large its body is" {
+  refusal = web.reply(503, "x".repeat(17 << 20), [("retry-after", "120")])
+  with Http = web.FakeHttp { replies: [refusal, web.reply(200)] } {
+    expect deliver_batch(max_attempts: 2) == 2s + 120s
+  }
+}

@@ -43,6 +43,28 @@ test "a tenant who has run out holds up nobody else" {
   }
 }
 
+test "time in the fleet's queue counts as a wait, and a cancel there costs nothing" {
+  sim.set_max_delay(0ms)
+  fast = allowance(1000, 10)
+  with Buckets = new_buckets(allowance(1, 10), [fast, fast, fast]) {
+    _ = tasks.sleep(1s)
+    (first, second, _) = tasks.all(
+      () => pay(0, 5),
+      () => {
+        _ = tasks.sleep(1s)
+        pay(1, 1)
+      },
+      () => {
+        _ = tasks.sleep(2s)
+        expect tasks.limit_waits(1s, () => pay(2, 1)) fails Stopped {}
+      },
+    )
+
+    expect first == Waits { for_fleet: 4s } and second == Waits { for_fleet: 4s }
+    expect tokens(tenant_key(2)) == 10
+  }
+}
+
 test "a stream of small batches doesn't starve a large one" {
   sim.set_max_delay(0ms)
   with Buckets = new_buckets(allowance(10, 100), [allowance(1000, 100), allowance(1000, 100)]) {

@@ -289,6 +289,29 @@ test "a spool that can't be watched is still shipped, and lasting problems are l
   })
 }
 
+test "a tenant's subfolders use up no watches" {
+  with_shipper(() => {
+    for n in 0..20 { write_file("spool/acme/{n}/log", "no\n") }
+    main_host().edit_disk(disk => { disk.max_watches = 5 })
+    shipper = start_command(arguments())
+    wait(3s)
+    append("bolt", "log", "one\n")
+    expect becomes_true(1s, () => stored("bolt") == "one\n") and shipper.stderr() == ""
+  })
+}
+
+test "a watch that failed is started again" {
+  with_shipper(() => {
+    main_host().edit_disk(disk => { disk.max_watches = 0 })
+    _ = start_command(arguments())
+    wait(1s)
+    main_host().edit_disk(disk => { disk.max_watches = none })
+    wait(12s)
+    append("acme", "log", "one\n")
+    expect becomes_true(1s, () => stored("acme") == "one\n")
+  })
+}
+
 test "a rotation during a backlog keeps the lines in order" {
   with_shipper(() => {
     append("acme", "first", numbered("a", 10))
@@ -418,6 +441,15 @@ test "the report counts waits for the fleet, and failed sends" {
     row = reported(ship().stdout, "bolt")
     expect row[..5] == ["bolt", "0", "0", "0", "1"] and row[6] != "0"
     expect row[row.size - 3] == "5"
+  })
+}
+
+test "the report adds up over batches and files" {
+  with_shipper(() => {
+    sim.set_max_delay(0ms)
+    for name in ["a", "b"] { append("acme", name, "1\n2\n3\n{"x".repeat(30)}\nhalf") }
+    expect reported(ship().stdout, "acme")
+      == ["acme", "6", "2", "12", "2", "(3.0s)", "0", "0", "2", "2"]
   })
 }
 
