@@ -130,6 +130,25 @@ def test_rates_through_kills():
             assert lines <= (arrival.at - start) * rate
 
 
+def test_odd_files():
+    """Tenants choose their files' names and times, and one's panic would stop them all."""
+    limits = (10**6, 1000)
+    command = set_up("odd", limits, {"acme": limits, "bolt": limits})
+    names = [b"\xff\xfe", b"two\nlines", b"\x1b[31m", b"%2e%2e", b"a\\b", b" ", b"n" * 255]
+    times = [-(2**31), -1, 0, 1, 2**30, 2**31 - 1, 2**40]
+    for number, (name, modified) in enumerate(zip(names, times)):
+        path = b"odd/spool/acme/" + name
+        append(path, b"x" * MAX_BATCH_BYTES + b"\n%d\n" % number)
+        os.utime(path, (modified, modified))
+    os.link(path, "odd/spool/acme/same file")
+    os.symlink("loop", "odd/spool/acme/loop")
+    append("odd/spool/bolt/log", b"fine\n")
+
+    ship_once(command)
+    assert stored() == {"acme": b"0\n1\n2\n3\n4\n5\n6\n", "bolt": b"fine\n"}
+    assert len(os.listdir("odd/state/acme/set-aside")) == len(names)
+
+
 def test_large_spool():
     most = (10**9, 10**9)
     expected = {f"t{n}": numbered(f"t{n}", 5000) for n in range(200)}
@@ -150,4 +169,5 @@ collector = Collector(("127.0.0.1", int(os.environ["PORT"])), Handler)
 threading.Thread(target=collector.serve_forever, daemon=True).start()
 test_watching()
 test_rates_through_kills()
+test_odd_files()
 test_large_spool()
