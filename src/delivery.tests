@@ -57,6 +57,13 @@ test "Retry-After may be a date" {
   }
 }
 
+test "Retry-After is obeyed for up to a day" {
+  refusal = web.reply(503, headers: [("retry-after", each("86400", "999999999999"))])
+  with Http = web.FakeHttp { replies: [refusal, web.reply(200)] } {
+    expect deliver_batch(max_attempts: 2) == 2s + 24h
+  }
+}
+
 test "Retry-After only holds back the next attempt" {
   refusal = web.reply(429, headers: [("retry-after", "120")])
   with Http = web.FakeHttp { replies: [refusal, web.reply(503), web.reply(200)] } {

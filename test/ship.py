@@ -75,8 +75,8 @@ def ship_once(command):
     subprocess.run(command + ["--once"], check=True, timeout=120, stdout=subprocess.DEVNULL)
 
 
-def wait_until(condition):
-    deadline = time.monotonic() + 8  # This is too soon for a recheck to stand in for the watch.
+def wait_until(condition, seconds=8):  # 8 s is too soon for a recheck to stand in for the watch.
+    deadline = time.monotonic() + seconds
     while not condition():
         assert time.monotonic() < deadline, "timed out"
         time.sleep(0.05)
@@ -106,6 +106,20 @@ def test_watching():
         assert shipper.wait(20) == -signal.SIGTERM
     finally:
         shipper.kill()
+
+
+def test_watching_many_tenants():
+    limits = (10**6, 1000)
+    expected = {f"t{n}": b"line %d\n" % n for n in range(300)}
+    command = set_up("many", limits, {tenant: limits for tenant in expected})
+    shipper = subprocess.Popen(command, stdout=subprocess.DEVNULL)
+    try:
+        for tenant, line in expected.items():
+            append(f"many/spool/{tenant}/log", line)
+        wait_until(lambda: stored() == expected, seconds=60)
+    finally:
+        shipper.kill()
+        shipper.wait()
 
 
 def test_rates_through_kills():
@@ -168,6 +182,7 @@ def test_large_spool():
 collector = Collector(("127.0.0.1", int(os.environ["PORT"])), Handler)
 threading.Thread(target=collector.serve_forever, daemon=True).start()
 test_watching()
+test_watching_many_tenants()
 test_rates_through_kills()
 test_odd_files()
 test_large_spool()
