@@ -98,6 +98,14 @@ pub spec fn may_come_next(piece: Piece, is_inside_line: Bool, limits: batches.Li
   }
 }
 
+// Whether the pieces are what's ahead of the cursor, with no line divided between two of them.
+pub spec fn are_next(pieces: [Piece], cursor: Cursor, limits: batches.Limits) -> Bool {
+  pieces.flat_map(piece => piece.bytes()).is_prefix_of(cursor.ahead) and every at, piece in pieces {
+    may_come_next(piece, at == 0 and cursor.is_inside_line(), limits)
+      and (at == pieces.size - 1 or ends_a_line(piece.bytes()))
+  }
+}
+
 // Returns the next pieces, or an empty list if no more lines are complete.
 pub fn Cursor.next_pieces(edit self, limits: batches.Limits) -> List<Piece> {
   // It skips nothing: the place stays where it was, or else goes back to the beginning.
@@ -112,15 +120,7 @@ pub fn Cursor.next_pieces(edit self, limits: batches.Limits) -> List<Piece> {
 
   // The pieces are the file's bytes from that place on, each exactly once and in order.
   claim if succeeds {
-    result.flat_map(piece => piece.bytes()).is_prefix_of(@ahead)
-      and was_read(@file.name, @offset(), @ahead)
-  }
-
-  claim if succeeds {
-    every at, piece in result {
-      may_come_next(piece, at == 0 and @is_inside_line(), limits)
-        and (at == result.size - 1 or ends_a_line(piece.bytes()))
-    }
+    are_next(result, self, limits) and was_read(@file.name, @offset(), @ahead)
   }
 
   // If the file is left alone meanwhile, no line that's ready is left waiting.

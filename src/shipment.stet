@@ -3,7 +3,7 @@ import io
 import tasks
 import ./batches { Piece }
 import ./config { Tenant }
-import ./cursor { Cursor, may_come_next }
+import ./cursor { Cursor, are_next, may_come_next }
 import ./delivery { Collector }
 import ./limiter { Stopped }
 import ./report { Tallies }
@@ -136,16 +136,25 @@ fn Shipment.ship_up_to(self, edit place: Cursor, size: Int, name: Str) {
   loop {
     if not tasks.yield_now() { fail Stopped {} }
     pieces = place.next_pieces(@tenant.limits)
-    for at, piece in pieces {
-      invariant pieces[at..].flat_map(later => later.bytes()).is_prefix_of(place.ahead)
-      invariant if at < pieces.size {
-        may_come_next(pieces[at], place.is_inside_line(), @tenant.limits)
-      }
+    @ship_pieces(edit place, pieces, name)
+    if pieces.is_empty() or place.offset() >= size { return }
+  }
+}
 
-      @ship_piece(edit place, piece, name)
+fn Shipment.ship_pieces(self, edit place: Cursor, pieces: [Piece], name: Str) {
+  proved require are_next(pieces, place, @tenant.limits)
+  claim Cursor.next_pieces never called
+
+  for at, piece in pieces {
+    invariant pieces[at..].flat_map(later => later.bytes()).is_prefix_of(place.ahead)
+    invariant if at < pieces.size {
+      place.is_inside_line() == (at == 0 and (old place).is_inside_line())
     }
 
-    if pieces.is_empty() or place.offset() >= size { return }
+    prove pieces[at..] == [piece] + pieces[at + 1..]
+    prove pieces[at..].flat_map(later => later.bytes())
+      == piece.bytes() + pieces[at + 1..].flat_map(later => later.bytes())
+    @ship_piece(edit place, piece, name)
   }
 }
 
@@ -168,6 +177,8 @@ fn Shipment.ship_piece(self, edit place: Cursor, piece: Piece, name: Str) {
   claim Collector.deliver.calls.size + Cursor.set_aside.calls.size <= 1
   claim if succeeds {
     place.offset() == (old place).offset() + piece.bytes().size
+      and place.ahead == (old place).ahead[piece.bytes().size..]
+      and place.is_inside_line() == not batches.ends_a_line(piece.bytes())
   } else {
     place.is_at(old place)
   }
