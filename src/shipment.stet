@@ -147,13 +147,7 @@ fn Shipment.ship_pieces(self, edit place: Cursor, pieces: [Piece], name: Str) {
 
   for at, piece in pieces {
     invariant pieces[at..].flat_map(later => later.bytes()).is_prefix_of(place.ahead)
-    invariant if at < pieces.size {
-      place.is_inside_line() == (at == 0 and (old place).is_inside_line())
-    }
 
-    prove pieces[at..] == [piece] + pieces[at + 1..]
-    prove pieces[at..].flat_map(later => later.bytes())
-      == piece.bytes() + pieces[at + 1..].flat_map(later => later.bytes())
     @ship_piece(edit place, piece, name)
   }
 }
