@@ -36,6 +36,8 @@ Spool files:
   dot. Links, subfolders and unlisted tenants are ignored, and a tenant's folder can't be a link out
   of the spool.
 - A tenant sends one batch at a time. Its files go in the order they were last changed, then by name.
+- A file's turn ends once the size that it had when it was opened is reached, so that one that keeps
+  growing doesn't hold up the others.
 - A last line waits for its newline, even with `--once`.
 - A renamed file is followed. A copy is a new file, so copy or compress old logs somewhere else.
 - A file is shipped from its beginning again if it's seen truncated, or if the 1,024 bytes before the
@@ -48,12 +50,13 @@ Spool files:
 
 Failures:
 - A batch that isn't confirmed is never skipped, even after a 4xx. It holds up its own tenant, and
-  is tried again after up to 30 s, or later if the collector's Retry-After says so.
+  is tried again after up to 30 s, or as long as the collector's Retry-After says, up to a day.
 - If the limits are lowered below the size of an unconfirmed batch, it's cut again and gets new keys,
   so its lines may be stored twice.
 - A missing tenant folder, an unreadable file or a damaged position is logged once, and tried again
   at each look. To ship such a file from its beginning, remove the position that the message names.
 - A line isn't set aside if that would leave less than 16 MiB free on the state's disk. Its file
   waits there, and the disk is reported as full. Set-aside files are never removed.
-- A signal lets the batches that are on their way finish, for up to 10 s.
+- A signal lets the batches that are on their way finish, for up to 10 s. The positions are then
+  saved and the report is printed, unless that's still not done 15 s after the signal.
 - Only one shipper can use a state folder, and neither it nor the spool may be inside the other.

@@ -48,26 +48,56 @@ again with the same `idempotency-key` header. **The collector has to drop those 
 will store some lines twice. It can answer one with a 2xx, or with a 409 and `x-already-done: 1`.
 
 ## What's proved
-- The charging rule takes a batch's cost from both buckets if both can afford it, and otherwise
-  changes neither. Making that one step among concurrent tasks is only tested.
+**Allowances**
+- The buckets are made once, empty, with the allowances of the parsed config, and each tenant's id
+  leads to its own. Parsing the config is only tested.
+- A charge reads its tenant's bucket and the fleet's. If both can afford the batch it stores both
+  charged, and otherwise both unchanged. No other code stores a bucket. Making that one step among
+  concurrent tasks is only tested.
 - A refill adds exactly what the rate earns, up to the capacity, and never lowers a bucket.
-- However many charges are tried, they let through no more lines than each bucket held plus what its
-  rate has earned since.
-- Each post, including a retry, follows its own successful charge for that tenant and that many
-  lines, and nothing else uses the network.
-- Splitting the bytes that were read keeps each line whole, exactly once and in order, and leaves
-  over only an unfinished last line. Each batch is within the byte limit and its lines are counted
-  right. Only a line that's over the limit on its own is marked to be set aside.
-- Shipping a batch or a long line moves the place in its file only after delivering it or setting it
-  aside has succeeded.
+- However many charges are tried, one after another, they let through no more lines than each bucket
+  held plus what its rate has earned since.
+- Each HTTP request, including a retry, follows its own single charge for that tenant and that many
+  lines, and nothing else uses the network. That a waiting batch gets its turn is only tested.
+
+**Lines**
+- Splitting keeps each line whole, exactly once and in order, and leaves over only an unfinished
+  last line. Only a line that's over the limit on its own is set aside, up to its newline.
+- Every batch that's posted is whole lines, within its tenant's limits, and counted right.
+- What's posted or set aside is the bytes that a read found at the shipper's place in the file.
+- That place only moves forward past those very bytes, once the collector has confirmed them or
+  they've been written and synced as set aside. A long line is counted and logged before that. The
+  message, and that a line's parts end up together in one file, are only tested.
+- If a file doesn't change during a read, no line that's ready is overlooked, and the place only goes
+  back to the beginning if the bytes before it no longer match their recorded hash. Keeping that hash,
+  and saving and loading the place, are only tested.
+- A turn at a file goes on until it has reached the size that it was given or has no complete line
+  left, and reads no more after that. Choosing the files and their sizes is only tested.
+
+**The collector**
+- A delivery posts just its batch, with its tenant's name and its key. It succeeds only once the
+  collector has answered with a 2xx, or with a 409 that says it has the batch. That those answers are
+  accepted is only tested.
+- A delivery only tries again after a failure, and after a wait that's given the delay found in that
+  failure. Reading Retry-After, and how long the wait really lasts, are only tested.
+
+These are proofs about one run, and say nothing of crashes. They take Stet's standard library as
+given. Handing each tenant's task its own folder and the buckets that were made is only tested.
+
+## What's checked at run time
+- The config's names and ranges, as it's read.
+- That no charge is for more lines than a bucket holds, and that the HTTP client makes no retries of
+  its own. Only a bug could break either, and the shipper would panic.
 
 ## What's only tested
-- Concurrent charges match some one-at-a-time order, and no tenant starves another.
-- Reading on from the right place, through appends, rotation, truncation and restarts, and copying
-  a long line to its file.
-- Each line is stored once and in order, through simulated kills, power cuts, disk faults and
-  network faults.
-- Reading the collector's answers, watching, the config and the report.
+- Concurrent charges match some one-at-a-time order.
+- No tenant is held up by another's backlog, refused batch, broken folder or huge line, apart from
+  the case in NOTES.md of a nearly full state disk.
+- Reading on from the right place, through appends, truncation and restarts, and through a rotation
+  at each of a run's file operations.
+- A repeated batch has the same key, so each line is stored once and in order, through simulated
+  kills, power cuts, disk faults and network faults.
+- Watching, signals and the report.
 
 src/main.tests runs the whole program on a simulated machine, and test/ship.py runs the built one.
 NOTES.md has the open questions and the finer rules.
