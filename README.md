@@ -72,7 +72,7 @@ will store some lines twice. It can answer one with a 2xx, or with a 409 and `x-
   back to the beginning if the bytes before it no longer match their recorded hash. Keeping that hash,
   and saving and loading the place, are only tested.
 - A turn at a file goes on until it has reached the size that it was given or has no complete line
-  left, and reads no more after that. Choosing the files and their sizes is only tested.
+  left. It reads no more once it's at that size. Choosing the files and sizes is only tested.
 
 **The collector**
 - A delivery posts just its batch, with its tenant's name and its key. It succeeds only once the
@@ -81,8 +81,9 @@ will store some lines twice. It can answer one with a 2xx, or with a 409 and `x-
 - A delivery only tries again after a failure, and after a wait that's given the delay found in that
   failure. Reading Retry-After, and how long the wait really lasts, are only tested.
 
-These are proofs about one run, and say nothing of crashes. They take Stet's standard library as
-given. Handing each tenant's task its own folder and the buckets that were made is only tested.
+These proofs are about one run, so they say nothing of crashes, and they take Stet's standard library
+as given. They let any file call or request fail, so that lines do get through is only tested. So is
+handing each tenant's task its own folder and the buckets that were made.
 
 ## What's checked at run time
 - The config's names and ranges, as it's read.
