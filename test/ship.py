@@ -1,6 +1,7 @@
 #!/usr/bin/env python3
 """Runs the built program, $PROGRAM, against a real collector, with real files, time and signals."""
 import collections
+import fcntl
 import http.server
 import json
 import os
@@ -163,6 +164,26 @@ def test_odd_files():
     assert len(os.listdir("odd/state/acme/set-aside")) == len(names)
 
 
+def test_leased_file():
+    """A file's owner can take a lease on it, which makes other programs wait to open it."""
+    limits = (10**6, 1000)
+    command = set_up("lease", limits, {"acme": limits, "bolt": limits})
+    append("lease/spool/acme/log", b"held\n")
+    signal.signal(signal.SIGIO, signal.SIG_IGN)  # This asks for the lease back.
+    with open("lease/spool/acme/log", "rb") as log:
+        fcntl.fcntl(log, fcntl.F_SETLEASE, fcntl.F_WRLCK)
+        shipper = subprocess.Popen(command, stdout=subprocess.DEVNULL)
+        try:
+            wait_until(lambda: fcntl.fcntl(log, fcntl.F_GETLEASE) != fcntl.F_WRLCK)  # It's waiting.
+            append("lease/spool/bolt/log", b"free\n")
+            wait_until(lambda: stored() == {"bolt": b"free\n"})
+            fcntl.fcntl(log, fcntl.F_SETLEASE, fcntl.F_UNLCK)
+            wait_until(lambda: stored() == {"acme": b"held\n", "bolt": b"free\n"})
+        finally:
+            shipper.kill()
+            shipper.wait()
+
+
 def test_large_spool():
     most = (10**9, 10**9)
     expected = {f"t{n}": numbered(f"t{n}", 5000) for n in range(200)}
@@ -185,4 +206,5 @@ test_watching()
 test_watching_many_tenants()
 test_rates_through_kills()
 test_odd_files()
+test_leased_file()
 test_large_spool()
