@@ -155,6 +155,27 @@ test "a missing folder or an unreadable file stops nothing else" {
   })
 }
 
+test "a folder or a file that's slow to open holds up no other tenant, and no signal" {
+  with_shipper(() => {
+    append("acme", "log", "one\n")
+    shipper = start_command(arguments())
+    wait(3s)
+    append("acme", "log", "two\n")
+    main_host().edit_disk(disk => { expect disk.stall(each("spool/acme", "spool/acme/log")) })
+    wait(each(1s, 25s))
+    append("bolt", "log", "three\n")
+    expect becomes_true(1s, () => stored("bolt") == "three\n") and stored("acme") == "one\n"
+
+    if each(true, false) {
+      main_host().edit_disk(disk => { _ = disk.stall(none) })
+      expect becomes_true(11s, () => stored("acme") == "one\ntwo\n")
+    } else {
+      shipper.signal(:term)
+      expect shipper.wait_for_exit(1s) == 143 and shipper.stderr() == ""
+    }
+  })
+}
+
 test "a line that would fill the state's disk waits for room, and stops no other tenant" {
   with_shipper(() => {
     long = "x".repeat(600_000) + "\n"
