@@ -1,4 +1,5 @@
 // Ships one tenant's spool folder, a batch at a time, so that its lines arrive in order.
+import cores
 import io
 import tasks
 import ./batches { Piece }
@@ -58,8 +59,8 @@ fn Shipment.note_problem(edit self, error: io.Error) {
 // Returns false if a file was renamed or removed meanwhile, so that the listing is out of date.
 fn Shipment.ship_listed_files(edit self) -> Bool {
   // Tenants can write here, so it's opened in a way that follows none of their links.
-  folder = io.Folder.open_to_read("{@folders.spool}/{@tenant.name}")
-  entries = folder.list()
+  folder = without_blocking(() => io.Folder.open_to_read("{@folders.spool}/{@tenant.name}"))
+  entries = without_blocking(() => folder.list())
   io.make_folders(@positions())
   if not @forget_removed_files(folder, entries) { return false }
 
@@ -89,7 +90,7 @@ fn Shipment.forget_removed_files(edit self, folder: io.Folder, entries: [io.Entr
 
   // A listing can miss a file that's being renamed. Forgetting that would ship it all again, and
   // going on without it would ship its successor first.
-  present_now = position_names(folder.list())
+  present_now = position_names(without_blocking(() => folder.list()))
   if absent.any(name => present_now.has(name)) { return false }
   for name in absent { io.remove("{@positions()}/{name}", durable: false) }
   true
@@ -105,9 +106,17 @@ fn is_spool_file(entry: io.Entry) -> Bool {
   entry.stat.kind is :file and not entry.name.starts_with(".")
 }
 
+// Lets other tenants carry on while a call waits, as an open does if the file's owner has a lease.
+fn without_blocking<T: Owned>(call: concurrent fn() -> T fails io.Error) -> T {
+  cores.without_blocking(call) catch cores.Interrupted(_) { fail Stopped {} }
+}
+
 // Returns false if the name no longer leads to the file that was listed.
 fn Shipment.ship_file(edit self, folder: io.Folder, entry: io.Entry) -> Bool {
-  file = folder.open(entry.name) catch io.Error { reason: :missing, .. } { return false }
+  file = without_blocking(() => folder.open(entry.name)) catch io.Error { reason: :missing, .. } {
+    return false
+  }
+
   stat = file.stat()
   if not stat.is_same_file(entry.stat) { return false }
 
