@@ -346,6 +346,23 @@ test "a rotation during a backlog keeps the lines in order" {
   })
 }
 
+// This is how logrotate works: it makes the new file, and then tells the service to reopen its log.
+test "a rotated log's last lines go first, though its successor was made before they were written" {
+  with_shipper(() => {
+    append("acme", "log", numbered("a", 6))
+    wait(10ms)
+    on_machine(() => io.rename("spool/acme/log", "spool/acme/log.1"))
+    append("acme", "log", "")
+    _ = start_command(arguments())
+    wait(1s)
+    append("acme", "log.1", "last\n")
+    wait(10ms)
+    append("acme", "log", "first\n")
+    wait(10s)
+    expect stored("acme") == numbered("a", 6) + "last\nfirst\n"
+  })
+}
+
 test "a rotation at any moment of a run loses and repeats nothing" {
   set_time_limit(120s)
   with_shipper(() => {
