@@ -635,3 +635,39 @@ test "matches a simple model, however the lines are written" (writes: [Write; 8]
     expect lines_set_aside("bolt").sorted() == lines.filter(line => line.size > 20).sorted()
   })
 }
+
+// A service writes a few lines. Rotating makes a new log, but it keeps to the old one until it
+// reopens.
+type Service = write | rotate | reopen
+type Pause = brief | long
+
+test "a service's lines arrive in the order written, however its log is rotated during a backlog" (
+  steps: [(Service, Pause); 10],
+) {
+  set_time_limit(120s)
+  with_shipper(() => {
+    var written = numbered("a", 8), open_log = "log"
+    append("acme", open_log, written)
+    _ = start_command(arguments())
+    for number, (step, pause) in steps {
+      wait(if pause is :brief { 10ms } else { 2s })
+      match step {
+        :rotate if open_log == "log" => {
+          open_log = "log.{number}"
+          on_machine(() => io.rename("spool/acme/log", "spool/acme/{open_log}"))
+          append("acme", "log", "")
+          continue
+        }
+        :reopen => open_log = "log"
+        :write | :rotate => {}
+      }
+
+      lines = numbered("{number}-", 3)
+      append("acme", open_log, lines)
+      written.add(lines)
+    }
+
+    wait(25s)
+    expect stored("acme") == written
+  })
+}
