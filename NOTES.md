@@ -36,8 +36,8 @@ Spool files:
   dot. Links, subfolders and unlisted tenants are ignored, and a tenant's folder can't be a link out
   of the spool.
 - A tenant sends one batch at a time. Its files go in the order they were last changed, then by name.
-- A file's turn ends once the size that it had when it was opened is reached, so that one that keeps
-  growing doesn't hold up the others.
+- Each look at a folder ships what its files held when they were listed. Later lines wait for the next
+  look, so a new log doesn't overtake a rotated one, and a growing file doesn't hold up the others.
 - A last line waits for its newline, even with `--once`.
 - A renamed file is followed. A copy is a new file, so copy or compress old logs somewhere else.
 - A file is shipped from its beginning again if it's seen truncated, or if the 1,024 bytes before the

@@ -106,8 +106,9 @@ pub spec fn are_next(pieces: [Piece], cursor: Cursor, limits: batches.Limits) ->
   }
 }
 
-// Returns the next pieces, or an empty list if no more lines are complete.
-pub fn Cursor.next_pieces(edit self, limits: batches.Limits) -> List<Piece> {
+// Returns the next pieces of the file's first `end` bytes, or an empty list if no more lines are
+// complete there.
+pub fn Cursor.next_pieces(edit self, limits: batches.Limits, end: Int) -> List<Piece> {
   // It skips nothing: the place stays where it was, or else goes back to the beginning.
   claim @is_at(old self) or (@offset() == 0 and not @is_inside_line())
 
@@ -123,19 +124,25 @@ pub fn Cursor.next_pieces(edit self, limits: batches.Limits) -> List<Piece> {
     are_next(result, self, limits) and was_read(@file.name, @offset(), @ahead)
   }
 
-  // If the file is left alone meanwhile, no line that's ready is left waiting.
+  // If the file is left alone meanwhile, no line that's ready before `end` is left waiting.
   claim every contents: List<u8> {
     if succeeds and result.is_empty() and io.holds(@file.name, contents) {
-      @offset() <= contents.size
-        and is_unfinished(contents[@offset()..], limits)
-        and (not @is_inside_line() or @offset() == contents.size)
+      @offset() <= contents.size and every stop in @offset()..=min(end, contents.size) {
+        is_unfinished(contents[@offset()..stop], limits)
+          and (not @is_inside_line() or stop == @offset())
+      }
     }
+  }
+
+  // Nothing after `end` is taken, except to repeat a batch that may have arrived.
+  claim if succeeds {
+    @ahead.size <= max(end - @offset(), @position.unconfirmed else 0)
   }
 
   claim never uses files except [files.read]
 
   unread =
-    @peek(if @is_inside_line() { max(copy_size, limits.max_bytes) } else { limits.max_bytes })
+    @peek(if @is_inside_line() { max(copy_size, limits.max_bytes) } else { limits.max_bytes }, end)
 
   // This is asked again, since `peek` may have gone back to the beginning.
   if not @is_inside_line() { return batches.split(unread, limits) }
@@ -156,16 +163,21 @@ spec fn Cursor.has_place_in(self, contents: [u8]) -> Bool {
 
 // Returns the next bytes, without moving past them. If what came before them has changed, the file
 // was truncated or rewritten, and the cursor goes back to its beginning.
-fn Cursor.peek(edit self, max_bytes: Size) -> List<u8> {
+fn Cursor.peek(edit self, max_bytes: Size, end: Int) -> List<u8> {
   // These are what the claims of `next_pieces` rest on.
   claim @is_at(old self) or (@offset() == 0 and not @is_inside_line())
   claim @file.name == old @file.name
   claim if succeeds { result == @ahead and was_read(@file.name, @offset(), result) }
+  claim if succeeds {
+    result.size <= max(end - @offset(), @position.unconfirmed else 0)
+  }
+
   claim every contents: List<u8> {
     if succeeds and io.holds(@file.name, contents) {
       @offset() <= contents.size
         and result.is_prefix_of(contents[@offset()..])
-        and (result.size == min(max_bytes, contents.size - @offset()) or ends_a_line(result))
+        and (result.size >= min(max_bytes, min(end, contents.size) - @offset())
+          or ends_a_line(result))
     }
   }
 
@@ -178,7 +190,8 @@ fn Cursor.peek(edit self, max_bytes: Size) -> List<u8> {
   // The tail is read along with the new bytes, so that the file can't change in between.
   before = min(@position.offset, tail_size)
   start = @position.offset - before
-  var bytes = List.filled((@file.size() - start).clamp(0, before + max_bytes), u8(0))
+  wanted = min(max_bytes, max(end - @position.offset, @position.unconfirmed else 0))
+  var bytes = List.filled((@file.size() - start).clamp(0, before + wanted), u8(0))
   count = @file.read_at(start, edit bytes)
   bytes.truncate(count)
   if bytes.size < before or hash(bytes[..before]) != @position.tail_hash {
@@ -186,7 +199,7 @@ fn Cursor.peek(edit self, max_bytes: Size) -> List<u8> {
     // been refilled with the same lines.
     @position = new_position(@position.created)
     @has_unsaved_progress = true
-    return @peek(max_bytes)
+    return @peek(max_bytes, end)
   }
 
   var unread = bytes.split_off(before)

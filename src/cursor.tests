@@ -1,4 +1,4 @@
-import system { FakeDisk }
+import system { FakeDisk, no_limit }
 import unix
 
 with Fs, Disk, FileInfo, FileControl = FakeDisk.new()
@@ -16,7 +16,7 @@ fn rewrite(text: Str) {
 // Reads all that's new, as one run of the shipper would.
 fn read_on() -> Text {
   var cursor = open_log()
-  bytes = cursor.peek(10_000)
+  bytes = cursor.peek(10_000, no_limit)
   cursor.advance(bytes)
   cursor.close()
   bytes.utf8_lossy()
@@ -25,7 +25,7 @@ fn read_on() -> Text {
 // Begins a batch of all that's new, and crashes. Returns the batch and its key.
 fn send_and_crash() -> (Text, Text) {
   var cursor = open_log()
-  body = cursor.peek(100)
+  body = cursor.peek(100, no_limit)
   (body.utf8_lossy(), cursor.begin_batch(body))
 }
 
@@ -75,6 +75,16 @@ test "an unconfirmed batch is sent again as it was, though the file has grown" {
   first = send_and_crash()
   append("b\n")
   expect send_and_crash() == first
+}
+
+test "a read stops at the end that it's given, unless that would cut an unconfirmed batch" {
+  append("a\nb\n")
+  var cursor = open_log()
+  expect cursor.peek(100, end: 3) == "a\nb".bytes
+
+  _ = send_and_crash()
+  cursor = open_log()
+  expect cursor.peek(100, end: each(0, 2)) == "a\nb\n".bytes
 }
 
 test "different batches have different keys, even with the same lines or the same offset" {
@@ -136,7 +146,7 @@ test "a confirmed batch doesn't limit the next one" {
 fn split_on(saves: Bool = true) -> Text {
   var cursor = open_log(), shipped = ""
   loop {
-    pieces = cursor.next_pieces(batches.Limits { max_bytes: 4, max_lines: 10 })
+    pieces = cursor.next_pieces(batches.Limits { max_bytes: 4, max_lines: 10 }, no_limit)
     if pieces.is_empty() { break }
     for piece in pieces {
       match piece {
@@ -207,7 +217,7 @@ test "a large line that fits is found in a file that was rewritten during a long
   limits = batches.Limits { max_bytes: copy_size * 2, max_lines: 10 }
   append("x".repeat(limits.max_bytes))
   var cursor = open_log()
-  for piece in cursor.next_pieces(limits) { cursor.advance(piece.bytes()) }
+  for piece in cursor.next_pieces(limits, no_limit) { cursor.advance(piece.bytes()) }
   rewrite("y".repeat(copy_size) + "\n")
-  expect cursor.next_pieces(limits) is [:batch(_)]
+  expect cursor.next_pieces(limits, no_limit) is [:batch(_)]
 }

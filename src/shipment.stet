@@ -117,8 +117,8 @@ fn Shipment.ship_file(edit self, folder: io.Folder, entry: io.Entry) -> Bool {
     return false
   }
 
-  stat = file.stat()
-  if not stat.is_same_file(entry.stat) { return false }
+  stat = entry.stat
+  if not file.stat().is_same_file(stat) { return false }
 
   var place = Cursor.open(file, "{@positions()}/{position_name(stat)}")
   @ship_up_to(edit place, stat.size, entry.name) catch e {
@@ -131,20 +131,21 @@ fn Shipment.ship_file(edit self, folder: io.Folder, entry: io.Entry) -> Bool {
   true
 }
 
-// This stops at `size`, so that a file that keeps growing doesn't hold up the tenant's others.
+// `size` is the one in the listing. Later lines wait for the next pass, since another file may have
+// got some before them, and so that a file that keeps growing doesn't hold up the tenant's others.
 fn Shipment.ship_up_to(self, edit place: Cursor, size: Int, name: Str) {
   // It reads on until it has reached `size` or no more lines are complete, and no longer.
   claim if succeeds {
     place.offset() >= size or (last Cursor.next_pieces returned pieces and pieces.is_empty())
   }
 
-  claim before Cursor.next_pieces(reader, _) {
-    not Cursor.next_pieces called or reader.offset() < size
+  claim before Cursor.next_pieces(reader, _, end) {
+    end == size and (not Cursor.next_pieces called or reader.offset() < size)
   }
 
   loop {
     if not tasks.yield_now() { fail Stopped {} }
-    pieces = place.next_pieces(@tenant.limits)
+    pieces = place.next_pieces(@tenant.limits, size)
     @ship_pieces(edit place, pieces, name)
     if pieces.is_empty() or place.offset() >= size { return }
   }
