@@ -1,5 +1,6 @@
 // These tests make one tenant's passes by hand, so that they can choose what each one finds.
-import system { FakeDisk, FakeLog }
+import file_details
+import system { FakeDisk, FakeLog, FileTime }
 import web
 import ./buckets { Allowance }
 import ./limiter { Buckets, FleetQueue }
@@ -73,6 +74,19 @@ test "a rotated file that one listing misses is still finished before its succes
   Fs.list_with_stat.answer_next(:ok(only_the_successor))
   expect shipment.ship_new_lines()
   expect posted() == ["one\n", "two\n", "three\n"]
+}
+
+test "a rotated log goes before its successor if they were last changed in the same clock tick" {
+  append(each("log.1", "log-20270107"), "one\n")
+  append("log", "two\n")
+  tick = FileTime.from_seconds(1_800_000_000)
+  for name in io.list_names("spool/acme") {
+    file_details.set_times("spool/acme/{name}", tick, tick)
+  }
+
+  var shipment = new_shipment()
+  expect shipment.ship_new_lines()
+  expect posted() == ["one\n", "two\n"]
 }
 
 test "a file that's renamed after it was listed is shipped in the same pass, and in its turn" {
