@@ -2,6 +2,7 @@
 import file_details
 import io
 import sim
+import system { FileTime }
 import server/scenarios {
   CommandResult, FakeResponse, PeerRequest, Peers, becomes_true, main_host, peer_address,
   power_loss, read_file, run_command, set_peer, start_command, wait, write_file,
@@ -641,13 +642,24 @@ test "matches a simple model, however the lines are written" (writes: [Write; 8]
 type Service = write | rotate | reopen
 type Pause = brief | long
 
+// Appends to one of acme's files, on a disk whose clock only moves at each tick.
+fn append_by_tick(name: Str, text: Str, tick: Duration) {
+  append("acme", name, text)
+  on_machine(() => {
+    time = FileTime.of(Moment.from_ms(Clock.now().ms() / tick.ms() * tick.ms()))
+    file_details.set_times("spool/acme/{name}", time, time)
+  })
+}
+
 test "a service's lines arrive in the order written, however its log is rotated during a backlog" (
   steps: [(Service, Pause); 10],
+  has_coarse_clock: Bool,
 ) {
   set_time_limit(120s)
   with_shipper(() => {
+    tick = if has_coarse_clock { 1s } else { 1ms }
     var written = numbered("a", 8), open_log = "log"
-    append("acme", open_log, written)
+    append_by_tick(open_log, written, tick)
     _ = start_command(arguments())
     for number, (step, pause) in steps {
       wait(if pause is :brief { 10ms } else { 2s })
@@ -655,7 +667,7 @@ test "a service's lines arrive in the order written, however its log is rotated 
         :rotate if open_log == "log" => {
           open_log = "log.{number}"
           on_machine(() => io.rename("spool/acme/log", "spool/acme/{open_log}"))
-          append("acme", "log", "")
+          append_by_tick("log", "", tick)
           continue
         }
         :reopen => open_log = "log"
@@ -663,7 +675,7 @@ test "a service's lines arrive in the order written, however its log is rotated 
       }
 
       lines = numbered("{number}-", 3)
-      append("acme", open_log, lines)
+      append_by_tick(open_log, lines, tick)
       written.add(lines)
     }
 
