@@ -35,7 +35,8 @@ Spool files:
 - Every regular file directly in a listed tenant's folder is shipped, unless its name begins with a
   dot. Links, subfolders and unlisted tenants are ignored, and a tenant's folder can't be a link out
   of the spool.
-- A tenant sends one batch at a time. Its files go in the order they were last changed, then by name.
+- A tenant sends one batch at a time. Its files go in the order they were last changed, then by name,
+  except that `log.1` or `log-20270107` goes before `log`.
 - Each look at a folder ships what its files held when they were listed. Later lines wait for the next
   look, so a new log doesn't overtake a rotated one, and a growing file doesn't hold up the others.
 - A last line waits for its newline, even with `--once`.

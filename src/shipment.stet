@@ -1,6 +1,7 @@
 // Ships one tenant's spool folder, a batch at a time, so that its lines arrive in order.
 import cores
 import io
+import system { FileTime }
 import tasks
 import ./batches { Piece }
 import ./config { Tenant }
@@ -64,11 +65,10 @@ fn Shipment.ship_listed_files(edit self) -> Bool {
   io.make_folders(@positions())
   if not @forget_removed_files(folder, entries) { return false }
 
-  // The oldest file goes first, so that a rotated log is finished before its successor begins.
   changed = entries.filter(
     entry => is_spool_file(entry) and @finished.get(entry.stat.inode)?.stat != entry.stat
   )
-  for entry in changed.sorted_by(entry => entry.stat.modified) {
+  for entry in changed.sorted_by(turn_order) {
     was_found = @ship_file(folder, entry) catch io.Error(error) {
       if tasks.is_canceled() { fail Stopped {} }
       @note_problem(error)
@@ -101,6 +101,10 @@ fn position_names(entries: [io.Entry]) -> Set<Text> {
 }
 
 fn position_name(stat: io.Stat) -> Text { "{stat.inode}" }
+
+// The oldest file goes first, so that a rotated log is finished before its successor begins. They
+// can have the same time, and then the slash sorts "log" after "log.1" and "log-20270107".
+fn turn_order(entry: io.Entry) -> (FileTime, Text) { (entry.stat.modified, "{entry.name}/") }
 
 fn is_spool_file(entry: io.Entry) -> Bool {
   entry.stat.kind is :file and not entry.name.starts_with(".")

@@ -1,6 +1,6 @@
 // These tests make one tenant's passes by hand, so that they can choose what each one finds.
 import file_details
-import system { FakeDisk, FakeLog, FileTime }
+import system { FakeDisk, FakeLog }
 import web
 import ./buckets { Allowance }
 import ./limiter { Buckets, FleetQueue }
