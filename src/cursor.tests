@@ -98,6 +98,15 @@ test "different batches have different keys, even with the same lines or the sam
   expect Set.of([first, second, third]).size == 3
 }
 
+test "a line gets a new key if its file was seen truncated since the same one was sent" {
+  append("up\n")
+  (_, first) = send_and_crash()
+  rewrite("")
+  expect split_on() == ""
+  append("up\n")
+  expect send_and_crash().1 != first
+}
+
 test "an unconfirmed batch doesn't cut a line of a rewritten file" {
   append("a\n")
   _ = send_and_crash()
