@@ -230,3 +230,35 @@ test "a large line that fits is found in a file that was rewritten during a long
   rewrite("y".repeat(copy_size) + "\n")
   expect cursor.next_pieces(limits, no_limit) is [:batch(_)]
 }
+
+// A run ends with its batch confirmed, or crashes once the collector has stored it.
+type Step = write | empty_and_look | run(is_confirmed: Bool)
+
+test "a collector that drops repeats stores each line that was sent once, though they're all alike" (
+  steps: [Step; 8],
+) {
+  append("")
+  var stored = Map<Text, Int>()         // each batch's size, by its key
+  var sent_earlier = 0, sent_up_to = 0  // before the file was last emptied, and since
+  for step in steps {
+    match step {
+      :write => append("up\n")
+      :empty_and_look => {
+        rewrite("")
+        expect split_on() == ""
+        sent_earlier += replace(edit sent_up_to, 0)
+      }
+      :run(is_confirmed) => {
+        var cursor = open_log()
+        body = cursor.peek(100, no_limit)
+        if body.is_empty() { continue }
+        stored[cursor.begin_batch(body)] = body.size
+        sent_up_to = cursor.offset() + body.size
+        if is_confirmed { cursor.advance(body) }
+        cursor.close()
+      }
+    }
+  }
+
+  expect stored.values().sum() == sent_earlier + sent_up_to
+}
