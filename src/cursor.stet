@@ -19,7 +19,7 @@ const copy_size = 256 << 10
 const reserved_bytes = 16 << 20
 
 data Position {
-  // Stands for this file's contents, and is replaced if the file is.
+  // Stands for this file's contents, and is replaced if they are.
   stream: Uuid,
   // The file's creation time, if the disk keeps one, since a new file can get an old one's inode.
   created: Int?,
@@ -37,8 +37,10 @@ Position is Json { is_saved = true }
 
 fn hash(bytes: [u8]) -> Text { codec.hex(sha256.sha256(bytes)) }
 
+fn new_stream() -> Uuid { uuid.v4(Random.bytes(16)) }
+
 fn new_position(created: Int?) -> Position {
-  Position { stream: uuid.v4(Random.bytes(16)), created, offset: 0, tail_hash: hash([]) }
+  Position { stream: new_stream(), created, offset: 0, tail_hash: hash([]) }
 }
 
 pub type Cursor {
@@ -207,7 +209,18 @@ fn Cursor.peek(edit self, max_bytes: Size, end: Int) -> List<u8> {
 
   // A batch that may have arrived has to be cut in the same place again, even if the file has
   // grown, or the collector couldn't tell that it's a repeat.
-  if @position.unconfirmed is some(size) and unread.get(size - 1) == '\n' { unread.truncate(size) }
+  if @position.unconfirmed is some(size) {
+    if unread.get(size - 1) != '\n' {
+      // That batch is gone, so the same lines in its place would be new ones, and need new keys.
+      @position.stream = new_stream()
+      @position.unconfirmed = none
+      @has_unsaved_progress = true
+      return @peek(max_bytes, end)
+    }
+
+    unread.truncate(size)
+  }
+
   @ahead = proof_only(unread)
   unread
 }
