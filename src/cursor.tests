@@ -190,6 +190,14 @@ test "the end of a line that's too large isn't shipped when it arrives later" {
   expect lines_set_aside() == ["xxxxxx\n"]
 }
 
+test "a line is set aside whole, though its first part's copy was removed to make room" {
+  append("xxxxx")
+  _ = split_on()
+  io.remove_tree("aside")
+  append("y\n")
+  expect split_on() == "" and lines_set_aside() == ["xxxxxy\n"]
+}
+
 test "a line is set aside once, though a crash loses the progress" {
   append("xxxxxxx\n")
   _ = split_on(saves: false)
