@@ -270,3 +270,28 @@ test "a collector that drops repeats stores each line that was sent once, though
 
   expect stored.values().sum() == sent_earlier + sent_up_to
 }
+
+type PartSize = Int where 1 <= it <= 9
+type Tidying = keep | remove | cut_to(PartSize)
+
+test "a line's set-aside file ends up as that line, whatever is tidied away meanwhile" (
+  parts: [(Tidying, PartSize); 4],
+) {
+  var line = "long"
+  append("a\n{line}")
+  expect split_on() == "a\n"
+  for number, (tidying, size) in parts {
+    path: Path = "aside/{io.list_names("aside")[0]}"
+    match tidying {
+      :keep => {}
+      :remove => io.remove(path)
+      :cut_to(kept) => io.save(path, line.first_bytes(kept))
+    }
+
+    part = "{number}".repeat(size) + if number == 3 { "\nb\n" } else { "" }
+    append(part)
+    line.add(part.trim_suffix("b\n"))
+    expect split_on() == if number == 3 { "b\n" } else { "" }
+    expect lines_set_aside() == [line]
+  }
+}
