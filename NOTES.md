@@ -57,7 +57,8 @@ Failures:
 - A missing tenant folder, an unreadable file or a damaged position is logged once, and tried again
   at each look. To ship such a file from its beginning, remove the position that the message names.
 - A line isn't set aside if that would leave less than 16 MiB free on the state's disk. Its file
-  waits there, and the disk is reported as full. Set-aside files are never removed.
+  waits there, and the disk is reported as full. The shipper never removes a set-aside file. If you
+  remove one before its line has ended, the line is copied again from its start.
 - A signal lets the batches that are on their way finish, for up to 10 s. The positions are then
   saved and the report is printed, unless that's still not done 15 s after the signal.
 - Only one shipper can use a state folder, and neither it nor the spool may be inside the other.

@@ -77,7 +77,9 @@ pub fn Cursor.open(take file: io.File, saved_at: Path) -> Cursor {
 // A damaged position is a failure, since starting again would ship the whole file a second time.
 fn load(path: Path) -> Position? {
   contents = io.read(path) catch io.Error { reason: :missing, .. } { return none }
-  json.decode_saved<Position>(contents) catch _ { fail io.error(path, :invalid) }
+  position = json.decode_saved<Position>(contents) catch _ { fail io.error(path, :invalid) }
+  if position.long_line_bytes > position.offset { fail io.error(path, :invalid) }
+  position
 }
 
 pub fn Cursor.offset(self) -> Size { @position.offset }
@@ -262,15 +264,27 @@ pub fn Cursor.set_aside(edit self, part: [u8], folder: Path) -> Path {
   name = "{@position.stream}-{@position.offset - copied}.line"
   path: Path = "{folder}/{name}"
   io.make_folders(folder)
+  if (io.stat(path)?.size else 0) < copied { @copy_line_again(path) }
   line_file = io.open_to_write(path)
+  if line_file.size() < copied { fail line_file.error(:changed) }
   line_file.resize(copied)
-  if Disk.free_space(line_file.handle) is :ok(free) and free - part.size < reserved_bytes {
-    fail line_file.error(:full)
-  }
-
+  check_room(line_file, part.size)
   line_file.write_at(copied, part)
   line_file.sync()
   path
+}
+
+// Restores what had been set aside of the current line, which may have been removed to make room.
+fn Cursor.copy_line_again(self, path: Path) {
+  size = @position.long_line_bytes
+  check_room(io.open_to_write(path), size)
+  io.save_with(path, add => @file.read_with(@position.offset - size, size, add))
+}
+
+fn check_room(file: io.File, bytes: Size) {
+  if Disk.free_space(file.handle) is :ok(free) and free - bytes < reserved_bytes {
+    fail file.error(:full)
+  }
 }
 
 // Moves past the next bytes. That's saved with the next batch, or by `close`.

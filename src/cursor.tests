@@ -116,7 +116,8 @@ test "an unconfirmed batch doesn't cut a line of a rewritten file" {
 
 test "a damaged position isn't taken for a new file" {
   append("a\n")
-  io.save("position", each("", "junk"))
+  impossible = Position { ..new_position(none), long_line_bytes: 1 }
+  io.save("position", each("", "junk", "{json.encode(impossible)}"))
   expect read_on() fails io.Error { reason: :invalid, .. }
 }
 
@@ -221,6 +222,18 @@ test "a part is only set aside if all of it fits beside the reserved room" {
   expect split_on() fails io.Error { reason: :full, .. }
   Fs.free_bytes = (16 << 20) + 100_000
   expect split_on() == "" and lines_set_aside() == ["x".repeat(100_004) + "\n"]
+}
+
+test "a line is only copied again if there's room for that too" {
+  append("x".repeat(100_000))
+  _ = split_on()
+  io.remove_tree("aside")
+  append("\n")
+  Fs.free_bytes = (16 << 20) + 99_999
+  expect split_on() fails io.Error { reason: :full, .. }
+  expect lines_set_aside() == [""]
+  Fs.free_bytes = 17 << 20
+  expect split_on() == "" and lines_set_aside() == ["x".repeat(100_000) + "\n"]
 }
 
 test "a file that's rewritten in the middle of a long line starts afresh" {
