@@ -145,6 +145,23 @@ test "hidden files, subfolders, links and unknown tenants are left alone" {
   })
 }
 
+test "a tenant whose folder is a link gets none of the lines that it leads to" {
+  with_shipper(() => {
+    append("bolt", "log", "private\n")
+    write_file("elsewhere/log", "private\n")
+    stays_in_spool = each(true, false)
+    on_machine(() => {
+      io.remove_tree("spool/acme")
+      target: Path = if stays_in_spool { "bolt" } else { "../elsewhere" }
+      file_details.make_symlink(target, "spool/acme")
+    })
+
+    outcome = ship()
+    expect Peers.arrivals.map(arrival => arrival.tenant) == ["bolt"]
+    expect outcome.exit_code == 1 and outcome.stderr.contains("spool/acme")
+  })
+}
+
 test "a missing folder or an unreadable file stops nothing else" {
   with_shipper(() => {
     on_machine(() => io.remove_tree("spool/acme"))
