@@ -33,8 +33,8 @@ Allowances:
 
 Spool files:
 - Every regular file directly in a listed tenant's folder is shipped, unless its name begins with a
-  dot. Links, subfolders and unlisted tenants are ignored, and a tenant's folder can't be a link out
-  of the spool.
+  dot. Links, subfolders and unlisted tenants are ignored, and a tenant's folder can't be a link.
+  The spool itself can be one, and the shipper has to be allowed to read it.
 - A tenant sends one batch at a time. Its files go in the order they were last changed, then by name,
   except that `log.1` or `log-20270107` goes before `log`.
 - Each look at a folder ships what its files held when they were listed. Later lines wait for the next

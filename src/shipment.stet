@@ -60,7 +60,7 @@ fn Shipment.note_problem(edit self, error: io.Error) {
 // Returns false if a file was renamed or removed meanwhile, so that the listing is out of date.
 fn Shipment.ship_listed_files(edit self) -> Bool {
   // Tenants can write here, so it's opened in a way that follows none of their links.
-  folder = without_blocking(() => io.Folder.open_to_read("{@folders.spool}/{@tenant.name}"))
+  folder = without_blocking(() => io.Folder.open_to_read(@folders.spool).subfolder(@tenant.name))
   entries = without_blocking(() => folder.list())
   io.make_folders(@positions())
   if not @forget_removed_files(folder, entries) { return false }
