@@ -509,6 +509,21 @@ test "the report adds up over batches and files" {
   })
 }
 
+test "the last report has the wait that a signal ended, and the unfinished lines found before it" {
+  with_shipper(() => {
+    sim.set_max_delay(0ms)
+    append("acme", "a", "half")
+    append("acme", "b", "x".repeat(30))
+    append("acme", "c", "1\n2\n3\n")
+    shipper = start_command(arguments())
+    wait(1s)
+    shipper.signal(:term)
+    expect shipper.wait_for_exit(1s) == 143
+    expect reported(shipper.stdout(), "acme")
+      == ["acme", "0", "0", "0", "1", "(1.0s)", "0", "0", "1", "2"]
+  })
+}
+
 test "the report is printed regularly, and at a signal" {
   with_shipper(() => {
     shipper = start_command("{arguments()} --report-every 10s")
