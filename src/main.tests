@@ -524,6 +524,25 @@ test "the last report has the wait that a signal ended, and the unfinished lines
   })
 }
 
+test "whenever a run is stopped, a backlog's reported waits add up to the length of the run" {
+  with_shipper(() => {
+    sim.set_max_delay(0ms)
+    for tenant in ["acme", "bolt"] { append(tenant, "log", "x\n".repeat(100)) }
+    shipper = start_command(arguments())
+    seconds = each(1..=8)
+    wait(1s * seconds)
+    shipper.signal(:term)
+    expect shipper.wait_for_exit(1s) == 143
+    for tenant in ["acme", "bolt"] {
+      row = reported(shipper.stdout(), tenant)
+      waits = row
+        .filter_map(word => try word.strip_suffix("s)"))
+        .map(time => time.trim_prefix("(").to_float() else panic("a time"))
+      expect (waits.sum() - F64(seconds)).abs() < 0.15  // Each of the two is rounded to 0.1 s.
+    }
+  })
+}
+
 test "the report is printed regularly, and at a signal" {
   with_shipper(() => {
     shipper = start_command("{arguments()} --report-every 10s")
