@@ -38,8 +38,9 @@ It prints this run's totals when it ends, and every minute or `--report-every`:
     bolt       20        1     51           1 (0.0s)          1 (0.0s)             0          0           0
 
 A "waited" column has the number of sends that were held for that bucket, and their total wait.
-"Unfinished" counts lines that still lack their newline. A line that's too large for any batch is
-copied to a file in state/TENANT/set-aside, and a message on standard error says where.
+A wait is counted when it ends, or when a signal ends it. "Unfinished" counts lines that still lack
+their newline, in the files that have been read to their end. A line that's too large for any batch
+is copied to a file in state/TENANT/set-aside, and a message on standard error says where.
 
 ## What the collector gets
 Each batch is a POST of whole lines, exactly as they are in the file. The `x-tenant` header names

@@ -58,7 +58,7 @@ type Outcome = accepted | failed(reason: LogLine, retry_after: Duration)
 
 // Every attempt is paid for, or the retries after an outage would all reach the collector at once.
 fn Collector.attempt(self, tenant: Tenant, batch: Batch, key: Str) -> Outcome {
-  claim before post(sender: sender, sent: sent) { limiter.pay(sender.id, sent.lines) returned _ }
+  claim before post(sender: sender, sent: sent) { limiter.pay(sender.id, sent.lines, _) returned _ }
   claim post.calls.size <= 1
   claim before post(client, sender, sent, sent_key) {
     client.retry is none and sender == tenant and sent == batch and sent_key == key
@@ -67,7 +67,13 @@ fn Collector.attempt(self, tenant: Tenant, batch: Batch, key: Str) -> Outcome {
   claim if succeeds { (result is :accepted) == (post returned :accepted) }
   claim never uses network except [post]
 
-  Tallies.add_waits(tenant.id, limiter.pay(tenant.id, batch.lines))
+  var waits = limiter.Waits {}
+  limiter.pay(tenant.id, batch.lines, edit waits) catch e {
+    Tallies.add_waits(tenant.id, waits)
+    fail e
+  }
+
+  Tallies.add_waits(tenant.id, waits)
 
   // A batch that's been paid for is seen through, even if the shipper is stopping.
   tasks.uncanceled(send_timeout, () => post(@client, tenant, batch, key))

@@ -78,20 +78,21 @@ pub data Waits { for_tenant: Duration = 0s, for_fleet: Duration = 0s }
 // The task was canceled while it waited, and nothing was charged.
 pub data Stopped {}
 
-// Holds a batch until both its tenant and the fleet can afford it, and then charges them.
-pub fn pay(tenant: Size, lines: Lines) -> Waits {
+// Holds a batch until both its tenant and the fleet can afford it, and then charges them. The time
+// that it's held is added to `waits`, even if it's stopped.
+pub fn pay(tenant: Size, lines: Lines, edit waits: Waits) {
   claim succeeds == (try_charge returned none)
   claim before try_charge(payer, amount) { payer == tenant and amount == lines }
   claim before try_charge(_, _) { not try_charge returned none }  // It never pays twice.
 
-  var waits = Waits {}
   loop {
     // A batch only joins the queue once its tenant can afford it, so that a tenant who has run out
     // holds up nobody else.
     start = Clock.monotonic()
     if Buckets.get(tenant_key(tenant)).time_to_afford(lines, start) is some(time) {
-      sleep(time)
+      ending = tasks.sleep(time)
       waits.for_tenant += Clock.monotonic() - start
+      if ending is not :woke { fail Stopped {} }
       continue
     }
 
@@ -101,17 +102,14 @@ pub fn pay(tenant: Size, lines: Lines) -> Waits {
         outcome = try_charge(tenant, lines)
         some(:fleet(time)) = outcome else return outcome
         was_held = true
-        sleep(time)
+        if tasks.sleep(time) is not :woke { fail Stopped {} }
       }
-    }) catch tasks.CancelReason(_) {
+    }) catch _ {
+      if was_held { waits.for_fleet += Clock.monotonic() - start }
       fail Stopped {}
     }
 
     if was_held { waits.for_fleet += Clock.monotonic() - start }
-    if shortfall is none { return waits }
+    if shortfall is none { return }
   }
-}
-
-fn sleep(time: Duration) {
-  if tasks.sleep(time) is not :woke { fail Stopped {} }
 }

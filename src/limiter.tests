@@ -15,14 +15,20 @@ fn tokens(key: Int) -> Int {
   lines
 }
 
+fn waits_to_pay(tenant: Size, lines: Lines) -> Waits {
+  var waits = Waits {}
+  pay(tenant, lines, edit waits)
+  waits
+}
+
 with FleetQueue = new_fleet_queue()
 
 test "a batch waits for its tenant, and then for the fleet" {
   sim.set_max_delay(0ms)
   with Buckets = new_buckets(allowance(2, 50), [allowance(5, 50)]) {
-    expect pay(0, 10) == Waits { for_tenant: 2s, for_fleet: 3s }
+    expect waits_to_pay(0, 10) == Waits { for_tenant: 2s, for_fleet: 3s }
     _ = tasks.sleep(1m)
-    expect pay(0, 10) == Waits {}
+    expect waits_to_pay(0, 10) == Waits {}
     expect tokens(fleet_key) == 40 and tokens(tenant_key(0)) == 40
   }
 }
@@ -30,7 +36,7 @@ test "a batch waits for its tenant, and then for the fleet" {
 test "a batch that's canceled while it waits costs nothing" {
   with Buckets = new_buckets(allowance(1, 50), [allowance(5, 50)]) {
     before = (Buckets.get(fleet_key), Buckets.get(tenant_key(0)))
-    expect tasks.limit_waits(each(1s, 5s), () => pay(0, 10)) fails Stopped {}
+    expect tasks.limit_waits(each(1s, 5s), () => waits_to_pay(0, 10)) fails Stopped {}
     expect (Buckets.get(fleet_key), Buckets.get(tenant_key(0))) == before
   }
 }
@@ -38,7 +44,7 @@ test "a batch that's canceled while it waits costs nothing" {
 test "a tenant who has run out holds up nobody else" {
   sim.set_max_delay(0ms)
   with Buckets = new_buckets(allowance(100, 100), [allowance(1, 100), allowance(100, 100)]) {
-    waits = tasks.map_index(2, tenant => pay(tenant, 100))
+    waits = tasks.map_index(2, tenant => waits_to_pay(tenant, 100))
     expect waits == [Waits { for_tenant: 100s }, Waits { for_tenant: 1s }]
   }
 }
@@ -49,14 +55,14 @@ test "time in the fleet's queue counts as a wait, and a cancel there costs nothi
   with Buckets = new_buckets(allowance(1, 10), [fast, fast, fast]) {
     _ = tasks.sleep(1s)
     (first, second, _) = tasks.all(
-      () => pay(0, 5),
+      () => waits_to_pay(0, 5),
       () => {
         _ = tasks.sleep(1s)
-        pay(1, 1)
+        waits_to_pay(1, 1)
       },
       () => {
         _ = tasks.sleep(2s)
-        expect tasks.limit_waits(1s, () => pay(2, 1)) fails Stopped {}
+        expect tasks.limit_waits(1s, () => waits_to_pay(2, 1)) fails Stopped {}
       },
     )
 
@@ -68,7 +74,8 @@ test "time in the fleet's queue counts as a wait, and a cancel there costs nothi
 test "a stream of small batches doesn't starve a large one" {
   sim.set_max_delay(0ms)
   with Buckets = new_buckets(allowance(10, 100), [allowance(1000, 100), allowance(1000, 100)]) {
-    (waits, _) = tasks.all(() => pay(0, 100), () => for _ in 0..500 { _ = pay(1, 1) })
+    (waits, _) =
+      tasks.all(() => waits_to_pay(0, 100), () => for _ in 0..500 { _ = waits_to_pay(1, 1) })
     expect waits.for_fleet <= 10s
   }
 }
@@ -84,7 +91,7 @@ test "tasks that share tenants never get ahead of any allowance" (charges: List<
     _ = tasks.sleep(1m)
     sim.set_max_delay(0ms)
     paid = tasks.map(charges, charge => {
-      _ = pay(charge.tenant, charge.lines)
+      _ = waits_to_pay(charge.tenant, charge.lines)
       (charge, Clock.monotonic())
     })
 

@@ -37,17 +37,16 @@ fn Shipment.set_aside_folder(self) -> Path { "{@folders.state}/{@tenant.name}/se
 // Makes a pass over the folder, and returns true if all that it found was dealt with.
 pub fn Shipment.ship_new_lines(edit self) -> Bool {
   @earlier_problems = replace(edit @problems, Set())
-  loop {
+  var is_done = false
+  while not is_done {
     is_done = @ship_listed_files() catch e {
       if e is io.Error(error) { @note_problem(error) }
-      return false
+      break
     }
-
-    if is_done { break }
   }
 
   Tallies.set_unfinished(@tenant.id, @finished.count((_, file) => file.has_unfinished_line))
-  @problems.is_empty()
+  is_done and @problems.is_empty()
 }
 
 fn Shipment.note_problem(edit self, error: io.Error) {
@@ -131,7 +130,8 @@ fn Shipment.ship_file(edit self, folder: io.Folder, entry: io.Entry) -> Bool {
   }
 
   place.close()
-  @finished[stat.inode] = FinishedFile { stat, has_unfinished_line: place.offset() < stat.size }
+  has_unfinished_line = place.offset() < stat.size or place.is_inside_line()
+  @finished[stat.inode] = FinishedFile { stat, has_unfinished_line }
   true
 }
 
