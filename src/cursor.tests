@@ -308,3 +308,15 @@ test "a line's set-aside file ends up as that line, whatever is tidied away mean
     expect lines_set_aside() == [line]
   }
 }
+
+// Each batch costs some 50 bytes of memory beside its lines.
+test "a read of many tiny batches holds only a thousand at a time, and the rest follow" {
+  append("\n".repeat(2500))
+  limits = batches.Limits { max_bytes: 1 << 20, max_lines: 1 }
+  var cursor = open_log()
+  for expected in [1000, 1000, 500, 0] {
+    pieces = cursor.next_pieces(limits, no_limit)
+    expect pieces.size == expected
+    for piece in pieces { cursor.advance(piece.bytes()) }
+  }
+}
