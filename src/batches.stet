@@ -5,6 +5,9 @@ import ./buckets { Lines }
 // A batch is held in memory, and the upper bound keeps the sums of its sizes well within an Int.
 pub type ByteLimit = Int where 1 <= it <= 1 << 30
 
+// A piece takes some 50 bytes of memory beside its lines, which may be a single byte.
+const max_pieces = 1000
+
 pub data Limits {
   max_bytes: ByteLimit,
   max_lines: Lines,  // A batch with more lines than a bucket holds could never be paid for.
@@ -56,6 +59,7 @@ pub fn split(unread: [u8], limits: Limits) -> List<Piece> {
   claim joined.size <= unread.size and joined == unread[..joined.size]
   claim is_unfinished(unread[joined.size..], limits)
 
+  claim result.size <= max_pieces
   claim every piece in result { is_right(piece, limits) }
 
   // No line is divided between two pieces.
