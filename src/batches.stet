@@ -52,12 +52,13 @@ pub spec fn is_unfinished(bytes: [u8], limits: Limits) -> Bool {
   bytes.size < limits.max_bytes and not bytes.has('\n')
 }
 
-// Splits bytes that begin at the start of a line. Only an unfinished last line is left over.
+// Splits bytes that begin at the start of a line. Only an unfinished last line is left over, unless
+// there are more than `max_pieces`.
 pub fn split(unread: [u8], limits: Limits) -> List<Piece> {
   // The pieces have every byte exactly once and in order, up to what's left over.
   spec joined = result.flat_map(piece => piece.bytes())
   claim joined.size <= unread.size and joined == unread[..joined.size]
-  claim is_unfinished(unread[joined.size..], limits)
+  claim is_unfinished(unread[joined.size..], limits) or result.size == max_pieces
 
   claim result.size <= max_pieces
   claim every piece in result { is_right(piece, limits) }
@@ -66,7 +67,7 @@ pub fn split(unread: [u8], limits: Limits) -> List<Piece> {
   claim every at in 0..result.size - 1 { ends_a_line(result[at].bytes()) }
 
   var pieces = List<Piece>(), done = 0
-  while done < unread.size {
+  while done < unread.size and pieces.size < max_pieces {
     invariant pieces.flat_map(piece => piece.bytes()) == unread[..done]
     invariant every at, piece in pieces {
       ends_a_line(piece.bytes()) or (at == pieces.size - 1 and done == unread.size)
