@@ -116,6 +116,8 @@ fn without_blocking<T: Owned>(call: concurrent fn() -> T fails io.Error) -> T {
 
 // Returns false if the name no longer leads to the file that was listed.
 fn Shipment.ship_file(edit self, folder: io.Folder, entry: io.Entry) -> Bool {
+  claim before Shipment.ship_up_to(_, _, size, _) { size == entry.stat.size }
+
   file = without_blocking(() => folder.open(entry.name)) catch io.Error { reason: :missing, .. } {
     return false
   }
