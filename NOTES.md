@@ -10,9 +10,29 @@
 - **How does the collector take a batch?** The spec doesn't say. It gets an HTTP POST of the lines,
   with no credentials.
 - **How much may a tenant have set aside?** The spec gives no limit, and no line may be lost, so one
-  tenant can use up the room on the state's disk. The last 16 MiB are kept for positions, so the
-  others' batches still go. But until room is made, any tenant's file stops at its next line that's
-  too large, which falls short of rule 6. Closing that takes a quota for each tenant.
+  tenant can use up the room on the state's disk. A sparse file does that at no cost to the tenant.
+  Until room is made, any tenant's file stops at its next line that's too large. The last 16 MiB are
+  kept for positions, but about 4,000 small spool files use those up too, and then nobody's batches
+  go. Both fall short of rule 6. Closing that takes a quota of bytes and files for each tenant.
+- **How should a busy fleet be shared?** Tenants take turns, a batch each, so the share goes by burst
+  and not by the rate that was paid for. Beside a backlog with a burst of 500, on a fleet of 1,000
+  lines a second, a tenant with 100 a second and a burst of 5 got 48. The other way is to take turns
+  by lines, weighted by rate.
+- **How long may a batch take to send?** Each attempt gets 10 s in all, so a batch that needs longer
+  never gets through, and holds up its tenant until the byte limit is lowered. That happens to 30 MB
+  at 2 MB a second. The other way is a setting, or a time that grows with the batch.
+- **Should a batch that's always refused be set aside?** It's tried forever, and holds up its tenant.
+- **Should a file that can't be shipped hold back its tenant's later ones?** It doesn't, so if a rotated
+  log is unreadable or waits for room, its successor's lines go first. Its successor can also go
+  first if a listing misses it during its rename before any of it was shipped, and `log.1` goes before
+  `log.2` if their times are equal. Holding to the order would let one bad file stop the tenant.
+- **May tenants rotate by copying and truncating?** A copy in the folder is shipped again in full, and
+  lines that are truncated or removed before they're read are lost with no message. Rotating by
+  renaming has neither problem. The other way is to ship only names that match a pattern.
+- **Are repeats acceptable after an operator's change?** Lines are stored twice if the limits are
+  lowered below an unconfirmed batch, or if a tenant's files are all away for one look, as under an
+  empty mount point, since their positions are then forgotten. The other ways are to refuse such a
+  config, and to keep a missing file's position for a while.
 
 ## Rules that must always hold
 1. A batch is charged to its tenant and to the fleet together, or to neither.
@@ -48,6 +68,8 @@ Spool files:
 - The shipper never changes or removes a spool file. Lines that are removed before they're read are
   lost, so keep files for longer than the longest backlog.
 - A folder is looked at every 10 s even if no change is noticed.
+- A file that's slow to open, as when its owner has a lease on it, holds up only its own tenant. A
+  disk that stops answering altogether can still hold up everyone.
 
 Failures:
 - A batch that isn't confirmed is never skipped, even after a 4xx. It holds up its own tenant, and

@@ -28,7 +28,8 @@ It exits with 2 if it can't start. With `--once` it exits with 1 if a file could
 batch failed five times.
 
 `burst` is a bucket's capacity. Rates and bursts go from 1 to a billion, and the byte limit up to
-1 GiB. Each busy tenant holds a few open files and a batch or two in memory.
+1 GiB. Each busy tenant holds a few open files, and about three times the byte limit in
+memory. Keep that limit low enough for a batch to be sent and answered in 10 s.
 
 ## The report
 It prints this run's totals when it ends, and every minute or `--report-every`:
@@ -62,18 +63,21 @@ will store some lines twice. It can answer one with a 2xx, or with a 409 and `x-
   lines, and nothing else uses the network. That a waiting batch gets its turn is only tested.
 
 **Lines**
-- Splitting keeps each line whole, exactly once and in order, and leaves over only an unfinished
-  last line. Only a line that's over the limit on its own is set aside, up to its newline.
+- Splitting keeps each line whole, exactly once and in order. It stops at an unfinished last line, or
+  after 1,000 batches and long lines, and the next read goes on from there. Only a line that's over
+  the limit on its own is set aside, up to its newline.
 - Every batch that's posted is whole lines, within its tenant's limits, and counted right.
 - What's posted or set aside is the bytes that a read found at the shipper's place in the file.
 - That place only moves forward past those very bytes, once the collector has confirmed them or
   they've been written and synced as set aside. A long line is counted and logged before that. The
-  message, and that a line's parts end up together in one file, are only tested.
-- If a file doesn't change during a read, no line that's ready is overlooked, and the place only goes
-  back to the beginning if the bytes before it no longer match their recorded hash. Keeping that hash,
-  and saving and loading the place, are only tested.
-- A turn at a file goes on until it has reached the size that it was given or has no complete line
-  left. It reads no more once it's at that size. Choosing the files and sizes is only tested.
+  message, and that a line's parts end up together in one file, even if its start has to be copied
+  again, are only tested.
+- If a file doesn't change during a read, the place only goes back to the beginning if the bytes before
+  it no longer match their recorded hash. That it does go back then is only tested, and so are keeping
+  that hash, and saving and loading the place.
+- A turn at a file takes nothing beyond the size in the folder's listing, except to repeat an
+  unconfirmed batch. If the file doesn't change during a read, the turn overlooks no complete line
+  within that size. Choosing the files and their order is only tested.
 
 **The collector**
 - A delivery posts just its batch, with its tenant's name and its key. It succeeds only once the
@@ -93,12 +97,13 @@ handing each tenant's task its own folder and the buckets that were made.
 
 ## What's only tested
 - Concurrent charges match some one-at-a-time order.
-- No tenant is held up by another's backlog, refused batch, broken folder or huge line, apart from
-  the case in NOTES.md of a nearly full state disk.
+- No tenant is held up by another's backlog, refused batch, broken folder, leased file or huge line,
+  apart from the cases in NOTES.md of a nearly full state disk and a disk that stops answering.
 - Reading on from the right place, through appends, truncation and restarts, and through a rotation
   at each of a run's file operations.
-- A repeated batch has the same key, so each line is stored once and in order, through simulated
-  kills, power cuts, disk faults and network faults.
+- A rotated log's lines go before its successor's, apart from the cases in NOTES.md.
+- A repeated batch has the same key and a new one has a new key, so each line is stored once and in
+  order, through simulated kills, power cuts, disk faults and network faults.
 - Watching, signals and the report.
 
 src/main.tests runs the whole program on a simulated machine, and test/ship.py runs the built one.
