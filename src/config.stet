@@ -1,7 +1,7 @@
 // The operator's file of allowances and limits.
 import json { Json }
 import ./batches { ByteLimit }
-import ./buckets { Allowance }
+import ./buckets { Allowance, Lines }
 
 // A name is also a folder's name and an HTTP header's value.
 pub type TenantName = Text
@@ -15,10 +15,20 @@ fn is_tenant_name(name: Str) -> Bool {
   name.size > 0 and not name.starts_with(".") and name.bytes.all(c => name_characters.has(c))
 }
 
+pub type SetAsideLimit = Int where 4096 <= it <= 1_000_000_000_000
+pub type FileLimit = Int where 1 <= it <= 1_000_000_000
+
+pub data TenantEntry is Json {
+  lines_per_second: Lines,
+  burst: Lines,
+  max_set_aside_bytes: SetAsideLimit = 1 << 30,
+  max_files: FileLimit = 100_000,
+}
+
 pub data Config is Json {
   max_batch_bytes: ByteLimit,
   fleet: Allowance,
-  tenants: Map<TenantName, Allowance>,
+  tenants: Map<TenantName, TenantEntry>,
 } where not tenants.is_empty(), "there has to be a tenant"
 
 pub data Invalid { reason: Text }
@@ -34,13 +44,23 @@ pub data Tenant {
   name: Text,
   allowance: Allowance,
   limits: batches.Limits,
+  quota: Quota,
 }
 
+// How much may be kept for one tenant in the state folder.
+pub data Quota { max_set_aside_bytes: SetAsideLimit, max_files: FileLimit }
+
 pub fn Config.tenant_list(self) -> List<Tenant> {
-  // Every tenant is listed once, at the position that's its id, and has its own allowance.
+  // Every tenant is listed once, at the position that's its id, and has its own allowance and
+  // quota.
   claim result.map(tenant => tenant.name) == @tenants.keys()
   claim every at, tenant in result {
-    tenant.id == at and @tenants.get(tenant.name) == tenant.allowance
+    tenant.id == at
+      and @tenants.get(tenant.name) is some(entry)
+      and tenant.allowance.lines_per_second == entry.lines_per_second
+      and tenant.allowance.burst == entry.burst
+      and tenant.quota.max_set_aside_bytes == entry.max_set_aside_bytes
+      and tenant.quota.max_files == entry.max_files
   }
 
   // A batch is never too large for the collector, or for either bucket ever to pay for.
@@ -51,10 +71,12 @@ pub fn Config.tenant_list(self) -> List<Tenant> {
   }
 
   var tenants = List<Tenant>()
-  for name, allowance in @tenants {
+  for name, entry in @tenants {
+    allowance = Allowance { lines_per_second: entry.lines_per_second, burst: entry.burst }
+    quota = Quota { max_set_aside_bytes: entry.max_set_aside_bytes, max_files: entry.max_files }
     max_lines = min(allowance.burst, @fleet.burst)
     limits = batches.Limits { max_bytes: @max_batch_bytes, max_lines }
-    tenants.push(Tenant { id: tenants.size, name, allowance, limits })
+    tenants.push(Tenant { id: tenants.size, name, allowance, limits, quota })
   }
 
   tenants

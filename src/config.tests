@@ -24,6 +24,33 @@ test "a number out of range is refused" {
     .contains("lines_per_second")
 }
 
+fn with_acme_field(field: Str, value: Int) -> Text {
+  example.replace(`"burst": 10`, `"burst": 10, ` + "\"{field}\": {value}")
+}
+
+test "a tenant may keep 1 GiB of lines and 100,000 positions, unless its entry says otherwise" {
+  bytes = each(4096, 1_000_000_000_000)
+  expect parse(with_acme_field("max_set_aside_bytes", bytes))
+      .tenant_list()
+      .map(tenant => tenant.quota)
+    == [
+      Quota { max_set_aside_bytes: bytes, max_files: 100_000 },
+      Quota { max_set_aside_bytes: 1_073_741_824, max_files: 100_000 },
+    ]
+
+  files = each(1, 1_000_000_000)
+  expect parse(with_acme_field("max_files", files)).tenant_list()[0].quota.max_files == files
+}
+
+test "a quota that's out of range is refused, and the fleet has none" {
+  expect refusal(with_acme_field("max_set_aside_bytes", each(4095, 1_000_000_000_001)))
+    .contains("tenants.acme.max_set_aside_bytes")
+  expect refusal(with_acme_field("max_files", each(0, 1_000_000_001)))
+    .contains("tenants.acme.max_files")
+  expect refusal(example.replace(`"burst": 20`, `"burst": 20, "max_files": 1`))
+    .contains("max_files")
+}
+
 test "a misspelled field is refused" {
   expect refusal(example.replace("burst", "brust")).contains("brust")
 }

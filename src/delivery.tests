@@ -3,6 +3,7 @@ import ./buckets { Allowance }
 import ./limiter { Buckets, FleetQueue }
 import ./report { Tally }
 
+const quota = config.Quota { max_set_aside_bytes: 1 << 30, max_files: 100 }
 const allowance = Allowance { lines_per_second: 1, burst: 10 }
 
 with Buckets = limiter.new_buckets(allowance, [allowance]),
@@ -13,7 +14,7 @@ with Buckets = limiter.new_buckets(allowance, [allowance]),
 fn deliver_batch(max_attempts: Int) -> Duration {
   sim.set_max_delay(0ms)
   limits = batches.Limits { max_bytes: 100, max_lines: 10 }
-  tenant = Tenant { id: 0, name: "acme", allowance, limits }
+  tenant = Tenant { id: 0, name: "acme", allowance, limits, quota }
   client = web.Client { site: web.site("https://collector.example/ingest") }
   start = Clock.monotonic()
   Collector { client, max_attempts }.deliver(tenant, Batch { body: "a\nb\n".bytes, lines: 2 }, "k1")

@@ -6,6 +6,7 @@ import ./buckets { Allowance }
 import ./limiter { Buckets, FleetQueue }
 import ./report { Tally }
 
+const quota = config.Quota { max_set_aside_bytes: 1 << 30, max_files: 100 }
 const allowance = Allowance { lines_per_second: 100, burst: 100 }
 const address = "https://collector.example/ingest"
 
@@ -18,7 +19,7 @@ with Fs, Disk, FileInfo, FileControl = FakeDisk.new(),
 fn new_shipment() -> Shipment {
   limits = batches.Limits { max_bytes: 20, max_lines: 10 }
   Shipment.new(
-    Tenant { id: 0, name: "acme", allowance, limits },
+    Tenant { id: 0, name: "acme", allowance, limits, quota },
     Collector { client: web.Client { site: web.site(address) }, max_attempts: 1 },
     Folders { spool: "spool", state: "state" },
   )
