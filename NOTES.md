@@ -1,34 +1,12 @@
 # Notes
 
 ## Open questions
-- **May a batch be exactly as large as the byte limit?** The spec says that a batch stays "under" the
-  limit, and that a line is set aside if it "exceeds" it. So that a line of exactly that size has
-  somewhere to go, a batch may equal the limit. A line's newline counts, since it's sent.
-- **Is the collector's "so many lines a second" an average, or a limit on every single second?** It's
-  taken as a token bucket's rate, so any T seconds may carry `burst + T × lines_per_second` lines. If
-  it's a limit on every second, choose a fleet rate and burst that add up to it.
-- **How does the collector take a batch?** The spec doesn't say. It gets an HTTP POST of the lines,
-  with no credentials.
 - **How much may a tenant have set aside?** The spec gives no limit, and no line may be lost, so one
   tenant can use up the room on the state's disk. A sparse file does that at no cost to the tenant.
   Until room is made, any tenant's file stops at its next line that's too large. The last 16 MiB are
   kept for positions, but about 4,000 small spool files use those up too, and then nobody's batches
   go. Both fall short of rule 6. Closing that takes a quota of bytes and files for each tenant.
-- **How should a busy fleet be shared?** Tenants take turns, a batch each, so the share goes by burst
-  and not by the rate that was paid for. Beside a backlog with a burst of 500, on a fleet of 1,000
-  lines a second, a tenant with 100 a second and a burst of 5 got 48. The other way is to take turns
-  by lines, weighted by rate.
-- **How long may a batch take to send?** Each attempt gets 10 s in all, so a batch that needs longer
-  never gets through, and holds up its tenant until the byte limit is lowered. That happens to 30 MB
-  at 2 MB a second. The other way is a setting, or a time that grows with the batch.
 - **Should a batch that's always refused be set aside?** It's tried forever, and holds up its tenant.
-- **Should a file that can't be shipped hold back its tenant's later ones?** It doesn't, so if a rotated
-  log is unreadable or waits for room, its successor's lines go first. Its successor can also go
-  first if a listing misses it during its rename before any of it was shipped, and `log.1` goes before
-  `log.2` if their times are equal. Holding to the order would let one bad file stop the tenant.
-- **May tenants rotate by copying and truncating?** A copy in the folder is shipped again in full, and
-  lines that are truncated or removed before they're read are lost with no message. Rotating by
-  renaming has neither problem. The other way is to ship only names that match a pattern.
 - **Are repeats acceptable after an operator's change?** Lines are stored twice if the limits are
   lowered below an unconfirmed batch, or if a tenant's files are all away for one look, as under an
   empty mount point, since their positions are then forgotten. The other ways are to refuse such a
@@ -44,10 +22,14 @@
 
 ## Other rules
 Allowances:
+- A rate is a token bucket's, so any T seconds may carry `burst + T × lines_per_second` lines. For a
+  limit on every single second, choose a fleet rate and burst that add up to it.
+- A batch may be exactly as large as the byte limit. A line's newline counts, since it's sent.
 - Buckets start empty, so a restart earns nobody a new burst, and the first batches wait.
 - A batch has no more lines than the smaller of its two buckets holds.
 - Every attempt to send a batch is charged, including a retry. A line that's set aside costs nothing.
-- Batches whose tenants can afford them take turns at the fleet's bucket, in the order they came.
+- Batches whose tenants can afford them take turns at the fleet's bucket, in the order they came. So
+  a busy fleet is shared by burst, and not by the rate that was paid for.
 - The config is read once, at the start. An unknown field is refused.
 - A tenant's name has only letters, digits, dots, - and _, and doesn't begin with a dot.
 
@@ -59,8 +41,14 @@ Spool files:
   except that `log.1` or `log-20270107` goes before `log`.
 - Each look at a folder ships what its files held when they were listed. Later lines wait for the next
   look, so a new log doesn't overtake a rotated one, and a growing file doesn't hold up the others.
+- A file that can't be shipped doesn't hold back its tenant's later ones, so if a rotated log is
+  unreadable or waits for room, its successor's lines go first. They can also go first if a listing
+  misses it during its rename before any of it was shipped, and `log.1` goes before `log.2` if their
+  times are equal.
 - A last line waits for its newline, even with `--once`.
-- A renamed file is followed. A copy is a new file, so copy or compress old logs somewhere else.
+- A renamed file is followed. A copy is a new file and is shipped in full, so copy or compress old
+  logs somewhere else. Rotating by copying and truncating repeats lines, and can lose some with no
+  message.
 - A file is shipped from its beginning again if it's seen truncated, or if the 1,024 bytes before the
   shipper's place change. So one that's emptied and gets those same bytes back between two looks
   passes for unchanged. On a disk that keeps no creation times, so can a new file that has a removed
@@ -72,6 +60,8 @@ Spool files:
   disk that stops answering altogether can still hold up everyone.
 
 Failures:
+- A batch is an HTTP POST with no credentials, and each attempt gets 10 s in all. One that needs longer
+  never gets through, and holds up its tenant until the byte limit is lowered.
 - A batch that isn't confirmed is never skipped, even after a 4xx. It holds up its own tenant, and
   is tried again after up to 30 s, or as long as the collector's Retry-After says, up to a day.
 - If the limits are lowered below the size of an unconfirmed batch, it's cut again and gets new keys,
