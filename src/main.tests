@@ -734,3 +734,51 @@ test "a service's lines arrive in the order written, however its log is rotated 
     expect stored("acme") == written
   })
 }
+
+// Gives acme's entry in the config one more field.
+fn limit_acme(field: Str, value: Int) {
+  write_file("limits", limits.replace(`"burst": 3`, `"burst": 3, ` + "\"{field}\": {value}"))
+}
+
+fn too_large(letter: Str, size: Int = 21) -> Text { letter.repeat(size - 1) + "\n" }
+
+// Runs the shipper, and returns its exit code and how many lines it set aside for acme and bolt.
+fn ship_and_count_set_aside() -> (Int, Text, Text) {
+  outcome = ship()
+  rows = ["acme", "bolt"].map(tenant => reported(outcome.stdout, tenant).reversed())
+  (outcome.exit_code, rows[0][1], rows[1][1])
+}
+
+test "a line waits while its tenant's set-aside folder is full, in this run and the next" {
+  with_shipper(() => {
+    lines = [too_large("a"), too_large("b"), too_large("c")]
+    append("acme", "log", lines.join("") + "after\n")
+    append("acme", "other", "other\n")
+    append("bolt", "log", too_large("d"))
+    limit_acme("max_set_aside_bytes", 12_287)
+    expect ship_and_count_set_aside() == (1, "2", "1") and stored("acme") == "other\n"
+    expect ship_and_count_set_aside() == (1, "0", "0")
+    expect ship().stderr.contains("max_set_aside_bytes")
+
+    limit_acme("max_set_aside_bytes", 12_288)
+    expect ship_and_count_set_aside() == (0, "1", "0") and stored("acme") == "other\nafter\n"
+    expect lines_set_aside("acme").sorted() == lines
+  })
+}
+
+test "a wait for room to set lines aside is logged once, and ends when the folder is cleared" {
+  with_shipper(() => {
+    limit_acme("max_set_aside_bytes", 4096)
+    for name in ["a", "b", "c"] { append("acme", name, "{too_large(name)}{name}\n") }
+    shipper = start_command(arguments())
+    wait(1m)
+    append("acme", "b", "more\n")
+    wait(1m)
+    expect stored("acme") == "a\n"
+
+    on_machine(() => io.remove_tree("state/acme/set-aside"))
+    expect becomes_true(11s, () => stored("acme") == "a\nc\n")
+    waits = shipper.stderr().lines().filter(line => line.contains("max_set_aside_bytes"))
+    expect waits.size == 1 and waits[0].contains("acme")
+  })
+}
