@@ -782,3 +782,39 @@ test "a wait for room to set lines aside is logged once, and ends when the folde
     expect waits.size == 1 and waits[0].contains("acme")
   })
 }
+
+fn files_kept(folder: Str) -> List<io.Entry> {
+  on_machine(() => io.list("state/acme/{folder}") catch io.Error { reason: :missing, .. } { [] })
+}
+
+type LongSize = Int where 21 <= it <= 9000
+type SmallQuota = Int where 4096 <= it <= 20_000
+data LongWrite { to_other_file: Bool, size: LongSize, ends_line: Bool, limit: SmallQuota }
+
+test "a set-aside folder never grows past its limit, and every line gets there once there's room" (
+  writes: [LongWrite; 6],
+) {
+  set_time_limit(120s)
+  with_shipper(() => {
+    var written = Map<Text, Text>()
+    for number, write in writes {
+      name = if write.to_other_file { "other" } else { "log" }
+      text = "{number}".repeat(write.size) + if write.ends_line { "\n" } else { "" }
+      append("acme", name, text)
+      written.get_or_insert(name, "").add(text)
+      append("bolt", "log", too_large("b"))
+
+      limit_acme("max_set_aside_bytes", write.limit)
+      before = files_kept("set-aside")
+      _ = ship()
+      after = files_kept("set-aside")
+      expect after == before or after.sum(file => file.stat.size.round_up(4096)) <= write.limit
+      expect lines_set_aside("bolt").size == number + 1
+    }
+
+    write_file("limits", limits)
+    expect ship().exit_code == 0
+    expect lines_set_aside("acme").map(line => copy line.trim_suffix("\n")).sorted()
+      == written.values().flat_map(text => text.words().map(line => copy line)).sorted()
+  })
+}
