@@ -19,6 +19,7 @@
 4. Every line of a spool file is shipped or set aside, exactly once and in order.
 5. No batch is over the byte limit, and a line that's over it on its own is set aside and reported.
 6. One tenant's backlog or broken spool never stops another tenant's lines.
+7. What's kept for one tenant never grows past its limits, and reaching them stops nobody else.
 
 ## Other rules
 Allowances:

@@ -7,6 +7,7 @@ import sha256
 import tasks
 import uuid { Uuid }
 import ./batches { Piece, ends_a_line, is_right, is_unfinished, is_within_one_line }
+import ./set_aside { SetAsideFolder }
 
 // How many bytes before the offset have to be unchanged for a file to count as the same one.
 const tail_size = 1024
@@ -14,8 +15,9 @@ const tail_size = 1024
 // A line that's too large is copied this much at a time, since it may not fit in memory.
 const copy_size = 256 << 10
 
-// Setting a line aside leaves this much of the state's disk free. If one tenant's long lines filled
-// it, no tenant could save a position, and so none could send a batch.
+// Setting a line aside leaves this much of the state's disk free, in case it's too small for all
+// the tenants' limits. If it filled, no tenant could save a position, and so none could send a
+// batch.
 const reserved_bytes = 16 << 20
 
 data Position {
@@ -243,7 +245,7 @@ pub fn Cursor.begin_batch(edit self, body: [u8]) -> Text {
 
 // Copies the next bytes, which are a line that's too large or a part of one, to that line's own
 // file in `folder`. Returns the file's path. It's safe to repeat this after a crash.
-pub fn Cursor.set_aside(edit self, part: [u8], folder: Path) -> Path {
+pub fn Cursor.set_aside(edit self, part: [u8], edit folder: SetAsideFolder) -> Path {
   proved require part.is_prefix_of(@ahead)
 
   // The part is written after what's been copied of its line so far, and is then synced.
@@ -258,13 +260,22 @@ pub fn Cursor.set_aside(edit self, part: [u8], folder: Path) -> Path {
       }
   }
 
+  // Nothing is written until the folder has room for all that the line's file will hold.
+  spec line_size = old @position.long_line_bytes + part.size
+  claim before io.File.write_at(_, _, _) { SetAsideFolder.reserve(new_size: line_size) returned _ }
+  claim before Cursor.copy_line_again(_, _) {
+    SetAsideFolder.reserve(new_size: line_size) returned _
+  }
+
   // The stream is saved first, so that a repeat uses the same name.
   if not @is_inside_line() { @save() }
   copied = @position.long_line_bytes
   name = "{@position.stream}-{@position.offset - copied}.line"
-  path: Path = "{folder}/{name}"
-  io.make_folders(folder)
-  if (io.stat(path)?.size else 0) < copied { @copy_line_again(path) }
+  path: Path = "{folder.path}/{name}"
+  size = io.stat(path)?.size else 0
+  folder.reserve(size, copied + part.size)
+  io.make_folders(folder.path)
+  if size < copied { @copy_line_again(path) }
   line_file = io.open_to_write(path)
   if line_file.size() < copied { fail line_file.error(:changed) }
   line_file.resize(copied)
@@ -277,7 +288,9 @@ pub fn Cursor.set_aside(edit self, part: [u8], folder: Path) -> Path {
 // Restores what had been set aside of the current line, which may have been removed to make room.
 fn Cursor.copy_line_again(self, path: Path) {
   size = @position.long_line_bytes
-  check_room(io.open_to_write(path), size)
+  remains = io.open_to_write(path)
+  remains.resize(0)  // Only one copy has been given room.
+  check_room(remains, size)
   io.save_with(path, add => @file.read_with(@position.offset - size, size, add))
 }
 

@@ -1,5 +1,6 @@
 import system { FakeDisk, no_limit }
 import unix
+import ./config
 
 with Fs, Disk, FileInfo, FileControl = FakeDisk.new()
 
@@ -153,15 +154,15 @@ test "a confirmed batch doesn't limit the next one" {
 }
 
 // Deals with all that's new under a limit of 4 bytes, and returns what would be shipped.
-fn split_on(saves: Bool = true) -> Text {
-  var cursor = open_log(), shipped = ""
+fn split_on(saves: Bool = true, limit: config.SetAsideLimit = 1 << 30) -> Text {
+  var cursor = open_log(), shipped = "", folder = SetAsideFolder.new("aside", limit)
   loop {
     pieces = cursor.next_pieces(batches.Limits { max_bytes: 4, max_lines: 10 }, no_limit)
     if pieces.is_empty() { break }
     for piece in pieces {
       match piece {
         :batch(batch) => shipped.add(batch.body.utf8_lossy())
-        :too_large(part) => _ = cursor.set_aside(part, "aside")
+        :too_large(part) => _ = cursor.set_aside(part, edit folder)
       }
 
       cursor.advance(piece.bytes())
@@ -234,6 +235,25 @@ test "a line is only copied again if there's room for that too" {
   expect lines_set_aside() == [""]
   Fs.free_bytes = 17 << 20
   expect split_on() == "" and lines_set_aside() == ["x".repeat(100_000) + "\n"]
+}
+
+test "a line that fills its folder is set aside again after a crash, and the next one waits" {
+  line = "x".repeat(8191) + "\n"
+  append(line)
+  _ = split_on(saves: false, limit: 8192)
+  append("yyyy\n")
+  expect split_on(limit: 8192) fails set_aside.NoRoom {}
+  expect lines_set_aside() == [line]
+}
+
+test "a line is only copied again if all of it is within the limit" {
+  append("x".repeat(4096))
+  _ = split_on()
+  io.remove_tree("aside")
+  append("\n")
+  expect split_on(limit: 8191) fails set_aside.NoRoom {}
+  expect lines_set_aside().is_empty()
+  expect split_on(limit: 8192) == "" and lines_set_aside() == ["x".repeat(4096) + "\n"]
 }
 
 test "a file that's rewritten in the middle of a long line starts afresh" {

@@ -9,6 +9,7 @@ import ./cursor { Cursor, are_next, may_come_next }
 import ./delivery { Collector }
 import ./limiter { Stopped }
 import ./report { Tallies }
+import ./set_aside { NoRoom, SetAsideFolder }
 
 // Each of these has a subfolder for each tenant.
 pub data Folders { spool: Path, state: Path }
@@ -19,6 +20,7 @@ pub type Shipment {
   tenant: Tenant,
   collector: Collector,
   folders: Folders,
+  aside: SetAsideFolder,
   // Each file that has been read to its end, by inode, so that it's only opened again if it
   // changes.
   finished: Map<Int, FinishedFile> = Map(),
@@ -28,15 +30,17 @@ pub type Shipment {
 }
 
 pub fn Shipment.new(tenant: Tenant, collector: Collector, folders: Folders) -> Shipment {
-  Shipment { tenant, collector, folders }
+  aside =
+    SetAsideFolder.new("{folders.state}/{tenant.name}/set-aside", tenant.quota.max_set_aside_bytes)
+  Shipment { tenant, collector, folders, aside }
 }
 
 fn Shipment.positions(self) -> Path { "{@folders.state}/{@tenant.name}/positions" }
-fn Shipment.set_aside_folder(self) -> Path { "{@folders.state}/{@tenant.name}/set-aside" }
 
 // Makes a pass over the folder, and returns true if all that it found was dealt with.
 pub fn Shipment.ship_new_lines(edit self) -> Bool {
   @earlier_problems = replace(edit @problems, Set())
+  @aside.forget_count()  // The operator may have cleared it.
   var is_done = false
   while not is_done {
     is_done = @ship_listed_files() catch e {
@@ -52,8 +56,20 @@ pub fn Shipment.ship_new_lines(edit self) -> Bool {
 fn Shipment.note_problem(edit self, error: io.Error) {
   // Stopping makes file calls fail, which isn't worth reporting.
   if tasks.is_canceled() { return }
-  text = "{error}"
-  if @problems.add(text) and not @earlier_problems.has(text) { Log.line("{@tenant.name}: {error}") }
+  @log_once("{error}", "{error}")
+}
+
+fn Shipment.note_line_waits(edit self, name: Str) {
+  @log_once(
+    "max_set_aside_bytes",
+    "a line of {name} waits to be set aside, since it doesn't fit in max_set_aside_bytes ({@aside.limit})",
+  )
+}
+
+fn Shipment.log_once(edit self, problem: Str, message: LogLine) {
+  if @problems.add(problem) and not @earlier_problems.has(problem) {
+    Log.line("{@tenant.name}: {message}")
+  }
 }
 
 // Returns false if a file was renamed or removed meanwhile, so that the listing is out of date.
@@ -68,9 +84,16 @@ fn Shipment.ship_listed_files(edit self) -> Bool {
     entry => is_spool_file(entry) and @finished.get(entry.stat.inode)?.stat != entry.stat
   )
   for entry in changed.sorted_by(turn_order) {
-    was_found = @ship_file(folder, entry) catch io.Error(error) {
-      if tasks.is_canceled() { fail Stopped {} }
-      @note_problem(error)
+    was_found = @ship_file(folder, entry) catch e {
+      match e {
+        NoRoom(_) => @note_line_waits(entry.name)
+        io.Error(error) => {
+          if tasks.is_canceled() { fail Stopped {} }
+          @note_problem(error)
+        }
+        else => fail e
+      }
+
       continue
     }
 
@@ -139,7 +162,7 @@ fn Shipment.ship_file(edit self, folder: io.Folder, entry: io.Entry) -> Bool {
 
 // `size` is the one in the listing. Later lines wait for the next pass, since another file may have
 // got some before them, and so that a file that keeps growing doesn't hold up the tenant's others.
-fn Shipment.ship_up_to(self, edit place: Cursor, size: Int, name: Str) {
+fn Shipment.ship_up_to(edit self, edit place: Cursor, size: Int, name: Str) {
   // It reads on until it has reached `size` or no more lines are complete, and no longer.
   claim if succeeds {
     place.offset() >= size or (last Cursor.next_pieces returned pieces and pieces.is_empty())
@@ -157,7 +180,7 @@ fn Shipment.ship_up_to(self, edit place: Cursor, size: Int, name: Str) {
   }
 }
 
-fn Shipment.ship_pieces(self, edit place: Cursor, pieces: [Piece], name: Str) {
+fn Shipment.ship_pieces(edit self, edit place: Cursor, pieces: [Piece], name: Str) {
   proved require are_next(pieces, place, @tenant.limits)
   claim Cursor.next_pieces never called
 
@@ -168,7 +191,7 @@ fn Shipment.ship_pieces(self, edit place: Cursor, pieces: [Piece], name: Str) {
   }
 }
 
-fn Shipment.ship_piece(self, edit place: Cursor, piece: Piece, name: Str) {
+fn Shipment.ship_piece(edit self, edit place: Cursor, piece: Piece, name: Str) {
   proved require piece.bytes().is_prefix_of(place.ahead)
     and may_come_next(piece, place.is_inside_line(), @tenant.limits)
 
@@ -177,7 +200,7 @@ fn Shipment.ship_piece(self, edit place: Cursor, piece: Piece, name: Str) {
   claim before Cursor.advance(_, passed) {
     passed == piece.bytes() and match piece {
       :batch(batch) => any Collector.deliver(_, sender, sent, _) returned _ {
-        sender == @tenant and sent == batch and sent.body == passed
+        sender == old @tenant and sent == batch and sent.body == passed
       }
       :too_large(_) => Cursor.set_aside(part: passed) returned _
     }
@@ -203,14 +226,14 @@ fn Shipment.ship_piece(self, edit place: Cursor, piece: Piece, name: Str) {
   // A line that's too large is counted and logged before the cursor enters it.
   claim before Cursor.advance(moved, _) {
     if piece is :too_large(_) and not moved.is_inside_line() {
-      Tallies.add_set_aside(@tenant.id) called and Log.line called
+      Tallies.add_set_aside(old @tenant.id) called and Log.line called
     }
   }
 
   match piece {
     :batch(batch) => @collector.deliver(@tenant, batch, place.begin_batch(batch.body))
     :too_large(part) => {
-      path = place.set_aside(part, @set_aside_folder())
+      path = place.set_aside(part, edit @aside)
       if not place.is_inside_line() {
         Tallies.add_set_aside(@tenant.id)
         Log.line(
