@@ -7,7 +7,7 @@ import sha256
 import tasks
 import uuid { Uuid }
 import ./batches { Piece, ends_a_line, is_right, is_unfinished, is_within_one_line }
-import ./set_aside { SetAsideFolder }
+import ./set_aside { NoRoom, SetAsideFolder }
 
 // How many bytes before the offset have to be unchanged for a file to count as the same one.
 const tail_size = 1024
@@ -273,6 +273,12 @@ pub fn Cursor.set_aside(edit self, part: [u8], edit folder: SetAsideFolder) -> P
   name = "{@position.stream}-{@position.offset - copied}.line"
   path: Path = "{folder.path}/{name}"
   size = io.stat(path)?.size else 0
+
+  // The start of a line that can't be finished would only take room from the tenant's other files.
+  if copied == 0 and not part.ends_with("\n") {
+    if @is_line_over(folder.largest_size(size)) { fail NoRoom {} }
+  }
+
   folder.reserve(size, copied + part.size)
   io.make_folders(folder.path)
   if size < copied { @copy_line_again(path) }
@@ -283,6 +289,20 @@ pub fn Cursor.set_aside(edit self, part: [u8], edit folder: SetAsideFolder) -> P
   line_file.write_at(copied, part)
   line_file.sync()
   path
+}
+
+// Whether the line at the offset already has more than this many bytes.
+fn Cursor.is_line_over(self, max_bytes: Int) -> Bool {
+  var buffer = List.filled(copy_size, u8(0)), size = 0
+  while size <= max_bytes {
+    if not tasks.yield_now() { fail @file.error(:canceled) }
+    count = @file.read_at(@position.offset + size, edit buffer)
+    if count == 0 { return false }
+    if buffer[..count].find('\n') is some(newline) { return size + newline + 1 > max_bytes }
+    size += count
+  }
+
+  true
 }
 
 // Restores what had been set aside of the current line, which may have been removed to make room.

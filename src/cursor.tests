@@ -242,7 +242,16 @@ test "a line that fills its folder is set aside again after a crash, and the nex
   append(line)
   _ = split_on(saves: false, limit: 8192)
   append("yyyy\n")
-  expect split_on(limit: 8192) fails set_aside.NoRoom {}
+  expect split_on(limit: 8192) fails NoRoom {}
+  expect lines_set_aside() == [line]
+}
+
+test "a line is set aside if its blocks fit, and otherwise none of it is" {
+  blocks = each(1, 64, 65, 129)
+  line = "x".repeat(blocks * 4096 - 1) + "\n"
+  append("{line}x{line}")
+  limit = blocks * 4096 * 2 + each(0, 4095)
+  expect split_on(limit: limit) fails NoRoom {}
   expect lines_set_aside() == [line]
 }
 
@@ -251,7 +260,7 @@ test "a line is only copied again if all of it is within the limit" {
   _ = split_on()
   io.remove_tree("aside")
   append("\n")
-  expect split_on(limit: 8191) fails set_aside.NoRoom {}
+  expect split_on(limit: 8191) fails NoRoom {}
   expect lines_set_aside().is_empty()
   expect split_on(limit: 8192) == "" and lines_set_aside() == ["x".repeat(4096) + "\n"]
 }

@@ -783,6 +783,17 @@ test "a wait for room to set lines aside is logged once, and ends when the folde
   })
 }
 
+test "a line that doesn't fit takes none of the room, and isn't reported as set aside" {
+  with_shipper(() => {
+    huge = too_large("a", 8193)
+    append("acme", "a", each(huge, huge.replace("\n", "a")))
+    append("acme", "b", too_large("b", 8192) + "after\n")
+    limit_acme("max_set_aside_bytes", 8192)
+    expect ship_and_count_set_aside() == (1, "1", "0")
+    expect lines_set_aside("acme") == [too_large("b", 8192)] and stored("acme") == "after\n"
+  })
+}
+
 fn files_kept(folder: Str) -> List<io.Entry> {
   on_machine(() => io.list("state/acme/{folder}") catch io.Error { reason: :missing, .. } { [] })
 }

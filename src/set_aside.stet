@@ -47,6 +47,11 @@ fn count_files(folder: Path) -> Int {
   }
 }
 
+// Returns how large one of its files may become, if it now has this size.
+pub fn SetAsideFolder.largest_size(edit self, size: Int) -> Int {
+  (@room() + counted_size(size)).floor_div(block_size) * block_size
+}
+
 // Takes the room for one of its files to go from `size` to `new_size`, before that's written.
 pub fn SetAsideFolder.reserve(edit self, size: Int, new_size: Int) {
   spec growth = counted_size(new_size) - counted_size(size)
