@@ -15,6 +15,7 @@ import ./set_aside { NoRoom, SetAsideFolder }
 pub data Folders { spool: Path, state: Path }
 
 data FinishedFile { stat: io.Stat, has_unfinished_line: Bool }
+data WaitingFile { stat: io.Stat, room: Int }
 
 pub type Shipment {
   tenant: Tenant,
@@ -24,6 +25,9 @@ pub type Shipment {
   // Each file that has been read to its end, by inode, so that it's only opened again if it
   // changes.
   finished: Map<Int, FinishedFile> = Map(),
+  // Each file whose next line didn't fit in the set-aside folder. Measuring a line can take long,
+  // so that's only done again if the file changes or there's more room.
+  waiting: Map<Int, WaitingFile> = Map(),
   // What has gone wrong in this pass and in the last, so that a lasting problem is logged once.
   problems: Set<Text> = Set(),
   earlier_problems: Set<Text> = Set(),
@@ -107,6 +111,7 @@ fn Shipment.ship_listed_files(edit self) -> Bool {
 fn Shipment.forget_removed_files(edit self, folder: io.Folder, entries: [io.Entry]) -> Bool {
   present = position_names(entries)
   @finished.retain((_, file) => present.has(position_name(file.stat)))
+  @waiting.retain((_, file) => present.has(position_name(file.stat)))
   absent = io.list_names(@positions()).filter(name => not present.has(name))
   if absent.is_empty() { return true }
 
@@ -141,16 +146,25 @@ fn without_blocking<T: Owned>(call: concurrent fn() -> T fails io.Error) -> T {
 fn Shipment.ship_file(edit self, folder: io.Folder, entry: io.Entry) -> Bool {
   claim before Shipment.ship_up_to(_, _, size, _) { size == entry.stat.size }
 
+  stat = entry.stat
+  if @waiting.get(stat.inode) is some(earlier) and earlier.stat == stat {
+    if @aside.room() <= earlier.room { fail NoRoom {} }
+  }
+
+  _ = @waiting.swap_remove(stat.inode)
   file = without_blocking(() => folder.open(entry.name)) catch io.Error { reason: :missing, .. } {
     return false
   }
 
-  stat = entry.stat
   if not file.stat().is_same_file(stat) { return false }
 
   var place = Cursor.open(file, "{@positions()}/{position_name(stat)}")
   @ship_up_to(edit place, stat.size, entry.name) catch e {
     place.close()
+    if e is NoRoom(_) {
+      @waiting[stat.inode] = WaitingFile { stat, room: @aside.room() }
+    }
+
     fail e
   }
 

@@ -3,10 +3,11 @@ import file_details
 import system { FakeDisk, FakeLog }
 import web
 import ./buckets { Allowance }
+import ./config { Quota }
 import ./limiter { Buckets, FleetQueue }
 import ./report { Tally }
 
-const quota = config.Quota { max_set_aside_bytes: 1 << 30, max_files: 100 }
+const ample = Quota { max_set_aside_bytes: 1 << 30, max_files: 100 }
 const allowance = Allowance { lines_per_second: 100, burst: 100 }
 const address = "https://collector.example/ingest"
 
@@ -16,7 +17,7 @@ with Fs, Disk, FileInfo, FileControl = FakeDisk.new(),
   FleetQueue = limiter.new_fleet_queue(),
   Tallies = Tally.new("acme")
 
-fn new_shipment() -> Shipment {
+fn new_shipment(quota: Quota = ample) -> Shipment {
   limits = batches.Limits { max_bytes: 20, max_lines: 10 }
   Shipment.new(
     Tenant { id: 0, name: "acme", allowance, limits, quota },
@@ -134,4 +135,21 @@ test "a problem is logged again if it comes back" with Log = FakeLog.new() {
     expect shipment.ship_new_lines()
     io.remove("spool/acme")
   }
+}
+
+test "a line that waits for room is only read again once its file or the room has changed" {
+  var shipment = new_shipment(Quota { ..ample, max_set_aside_bytes: 8192 })
+  append("log", "x".repeat(30) + "\n" + "y".repeat(5000) + "\nafter\n")
+  expect not shipment.ship_new_lines()
+  reads = Disk.read_at_yielding.calls.size
+  expect reads > 0 and not shipment.ship_new_lines() and Disk.read_at_yielding.calls.size == reads
+
+  if each(true, false) {
+    io.remove_tree("state/acme/set-aside")
+  } else {
+    io.open_to_write("spool/acme/log").resize(31)
+    append("log", "after\n")
+  }
+
+  expect shipment.ship_new_lines() and posted() == ["after\n"]
 }
