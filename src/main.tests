@@ -829,3 +829,45 @@ test "a set-aside folder never grows past its limit, and every line gets there o
       == written.values().flat_map(text => text.words().map(line => copy line)).sorted()
   })
 }
+
+test "files beyond max_files wait, while those with positions and other tenants carry on" {
+  with_shipper(() => {
+    for name in ["a", "b", "c"] { append("acme", name, too_large(name)) }
+    append("bolt", "log", too_large("d"))
+    limit_acme("max_files", 2)
+    expect ship_and_count_set_aside() == (1, "2", "1") and files_kept("positions").size == 2
+
+    for name in ["a", "b", "c"] { append("acme", name, "{name}\n") }
+    limit_acme("max_files", each(1, 2))
+    outcome = ship()
+    expect outcome.exit_code == 1 and outcome.stderr.contains("max_files")
+    expect stored("acme") == "a\nb\n" and files_kept("positions").size == 2
+
+    limit_acme("max_files", 3)
+    expect ship_and_count_set_aside() == (0, "1", "0") and stored("acme") == "a\nb\nc\n"
+  })
+}
+
+test "a wait for a position is logged once, and ends when a file is removed" {
+  with_shipper(() => {
+    limit_acme("max_files", 1)
+    for name in ["a", "b", "c"] { append("acme", name, "{name}\n") }
+    shipper = start_command(arguments())
+    wait(1m)
+    expect stored("acme") == "a\n"
+
+    on_machine(() => io.remove("spool/acme/a"))
+    expect becomes_true(1s, () => stored("acme") == "a\nb\n")
+    wait(1m)
+    [message] = shipper.stderr().lines() else panic("there should be one message")
+    expect message.contains("acme") and message.contains("max_files")
+  })
+}
+
+test "a file with no whole line takes no position, and an empty one doesn't wait for one" {
+  with_shipper(() => {
+    limit_acme("max_files", 1)
+    for (name, text) in [("a", "half"), ("b", "b\n"), ("c", "")] { append("acme", name, text) }
+    expect ship().exit_code == 0 and stored("acme") == "b\n"
+  })
+}
