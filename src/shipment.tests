@@ -153,3 +153,47 @@ test "a line that waits for room is only read again once its file or the room ha
 
   expect shipment.ship_new_lines() and posted() == ["after\n"]
 }
+
+type FileNumber = Int where 0 <= it <= 4
+type FewFiles = Int where 1 <= it <= 4
+type Churn = write(FileNumber) | remove(FileNumber) | restart(max_files: FewFiles)
+
+test "positions never grow past max_files, and a file only waits if there's no room" (
+  steps: [Churn; 12],
+) {
+  var max_files: FewFiles = 2, shipment = new_shipment(Quota { ..ample, max_files })
+  var unsent = Map<Int, Text>(), shipped = Set<Int>()  // by each file's number
+  io.make_folders("spool/acme")
+  for number, step in steps {
+    match step {
+      :write(file) => {
+        append("{file}", "{file} {number}\n")
+        unsent.get_or_insert(file, "").add("{file} {number}\n")
+      }
+      :remove(file) => {
+        io.remove("spool/acme/{file}")
+        _ = unsent.swap_remove(file)
+        _ = shipped.swap_remove(file)
+      }
+      :restart(limit) => {
+        max_files = limit
+        shipment = new_shipment(Quota { ..ample, max_files })
+      }
+    }
+
+    kept_before = Fs.files.count((path, _) => path.contains("positions/"))
+    sent_before = posted().size
+    is_done = shipment.ship_new_lines()
+    expect Fs.files.count((path, _) => path.contains("positions/")) <= max(kept_before, max_files)
+
+    for file in 0..=4 {
+      sent = posted()[sent_before..].filter(body => body.starts_with("{file} ")).join("")
+      if sent.is_empty() { continue }
+      expect unsent.swap_remove(file) == sent
+      _ = shipped.add(file)
+    }
+
+    expect is_done == unsent.is_empty()
+    expect unsent.all((file, _) => not shipped.has(file) and shipped.size >= max_files)
+  }
+}
