@@ -8,6 +8,7 @@ import ./config { Tenant }
 import ./cursor { Cursor, are_next, may_come_next }
 import ./delivery { Collector }
 import ./limiter { Stopped }
+import ./positions { Positions, TooManyFiles, position_name }
 import ./report { Tallies }
 import ./set_aside { NoRoom, SetAsideFolder }
 
@@ -20,7 +21,8 @@ data WaitingFile { stat: io.Stat, room: Int }
 pub type Shipment {
   tenant: Tenant,
   collector: Collector,
-  folders: Folders,
+  spool: Path,
+  positions: Positions,
   aside: SetAsideFolder,
   // Each file that has been read to its end, by inode, so that it's only opened again if it
   // changes.
@@ -34,12 +36,15 @@ pub type Shipment {
 }
 
 pub fn Shipment.new(tenant: Tenant, collector: Collector, folders: Folders) -> Shipment {
-  aside =
-    SetAsideFolder.new("{folders.state}/{tenant.name}/set-aside", tenant.quota.max_set_aside_bytes)
-  Shipment { tenant, collector, folders, aside }
+  state: Path = "{folders.state}/{tenant.name}"
+  Shipment {
+    tenant,
+    collector,
+    spool: folders.spool,
+    positions: Positions.new("{state}/positions", tenant.quota.max_files),
+    aside: SetAsideFolder.new("{state}/set-aside", tenant.quota.max_set_aside_bytes),
+  }
 }
-
-fn Shipment.positions(self) -> Path { "{@folders.state}/{@tenant.name}/positions" }
 
 // Makes a pass over the folder, and returns true if all that it found was dealt with.
 pub fn Shipment.ship_new_lines(edit self) -> Bool {
@@ -70,6 +75,13 @@ fn Shipment.note_line_waits(edit self, name: Str) {
   )
 }
 
+fn Shipment.note_file_waits(edit self, name: Str) {
+  @log_once(
+    "max_files",
+    "{name} and any other new files wait, since max_files ({@positions.limit}) has been reached",
+  )
+}
+
 fn Shipment.log_once(edit self, problem: Str, message: LogLine) {
   if @problems.add(problem) and not @earlier_problems.has(problem) {
     Log.line("{@tenant.name}: {message}")
@@ -79,9 +91,8 @@ fn Shipment.log_once(edit self, problem: Str, message: LogLine) {
 // Returns false if a file was renamed or removed meanwhile, so that the listing is out of date.
 fn Shipment.ship_listed_files(edit self) -> Bool {
   // Tenants can write here, so it's opened in a way that follows none of their links.
-  folder = without_blocking(() => io.Folder.open_to_read(@folders.spool).subfolder(@tenant.name))
+  folder = without_blocking(() => io.Folder.open_to_read(@spool).subfolder(@tenant.name))
   entries = without_blocking(() => folder.list())
-  io.make_folders(@positions())
   if not @forget_removed_files(folder, entries) { return false }
 
   changed = entries.filter(
@@ -90,6 +101,7 @@ fn Shipment.ship_listed_files(edit self) -> Bool {
   for entry in changed.sorted_by(turn_order) {
     was_found = @ship_file(folder, entry) catch e {
       match e {
+        TooManyFiles(_) => @note_file_waits(entry.name)
         NoRoom(_) => @note_line_waits(entry.name)
         io.Error(error) => {
           if tasks.is_canceled() { fail Stopped {} }
@@ -112,22 +124,21 @@ fn Shipment.forget_removed_files(edit self, folder: io.Folder, entries: [io.Entr
   present = position_names(entries)
   @finished.retain((_, file) => present.has(position_name(file.stat)))
   @waiting.retain((_, file) => present.has(position_name(file.stat)))
-  absent = io.list_names(@positions()).filter(name => not present.has(name))
+  @positions.list()
+  absent = @positions.absent_from(present)
   if absent.is_empty() { return true }
 
   // A listing can miss a file that's being renamed. Forgetting that would ship it all again, and
   // going on without it would ship its successor first.
   present_now = position_names(without_blocking(() => folder.list()))
   if absent.any(name => present_now.has(name)) { return false }
-  for name in absent { io.remove("{@positions()}/{name}", durable: false) }
+  @positions.forget(absent)
   true
 }
 
 fn position_names(entries: [io.Entry]) -> Set<Text> {
   Set.of(entries.map(entry => position_name(entry.stat)))
 }
-
-fn position_name(stat: io.Stat) -> Text { "{stat.inode}" }
 
 // The oldest file goes first, so that a rotated log is finished before its successor begins. They
 // can have the same time, and then the slash sorts "log" after "log.1" and "log-20270107".
@@ -144,9 +155,10 @@ fn without_blocking<T: Owned>(call: concurrent fn() -> T fails io.Error) -> T {
 
 // Returns false if the name no longer leads to the file that was listed.
 fn Shipment.ship_file(edit self, folder: io.Folder, entry: io.Entry) -> Bool {
-  claim before Shipment.ship_up_to(_, _, size, _) { size == entry.stat.size }
+  claim before Shipment.ship_up_to(_, _, listed) { listed == entry }
 
   stat = entry.stat
+  if stat.size > 0 and not @positions.has_room_for(position_name(stat)) { fail TooManyFiles {} }
   if @waiting.get(stat.inode) is some(earlier) and earlier.stat == stat {
     if @aside.room() <= earlier.room { fail NoRoom {} }
   }
@@ -158,8 +170,8 @@ fn Shipment.ship_file(edit self, folder: io.Folder, entry: io.Entry) -> Bool {
 
   if not file.stat().is_same_file(stat) { return false }
 
-  var place = Cursor.open(file, "{@positions()}/{position_name(stat)}")
-  @ship_up_to(edit place, stat.size, entry.name) catch e {
+  var place = Cursor.open(file, @positions.path_of(position_name(stat)))
+  @ship_up_to(edit place, entry) catch e {
     place.close()
     if e is NoRoom(_) {
       @waiting[stat.inode] = WaitingFile { stat, room: @aside.room() }
@@ -174,23 +186,31 @@ fn Shipment.ship_file(edit self, folder: io.Folder, entry: io.Entry) -> Bool {
   true
 }
 
-// `size` is the one in the listing. Later lines wait for the next pass, since another file may have
-// got some before them, and so that a file that keeps growing doesn't hold up the tenant's others.
-fn Shipment.ship_up_to(edit self, edit place: Cursor, size: Int, name: Str) {
-  // It reads on until it has reached `size` or no more lines are complete, and no longer.
+// Ships up to the size in the listing. Later lines wait for the next pass, since another file may
+// have got some before them, and so that a file that keeps growing doesn't hold up the others.
+fn Shipment.ship_up_to(edit self, edit place: Cursor, entry: io.Entry) {
+  // It reads on until it has reached that size or no more lines are complete, and no longer.
   claim if succeeds {
-    place.offset() >= size or (last Cursor.next_pieces returned pieces and pieces.is_empty())
+    place.offset() >= entry.stat.size
+      or (last Cursor.next_pieces returned pieces and pieces.is_empty())
   }
 
   claim before Cursor.next_pieces(reader, _, end) {
-    end == size and (not Cursor.next_pieces called or reader.offset() < size)
+    end == entry.stat.size and (not Cursor.next_pieces called or reader.offset() < end)
+  }
+
+  // Nothing of a file is sent or set aside until there's room for its position.
+  claim before Shipment.ship_pieces(_, _, _, _) {
+    any Positions.reserve(_, name) returned _ { name == position_name(entry.stat) }
   }
 
   loop {
     if not tasks.yield_now() { fail Stopped {} }
-    pieces = place.next_pieces(@tenant.limits, size)
-    @ship_pieces(edit place, pieces, name)
-    if pieces.is_empty() or place.offset() >= size { return }
+    pieces = place.next_pieces(@tenant.limits, entry.stat.size)
+    if pieces.is_empty() { return }
+    @positions.reserve(position_name(entry.stat))
+    @ship_pieces(edit place, pieces, entry.name)
+    if place.offset() >= entry.stat.size { return }
   }
 }
 
