@@ -871,3 +871,39 @@ test "a file with no whole line takes no position, and an empty one doesn't wait
     expect ship().exit_code == 0 and stored("acme") == "b\n"
   })
 }
+
+test "a file that's away for a run isn't shipped again when it comes back" {
+  with_shipper(() => {
+    append("acme", "log", numbered("a", 5))
+    write_file("unmounted/acme/.keep", "")
+    expect ship().exit_code == 0
+
+    if each(true, false) {
+      on_machine(() => io.rename("spool/acme/log", "away"))
+      expect ship().exit_code == 0
+      on_machine(() => io.rename("away", "spool/acme/log"))
+    } else {
+      _ = run_command("{arguments().replace("--spool spool", "--spool unmounted")} --once")
+    }
+
+    append("acme", "log", "more\n")
+    expect ship().exit_code == 0 and stored("acme") == numbered("a", 5) + "more\n"
+  })
+}
+
+test "a position is kept for 24 hours after its file is first missed, through a power cut" {
+  with_shipper(() => {
+    write_file("spool/acme/log", "one\n")
+    _ = ship()
+    on_machine(() => io.rename("spool/acme/log", "away"))
+    wait(30h)
+    _ = ship()
+    power_loss()
+    wait(24h - 1m)
+    _ = ship()
+    expect files_kept("positions").size == 1
+    wait(2m)
+    _ = ship()
+    expect files_kept("positions").is_empty()
+  })
+}
