@@ -197,3 +197,85 @@ test "positions never grow past max_files, and a file only waits if there's no r
     expect unsent.all((file, _) => not shipped.has(file) and shipped.size >= max_files)
   }
 }
+
+type Absence = write(FileNumber) | move_out_or_back(FileNumber) | wait_13_hours | restart
+
+data ModelFile {
+  number: Int,
+  text: Text,
+  sent: Size = 0,  // It has a position if this isn't 0.
+  away_for: Duration? = none,
+}
+
+// Returns what one pass should send. The files are in the order they were last written.
+fn model_pass(edit files: List<ModelFile>, max_files: Int) -> Text {
+  for edit file in files {
+    if file.away_for is some(time) and time > 24h { file.sent = 0 }
+  }
+
+  var sent = ""
+  for at in 0..files.size {
+    if files[at].away_for is not none { continue }
+    if files[at].sent == 0 and files.count(file => file.sent > 0) == max_files {
+      longest_away = files
+          .filter(file => file.sent > 0 and file.away_for is not none)
+          .max_by(file => file.away_for else 0s)
+        else continue
+      for edit file in files {
+        if file.number == longest_away.number { file.sent = 0 }
+      }
+    }
+
+    sent.add(files[at].text[files[at].sent..])
+    files[at].sent = files[at].text.size
+  }
+
+  sent
+}
+
+test "files that come and go are only sent again after 24 hours away, or if their room was needed" (
+  steps: [Absence; 24],
+  max_files: FewFiles,
+) {
+  var shipment = new_shipment(Quota { ..ample, max_files }), files = List<ModelFile>()
+  io.make_folders("spool/acme")
+  io.make_folders("away")
+  for number, step in steps {
+    var pause = 1m
+    match step {
+      :write(name) => {
+        at = files.find_where(file => file.number == name)
+        var file = if at is some(found) {
+          files.remove(found)
+        } else {
+          ModelFile { number: name, text: "" }
+        }
+
+        path: Path = if file.away_for is none { "spool/acme/{name}" } else { "away/{name}" }
+        io.open_to_write(path).add("{number}\n")
+        file.text.add("{number}\n")
+        files.push(file)
+      }
+      :move_out_or_back(name) => if edit files.first_where(file => file.number == name)
+          is some(file) {
+        if file.away_for is none {
+          io.rename("spool/acme/{name}", "away/{name}")
+          file.away_for = 0s
+        } else {
+          io.rename("away/{name}", "spool/acme/{name}")
+          file.away_for = none
+        }
+      }
+      :wait_13_hours => pause = 13h
+      :restart => shipment = new_shipment(Quota { ..ample, max_files })
+    }
+
+    sent_before = posted().size
+    _ = shipment.ship_new_lines()
+    expect posted()[sent_before..].join("") == model_pass(edit files, max_files)
+    expect io.list_names("state/acme/positions").size == files.count(file => file.sent > 0)
+
+    _ = tasks.sleep(pause)
+    for edit file in files { file.away_for = file.away_for.map(time => time + pause) }
+  }
+}
