@@ -1,16 +1,11 @@
 # Notes
 
 ## Open questions
-- **How much may a tenant have set aside?** The spec gives no limit, and no line may be lost, so one
-  tenant can use up the room on the state's disk. A sparse file does that at no cost to the tenant.
-  Until room is made, any tenant's file stops at its next line that's too large. The last 16 MiB are
-  kept for positions, but about 4,000 small spool files use those up too, and then nobody's batches
-  go. Both fall short of rule 6. Closing that takes a quota of bytes and files for each tenant.
 - **Should a batch that's always refused be set aside?** It's tried forever, and holds up its tenant.
-- **Are repeats acceptable after an operator's change?** Lines are stored twice if the limits are
-  lowered below an unconfirmed batch, or if a tenant's files are all away for one look, as under an
-  empty mount point, since their positions are then forgotten. The other ways are to refuse such a
-  config, and to keep a missing file's position for a while.
+- **How is a file that comes back told from a new one, on a disk that keeps no creation times?** Only
+  by its inode and the 1,024 bytes before the shipper's place. So if a new file gets a removed one's
+  inode within the 24 hours, and has those same bytes, its lines up to that place are skipped. The
+  other way is to ship every file that comes back again in full on such a disk.
 
 ## Rules that must always hold
 1. A batch is charged to its tenant and to the fleet together, or to neither.
@@ -52,13 +47,26 @@ Spool files:
   message.
 - A file is shipped from its beginning again if it's seen truncated, or if the 1,024 bytes before the
   shipper's place change. So one that's emptied and gets those same bytes back between two looks
-  passes for unchanged. On a disk that keeps no creation times, so can a new file that has a removed
-  one's inode and those same bytes.
+  passes for unchanged.
+- A file is missing from the first look that lists its folder without it. One that's only hidden, or
+  whose whole folder is away, isn't missing. The 24 hours go by the system's clock, and start again
+  if it comes back. One that was moved to another disk comes back as a copy.
 - The shipper never changes or removes a spool file. Lines that are removed before they're read are
   lost, so keep files for longer than the longest backlog.
 - A folder is looked at every 10 s even if no change is noticed.
 - A file that's slow to open, as when its owner has a lease on it, holds up only its own tenant. A
   disk that stops answering altogether can still hold up everyone.
+
+What's kept:
+- A file takes a position when its first line is about to go, so an empty file never waits for one.
+- Missing files' positions only give way if that makes room, so not while the files that are there
+  already hold `max_files`.
+- A line that's already too long for the tenant's room takes none of it. One that outgrows the room
+  while it's being written keeps the part that was copied, and waits.
+- The set-aside folder is counted afresh at each look that needs it, with any files that others put
+  there.
+- A wait for either limit names the first file that it holds up, and is only logged again if it ends
+  and comes back.
 
 Failures:
 - A batch is an HTTP POST with no credentials, and each attempt gets 10 s in all. One that needs longer

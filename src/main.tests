@@ -100,7 +100,7 @@ test "a rotated log is finished before its successor begins" {
   })
 }
 
-test "a removed file is forgotten, but not one that's hidden or whose folder is away" {
+test "a removed file is forgotten after a day, but not one that's hidden or whose folder is away" {
   with_shipper(() => {
     for name in ["a", "b", "c"] { append("acme", name, "{name}\n") }
     _ = ship()
@@ -110,9 +110,13 @@ test "a removed file is forgotten, but not one that's hidden or whose folder is 
     })
 
     _ = ship()
+    wait(25h)
+    _ = ship()
     expect on_machine(() => io.list_names("state/acme/positions")).size == 2
 
     on_machine(() => io.rename("spool/acme", "away"))
+    _ = ship()
+    wait(25h)
     _ = ship()
     on_machine(() => {
       io.rename("away", "spool/acme")

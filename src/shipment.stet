@@ -93,7 +93,7 @@ fn Shipment.ship_listed_files(edit self) -> Bool {
   // Tenants can write here, so it's opened in a way that follows none of their links.
   folder = without_blocking(() => io.Folder.open_to_read(@spool).subfolder(@tenant.name))
   entries = without_blocking(() => folder.list())
-  if not @forget_removed_files(folder, entries) { return false }
+  if not @note_missing_files(folder, entries) { return false }
 
   changed = entries.filter(
     entry => is_spool_file(entry) and @finished.get(entry.stat.inode)?.stat != entry.stat
@@ -119,25 +119,32 @@ fn Shipment.ship_listed_files(edit self) -> Bool {
   true
 }
 
-// Returns false, and removes no position, if `entries` turns out to have missed a file.
-fn Shipment.forget_removed_files(edit self, folder: io.Folder, entries: [io.Entry]) -> Bool {
+// Returns false, and changes no position, if `entries` turns out to have missed a file.
+fn Shipment.note_missing_files(edit self, folder: io.Folder, entries: [io.Entry]) -> Bool {
   present = position_names(entries)
   @finished.retain((_, file) => present.has(position_name(file.stat)))
   @waiting.retain((_, file) => present.has(position_name(file.stat)))
   @positions.list()
   absent = @positions.absent_from(present)
-  if absent.is_empty() { return true }
 
-  // A listing can miss a file that's being renamed. Forgetting that would ship it all again, and
-  // going on without it would ship its successor first.
-  present_now = position_names(without_blocking(() => folder.list()))
-  if absent.any(name => present_now.has(name)) { return false }
-  @positions.forget(absent)
+  // A listing can miss a file that's being renamed. Going on without it would ship its successor
+  // first, and might give its position away.
+  if not absent.is_empty() {
+    present_now = position_names(without_blocking(() => folder.list()))
+    if absent.any(name => present_now.has(name)) { return false }
+  }
+
+  @positions.update(present, Clock.now())
   true
 }
 
+// A link or a subfolder may have got a removed file's inode, and mustn't hold on to its position.
 fn position_names(entries: [io.Entry]) -> Set<Text> {
-  Set.of(entries.map(entry => position_name(entry.stat)))
+  Set.of(entries.filter_map(entry => if entry.stat.kind is :file {
+    position_name(entry.stat)
+  } else {
+    none
+  }))
 }
 
 // The oldest file goes first, so that a rotated log is finished before its successor begins. They

@@ -1,6 +1,7 @@
 // These tests make one tenant's passes by hand, so that they can choose what each one finds.
 import file_details
 import system { FakeDisk, FakeLog }
+import unix
 import web
 import ./buckets { Allowance }
 import ./config { Quota }
@@ -196,6 +197,42 @@ test "positions never grow past max_files, and a file only waits if there's no r
     expect is_done == unsent.is_empty()
     expect unsent.all((file, _) => not shipped.has(file) and shipped.size >= max_files)
   }
+}
+
+test "a different file with a missing one's inode is shipped from its beginning" {
+  var shipment = new_shipment()
+  append("log", "one\n")
+  FileInfo.id_of.answer_next(:ok(unix.FileIdentity { mount: 1, created: 100 }))
+  expect shipment.ship_new_lines()
+  io.rename("spool/acme/log", "away")
+  expect shipment.ship_new_lines()
+
+  (created, text) = each((200, "one\ntwo\n"), (100, "uno\ndos\n"))
+  io.open_to_write("away").write_at(0, text)
+  io.rename("away", "spool/acme/log")
+  FileInfo.id_of.answer_next(:ok(unix.FileIdentity { mount: 1, created }))
+  expect shipment.ship_new_lines() and posted() == ["one\n", text]
+}
+
+test "missing files give way, longest missing first, and only if that makes room" {
+  var shipment = new_shipment()
+  for name in ["a", "b", "c", "d"] { append(name, "{name}\n") }
+  expect shipment.ship_new_lines()
+  for name in ["b", "c", "a"] {
+    io.rename("spool/acme/{name}", "./{name}")
+    expect shipment.ship_new_lines()
+    _ = tasks.sleep(1s)
+  }
+
+  append("e", "e\n")
+  shipment = new_shipment(Quota { ..ample, max_files: 1 })
+  expect not shipment.ship_new_lines() and io.list_names("state/acme/positions").size == 4
+  shipment = new_shipment(Quota { ..ample, max_files: 3 })
+  expect shipment.ship_new_lines()
+
+  for name in ["a", "b", "c"] { io.rename("./{name}", "spool/acme/{name}") }
+  shipment = new_shipment()
+  expect shipment.ship_new_lines() and posted()[4..] == ["e\n", "b\n", "c\n"]
 }
 
 type Absence = write(FileNumber) | move_out_or_back(FileNumber) | wait_13_hours | restart
