@@ -19,6 +19,7 @@ shared type FakeCollector {
   // If this is set, acme's batches get it and aren't stored.
   answer_for_acme: FakeResponse? = none,
   turned_away_at: List<Moment> = [],
+  refusals: List<Arrival> = [],  // It refuses any batch that has a line with a !.
 }
 
 FakeCollector is Peers {
@@ -31,7 +32,13 @@ FakeCollector is Peers {
       return answer
     }
 
-    @arrivals.push(Arrival { tenant, key, body: request.body, at: request.at })
+    arrival = Arrival { tenant, key, body: request.body, at: request.at }
+    if request.body.contains("!") {
+      @refusals.push(arrival)
+      return FakeResponse { status: 400 }
+    }
+
+    @arrivals.push(arrival)
     FakeResponse {}
   }
 }
@@ -909,5 +916,23 @@ test "a position is kept for 24 hours after its file is first missed, through a 
     wait(2m)
     _ = ship()
     expect files_kept("positions").is_empty()
+  })
+}
+
+test "a line that the collector refuses is set aside and reported, and the others are stored" {
+  with_shipper(() => {
+    append("bolt", "log", "a\nb\nc!\nd\n" + numbered("e", 6))
+    outcome = ship()
+    expect outcome.exit_code == 0 and stored("bolt") == "a\nb\nd\n" + numbered("e", 6)
+    expect lines_set_aside("bolt") == ["c!\n"]
+    expect Peers.refusals.map(refusal => refusal.body) == ["a\nb\nc!\nd\n", "c!\n", "c!\n", "c!\n"]
+    expect Peers.arrivals.map(arrival => arrival.body.count("\n")) == [2, 4, 3]
+
+    row = reported(outcome.stdout, "bolt")
+    expect row[1] == "9" and row.last_items(3) == ["4", "1", "0"]
+    expect outcome.stderr.contains(
+      `"bolt": the line at byte 4 of log was refused with status 400, and is set aside in "state/bolt/`
+    )
+    expect keeps_to((Peers.arrivals + Peers.refusals).sorted_by(arrival => arrival.at), 5, 10)
   })
 }
