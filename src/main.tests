@@ -19,7 +19,8 @@ shared type FakeCollector {
   // If this is set, acme's batches get it and aren't stored.
   answer_for_acme: FakeResponse? = none,
   turned_away_at: List<Moment> = [],
-  refusals: List<Arrival> = [],  // It refuses any batch that has a line with a !.
+  is_strict: Bool = true,  // If so, it refuses any batch that has a line with a !.
+  refusals: List<Arrival> = [],
 }
 
 FakeCollector is Peers {
@@ -33,7 +34,7 @@ FakeCollector is Peers {
     }
 
     arrival = Arrival { tenant, key, body: request.body, at: request.at }
-    if request.body.contains("!") {
+    if @is_strict and request.body.contains("!") {
       @refusals.push(arrival)
       return FakeResponse { status: 400 }
     }
@@ -934,5 +935,53 @@ test "a line that the collector refuses is set aside and reported, and the other
       `"bolt": the line at byte 4 of log was refused with status 400, and is set aside in "state/bolt/`
     )
     expect keeps_to((Peers.arrivals + Peers.refusals).sorted_by(arrival => arrival.at), 5, 10)
+  })
+}
+
+type LineKind = good | bad | long
+type Tenths = Int where 1 <= it <= 30
+
+test "just the bad lines are set aside and the rest are stored in order, through kills" (
+  kinds: [LineKind; 10],
+  lifetimes: [Tenths; 4],
+) {
+  set_time_limit(120s)
+  with_shipper(() => {
+    lines: List<Text> = List.filled_by(kinds.size, at => match kinds[at] {
+      :good => "{at}\n"
+      :bad => "{at}!\n"
+      :long => too_large("{at}")
+    })
+
+    append("bolt", "log", lines.join(""))
+    set_peer("collector", :slow(200ms))  // So a kill often comes between a request and its answer.
+    for tenths in lifetimes {
+      shipper = start_command(arguments())
+      wait(100ms * tenths)
+      shipper.signal(:kill)
+      _ = shipper.wait_for_exit(1s)
+    }
+
+    expect ship().exit_code == 0
+    expect stored("bolt") == lines.filter(line => line.size == 2).join("")
+    expect lines_set_aside("bolt").sorted() == lines.filter(line => line.size > 2)
+  })
+}
+
+test "whatever fails while a refused line is sought, it's stored or set aside, and never both" {
+  set_time_limit(120s)
+  with_shipper(() => {
+    write_file("spool/acme/log", "a\nb!\nc\n")
+    limit_acme("max_set_aside_bytes", 4096)
+    _ = simulate(ship)
+
+    append("acme", "log", "d\n")
+    Peers.is_strict = each(true, false)
+    expect ship().exit_code == 0
+    if Peers.is_strict or not lines_set_aside("acme").is_empty() {
+      expect stored("acme") == "a\nc\nd\n" and lines_set_aside("acme") == ["b!\n"]
+    } else {
+      expect stored("acme") == "a\nb!\nc\nd\n"
+    }
   })
 }
