@@ -1,7 +1,10 @@
 # Notes
 
 ## Open questions
-- **Should a batch that's always refused be set aside?** It's tried forever, and holds up its tenant.
+- **Should a collector that refuses every line stop the shipper?** A 400 or a 422 is always taken to
+  be about the lines. So if a misconfigured collector gives one to every request, each tenant's lines
+  are set aside one at a time, up to its `max_set_aside_bytes`, and nothing sends them again. The
+  other way is to hold a tenant after some number of lines in a row.
 - **How is a file that comes back told from a new one, on a disk that keeps no creation times?** Only
   by its inode and the 1,024 bytes before the shipper's place. So if a new file gets a removed one's
   inode within the 24 hours, and has those same bytes, its lines up to that place are skipped. The
@@ -11,10 +14,12 @@
 1. A batch is charged to its tenant and to the fleet together, or to neither.
 2. No batch is sent until it's paid for, so neither a tenant nor the fleet outruns its allowance.
 3. A refill never takes a bucket above its capacity, or below its earlier level.
-4. Every line of a spool file is shipped or set aside, exactly once and in order.
+4. Every line of a spool file is stored or set aside, exactly once and in order, even if the shipper
+   is killed while seeking a refused line.
 5. No batch is over the byte limit, and a line that's over it on its own is set aside and reported.
 6. One tenant's backlog or broken spool never stops another tenant's lines.
 7. What's kept for one tenant never grows past its limits, and reaching them stops nobody else.
+8. No line that the collector would accept alone is set aside for its neighbor's refusal.
 
 ## Other rules
 Allowances:
@@ -23,7 +28,7 @@ Allowances:
 - A batch may be exactly as large as the byte limit. A line's newline counts, since it's sent.
 - Buckets start empty, so a restart earns nobody a new burst, and the first batches wait.
 - A batch has no more lines than the smaller of its two buckets holds.
-- Every attempt to send a batch is charged, including a retry. A line that's set aside costs nothing.
+- Every attempt to send a batch is charged, including a retry. Setting a line aside costs nothing.
 - Batches whose tenants can afford them take turns at the fleet's bucket, in the order they came. So
   a busy fleet is shared by burst, and not by the rate that was paid for.
 - The config is read once, at the start. An unknown field is refused.
@@ -71,8 +76,13 @@ What's kept:
 Failures:
 - A batch is an HTTP POST with no credentials, and each attempt gets 10 s in all. One that needs longer
   never gets through, and holds up its tenant until the byte limit is lowered.
-- A batch that isn't confirmed is never skipped, even after a 4xx. It holds up its own tenant, and
-  is tried again after up to 30 s, or as long as the collector's Retry-After says, up to a day.
+- A batch that fails with anything but a 400 or a 422 is never skipped. It holds up its own tenant,
+  and is tried again after up to 30 s, or as long as the collector's Retry-After says, up to a day.
+- After a refusal, half of the lines that are still in doubt go as soon as they're paid for and any
+  Retry-After is over. A lone line is tried again like any failed batch, with the same key.
+- A lone line's three refusals have to come in one run, with no other failure between them. They
+  count toward the five failures of a `--once`. After the third it's never sent again, even if it has
+  to wait for room.
 - If the limits are lowered below the size of an unconfirmed batch, it's cut again and gets new keys,
   so its lines may be stored twice.
 - A missing tenant folder, an unreadable file or a damaged position is logged once, and tried again

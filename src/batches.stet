@@ -81,7 +81,7 @@ pub fn split(unread: [u8], limits: Limits) -> List<Piece> {
   pieces
 }
 
-fn first_piece(unread: [u8], limits: Limits) -> Piece? {
+pub fn first_piece(unread: [u8], limits: Limits) -> Piece? {
   claim (result is none) == is_unfinished(unread, limits)
   claim if result is some(piece) {
     0 < piece.bytes().size <= unread.size

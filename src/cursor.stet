@@ -6,7 +6,7 @@ import json { Json }
 import sha256
 import tasks
 import uuid { Uuid }
-import ./batches { Piece, ends_a_line, is_right, is_unfinished, is_within_one_line }
+import ./batches { Batch, Piece, ends_a_line, is_right, is_unfinished, is_within_one_line }
 import ./set_aside { NoRoom, SetAsideFolder }
 
 // How many bytes before the offset have to be unchanged for a file to count as the same one.
@@ -21,7 +21,7 @@ const copy_size = 256 << 10
 const reserved_bytes = 16 << 20
 
 data Position {
-  // Stands for this file's contents, and is replaced if they are.
+  // Stands for this file's contents, and is replaced if they are, or if its lines need new keys.
   stream: Uuid,
   // The file's creation time, if the disk keeps one, since a new file can get an old one's inode.
   created: Int?,
@@ -33,7 +33,12 @@ data Position {
   // How much of the line at `offset` has been set aside, if `offset` is inside one that's too
   // large.
   long_line_bytes: Size = 0,
+  // The line at `offset`, if the collector has refused it for good. This is saved before the line
+  // is set aside, so that it can't be sent as well after a crash.
+  refused: RefusedLine? = none,
 }
+
+data RefusedLine { hash: Text, status: u16 }
 
 Position is Json { is_saved = true }
 
@@ -51,6 +56,9 @@ pub type Cursor {
   position: Position,
   tail: List<u8> = [],  // the bytes that `position.tail_hash` was made from, once they've been read
   has_unsaved_progress: Bool = false,
+  // How many of the next lines are left of a batch that was refused. This needn't be saved, since
+  // a full batch of them would only be refused again.
+  suspects: Size = 0,
   // The bytes from the offset on, as far as the last read gave them. Only proofs use this.
   pub readonly ahead: ProofOnly<List<u8>> = proof_only([]),
 }
@@ -73,7 +81,7 @@ pub fn Cursor.open(take file: io.File, saved_at: Path) -> Cursor {
     new_position(created)
   }
 
-  Cursor { file, saved_at, position }
+  Cursor { file, saved_at, position, suspects: if position.refused is none { 0 } else { 1 } }
 }
 
 // A damaged position is a failure, since starting again would ship the whole file a second time.
@@ -151,8 +159,15 @@ pub fn Cursor.next_pieces(edit self, limits: batches.Limits, end: Int) -> List<P
     @peek(if @is_inside_line() { max(copy_size, limits.max_bytes) } else { limits.max_bytes }, end)
 
   // This is asked again, since `peek` may have gone back to the beginning.
-  if not @is_inside_line() { return batches.split(unread, limits) }
-  if unread.is_empty() { [] } else { [:too_large(copy batches.first_line(unread))] }
+  if @is_inside_line() {
+    return if unread.is_empty() { [] } else { [:too_large(copy batches.first_line(unread))] }
+  }
+
+  if @suspects == 0 { return batches.split(unread, limits) }
+
+  // Whether half of the suspects are accepted or refused, only half are left to search.
+  half = batches.Limits { ..limits, max_lines: (@suspects / 2).clamp(1, limits.max_lines) }
+  if batches.first_piece(unread, half) is some(piece) { [piece] } else { [] }
 }
 
 pub fn Cursor.is_inside_line(self) -> Bool { @position.long_line_bytes > 0 }
@@ -243,7 +258,35 @@ pub fn Cursor.begin_batch(edit self, body: [u8]) -> Text {
   hash(concat(["{@position.stream} {@position.offset} ", body]))
 }
 
-// Copies the next bytes, which are a line that's too large or a part of one, to that line's own
+// Records that the collector refused the batch that was begun, and so has none of it.
+pub fn Cursor.note_refusal(edit self, batch: Batch, status: u16) {
+  // A line is never condemned for a batch that it shared.
+  claim @position.refused
+    == if batch.lines == 1 { RefusedLine { hash: hash(batch.body), status } } else { none }
+
+  @position.stream = new_stream()
+  @position.unconfirmed = none
+  @position.refused = if batch.lines == 1 {
+    RefusedLine { hash: hash(batch.body), status }
+  } else {
+    none
+  }
+
+  @suspects = batch.lines
+  @has_unsaved_progress = true
+}
+
+// Returns the collector's status, if the next bytes are a line that it has refused for good.
+pub fn Cursor.refusal_of(self, body: [u8]) -> u16? {
+  claim if result is some(status) {
+    @position.refused == RefusedLine { hash: hash(body), status }
+  }
+
+  line = try @position.refused
+  if line.hash == hash(body) { line.status } else { none }
+}
+
+// Copies the next bytes, which are a line that can't be sent or a part of one, to that line's own
 // file in `folder`. Returns the file's path. It's safe to repeat this after a crash.
 pub fn Cursor.set_aside(edit self, part: [u8], edit folder: SetAsideFolder) -> Path {
   proved require part.is_prefix_of(@ahead)
@@ -331,6 +374,11 @@ pub fn Cursor.advance(edit self, bytes: [u8]) {
   @position.offset += bytes.size
   @position.tail_hash = hash(@tail)
   @position.unconfirmed = none
+  @position.refused = none
+  if @suspects > 0 {
+    @suspects = max(@suspects - bytes.count(byte => byte == '\n'), 0)
+  }
+
   @position.long_line_bytes = if bytes.ends_with("\n") {
     0
   } else {

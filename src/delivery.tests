@@ -10,14 +10,15 @@ with Buckets = limiter.new_buckets(allowance, [allowance]),
   FleetQueue = limiter.new_fleet_queue(),
   Tallies = Tally.new("acme")
 
-// Delivers a batch of two lines, which takes 2 s to afford, and returns how long that took.
-fn deliver_batch(max_attempts: Int) -> Duration {
+// Delivers a batch whose lines take 1 s each to afford, and returns how long that took.
+fn deliver_batch(max_attempts: Int, lines: buckets.Lines = 2) -> Duration {
   sim.set_max_delay(0ms)
   limits = batches.Limits { max_bytes: 100, max_lines: 10 }
   tenant = Tenant { id: 0, name: "acme", allowance, limits, quota }
   client = web.Client { site: web.site("https://collector.example/ingest") }
+  batch = Batch { body: "a\nb\n".first_bytes(lines * 2).bytes, lines }
   start = Clock.monotonic()
-  Collector { client, max_attempts }.deliver(tenant, Batch { body: "a\nb\n".bytes, lines: 2 }, "k1")
+  Collector { client, max_attempts }.deliver(tenant, batch, "k1")
   Clock.monotonic() - start
 }
 
@@ -30,7 +31,11 @@ test "a batch is posted once it's paid for" with Http = web.FakeHttp { replies: 
 
 test "each retry is paid for, and has the same key" {
   var http = web.FakeHttp {
-    replies: [web.reply(each(302, 303, 400, 409, 413, 429, 500)), web.reply(503), web.reply(200)],
+    replies: [
+      web.reply(each(302, 303, 401, 403, 409, 413, 429, 500)),
+      web.reply(503),
+      web.reply(200),
+    ],
   }
 
   with Http = edit http { expect deliver_batch(max_attempts: 3) == 6s }
@@ -44,7 +49,7 @@ test "it gives up after the last attempt" {
 }
 
 test "a retry waits as long as Retry-After says, whatever the status" {
-  refusal = web.reply(each(400, 429, 500, 503), headers: [("retry-after", "120")])
+  refusal = web.reply(each(403, 429, 500, 503), headers: [("retry-after", "120")])
   with Http = web.FakeHttp { replies: [refusal, web.reply(200)] } {
     expect deliver_batch(max_attempts: 2) == 2s + 120s
   }
@@ -93,4 +98,52 @@ test "a refusal's Retry-After counts, however large its body is" {
   with Http = web.FakeHttp { replies: [refusal, web.reply(200)] } {
     expect deliver_batch(max_attempts: 2) == 2s + 120s
   }
+}
+
+fn ending(max_attempts: Int, lines: buckets.Lines) -> Text {
+  _ = deliver_batch(max_attempts, lines) catch e {
+    return if e is Refused(refused) { "refused with {refused.status}" } else { "gave up" }
+  }
+
+  "accepted"
+}
+
+test "a batch of several lines isn't sent again after a 400 or a 422, even at the last attempt" {
+  status: u16 = each(400, 422)
+  with Http = web.FakeHttp { replies: [web.reply(503), web.reply(status), web.reply(200)] } {
+    expect ending(max_attempts: each(2, 5), lines: 2) == "refused with {status}"
+  }
+}
+
+test "a refusal's Retry-After holds back what's sent next" {
+  lines: buckets.Lines = each(1, 2)
+  refusal = web.reply(400, headers: [("retry-after", "120")])
+  with Http = web.FakeHttp { replies: [refusal, web.reply(200)] } {
+    start = Clock.monotonic()
+    _ = ending(max_attempts: 2, lines: lines)
+    expect Clock.monotonic() - start == 1s * lines + 120s
+  }
+}
+
+test "a lone line is only given up as refused after three refusals running, all with its key" {
+  statuses: [u16; 5] = [
+    each(400, 503),
+    each(422, 503),
+    each(400, 503),
+    each(400, 503),
+    each(422, 503, 200),
+  ]
+  var http = web.FakeHttp { replies: statuses.map(status => web.reply(status)) }
+  third = [2, 3, 4].first_where(at => statuses[at - 2..at + 1].all(status => status is 400 | 422))
+  expected: Text = if third is some(at) {
+    "refused with {statuses[at]}"
+  } else if statuses[4] == 200 {
+    "accepted"
+  } else {
+    "gave up"
+  }
+
+  with Http = edit http { expect ending(max_attempts: 5, lines: 1) == expected }
+  expect http.sent.size == (third else 4) + 1
+  expect http.sent.all(sent => sent.header("idempotency-key") == "k1")
 }

@@ -17,10 +17,12 @@ import ./watcher
 // Nothing reaches the collector by any other way than the one that pays first.
 claim never uses network except [Collector.attempt]
 
-// Lines are only sent, and only moved past, where that's proved to go together.
+// Lines are only sent, set aside and moved past where that's proved to go together.
 claim never uses Collector.attempt except [Collector.deliver]
 claim never uses Collector.deliver except [Shipment.ship_piece]
 claim never uses cursor.Cursor.advance except [Shipment.ship_piece]
+claim never uses cursor.Cursor.set_aside except [Shipment.ship_piece]
+claim never uses cursor.Cursor.note_refusal except [Shipment.ship_piece]
 
 // A bucket only changes in a charge of both.
 claim never uses Buckets.set except [limiter.try_charge]
@@ -29,7 +31,7 @@ claim never uses Buckets.set except [limiter.try_charge]
 data Options {
   config: cli.File,             // a JSON file of the allowances and the byte limit
   spool: cli.File,              // has a folder of logs for each tenant
-  state: cli.File,              // where to keep progress, and lines that are too large
+  state: cli.File,              // where to keep progress, and lines that can't be sent
   collector: cli.Setting,       // where to post the batches
   once: Bool,                   // ship what's there and exit, instead of watching
   report_every: Interval = 1m,  // how often to print the totals so far

@@ -19,13 +19,17 @@ shared type FakeCollector {
   // If this is set, acme's batches get it and aren't stored.
   answer_for_acme: FakeResponse? = none,
   turned_away_at: List<Moment> = [],
-  is_strict: Bool = true,  // If so, it refuses any batch that has a line with a !.
+  is_strict: Bool = true,     // If so, it refuses any batch that has a line with a !.
+  refuses_over: Int? = none,  // It also refuses any batch of more bytes than this.
   refusals: List<Arrival> = [],
+  max_bytes: Int = 20,  // the config's limit
 }
 
 FakeCollector is Peers {
   fn respond(edit self, request: PeerRequest) -> FakeResponse {
-    expect request.route == ["POST"] and request.body.size <= 20 and request.body.ends_with("\n")
+    expect request.route == ["POST"]
+      and request.body.size <= @max_bytes
+      and request.body.ends_with("\n")
     tenant = request.header("x-tenant") else panic("a batch names its tenant")
     key = request.header("idempotency-key") else panic("a batch has a key")
     if tenant == "acme" and @answer_for_acme is some(answer) {
@@ -34,7 +38,8 @@ FakeCollector is Peers {
     }
 
     arrival = Arrival { tenant, key, body: request.body, at: request.at }
-    if @is_strict and request.body.contains("!") {
+    if (@is_strict and request.body.contains("!"))
+        or request.body.size > (@refuses_over else @max_bytes) {
       @refusals.push(arrival)
       return FakeResponse { status: 400 }
     }
@@ -224,19 +229,19 @@ test "a line that would fill the state's disk waits for room, and stops no other
   })
 }
 
-test "lines that the collector refused are shipped by the next run" {
+test "lines that the collector didn't confirm are shipped by the next run" {
   with_shipper(() => {
     append("acme", "log", "one\n")
-    set_peer("collector", each(:down, :status(400), :stall))
+    set_peer("collector", each(:down, :status(403), :stall))
     expect ship().exit_code == 1
     set_peer("collector", :ok)
     expect ship().exit_code == 0 and stored("acme") == "one\n"
   })
 }
 
-test "a tenant whose batch is refused or unanswered holds up nobody else" {
+test "a tenant whose batch is turned away or unanswered holds up nobody else" {
   with_shipper(() => {
-    Peers.answer_for_acme = each(FakeResponse { status: 400 }, FakeResponse { delay_ms: 60_000 })
+    Peers.answer_for_acme = each(FakeResponse { status: 403 }, FakeResponse { delay_ms: 60_000 })
     append("acme", "log", "one\n")
     _ = start_command(arguments())
     wait(3s)
@@ -983,5 +988,62 @@ test "whatever fails while a refused line is sought, it's stored or set aside, a
     } else {
       expect stored("acme") == "a\nb!\nc\nd\n"
     }
+  })
+}
+
+test "a refused line waits for room without being sent again, and other files carry on" {
+  with_shipper(() => {
+    limit_acme("max_set_aside_bytes", 4096)
+    append("acme", "log", "a!\nb!\nc\n")
+    append("acme", "other", "other\n")
+    outcome = ship()
+    expect outcome.exit_code == 1 and outcome.stderr.contains("max_set_aside_bytes")
+    expect lines_set_aside("acme") == ["a!\n"] and stored("acme") == "other\n"
+
+    refusals = Peers.refusals.size
+    expect ship().exit_code == 1
+    on_machine(() => io.remove_tree("state/acme/set-aside"))
+    if each(true, false) {
+      expect ship().exit_code == 0 and stored("acme") == "other\nc\n"
+      expect lines_set_aside("acme") == ["b!\n"]
+    } else {
+      // The refusal was of that line, and not of whatever takes its place.
+      on_machine(() => io.open_to_write("spool/acme/log").write_at(4, "b"))
+      expect ship().exit_code == 0 and stored("acme") == "other\nbb\nc\n"
+    }
+
+    expect Peers.refusals.size == refusals
+  })
+}
+
+test "one bad line among 1,000 is found in 15 requests, and full batches follow" {
+  set_time_limit(120s)
+  with_shipper(() => {
+    most = `{"lines_per_second": 1000, "burst": 1000}`
+    write_file(
+      "limits",
+      "\{\"max_batch_bytes\": 65536, \"fleet\": {most}, \"tenants\": \{\"acme\": {most}}}",
+    )
+    Peers.max_bytes = 65536
+    bad = each(0, 1, 149, 499, 500, 998, 999)
+    lines: List<Text> = List.filled_by(bad + 2001, at => if at == bad { "!\n" } else { "{at}\n" })
+    append("acme", "log", lines.join(""))
+    expect ship().exit_code == 0 and stored("acme") == lines.join("").replace("!\n", "")
+    expect lines_set_aside("acme") == ["!\n"]
+    expect Peers.arrivals.last_items(2).all(arrival => arrival.body.count("\n") == 1000)
+    expect Peers.arrivals.size - 2 + Peers.refusals.size <= 15
+
+    requests = Peers.arrivals + Peers.refusals
+    expect Set.of(requests.map(request => request.key)).size
+      == Set.of(requests.map(request => request.body)).size
+  })
+}
+
+test "a collector that refuses batches for their size gets every line, and none is set aside" {
+  with_shipper(() => {
+    Peers.refuses_over = each(3, 6, 9)
+    append("bolt", "log", numbered("b", 10))
+    expect ship().exit_code == 0 and stored("bolt") == numbered("b", 10)
+    expect lines_set_aside("bolt").is_empty()
   })
 }

@@ -6,7 +6,7 @@ import tasks
 import ./batches { Piece }
 import ./config { Tenant }
 import ./cursor { Cursor, are_next, may_come_next }
-import ./delivery { Collector }
+import ./delivery { Collector, Refused }
 import ./limiter { Stopped }
 import ./positions { Positions, TooManyFiles, position_name }
 import ./report { Tallies }
@@ -216,7 +216,9 @@ fn Shipment.ship_up_to(edit self, edit place: Cursor, entry: io.Entry) {
     pieces = place.next_pieces(@tenant.limits, entry.stat.size)
     if pieces.is_empty() { return }
     @positions.reserve(position_name(entry.stat))
-    @ship_pieces(edit place, pieces, entry.name)
+
+    // After a refusal, the cursor cuts the same lines smaller.
+    @ship_pieces(edit place, pieces, entry.name) catch Refused(_) {}
     if place.offset() >= entry.stat.size { return }
   }
 }
@@ -239,12 +241,20 @@ fn Shipment.ship_piece(edit self, edit place: Cursor, piece: Piece, name: Str) {
   // The cursor only moves past the very bytes that the collector has confirmed for this tenant, or
   // that are set aside.
   claim before Cursor.advance(_, passed) {
-    passed == piece.bytes() and match piece {
-      :batch(batch) => any Collector.deliver(_, sender, sent, _) returned _ {
-        sender == old @tenant and sent == batch and sent.body == passed
-      }
-      :too_large(_) => Cursor.set_aside(part: passed) returned _
-    }
+    passed == piece.bytes()
+      and (Cursor.set_aside(part: passed) returned _
+        or any Collector.deliver(_, sender, sent, _) returned _ {
+          sender == old @tenant and piece == :batch(sent) and sent.body == passed
+        })
+  }
+
+  // A line that isn't too large is only set aside if it's the one that was refused for good.
+  claim before Cursor.set_aside(reader, part, _) {
+    piece is :too_large(_) or reader.refusal_of(part) is not none
+  }
+
+  claim before Cursor.note_refusal(_, refused, _) {
+    piece == :batch(refused) and Collector.deliver(batch: refused) failed Refused
   }
 
   // That's done once, and the cursor follows if and only if it succeeds.
@@ -264,25 +274,36 @@ fn Shipment.ship_piece(edit self, edit place: Cursor, piece: Piece, name: Str) {
     any Cursor.begin_batch(_, body) returned saved_key { body == sent.body and saved_key == key }
   }
 
-  // A line that's too large is counted and logged before the cursor enters it.
+  // A line that's set aside is counted and logged before the cursor enters it.
   claim before Cursor.advance(moved, _) {
-    if piece is :too_large(_) and not moved.is_inside_line() {
+    if Cursor.set_aside called and not moved.is_inside_line() {
       Tallies.add_set_aside(old @tenant.id) called and Log.line called
     }
   }
 
   match piece {
-    :batch(batch) => @collector.deliver(@tenant, batch, place.begin_batch(batch.body))
-    :too_large(part) => {
-      path = place.set_aside(part, edit @aside)
-      if not place.is_inside_line() {
-        Tallies.add_set_aside(@tenant.id)
-        Log.line(
-          "{@tenant.name}: the line at byte {place.offset()} of {name} is too large to send, and is set aside in {path.display()}"
-        )
+    :too_large(part) => @set_aside(edit place, part, name, "is too large to send")
+    :batch(batch) => if place.refusal_of(batch.body) is some(status) {
+      @set_aside(edit place, batch.body, name, "was refused with status {status}")
+    } else {
+      key = place.begin_batch(batch.body)
+      @collector.deliver(@tenant, batch, key) catch Refused(refused) {
+        place.note_refusal(batch, refused.status)
+        fail refused
       }
     }
   }
 
   place.advance(piece.bytes())
+}
+
+fn Shipment.set_aside(edit self, edit place: Cursor, part: [u8], name: Str, why: LogLine) {
+  proved require part.is_prefix_of(place.ahead)
+
+  path = place.set_aside(part, edit @aside)
+  if place.is_inside_line() { return }
+  Tallies.add_set_aside(@tenant.id)
+  Log.line(
+    "{@tenant.name}: the line at byte {place.offset()} of {name} {why}, and is set aside in {path.display()}"
+  )
 }
