@@ -84,7 +84,7 @@ Failures:
   count toward the five failures of a `--once`. After the third it's never sent again, even if it has
   to wait for room.
 - If the limits are lowered below the size of an unconfirmed batch, it's cut again and gets new keys,
-  so its lines may be stored twice.
+  so its lines may be stored twice. A warning is logged each time.
 - A missing tenant folder, an unreadable file or a damaged position is logged once, and tried again
   at each look. To ship such a file from its beginning, remove the position that the message names.
 - A line isn't set aside if that would leave less than 16 MiB free on the state's disk. Its file

@@ -93,6 +93,7 @@ fn load(path: Path) -> Position? {
 }
 
 pub fn Cursor.offset(self) -> Size { @position.offset }
+pub fn Cursor.unconfirmed_size(self) -> Size? { @position.unconfirmed }
 
 // Whether a read of this file found these bytes at this offset.
 spec fn was_read(name: Str, offset: Int, bytes: [u8]) -> Bool {

@@ -626,8 +626,28 @@ test "a batch that's unconfirmed when the limits are lowered is cut to fit them"
     _ = ship()
     write_file("limits", each(limits.replace("20", "2"), limits.replace("3", "1")))
     set_peer("collector", :ok)
-    expect ship().exit_code == 0
+    outcome = ship()
+    expect outcome.exit_code == 0
     expect Peers.arrivals.map(arrival => arrival.body) == ["a\n", "b\n", "c\n"]
+    expect outcome.stderr
+      == `"acme": warning: the limits were lowered, so the unconfirmed batch at byte 0 of log is cut `
+        + "again, and its lines may be stored twice\n"
+  })
+}
+
+test "there's no warning if an unconfirmed batch still fits the limits, or is gone" {
+  with_shipper(() => {
+    append("acme", "log", "a\nb\n")
+    set_peer("collector", :status(503))
+    _ = ship()
+    if each(true, false) {
+      on_machine(() => io.open_to_write("spool/acme/log").resize(0))
+    }
+
+    append("acme", "log", "cc\nd\ne\nf\n")
+    write_file("limits", limits.replace("20", "4").replace("3", "2"))
+    set_peer("collector", :ok)
+    expect ship().stderr == "" and stored("acme").ends_with("cc\nd\ne\nf\n")
   })
 }
 

@@ -213,8 +213,17 @@ fn Shipment.ship_up_to(edit self, edit place: Cursor, entry: io.Entry) {
 
   loop {
     if not tasks.yield_now() { fail Stopped {} }
+    was_over_byte_limit = (place.unconfirmed_size() else 0) > @tenant.limits.max_bytes
     pieces = place.next_pieces(@tenant.limits, entry.stat.size)
     if pieces.is_empty() { return }
+
+    // A read ends with any unconfirmed batch, so that's one piece unless it has too many lines.
+    if was_over_byte_limit or (place.unconfirmed_size() is not none and pieces.size > 1) {
+      Log.line(
+        "{@tenant.name}: warning: the limits were lowered, so the unconfirmed batch at byte {place.offset()} of {entry.name} is cut again, and its lines may be stored twice"
+      )
+    }
+
     @positions.reserve(position_name(entry.stat))
 
     // After a refusal, the cursor cuts the same lines smaller.
