@@ -214,6 +214,21 @@ test "a different file with a missing one's inode is shipped from its beginning"
   expect shipment.ship_new_lines() and posted() == ["one\n", text]
 }
 
+test "a removed file's room goes to the file that waited, and not to one that got its inode" {
+  var shipment = new_shipment(Quota { ..ample, max_files: 1 })
+  append("removed", "one\n")
+  append("waiting", "two\n")
+  FileInfo.id_of.answer_next(:ok(unix.FileIdentity { mount: 1, created: 100 }))
+  expect not shipment.ship_new_lines()
+
+  // This disk now gives it no creation time, so it's a different file.
+  io.rename("spool/acme/removed", "spool/acme/new")
+  io.open_to_write("spool/acme/new").resize(0)
+  text = each("", "three\n")
+  append("new", text)
+  expect shipment.ship_new_lines() == text.is_empty() and posted() == ["one\n", "two\n"]
+}
+
 test "missing files give way, longest missing first, and only if that makes room" {
   var shipment = new_shipment()
   for name in ["a", "b", "c", "d"] { append(name, "{name}\n") }
