@@ -64,6 +64,7 @@ Spool files:
 
 What's kept:
 - A file takes a position when its first line is about to go, so an empty file never waits for one.
+- Files that wait for a position get one in their usual order.
 - Missing files' positions only give way if that makes room, so not while the files that are there
   already hold `max_files`.
 - A line that's already too long for the tenant's room takes none of it. One that outgrows the room

@@ -69,12 +69,7 @@ pub type Cursor {
 
 // Starts from the position that's saved at this path, or from the beginning if there's none.
 pub fn Cursor.open(take file: io.File, saved_at: Path) -> Cursor {
-  created = match FileInfo.id_of(file.handle) {
-    :ok(identity) => identity.created
-    :unsupported => none
-    :failed(reason) => fail file.error(reason)
-  }
-
+  created = creation_time(file)
   position = if load(saved_at) is some(saved) and saved.created == created {
     saved
   } else {
@@ -82,6 +77,19 @@ pub fn Cursor.open(take file: io.File, saved_at: Path) -> Cursor {
   }
 
   Cursor { file, saved_at, position, suspects: if position.refused is none { 0 } else { 1 } }
+}
+
+// Whether the position at this path is that of a removed file, whose inode this one has got.
+pub fn is_of_removed_file(saved_at: Path, file: io.File) -> Bool {
+  load(saved_at) is some(saved) and saved.created != creation_time(file)
+}
+
+fn creation_time(file: io.File) -> Int? {
+  match FileInfo.id_of(file.handle) {
+    :ok(identity) => identity.created
+    :unsupported => none
+    :failed(reason) => fail file.error(reason)
+  }
 }
 
 // A damaged position is a failure, since starting again would ship the whole file a second time.

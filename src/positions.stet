@@ -89,8 +89,18 @@ fn Positions.forget(self, file: MissingFile, durable: Bool) {
   io.remove(@path_while_missing(file), durable)
 }
 
+// Forgets the position of a file that can't come back.
+pub fn Positions.release(edit self, name: Str) {
+  io.remove(@path_of(name))
+  _ = @held.swap_remove(name)
+}
+
+pub fn Positions.has(self, name: Str) -> Bool { @held.has(name) }
+
 // Missing files don't count here, since they give way.
-pub fn Positions.has_room_for(self, name: Str) -> Bool { @held.has(name) or @held.size < @limit }
+pub fn Positions.room(self) -> Int { @limit - @held.size }
+
+pub fn Positions.has_room_for(self, name: Str) -> Bool { @has(name) or @room() > 0 }
 
 spec fn Positions.count(self) -> Int { @held.size + @missing.size }
 

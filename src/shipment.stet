@@ -98,6 +98,7 @@ fn Shipment.ship_listed_files(edit self) -> Bool {
   changed = entries.filter(
     entry => is_spool_file(entry) and @finished.get(entry.stat.inode)?.stat != entry.stat
   )
+  @release_reused_inodes(folder, changed)
   for entry in changed.sorted_by(turn_order) {
     was_found = @ship_file(folder, entry) catch e {
       match e {
@@ -138,6 +139,22 @@ fn Shipment.note_missing_files(edit self, folder: io.Folder, entries: [io.Entry]
   true
 }
 
+// A new file that has got a removed one's inode seems to hold its position. If room is short, that
+// would put it ahead of older files that wait.
+fn Shipment.release_reused_inodes(edit self, folder: io.Folder, changed: [io.Entry]) {
+  new_files = changed.count(entry => not @positions.has(position_name(entry.stat)))
+  if new_files == 0 or new_files <= @positions.room() { return }
+  for entry in changed {
+    name = position_name(entry.stat)
+    if not @positions.has(name) { continue }
+
+    // A file that can't be looked at is reported at its turn.
+    file = (open_listed(folder, entry) catch io.Error(_) { continue }) else continue
+    is_reused = cursor.is_of_removed_file(@positions.path_of(name), file) catch _ { continue }
+    if is_reused { @positions.release(name) }
+  }
+}
+
 // A link or a subfolder may have got a removed file's inode, and mustn't hold on to its position.
 fn position_names(entries: [io.Entry]) -> Set<Text> {
   Set.of(entries.filter_map(entry => if entry.stat.kind is :file {
@@ -160,6 +177,15 @@ fn without_blocking<T: Owned>(call: concurrent fn() -> T fails io.Error) -> T {
   cores.without_blocking(call) catch cores.Interrupted(_) { fail Stopped {} }
 }
 
+// Returns none if the name no longer leads to the file that was listed.
+fn open_listed(folder: io.Folder, entry: io.Entry) -> io.File? {
+  file = without_blocking(() => folder.open(entry.name)) catch io.Error { reason: :missing, .. } {
+    return none
+  }
+
+  if file.stat().is_same_file(entry.stat) { file } else { none }
+}
+
 // Returns false if the name no longer leads to the file that was listed.
 fn Shipment.ship_file(edit self, folder: io.Folder, entry: io.Entry) -> Bool {
   claim before Shipment.ship_up_to(_, _, listed) { listed == entry }
@@ -171,12 +197,7 @@ fn Shipment.ship_file(edit self, folder: io.Folder, entry: io.Entry) -> Bool {
   }
 
   _ = @waiting.swap_remove(stat.inode)
-  file = without_blocking(() => folder.open(entry.name)) catch io.Error { reason: :missing, .. } {
-    return false
-  }
-
-  if not file.stat().is_same_file(stat) { return false }
-
+  file = open_listed(folder, entry) else return false
   var place = Cursor.open(file, @positions.path_of(position_name(stat)))
   @ship_up_to(edit place, entry) catch e {
     place.close()
