@@ -14,6 +14,7 @@ import time
 MAX_BATCH_BYTES = 65536
 Arrival = collections.namedtuple("Arrival", "tenant key body at")
 arrivals = []
+refusals = []
 
 
 class Handler(http.server.BaseHTTPRequestHandler):
@@ -25,8 +26,11 @@ class Handler(http.server.BaseHTTPRequestHandler):
         if len(body) < size:  # The shipper was killed as it wrote.
             return
         key = self.headers["idempotency-key"]
-        arrivals.append(Arrival(self.headers["x-tenant"], key, body, time.monotonic()))
-        self.send_response(204)
+        is_refused = b"\0" in body
+        arrival = Arrival(self.headers["x-tenant"], key, body, time.monotonic())
+        (refusals if is_refused else arrivals).append(arrival)
+        self.send_response(400 if is_refused else 204)
+        self.send_header("content-length", "0")
         self.end_headers()
 
     def log_message(self, *_):
@@ -55,16 +59,17 @@ def append(path, data):
         file.write(data)
 
 
-def set_up(name, fleet, tenants):
+def set_up(name, fleet, tenants, **quota):
     """Makes a folder for one test, and returns the command that ships its spool."""
     arrivals.clear()
+    refusals.clear()
     for tenant in tenants:
         os.makedirs(f"{name}/spool/{tenant}")
     allowance = lambda rate, burst: {"lines_per_second": rate, "burst": burst}
     pathlib.Path(name, "limits.json").write_text(json.dumps({
         "max_batch_bytes": MAX_BATCH_BYTES,
         "fleet": allowance(*fleet),
-        "tenants": {tenant: allowance(*limits) for tenant, limits in tenants.items()},
+        "tenants": {tenant: allowance(*limits) | quota for tenant, limits in tenants.items()},
     }))
     return [
         os.environ["PROGRAM"], "--config", f"{name}/limits.json", "--spool", f"{name}/spool",
@@ -72,8 +77,11 @@ def set_up(name, fleet, tenants):
     ]
 
 
-def ship_once(command):
-    subprocess.run(command + ["--once"], check=True, timeout=120, stdout=subprocess.DEVNULL)
+def ship_once(command, exit_code=0):
+    """Returns what it logged."""
+    run = subprocess.run(command + ["--once"], timeout=120, capture_output=True)
+    assert run.returncode == exit_code, run
+    return run.stderr
 
 
 def wait_until(condition, seconds=8):  # 8 s is too soon for a recheck to stand in for the watch.
@@ -184,6 +192,53 @@ def test_leased_file():
             shipper.wait()
 
 
+def test_sparse_log_and_many_files():
+    limits = (10**6, 1000)
+    command = set_up("quota", limits, {"acme": limits, "bolt": limits}, max_files=50)
+    with open("quota/spool/acme/0", "wb") as sparse:
+        sparse.truncate(2 << 30)
+    for number in range(1, 5000):
+        append(f"quota/spool/acme/{number}", b"line\n")
+    append("quota/spool/bolt/log", b"fine\n")
+
+    log = ship_once(command, exit_code=1)
+    assert log.count(b"max_set_aside_bytes") == 1 and log.count(b"max_files") == 1
+    assert stored() == {"acme": b"line\n" * 49, "bolt": b"fine\n"}
+    assert len(os.listdir("quota/state/acme/positions")) == 50
+    assert not os.listdir("quota/state/acme/set-aside")
+
+
+def test_file_that_comes_back():
+    limits = (10**6, 1000)
+    command = set_up("back", limits, {"acme": limits})
+    log, lines = "back/spool/acme/log", numbered("a", 1000)
+    append(log, lines)
+    ship_once(command)
+    os.rename(log, "back/away")
+    ship_once(command)
+    os.rename("back/away", log)
+    ship_once(command)
+    assert stored() == {"acme": lines}
+
+    os.rename(log, "back/away")
+    ship_once(command)
+    os.remove("back/away")
+    append(log, lines)  # This is likely to get the same inode.
+    ship_once(command)
+    assert stored() == {"acme": lines * 2}
+
+
+def test_refused_line():
+    command = set_up("refused", (10**6, 1000), {"acme": (10**6, 1000)})
+    before, after = numbered("a", 149), numbered("b", 860)
+    append("refused/spool/acme/log", before + b"bad \0\n" + after)
+
+    assert b"status 400" in ship_once(command)
+    assert stored() == {"acme": before + after} and len(arrivals) + len(refusals) <= 15
+    [set_aside] = pathlib.Path("refused/state/acme/set-aside").iterdir()
+    assert set_aside.read_bytes() == b"bad \0\n"
+
+
 def test_large_spool():
     most = (10**9, 10**9)
     expected = {f"t{n}": numbered(f"t{n}", 5000) for n in range(200)}
@@ -207,4 +262,7 @@ test_watching_many_tenants()
 test_rates_through_kills()
 test_odd_files()
 test_leased_file()
+test_sparse_log_and_many_files()
+test_file_that_comes_back()
+test_refused_line()
 test_large_spool()
