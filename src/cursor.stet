@@ -67,6 +67,11 @@ pub type Cursor {
     @is_at(old self) and @ahead == old @ahead
   }
 
+  // Only a refusal can condemn a line.
+  claim every method except [note_refusal] {
+    @position.refused is none or @position.refused == old @position.refused
+  }
+
 // Starts from the position that's saved at this path, or from the beginning if there's none.
 pub fn Cursor.open(take file: io.File, saved_at: Path) -> Cursor {
   created = creation_time(file)
@@ -270,8 +275,7 @@ pub fn Cursor.begin_batch(edit self, body: [u8]) -> Text {
 // Records that the collector refused the batch that was begun, and so has none of it.
 pub fn Cursor.note_refusal(edit self, batch: Batch, status: u16) {
   // A line is never condemned for a batch that it shared.
-  claim @position.refused
-    == if batch.lines == 1 { RefusedLine { hash: hash(batch.body), status } } else { none }
+  claim if @position.refused is some(line) { batch.lines == 1 and line.hash == hash(batch.body) }
 
   @position.stream = new_stream()
   @position.unconfirmed = none
