@@ -82,8 +82,8 @@ Failures:
 - After a refusal, half of the lines that are still in doubt go as soon as they're paid for and any
   Retry-After is over. A lone line is tried again like any failed batch, with the same key.
 - A lone line's three refusals have to come in one run, with no other failure between them. They
-  count toward the five failures of a `--once`. After the third it's never sent again, even if it has
-  to wait for room.
+  count toward the five failures of a `--once`. After the third it isn't sent again, even if it has to
+  wait for room.
 - If the limits are lowered below the size of an unconfirmed batch, it's cut again and gets new keys,
   so its lines may be stored twice. A warning is logged each time.
 - A missing tenant folder, an unreadable file or a damaged position is logged once, and tried again

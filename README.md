@@ -24,12 +24,38 @@ config, a folder for each tenant, and the address of your collector:
       --collector http://localhost:8080/ingest --once
 
 Without `--once` it keeps watching until a signal stops it, and the next run carries on from there.
-It exits with 2 if it can't start. With `--once` it exits with 1 if a file couldn't be shipped, or a
-batch failed five times.
+It exits with 2 if it can't start. With `--once` it exits with 1 if a file couldn't be shipped or is
+waiting for room, or a batch failed five times.
 
 `burst` is a bucket's capacity. Rates and bursts go from 1 to a billion, and the byte limit up to
 1 GiB. Each busy tenant holds a few open files, and about three times the byte limit in
 memory. Keep that limit low enough for a batch to be sent and answered in 10 s.
+
+## Sizing the state's disk
+A tenant's entry may have two more fields, which limit what's kept for it in the state folder:
+
+| Field | Range | Default | What it limits |
+|-|-|-|-|
+| `max_set_aside_bytes` | 4,096 to a trillion | 1 GiB | the files in its set-aside folder, each rounded up to a multiple of 4,096 |
+| `max_files` | 1 to a billion | 100,000 | how many of its files have a saved position |
+
+A line that doesn't fit waits, and so does the rest of its file. A file beyond `max_files` waits
+untouched. Either wait is logged once, the tenant's other files carry on, and it ends when there's
+room: clear state/TENANT/set-aside, remove shipped logs from the spool, or raise the limit and
+restart. State that's already over a limit is kept, and gets nothing added.
+
+A missing file's position is kept for 24 hours, so that it isn't shipped again if it comes back.
+Those positions count toward `max_files`, but give way, longest missing first, to files that are there.
+
+Each position takes one block. On a disk with blocks of 4,096 bytes, allow this for each tenant:
+
+    1.05 × (max_set_aside_bytes + 4,096 × max_files) + 64 KiB
+
+The margin is for the folders themselves and a save that's under way. With the defaults it comes to
+1.5 GiB a tenant, and up to 363,000 inodes: one for each position, and one for each 4,096 bytes set
+aside. Then add the 16 MiB that setting lines aside always leaves free, and any state that's over a
+limit or belongs to a tenant that's no longer listed. On a smaller disk, tenants can still crowd each
+other out.
 
 ## The report
 It prints this run's totals when it ends, and every minute or `--report-every`:
@@ -40,14 +66,21 @@ It prints this run's totals when it ends, and every minute or `--report-every`:
 
 A "waited" column has the number of sends that were held for that bucket, and their total wait.
 A wait is counted when it ends, or when a signal ends it. "Unfinished" counts lines that still lack
-their newline, in the files that have been read to their end. A line that's too large for any batch
-is copied to a file in state/TENANT/set-aside, and a message on standard error says where.
+their newline, in the files that have been read to their end. A line that's too large for any batch,
+or that the collector refuses, is copied to a file in state/TENANT/set-aside, and a message on
+standard error says why and where.
 
 ## What the collector gets
 Each batch is a POST of whole lines, exactly as they are in the file. The `x-tenant` header names
 the tenant, and a 2xx status confirms the batch. After a crash or a lost reply, a batch is sent
 again with the same `idempotency-key` header. **The collector has to drop those repeats,** or it
 will store some lines twice. It can answer one with a 2xx, or with a 409 and `x-already-done: 1`.
+
+**A 400 or a 422 has to mean that the collector has stored none of that batch,** now or earlier. Its
+lines are sent again in smaller batches with new keys, until a refused line is alone. That line is set
+aside if it's refused three times running, and full batches follow. Finding one bad line among 1,000
+takes at most 15 requests. Each is charged, each refusal is a failed send, and each smaller batch has
+its own five tries under `--once`.
 
 ## What's proved
 **Allowances**
@@ -65,11 +98,11 @@ will store some lines twice. It can answer one with a 2xx, or with a 409 and `x-
 **Lines**
 - Splitting keeps each line whole, exactly once and in order. It stops at an unfinished last line, or
   after 1,000 batches and long lines, and the next read goes on from there. Only a line that's over
-  the limit on its own is set aside, up to its newline.
+  the limit on its own counts as too large, up to its newline.
 - Every batch that's posted is whole lines, within its tenant's limits, and counted right.
 - What's posted or set aside is the bytes that a read found at the shipper's place in the file.
 - That place only moves forward past those very bytes, once the collector has confirmed them or
-  they've been written and synced as set aside. A long line is counted and logged before that. The
+  they've been written and synced as set aside. Such a line is counted and logged before that. The
   message, and that a line's parts end up together in one file, even if its start has to be copied
   again, are only tested.
 - If a file doesn't change during a read, the place only goes back to the beginning if the bytes before
@@ -85,6 +118,21 @@ will store some lines twice. It can answer one with a 2xx, or with a 409 and `x-
   accepted is only tested.
 - A delivery only tries again after a failure, and after a wait that's given the delay found in that
   failure. Reading Retry-After, and how long the wait really lasts, are only tested.
+- A delivery only ends as refused after a 400 or a 422, and for a lone line after three running.
+- A line that isn't too large is only set aside if it has the hash that was recorded when a batch of
+  one line was refused. Keeping that record through a restart, and the search itself, are only tested.
+
+**What's kept**
+- Nothing is written to a set-aside file until room has been taken for all that it will hold, in whole
+  blocks. Room is given if and only if the folder's count then stays within the limit. That the count
+  matches the folder, and that the limit is that tenant's, are only tested.
+- Nothing of a file is sent or set aside until room has been taken for its position. One is only added
+  if the count is then within the limit, and only turned away if files that are there hold all the
+  room. To make room, only missing files give way, and no more than have to. That the count matches
+  the folder, and which files go first, are only tested.
+- A position only expires if its file wasn't listed, and was marked as missing over 24 hours before.
+  Making and reading that mark are only tested, and so is dropping a position whose inode a different
+  file has got.
 
 These proofs are about one run, so they say nothing of crashes, and they take Stet's standard library
 as given. They let any file call or request fail, so that lines do get through is only tested. So is
@@ -97,13 +145,15 @@ handing each tenant's task its own folder and the buckets that were made.
 
 ## What's only tested
 - Concurrent charges match some one-at-a-time order.
-- No tenant is held up by another's backlog, refused batch, broken folder, leased file or huge line,
-  apart from the cases in NOTES.md of a nearly full state disk and a disk that stops answering.
+- No tenant is held up by another's backlog, failing batch, broken folder, leased file, huge line or
+  full quota, unless the state's disk is too small or a disk stops answering.
 - Reading on from the right place, through appends, truncation and restarts, and through a rotation
-  at each of a run's file operations.
+  at each of a run's file operations. Files that come and go are compared with a model.
 - A rotated log's lines go before its successor's, apart from the cases in NOTES.md.
 - A repeated batch has the same key and a new one has a new key, so each line is stored once and in
-  order, through simulated kills, power cuts, disk faults and network faults.
+  order, through simulated kills, power cuts, disk faults and network faults. That includes those
+  during the search for a refused line, which is stored or set aside and never both.
+- The warning when lowered limits cut an unconfirmed batch again.
 - Watching, signals and the report.
 
 src/main.tests runs the whole program on a simulated machine, and test/ship.py runs the built one.
