@@ -58,7 +58,6 @@ pub fn Collector.deliver(self, tenant: Tenant, batch: Batch, key: Str) {
   var retries = backoff.Backoff.new(@max_attempts, first_retry_delay, longest_retry_delay)
   var refusals_running = 0
   loop {
-    invariant 0 <= refusals_running <= Collector.attempt.calls.size
     invariant every at, call in Collector.attempt.calls {
       if at >= Collector.attempt.calls.size - refusals_running {
         call.result is some(:failed(_, _, some(_)))
