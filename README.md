@@ -78,8 +78,8 @@ will store some lines twice. It can answer one with a 2xx, or with a 409 and `x-
 
 **A 400 or a 422 has to mean that the collector has stored none of that batch,** now or earlier. Its
 lines are sent again in smaller batches with new keys, until a refused line is alone. That line is set
-aside if it's refused three times running, and full batches follow. Finding one bad line among 1,000
-takes at most 15 requests. Each is charged, each refusal is a failed send, and each smaller batch has
+aside if it's refused three times running, and full batches follow. One bad line in a batch of 1,000
+takes at most 15 requests to find. Each is charged, each refusal is a failed send, and each smaller batch has
 its own five tries under `--once`.
 
 ## What's proved
