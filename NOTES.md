@@ -1,14 +1,10 @@
 # Notes
 
 ## Open questions
-- **Should a collector that refuses every line stop the shipper?** A 400 or a 422 is always taken to
-  be about the lines. So if a misconfigured collector gives one to every request, each tenant's lines
-  are set aside one at a time, up to its `max_set_aside_bytes`, and nothing sends them again. The
-  other way is to hold a tenant after some number of lines in a row.
-- **How is a file that comes back told from a new one, on a disk that keeps no creation times?** Only
-  by its inode and the 1,024 bytes before the shipper's place. So if a new file gets a removed one's
-  inode within the 24 hours, and has those same bytes, its lines up to that place are skipped. The
-  other way is to ship every file that comes back again in full on such a disk.
+- **Should a removed file that has another name keep its position?** The ticket says that a removed
+  file's position is given up at once, and also that removal never makes a line be stored twice. They
+  clash if the file has a hard link, so the position is then kept: for as long as the other name is in
+  the folder, or else as a missing file's. The other way is to give it up if that name is elsewhere.
 
 ## Rules that must always hold
 1. A batch is charged to its tenant and to the fleet together, or to neither.
@@ -20,6 +16,10 @@
 6. One tenant's backlog or broken spool never stops another tenant's lines.
 7. What's kept for one tenant never grows past its limits, and reaching them stops nobody else.
 8. No line that the collector would accept alone is set aside for its neighbor's refusal.
+9. Only a shipped file in that tenant's own folder is ever removed, even if rotation gives its name to
+   another file at that moment.
+10. Removal never makes a line be stored twice or go unshipped, even through a kill or a power cut.
+11. `--status` changes nothing, and never calls a file shipped that isn't.
 
 ## Other rules
 Allowances:
@@ -56,11 +56,34 @@ Spool files:
 - A file is missing from the first look that lists its folder without it. One that's only hidden, or
   whose whole folder is away, isn't missing. The 24 hours go by the system's clock, and start again
   if it comes back. One that was moved to another disk comes back as a copy.
-- The shipper never changes or removes a spool file. Lines that are removed before they're read are
-  lost, so keep files for longer than the longest backlog.
+- On a disk that keeps no creation times, a file that comes back is known only by its inode and the
+  1,024 bytes before the shipper's place. So if a new file gets the inode of one whose position is
+  still kept, and has those same bytes, its lines up to that place are skipped.
+- The shipper never writes to a spool file, and only removes one under `remove_shipped`. Lines that
+  anyone else removes before they're read are lost.
 - A folder is looked at every 10 s even if no change is noticed.
 - A file that's slow to open, as when its owner has a lease on it, holds up only its own tenant. A
   disk that stops answering altogether can still hold up everyone.
+
+Removal:
+- A file is first renamed to `.shipper-removing-NAME`, and is checked again there, where rotation
+  can't reach it. If it no longer qualifies, it's put back. Such names are the shipper's own.
+- If its name has been taken meanwhile, it's put back as `NAME.kept-1`, or with the next free number.
+- What a kill leaves under a hidden name is removed or put back at the next look, even if the tenant
+  no longer has `remove_shipped`. Only the first 237 bytes of its name are known then.
+- A kill just after a removal can leave the position behind, which is then a missing file's.
+- A file whose time is in the future is kept until then, even if `after_seconds` is 0.
+- A file that gets a matching name while it's being shipped goes at the next look.
+
+`--status`:
+- It goes by the saved positions, so beside a running shipper it may count one batch that has just
+  been confirmed as waiting.
+- The part of an unfinished line that has been set aside isn't waiting, but its file is `unfinished`.
+- `--files` has the tenants in the config's order. A character that isn't safe to print is shown as �.
+- A file with two names counts as two files, but its lines and bytes are only added up once.
+- A file that's hidden for its removal is shown by its own name.
+- If a tenant's positions can't be listed, all of its spool files are left out.
+- `--collector` and `--report-every` are allowed with it, and aren't used.
 
 What's kept:
 - A file takes a position when its first line is about to go, so an empty file never waits for one.
@@ -79,6 +102,9 @@ Failures:
   never gets through, and holds up its tenant until the byte limit is lowered.
 - A batch that fails with anything but a 400 or a 422 is never skipped. It holds up its own tenant,
   and is tried again after up to 30 s, or as long as the collector's Retry-After says, up to a day.
+- A 400 or a 422 is always taken to be about the lines. So a collector that gives one to every request
+  has each tenant's lines set aside, up to its `max_set_aside_bytes`. The shipper never sends those
+  again by itself.
 - After a refusal, half of the lines that are still in doubt go as soon as they're paid for and any
   Retry-After is over. A lone line is tried again like any failed batch, with the same key.
 - A lone line's three refusals have to come in one run, with no other failure between them. They
