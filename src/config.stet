@@ -1,5 +1,7 @@
 // The operator's file of allowances and limits.
+import glob
 import json { Json }
+import system { FileTime }
 import ./batches { ByteLimit }
 import ./buckets { Allowance, Lines }
 
@@ -18,12 +20,33 @@ fn is_tenant_name(name: Str) -> Bool {
 pub type SetAsideLimit = Int where 4096 <= it <= 1_000_000_000_000
 pub type FileLimit = Int where 1 <= it <= 1_000_000_000
 
-pub data TenantEntry is Json {
+pub type Pattern = Text where not it.is_empty(), "can't be empty"
+pub type Patterns = List<Pattern> where not it.is_empty(), "has to have a pattern"
+pub type Age = Int where 0 <= it <= 1_000_000_000
+
+// Which of a tenant's files are removed once they're shipped.
+pub data RemovalRule is Json { names: Patterns, after_seconds: Age }
+
+// Whether a file with this name and time is to be removed, if it's shipped.
+pub fn RemovalRule.covers(self, name: Str, modified: FileTime, now: Moment) -> Bool {
+  modified <= FileTime.of(now - 1s * @after_seconds)
+    and @names.any(pattern => matches(pattern, name))
+}
+
+// Only a star is special, so the library's other two special characters are escaped.
+fn matches(pattern: Str, name: Str) -> Bool {
+  glob.matches_wildcard(pattern.replace(`\`, `\\`).replace("?", `\?`), name)
+}
+
+pub data TenantEntry {
   lines_per_second: Lines,
   burst: Lines,
   max_set_aside_bytes: SetAsideLimit = 1 << 30,
   max_files: FileLimit = 100_000,
+  remove_shipped: RemovalRule? = none,
 }
+
+pub TenantEntry is Json { null_is_none = false }
 
 pub data Config is Json {
   max_batch_bytes: ByteLimit,
@@ -45,14 +68,15 @@ pub data Tenant {
   allowance: Allowance,
   limits: batches.Limits,
   quota: Quota,
+  remove_shipped: RemovalRule? = none,
 }
 
 // How much may be kept for one tenant in the state folder.
 pub data Quota { max_set_aside_bytes: SetAsideLimit, max_files: FileLimit }
 
 pub fn Config.tenant_list(self) -> List<Tenant> {
-  // Every tenant is listed once, at the position that's its id, and has its own allowance and
-  // quota.
+  // Every tenant is listed once, at the position that's its id, and has its own allowance, quota
+  // and rule for removal.
   claim result.map(tenant => tenant.name) == @tenants.keys()
   claim every at, tenant in result {
     tenant.id == at
@@ -61,6 +85,7 @@ pub fn Config.tenant_list(self) -> List<Tenant> {
       and tenant.allowance.burst == entry.burst
       and tenant.quota.max_set_aside_bytes == entry.max_set_aside_bytes
       and tenant.quota.max_files == entry.max_files
+      and tenant.remove_shipped == entry.remove_shipped
   }
 
   // A batch is never too large for the collector, or for either bucket ever to pay for.
@@ -76,7 +101,8 @@ pub fn Config.tenant_list(self) -> List<Tenant> {
     quota = Quota { max_set_aside_bytes: entry.max_set_aside_bytes, max_files: entry.max_files }
     max_lines = min(allowance.burst, @fleet.burst)
     limits = batches.Limits { max_bytes: @max_batch_bytes, max_lines }
-    tenants.push(Tenant { id: tenants.size, name, allowance, limits, quota })
+    remove_shipped = entry.remove_shipped
+    tenants.push(Tenant { id: tenants.size, name, allowance, limits, quota, remove_shipped })
   }
 
   tenants

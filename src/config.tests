@@ -65,3 +65,71 @@ test "a tenant can't be listed twice, and there has to be one" {
   expect refusal(`{"max_batch_bytes":1,"fleet":{"lines_per_second":1,"burst":1},"tenants":{}}`)
     .contains("there has to be a tenant")
 }
+
+fn with_acme_rule(rule: Str) -> Text {
+  example.replace(`"burst": 10`, `"burst": 10, "remove_shipped": ` + rule)
+}
+
+test "only a tenant whose entry has remove_shipped gets a rule" {
+  after_seconds = each(0, 1_000_000_000)
+  text = with_acme_rule(`{"names": ["a", "*"], "after_seconds": ` + "{after_seconds}}")
+  expect parse(text).tenant_list().map(tenant => tenant.remove_shipped)
+    == [RemovalRule { names: ["a", "*"], after_seconds }, none]
+}
+
+test "any other remove_shipped is refused, and the field is named" {
+  (rule, field) = each(
+    (`null`, "remove_shipped"),
+    (`true`, "remove_shipped"),
+    (`[["a"], 0]`, "remove_shipped"),
+    (`{"after_seconds": 0}`, "names"),
+    (`{"names": [], "after_seconds": 0}`, "names"),
+    (`{"names": ["a", ""], "after_seconds": 0}`, "names"),
+    (`{"names": "a", "after_seconds": 0}`, "names"),
+    (`{"names": ["a"]}`, "after_seconds"),
+    (`{"names": ["a"], "after_seconds": -1}`, "after_seconds"),
+    (`{"names": ["a"], "after_seconds": 0.5}`, "after_seconds"),
+    (`{"names": ["a"], "after_seconds": "1"}`, "after_seconds"),
+    (`{"names": ["a"], "after_seconds": 1000000001}`, "after_seconds"),
+    (`{"names": ["a"], "after_seconds": 0, "dry_run": true}`, "dry_run"),
+  )
+  reason = refusal(with_acme_rule(rule))
+  expect reason.contains("tenants.acme.remove_shipped") and reason.contains(field)
+}
+
+type Symbol = Int where 0 <= it <= 7
+
+fn spelled(symbols: [Symbol]) -> Text {
+  symbols.map(symbol => ["*", "a", "A", "?", `\`, "[", "]", "é"][symbol]).join("")
+}
+
+fn matches_slowly(pattern: [u8], name: [u8]) -> Bool {
+  first = pattern.first() else return name.is_empty()
+  if first != '*' {
+    return name.first() == first and matches_slowly(pattern[1..], name[1..])
+  }
+
+  matches_slowly(pattern[1..], name) or (not name.is_empty() and matches_slowly(pattern, name[1..]))
+}
+
+test "a star stands for any run of characters, and every other character for itself" (
+  symbols: [Symbol; 4],
+  run: [Symbol; 2],
+) {
+  pattern = spelled(symbols)
+  name = pattern.replace("*", spelled(run[..each(0..=2)]))
+  expect matches(pattern, name)
+  for other in ["{name}a", "a{name}", name.upper_ascii(), name.replace(each("?", `\`), "a")] {
+    expect matches(pattern, other) == matches_slowly(pattern, other)
+  }
+}
+
+test "a rule covers a file that matches any of its patterns, and is at least that old" {
+  rule = RemovalRule { names: ["*.log.*", "job"], after_seconds: 60 }
+  now = Moment.from_seconds(1000)
+  expect rule.covers(each("a.log.1", ".log.", "job"), FileTime.from_seconds(940), now)
+  expect not rule.covers(each("a.log", "A.LOG.1", "jobs"), FileTime.from_seconds(940), now)
+  expect not rule.covers("job", FileTime.from_seconds(940, 1), now)
+  expect not rule.covers("job", FileTime.from_seconds(each(1001, Int.max_value())), now)
+  expect rule.covers("job", FileTime.from_seconds(Int.min_value()), now)
+}
