@@ -89,6 +89,28 @@ pub fn is_of_removed_file(saved_at: Path, file: io.File) -> Bool {
   load(saved_at) is some(saved) and saved.created != creation_time(file)
 }
 
+// How far a file had been shipped when it had this `stat`.
+pub data Progress { stat: io.Stat, offset: Size = 0, is_inside_line: Bool = false }
+
+pub fn Progress.is_shipped(self) -> Bool { @offset == @stat.size and not @is_inside_line }
+
+// Returns the place that a cursor would read on from, and changes nothing.
+pub fn saved_progress(file: io.File, saved_at: Path) -> Progress {
+  // The position comes first, or a running shipper could take it past the size that was found.
+  saved = load(saved_at)
+  stat = file.stat()
+  position = saved else return Progress { stat }
+  before = min(position.offset, tail_size)
+  if position.created == creation_time(file)
+      and position.offset <= stat.size
+      and file.read_exact(position.offset - before, before) is some(tail)
+      and hash(tail) == position.tail_hash {
+    Progress { stat, offset: position.offset, is_inside_line: position.long_line_bytes > 0 }
+  } else {
+    Progress { stat }
+  }
+}
+
 fn creation_time(file: io.File) -> Int? {
   match FileInfo.id_of(file.handle) {
     :ok(identity) => identity.created

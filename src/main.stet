@@ -12,6 +12,7 @@ import ./delivery { Collector }
 import ./limiter { Buckets, FleetQueue }
 import ./report { Tallies, Tally }
 import ./shipment { Folders, Shipment }
+import ./status { Survey }
 import ./watcher
 
 // Nothing reaches the collector by any other way than the one that pays first.
@@ -32,10 +33,13 @@ data Options {
   config: cli.File,             // a JSON file of the allowances and the byte limit
   spool: cli.File,              // has a folder of logs for each tenant
   state: cli.File,              // where to keep progress, and lines that can't be sent
-  collector: cli.Setting,       // where to post the batches
+  collector: cli.Setting?,      // where to post the batches, which is needed except with --status
   once: Bool,                   // ship what's there and exit, instead of watching
   report_every: Interval = 1m,  // how often to print the totals so far
+  status: Bool,                 // show each tenant's backlog, and ship nothing
 }
+  where not (status and once), "--status can't be used with --once",
+    status or collector is not none, "--collector is needed"
 
 type Interval = Duration where it >= 1s, "has to be at least 1s"
 
@@ -65,7 +69,8 @@ fn read_config(file: cli.File) -> Config {
 
 fn new_collector(options: Options) -> Collector {
   not_a_url = "--collector has to be an http or https URL"
-  url = settings.parse_url(options.collector.setting()) else cannot_start(not_a_url)
+  address = options.collector else panic("only --status has no collector")
+  url = settings.parse_url(address.setting()) else cannot_start(not_a_url)
   site = web.site(url) catch _ { cannot_start(not_a_url) }
   max_attempts = if options.once { attempts_if_once } else { Int.max_value() }
   Collector { client: web.Client { site }, max_attempts }
@@ -153,9 +158,16 @@ fn run(options: Options) -> u8 {
   }
 }
 
+fn show_status(options: Options) -> u8 {
+  limits = read_config(options.config)
+  var survey = Survey.new(Folders { spool: options.spool.path(), state: options.state.path() })
+  Console.print(survey.tenant_table(limits))
+  if survey.has_problems { 1 } else { 0 }
+}
+
 fn main() -> u8 {
   options = cli.read<Options>("shipper") catch e { return cli.report(e) }
-  run(options) catch e {
+  (if options.status { show_status(options) } else { run(options) }) catch e {
     match e {
       CannotStart(refusal) => io.report(2, "shipper: {system.unquoted_line(refusal.reason)}")
       io.Error(error) => io.report(2, "shipper: {error}")

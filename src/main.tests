@@ -1067,3 +1067,140 @@ test "a collector that refuses batches for their size gets every line, and none 
     expect lines_set_aside("bolt").is_empty()
   })
 }
+
+const status_arguments = "--config limits --spool spool --state state --status"
+
+// Returns a tenant's files, shipped, lines waiting, bytes waiting, catch-up and set aside.
+fn status_of(tenant: Str, exit_code: Int = 0) -> Text {
+  outcome = run_command(status_arguments)
+  expect outcome.exit_code == exit_code
+  reported(outcome.stdout, tenant)[1..].join(" ")
+}
+
+fn all_files() -> List<(Text, io.Stat)> {
+  on_machine(() => io.walk(".", _ => true).map(entry => (entry.name, entry.stat)))
+}
+
+test "--status shows each tenant's backlog, and makes no state folder" {
+  with_shipper(() => {
+    write_file("limits", limits.replace(`"lines_per_second": 6`, `"lines_per_second": 3`))
+    append("acme", "app.log", "first\nsecond\nthird\n")
+    append("acme", "app.log.1", "older\nab")
+    append("acme", "app.log.2", "oldest\n")
+    for path in [".app.log.3", "old/app.log.4"] { write_file("spool/acme/{path}", "no\n") }
+    append("bolt", "app.log", "north\nsouth\neast\nwest\n")
+    append("bolt", "empty.log", "")
+    before = all_files()
+    stdout = """
+      tenant  files  shipped  lines waiting  bytes waiting  catch-up  set aside
+      acme        3        0              5             34        3s          0
+      bolt        2        1              4             22        2s          0
+
+
+      """
+    expect run_command(status_arguments) == CommandResult { stdout }
+    expect all_files() == before
+
+    append("bolt", "app.log", too_large("x"))
+    _ = ship()
+    expect status_of("acme") == "3 2 0 2 0s 0" and status_of("bolt") == "2 2 0 0 0s 1"
+  })
+}
+
+test "--status works beside a running shipper, and an unconfirmed batch is waiting" {
+  with_shipper(() => {
+    append("acme", "log", "one\n")
+    _ = start_command(arguments())
+    wait(3s)
+    expect status_of("acme") == "1 1 0 0 0s 0"
+
+    Peers.answer_for_acme = FakeResponse { status: 503 }
+    append("acme", "log", "two\nthree\n")
+    wait(3s)
+    expect status_of("acme") == "1 0 2 10 1s 0"
+  })
+}
+
+test "all of a file is waiting if it would be shipped from its beginning again" {
+  with_shipper(() => {
+    append("acme", "log", "one\ntwo\n")
+    _ = ship()
+    (text, expected) =
+      each(("uno\ndos\n", "1 0 2 8 1s 0"), ("one\n", "1 0 1 4 1s 0"), ("", "1 1 0 0 0s 0"))
+    on_machine(() => io.open_to_write("spool/acme/log").resize(0))
+    append("acme", "log", text)
+    expect status_of("acme") == expected
+  })
+}
+
+test "--status finds the position of a file that has come back, and leaves it as it is" {
+  with_shipper(() => {
+    append("acme", "log", "one\n")
+    _ = ship()
+    on_machine(() => io.rename("spool/acme/log", "away"))
+    _ = ship()
+    on_machine(() => io.rename("away", "spool/acme/log"))
+    write_file("state/acme/positions/.left-by-a-crash", "")
+    before = all_files()
+    expect status_of("acme") == "1 1 0 0 0s 0" and all_files() == before
+  })
+}
+
+test "--status adds up the lines of a file with two names once" {
+  with_shipper(() => {
+    append("acme", "log", "one\n")
+    on_machine(() => file_details.make_hard_link("spool/acme/log", "spool/acme/same"))
+    expect status_of("acme") == "2 0 1 4 1s 0"
+  })
+}
+
+test "--status names what it can't read, leaves that out and exits with 1" {
+  with_shipper(() => {
+    append("acme", "a", too_large("a"))
+    _ = ship()
+    append("acme", "b", "b\n")
+    position = "state/acme/positions/{files_kept("positions")[0].name}"
+    (path, expected) = each(
+      ("spool/acme", "0 0 0 0 0s 1"),
+      ("spool/acme/b", "1 1 0 0 0s 1"),
+      ("state/acme/positions", "0 0 0 0 0s 1"),
+      (position, "1 0 1 2 1s 1"),
+      ("state/acme/set-aside", "2 1 1 2 1s 0"),
+    )
+    if path == position and each(true, false) {
+      write_file(path, "damaged")
+    } else {
+      on_machine(() => file_details.chmod(system.any_path(path), 0))
+    }
+
+    expect status_of("acme", exit_code: 1) == expected
+    expect run_command(status_arguments).stderr.contains(path)
+  })
+}
+
+test "a rotation at any moment of a --status hides no backlog" {
+  with_shipper(() => {
+    append("acme", "log", "one\n")
+    operation = each(1..=40)
+    (row, rotation) = sim.pause_at_file_operation(
+      operation,
+      1m,
+      () => status_of("acme"),
+      _ => {
+        on_machine(() => io.rename("spool/acme/log", "spool/acme/log.1"))
+        append("acme", "log", "")
+      },
+    )
+
+    if operation == 40 { expect rotation is none }  // So no operation was left out.
+    expect row is "1 0 1 4 1s 0" | "2 1 1 4 1s 0"
+  })
+}
+
+test "--status doesn't go with --once, and only it needs no collector" {
+  with_shipper(() => {
+    expect refusal("{status_arguments} --once").contains("--once")
+    expect refusal(status_arguments.replace("--status", "--once")).contains("--collector is needed")
+    expect run_command("{arguments()} --status").exit_code == 0
+  })
+}

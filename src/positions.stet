@@ -29,17 +29,21 @@ fn Positions.path_while_missing(self, file: MissingFile) -> Path {
   @path_of("{file.name}{missing_mark}{file.since_ms}")
 }
 
+fn parse_missing(saved: Str) -> MissingFile? {
+  (name, mark) = saved.cut_text(missing_mark)
+  MissingFile { name, since_ms: try mark?.to_int() }
+}
+
 // Finds what's in the folder now, which the operator may have changed.
 pub fn Positions.list(edit self) {
   io.make_folders(@folder)
   @held = Set()
   @missing = []
   for saved in io.list_names(@folder) {
-    (name, mark) = saved.cut_text(missing_mark)
     if saved.starts_with(".") {
       io.remove(@path_of(saved), durable: false)  // A crash left this of a save.
-    } else if mark?.to_int() is some(since_ms) {
-      @missing.push(MissingFile { name, since_ms })
+    } else if parse_missing(saved) is some(file) {
+      @missing.push(file)
     } else {
       _ = @held.add(saved)
     }
@@ -127,4 +131,26 @@ pub fn Positions.reserve(edit self, name: Str) {
   }
 
   _ = @held.add(name)
+}
+
+// A tenant's positions, for a reader who mustn't rename those whose files have come back.
+pub type SavedPositions { folder: Path, names_while_missing: Map<Text, Text> }
+
+pub fn SavedPositions.find(folder: Path) -> SavedPositions {
+  names = io.list_names(folder) catch io.Error { reason: :missing, .. } { [] }
+  var names_while_missing = Map<Text, Text>()
+  for saved in names {
+    if parse_missing(saved) is some(file) { names_while_missing[file.name] = saved }
+  }
+
+  SavedPositions { folder, names_while_missing }
+}
+
+pub fn SavedPositions.path_of(self, name: Str) -> Path {
+  // A running shipper may have renamed it since.
+  if @names_while_missing.get(name) is some(saved) and io.exists("{@folder}/{saved}") {
+    "{@folder}/{saved}"
+  } else {
+    "{@folder}/{name}"
+  }
 }

@@ -76,7 +76,11 @@ fn Tally.row(self, _id: Int) -> List<Text> {
 pub fn format(tenant_count: Size) -> Text {
   var rows: List<List<Text>> = [headings]
   for id in 0..tenant_count { rows.push(Tallies.row(id)) }
-  alignments =
-    List.filled_by(headings.size, at => if at == 0 { unicode.Align.left } else { :right })
+  lay_out(rows)
+}
+
+// The first row has the headings, and the first column has names.
+pub fn lay_out(rows: [List<Text>]) -> Text {
+  alignments = List.filled_by(rows[0].size, at => if at == 0 { unicode.Align.left } else { :right })
   unicode.format_table(rows, alignments)
 }

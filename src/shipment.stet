@@ -15,6 +15,9 @@ import ./set_aside { NoRoom, SetAsideFolder }
 // Each of these has a subfolder for each tenant.
 pub data Folders { spool: Path, state: Path }
 
+pub fn Folders.positions_of(self, tenant: Tenant) -> Path { "{@state}/{tenant.name}/positions" }
+pub fn Folders.set_aside_of(self, tenant: Tenant) -> Path { "{@state}/{tenant.name}/set-aside" }
+
 data FinishedFile { stat: io.Stat, has_unfinished_line: Bool }
 data WaitingFile { stat: io.Stat, room: Int }
 
@@ -36,13 +39,12 @@ pub type Shipment {
 }
 
 pub fn Shipment.new(tenant: Tenant, collector: Collector, folders: Folders) -> Shipment {
-  state: Path = "{folders.state}/{tenant.name}"
   Shipment {
     tenant,
     collector,
     spool: folders.spool,
-    positions: Positions.new("{state}/positions", tenant.quota.max_files),
-    aside: SetAsideFolder.new("{state}/set-aside", tenant.quota.max_set_aside_bytes),
+    positions: Positions.new(folders.positions_of(tenant), tenant.quota.max_files),
+    aside: SetAsideFolder.new(folders.set_aside_of(tenant), tenant.quota.max_set_aside_bytes),
   }
 }
 
@@ -168,7 +170,7 @@ fn position_names(entries: [io.Entry]) -> Set<Text> {
 // can have the same time, and then the slash sorts "log" after "log.1" and "log-20270107".
 fn turn_order(entry: io.Entry) -> (FileTime, Text) { (entry.stat.modified, "{entry.name}/") }
 
-fn is_spool_file(entry: io.Entry) -> Bool {
+pub fn is_spool_file(entry: io.Entry) -> Bool {
   entry.stat.kind is :file and not entry.name.starts_with(".")
 }
 

@@ -1,0 +1,125 @@
+// Shows how far behind each tenant is. It only reads, and takes no lock, so it works beside a
+// running shipper.
+import file_trees
+import io
+import system
+import ./buckets { Lines }
+import ./config { Config, Tenant }
+import ./cursor { Progress }
+import ./positions { SavedPositions, position_name }
+import ./report
+import ./shipment { Folders, is_spool_file }
+
+// A folder is listed again if its names change while it's being read. A tenant can keep that up
+// forever, so a file that's still moving after this many listings is left out.
+const max_listings = 3
+
+data Backlog { progress: Progress, lines: Int }
+data SpoolFile { name: Text, backlog: Backlog }
+
+fn Backlog.bytes(self) -> Int { @progress.stat.size - @progress.offset }
+
+pub type Survey { folders: Folders, pub readonly has_problems: Bool = false }
+
+pub fn Survey.new(folders: Folders) -> Survey { Survey { folders } }
+
+const tenant_headings: List<Text> = [
+  "tenant", "files", "shipped", "lines waiting", "bytes waiting", "catch-up", "set aside",
+]
+
+pub fn Survey.tenant_table(edit self, limits: Config) -> Text {
+  var rows: List<List<Text>> = [tenant_headings]
+  for tenant in limits.tenant_list() {
+    files = @spool_files(tenant)
+
+    // A file with two names is only shipped once.
+    backlogs = Map.of(files, file => (file.backlog.progress.stat.inode, file.backlog)).values()
+    lines = backlogs.sum(backlog => backlog.lines)
+    seconds =
+      catch_up_seconds(lines, tenant.allowance.lines_per_second, limits.fleet.lines_per_second)
+    rows.push([
+      tenant.name,
+      "{files.size}",
+      "{files.count(file => file.backlog.progress.is_shipped())}",
+      "{lines}",
+      "{backlogs.sum(backlog => backlog.bytes())}",
+      "{seconds}s",
+      "{@count_set_aside(tenant)}",
+    ])
+  }
+
+  report.lay_out(rows)
+}
+
+fn catch_up_seconds(lines: Int, tenant_rate: Lines, fleet_rate: Lines) -> Int {
+  lines.ceil_div(min(tenant_rate, fleet_rate))
+}
+
+fn Survey.note_problem(edit self, tenant: Tenant, error: io.Error) {
+  Log.line("{tenant.name}: {error}")
+  @has_problems = true
+}
+
+fn Survey.count_set_aside(edit self, tenant: Tenant) -> Int {
+  entries = io.list(@folders.set_aside_of(tenant)) catch e {
+    if e.reason is not :missing { @note_problem(tenant, e) }
+    return 0
+  }
+
+  entries.count(entry => entry.stat.kind is :file and not file_trees.is_unfinished(entry.name))
+}
+
+// Returns those of the tenant's files that can be read.
+fn Survey.spool_files(edit self, tenant: Tenant) -> List<SpoolFile> {
+  @measure_folder(tenant) catch e {
+    @note_problem(tenant, e)
+    []
+  }
+}
+
+fn Survey.measure_folder(edit self, tenant: Tenant) -> List<SpoolFile> {
+  folder = io.Folder.open_to_read(@folders.spool).subfolder(tenant.name)
+  saved = SavedPositions.find(@folders.positions_of(tenant))
+  var entries = List<io.Entry>(), measured = Map<Int, Backlog>(), unreadable = Set<Int>()
+  for _ in 0..max_listings {
+    listing = folder.list()
+    entries = listing.filter(is_spool_file)
+    var has_moved = false
+    for entry in entries {
+      inode = entry.stat.inode
+      if measured.get(inode)?.progress.stat == entry.stat or unreadable.has(inode) { continue }
+      _ = measured.swap_remove(inode)
+      found = measure(folder, entry, saved) catch e {
+        @note_problem(tenant, e)
+        _ = unreadable.add(inode)
+        continue
+      }
+
+      if found is some(backlog) { measured[inode] = backlog } else { has_moved = true }
+    }
+
+    // A listing can also miss a file that's being renamed.
+    if not has_moved and folder.list_names() == listing.map(entry => entry.name) { break }
+  }
+
+  entries.filter_map(entry => SpoolFile {
+    name: entry.name,
+    backlog: try measured.get(entry.stat.inode),
+  })
+}
+
+// Returns none if the name no longer leads to the file that was listed.
+fn measure(folder: io.Folder, entry: io.Entry, saved: SavedPositions) -> Backlog? {
+  file = folder.open(entry.name) catch io.Error { reason: :missing, .. } { return none }
+  progress = cursor.saved_progress(file, saved.path_of(position_name(entry.stat)))
+  if not progress.stat.is_same_file(entry.stat) { return none }
+
+  var lines = 0
+  if progress.offset < progress.stat.size {
+    file.read_with(progress.offset, progress.stat.size - progress.offset, chunk => {
+      lines += chunk.count(byte => byte == '\n')
+    })
+  }
+
+  Backlog { progress, lines }
+}
