@@ -37,8 +37,10 @@ data Options {
   once: Bool,                   // ship what's there and exit, instead of watching
   report_every: Interval = 1m,  // how often to print the totals so far
   status: Bool,                 // show each tenant's backlog, and ship nothing
+  files: Bool,                  // with --status, show each spool file instead
 }
   where not (status and once), "--status can't be used with --once",
+    status or not files, "--files needs --status",
     status or collector is not none, "--collector is needed"
 
 type Interval = Duration where it >= 1s, "has to be at least 1s"
@@ -161,7 +163,7 @@ fn run(options: Options) -> u8 {
 fn show_status(options: Options) -> u8 {
   limits = read_config(options.config)
   var survey = Survey.new(Folders { spool: options.spool.path(), state: options.state.path() })
-  Console.print(survey.tenant_table(limits))
+  Console.print(if options.files { survey.file_table(limits) } else { survey.tenant_table(limits) })
   if survey.has_problems { 1 } else { 0 }
 }
 

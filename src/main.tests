@@ -1197,10 +1197,79 @@ test "a rotation at any moment of a --status hides no backlog" {
   })
 }
 
-test "--status doesn't go with --once, and only it needs no collector" {
+test "--status doesn't go with --once, --files needs it, and only it needs no collector" {
   with_shipper(() => {
+    expect refusal("{arguments()} --files").contains("--files needs --status")
     expect refusal("{status_arguments} --once").contains("--once")
     expect refusal(status_arguments.replace("--status", "--once")).contains("--collector is needed")
     expect run_command("{arguments()} --status").exit_code == 0
+  })
+}
+
+// Gives acme a rule for removal, and any other fields.
+fn remove_from_acme(names: Str, after_seconds: Int = 0, fields: Str = "") {
+  rule = "\{\"names\": [{names}], \"after_seconds\": {after_seconds}}"
+  write_file(
+    "limits",
+    limits.replace(`"burst": 3`, `"burst": 3, "remove_shipped": ` + rule + fields),
+  )
+}
+
+// Returns each row of --files, with single spaces.
+fn file_rows() -> List<Text> {
+  outcome = run_command("{status_arguments} --files")
+  expect outcome.exit_code == 0
+  outcome.stdout.trim().lines()[1..].map(row => row.words().list().join(" "))
+}
+
+test "--files shows each spool file's state" {
+  with_shipper(() => {
+    append("acme", "app.log", "first\n")
+    append("acme", "app.log.1", "older\nab")
+    append("acme", "app.log.2", "oldest\n")
+    append("acme", "app.log.3", "x".repeat(30))
+    append("bolt", "empty.log.1", "")
+    _ = ship()
+    append("bolt", "app.log", "north\nsou")
+    remove_from_acme(`"*.log.*", "APP.*", "app.lo?"`)
+    before = all_files()
+    stdout = """
+      file              lines waiting  bytes waiting       state
+      acme/app.log                  0              0     shipped
+      acme/app.log.1                0              2  unfinished
+      acme/app.log.2                0              0   removable
+      acme/app.log.3                0              0  unfinished
+      bolt/app.log                  1              9     waiting
+      bolt/empty.log.1              0              0     shipped
+
+
+      """
+    expect run_command("{status_arguments} --files") == CommandResult { stdout }
+    expect all_files() == before
+  })
+}
+
+test "a file isn't removable while it's too young, or open for writing" {
+  with_shipper(() => {
+    remove_from_acme(`"*"`, 60)
+    append("acme", "log", "")
+    wait(59s)
+    expect file_rows() == ["acme/log 0 0 shipped"]
+    wait(1s)
+    expect file_rows() == ["acme/log 0 0 removable"]
+    writer = on_machine(() => io.open_to_write("spool/acme/log"))
+    expect file_rows() == ["acme/log 0 0 shipped"]
+    on_machine(() => writer.add("still open"))
+  })
+}
+
+test "--files goes by the names' bytes, and no name can break its table" {
+  with_shipper(() => {
+    for name in ["a\nb", "a", "B", "é", system.decode_file_name([0x80])] {
+      append("acme", name, "")
+    }
+
+    expect file_rows().map(row => copy row.cut(' ').0)
+      == ["acme/B", "acme/a", "acme/a�b", "acme/�", "acme/é"]
   })
 }

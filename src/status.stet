@@ -7,6 +7,7 @@ import ./buckets { Lines }
 import ./config { Config, Tenant }
 import ./cursor { Progress }
 import ./positions { SavedPositions, position_name }
+import ./removal
 import ./report
 import ./shipment { Folders, is_spool_file }
 
@@ -14,8 +15,9 @@ import ./shipment { Folders, is_spool_file }
 // forever, so a file that's still moving after this many listings is left out.
 const max_listings = 3
 
+type State = removable | shipped | unfinished | waiting
 data Backlog { progress: Progress, lines: Int }
-data SpoolFile { name: Text, backlog: Backlog }
+data SpoolFile { name: Text, backlog: Backlog, state: State }
 
 fn Backlog.bytes(self) -> Int { @progress.stat.size - @progress.offset }
 
@@ -53,6 +55,24 @@ pub fn Survey.tenant_table(edit self, limits: Config) -> Text {
 
 fn catch_up_seconds(lines: Int, tenant_rate: Lines, fleet_rate: Lines) -> Int {
   lines.ceil_div(min(tenant_rate, fleet_rate))
+}
+
+const file_headings: List<Text> = ["file", "lines waiting", "bytes waiting", "state"]
+
+pub fn Survey.file_table(edit self, limits: Config) -> Text {
+  var rows: List<List<Text>> = [file_headings]
+  for tenant in limits.tenant_list() {
+    for file in @spool_files(tenant).sorted_by(file => system.raw_name_bytes(file.name)) {
+      rows.push([
+        "{tenant.name}/{file.name}",
+        "{file.backlog.lines}",
+        "{file.backlog.bytes()}",
+        file.state.name,
+      ])
+    }
+  }
+
+  report.lay_out(rows)
 }
 
 fn Survey.note_problem(edit self, tenant: Tenant, error: io.Error) {
@@ -102,10 +122,25 @@ fn Survey.measure_folder(edit self, tenant: Tenant) -> List<SpoolFile> {
     if not has_moved and folder.list_names() == listing.map(entry => entry.name) { break }
   }
 
-  entries.filter_map(entry => SpoolFile {
-    name: entry.name,
-    backlog: try measured.get(entry.stat.inode),
+  entries.filter_map(entry => {
+    backlog = try measured.get(entry.stat.inode)
+    state = state_of(folder, entry.name, backlog, tenant) catch e {
+      @note_problem(tenant, e)
+      return none
+    }
+
+    SpoolFile { name: entry.name, backlog, state }
   })
+}
+
+fn state_of(folder: io.Folder, name: Str, backlog: Backlog, tenant: Tenant) -> State {
+  if tenant.remove_shipped is some(rule)
+      and removal.is_removable(folder, name, backlog.progress, rule) {
+    return :removable
+  }
+
+  if backlog.progress.is_shipped() { return :shipped }
+  if backlog.lines == 0 { :unfinished } else { :waiting }
 }
 
 // Returns none if the name no longer leads to the file that was listed.
