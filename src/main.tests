@@ -1273,3 +1273,153 @@ test "--files goes by the names' bytes, and no name can break its table" {
       == ["acme/B", "acme/a", "acme/a�b", "acme/�", "acme/é"]
   })
 }
+
+fn spool_names(tenant: Str = "acme") -> List<Text> {
+  on_machine(() => io.list_names("spool/{tenant}")).filter(name => name != ".keep")
+}
+
+test "just the shipped files that match are removed, and their positions go with them" {
+  with_shipper(() => {
+    for name in ["app.log", "app.log.2", ".app.log.3"] { append("acme", name, "one\n") }
+    wait(1s)  // Files are ordered by their times.
+    append("acme", "app.log.1", "older\nab")
+    append("acme", "app.log.4", "x".repeat(30))
+    append("acme", "app.log.5", "")
+    append("acme", "app.log.6", "{too_large("a")}bad!\n")
+    write_file("spool/acme/old.log.d/app.log.7", "")
+    append("bolt", "app.log.1", "")
+    on_machine(() => file_details.make_symlink("../bolt/app.log.1", "spool/acme/app.log.8"))
+    if each(true, false) { expect ship().exit_code == 0 and spool_names().size == 9 }
+
+    remove_from_acme(`"*.log.*", "APP.*", "app.lo?"`)
+    outcome = ship()
+    expect outcome.exit_code == 0 and stored("acme") == "one\none\nolder\n"
+    expect spool_names()
+      == [".app.log.3", "app.log", "app.log.1", "app.log.4", "app.log.8", "old.log.d"]
+    expect spool_names("bolt") == ["app.log.1"]
+    expect outcome.stderr.lines().filter(line => line.contains("removed")).map(s => copy s).sorted()
+      == ["2", "5", "6"].map(number => "\"acme\": removed app.log.{number}, which was shipped")
+    expect files_kept("positions").size == 3 and lines_set_aside("acme").size == 3
+  })
+}
+
+test "a file goes right after its last line is confirmed, though others have a backlog" {
+  with_shipper(() => {
+    remove_from_acme(`"*"`)
+    append("acme", "a", "one\n")
+    append("acme", "b", numbered("b", 100))
+    Peers.answer_for_acme = FakeResponse { status: 503 }
+    _ = start_command(arguments())
+    wait(5s)
+    expect spool_names() == ["a", "b"]
+    Peers.answer_for_acme = none
+    expect becomes_true(31s, () => stored("acme") == "one\n")
+    wait(100ms)
+    expect spool_names() == ["b"]
+  })
+}
+
+test "a file that an earlier run shipped goes first, even if the collector is down" {
+  with_shipper(() => {
+    append("acme", "b", "one\n")
+    _ = ship()
+    append("acme", "a", "two\n")
+    on_machine(() => {
+      file_details.set_times("spool/acme/a", FileTime.from_seconds(0), FileTime.from_seconds(0))
+    })
+
+    remove_from_acme(`"*"`)
+    set_peer("collector", :down)
+    expect ship().exit_code == 1 and spool_names() == ["a"]
+  })
+}
+
+test "a shipped file goes once it has a matching name, is old enough and has no writer" {
+  with_shipper(() => {
+    remove_from_acme(`"log.*"`, 60)
+    for name in ["log", "log.2", "log.3"] { append("acme", name, "{name}\n") }
+    var writer: io.File? = on_machine(() => io.open_to_write("spool/acme/log.3"))
+    _ = start_command(arguments())
+    wait(59s)
+    expect spool_names() == ["log", "log.2", "log.3"]
+    wait(12s)
+    expect spool_names() == ["log", "log.3"]
+
+    on_machine(() => io.rename("spool/acme/log", "spool/acme/log.1"))
+    wait(1s)
+    expect spool_names() == ["log.3"]
+    on_machine(() => if writer.take() is some(file) { file.close() })
+    wait(11s)
+    expect spool_names().is_empty() and stored("acme") == "log\nlog.2\nlog.3\n"
+  })
+}
+
+test "a removal that fails is logged once, is tried again, and holds up no shipping" {
+  with_shipper(() => {
+    remove_from_acme(`"a"`)
+    for name in ["a", "b"] { append("acme", name, "{name}\n") }
+    on_machine(() => {
+      for path in ["spool", "spool/acme"] { file_details.chmod(system.any_path(path), 0o555) }
+    })
+
+    expect ship().exit_code == 1 and stored("acme") == "a\nb\n"
+
+    shipper = start_command(arguments())
+    wait(1m)
+    expect shipper.stderr() == `"acme": can't remove a: "spool/acme/a": access is denied` + "\n"
+    on_machine(() => file_details.chmod("spool/acme", 0o755))
+    wait(11s)
+    expect spool_names() == ["b"] and stored("acme") == "a\nb\n"
+  })
+}
+
+test "removing one of a file's names doesn't ship it again under another" {
+  with_shipper(() => {
+    remove_from_acme(`"log.*"`)
+    append("acme", "log.1", "one\n")
+    other: Path = if each(true, false) { "spool/acme/same" } else { "elsewhere" }
+    on_machine(() => file_details.make_hard_link("spool/acme/log.1", other))
+    for _ in 0..2 {
+      expect ship().exit_code == 0 and not spool_names().has("log.1")
+    }
+
+    on_machine(() => io.rename(other, "spool/acme/log.2"))
+    expect ship().exit_code == 0 and stored("acme") == "one\n"
+    expect spool_names().is_empty() and files_kept("positions").is_empty()
+  })
+}
+
+type Meddling = rotate | append_line | replace_with_folder
+
+test "whatever happens to its name during a removal, no line is lost or repeated" {
+  set_time_limit(120s)
+  with_shipper(() => {
+    append("acme", "log.1", "one\n")
+    _ = ship()
+    remove_from_acme(`"log.1"`)
+    meddling = each(Meddling.all)
+    operation = each(1..=110)
+    (_, outcome) = sim.pause_at_file_operation(operation, 1m, ship, _ => {
+      if meddling is not :append_line and read_file("spool/acme/log.1") is not none {
+        on_machine(() => io.rename("spool/acme/log.1", "spool/acme/log.2"))
+      }
+
+      if meddling is :replace_with_folder {
+        on_machine(() => io.make_folders("spool/acme/log.1"))
+      } else {
+        append("acme", "log.1", "two\n")
+      }
+    })
+
+    if operation == 110 { expect outcome is none }  // So no operation was left out.
+    if outcome is none { return }
+    expect ship().exit_code == 0
+    if meddling is :replace_with_folder {
+      expect stored("acme") == "one\n" and spool_names().has("log.1")
+    } else {
+      expect stored("acme") == "one\ntwo\n"
+    }
+
+    expect spool_names().all(name => name is "log.1" | "log.2")
+  })
+}

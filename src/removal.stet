@@ -1,13 +1,96 @@
-// Removes the spool files that have been shipped, if their tenant's rule says to.
+// Removes the spool files that have been shipped, if their tenant's rule says to. A system can only
+// remove a name, and rotation may give that to another file at any moment. So a file is first moved
+// to a hidden name, and what's found there is checked again, and then removed or put back.
+import file_details
 import io
+import system
 import ./config { RemovalRule }
 import ./cursor { Progress }
+import ./positions { Positions, position_name }
 
-// Whether the file that has this name and progress may be removed now.
-pub fn is_removable(folder: io.Folder, name: Str, progress: Progress, rule: RemovalRule) -> Bool {
+const hidden_prefix = ".shipper-removing-"
+const max_name_bytes = 255
+
+pub data Removable { stat: io.Stat, has_other_name: Bool }
+
+fn hidden_name(name: Str) -> Text { fitted(hidden_prefix, name, "") }
+
+// Cuts off the end of `name` if the whole would be too long for a file's name.
+fn fitted(prefix: Str, name: Str, suffix: Str) -> Text {
+  room = max_name_bytes - prefix.size - suffix.size
+  kept = system.decode_file_name(system.raw_name_bytes(name).first_items(room))
+  "{prefix}{kept}{suffix}"
+}
+
+// Whether the file that has this progress may be removed now. It's at `name`, or hidden from there.
+pub fn is_removable(
+  folder: io.Folder,
+  at: Str,
+  name: Str,
+  progress: Progress,
+  rule: RemovalRule,
+) -> Bool {
   progress.is_shipped()
     and rule.covers(name, progress.stat.modified, Clock.now())
-    and folder.is_open_for_writing(name) != true
+    and folder.is_open_for_writing(at) != true
     // This comes last, since a writer may have added a line and closed the file meanwhile.
-    and folder.stat(name) == progress.stat
+    and folder.stat(at) == progress.stat
 }
+
+// Returns none unless what's there now is a file that may be removed.
+pub fn check(
+  folder: io.Folder,
+  at: Str,
+  name: Str,
+  rule: RemovalRule,
+  positions: Positions,
+) -> Removable? {
+  file = folder.open(at) catch io.Error { reason: :missing | :link | :is_folder | :not_file, .. } {
+    return none
+  }
+
+  details = file_details.metadata_of(file)
+  progress = cursor.saved_progress(file, positions.path_of(position_name(file.stat())))
+  if not is_removable(folder, at, name, progress, rule) { return none }
+  Removable { stat: progress.stat, has_other_name: details.links > 1 }
+}
+
+// Returns the file that it removed, if any. That isn't durable until the folder is synced.
+pub fn remove(folder: io.Folder, name: Str, rule: RemovalRule, positions: Positions) -> Removable? {
+  move(folder, name, hidden_name(name)) catch io.Error { reason: :missing, .. } { return none }
+  removed = remove_hidden(folder, name, rule, positions) catch e {
+    put_back(folder, name)
+    fail e
+  }
+
+  if removed is none { put_back(folder, name) }
+  removed
+}
+
+fn remove_hidden(
+  folder: io.Folder,
+  name: Str,
+  rule: RemovalRule,
+  positions: Positions,
+) -> Removable? {
+  hidden = hidden_name(name)
+  file = try check(folder, hidden, name, rule, positions)
+  folder.remove(hidden, durable: false)
+  file
+}
+
+// The name may have been taken meanwhile, and that file mustn't be replaced.
+fn put_back(folder: io.Folder, name: Str) {
+  var number = 0
+  loop {
+    free_name: Text = if number == 0 { name } else { fitted("", name, ".kept-{number}") }
+    move(folder, hidden_name(name), free_name) catch io.Error { reason: :exists, .. } {
+      number += 1
+      continue
+    }
+
+    return
+  }
+}
+
+fn move(folder: io.Folder, from: Str, to: Str) { folder.rename_new(from, to, durable: false) }

@@ -4,11 +4,12 @@ import io
 import system { FileTime }
 import tasks
 import ./batches { Piece }
-import ./config { Tenant }
+import ./config { RemovalRule, Tenant }
 import ./cursor { Cursor, are_next, may_come_next }
 import ./delivery { Collector, Refused }
 import ./limiter { Stopped }
 import ./positions { Positions, TooManyFiles, position_name }
+import ./removal
 import ./report { Tallies }
 import ./set_aside { NoRoom, SetAsideFolder }
 
@@ -97,9 +98,12 @@ fn Shipment.ship_listed_files(edit self) -> Bool {
   entries = without_blocking(() => folder.list())
   if not @note_missing_files(folder, entries) { return false }
 
-  changed = entries.filter(
-    entry => is_spool_file(entry) and @finished.get(entry.stat.inode)?.stat != entry.stat
-  )
+  var changed = List<io.Entry>()
+  for entry in entries {
+    if not is_spool_file(entry) or @remove_if_due(entry) { continue }
+    if @finished.get(entry.stat.inode)?.stat != entry.stat { changed.push(entry) }
+  }
+
   @release_reused_inodes(folder, changed)
   for entry in changed.sorted_by(turn_order) {
     was_found = @ship_file(folder, entry) catch e {
@@ -117,9 +121,57 @@ fn Shipment.ship_listed_files(edit self) -> Bool {
     }
 
     if not was_found { return false }
+    _ = @remove_if_due(entry)
   }
 
   true
+}
+
+// Returns true if it removed the file.
+fn Shipment.remove_if_due(edit self, entry: io.Entry) -> Bool {
+  rule = @tenant.remove_shipped else return false
+  if not tasks.yield_now() { fail Stopped {} }
+  if not @may_be_shipped(entry.stat)
+      or not rule.covers(entry.name, entry.stat.modified, Clock.now()) {
+    return false
+  }
+
+  name = entry.name
+  @remove(name, rule) catch io.Error(error) {
+    if tasks.is_canceled() { fail Stopped {} }
+    @log_once("{error}", "can't remove {name}: {error}")
+    false
+  }
+}
+
+// Rules out the files that are known not to be shipped, without opening them.
+fn Shipment.may_be_shipped(self, stat: io.Stat) -> Bool {
+  if @finished.get(stat.inode) is some(file) and file.stat == stat {
+    return not file.has_unfinished_line
+  }
+
+  stat.size == 0 or @positions.has(position_name(stat))
+}
+
+fn Shipment.remove(edit self, name: Str, rule: RemovalRule) -> Bool {
+  folder = without_blocking(() => io.Folder.open_to_edit(@spool).subfolder(@tenant.name))
+  if without_blocking(() => removal.check(folder, name, name, rule, @positions)) is none {
+    return false
+  }
+
+  // A signal mustn't leave the file hidden, or its position behind.
+  tasks.uncanceled(forever, () => {
+    file = without_blocking(() => removal.remove(folder, name, rule, @positions)) else return false
+    Log.line("{@tenant.name}: removed {name}, which was shipped")
+    _ = @finished.swap_remove(file.stat.inode)
+
+    // Without its position, a file would be shipped again under its other name, or if a power cut
+    // brought it back.
+    without_blocking(() => folder.sync())
+    position = position_name(file.stat)
+    if @positions.has(position) and not file.has_other_name { @positions.release(position) }
+    true
+  })
 }
 
 // Returns false, and changes no position, if `entries` turns out to have missed a file.

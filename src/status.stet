@@ -135,7 +135,7 @@ fn Survey.measure_folder(edit self, tenant: Tenant) -> List<SpoolFile> {
 
 fn state_of(folder: io.Folder, name: Str, backlog: Backlog, tenant: Tenant) -> State {
   if tenant.remove_shipped is some(rule)
-      and removal.is_removable(folder, name, backlog.progress, rule) {
+      and removal.is_removable(folder, name, name, backlog.progress, rule) {
     return :removable
   }
 
