@@ -1423,3 +1423,65 @@ test "whatever happens to its name during a removal, no line is lost or repeated
     expect spool_names().all(name => name is "log.1" | "log.2")
   })
 }
+
+test "whatever fails during removals, each line is stored once, and each file goes in the end" {
+  set_time_limit(120s)
+  with_shipper(() => {
+    write_file("spool/acme/a", "a\n")
+    _ = ship()
+    write_file("spool/acme/b", "b\n")
+    write_file("spool/acme/c", "half")
+    remove_from_acme(`"*"`)
+    _ = simulate(ship)
+
+    expect ship().exit_code == 0 and stored("acme") == "a\nb\n" and spool_names() == ["c"]
+    power_loss()
+    expect ship().exit_code == 0 and stored("acme") == "a\nb\n" and spool_names() == ["c"]
+  })
+}
+
+test "a file that a kill left hidden is shown by its name, and put back if it can't be removed" {
+  with_shipper(() => {
+    append("acme", ".shipper-removing-log", "one\n")
+    expect file_rows() == ["acme/log 1 4 waiting"]
+    if each(true, false) { remove_from_acme(`"log"`, 60) }
+
+    if each(true, false) {
+      expect ship().exit_code == 0 and stored("acme") == "one\n" and spool_names() == ["log"]
+    } else {
+      wait(1s)
+      append("acme", "log", "two\n")
+      append("acme", "log.kept-1", "")
+      expect ship().exit_code == 0 and stored("acme") == "one\ntwo\n"
+      expect spool_names() == ["log", "log.kept-1", "log.kept-2"]
+    }
+  })
+}
+
+test "a signal or a kill at any moment of a removal loses nothing, though the name is used again" {
+  set_time_limit(120s)
+  with_shipper(() => {
+    append("acme", "log", "one\n")
+    _ = ship()
+    remove_from_acme(`"log"`)
+    is_killed = each(true, false)
+    operation = each(1..=110)
+    shipper = start_command("{arguments()} --once")
+    (_, outcome) = sim.pause_at_file_operation(
+      operation,
+      1m,
+      () => shipper.wait_for_exit(1m),
+      _ => {
+        shipper.signal(if is_killed { :kill } else { :term })
+      },
+    )
+
+    if operation == 110 { expect outcome is none }  // So no operation was left out.
+    if not is_killed {
+      expect spool_names() == if files_kept("positions").is_empty() { [] } else { ["log"] }
+    }
+
+    append("acme", "log", "two\n")
+    expect ship().exit_code == 0 and stored("acme") == "one\ntwo\n" and spool_names().is_empty()
+  })
+}

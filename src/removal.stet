@@ -15,6 +15,12 @@ pub data Removable { stat: io.Stat, has_other_name: Bool }
 
 fn hidden_name(name: Str) -> Text { fitted(hidden_prefix, name, "") }
 
+// Returns the name that a file had, if it's hidden for its removal.
+pub fn name_before_hiding(hidden: Str) -> Str? {
+  name = try hidden.strip_prefix(hidden_prefix)
+  if name.is_empty() or name.starts_with(".") { none } else { name }
+}
+
 // Cuts off the end of `name` if the whole would be too long for a file's name.
 fn fitted(prefix: Str, name: Str, suffix: Str) -> Text {
   room = max_name_bytes - prefix.size - suffix.size
@@ -55,9 +61,20 @@ pub fn check(
   Removable { stat: progress.stat, has_other_name: details.links > 1 }
 }
 
-// Returns the file that it removed, if any. That isn't durable until the folder is synced.
-pub fn remove(folder: io.Folder, name: Str, rule: RemovalRule, positions: Positions) -> Removable? {
-  move(folder, name, hidden_name(name)) catch io.Error { reason: :missing, .. } { return none }
+// Returns false if nothing has that name any more.
+pub fn hide(folder: io.Folder, name: Str) -> Bool {
+  move(folder, name, hidden_name(name)) catch io.Error { reason: :missing, .. } { return false }
+  true
+}
+
+// Removes what was hidden from this name and returns it, or else puts it back. The removal isn't
+// durable until the folder is synced.
+pub fn finish(
+  folder: io.Folder,
+  name: Str,
+  rule: RemovalRule?,
+  positions: Positions,
+) -> Removable? {
   removed = remove_hidden(folder, name, rule, positions) catch e {
     put_back(folder, name)
     fail e
@@ -70,11 +87,11 @@ pub fn remove(folder: io.Folder, name: Str, rule: RemovalRule, positions: Positi
 fn remove_hidden(
   folder: io.Folder,
   name: Str,
-  rule: RemovalRule,
+  rule: RemovalRule?,
   positions: Positions,
 ) -> Removable? {
   hidden = hidden_name(name)
-  file = try check(folder, hidden, name, rule, positions)
+  file = try check(folder, hidden, name, try rule, positions)
   folder.remove(hidden, durable: false)
   file
 }
@@ -93,4 +110,5 @@ fn put_back(folder: io.Folder, name: Str) {
   }
 }
 
+// This needn't be durable, since a file is found under either name.
 fn move(folder: io.Folder, from: Str, to: Str) { folder.rename_new(from, to, durable: false) }

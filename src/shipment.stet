@@ -71,6 +71,10 @@ fn Shipment.note_problem(edit self, error: io.Error) {
   @log_once("{error}", "{error}")
 }
 
+fn Shipment.note_failed_removal(edit self, name: Str, error: io.Error) {
+  @log_once("{error}", "can't remove {name}: {error}")
+}
+
 fn Shipment.note_line_waits(edit self, name: Str) {
   @log_once(
     "max_set_aside_bytes",
@@ -96,7 +100,7 @@ fn Shipment.ship_listed_files(edit self) -> Bool {
   // Tenants can write here, so it's opened in a way that follows none of their links.
   folder = without_blocking(() => io.Folder.open_to_read(@spool).subfolder(@tenant.name))
   entries = without_blocking(() => folder.list())
-  if not @note_missing_files(folder, entries) { return false }
+  if not @note_missing_files(folder, entries) or @resume_removals(entries) { return false }
 
   var changed = List<io.Entry>()
   for entry in entries {
@@ -136,10 +140,8 @@ fn Shipment.remove_if_due(edit self, entry: io.Entry) -> Bool {
     return false
   }
 
-  name = entry.name
-  @remove(name, rule) catch io.Error(error) {
-    if tasks.is_canceled() { fail Stopped {} }
-    @log_once("{error}", "can't remove {name}: {error}")
+  @remove(entry.name, rule) catch io.Error(error) {
+    @note_failed_removal(entry.name, error)
     false
   }
 }
@@ -154,24 +156,54 @@ fn Shipment.may_be_shipped(self, stat: io.Stat) -> Bool {
 }
 
 fn Shipment.remove(edit self, name: Str, rule: RemovalRule) -> Bool {
-  folder = without_blocking(() => io.Folder.open_to_edit(@spool).subfolder(@tenant.name))
+  folder = @open_to_edit()
   if without_blocking(() => removal.check(folder, name, name, rule, @positions)) is none {
     return false
   }
 
   // A signal mustn't leave the file hidden, or its position behind.
   tasks.uncanceled(forever, () => {
-    file = without_blocking(() => removal.remove(folder, name, rule, @positions)) else return false
-    Log.line("{@tenant.name}: removed {name}, which was shipped")
-    _ = @finished.swap_remove(file.stat.inode)
-
-    // Without its position, a file would be shipped again under its other name, or if a power cut
-    // brought it back.
-    without_blocking(() => folder.sync())
-    position = position_name(file.stat)
-    if @positions.has(position) and not file.has_other_name { @positions.release(position) }
-    true
+    without_blocking(() => removal.hide(folder, name)) and @finish_removal(folder, name)
   })
+}
+
+// Deals with the files that a crash or a failure left hidden. Returns true if that changed the
+// folder.
+fn Shipment.resume_removals(edit self, entries: [io.Entry]) -> Bool {
+  var has_changed = false
+  for entry in entries {
+    name = removal.name_before_hiding(entry.name) else continue
+    _ = tasks.uncanceled(
+      forever,
+      () => @finish_removal(@open_to_edit(), name),
+    ) catch io.Error(error) {
+      @note_failed_removal(name, error)
+      continue
+    }
+
+    has_changed = true
+  }
+
+  has_changed
+}
+
+// Returns false if the hidden file was put back.
+fn Shipment.finish_removal(edit self, folder: io.Folder, name: Str) -> Bool {
+  file = without_blocking(() => removal.finish(folder, name, @tenant.remove_shipped, @positions))
+    else return false
+  Log.line("{@tenant.name}: removed {name}, which was shipped")
+  _ = @finished.swap_remove(file.stat.inode)
+
+  // Without its position, a file would be shipped again under its other name, or if a power cut
+  // brought it back.
+  without_blocking(() => folder.sync())
+  position = position_name(file.stat)
+  if @positions.has(position) and not file.has_other_name { @positions.release(position) }
+  true
+}
+
+fn Shipment.open_to_edit(self) -> io.Folder {
+  without_blocking(() => io.Folder.open_to_edit(@spool).subfolder(@tenant.name))
 }
 
 // Returns false, and changes no position, if `entries` turns out to have missed a file.
@@ -187,6 +219,11 @@ fn Shipment.note_missing_files(edit self, folder: io.Folder, entries: [io.Entry]
   if not absent.is_empty() {
     present_now = position_names(without_blocking(() => folder.list()))
     if absent.any(name => present_now.has(name)) { return false }
+
+    // A removal that a kill cut short has to last, before its file's position can give way.
+    if @tenant.remove_shipped is not none {
+      without_blocking(() => folder.sync()) catch io.Error(error) { @note_problem(error) }
+    }
   }
 
   @positions.update(present, Clock.now())

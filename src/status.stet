@@ -103,7 +103,7 @@ fn Survey.measure_folder(edit self, tenant: Tenant) -> List<SpoolFile> {
   var entries = List<io.Entry>(), measured = Map<Int, Backlog>(), unreadable = Set<Int>()
   for _ in 0..max_listings {
     listing = folder.list()
-    entries = listing.filter(is_spool_file)
+    entries = listing.filter(entry => is_spool_file(io.Entry { ..entry, name: own_name(entry) }))
     var has_moved = false
     for entry in entries {
       inode = entry.stat.inode
@@ -124,18 +124,21 @@ fn Survey.measure_folder(edit self, tenant: Tenant) -> List<SpoolFile> {
 
   entries.filter_map(entry => {
     backlog = try measured.get(entry.stat.inode)
-    state = state_of(folder, entry.name, backlog, tenant) catch e {
+    state = state_of(folder, entry, backlog, tenant) catch e {
       @note_problem(tenant, e)
       return none
     }
 
-    SpoolFile { name: entry.name, backlog, state }
+    SpoolFile { name: own_name(entry), backlog, state }
   })
 }
 
-fn state_of(folder: io.Folder, name: Str, backlog: Backlog, tenant: Tenant) -> State {
+// A file that's hidden for its removal may yet be put back, with lines to ship.
+fn own_name(entry: io.Entry) -> Str { removal.name_before_hiding(entry.name) else entry.name }
+
+fn state_of(folder: io.Folder, entry: io.Entry, backlog: Backlog, tenant: Tenant) -> State {
   if tenant.remove_shipped is some(rule)
-      and removal.is_removable(folder, name, name, backlog.progress, rule) {
+      and removal.is_removable(folder, entry.name, own_name(entry), backlog.progress, rule) {
     return :removable
   }
 
