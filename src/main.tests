@@ -1485,3 +1485,42 @@ test "a signal or a kill at any moment of a removal loses nothing, though the na
     expect ship().exit_code == 0 and stored("acme") == "one\ntwo\n" and spool_names().is_empty()
   })
 }
+
+test "one --once ships and removes more files than max_files, whatever other names they have" {
+  with_shipper(() => {
+    remove_from_acme(`"job-*"`, fields: `, "max_files": 1`)
+    has_links = each(true, false)
+    for name in ["job-1", "job-2", "job-3"] {
+      append("acme", name, "{name}\n")
+      if has_links {
+        on_machine(() => file_details.make_hard_link("spool/acme/{name}", "./{name}"))
+      }
+    }
+
+    append("acme", "job-", "")
+    expect ship().exit_code == 0 and stored("acme") == "job-1\njob-2\njob-3\n"
+    expect spool_names().is_empty()
+      and files_kept("positions").size == if has_links { 1 } else { 0 }
+  })
+}
+
+test "the room that a removal makes goes to the files that waited, in their order" {
+  with_shipper(() => {
+    remove_from_acme(`"job-*"`, fields: `, "max_files": 1`)
+    append("acme", "job-held", "one\nt")
+    _ = ship()
+    oldest = each("job-old", "stays")
+    for (name, text) in [(oldest, "old\n"), ("job-held", "wo\n"), ("job-new", "new\n")] {
+      wait(1s)
+      append("acme", name, text)
+    }
+
+    outcome = ship()
+    expect outcome.stderr.count("max_files") == 1
+    if oldest == "stays" {
+      expect outcome.exit_code == 1 and stored("acme") == "one\ntwo\nold\n"
+    } else {
+      expect outcome.exit_code == 0 and stored("acme") == "one\ntwo\nold\nnew\n"
+    }
+  })
+}

@@ -102,17 +102,27 @@ fn Shipment.ship_listed_files(edit self) -> Bool {
   entries = without_blocking(() => folder.list())
   if not @note_missing_files(folder, entries) or @resume_removals(entries) { return false }
 
-  var changed = List<io.Entry>()
+  var changed = List<io.Entry>(), has_removed = false, is_file_waiting = false
   for entry in entries {
-    if not is_spool_file(entry) or @remove_if_due(entry) { continue }
-    if @finished.get(entry.stat.inode)?.stat != entry.stat { changed.push(entry) }
+    if not is_spool_file(entry) { continue }
+    if @remove_if_due(entry) {
+      has_removed = true
+    } else if @finished.get(entry.stat.inode)?.stat != entry.stat {
+      changed.push(entry)
+    }
   }
 
   @release_reused_inodes(folder, changed)
   for entry in changed.sorted_by(turn_order) {
+    // The room that a removal has made belongs to the files that were already waiting.
+    if is_file_waiting and @needs_new_position(entry.stat) { continue }
+
     was_found = @ship_file(folder, entry) catch e {
       match e {
-        TooManyFiles(_) => @note_file_waits(entry.name)
+        TooManyFiles(_) => {
+          is_file_waiting = true
+          @note_file_waits(entry.name)
+        }
         NoRoom(_) => @note_line_waits(entry.name)
         io.Error(error) => {
           if tasks.is_canceled() { fail Stopped {} }
@@ -125,10 +135,21 @@ fn Shipment.ship_listed_files(edit self) -> Bool {
     }
 
     if not was_found { return false }
-    _ = @remove_if_due(entry)
+    if @remove_if_due(entry) { has_removed = true }
+  }
+
+  if is_file_waiting and has_removed {
+    // The wait may be over. If it isn't, the next listing finds that, and doesn't log it again.
+    _ = @problems.swap_remove("max_files")
+    _ = @earlier_problems.add("max_files")
+    return false
   }
 
   true
+}
+
+fn Shipment.needs_new_position(self, stat: io.Stat) -> Bool {
+  stat.size > 0 and not @positions.has(position_name(stat))
 }
 
 // Returns true if it removed the file.
@@ -152,7 +173,7 @@ fn Shipment.may_be_shipped(self, stat: io.Stat) -> Bool {
     return not file.has_unfinished_line
   }
 
-  stat.size == 0 or @positions.has(position_name(stat))
+  not @needs_new_position(stat)
 }
 
 fn Shipment.remove(edit self, name: Str, rule: RemovalRule) -> Bool {
@@ -173,10 +194,9 @@ fn Shipment.resume_removals(edit self, entries: [io.Entry]) -> Bool {
   var has_changed = false
   for entry in entries {
     name = removal.name_before_hiding(entry.name) else continue
-    _ = tasks.uncanceled(
-      forever,
-      () => @finish_removal(@open_to_edit(), name),
-    ) catch io.Error(error) {
+    tasks.uncanceled(forever, () => {
+      _ = @finish_removal(@open_to_edit(), name)
+    }) catch io.Error(error) {
       @note_failed_removal(name, error)
       continue
     }

@@ -331,3 +331,46 @@ test "files that come and go are only sent again after 24 hours away, or if thei
     for edit file in files { file.away_for = file.away_for.map(time => time + pause) }
   }
 }
+
+type Job = line(FileNumber) | half_a_line(FileNumber) | truncate(FileNumber) | look
+
+test "files are removed just when all their lines have gone, and none waits while there's room" (
+  steps: [Job; 16],
+  max_files: FewFiles,
+) {
+  var shipment = new_shipment(Quota { ..ample, max_files })
+  shipment.tenant.remove_shipped = RemovalRule { names: ["*"], after_seconds: 0 }
+  Fs.time = 0
+  var unsent = Map<Int, Text>()  // by the number of each file that's there
+  io.make_folders("spool/acme")
+  for number, step in steps {
+    Fs.time += 1_000_000_000
+    match step {
+      :line(file) | :half_a_line(file) => {
+        text = "{file}" + if step is :line(_) { "{number % 10}\n" } else { "" }
+        append("{file}", text)
+        unsent.get_or_insert(file, "").add(text)
+        continue
+      }
+      :truncate(file) => {
+        io.open_to_write("spool/acme/{file}").resize(0)
+        unsent[file] = ""
+      }
+      :look => {}
+    }
+
+    sent_before = posted().size
+    is_done = shipment.ship_new_lines()
+    for body in posted()[sent_before..] {
+      file = body[..1].to_int() else panic("a line begins with its file's number")
+      unsent[file] = unsent[file].strip_prefix(body) else panic("it's what comes next")
+    }
+
+    unsent.retain((_, text) => not text.is_empty())
+    expect io.list_names("spool/acme") == unsent.keys().sorted().map(file => "{file}")
+    positions = io.list_names("state/acme/positions").size
+    expect positions <= min(max_files, unsent.size)
+    if positions < max_files { expect is_done }
+    if is_done { expect unsent.all((_, text) => not text.contains("\n")) }
+  }
+}
