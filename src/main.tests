@@ -1524,3 +1524,76 @@ test "the room that a removal makes goes to the files that waited, in their orde
     }
   })
 }
+
+// Returns a config in which every line of over four bytes is set aside.
+fn tiny_limits(fleet_rate: Int, tenants: [(Str, Int, Str)]) -> Text {
+  entries = tenants.map(((name, rate, fields)) => {
+    "\"{name}\": \{\"lines_per_second\": {rate}, \"burst\": 100{fields}}"
+  })
+
+  fleet = "\{\"lines_per_second\": {fleet_rate}, \"burst\": 100}"
+  "\{\"max_batch_bytes\": 4, \"fleet\": {fleet}, \"tenants\": \{{entries.join(", ")}}}"
+}
+
+test "an operator sees what's removable, has it removed, and sees what's left" {
+  with_shipper(() => {
+    write_file("limits", tiny_limits(3, [("acme", 2, ""), ("bolt", 100, "")]))
+    append("acme", "app.log", "first\nsecond\nthird\n")
+    append("acme", "app.log.1", "older\nab")
+    append("acme", "app.log.2", "oldest\n")
+    append("bolt", "app.log", "north\nsouth\neast\nwest\n")
+    append("bolt", "empty.log", "")
+    expect ship_and_count_set_aside() == (0, "5", "4")
+
+    acme = `, "remove_shipped": {"names": ["*.log.*", "APP.*", "app.lo?"], "after_seconds": 0}`
+    bolt = `, "remove_shipped": {"names": ["*"], "after_seconds": 3600}`
+    write_file("limits", tiny_limits(3, [("acme", 2, acme), ("bolt", 100, bolt)]))
+    expect file_rows() == [
+      "acme/app.log 0 0 shipped",
+      "acme/app.log.1 0 2 unfinished",
+      "acme/app.log.2 0 0 removable",
+      "bolt/app.log 0 0 shipped",
+      "bolt/empty.log 0 0 shipped",
+    ]
+
+    outcome = ship()
+    expect outcome.exit_code == 0 and outcome.stderr.contains("app.log.2")
+    expect reported(outcome.stdout, "acme")[1..].join(" ") == "0 0 0 0 0 0 0 1"
+    expect status_of("acme") == "2 1 0 2 0s 5" and status_of("bolt") == "2 2 0 0 0s 4"
+
+    write_file("limits", tiny_limits(3, [("acme", 2, acme.replace("0}", "-1}"))]))
+    expect refusal("{arguments()} --once").contains("after_seconds")
+  })
+}
+
+test "a file whose line waits to be set aside isn't removed, and --status shows that line" {
+  with_shipper(() => {
+    rule = `, "remove_shipped": {"names": ["job-*"], "after_seconds": 0}`
+    cole = `, "max_files": 1` + rule
+    bolt = `, "max_set_aside_bytes": 4096` + rule
+    write_file("limits", tiny_limits(100, [
+      ("cole", 100, cole),
+      ("bolt", 100, bolt),
+      ("acme", 100, ""),
+    ]))
+    on_machine(() => io.rename("spool/acme", "spool/cole"))
+    for (name, text) in [("1", "first\n"), ("2", "second\n"), ("3", "third\n"), ("", "")] {
+      append("cole", "job-{name}", text)
+    }
+
+    append("bolt", "job-1", "fourth\nfifth\n")
+    outcome = ship()
+    expect outcome.exit_code == 1 and outcome.stderr.contains("max_set_aside_bytes")
+
+    status = run_command(status_arguments)
+    expect status.exit_code == 1 and status.stderr.contains("acme")
+    expect status.stdout == """
+      tenant  files  shipped  lines waiting  bytes waiting  catch-up  set aside
+      cole        0        0              0              0        0s          3
+      bolt        1        0              1              6        1s          1
+      acme        0        0              0              0        0s          0
+
+
+      """
+  })
+}

@@ -374,3 +374,16 @@ test "files are removed just when all their lines have gone, and none waits whil
     if is_done { expect unsent.all((_, text) => not text.contains("\n")) }
   }
 }
+
+test "a file that can't be removed once it's hidden is put back, and keeps its position" {
+  var shipment = new_shipment()
+  append("log", "one\n")
+  file_details.set_times("spool/acme/log", FileTime.from_seconds(0), FileTime.from_seconds(0))
+  expect shipment.ship_new_lines()
+
+  shipment.tenant.remove_shipped = RemovalRule { names: ["*"], after_seconds: 0 }
+  FileControl.remove_in.answer_next(:failed(:denied))
+  expect not shipment.ship_new_lines() and io.list_names("spool/acme") == ["log"]
+  expect shipment.ship_new_lines() and io.list_names("spool/acme").is_empty()
+  expect posted() == ["one\n"]
+}

@@ -1,6 +1,7 @@
 #!/usr/bin/env python3
 """Runs the built program, $PROGRAM, against a real collector, with real files, time and signals."""
 import collections
+import contextlib
 import fcntl
 import http.server
 import json
@@ -239,6 +240,65 @@ def test_refused_line():
     assert set_aside.read_bytes() == b"bad \0\n"
 
 
+def file_states(command):
+    run = subprocess.run(command + ["--status", "--files"], timeout=120, capture_output=True)
+    assert run.returncode == 0, run
+    return [row.split()[-1].decode() for row in run.stdout.splitlines()[1:-1]]
+
+
+def test_removing_odd_files():
+    limits = (10**6, 1000)
+    rule = {"names": ["*"], "after_seconds": 0}
+    command = set_up("remove", limits, {"acme": limits}, max_files=2, remove_shipped=rule)
+    names = [b"\xff" * 255, b"two\nlines", b"a\\b", b"n" * 255, "é".encode() * 127, b"open"]
+    for name in names:
+        append(b"remove/spool/acme/" + name, b"line\n")
+    assert file_states(command) == ["waiting"] * 6 and not os.path.exists("remove/state")
+
+    with open("remove/spool/acme/open", "ab"):
+        assert ship_once(command).count(b"removed") == 5
+        assert os.listdir("remove/spool/acme") == ["open"] and file_states(command) == ["shipped"]
+    assert file_states(command) == ["removable"]
+    ship_once(command)
+    assert stored() == {"acme": b"line\n" * 6}
+    assert not os.listdir("remove/spool/acme") and not os.listdir("remove/state/acme/positions")
+
+
+def test_removal_through_rotations_and_kills():
+    """A service keeps giving one name to new files, as the shipper removes what has that name."""
+    limits = (10**6, 1000)
+    rule = {"names": ["job*"], "after_seconds": 0}
+    command = set_up("churn", limits, {"acme": limits}, remove_shipped=rule)
+    folder, lines = "churn/spool/acme", numbered("a", 1500).splitlines(keepends=True)
+
+    def write_jobs():
+        for number, line in enumerate(lines):
+            append(f"{folder}/.draft", line)
+            while True:
+                with contextlib.suppress(FileNotFoundError):
+                    os.rename(f"{folder}/job", f"{folder}/job.{number}")
+                with contextlib.suppress(FileExistsError):  # The shipper has put a file back.
+                    os.link(f"{folder}/.draft", f"{folder}/job")
+                    break
+                number = f"{number}-again"
+            os.remove(f"{folder}/.draft")
+            time.sleep(0.002)
+
+    service = threading.Thread(target=write_jobs)
+    service.start()
+    while service.is_alive():
+        shipper = subprocess.Popen(command, stdout=subprocess.DEVNULL, stderr=subprocess.DEVNULL)
+        try:
+            time.sleep(0.1)
+            file_states(command)
+        finally:
+            shipper.kill()
+            shipper.wait()
+    ship_once(command)
+    assert sorted(stored()["acme"].splitlines(keepends=True)) == sorted(lines)
+    assert not os.listdir(folder)
+
+
 def test_large_spool():
     most = (10**9, 10**9)
     expected = {f"t{n}": numbered(f"t{n}", 5000) for n in range(200)}
@@ -265,4 +325,6 @@ test_leased_file()
 test_sparse_log_and_many_files()
 test_file_that_comes_back()
 test_refused_line()
+test_removing_odd_files()
+test_removal_through_rotations_and_kills()
 test_large_spool()
