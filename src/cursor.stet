@@ -96,6 +96,26 @@ pub fn Progress.is_shipped(self) -> Bool { @offset == @stat.size and not @is_ins
 
 // Returns the place that a cursor would read on from, and changes nothing.
 pub fn saved_progress(file: io.File, saved_at: Path) -> Progress {
+  // Bytes only count as done if the position that's saved for this very file covers them, and the
+  // ones just before its place are still there.
+  claim if succeeds and result.offset > 0 {
+    result.offset <= result.stat.size and any load(path) returned found {
+      path == saved_at
+        and found is some(position)
+        and result.offset == position.offset
+        and result.is_inside_line == (position.long_line_bytes > 0)
+        and (any creation_time(_) returned created { created == position.created })
+        and any io.File.read_exact(_, at, size) returned read {
+          at == max(position.offset - 1024, 0)
+            and at + size == position.offset
+            and read is some(tail)
+            and hash(tail) == position.tail_hash
+        }
+    }
+  }
+
+  claim if succeeds { io.File.stat(file) returned result.stat }
+
   // The position comes first, or a running shipper could take it past the size that was found.
   saved = load(saved_at)
   stat = file.stat()

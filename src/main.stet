@@ -10,6 +10,7 @@ import ./config { Config, Tenant }
 import ./cursor
 import ./delivery { Collector }
 import ./limiter { Buckets, FleetQueue }
+import ./removal
 import ./report { Tallies, Tally }
 import ./shipment { Folders, Shipment }
 import ./status { Survey }
@@ -24,6 +25,10 @@ claim never uses Collector.deliver except [Shipment.ship_piece]
 claim never uses cursor.Cursor.advance except [Shipment.ship_piece]
 claim never uses cursor.Cursor.set_aside except [Shipment.ship_piece]
 claim never uses cursor.Cursor.note_refusal except [Shipment.ship_piece]
+
+// A spool file is only removed where it's proved to have been checked.
+claim never uses io.Folder.remove except [removal.finish]
+claim never uses removal.finish except [Shipment.finish_removal]
 
 // A bucket only changes in a charge of both.
 claim never uses Buckets.set except [limiter.try_charge]
@@ -161,6 +166,9 @@ fn run(options: Options) -> u8 {
 }
 
 fn show_status(options: Options) -> u8 {
+  claim never uses files except [files.read]
+  claim never uses network
+
   limits = read_config(options.config)
   var survey = Survey.new(Folders { spool: options.spool.path(), state: options.state.path() })
   Console.print(if options.files { survey.file_table(limits) } else { survey.tenant_table(limits) })

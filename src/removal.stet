@@ -51,6 +51,22 @@ pub fn check(
   rule: RemovalRule,
   positions: Positions,
 ) -> Removable? {
+  // The saved progress of what's there covers all of it, with no line left unfinished. The rule
+  // covers it too, nobody is known to be writing to it, and it was still the same after that.
+  claim if succeeds and result is some(found) {
+    (any cursor.saved_progress(file, _) returned progress {
+      (any io.Folder.open(_, path) returned opened { path == at and opened.name == file.name })
+        and progress.stat == found.stat
+        and progress.offset == found.stat.size
+        and not progress.is_inside_line
+    })
+      and (any Clock.now() returned now { rule.covers(name, found.stat.modified, now) })
+      and (any io.Folder.is_open_for_writing(_, path) returned is_open {
+        path == at and is_open != true
+      })
+      and any io.Folder.stat(_, path) returned stat { path == at and stat == found.stat }
+  }
+
   file = folder.open(at) catch io.Error { reason: :missing | :link | :is_folder | :not_file, .. } {
     return none
   }
@@ -75,6 +91,19 @@ pub fn finish(
   rule: RemovalRule?,
   positions: Positions,
 ) -> Removable? {
+  // Only the hidden name is removed, under a rule, and once what has that name has been checked.
+  claim before io.Folder.remove(parent, path, _) {
+    path == hidden_name(name) and any check(checked_in, at, own_name, used, _) returned found {
+      checked_in.name == parent.name
+        and at == path
+        and own_name == name
+        and rule == used
+        and found is not none
+    }
+  }
+
+  claim if succeeds { (result is not none) == (io.Folder.remove returned _) }
+
   removed = remove_hidden(folder, name, rule, positions) catch e {
     put_back(folder, name)
     fail e

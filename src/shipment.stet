@@ -209,6 +209,13 @@ fn Shipment.resume_removals(edit self, entries: [io.Entry]) -> Bool {
 
 // Returns false if the hidden file was put back.
 fn Shipment.finish_removal(edit self, folder: io.Folder, name: Str) -> Bool {
+  // A position is only given up once its file's last name is gone, and the folder has been synced.
+  claim before Positions.release(_, released) {
+    io.Folder.sync returned _ and any removal.finish(_, _, _, _) returned removed {
+      removed is some(file) and released == position_name(file.stat) and not file.has_other_name
+    }
+  }
+
   file = without_blocking(() => removal.finish(folder, name, @tenant.remove_shipped, @positions))
     else return false
   Log.line("{@tenant.name}: removed {name}, which was shipped")

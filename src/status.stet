@@ -53,7 +53,11 @@ pub fn Survey.tenant_table(edit self, limits: Config) -> Text {
   report.lay_out(rows)
 }
 
-fn catch_up_seconds(lines: Int, tenant_rate: Lines, fleet_rate: Lines) -> Int {
+fn catch_up_seconds(lines: Size, tenant_rate: Lines, fleet_rate: Lines) -> Int {
+  // It's the first whole second by which both buckets have earned that many.
+  claim result * tenant_rate >= lines and result * fleet_rate >= lines
+  claim (result - 1) * tenant_rate < lines or (result - 1) * fleet_rate < lines
+
   lines.ceil_div(min(tenant_rate, fleet_rate))
 }
 
@@ -137,6 +141,12 @@ fn Survey.measure_folder(edit self, tenant: Tenant) -> List<SpoolFile> {
 fn own_name(entry: io.Entry) -> Str { removal.name_before_hiding(entry.name) else entry.name }
 
 fn state_of(folder: io.Folder, entry: io.Entry, backlog: Backlog, tenant: Tenant) -> State {
+  claim if succeeds {
+    (result is :removable | :shipped)
+      == (backlog.progress.offset == backlog.progress.stat.size
+        and not backlog.progress.is_inside_line)
+  }
+
   if tenant.remove_shipped is some(rule)
       and removal.is_removable(folder, entry.name, own_name(entry), backlog.progress, rule) {
     return :removable
