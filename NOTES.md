@@ -71,13 +71,14 @@ Removal:
 - If its name has been taken meanwhile, it's put back as `NAME.kept-1`, or with the next free number.
 - What a kill leaves under a hidden name is removed or put back at the next look, even if the tenant
   no longer has `remove_shipped`. Only the first 237 bytes of its name are known then.
-- A kill just after a removal can leave the position behind, which is then a missing file's.
+- A kill just after a removal can leave the position behind, which is then a missing file's. It
+  never passes for a new file's, even on a disk that keeps no creation times.
 - A file whose time is in the future is kept until then, even if `after_seconds` is 0.
 - A file that gets a matching name while it's being shipped goes at the next look.
 
 `--status`:
-- It goes by the saved positions, so beside a running shipper it may count one batch that has just
-  been confirmed as waiting.
+- It goes by the saved positions, so it may count as waiting a batch that has just been confirmed, or
+  a file whose removal is under way.
 - The part of an unfinished line that has been set aside isn't waiting, but its file is `unfinished`.
 - `--files` has the tenants in the config's order. A character that isn't safe to print is shown as �.
 - A file with two names counts as two files, but its lines and bytes are only added up once.

@@ -89,6 +89,23 @@ pub fn is_of_removed_file(saved_at: Path, file: io.File) -> Bool {
   load(saved_at) is some(saved) and saved.created != creation_time(file)
 }
 
+// A position has this as its creation time while its file is being removed, if the disk keeps none.
+// No file has it, so if a kill leaves the position behind, it can't pass for a new file's.
+const being_removed = Int.min_value()
+
+pub fn lacks_creation_time(saved_at: Path) -> Bool {
+  load(saved_at) is some(saved) and saved.created is none
+}
+
+pub fn mark_for_removal(saved_at: Path) { replace_creation_time(saved_at, none, being_removed) }
+pub fn unmark_for_removal(saved_at: Path) { replace_creation_time(saved_at, being_removed, none) }
+
+fn replace_creation_time(saved_at: Path, from: Int?, to: Int?) {
+  if load(saved_at) is some(saved) and saved.created == from {
+    io.save(saved_at, json.encode(Position { ..saved, created: to }))
+  }
+}
+
 // How far a file had been shipped when it had this `stat`.
 pub data Progress { stat: io.Stat, offset: Size = 0, is_inside_line: Bool = false }
 

@@ -1597,3 +1597,26 @@ test "a file whose line waits to be set aside isn't removed, and --status shows 
       """
   })
 }
+
+// This disk keeps no creation times, and gives a removed file's inode to the next new one.
+test "after a kill during a removal, a new file with the same inode and lines is shipped" {
+  set_time_limit(120s)
+  with_shipper(() => {
+    write_file("spool/acme/a", "done\n")
+    _ = ship()
+    remove_from_acme(`"*"`)
+    shipper = start_command("{arguments()} --once")
+    operation = each(1..=130)
+    (_, outcome) = sim.pause_at_file_operation(
+      operation,
+      1m,
+      () => shipper.wait_for_exit(1m),
+      _ => { shipper.signal(:kill) },
+    )
+
+    if operation == 130 { expect outcome is none }  // So no operation was left out.
+    if each(true, false) { power_loss() }
+    write_file("spool/acme/b", "done\n")
+    expect ship().exit_code == 0 and stored("acme") == "done\ndone\n" and spool_names().is_empty()
+  })
+}

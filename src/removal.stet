@@ -104,7 +104,9 @@ pub fn finish(
 
   claim if succeeds { (result is not none) == (io.Folder.remove returned _) }
 
+  unmark_position(folder, name, positions)
   removed = remove_hidden(folder, name, rule, positions) catch e {
+    unmark_position(folder, name, positions)
     put_back(folder, name)
     fail e
   }
@@ -121,8 +123,21 @@ fn remove_hidden(
 ) -> Removable? {
   hidden = hidden_name(name)
   file = try check(folder, hidden, name, try rule, positions)
+  saved_at = positions.path_of(position_name(file.stat))
+  if not file.has_other_name and cursor.lacks_creation_time(saved_at) {
+    folder.sync()  // Under its own name, a file with a marked position would be shipped again.
+    cursor.mark_for_removal(saved_at)
+  }
+
   folder.remove(hidden, durable: false)
   file
+}
+
+// Gives a hidden file its position back, if an attempt to remove it got as far as marking that.
+fn unmark_position(folder: io.Folder, name: Str, positions: Positions) {
+  if folder.stat(hidden_name(name)) is some(stat) and stat.kind is :file {
+    cursor.unmark_for_removal(positions.path_of(position_name(stat)))
+  }
 }
 
 // The name may have been taken meanwhile, and that file mustn't be replaced.
@@ -139,5 +154,5 @@ fn put_back(folder: io.Folder, name: Str) {
   }
 }
 
-// This needn't be durable, since a file is found under either name.
+// This needn't be durable by itself, since a file is found under either name.
 fn move(folder: io.Folder, from: Str, to: Str) { folder.rename_new(from, to, durable: false) }
