@@ -83,6 +83,8 @@ Removal:
 - `--files` has the tenants in the config's order. A character that isn't safe to print is shown as �.
 - A file with two names counts as two files, but its lines and bytes are only added up once.
 - A file that's hidden for its removal is shown by its own name.
+- A folder whose names change meanwhile is listed again, up to three times in all. A file that's being
+  renamed during the last of those is left out.
 - If a tenant's positions can't be listed, all of its spool files are left out.
 - `--collector` and `--report-every` are allowed with it, and aren't used.
 

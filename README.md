@@ -25,11 +25,73 @@ config, a folder for each tenant, and the address of your collector:
 
 Without `--once` it keeps watching until a signal stops it, and the next run carries on from there.
 It exits with 2 if it can't start. With `--once` it exits with 1 if a file couldn't be shipped or is
-waiting for room, or a batch failed five times.
+waiting for room, a batch failed five times, or a removal failed.
 
 `burst` is a bucket's capacity. Rates and bursts go from 1 to a billion, and the byte limit up to
 1 GiB. Each busy tenant holds a few open files, and about three times the byte limit in
 memory. Keep that limit low enough for a batch to be sent and answered in 10 s.
+
+## Seeing the backlog
+`--status` prints how far behind each tenant is. It needs no collector, changes nothing, and works
+beside a running shipper, from its saved progress. Before the run above, it shows:
+
+    $ tmp/main --config limits.json --spool spool --state state --status
+    tenant  files  shipped  lines waiting  bytes waiting  catch-up  set aside
+    acme        1        0            300           1092        3s          0
+    bolt        1        0             20             51        1s          0
+
+A file is *shipped* when all of it is stored or set aside, and it has no unfinished line. Any other
+bytes are *waiting*, including an unconfirmed batch, and all of a file that would be shipped from its
+beginning again. "Catch-up" is the waiting lines divided by the lower of the tenant's rate and the
+fleet's, so it takes longer if others are sharing the fleet. "Set aside" counts the files that are now
+in state/TENANT/set-aside.
+
+With `--files`, each spool file has a row instead. Its state is the first of these that applies:
+
+| State | Meaning |
+|-|-|
+| `removable` | it's shipped, and `remove_shipped` would remove it now |
+| `shipped` | nothing in it is left to ship |
+| `unfinished` | only a line that lacks its newline is left |
+| `waiting` | it has whole lines to ship |
+
+A folder, file or position that can't be read is named on standard error and left out of the counts,
+and the exit code is then 1.
+
+## Removing shipped logs
+Nothing of a tenant's is removed unless its entry has this field, with both parts:
+
+    "remove_shipped": {"names": ["*.log.*"], "after_seconds": 3600}
+
+A file is then removed when it's shipped, its present name matches one of the patterns, and it was
+last modified at least that many seconds ago, from 0 to a billion. A pattern matches a whole name, and
+case matters. `*` stands for any run of characters, even none, and every other character for itself.
+
+**Lines that are written to a removed file are lost, so patterns should match only logs that are
+finished with.** A file that's open for writing is kept if the system can tell. Only Linux can, on a
+local disk, and only if the shipper runs as root or as the file's owner. To try a rule first, run
+`--status --files` with it.
+
+A file goes right after its last line does, or else at the start of the first look at which it
+qualifies. Each removal is logged, and frees the file's position at once. The shipper has to be allowed
+to write to the tenant's folder. A removal that fails is logged once and tried again at each look, and
+holds up no shipping. Set-aside files are never removed.
+
+## Sending set-aside lines again
+The shipper never does this by itself. First mend the cause: put the collector right, or raise
+`max_batch_bytes` and restart. Then put the lines in the tenant's folder as a new log:
+
+    for file in state/acme/set-aside/*.line; do
+      # A file with no newline is a line that's still being copied.
+      [ "$(wc -l < "$file")" -eq 1 ] || continue
+      name=resend-$(basename "$file")
+      cp -p "$file" "spool/acme/.$name" && mv "spool/acme/.$name" "spool/acme/$name" &&
+        sync "spool/acme/$name" spool/acme && rm "$file"
+    done
+
+Do that while the shipper is stopped by a signal or has finished a `--once`, and not straight after a
+crash, when it may be about to set the same line aside again. The lines arrive out of their order, and
+any that still can't be sent are set aside again.
 
 ## Sizing the state's disk
 A tenant's entry may have two more fields, which limit what's kept for it in the state folder:
@@ -134,6 +196,22 @@ its own five tries under `--once`.
   Making and reading that mark are only tested, and so is dropping a position whose inode a different
   file has got.
 
+**Removal and `--status`**
+- A removal only deletes the hidden name that a file is first moved to, under a rule, and after a check
+  of what has that name. That the folder, the rule and the position are that tenant's and that file's
+  is only tested, and so is that nothing else changes the spool.
+- That check only passes if the saved progress covers the whole file with no line unfinished, the rule
+  covers it, the system doesn't say that it's open for writing, and its size and time are still the
+  same. Matching a rule's patterns and age is only tested, and so is that files do get removed.
+- Saved progress only covers any bytes if its position has the file's creation time, and the hash of the
+  bytes that were just read before its place.
+- A removal only gives up a position once the folder has been synced, and if the check found no other
+  name for the file.
+- `--status` only reads files, and doesn't use the network. `--files` calls a file shipped or removable
+  if and only if the saved progress that it found covers all of it, with no line unfinished.
+- A catch-up time is the first whole second by which both rates have earned that many lines. Counting
+  the lines and files, and the tables, are only tested.
+
 These proofs are about one run, so they say nothing of crashes, and they take Stet's standard library
 as given. They let any file call or request fail, so that lines do get through is only tested. So is
 handing each tenant's task its own folder and the buckets that were made.
@@ -153,6 +231,8 @@ handing each tenant's task its own folder and the buckets that were made.
 - A repeated batch has the same key and a new one has a new key, so each line is stored once and in
   order, through simulated kills, power cuts, disk faults and network faults. That includes those
   during the search for a refused line, which is stored or set aside and never both.
+- Removal loses and repeats no line, through a rotation, a signal or a kill at each of a run's file
+  operations, and through simulated power cuts and disk faults. Which files go is compared with a model.
 - The warning when lowered limits cut an unconfirmed batch again.
 - Watching, signals and the report.
 
