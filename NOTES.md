@@ -1,10 +1,11 @@
 # Notes
 
 ## Open questions
-- **Should a removed file that has another name keep its position?** The ticket says that a removed
-  file's position is given up at once, and also that removal never makes a line be stored twice. They
-  clash if the file has a hard link, so the position is then kept: for as long as the other name is in
-  the folder, or else as a missing file's. The other way is to give it up if that name is elsewhere.
+- **Should a skipped file's position give way when `max_files` is reached?** A file that was shipped
+  before it was skipped has a position. The ticket says that it takes none of `max_files`, rule 7 that
+  positions stay within that, and rule 4 that no line is stored twice. At the limit, one has to bend.
+  As built, the position gives way, as a missing file's does, so the file is shipped from its
+  beginning if it later stops matching. The other way is to keep it, and make the new file wait.
 
 ## Rules that must always hold
 1. A batch is charged to its tenant and to the fleet together, or to neither.
@@ -20,6 +21,8 @@
    another file at that moment.
 10. Removal never makes a line be stored twice or go unshipped, even through a kill or a power cut.
 11. `--status` changes nothing, and never calls a file shipped that isn't.
+12. A skipped file is never changed or removed.
+13. One tenant's patterns never affect another tenant's files.
 
 ## Other rules
 Allowances:
@@ -36,8 +39,8 @@ Allowances:
 
 Spool files:
 - Every regular file directly in a listed tenant's folder is shipped, unless its name begins with a
-  dot. Links, subfolders and unlisted tenants are ignored, and a tenant's folder can't be a link.
-  The spool itself can be one, and the shipper has to be allowed to read it.
+  dot or matches `skip_names`. Links, subfolders and unlisted tenants are ignored, and a tenant's
+  folder can't be a link. The spool itself can be one, and the shipper has to be allowed to read it.
 - A tenant sends one batch at a time. Its files go in the order they were last changed, then by name,
   except that `log.1` or `log-20270107` goes before `log`.
 - Each look at a folder ships what its files held when they were listed. Later lines wait for the next
@@ -47,15 +50,14 @@ Spool files:
   misses it during its rename before any of it was shipped, and `log.1` goes before `log.2` if their
   times are equal.
 - A last line waits for its newline, even with `--once`.
-- A renamed file is followed. A copy is a new file and is shipped in full, so copy or compress old
-  logs somewhere else. Rotating by copying and truncating repeats lines, and can lose some with no
-  message.
+- A renamed file is followed. A copy is a new file and is shipped in full, unless it's skipped.
+  Rotating by copying and truncating can lose lines with no message.
 - A file is shipped from its beginning again if it's seen truncated, or if the 1,024 bytes before the
   shipper's place change. So one that's emptied and gets those same bytes back between two looks
   passes for unchanged.
-- A file is missing from the first look that lists its folder without it. One that's only hidden, or
-  whose whole folder is away, isn't missing. The 24 hours go by the system's clock, and start again
-  if it comes back. One that was moved to another disk comes back as a copy.
+- A file is missing from the first look that lists its folder without it. One that's only hidden or
+  skipped, or whose whole folder is away, isn't missing. The 24 hours go by the system's clock, and
+  start again if it comes back. One that was moved to another disk comes back as a copy.
 - On a disk that keeps no creation times, a file that comes back is known only by its inode and the
   1,024 bytes before the shipper's place. So if a new file gets the inode of one whose position is
   still kept, and has those same bytes, its lines up to that place are skipped.
@@ -65,10 +67,24 @@ Spool files:
 - A file that's slow to open, as when its owner has a lease on it, holds up only its own tenant. A
   disk that stops answering altogether can still hold up everyone.
 
+Skipped files:
+- A look goes by the names in its listing. So a file that gets a skipped name during its turn is still
+  shipped up to the size that was listed.
+- A file that has a position keeps it for as long as it's skipped, and carries on from there if it
+  stops matching. Such positions give way if their room is needed: after those of missing files, and
+  the file that was changed longest ago first.
+- It's a name that's skipped, so a file that also has another name is shipped under that one, and
+  `remove_shipped` may remove that one.
+- A file that a kill left hidden for its removal goes by its own name. If that's now skipped, it's put
+  back with no message. While that name is taken it stays hidden, since another might not be skipped.
+
 Removal:
 - A file is first renamed to `.shipper-removing-NAME`, and is checked again there, where rotation
   can't reach it. If it no longer qualifies, it's put back. Such names are the shipper's own.
 - If its name has been taken meanwhile, it's put back as `NAME.kept-1`, or with the next free number.
+  Both kinds of pattern then go by that name.
+- A removed file that has another name keeps its position, so that it isn't shipped again: as that
+  name's if it's in the folder, or else as a missing file's.
 - What a kill leaves under a hidden name is removed or put back at the next look, even if the tenant
   no longer has `remove_shipped`. Only the first 237 bytes of its name are known then.
 - A kill just after a removal can leave the position behind, which is then a missing file's. It
@@ -91,7 +107,7 @@ Removal:
 What's kept:
 - A file takes a position when its first line is about to go, so an empty file never waits for one.
 - Files that wait for a position get one in their usual order.
-- Missing files' positions only give way if that makes room, so not while the files that are there
+- Missing and skipped files' positions only give way if that makes room, so not while the other files
   already hold `max_files`.
 - A line that's already too long for the tenant's room takes none of it. One that outgrows the room
   while it's being written keeps the part that was copied, and waits.
