@@ -44,6 +44,7 @@ pub data TenantEntry {
   max_set_aside_bytes: SetAsideLimit = 1 << 30,
   max_files: FileLimit = 100_000,
   remove_shipped: RemovalRule? = none,
+  skip_names: Patterns? = none,
 }
 
 pub TenantEntry is Json { null_is_none = false }
@@ -69,14 +70,20 @@ pub data Tenant {
   limits: batches.Limits,
   quota: Quota,
   remove_shipped: RemovalRule? = none,
+  skip_names: Patterns? = none,
+}
+
+// Whether this tenant's file of this name is left alone.
+pub fn Tenant.skips(self, name: Str) -> Bool {
+  @skip_names is some(patterns) and patterns.any(pattern => matches(pattern, name))
 }
 
 // How much may be kept for one tenant in the state folder.
 pub data Quota { max_set_aside_bytes: SetAsideLimit, max_files: FileLimit }
 
 pub fn Config.tenant_list(self) -> List<Tenant> {
-  // Every tenant is listed once, at the position that's its id, and has its own allowance, quota
-  // and rule for removal.
+  // Every tenant is listed once, at the position that's its id, and has its own allowance, quota,
+  // rule for removal and names to skip.
   claim result.map(tenant => tenant.name) == @tenants.keys()
   claim every at, tenant in result {
     tenant.id == at
@@ -86,6 +93,7 @@ pub fn Config.tenant_list(self) -> List<Tenant> {
       and tenant.quota.max_set_aside_bytes == entry.max_set_aside_bytes
       and tenant.quota.max_files == entry.max_files
       and tenant.remove_shipped == entry.remove_shipped
+      and tenant.skip_names == entry.skip_names
   }
 
   // A batch is never too large for the collector, or for either bucket ever to pay for.
@@ -101,8 +109,15 @@ pub fn Config.tenant_list(self) -> List<Tenant> {
     quota = Quota { max_set_aside_bytes: entry.max_set_aside_bytes, max_files: entry.max_files }
     max_lines = min(allowance.burst, @fleet.burst)
     limits = batches.Limits { max_bytes: @max_batch_bytes, max_lines }
-    remove_shipped = entry.remove_shipped
-    tenants.push(Tenant { id: tenants.size, name, allowance, limits, quota, remove_shipped })
+    tenants.push(Tenant {
+      id: tenants.size,
+      name,
+      allowance,
+      limits,
+      quota,
+      remove_shipped: entry.remove_shipped,
+      skip_names: entry.skip_names,
+    })
   }
 
   tenants

@@ -133,3 +133,19 @@ test "a rule covers a file that matches any of its patterns, and is at least tha
   expect not rule.covers("job", FileTime.from_seconds(each(1001, Int.max_value())), now)
   expect rule.covers("job", FileTime.from_seconds(Int.min_value()), now)
 }
+
+fn with_acme_skipping(patterns: Str) -> Text {
+  example.replace(`"burst": 10`, `"burst": 10, "skip_names": ` + patterns)
+}
+
+test "a tenant skips the whole names that match any of its own patterns" {
+  [acme, bolt] = parse(with_acme_skipping(`["*.gz", "a?"]`)).tenant_list() else panic("two tenants")
+  name = each("log.1.gz", "a?")
+  expect acme.skips(name) and not bolt.skips(name)
+  expect not acme.skips(each("OLD.GZ", "x.gz.log", "gz", "ab"))
+}
+
+test "any other skip_names is refused, and the field is named" {
+  patterns = each(`null`, `[]`, `["*.gz", ""]`, `"*.gz"`, `[1]`, `[null]`, `{"names": ["*.gz"]}`)
+  expect refusal(with_acme_skipping(patterns)).contains("tenants.acme.skip_names")
+}
