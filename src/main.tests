@@ -1620,3 +1620,82 @@ test "after a kill during a removal, a new file with the same inode and lines is
     expect ship().exit_code == 0 and stored("acme") == "done\ndone\n" and spool_names().is_empty()
   })
 }
+
+fn skip_for_acme(patterns: Str, fields: Str = "") {
+  write_file(
+    "limits",
+    limits.replace(`"burst": 3`, `"burst": 3, "skip_names": ` + "[{patterns}]{fields}"),
+  )
+}
+
+const remove_all = `, "remove_shipped": {"names": ["*"], "after_seconds": 0}`
+
+fn spool_entries() -> List<io.Entry> { on_machine(() => io.list("spool/acme")) }
+
+test "a skipped file isn't shipped, reported, logged or removed, and other tenants' are shipped" {
+  with_shipper(() => {
+    skip_for_acme(`"*.gz", "*.tmp"`, each("", remove_all))
+    append("acme", "a.gz", "one\n{too_large("x")}half")
+    append("acme", "empty.gz", "")
+    append("acme", "locked.tmp", "two\n")
+    on_machine(() => file_details.chmod("spool/acme/locked.tmp", 0))
+    append("bolt", "a.gz", "three\n")
+    before = spool_entries()
+
+    outcome = ship()
+    expect outcome.exit_code == 0 and outcome.stderr == ""
+    expect reported(outcome.stdout, "acme")[1..].all(count => count == "0")
+    expect stored("acme") == "" and stored("bolt") == "three\n"
+    expect spool_entries() == before and files_kept("positions").is_empty()
+  })
+}
+
+test "a file is shipped once it's renamed, or its pattern is taken out" {
+  with_shipper(() => {
+    skip_for_acme(`"*.gz", "*.tmp"`)
+    append("acme", "a.gz", "one\n")
+    append("acme", "upload.tmp", "two\n")
+    shipper = start_command(arguments())
+    wait(15s)
+    expect stored("acme") == ""
+    on_machine(() => io.rename("spool/acme/upload.tmp", "spool/acme/upload.log"))
+    expect becomes_true(1s, () => stored("acme") == "two\n")
+
+    shipper.signal(:term)
+    expect shipper.wait_for_exit(1s) == 143 and shipper.stderr() == ""
+    skip_for_acme(`"*.tmp"`)
+    expect ship().exit_code == 0 and stored("acme") == "two\none\n"
+  })
+}
+
+test "a file that's skipped for days carries on from its position, and isn't unfinished meanwhile" {
+  with_shipper(() => {
+    skip_for_acme(`"*.1"`)
+    append("acme", "log", "one\ntw")
+    shipper = start_command("{arguments()} --report-every 2s")
+    wait(3s)
+    expect reported(shipper.stdout(), "acme").last() == "1"
+    on_machine(() => io.rename("spool/acme/log", "spool/acme/log.1"))
+    wait(2s)
+    expect reported(shipper.stdout(), "acme").last() == "0"
+    shipper.signal(:term)
+    expect shipper.wait_for_exit(1s) == 143
+
+    append("acme", "log.1", "o\n")
+    wait(49h)
+    expect ship().exit_code == 0 and stored("acme") == "one\n"
+    on_machine(() => io.rename("spool/acme/log.1", "spool/acme/log.2"))
+    expect ship().exit_code == 0 and stored("acme") == "one\ntwo\n"
+  })
+}
+
+test "a file with a skipped name is still shipped and removed under its other one" {
+  with_shipper(() => {
+    skip_for_acme(`"*.gz"`, remove_all)
+    append("acme", "log", "one\n")
+    on_machine(() => file_details.make_hard_link("spool/acme/log", "spool/acme/a.gz"))
+    expect ship().exit_code == 0 and stored("acme") == "one\n" and spool_names() == ["a.gz"]
+    write_file("limits", limits)
+    expect ship().exit_code == 0 and stored("acme") == "one\n"
+  })
+}

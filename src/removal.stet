@@ -21,6 +21,9 @@ pub fn name_before_hiding(hidden: Str) -> Str? {
   if name.is_empty() or name.starts_with(".") { none } else { name }
 }
 
+// A file that's hidden for its removal may yet be put back, with lines to ship.
+pub fn own_name(entry: io.Entry) -> Str { name_before_hiding(entry.name) else entry.name }
+
 // Cuts off the end of `name` if the whole would be too long for a file's name.
 fn fitted(prefix: Str, name: Str, suffix: Str) -> Text {
   room = max_name_bytes - prefix.size - suffix.size

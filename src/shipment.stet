@@ -19,6 +19,9 @@ pub data Folders { spool: Path, state: Path }
 pub fn Folders.positions_of(self, tenant: Tenant) -> Path { "{@state}/{tenant.name}/positions" }
 pub fn Folders.set_aside_of(self, tenant: Tenant) -> Path { "{@state}/{tenant.name}/set-aside" }
 
+// What's in the tenant's folder. A skipped file is never opened.
+data Listing { entries: List<io.Entry> = [], skipped: List<io.Entry> = [] }
+
 data FinishedFile { stat: io.Stat, has_unfinished_line: Bool }
 data WaitingFile { stat: io.Stat, room: Int }
 
@@ -99,11 +102,11 @@ fn Shipment.log_once(edit self, problem: Str, message: LogLine) {
 fn Shipment.ship_listed_files(edit self) -> Bool {
   // Tenants can write here, so it's opened in a way that follows none of their links.
   folder = without_blocking(() => io.Folder.open_to_read(@spool).subfolder(@tenant.name))
-  entries = without_blocking(() => folder.list())
-  if not @note_missing_files(folder, entries) or @resume_removals(entries) { return false }
+  listing = list_folder(folder, @tenant)
+  if not @note_missing_files(folder, listing) or @resume_removals(listing.entries) { return false }
 
   var changed = List<io.Entry>(), has_removed = false, is_file_waiting = false
-  for entry in entries {
+  for entry in listing.entries {
     if not is_spool_file(entry) { continue }
     if @remove_if_due(entry) {
       has_removed = true
@@ -146,6 +149,23 @@ fn Shipment.ship_listed_files(edit self) -> Bool {
   }
 
   true
+}
+
+fn list_folder(folder: io.Folder, tenant: Tenant) -> Listing {
+  entries = without_blocking(() => folder.list())
+  if tenant.skip_names is none { return Listing { entries } }
+
+  var listing = Listing {}
+  for entry in take entries {
+    if not tasks.yield_now() { fail Stopped {} }
+    if tenant.skips(removal.own_name(entry)) {
+      listing.skipped.push(entry)
+    } else {
+      listing.entries.push(entry)
+    }
+  }
+
+  listing
 }
 
 fn Shipment.needs_new_position(self, stat: io.Stat) -> Bool {
@@ -233,11 +253,14 @@ fn Shipment.open_to_edit(self) -> io.Folder {
   without_blocking(() => io.Folder.open_to_edit(@spool).subfolder(@tenant.name))
 }
 
-// Returns false, and changes no position, if `entries` turns out to have missed a file.
-fn Shipment.note_missing_files(edit self, folder: io.Folder, entries: [io.Entry]) -> Bool {
-  present = position_names(entries)
+// Returns false, and changes no position, if `listing` turns out to have missed a file.
+fn Shipment.note_missing_files(edit self, folder: io.Folder, listing: Listing) -> Bool {
+  var present = position_names(listing.entries)
   @finished.retain((_, file) => present.has(position_name(file.stat)))
   @waiting.retain((_, file) => present.has(position_name(file.stat)))
+
+  // A skipped file keeps any position that it has, in case it stops matching.
+  present.add_all(position_names(listing.skipped))
   @positions.list()
   absent = @positions.absent_from(present)
 

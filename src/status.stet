@@ -7,7 +7,7 @@ import ./buckets { Lines }
 import ./config { Config, Tenant }
 import ./cursor { Progress }
 import ./positions { SavedPositions, position_name }
-import ./removal
+import ./removal { own_name }
 import ./report
 import ./shipment { Folders, is_spool_file }
 
@@ -136,9 +136,6 @@ fn Survey.measure_folder(edit self, tenant: Tenant) -> List<SpoolFile> {
     SpoolFile { name: own_name(entry), backlog, state }
   })
 }
-
-// A file that's hidden for its removal may yet be put back, with lines to ship.
-fn own_name(entry: io.Entry) -> Str { removal.name_before_hiding(entry.name) else entry.name }
 
 fn state_of(folder: io.Folder, entry: io.Entry, backlog: Backlog, tenant: Tenant) -> State {
   claim if succeeds {
