@@ -1699,3 +1699,41 @@ test "a file with a skipped name is still shipped and removed under its other on
     expect ship().exit_code == 0 and stored("acme") == "one\n"
   })
 }
+
+test "a skipped file takes none of max_files, even if it was shipped before" {
+  with_shipper(() => {
+    append("acme", "a.gz", "one\n")
+    if each(true, false) { _ = ship() }
+    skip_for_acme(`"*.gz"`, `, "max_files": 1`)
+    append("acme", "log", "two\n")
+    outcome = ship()
+    expect outcome.exit_code == 0 and outcome.stderr == "" and stored("acme").ends_with("two\n")
+    expect files_kept("positions").size == 1
+  })
+}
+
+test "a kill and a power cut repeat nothing of a removed file whose other name is skipped" {
+  set_time_limit(120s)
+  with_shipper(() => {
+    write_file("spool/acme/a", "one\n")
+    _ = ship()
+    on_machine(() => file_details.make_hard_link("spool/acme/a", "spool/acme/a.gz"))
+    write_file("spool/acme/b", "two\n")
+    on_machine(() => io.sync("spool/acme"))
+    skip_for_acme(`"*.gz"`, `, "max_files": 1` + remove_all.replace("*", "a"))
+    shipper = start_command("{arguments()} --once")
+    operation = each(1..=200)
+    (_, outcome) = sim.pause_at_file_operation(
+      operation,
+      1m,
+      () => shipper.wait_for_exit(1m),
+      _ => { shipper.signal(:kill) },
+    )
+
+    if operation == 200 { expect outcome is none }  // So no operation was left out.
+    expect ship().exit_code == 0
+    power_loss()
+    expect ship().exit_code == 0 and stored("acme") == "one\ntwo\n"
+    expect spool_names() == ["a.gz", "b"]
+  })
+}

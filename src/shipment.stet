@@ -260,7 +260,10 @@ fn Shipment.note_missing_files(edit self, folder: io.Folder, listing: Listing) -
   @waiting.retain((_, file) => present.has(position_name(file.stat)))
 
   // A skipped file keeps any position that it has, in case it stops matching.
-  present.add_all(position_names(listing.skipped))
+  skipped = position_names(listing.skipped.sorted_by(entry => entry.stat.modified).reversed())
+    .keys()
+    .filter(name => not present.has(name))
+  present.extend(skipped)
   @positions.list()
   absent = @positions.absent_from(present)
 
@@ -269,15 +272,19 @@ fn Shipment.note_missing_files(edit self, folder: io.Folder, listing: Listing) -
   if not absent.is_empty() {
     present_now = position_names(without_blocking(() => folder.list()))
     if absent.any(name => present_now.has(name)) { return false }
-
-    // A removal that a kill cut short has to last, before its file's position can give way.
-    if @tenant.remove_shipped is not none {
-      without_blocking(() => folder.sync()) catch io.Error(error) { @note_problem(error) }
-    }
+    @make_removals_last(folder)
   }
 
   @positions.update(present, Clock.now())
+  for name in skipped { @positions.note_skipped(name) }
+  if @positions.has_skipped() { @make_removals_last(folder) }  // One may have had another name.
   true
+}
+
+// A removal that a kill cut short has to last, before its file's position can give way.
+fn Shipment.make_removals_last(edit self, folder: io.Folder) {
+  if @tenant.remove_shipped is none { return }
+  without_blocking(() => folder.sync()) catch io.Error(error) { @note_problem(error) }
 }
 
 // A new file that has got a removed one's inode seems to hold its position. If room is short, that

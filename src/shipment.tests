@@ -18,10 +18,10 @@ with Fs, Disk, FileInfo, FileControl = FakeDisk.new(),
   FleetQueue = limiter.new_fleet_queue(),
   Tallies = Tally.new("acme")
 
-fn new_shipment(quota: Quota = ample) -> Shipment {
+fn new_shipment(quota: Quota = ample, take skip_names: config.Patterns? = none) -> Shipment {
   limits = batches.Limits { max_bytes: 20, max_lines: 10 }
   Shipment.new(
-    Tenant { id: 0, name: "acme", allowance, limits, quota },
+    Tenant { id: 0, name: "acme", allowance, limits, quota, skip_names },
     Collector { client: web.Client { site: web.site(address) }, max_attempts: 1 },
     Folders { spool: "spool", state: "state" },
   )
@@ -250,13 +250,42 @@ test "missing files give way, longest missing first, and only if that makes room
   expect shipment.ship_new_lines() and posted()[4..] == ["e\n", "b\n", "c\n"]
 }
 
-type Absence = write(FileNumber) | move_out_or_back(FileNumber) | wait_13_hours | restart
+test "skipped files give way after missing ones, and the one changed longest ago goes first" {
+  var shipment = new_shipment()
+  for name in ["b.gz", "a.gz", "c.gz", "d"] {
+    append(name, "{name}\n")
+    _ = tasks.sleep(1s)
+  }
+
+  expect shipment.ship_new_lines()
+  io.rename("spool/acme/d", "away")
+  for name in ["e", "f"] { append(name, "{name}\n") }
+  shipment = new_shipment(Quota { ..ample, max_files: 4 }, ["*.gz"])
+  expect shipment.ship_new_lines() and io.list_names("state/acme/positions").size == 4
+
+  io.rename("away", "spool/acme/d")
+  shipment = new_shipment()
+  expect shipment.ship_new_lines() and posted()[4..] == ["e\n", "f\n", "b.gz\n", "d\n"]
+}
+
+type Absence =
+  | write(FileNumber)
+  | move_out_or_back(FileNumber)
+  | skip_or_stop(FileNumber)
+  | wait_13_hours
+  | restart
 
 data ModelFile {
   number: Int,
   text: Text,
   sent: Size = 0,  // It has a position if this isn't 0.
   away_for: Duration? = none,
+  is_skipped: Bool = false,
+}
+
+fn ModelFile.path(self) -> Path {
+  name = "{@number}" + if @is_skipped { ".gz" } else { "" }
+  if @away_for is none { "spool/acme/{name}" } else { "away/{name}" }
 }
 
 // Returns what one pass should send. The files are in the order they were last written.
@@ -267,14 +296,15 @@ fn model_pass(edit files: List<ModelFile>, max_files: Int) -> Text {
 
   var sent = ""
   for at in 0..files.size {
-    if files[at].away_for is not none { continue }
+    if files[at].away_for is not none or files[at].is_skipped { continue }
     if files[at].sent == 0 and files.count(file => file.sent > 0) == max_files {
-      longest_away = files
-          .filter(file => file.sent > 0 and file.away_for is not none)
-          .max_by(file => file.away_for else 0s)
+      kept = files.filter(file => file.sent > 0)
+      away = kept.filter(file => file.away_for is not none)
+      giving_way = away.max_by(file => file.away_for else 0s)
+        else kept.first_where(file => file.is_skipped)
         else continue
       for edit file in files {
-        if file.number == longest_away.number { file.sent = 0 }
+        if file.number == giving_way.number { file.sent = 0 }
       }
     }
 
@@ -286,10 +316,10 @@ fn model_pass(edit files: List<ModelFile>, max_files: Int) -> Text {
 }
 
 test "files that come and go are only sent again after 24 hours away, or if their room was needed" (
-  steps: [Absence; 24],
+  steps: [Absence; 32],
   max_files: FewFiles,
 ) {
-  var shipment = new_shipment(Quota { ..ample, max_files }), files = List<ModelFile>()
+  var shipment = new_shipment(Quota { ..ample, max_files }, ["*.gz"]), files = List<ModelFile>()
   io.make_folders("spool/acme")
   io.make_folders("away")
   for number, step in steps {
@@ -303,23 +333,24 @@ test "files that come and go are only sent again after 24 hours away, or if thei
           ModelFile { number: name, text: "" }
         }
 
-        path: Path = if file.away_for is none { "spool/acme/{name}" } else { "away/{name}" }
-        io.open_to_write(path).add("{number}\n")
+        io.open_to_write(file.path()).add("{number}\n")
         file.text.add("{number}\n")
         files.push(file)
       }
-      :move_out_or_back(name) => if edit files.first_where(file => file.number == name)
-          is some(file) {
-        if file.away_for is none {
-          io.rename("spool/acme/{name}", "away/{name}")
-          file.away_for = 0s
-        } else {
-          io.rename("away/{name}", "spool/acme/{name}")
-          file.away_for = none
+      :move_out_or_back(name) | :skip_or_stop(name) => {
+        if edit files.first_where(file => file.number == name) is some(file) {
+          from = file.path()
+          if step is :skip_or_stop(_) {
+            file.is_skipped = not file.is_skipped
+          } else {
+            file.away_for = if file.away_for is none { 0s } else { none }
+          }
+
+          io.rename(from, file.path())
         }
       }
       :wait_13_hours => pause = 13h
-      :restart => shipment = new_shipment(Quota { ..ample, max_files })
+      :restart => shipment = new_shipment(Quota { ..ample, max_files }, ["*.gz"])
     }
 
     sent_before = posted().size
