@@ -76,13 +76,14 @@ Skipped files:
 - It's a name that's skipped, so a file that also has another name is shipped under that one, and
   `remove_shipped` may remove that one.
 - A file that a kill left hidden for its removal goes by its own name. If that's now skipped, it's put
-  back with no message. While that name is taken it stays hidden, since another might not be skipped.
+  back, with no message even if that fails.
 
 Removal:
 - A file is first renamed to `.shipper-removing-NAME`, and is checked again there, where rotation
   can't reach it. If it no longer qualifies, it's put back. Such names are the shipper's own.
 - If its name has been taken meanwhile, it's put back as `NAME.kept-1`, or with the next free number.
-  Both kinds of pattern then go by that name.
+  If that would change whether it's skipped, it's `kept-1.NAME`. If that would too, it stays hidden
+  until its own name is free, which counts as a failed removal.
 - A removed file that has another name keeps its position, so that it isn't shipped again: as that
   name's if it's in the folder, or else as a missing file's.
 - What a kill leaves under a hidden name is removed or put back at the next look, even if the tenant

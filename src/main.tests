@@ -1737,3 +1737,42 @@ test "a kill and a power cut repeat nothing of a removed file whose other name i
     expect spool_names() == ["a.gz", "b"]
   })
 }
+
+test "a file that a kill left hidden is put back with no message, if it's now skipped" {
+  with_shipper(() => {
+    append("acme", "a.gz", "one\n")
+    _ = ship()
+    on_machine(() => io.rename("spool/acme/a.gz", "spool/acme/.shipper-removing-a.gz"))
+    (pattern, is_taken, names) = each(
+      ("*.gz", false, "a.gz"),
+      ("a.*", true, "a.gz a.gz.kept-1"),
+      ("*.gz", true, "a.gz kept-1.a.gz"),
+      ("a.gz", true, ".shipper-removing-a.gz a.gz"),
+    )
+    if is_taken { append("acme", "a.gz", "two\n") }
+    skip_for_acme("\"{pattern}\"", remove_all)
+
+    outcome = ship()
+    expect outcome.exit_code == 0 and outcome.stderr == ""
+    expect spool_names().join(" ") == names and stored("acme") == "one\n"
+  })
+}
+
+test "a file with lines to ship is never put back under a name that's skipped" {
+  with_shipper(() => {
+    append("acme", ".shipper-removing-a.log", "one\n")
+    wait(1s)
+    append("acme", "a.log", "two\n")
+    if each(true, false) {
+      skip_for_acme(`"*.log.*", ".*"`)
+      expect ship().exit_code == 0 and stored("acme") == "one\ntwo\n"
+      expect spool_names() == ["a.log", "kept-1.a.log"]
+    } else {
+      skip_for_acme(`"*-*"`)
+      outcome = ship()
+      expect outcome.exit_code == 1 and outcome.stderr.contains("can't remove a.log")
+      on_machine(() => io.remove("spool/acme/a.log"))
+      expect ship().exit_code == 0 and stored("acme") == "two\none\n"
+    }
+  })
+}

@@ -4,7 +4,7 @@
 import file_details
 import io
 import system
-import ./config { RemovalRule }
+import ./config { RemovalRule, Tenant }
 import ./cursor { Progress }
 import ./positions { Positions, position_name }
 
@@ -88,19 +88,14 @@ pub fn hide(folder: io.Folder, name: Str) -> Bool {
 
 // Removes what was hidden from this name and returns it, or else puts it back. The removal isn't
 // durable until the folder is synced.
-pub fn finish(
-  folder: io.Folder,
-  name: Str,
-  rule: RemovalRule?,
-  positions: Positions,
-) -> Removable? {
+pub fn finish(folder: io.Folder, name: Str, tenant: Tenant, positions: Positions) -> Removable? {
   // Only the hidden name is removed, under a rule, and once what has that name has been checked.
   claim before io.Folder.remove(parent, path, _) {
     path == hidden_name(name) and any check(checked_in, at, own_name, used, _) returned found {
       checked_in.name == parent.name
         and at == path
         and own_name == name
-        and rule == used
+        and tenant.remove_shipped == used
         and found is not none
     }
   }
@@ -108,24 +103,22 @@ pub fn finish(
   claim if succeeds { (result is not none) == (io.Folder.remove returned _) }
 
   unmark_position(folder, name, positions)
-  removed = remove_hidden(folder, name, rule, positions) catch e {
+  removed = remove_hidden(folder, name, tenant, positions) catch e {
     unmark_position(folder, name, positions)
-    put_back(folder, name)
+    put_back(folder, name, tenant)
     fail e
   }
 
-  if removed is none { put_back(folder, name) }
+  if removed is none { put_back(folder, name, tenant) }
   removed
 }
 
-fn remove_hidden(
-  folder: io.Folder,
-  name: Str,
-  rule: RemovalRule?,
-  positions: Positions,
-) -> Removable? {
+fn remove_hidden(folder: io.Folder, name: Str, tenant: Tenant, positions: Positions) -> Removable? {
+  // An earlier run may have hidden it, before its name was to be skipped.
+  if tenant.skips(name) { return none }
+
   hidden = hidden_name(name)
-  file = try check(folder, hidden, name, try rule, positions)
+  file = try check(folder, hidden, name, try tenant.remove_shipped, positions)
   saved_at = positions.path_of(position_name(file.stat))
   if not file.has_other_name and cursor.lacks_creation_time(saved_at) {
     folder.sync()  // Under its own name, a file with a marked position would be shipped again.
@@ -144,10 +137,15 @@ fn unmark_position(folder: io.Folder, name: Str, positions: Positions) {
 }
 
 // The name may have been taken meanwhile, and that file mustn't be replaced.
-fn put_back(folder: io.Folder, name: Str) {
+fn put_back(folder: io.Folder, name: Str, tenant: Tenant) {
   var number = 0
   loop {
-    free_name: Text = if number == 0 { name } else { fitted("", name, ".kept-{number}") }
+    free_name: Text = if number == 0 {
+      name
+    } else {
+      spare_name(name, number, tenant) else fail folder.error(name, :exists)
+    }
+
     move(folder, hidden_name(name), free_name) catch io.Error { reason: :exists, .. } {
       number += 1
       continue
@@ -155,6 +153,15 @@ fn put_back(folder: io.Folder, name: Str) {
 
     return
   }
+}
+
+// A new name mustn't keep a file's lines from being shipped, or expose a skipped file.
+fn spare_name(name: Str, number: Int, tenant: Tenant) -> Text? {
+  for spare in [fitted("", name, ".kept-{number}"), fitted("kept-{number}.", name, "")] {
+    if tenant.skips(spare) == tenant.skips(name) { return spare }
+  }
+
+  none
 }
 
 // This needn't be durable by itself, since a file is found under either name.

@@ -103,7 +103,8 @@ fn Shipment.ship_listed_files(edit self) -> Bool {
   // Tenants can write here, so it's opened in a way that follows none of their links.
   folder = without_blocking(() => io.Folder.open_to_read(@spool).subfolder(@tenant.name))
   listing = list_folder(folder, @tenant)
-  if not @note_missing_files(folder, listing) or @resume_removals(listing.entries) { return false }
+  if not @note_missing_files(folder, listing) { return false }
+  if @resume_removals(listing.entries) or @resume_removals(listing.skipped) { return false }
 
   var changed = List<io.Entry>(), has_removed = false, is_file_waiting = false
   for entry in listing.entries {
@@ -217,7 +218,7 @@ fn Shipment.resume_removals(edit self, entries: [io.Entry]) -> Bool {
     tasks.uncanceled(forever, () => {
       _ = @finish_removal(@open_to_edit(), name)
     }) catch io.Error(error) {
-      @note_failed_removal(name, error)
+      if not @tenant.skips(name) { @note_failed_removal(name, error) }
       continue
     }
 
@@ -236,8 +237,7 @@ fn Shipment.finish_removal(edit self, folder: io.Folder, name: Str) -> Bool {
     }
   }
 
-  file = without_blocking(() => removal.finish(folder, name, @tenant.remove_shipped, @positions))
-    else return false
+  file = without_blocking(() => removal.finish(folder, name, @tenant, @positions)) else return false
   Log.line("{@tenant.name}: removed {name}, which was shipped")
   _ = @finished.swap_remove(file.stat.inode)
 
