@@ -1776,3 +1776,30 @@ test "a file with lines to ship is never put back under a name that's skipped" {
     }
   })
 }
+
+test "--status leaves a skipped file out of every count, and --files shows it as skipped" {
+  with_shipper(() => {
+    append("acme", "shipped.gz", "one\n")
+    _ = ship()
+    write_file("state/acme/positions/{files_kept("positions")[0].name}", "damaged")
+    for name in ["locked.gz", "log", ".shipper-removing-old.gz"] { append("acme", name, "two\n") }
+    on_machine(() => {
+      file_details.chmod("spool/acme/locked.gz", 0)
+      file_details.make_hard_link("spool/acme/log", "spool/acme/same.gz")
+      io.make_folders("spool/acme/folder.gz")
+    })
+
+    skip_for_acme(`"*.gz"`, remove_all)
+    before = all_files()
+    expect status_of("acme") == "1 0 1 4 1s 0"
+    expect file_rows() == [
+      "acme/locked.gz 0 0 skipped",
+      "acme/log 1 4 waiting",
+      "acme/old.gz 0 0 skipped",
+      "acme/same.gz 0 0 skipped",
+      "acme/shipped.gz 0 0 skipped",
+    ]
+
+    expect all_files() == before and run_command(status_arguments).stderr == ""
+  })
+}

@@ -15,9 +15,9 @@ import ./shipment { Folders, is_spool_file }
 // forever, so a file that's still moving after this many listings is left out.
 const max_listings = 3
 
-type State = removable | shipped | unfinished | waiting
+type State = skipped | removable | shipped | unfinished | waiting
 data Backlog { progress: Progress, lines: Int }
-data SpoolFile { name: Text, backlog: Backlog, state: State }
+data SpoolFile { name: Text, backlog: Backlog?, state: State }  // A skipped one has no backlog.
 
 fn Backlog.bytes(self) -> Int { @progress.stat.size - @progress.offset }
 
@@ -32,17 +32,17 @@ const tenant_headings: List<Text> = [
 pub fn Survey.tenant_table(edit self, limits: Config) -> Text {
   var rows: List<List<Text>> = [tenant_headings]
   for tenant in limits.tenant_list() {
-    files = @spool_files(tenant)
+    files = @spool_files(tenant).filter_map(file => file.backlog)
 
     // A file with two names is only shipped once.
-    backlogs = Map.of(files, file => (file.backlog.progress.stat.inode, file.backlog)).values()
+    backlogs = Map.of(files, file => (file.progress.stat.inode, file)).values()
     lines = backlogs.sum(backlog => backlog.lines)
     seconds =
       catch_up_seconds(lines, tenant.allowance.lines_per_second, limits.fleet.lines_per_second)
     rows.push([
       tenant.name,
       "{files.size}",
-      "{files.count(file => file.backlog.progress.is_shipped())}",
+      "{files.count(file => file.progress.is_shipped())}",
       "{lines}",
       "{backlogs.sum(backlog => backlog.bytes())}",
       "{seconds}s",
@@ -69,8 +69,8 @@ pub fn Survey.file_table(edit self, limits: Config) -> Text {
     for file in @spool_files(tenant).sorted_by(file => system.raw_name_bytes(file.name)) {
       rows.push([
         "{tenant.name}/{file.name}",
-        "{file.backlog.lines}",
-        "{file.backlog.bytes()}",
+        "{file.backlog?.lines else 0}",
+        "{file.backlog?.bytes() else 0}",
         file.state.name,
       ])
     }
@@ -93,7 +93,7 @@ fn Survey.count_set_aside(edit self, tenant: Tenant) -> Int {
   entries.count(entry => entry.stat.kind is :file and not file_trees.is_unfinished(entry.name))
 }
 
-// Returns those of the tenant's files that can be read.
+// Returns those of the tenant's files that are skipped or can be read.
 fn Survey.spool_files(edit self, tenant: Tenant) -> List<SpoolFile> {
   @measure_folder(tenant) catch e {
     @note_problem(tenant, e)
@@ -110,6 +110,7 @@ fn Survey.measure_folder(edit self, tenant: Tenant) -> List<SpoolFile> {
     entries = listing.filter(entry => is_spool_file(io.Entry { ..entry, name: own_name(entry) }))
     var has_moved = false
     for entry in entries {
+      if tenant.skips(own_name(entry)) { continue }
       inode = entry.stat.inode
       if measured.get(inode)?.progress.stat == entry.stat or unreadable.has(inode) { continue }
       _ = measured.swap_remove(inode)
@@ -127,13 +128,15 @@ fn Survey.measure_folder(edit self, tenant: Tenant) -> List<SpoolFile> {
   }
 
   entries.filter_map(entry => {
+    name = own_name(entry)
+    if tenant.skips(name) { return SpoolFile { name, backlog: none, state: :skipped } }
     backlog = try measured.get(entry.stat.inode)
     state = state_of(folder, entry, backlog, tenant) catch e {
       @note_problem(tenant, e)
       return none
     }
 
-    SpoolFile { name: own_name(entry), backlog, state }
+    SpoolFile { name, backlog, state }
   })
 }
 
