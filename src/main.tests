@@ -1803,3 +1803,65 @@ test "--status leaves a skipped file out of every count, and --files shows it as
     expect all_files() == before and run_command(status_arguments).stderr == ""
   })
 }
+
+fn write_tiny_limits(acme: Str) {
+  write_file("limits", tiny_limits(100, [("acme", 2, acme), ("bolt", 2, "")]))
+}
+
+test "an operator tries some patterns, ships with them, and takes one out" {
+  with_shipper(() => {
+    skip_names = `, "skip_names": ["*.gz", "*.tmp"]`
+    write_tiny_limits(skip_names)
+    append("acme", "app.log", "first\nsecond\n")
+    append("acme", "app.log.2.gz", "garbage\nmore")
+    append("acme", "empty.gz", "")
+    append("acme", "upload.tmp", "uploading\n")
+    append("acme", "OLD.GZ", "upper\n")
+    append("acme", "x.gz.log", "inner\n")
+    append("acme", ".hidden.gz", "hidden\n")
+    append("bolt", "app.log.2.gz", "north\n")
+    expect status_of("acme") == "3 0 4 25 2s 0" and status_of("bolt") == "1 0 1 6 1s 0"
+    stdout = """
+      file               lines waiting  bytes waiting    state
+      acme/OLD.GZ                    1              6  waiting
+      acme/app.log                   2             13  waiting
+      acme/app.log.2.gz              0              0  skipped
+      acme/empty.gz                  0              0  skipped
+      acme/upload.tmp                0              0  skipped
+      acme/x.gz.log                  1              6  waiting
+      bolt/app.log.2.gz              1              6  waiting
+
+
+      """
+    expect run_command("{status_arguments} --files") == CommandResult { stdout }
+
+    write_tiny_limits(skip_names + remove_all)
+    expect ship_and_count_set_aside() == (0, "4", "1")
+    expect file_rows() == [
+      "acme/app.log.2.gz 0 0 skipped",
+      "acme/empty.gz 0 0 skipped",
+      "acme/upload.tmp 0 0 skipped",
+      "bolt/app.log.2.gz 0 0 shipped",
+    ]
+
+    write_tiny_limits(`, "skip_names": ["*.gz"]`)
+    expect ship_and_count_set_aside() == (0, "1", "0")
+  })
+}
+
+test "a log between two skipped files gets the only position, and bad patterns are refused" {
+  with_shipper(() => {
+    write_tiny_limits(`, "skip_names": ["*.gz", "*.tmp"], "max_files": 1`)
+    append("acme", "a.gz", "garbage\n")
+    append("acme", "app.log", "first\nsecond\n")
+    append("acme", "z.tmp", "uploading\n")
+    append("bolt", "app.log", "north\nab")
+    outcome = ship()
+    expect outcome.exit_code == 0
+    expect reported(outcome.stdout, "acme")[1..].join(" ") == "0 0 0 0 0 0 2 0"
+    expect reported(outcome.stdout, "bolt")[1..].join(" ") == "0 0 0 0 0 0 1 1"
+
+    write_tiny_limits(`, "skip_names": ` + each(`["*.gz", ""]`, `[]`))
+    expect refusal(each(status_arguments, "{arguments()} --once")).contains("skip_names")
+  })
+}

@@ -3,6 +3,7 @@
 import collections
 import contextlib
 import fcntl
+import gzip
 import http.server
 import json
 import os
@@ -299,6 +300,36 @@ def test_removal_through_rotations_and_kills():
     assert not os.listdir(folder)
 
 
+def test_skipping_rotated_copies():
+    """A log is copied and truncated, and the copies are then renamed and compressed."""
+    limits = (10**6, 1000)
+    rule = {"names": ["*.log.*"], "after_seconds": 0}
+    command = set_up(
+        "skip", limits, {"acme": limits}, max_files=1, remove_shipped=rule, skip_names=["*.log.*"]
+    )
+    log = pathlib.Path("skip/spool/acme/app.log")
+    first, second = pathlib.Path(f"{log}.1"), pathlib.Path(f"{log}.2")
+    expected = b""
+    for day in range(7):
+        lines = numbered(f"day {day}", 700)
+        append(log, lines)
+        expected += lines
+        assert ship_once(command) == b""
+        if second.exists():
+            append(f"{log}.{day + 1}.gz", gzip.compress(second.read_bytes()))
+        if first.exists():
+            first.rename(second)
+        first.write_bytes(log.read_bytes())
+        os.truncate(log, 0)
+    for number in range(5000):
+        append(os.fsencode(log) + b".\xff%d" % number, b"no\n")
+
+    files = lambda: {path: path.stat().st_ctime_ns for path in log.parent.iterdir()}
+    before = files()
+    assert ship_once(command) == b"" and stored() == {"acme": expected} and files() == before
+    assert file_states(command) == ["shipped"] + ["skipped"] * 5007
+
+
 def test_large_spool():
     most = (10**9, 10**9)
     expected = {f"t{n}": numbered(f"t{n}", 5000) for n in range(200)}
@@ -327,4 +358,5 @@ test_file_that_comes_back()
 test_refused_line()
 test_removing_odd_files()
 test_removal_through_rotations_and_kills()
+test_skipping_rotated_copies()
 test_large_spool()
