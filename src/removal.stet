@@ -100,6 +100,9 @@ pub fn finish(folder: io.Folder, name: Str, tenant: Tenant, positions: Positions
     }
   }
 
+  // A skipped file isn't removed, whatever the rule says.
+  claim if tenant.skips(name) { io.Folder.remove never called }
+
   claim if succeeds { (result is not none) == (io.Folder.remove returned _) }
 
   unmark_position(folder, name, positions)

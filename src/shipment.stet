@@ -100,6 +100,10 @@ fn Shipment.log_once(edit self, problem: Str, message: LogLine) {
 
 // Returns false if a file was renamed or removed meanwhile, so that the listing is out of date.
 fn Shipment.ship_listed_files(edit self) -> Bool {
+  // No file is shipped, or hidden for its removal, by a name that this tenant skips.
+  claim before Shipment.ship_file(_, _, entry) { not (old @tenant).skips(entry.name) }
+  claim before removal.hide(_, name) { not (old @tenant).skips(name) }
+
   // Tenants can write here, so it's opened in a way that follows none of their links.
   folder = without_blocking(() => io.Folder.open_to_read(@spool).subfolder(@tenant.name))
   listing = list_folder(folder, @tenant)
@@ -153,6 +157,11 @@ fn Shipment.ship_listed_files(edit self) -> Bool {
 }
 
 fn list_folder(folder: io.Folder, tenant: Tenant) -> Listing {
+  claim if succeeds {
+    result.entries.all(entry => not tenant.skips(removal.own_name(entry)))
+      and result.skipped.all(entry => tenant.skips(removal.own_name(entry)))
+  }
+
   entries = without_blocking(() => folder.list())
   if tenant.skip_names is none { return Listing { entries } }
 

@@ -102,6 +102,15 @@ fn Survey.spool_files(edit self, tenant: Tenant) -> List<SpoolFile> {
 }
 
 fn Survey.measure_folder(edit self, tenant: Tenant) -> List<SpoolFile> {
+  // Just the names that this tenant skips are shown as skipped, and those aren't read or counted.
+  claim before measure(_, entry, _) { not tenant.skips(own_name(entry)) }
+  claim if succeeds {
+    every file in result {
+      (file.state is :skipped) == tenant.skips(file.name)
+        and (file.backlog is none) == tenant.skips(file.name)
+    }
+  }
+
   folder = io.Folder.open_to_read(@folders.spool).subfolder(tenant.name)
   saved = SavedPositions.find(@folders.positions_of(tenant))
   var entries = List<io.Entry>(), measured = Map<Int, Backlog>(), unreadable = Set<Int>()
