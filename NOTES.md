@@ -60,7 +60,7 @@ Spool files:
   start again if it comes back. One that was moved to another disk comes back as a copy.
 - On a disk that keeps no creation times, a file that comes back is known only by its inode and the
   1,024 bytes before the shipper's place. So if a new file gets the inode of one whose position is
-  still kept, and has those same bytes, its lines up to that place are skipped.
+  still kept, and has those same bytes, its lines up to that place aren't shipped.
 - The shipper never writes to a spool file, and only removes one under `remove_shipped`. Lines that
   anyone else removes before they're read are lost.
 - A folder is looked at every 10 s even if no change is noticed.
@@ -75,8 +75,8 @@ Skipped files:
   the file that was changed longest ago first.
 - It's a name that's skipped, so a file that also has another name is shipped under that one, and
   `remove_shipped` may remove that one.
-- A file that a kill left hidden for its removal goes by its own name. If that's now skipped, it's put
-  back, with no message even if that fails.
+- A file that a kill left hidden for its removal goes by its own name, or the first 237 bytes of that.
+  If it's now skipped, it's put back, with no message even if that fails.
 
 Removal:
 - A file is first renamed to `.shipper-removing-NAME`, and is checked again there, where rotation

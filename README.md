@@ -50,6 +50,7 @@ With `--files`, each spool file has a row instead. Its state is the first of the
 
 | State | Meaning |
 |-|-|
+| `skipped` | its name matches `skip_names`, so it has nothing waiting and is in no count |
 | `removable` | it's shipped, and `remove_shipped` would remove it now |
 | `shipped` | nothing in it is left to ship |
 | `unfinished` | only a line that lacks its newline is left |
@@ -76,6 +77,27 @@ A file goes right after its last line does, or else at the start of the first lo
 qualifies. Each removal is logged, and frees the file's position at once. The shipper has to be allowed
 to write to the tenant's folder. A removal that fails is logged once and tried again at each look, and
 holds up no shipping. Set-aside files are never removed.
+
+## Skipping files by name
+Rotation may leave files beside a log that shouldn't be shipped. List them in the tenant's entry, with
+one or more patterns like those of `remove_shipped`. For rotation that compresses:
+
+    "skip_names": ["*.gz", "*.tmp"]
+
+For rotation that copies and truncates, whether or not it then compresses:
+
+    "skip_names": ["*.log.*", "*.log-*"]
+
+A skipped file isn't shipped, opened, changed or removed, and takes none of `max_files`. It has no part
+in the report, the log or the exit code. To try your patterns, run `--status --files` with them.
+
+**A file that stops matching is shipped,** from where it had got to, or from its beginning if none of
+it has gone. So cover every name that a copy will have. `*.log.1` is only enough if that copy never
+becomes `app.log.2`.
+
+**Lines that are only in a skipped file are never shipped.** So if rotation renames the log, don't skip
+its new name, and leave time to finish it before it's compressed, as logrotate's `delaycompress` does.
+Copying and truncating leaves out whatever was still waiting at that moment.
 
 ## Sending set-aside lines again
 The shipper never does this by itself. First mend the cause: put the collector right, or raise
@@ -108,6 +130,8 @@ restart. State that's already over a limit is kept, and gets nothing added.
 
 A missing file's position is kept for 24 hours, so that it isn't shipped again if it comes back.
 Those positions count toward `max_files`, but give way, longest missing first, to files that are there.
+A file that had a position before it was skipped keeps it while there's room. Those give way next, and
+such a file is then shipped from its beginning if it stops matching.
 
 Each position takes one block. On a disk with blocks of 4,096 bytes, allow this for each tenant:
 
@@ -189,9 +213,10 @@ its own five tries under `--once`.
   blocks. Room is given if and only if the folder's count then stays within the limit. That the count
   matches the folder, and that the limit is that tenant's, are only tested.
 - Nothing of a file is sent or set aside until room has been taken for its position. One is only added
-  if the count is then within the limit, and only turned away if files that are there hold all the
-  room. To make room, only missing files give way, and no more than have to. That the count matches
-  the folder, and which files go first, are only tested.
+  if the count is then within the limit, and only turned away if files that are neither missing nor
+  skipped hold all the room. To make room, only missing files give way and then skipped ones, and no
+  more than have to. That the count matches the folder, which files count as missing or skipped, and
+  which of each go first, are only tested.
 - A position only expires if its file wasn't listed, and was marked as missing over 24 hours before.
   Making and reading that mark are only tested, and so is dropping a position whose inode a different
   file has got.
@@ -212,6 +237,14 @@ its own five tries under `--once`.
 - A catch-up time is the first whole second by which both rates have earned that many lines. Counting
   the lines and files, and the tables, are only tested.
 
+**Skipped files**
+- Each tenant gets the patterns of its own entry in the parsed config. No file gets a turn at shipping,
+  or is moved aside for removal, if its name in the listing is one that its tenant skips.
+- A removal deletes nothing if the name that's recorded in the file's hidden name is skipped.
+- The survey behind `--status` finds a file skipped, with no backlog, if and only if its tenant skips
+  that name. Matching the patterns is only tested, and so is that a skipped file has no part in the
+  tables' counts, the report, the log or the exit code.
+
 These proofs are about one run, so they say nothing of crashes, and they take Stet's standard library
 as given. They let any file call or request fail, so that lines do get through is only tested. So is
 handing each tenant's task its own folder and the buckets that were made.
@@ -226,7 +259,8 @@ handing each tenant's task its own folder and the buckets that were made.
 - No tenant is held up by another's backlog, failing batch, broken folder, leased file, huge line or
   full quota, unless the state's disk is too small or a disk stops answering.
 - Reading on from the right place, through appends, truncation and restarts, and through a rotation
-  at each of a run's file operations. Files that come and go are compared with a model.
+  at each of a run's file operations. Files that come and go, or are skipped for a while, are compared
+  with a model.
 - A rotated log's lines go before its successor's, apart from the cases in NOTES.md.
 - A repeated batch has the same key and a new one has a new key, so each line is stored once and in
   order, through simulated kills, power cuts, disk faults and network faults. That includes those
