@@ -191,12 +191,13 @@ its own five tries under `--once`.
   they've been written and synced as set aside. Such a line is counted and logged before that. The
   message, and that a line's parts end up together in one file, even if its start has to be copied
   again, are only tested.
-- If a file doesn't change during a read, the place only goes back to the beginning if the bytes before
-  it no longer match their recorded hash. That it does go back then is only tested, and so are keeping
-  that hash, and saving and loading the place.
-- A turn at a file takes nothing beyond the size in the folder's listing, except to repeat an
-  unconfirmed batch. If the file doesn't change during a read, the turn overlooks no complete line
-  within that size. Choosing the files and their order is only tested.
+- If a file doesn't change during a read, the place only goes back to the beginning if the 1,024 bytes
+  before it no longer match their recorded hash. That it does go back then is only tested, and so are
+  keeping that hash, and saving and loading the place.
+- When a file gets its turn, nothing is taken beyond the size that it had when its folder was listed,
+  except to repeat an unconfirmed batch. If the file doesn't change during a read, no complete line
+  within that size is overlooked. Which files get a turn, and in what order, is only tested. A running
+  shipper can miss a file that replaces another of the same size and time (see REVIEWS.md).
 
 **The collector**
 - A delivery posts just its batch, with its tenant's name and its key. It succeeds only once the
@@ -210,26 +211,28 @@ its own five tries under `--once`.
 
 **What's kept**
 - Nothing is written to a set-aside file until room has been taken for all that it will hold, in whole
-  blocks. Room is given if and only if the folder's count then stays within the limit. That the count
-  matches the folder, and that the limit is that tenant's, are only tested.
-- Nothing of a file is sent or set aside until room has been taken for its position. One is only added
-  if the count is then within the limit, and only turned away if files that are neither missing nor
-  skipped hold all the room. To make room, only missing files give way and then skipped ones, and no
-  more than have to. That the count matches the folder, which files count as missing or skipped, and
-  which of each go first, are only tested.
+  blocks. Room is given if and only if the shipper's count then stays within `max_set_aside_bytes`.
+- Nothing of a file is sent or set aside until room has been taken for its position. Room is only given
+  if the shipper's count then stays within `max_files`. That a file only waits when there's no room is
+  only tested, and isn't always so (see REVIEWS.md).
+- To make room, only missing files' positions give way and then skipped ones', and no more than have
+  to. Which files count as missing or skipped, and which of each go first, are only tested.
 - A position only expires if its file wasn't listed, and was marked as missing over 24 hours before.
   Making and reading that mark are only tested, and so is dropping a position whose inode a different
   file has got.
 
+That those two counts match what's on the disk, and that the limits are that tenant's, are only tested.
+
 **Removal and `--status`**
-- A removal only deletes the hidden name that a file is first moved to, under a rule, and after a check
-  of what has that name. That the folder, the rule and the position are that tenant's and that file's
+- A removal only deletes the hidden name that a file is first moved to, and only after the file there
+  has passed a check against `remove_shipped`. That the check uses the right folder, rule and position
   is only tested, and so is that nothing else changes the spool.
 - That check only passes if the saved progress covers the whole file with no line unfinished, the rule
   covers it, the system doesn't say that it's open for writing, and its size and time are still the
   same. Matching a rule's patterns and age is only tested, and so is that files do get removed.
-- Saved progress only covers any bytes if its position has the file's creation time, and the hash of the
-  bytes that were just read before its place.
+- Saved progress only counts if the file's creation time, and the 1,024 bytes before the shipper's
+  place, still match what was saved. Earlier bytes aren't compared, so a file that was edited further
+  back still counts as shipped, and can be removed.
 - A removal only gives up a position once the folder has been synced, and if the check found no other
   name for the file.
 - `--status` only reads files, and doesn't use the network. `--files` calls a file shipped or removable
@@ -240,10 +243,12 @@ its own five tries under `--once`.
 **Skipped files**
 - Each tenant gets the patterns of its own entry in the parsed config. No file gets a turn at shipping,
   or is moved aside for removal, if its name in the listing is one that its tenant skips.
-- A removal deletes nothing if the name that's recorded in the file's hidden name is skipped.
-- The survey behind `--status` finds a file skipped, with no backlog, if and only if its tenant skips
-  that name. Matching the patterns is only tested, and so is that a skipped file has no part in the
-  tables' counts, the report, the log or the exit code.
+- A file that was already moved aside for removal isn't deleted if its former name is now skipped.
+  After a kill, only the first 237 bytes of that name are known.
+- `--status` finds a file skipped, with nothing waiting, if and only if its tenant skips that name.
+
+Matching the patterns is only tested, and so is that a skipped file has no part in the tables' counts,
+the report, the log or the exit code.
 
 These proofs are about one run, so they say nothing of crashes, and they take Stet's standard library
 as given. They let any file call or request fail, so that lines do get through is only tested. So is
@@ -257,7 +262,8 @@ handing each tenant's task its own folder and the buckets that were made.
 ## What's only tested
 - Concurrent charges match some one-at-a-time order.
 - No tenant is held up by another's backlog, failing batch, broken folder, leased file, huge line or
-  full quota, unless the state's disk is too small or a disk stops answering.
+  full quota, unless the state's disk is too small, a disk stops answering, or nobody reads standard
+  error. Batches do take turns at a busy fleet's bucket, so a small one can wait behind a large one.
 - Reading on from the right place, through appends, truncation and restarts, and through a rotation
   at each of a run's file operations. Files that come and go, or are skipped for a while, are compared
   with a model.
