@@ -418,3 +418,40 @@ test "a file that can't be removed once it's hidden is put back, and keeps its p
   expect shipment.ship_new_lines() and io.list_names("spool/acme").is_empty()
   expect posted() == ["one\n"]
 }
+
+// Makes a pass while a service takes a step whenever the shipper waits, as it would if a large
+// folder made each listing slow. The pass is stopped if it outlasts 500 steps.
+fn ship_during(edit shipment: Shipment, step: concurrent fn(Int) fails io.Error) -> Bool {
+  _ = tasks.sleep(1s)  // This fills the buckets.
+  tasks.cancel_when(
+    () => shipment.ship_new_lines(),
+    () => for number in 0..500 {
+      if tasks.sleep(0s) is not :woke { return }
+      step(number) catch e { panic("{e}") }
+    },
+  )
+}
+
+// These two don't wait for the disk, so the shipper can't run in the middle of a step.
+fn write_at_once(name: Str, text: Str) {
+  io.open_to_write("spool/acme/{name}", durable: false).add(text)
+}
+
+fn remove_at_once(name: Str) { io.remove("spool/acme/{name}", durable: false) }
+
+fn job(number: Int) -> Text { "job-{number.zero_pad(3)}" }
+
+test "after a restart, new lines go though the oldest file keeps being removed" {
+  var shipment = new_shipment()
+  for number in 0..20 { append(job(number), "old\n") }
+  expect shipment.ship_new_lines()
+
+  append("live", "new\n")
+  shipment = new_shipment()
+  expect ship_during(edit shipment, number => {
+    write_at_once(job(number + 20), "")
+    remove_at_once(job(number))
+  })
+
+  expect posted().has("new\n")
+}

@@ -346,17 +346,22 @@ def test_large_spool():
     assert set_aside.read_bytes() == long_line
 
 
-collector = Collector(("127.0.0.1", int(os.environ["PORT"])), Handler)
-threading.Thread(target=collector.serve_forever, daemon=True).start()
-test_watching()
-test_watching_many_tenants()
-test_rates_through_kills()
-test_odd_files()
-test_leased_file()
-test_sparse_log_and_many_files()
-test_file_that_comes_back()
-test_refused_line()
-test_removing_odd_files()
-test_removal_through_rotations_and_kills()
-test_skipping_rotated_copies()
-test_large_spool()
+def start_collector():
+    collector = Collector(("127.0.0.1", int(os.environ["PORT"])), Handler)
+    threading.Thread(target=collector.serve_forever, daemon=True).start()
+
+
+if __name__ == "__main__":
+    start_collector()
+    test_watching()
+    test_watching_many_tenants()
+    test_rates_through_kills()
+    test_odd_files()
+    test_leased_file()
+    test_sparse_log_and_many_files()
+    test_file_that_comes_back()
+    test_refused_line()
+    test_removing_odd_files()
+    test_removal_through_rotations_and_kills()
+    test_skipping_rotated_copies()
+    test_large_spool()
