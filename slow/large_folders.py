@@ -74,6 +74,17 @@ def test_restart_while_the_oldest_are_removed(files, per_second):
         service.expect_prompt_lines(files)
 
 
+def test_clearing_out_shipped_logs():
+    service = Service("clear", 30_000)
+    with service.shipper():
+        repeat(service.write, 20, 10)
+        for _ in range(4000):
+            service.remove_oldest()
+        repeat(service.write, 20, 30)
+        service.expect_prompt_lines(30_000)
+
+
 start_collector()
 test_restart_while_the_oldest_are_removed(20_000, 100)
 test_restart_while_the_oldest_are_removed(45_000, 20)
+test_clearing_out_shipped_logs()

@@ -455,3 +455,15 @@ test "after a restart, new lines go though the oldest file keeps being removed" 
 
   expect posted().has("new\n")
 }
+
+test "new lines go though new files keep getting the inodes of logs that were cleared out" {
+  var shipment = new_shipment(Quota { ..ample, max_files: 1000 })
+  for number in 0..500 { append(job(number), "old\n") }
+  append("live", "")
+  expect shipment.ship_new_lines()
+
+  for number in 0..500 { remove_at_once(job(number)) }
+  append("live", "new\n")
+  expect ship_during(edit shipment, number => write_at_once(job(number + 500), ""))
+  expect posted().has("new\n")
+}
