@@ -419,15 +419,19 @@ test "a file that can't be removed once it's hidden is put back, and keeps its p
   expect posted() == ["one\n"]
 }
 
-// Makes a pass while a service takes a step whenever the shipper waits, as it would if a large
-// folder made each listing slow. The pass is stopped if it outlasts 500 steps.
+// Makes a pass while a service takes a step every 2 ms. That's how long this disk takes to list a
+// folder, so it stands for a large one. The pass mustn't wait for the service to stop.
 fn ship_during(edit shipment: Shipment, step: concurrent fn(Int) fails io.Error) -> Bool {
   _ = tasks.sleep(1s)  // This fills the buckets.
   tasks.cancel_when(
     () => shipment.ship_new_lines(),
-    () => for number in 0..500 {
-      if tasks.sleep(0s) is not :woke { return }
-      step(number) catch e { panic("{e}") }
+    () => {
+      for number in 0..500 {
+        if tasks.sleep(2ms) is not :woke { return }
+        tasks.uncanceled(forever, () => step(number)) catch e { panic("{e}") }
+      }
+
+      panic("the pass should have ended")
     },
   )
 }
@@ -466,4 +470,48 @@ test "new lines go though new files keep getting the inodes of logs that were cl
   append("live", "new\n")
   expect ship_during(edit shipment, number => write_at_once(job(number + 500), ""))
   expect posted().has("new\n")
+}
+
+type Turnover =
+  | write(FileNumber)
+  | remove(FileNumber)
+  | rename(FileNumber)
+  | hide_as_for_removal(FileNumber)
+
+// A job's file goes back and forth between two names.
+fn turn_over(step: Turnover) {
+  :write(file) | :remove(file) | :rename(file) | :hide_as_for_removal(file) = step
+  is_renamed = io.exists("spool/acme/{job(file)}.1")
+  (name, other) = if is_renamed {
+    ("{job(file)}.1", job(file))
+  } else {
+    (job(file), "{job(file)}.1")
+  }
+
+  match step {
+    :write(_) => if not io.exists("spool/acme/{name}") { write_at_once(name, "job\n") }
+    :remove(_) => remove_at_once(name)
+    else => if io.exists("spool/acme/{name}") {
+      new_name = if step is :rename(_) { other } else { ".shipper-removing-{job(file)}" }
+      io.rename("spool/acme/{name}", "spool/acme/{new_name}", durable: false)
+    }
+  }
+}
+
+test "however other files keep coming and going, a pass ends, and ships a log that stays" (
+  routine: [[Turnover; 3]; 2],
+  has_restarted: Bool,
+) {
+  var shipment = new_shipment()
+  for file in 0..=4 { append(job(file), "job\n") }
+  expect shipment.ship_new_lines()
+  if has_restarted { shipment = new_shipment() }
+
+  append("live", "first\n")
+  _ = ship_during(edit shipment, number => {
+    for step in routine[number % 2] { turn_over(step) }
+    if number % 10 == 0 { write_at_once("live", "\n") }
+  })
+
+  expect posted().count(body => body.starts_with("first\n")) == 1
 }
