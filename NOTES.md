@@ -23,6 +23,7 @@
 11. `--status` changes nothing, and never calls a file shipped that isn't.
 12. A skipped file is never changed or removed.
 13. One tenant's patterns never affect another tenant's files.
+14. Files that come and go never stop a tenant's other lines, however large its folder.
 
 ## Other rules
 Allowances:
@@ -45,6 +46,11 @@ Spool files:
   except that `log.1` or `log-20270107` goes before `log`.
 - Each look at a folder ships what its files held when they were listed. Later lines wait for the next
   look, so a new log doesn't overtake a rotated one, and a growing file doesn't hold up the others.
+- A file that's renamed before its turn is sought in another listing, and keeps its turn. Those listings
+  get at most a fifth of a look's time, so while other files keep going, a log that was renamed a
+  moment before its turn can be overtaken. One that was written to as well waits for the next look.
+- If a file had left its name by its turn, the folder is looked at again, up to three times in all. So
+  `--once` can leave a file that moves in each of the three, or that came during the run.
 - A file that can't be shipped doesn't hold back its tenant's later ones, so if a rotated log is
   unreadable or waits for room, its successor's lines go first. They can also go first if a listing
   misses it during its rename before any of it was shipped, and `log.1` goes before `log.2` if their

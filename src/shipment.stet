@@ -1,5 +1,4 @@
 // Ships one tenant's spool folder, a batch at a time, so that its lines arrive in order.
-import cores
 import io
 import system { FileTime }
 import tasks
@@ -8,10 +7,15 @@ import ./config { RemovalRule, Tenant }
 import ./cursor { Cursor, are_next, may_come_next }
 import ./delivery { Collector, Refused }
 import ./limiter { Stopped }
+import ./listing { Renames, is_spool_file, open_listed, without_blocking }
 import ./positions { Positions, TooManyFiles, position_name }
 import ./removal
 import ./report { Tallies }
 import ./set_aside { NoRoom, SetAsideFolder }
+
+// A folder is looked at again if a file had left its name by its turn. A tenant can keep that up
+// forever, so a pass ends after this many such looks.
+const max_missed_looks = 3
 
 // Each of these has a subfolder for each tenant.
 pub data Folders { spool: Path, state: Path }
@@ -21,6 +25,9 @@ pub fn Folders.set_aside_of(self, tenant: Tenant) -> Path { "{@state}/{tenant.na
 
 // What's in the tenant's folder. A skipped file is never opened.
 data Listing { entries: List<io.Entry> = [], skipped: List<io.Entry> = [] }
+
+// What has happened in one look at the folder.
+data Look { has_removed: Bool = false, has_missed: Bool = false, is_file_waiting: Bool = false }
 
 data FinishedFile { stat: io.Stat, has_unfinished_line: Bool }
 data WaitingFile { stat: io.Stat, room: Int }
@@ -56,12 +63,21 @@ pub fn Shipment.new(tenant: Tenant, collector: Collector, folders: Folders) -> S
 pub fn Shipment.ship_new_lines(edit self) -> Bool {
   @earlier_problems = replace(edit @problems, Set())
   @aside.forget_count()  // The operator may have cleared it.
-  var is_done = false
-  while not is_done {
-    is_done = @ship_listed_files() catch e {
+  var is_done = false, missed_looks = 0
+  loop {
+    look = @ship_listed_files() catch e {
       if e is io.Error(error) { @note_problem(error) }
       break
     }
+
+    if not (look.is_file_waiting and look.has_removed) {
+      if look.has_missed { missed_looks += 1 }
+      is_done = not look.has_missed or missed_looks == max_missed_looks
+      if is_done { break }
+    }
+
+    // A wait for room may be over. If it isn't, the next look finds that, and doesn't log it again.
+    if @problems.swap_remove("max_files") { _ = @earlier_problems.add("max_files") }
   }
 
   Tallies.set_unfinished(@tenant.id, @finished.count((_, file) => file.has_unfinished_line))
@@ -98,62 +114,76 @@ fn Shipment.log_once(edit self, problem: Str, message: LogLine) {
   }
 }
 
-// Returns false if a file was renamed or removed meanwhile, so that the listing is out of date.
-fn Shipment.ship_listed_files(edit self) -> Bool {
+// Gives each listed file its turn, whatever happens to the others meanwhile.
+fn Shipment.ship_listed_files(edit self) -> Look {
   // No file is shipped, or hidden for its removal, by a name that this tenant skips.
   claim before Shipment.ship_file(_, _, entry) { not (old @tenant).skips(entry.name) }
   claim before removal.hide(_, name) { not (old @tenant).skips(name) }
 
   // Tenants can write here, so it's opened in a way that follows none of their links.
   folder = without_blocking(() => io.Folder.open_to_read(@spool).subfolder(@tenant.name))
-  listing = list_folder(folder, @tenant)
-  if not @note_missing_files(folder, listing) { return false }
-  if @resume_removals(listing.entries) or @resume_removals(listing.skipped) { return false }
+  var listed = @survey(folder)
+  if @resume_removals(listed.entries + listed.skipped) { listed = @survey(folder) }
 
-  var changed = List<io.Entry>(), has_removed = false, is_file_waiting = false
-  for entry in listing.entries {
+  var changed = List<io.Entry>(), look = Look {}
+  for entry in listed.entries {
     if not is_spool_file(entry) { continue }
     if @remove_if_due(entry) {
-      has_removed = true
+      look.has_removed = true
     } else if @finished.get(entry.stat.inode)?.stat != entry.stat {
       changed.push(entry)
     }
   }
 
   @release_reused_inodes(folder, changed)
+  var renames = Renames.new()
   for entry in changed.sorted_by(turn_order) {
-    // The room that a removal has made belongs to the files that were already waiting.
-    if is_file_waiting and @needs_new_position(entry.stat) { continue }
-
-    was_found = @ship_file(folder, entry) catch e {
-      match e {
-        TooManyFiles(_) => {
-          is_file_waiting = true
-          @note_file_waits(entry.name)
-        }
-        NoRoom(_) => @note_line_waits(entry.name)
-        io.Error(error) => {
-          if tasks.is_canceled() { fail Stopped {} }
-          @note_problem(error)
-        }
-        else => fail e
-      }
-
-      continue
+    if not @take_turn(folder, entry, edit look) {
+      look.has_missed = true
+      renames.seek(entry)
     }
 
-    if not was_found { return false }
-    if @remove_if_due(entry) { has_removed = true }
+    // A rotated log has to stay ahead of its successor.
+    for renamed in renames.take_found(folder) {
+      if not @tenant.skips(renamed.name) { _ = @take_turn(folder, renamed, edit look) }
+    }
   }
 
-  if is_file_waiting and has_removed {
-    // The wait may be over. If it isn't, the next listing finds that, and doesn't log it again.
-    _ = @problems.swap_remove("max_files")
-    _ = @earlier_problems.add("max_files")
-    return false
+  look
+}
+
+// Returns false if the name no longer leads to the file that was listed.
+fn Shipment.take_turn(edit self, folder: io.Folder, entry: io.Entry, edit look: Look) -> Bool {
+  // The room that a removal has made belongs to the files that were already waiting.
+  if look.is_file_waiting and @needs_new_position(entry.stat) { return true }
+
+  was_found = @ship_file(folder, entry) catch e {
+    match e {
+      TooManyFiles(_) => {
+        look.is_file_waiting = true
+        @note_file_waits(entry.name)
+      }
+      NoRoom(_) => @note_line_waits(entry.name)
+      io.Error(error) => {
+        if tasks.is_canceled() { fail Stopped {} }
+        @note_problem(error)
+      }
+      else => fail e
+    }
+
+    return true
   }
 
-  true
+  if was_found and @remove_if_due(entry) { look.has_removed = true }
+  was_found
+}
+
+// Lists the folder, and brings the positions up to date with it.
+fn Shipment.survey(edit self, folder: io.Folder) -> Listing {
+  loop {
+    listed = list_folder(folder, @tenant)
+    if @note_missing_files(folder, listed) { return listed }
+  }
 }
 
 fn list_folder(folder: io.Folder, tenant: Tenant) -> Listing {
@@ -165,17 +195,17 @@ fn list_folder(folder: io.Folder, tenant: Tenant) -> Listing {
   entries = without_blocking(() => folder.list())
   if tenant.skip_names is none { return Listing { entries } }
 
-  var listing = Listing {}
+  var listed = Listing {}
   for entry in take entries {
     if not tasks.yield_now() { fail Stopped {} }
     if tenant.skips(removal.own_name(entry)) {
-      listing.skipped.push(entry)
+      listed.skipped.push(entry)
     } else {
-      listing.entries.push(entry)
+      listed.entries.push(entry)
     }
   }
 
-  listing
+  listed
 }
 
 fn Shipment.needs_new_position(self, stat: io.Stat) -> Bool {
@@ -262,14 +292,14 @@ fn Shipment.open_to_edit(self) -> io.Folder {
   without_blocking(() => io.Folder.open_to_edit(@spool).subfolder(@tenant.name))
 }
 
-// Returns false, and changes no position, if `listing` turns out to have missed a file.
-fn Shipment.note_missing_files(edit self, folder: io.Folder, listing: Listing) -> Bool {
-  var present = position_names(listing.entries)
+// Returns false, and changes no position, if `listed` turns out to have missed a file.
+fn Shipment.note_missing_files(edit self, folder: io.Folder, listed: Listing) -> Bool {
+  var present = position_names(listed.entries)
   @finished.retain((_, file) => present.has(position_name(file.stat)))
   @waiting.retain((_, file) => present.has(position_name(file.stat)))
 
   // A skipped file keeps any position that it has, in case it stops matching.
-  skipped = position_names(listing.skipped.sorted_by(entry => entry.stat.modified).reversed())
+  skipped = position_names(listed.skipped.sorted_by(entry => entry.stat.modified).reversed())
     .keys()
     .filter(name => not present.has(name))
   present.extend(skipped)
@@ -324,24 +354,6 @@ fn position_names(entries: [io.Entry]) -> Set<Text> {
 // The oldest file goes first, so that a rotated log is finished before its successor begins. They
 // can have the same time, and then the slash sorts "log" after "log.1" and "log-20270107".
 fn turn_order(entry: io.Entry) -> (FileTime, Text) { (entry.stat.modified, "{entry.name}/") }
-
-pub fn is_spool_file(entry: io.Entry) -> Bool {
-  entry.stat.kind is :file and not entry.name.starts_with(".")
-}
-
-// Lets other tenants carry on while a call waits, as an open does if the file's owner has a lease.
-fn without_blocking<T: Owned>(call: concurrent fn() -> T fails io.Error) -> T {
-  cores.without_blocking(call) catch cores.Interrupted(_) { fail Stopped {} }
-}
-
-// Returns none if the name no longer leads to the file that was listed.
-fn open_listed(folder: io.Folder, entry: io.Entry) -> io.File? {
-  file = without_blocking(() => folder.open(entry.name)) catch io.Error { reason: :missing, .. } {
-    return none
-  }
-
-  if file.stat().is_same_file(entry.stat) { file } else { none }
-}
 
 // Returns false if the name no longer leads to the file that was listed.
 fn Shipment.ship_file(edit self, folder: io.Folder, entry: io.Entry) -> Bool {

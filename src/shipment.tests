@@ -515,3 +515,14 @@ test "however other files keep coming and going, a pass ends, and ships a log th
 
   expect posted().count(body => body.starts_with("first\n")) == 1
 }
+
+test "a renamed log stays ahead of its successor, though files ahead of both have been removed" {
+  for name in ["a", "b", "c", "log.1", "log"] { append(name, "{name}\n") }
+  Fs.list_with_stat.answer_next(:ok(io.list("spool/acme")))
+  for name in ["a", "c"] { io.remove("spool/acme/{name}") }
+  io.rename("spool/acme/log.1", "spool/acme/log.2")
+  if each(true, false) { io.rename("spool/acme/log", "spool/acme/log.1") }
+
+  var shipment = new_shipment()
+  expect shipment.ship_new_lines() and posted() == ["b\n", "log.1\n", "log\n"]
+}

@@ -6,10 +6,11 @@ import system
 import ./buckets { Lines }
 import ./config { Config, Tenant }
 import ./cursor { Progress }
+import ./listing { is_spool_file }
 import ./positions { SavedPositions, position_name }
 import ./removal { own_name }
 import ./report
-import ./shipment { Folders, is_spool_file }
+import ./shipment { Folders }
 
 // A folder is listed again if its names change while it's being read. A tenant can keep that up
 // forever, so a file that's still moving after this many listings is left out.
@@ -115,8 +116,8 @@ fn Survey.measure_folder(edit self, tenant: Tenant) -> List<SpoolFile> {
   saved = SavedPositions.find(@folders.positions_of(tenant))
   var entries = List<io.Entry>(), measured = Map<Int, Backlog>(), unreadable = Set<Int>()
   for _ in 0..max_listings {
-    listing = folder.list()
-    entries = listing.filter(entry => is_spool_file(io.Entry { ..entry, name: own_name(entry) }))
+    listed = folder.list()
+    entries = listed.filter(entry => is_spool_file(io.Entry { ..entry, name: own_name(entry) }))
     var has_moved = false
     for entry in entries {
       if tenant.skips(own_name(entry)) { continue }
@@ -133,7 +134,7 @@ fn Survey.measure_folder(edit self, tenant: Tenant) -> List<SpoolFile> {
     }
 
     // A listing can also miss a file that's being renamed.
-    if not has_moved and folder.list_names() == listing.map(entry => entry.name) { break }
+    if not has_moved and folder.list_names() == listed.map(entry => entry.name) { break }
   }
 
   entries.filter_map(entry => {
