@@ -178,21 +178,12 @@ fn Shipment.take_turn(edit self, folder: io.Folder, entry: io.Entry, edit look: 
   was_found
 }
 
-// Lists the folder, and brings the positions up to date with it.
-fn Shipment.survey(edit self, folder: io.Folder) -> Listing {
-  loop {
-    listed = list_folder(folder, @tenant)
-    if @note_missing_files(folder, listed) { return listed }
-  }
-}
-
-fn list_folder(folder: io.Folder, tenant: Tenant) -> Listing {
+fn split_by_name(take entries: List<io.Entry>, tenant: Tenant) -> Listing {
   claim if succeeds {
     result.entries.all(entry => not tenant.skips(removal.own_name(entry)))
       and result.skipped.all(entry => tenant.skips(removal.own_name(entry)))
   }
 
-  entries = without_blocking(() => folder.list())
   if tenant.skip_names is none { return Listing { entries } }
 
   var listed = Listing {}
@@ -292,8 +283,17 @@ fn Shipment.open_to_edit(self) -> io.Folder {
   without_blocking(() => io.Folder.open_to_edit(@spool).subfolder(@tenant.name))
 }
 
-// Returns false, and changes no position, if `listed` turns out to have missed a file.
-fn Shipment.note_missing_files(edit self, folder: io.Folder, listed: Listing) -> Bool {
+// Lists the folder, and brings the positions up to date with it.
+fn Shipment.survey(edit self, folder: io.Folder) -> Listing {
+  var entries = without_blocking(() => folder.list())
+  @positions.list()
+  absent = @positions.absent_from(position_names(entries))
+  if not absent.is_empty() {
+    entries.append(@find_overlooked(folder, absent))
+    @make_removals_last(folder)
+  }
+
+  listed = split_by_name(entries, @tenant)
   var present = position_names(listed.entries)
   @finished.retain((_, file) => present.has(position_name(file.stat)))
   @waiting.retain((_, file) => present.has(position_name(file.stat)))
@@ -303,21 +303,27 @@ fn Shipment.note_missing_files(edit self, folder: io.Folder, listed: Listing) ->
     .keys()
     .filter(name => not present.has(name))
   present.extend(skipped)
-  @positions.list()
-  absent = @positions.absent_from(present)
-
-  // A listing can miss a file that's being renamed. Going on without it would ship its successor
-  // first, and might give its position away.
-  if not absent.is_empty() {
-    present_now = position_names(without_blocking(() => folder.list()))
-    if absent.any(name => present_now.has(name)) { return false }
-    @make_removals_last(folder)
-  }
-
   @positions.update(present, Clock.now())
   for name in skipped { @positions.note_skipped(name) }
   if @positions.has_skipped() { @make_removals_last(folder) }  // One may have had another name.
-  true
+  listed
+}
+
+// A listing can miss a file that's being renamed. Going on without it would ship its successor
+// first, and might give its position away. A new file that only has its inode can wait.
+fn Shipment.find_overlooked(self, folder: io.Folder, absent: Set<Text>) -> List<io.Entry> {
+  without_blocking(() => folder.list()).filter(entry => {
+    entry.stat.kind is :file
+      and absent.has(position_name(entry.stat))
+      and not @has_only_the_inode(folder, entry)
+  })
+}
+
+// Whether this file is known not to be the one that the position with its inode was saved for.
+fn Shipment.has_only_the_inode(self, folder: io.Folder, entry: io.Entry) -> Bool {
+  // A file that can't be looked at is reported at its turn.
+  file = (open_listed(folder, entry) catch io.Error(_) { return false }) else return false
+  cursor.is_of_removed_file(@positions.path_of(position_name(entry.stat)), file) catch _ { false }
 }
 
 // A removal that a kill cut short has to last, before its file's position can give way.
@@ -333,12 +339,7 @@ fn Shipment.release_reused_inodes(edit self, folder: io.Folder, changed: [io.Ent
   if new_files == 0 or new_files <= @positions.room() { return }
   for entry in changed {
     name = position_name(entry.stat)
-    if not @positions.has(name) { continue }
-
-    // A file that can't be looked at is reported at its turn.
-    file = (open_listed(folder, entry) catch io.Error(_) { continue }) else continue
-    is_reused = cursor.is_of_removed_file(@positions.path_of(name), file) catch _ { continue }
-    if is_reused { @positions.release(name) }
+    if @positions.has(name) and @has_only_the_inode(folder, entry) { @positions.release(name) }
   }
 }
 

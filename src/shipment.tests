@@ -461,14 +461,19 @@ test "after a restart, new lines go though the oldest file keeps being removed" 
 }
 
 test "new lines go though new files keep getting the inodes of logs that were cleared out" {
-  var shipment = new_shipment(Quota { ..ample, max_files: 1000 })
-  for number in 0..500 { append(job(number), "old\n") }
+  var shipment = new_shipment()
+  for number in 0..20 { append(job(number), "old\n") }
   append("live", "")
   expect shipment.ship_new_lines()
 
-  for number in 0..500 { remove_at_once(job(number)) }
+  for number in 0..20 { remove_at_once(job(number)) }
   append("live", "new\n")
-  expect ship_during(edit shipment, number => write_at_once(job(number + 500), ""))
+  expect ship_during(edit shipment, number => {
+    // It only keeps its latest ten, so those inodes never run out.
+    write_at_once(job(number + 20), "")
+    remove_at_once(job(number + 10))
+  })
+
   expect posted().has("new\n")
 }
 
