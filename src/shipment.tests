@@ -531,3 +531,27 @@ test "a renamed log stays ahead of its successor, though files ahead of both hav
   var shipment = new_shipment()
   expect shipment.ship_new_lines() and posted() == ["b\n", "log.1\n", "log\n"]
 }
+
+// Writes over a file and puts its time back, as `tar` and `cp -p` do.
+fn restore(name: Str, text: Str) {
+  file = io.open_to_write("spool/acme/{name}")
+  file.resize(0)
+  file.add(text)
+  file_details.set_times("spool/acme/{name}", FileTime.from_seconds(0), FileTime.from_seconds(0))
+}
+
+test "a running shipper ships a file that has an earlier one's inode, size and time" {
+  var shipment = new_shipment()
+  io.make_folders("spool/acme")
+  restore("1.log", "job 1 ok\n")
+  _ = tasks.sleep(each(0s, 1m))
+  expect shipment.ship_new_lines()
+
+  earlier = io.stat("spool/acme/1.log")
+  if each(true, false) { io.remove("spool/acme/1.log") }
+  name = if io.exists("spool/acme/1.log") { "1.log" } else { each("1.log", "2.log") }
+  restore(name, "job 2 ok\n")
+  expect io.stat("spool/acme/{name}") == earlier
+  _ = tasks.sleep(each(0s, 1m))
+  expect shipment.ship_new_lines() and posted() == ["job 1 ok\n", "job 2 ok\n"]
+}

@@ -119,6 +119,25 @@ def test_watching():
         shipper.kill()
 
 
+def test_files_with_one_size_and_time():
+    command = set_up("same", (1000, 100), {"acme": (1000, 100)})
+    shipper = subprocess.Popen(command, stdout=subprocess.DEVNULL)
+    expected = b""
+    try:
+        for number, name in enumerate(["1.log", "2.log", "2.log"]):
+            if number == 1:
+                os.remove("same/spool/acme/1.log")  # The next is likely to get its inode.
+            line = b"job %d ok\n" % number
+            pathlib.Path("same/spool/acme", name).write_bytes(line)
+            os.utime(f"same/spool/acme/{name}", (0, 0))
+            expected += line
+            wait_until(lambda: stored() == {"acme": expected})
+            time.sleep(0.5)  # It has finished with the file.
+    finally:
+        shipper.kill()
+        shipper.wait()
+
+
 def test_watching_many_tenants():
     limits = (10**6, 1000)
     expected = {f"t{n}": b"line %d\n" % n for n in range(300)}
@@ -354,6 +373,7 @@ def start_collector():
 if __name__ == "__main__":
     start_collector()
     test_watching()
+    test_files_with_one_size_and_time()
     test_watching_many_tenants()
     test_rates_through_kills()
     test_odd_files()
