@@ -1197,6 +1197,25 @@ test "a rotation at any moment of a --status hides no backlog" {
   })
 }
 
+test "--status never calls a file shipped that has replaced a shipped one of its size and time" {
+  with_shipper(() => {
+    at_epoch = FileTime.from_seconds(0)
+    append("acme", "1.log", "job 1 ok\n")
+    on_machine(() => file_details.set_times("spool/acme/1.log", at_epoch, at_epoch))
+    _ = ship()
+    wait(1m)
+    operation = each(1..=60)
+    (rows, swap) = sim.pause_at_file_operation(operation, 1m, file_rows, _ => {
+      on_machine(() => io.remove("spool/acme/1.log"))
+      append("acme", "2.log", "job 2 ok\n")
+      on_machine(() => file_details.set_times("spool/acme/2.log", at_epoch, at_epoch))
+    })
+
+    if operation == 60 { expect swap is none }  // So no operation was left out.
+    expect rows == ["acme/1.log 0 0 shipped"] or rows == ["acme/2.log 1 9 waiting"]
+  })
+}
+
 test "--status doesn't go with --once, --files needs it, and only it needs no collector" {
   with_shipper(() => {
     expect refusal("{arguments()} --files").contains("--files needs --status")

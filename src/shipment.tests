@@ -555,3 +555,51 @@ test "a running shipper ships a file that has an earlier one's inode, size and t
   _ = tasks.sleep(each(0s, 1m))
   expect shipment.ship_new_lines() and posted() == ["job 1 ok\n", "job 2 ok\n"]
 }
+
+type Contents = line | other_line | unfinished_line | too_long
+
+// They all have one size, and the last never fits in a set-aside folder of 4,096 bytes.
+fn Contents.text(self) -> Text {
+  start = "x".repeat(999) + "\n"
+  match self {
+    :line => start.repeat(4) + "x".repeat(99) + "\n"
+    :other_line => start.repeat(4) + "y".repeat(99) + "\n"
+    :unfinished_line => start.repeat(4) + "z".repeat(100)
+    :too_long => "x".repeat(4099) + "\n"
+  }
+}
+
+type Swap =
+  | restore(FileNumber, Contents)
+  | remove(FileNumber)
+  | rename(from: FileNumber, to: FileNumber)
+  | wait
+
+fn shipment_of_long_lines() -> Shipment {
+  var shipment = new_shipment(Quota { ..ample, max_set_aside_bytes: 4096 })
+  shipment.tenant.limits.max_bytes = 4099
+  shipment
+}
+
+test "a running shipper leaves nothing that a restarted one would find, whatever the files' times" (
+  rounds: [[Swap; 2]; 8],
+) {
+  var shipment = shipment_of_long_lines()
+  io.make_folders("spool/acme")
+  for round in rounds {
+    for step in round {
+      match step {
+        :restore(file, contents) => restore("{file}", contents.text())
+        :remove(file) => io.remove("spool/acme/{file}")
+        :rename(from, to) => if io.exists("spool/acme/{from}") {
+          io.rename("spool/acme/{from}", "spool/acme/{to}")
+        }
+        :wait => _ = tasks.sleep(1m)
+      }
+    }
+
+    running = (shipment.ship_new_lines(), Http.sent.size, Tallies.row(0).last())
+    var restarted = shipment_of_long_lines()
+    expect (restarted.ship_new_lines(), Http.sent.size, Tallies.row(0).last()) == running
+  }
+}
