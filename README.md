@@ -24,6 +24,10 @@ config, a folder for each tenant, and the address of your collector:
       --collector http://localhost:8080/ingest --once
 
 Without `--once` it keeps watching until a signal stops it, and the next run carries on from there.
+It knows that a file has changed by its name, inode, size and times, including the status change time
+that `tar` and `cp -p` can't put back. On a disk that doesn't keep that time, a file that's replaced
+with all the rest unchanged waits for a restart.
+
 It exits with 2 if it can't start. With `--once` it exits with 1 if a file couldn't be shipped or is
 waiting for room, a batch failed five times, or a removal failed.
 
@@ -196,8 +200,7 @@ its own five tries under `--once`.
   keeping that hash, and saving and loading the place.
 - When a file gets its turn, nothing is taken beyond the size that it had when its folder was listed,
   except to repeat an unconfirmed batch. If the file doesn't change during a read, no complete line
-  within that size is overlooked. Which files get a turn, and in what order, is only tested. A running
-  shipper can miss a file that replaces another of the same size and time (see REVIEWS.md).
+  within that size is overlooked. Which files get a turn, and in what order, is only tested.
 
 **The collector**
 - A delivery posts just its batch, with its tenant's name and its key. It succeeds only once the
@@ -267,6 +270,8 @@ handing each tenant's task its own folder and the buckets that were made.
 - Reading on from the right place, through appends, truncation and restarts, and through a rotation
   at each of a run's file operations. Files that come and go, or are skipped for a while, are compared
   with a model.
+- A look ends, and ships the logs that stay, however other files keep coming and going.
+- A running shipper leaves nothing that a restarted one would find, whatever the files' times.
 - A rotated log's lines go before its successor's, apart from the cases in NOTES.md.
 - A repeated batch has the same key and a new one has a new key, so each line is stored once and in
   order, through simulated kills, power cuts, disk faults and network faults. That includes those
@@ -277,4 +282,5 @@ handing each tenant's task its own folder and the buckets that were made.
 - Watching, signals and the report.
 
 src/main.tests runs the whole program on a simulated machine, and test/ship.py runs the built one.
+slow/large_folders.py times it on folders of up to 45,000 files, and has to be run by hand.
 NOTES.md has the open questions and the finer rules.

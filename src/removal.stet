@@ -6,6 +6,7 @@ import io
 import system
 import ./config { RemovalRule, Tenant }
 import ./cursor { Progress }
+import ./listing { Entry }
 import ./positions { Positions, position_name }
 
 const hidden_prefix = ".shipper-removing-"
@@ -22,7 +23,7 @@ pub fn name_before_hiding(hidden: Str) -> Str? {
 }
 
 // A file that's hidden for its removal may yet be put back, with lines to ship.
-pub fn own_name(entry: io.Entry) -> Str { name_before_hiding(entry.name) else entry.name }
+pub fn own_name(entry: Entry) -> Str { name_before_hiding(entry.name) else entry.name }
 
 // Cuts off the end of `name` if the whole would be too long for a file's name.
 fn fitted(prefix: Str, name: Str, suffix: Str) -> Text {

@@ -7,7 +7,7 @@ import ./config { RemovalRule, Tenant }
 import ./cursor { Cursor, are_next, may_come_next }
 import ./delivery { Collector, Refused }
 import ./limiter { Stopped }
-import ./listing { Renames, is_spool_file, open_listed, without_blocking }
+import ./listing { Entry, Renames, is_spool_file, open_listed, without_blocking }
 import ./positions { Positions, TooManyFiles, position_name }
 import ./removal
 import ./report { Tallies }
@@ -24,13 +24,13 @@ pub fn Folders.positions_of(self, tenant: Tenant) -> Path { "{@state}/{tenant.na
 pub fn Folders.set_aside_of(self, tenant: Tenant) -> Path { "{@state}/{tenant.name}/set-aside" }
 
 // What's in the tenant's folder. A skipped file is never opened.
-data Listing { entries: List<io.Entry> = [], skipped: List<io.Entry> = [] }
+data Listing { entries: List<Entry> = [], skipped: List<Entry> = [] }
 
 // What has happened in one look at the folder.
 data Look { has_removed: Bool = false, has_missed: Bool = false, is_file_waiting: Bool = false }
 
-data FinishedFile { stat: io.Stat, has_unfinished_line: Bool }
-data WaitingFile { stat: io.Stat, room: Int }
+data FinishedFile { entry: Entry, has_unfinished_line: Bool }
+data WaitingFile { entry: Entry, room: Int }
 
 pub type Shipment {
   tenant: Tenant,
@@ -38,12 +38,12 @@ pub type Shipment {
   spool: Path,
   positions: Positions,
   aside: SetAsideFolder,
-  // Each file that has been read to its end, by inode, so that it's only opened again if it
+  // Each file that has been read to its end, by name, so that it's only opened again if it
   // changes.
-  finished: Map<Int, FinishedFile> = Map(),
+  finished: Map<Text, FinishedFile> = Map(),
   // Each file whose next line didn't fit in the set-aside folder. Measuring a line can take long,
   // so that's only done again if the file changes or there's more room.
-  waiting: Map<Int, WaitingFile> = Map(),
+  waiting: Map<Text, WaitingFile> = Map(),
   // What has gone wrong in this pass and in the last, so that a lasting problem is logged once.
   problems: Set<Text> = Set(),
   earlier_problems: Set<Text> = Set(),
@@ -80,7 +80,14 @@ pub fn Shipment.ship_new_lines(edit self) -> Bool {
     if @problems.swap_remove("max_files") { _ = @earlier_problems.add("max_files") }
   }
 
-  Tallies.set_unfinished(@tenant.id, @finished.count((_, file) => file.has_unfinished_line))
+  // A file with two names counts once.
+  unfinished = @finished.filter_map((_, file) => if file.has_unfinished_line {
+    file.entry.stat.inode
+  } else {
+    none
+  })
+
+  Tallies.set_unfinished(@tenant.id, Set.of(unfinished).size)
   is_done and @problems.is_empty()
 }
 
@@ -125,12 +132,12 @@ fn Shipment.ship_listed_files(edit self) -> Look {
   var listed = @survey(folder)
   if @resume_removals(listed.entries + listed.skipped) { listed = @survey(folder) }
 
-  var changed = List<io.Entry>(), look = Look {}
+  var changed = List<Entry>(), look = Look {}
   for entry in listed.entries {
     if not is_spool_file(entry) { continue }
     if @remove_if_due(entry) {
       look.has_removed = true
-    } else if @finished.get(entry.stat.inode)?.stat != entry.stat {
+    } else if not @is_finished(entry) {
       changed.push(entry)
     }
   }
@@ -153,7 +160,7 @@ fn Shipment.ship_listed_files(edit self) -> Look {
 }
 
 // Returns false if the name no longer leads to the file that was listed.
-fn Shipment.take_turn(edit self, folder: io.Folder, entry: io.Entry, edit look: Look) -> Bool {
+fn Shipment.take_turn(edit self, folder: io.Folder, entry: Entry, edit look: Look) -> Bool {
   // The room that a removal has made belongs to the files that were already waiting.
   if look.is_file_waiting and @needs_new_position(entry.stat) { return true }
 
@@ -178,7 +185,7 @@ fn Shipment.take_turn(edit self, folder: io.Folder, entry: io.Entry, edit look: 
   was_found
 }
 
-fn split_by_name(take entries: List<io.Entry>, tenant: Tenant) -> Listing {
+fn split_by_name(take entries: List<Entry>, tenant: Tenant) -> Listing {
   claim if succeeds {
     result.entries.all(entry => not tenant.skips(removal.own_name(entry)))
       and result.skipped.all(entry => tenant.skips(removal.own_name(entry)))
@@ -199,16 +206,19 @@ fn split_by_name(take entries: List<io.Entry>, tenant: Tenant) -> Listing {
   listed
 }
 
+fn Shipment.is_finished(self, entry: Entry) -> Bool {
+  @finished.get(entry.name) is some(file) and entry.is_unchanged_since(file.entry)
+}
+
 fn Shipment.needs_new_position(self, stat: io.Stat) -> Bool {
   stat.size > 0 and not @positions.has(position_name(stat))
 }
 
 // Returns true if it removed the file.
-fn Shipment.remove_if_due(edit self, entry: io.Entry) -> Bool {
+fn Shipment.remove_if_due(edit self, entry: Entry) -> Bool {
   rule = @tenant.remove_shipped else return false
   if not tasks.yield_now() { fail Stopped {} }
-  if not @may_be_shipped(entry.stat)
-      or not rule.covers(entry.name, entry.stat.modified, Clock.now()) {
+  if not @may_be_shipped(entry) or not rule.covers(entry.name, entry.stat.modified, Clock.now()) {
     return false
   }
 
@@ -219,12 +229,9 @@ fn Shipment.remove_if_due(edit self, entry: io.Entry) -> Bool {
 }
 
 // Rules out the files that are known not to be shipped, without opening them.
-fn Shipment.may_be_shipped(self, stat: io.Stat) -> Bool {
-  if @finished.get(stat.inode) is some(file) and file.stat == stat {
-    return not file.has_unfinished_line
-  }
-
-  not @needs_new_position(stat)
+fn Shipment.may_be_shipped(self, entry: Entry) -> Bool {
+  if @is_finished(entry) { return not @finished[entry.name].has_unfinished_line }
+  not @needs_new_position(entry.stat)
 }
 
 fn Shipment.remove(edit self, name: Str, rule: RemovalRule) -> Bool {
@@ -241,7 +248,7 @@ fn Shipment.remove(edit self, name: Str, rule: RemovalRule) -> Bool {
 
 // Deals with the files that a crash or a failure left hidden. Returns true if that changed the
 // folder.
-fn Shipment.resume_removals(edit self, entries: [io.Entry]) -> Bool {
+fn Shipment.resume_removals(edit self, entries: [Entry]) -> Bool {
   var has_changed = false
   for entry in entries {
     name = removal.name_before_hiding(entry.name) else continue
@@ -269,7 +276,7 @@ fn Shipment.finish_removal(edit self, folder: io.Folder, name: Str) -> Bool {
 
   file = without_blocking(() => removal.finish(folder, name, @tenant, @positions)) else return false
   Log.line("{@tenant.name}: removed {name}, which was shipped")
-  _ = @finished.swap_remove(file.stat.inode)
+  _ = @finished.swap_remove(name)
 
   // Without its position, a file would be shipped again under its other name, or if a power cut
   // brought it back.
@@ -285,7 +292,7 @@ fn Shipment.open_to_edit(self) -> io.Folder {
 
 // Lists the folder, and brings the positions up to date with it.
 fn Shipment.survey(edit self, folder: io.Folder) -> Listing {
-  var entries = without_blocking(() => folder.list())
+  var entries = without_blocking(() => listing.list(folder))
   @positions.list()
   absent = @positions.absent_from(position_names(entries))
   if not absent.is_empty() {
@@ -294,9 +301,11 @@ fn Shipment.survey(edit self, folder: io.Folder) -> Listing {
   }
 
   listed = split_by_name(entries, @tenant)
+  unchanged =
+    Set.of(listed.entries.filter_map(entry => if @is_finished(entry) { entry.name } else { none }))
+  @finished.retain((name, _) => unchanged.has(name))
   var present = position_names(listed.entries)
-  @finished.retain((_, file) => present.has(position_name(file.stat)))
-  @waiting.retain((_, file) => present.has(position_name(file.stat)))
+  @waiting.retain((_, file) => present.has(position_name(file.entry.stat)))
 
   // A skipped file keeps any position that it has, in case it stops matching.
   skipped = position_names(listed.skipped.sorted_by(entry => entry.stat.modified).reversed())
@@ -311,8 +320,8 @@ fn Shipment.survey(edit self, folder: io.Folder) -> Listing {
 
 // A listing can miss a file that's being renamed. Going on without it would ship its successor
 // first, and might give its position away. A new file that only has its inode can wait.
-fn Shipment.find_overlooked(self, folder: io.Folder, absent: Set<Text>) -> List<io.Entry> {
-  without_blocking(() => folder.list()).filter(entry => {
+fn Shipment.find_overlooked(self, folder: io.Folder, absent: Set<Text>) -> List<Entry> {
+  without_blocking(() => listing.list(folder)).filter(entry => {
     entry.stat.kind is :file
       and absent.has(position_name(entry.stat))
       and not @has_only_the_inode(folder, entry)
@@ -320,7 +329,7 @@ fn Shipment.find_overlooked(self, folder: io.Folder, absent: Set<Text>) -> List<
 }
 
 // Whether this file is known not to be the one that the position with its inode was saved for.
-fn Shipment.has_only_the_inode(self, folder: io.Folder, entry: io.Entry) -> Bool {
+fn Shipment.has_only_the_inode(self, folder: io.Folder, entry: Entry) -> Bool {
   // A file that can't be looked at is reported at its turn.
   file = (open_listed(folder, entry) catch io.Error(_) { return false }) else return false
   cursor.is_of_removed_file(@positions.path_of(position_name(entry.stat)), file) catch _ { false }
@@ -334,7 +343,7 @@ fn Shipment.make_removals_last(edit self, folder: io.Folder) {
 
 // A new file that has got a removed one's inode seems to hold its position. If room is short, that
 // would put it ahead of older files that wait.
-fn Shipment.release_reused_inodes(edit self, folder: io.Folder, changed: [io.Entry]) {
+fn Shipment.release_reused_inodes(edit self, folder: io.Folder, changed: [Entry]) {
   new_files = changed.count(entry => not @positions.has(position_name(entry.stat)))
   if new_files == 0 or new_files <= @positions.room() { return }
   for entry in changed {
@@ -344,7 +353,7 @@ fn Shipment.release_reused_inodes(edit self, folder: io.Folder, changed: [io.Ent
 }
 
 // A link or a subfolder may have got a removed file's inode, and mustn't hold on to its position.
-fn position_names(entries: [io.Entry]) -> Set<Text> {
+fn position_names(entries: [Entry]) -> Set<Text> {
   Set.of(entries.filter_map(entry => if entry.stat.kind is :file {
     position_name(entry.stat)
   } else {
@@ -354,25 +363,25 @@ fn position_names(entries: [io.Entry]) -> Set<Text> {
 
 // The oldest file goes first, so that a rotated log is finished before its successor begins. They
 // can have the same time, and then the slash sorts "log" after "log.1" and "log-20270107".
-fn turn_order(entry: io.Entry) -> (FileTime, Text) { (entry.stat.modified, "{entry.name}/") }
+fn turn_order(entry: Entry) -> (FileTime, Text) { (entry.stat.modified, "{entry.name}/") }
 
 // Returns false if the name no longer leads to the file that was listed.
-fn Shipment.ship_file(edit self, folder: io.Folder, entry: io.Entry) -> Bool {
+fn Shipment.ship_file(edit self, folder: io.Folder, entry: Entry) -> Bool {
   claim before Shipment.ship_up_to(_, _, listed) { listed == entry }
 
   stat = entry.stat
   if stat.size > 0 and not @positions.has_room_for(position_name(stat)) { fail TooManyFiles {} }
-  if @waiting.get(stat.inode) is some(earlier) and earlier.stat == stat {
+  if @waiting.get(entry.name) is some(earlier) and entry.is_unchanged_since(earlier.entry) {
     if @aside.room() <= earlier.room { fail NoRoom {} }
   }
 
-  _ = @waiting.swap_remove(stat.inode)
+  _ = @waiting.swap_remove(entry.name)
   file = open_listed(folder, entry) else return false
   var place = Cursor.open(file, @positions.path_of(position_name(stat)))
   @ship_up_to(edit place, entry) catch e {
     place.close()
     if e is NoRoom(_) {
-      @waiting[stat.inode] = WaitingFile { stat, room: @aside.room() }
+      @waiting[entry.name] = WaitingFile { entry, room: @aside.room() }
     }
 
     fail e
@@ -380,13 +389,13 @@ fn Shipment.ship_file(edit self, folder: io.Folder, entry: io.Entry) -> Bool {
 
   place.close()
   has_unfinished_line = place.offset() < stat.size or place.is_inside_line()
-  @finished[stat.inode] = FinishedFile { stat, has_unfinished_line }
+  @finished[entry.name] = FinishedFile { entry, has_unfinished_line }
   true
 }
 
 // Ships up to the size in the listing. Later lines wait for the next pass, since another file may
 // have got some before them, and so that a file that keeps growing doesn't hold up the others.
-fn Shipment.ship_up_to(edit self, edit place: Cursor, entry: io.Entry) {
+fn Shipment.ship_up_to(edit self, edit place: Cursor, entry: Entry) {
   // It reads on until it has reached that size or no more lines are complete, and no longer.
   claim if succeeds {
     place.offset() >= entry.stat.size

@@ -42,7 +42,7 @@ test "a file that one listing misses during its rename isn't shipped again" {
 
   // The listing has the old name, which is gone by the time that it's looked up.
   io.rename("spool/acme/log", "spool/acme/log.1")
-  Fs.list_with_stat.answer_next(:ok([]))
+  Fs.list.answer_next(:ok(["log"]))
   expect shipment.ship_new_lines()
 
   append("log.1", "two\n")
@@ -73,8 +73,7 @@ test "a rotated file that one listing misses is still finished before its succes
   io.rename("spool/acme/log", "spool/acme/log.1")
   Fs.time += 1_000_000_000
   append("log", "three\n")
-  only_the_successor = io.list("spool/acme").filter(entry => entry.name == "log")
-  Fs.list_with_stat.answer_next(:ok(only_the_successor))
+  Fs.list.answer_next(:ok(["log"]))
   expect shipment.ship_new_lines()
   expect posted() == ["one\n", "two\n", "three\n"]
 }
@@ -92,11 +91,19 @@ test "a rotated log goes before its successor if they were last changed in the s
   expect posted() == ["one\n", "two\n"]
 }
 
+// Has the next listing find the folder as it is now.
+fn list_now() {
+  names = io.list_names("spool/acme")
+  found = names.filter_map(name => file_details.metadata("spool/acme/{name}", follow: false))
+  Fs.list.answer_next(:ok(names))
+  for file in found { FileInfo.stat.answer_next(:ok(file)) }
+}
+
 test "a file that's renamed after it was listed is shipped in the same pass, and in its turn" {
   append("log", "one\n")
   Fs.time += 1_000_000_000
   append("other", "two\n")
-  Fs.list_with_stat.answer_next(:ok(io.list("spool/acme")))
+  list_now()
   io.rename("spool/acme/log", "spool/acme/log.1")
   if each(true, false) { append("log", "") }
 
@@ -141,6 +148,7 @@ test "a problem is logged again if it comes back" with Log = FakeLog.new() {
 test "a line that waits for room is only read again once its file or the room has changed" {
   var shipment = new_shipment(Quota { ..ample, max_set_aside_bytes: 8192 })
   append("log", "x".repeat(30) + "\n" + "y".repeat(5000) + "\nafter\n")
+  _ = tasks.sleep(2s)  // Until then, it could change again without its time showing that.
   expect not shipment.ship_new_lines()
   reads = Disk.read_at_yielding.calls.size
   expect reads > 0 and not shipment.ship_new_lines() and Disk.read_at_yielding.calls.size == reads
@@ -409,7 +417,7 @@ test "files are removed just when all their lines have gone, and none waits whil
 test "a file that can't be removed once it's hidden is put back, and keeps its position" {
   var shipment = new_shipment()
   append("log", "one\n")
-  file_details.set_times("spool/acme/log", FileTime.from_seconds(0), FileTime.from_seconds(0))
+  _ = tasks.sleep(2s)  // A newer file would get another turn, and another try, in the same look.
   expect shipment.ship_new_lines()
 
   shipment.tenant.remove_shipped = RemovalRule { names: ["*"], after_seconds: 0 }
@@ -523,7 +531,7 @@ test "however other files keep coming and going, a pass ends, and ships a log th
 
 test "a renamed log stays ahead of its successor, though files ahead of both have been removed" {
   for name in ["a", "b", "c", "log.1", "log"] { append(name, "{name}\n") }
-  Fs.list_with_stat.answer_next(:ok(io.list("spool/acme")))
+  list_now()
   for name in ["a", "c"] { io.remove("spool/acme/{name}") }
   io.rename("spool/acme/log.1", "spool/acme/log.2")
   if each(true, false) { io.rename("spool/acme/log", "spool/acme/log.1") }

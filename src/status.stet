@@ -6,7 +6,7 @@ import system
 import ./buckets { Lines }
 import ./config { Config, Tenant }
 import ./cursor { Progress }
-import ./listing { is_spool_file }
+import ./listing { Entry, is_spool_file }
 import ./positions { SavedPositions, position_name }
 import ./removal { own_name }
 import ./report
@@ -18,6 +18,7 @@ const max_listings = 3
 
 type State = skipped | removable | shipped | unfinished | waiting
 data Backlog { progress: Progress, lines: Int }
+data Measured { entry: Entry, backlog: Backlog }
 data SpoolFile { name: Text, backlog: Backlog?, state: State }  // A skipped one has no backlog.
 
 fn Backlog.bytes(self) -> Int { @progress.stat.size - @progress.offset }
@@ -114,23 +115,31 @@ fn Survey.measure_folder(edit self, tenant: Tenant) -> List<SpoolFile> {
 
   folder = io.Folder.open_to_read(@folders.spool).subfolder(tenant.name)
   saved = SavedPositions.find(@folders.positions_of(tenant))
-  var entries = List<io.Entry>(), measured = Map<Int, Backlog>(), unreadable = Set<Int>()
+  var entries = List<Entry>(), measured = Map<Text, Measured>(), unreadable = Set<Int>()
   for _ in 0..max_listings {
-    listed = folder.list()
-    entries = listed.filter(entry => is_spool_file(io.Entry { ..entry, name: own_name(entry) }))
+    listed = listing.list(folder)
+    entries = listed.filter(entry => is_spool_file(Entry { ..entry, name: own_name(entry) }))
     var has_moved = false
     for entry in entries {
       if tenant.skips(own_name(entry)) { continue }
       inode = entry.stat.inode
-      if measured.get(inode)?.progress.stat == entry.stat or unreadable.has(inode) { continue }
-      _ = measured.swap_remove(inode)
+      if measured.get(entry.name) is some(earlier) and entry.is_unchanged_since(earlier.entry) {
+        continue
+      }
+
+      _ = measured.swap_remove(entry.name)
+      if unreadable.has(inode) { continue }
       found = measure(folder, entry, saved) catch e {
         @note_problem(tenant, e)
         _ = unreadable.add(inode)
         continue
       }
 
-      if found is some(backlog) { measured[inode] = backlog } else { has_moved = true }
+      if found is some(backlog) {
+        measured[entry.name] = Measured { entry, backlog }
+      } else {
+        has_moved = true
+      }
     }
 
     // A listing can also miss a file that's being renamed.
@@ -140,7 +149,7 @@ fn Survey.measure_folder(edit self, tenant: Tenant) -> List<SpoolFile> {
   entries.filter_map(entry => {
     name = own_name(entry)
     if tenant.skips(name) { return SpoolFile { name, backlog: none, state: :skipped } }
-    backlog = try measured.get(entry.stat.inode)
+    backlog = try measured.get(entry.name)?.backlog
     state = state_of(folder, entry, backlog, tenant) catch e {
       @note_problem(tenant, e)
       return none
@@ -150,7 +159,7 @@ fn Survey.measure_folder(edit self, tenant: Tenant) -> List<SpoolFile> {
   })
 }
 
-fn state_of(folder: io.Folder, entry: io.Entry, backlog: Backlog, tenant: Tenant) -> State {
+fn state_of(folder: io.Folder, entry: Entry, backlog: Backlog, tenant: Tenant) -> State {
   claim if succeeds {
     (result is :removable | :shipped)
       == (backlog.progress.offset == backlog.progress.stat.size
@@ -167,7 +176,7 @@ fn state_of(folder: io.Folder, entry: io.Entry, backlog: Backlog, tenant: Tenant
 }
 
 // Returns none if the name no longer leads to the file that was listed.
-fn measure(folder: io.Folder, entry: io.Entry, saved: SavedPositions) -> Backlog? {
+fn measure(folder: io.Folder, entry: Entry, saved: SavedPositions) -> Backlog? {
   file = folder.open(entry.name) catch io.Error { reason: :missing, .. } { return none }
   progress = cursor.saved_progress(file, saved.path_of(position_name(entry.stat)))
   if not progress.stat.is_same_file(entry.stat) { return none }
