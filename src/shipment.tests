@@ -611,3 +611,22 @@ test "a running shipper leaves nothing that a restarted one would find, whatever
     expect (restarted.ship_new_lines(), Http.sent.size, Tallies.row(0).last()) == running
   }
 }
+
+test "a file that was never begun takes no room, though it has a removed log's inode" {
+  one_file = Quota { ..ample, max_files: 1 }
+  var shipment = new_shipment(one_file, ["*.gz"])
+  append("one.log", "one\n")
+  expect shipment.ship_new_lines()
+
+  inode = io.stat("spool/acme/one.log")?.inode
+  io.remove("spool/acme/one.log")
+  (name, text) = each((".lock", "12345\n"), (".lock", ""), ("error.log", ""), ("a.gz", "garbage\n"))
+  append(name, text)
+  expect io.stat("spool/acme/{name}")?.inode == inode
+  _ = tasks.sleep(1m)
+  if each(true, false) { expect shipment.ship_new_lines() }
+  if each(true, false) { shipment = new_shipment(one_file, ["*.gz"]) }
+
+  append("two.log", "two\n")
+  expect shipment.ship_new_lines() and posted() == ["one\n", "two\n"]
+}

@@ -249,6 +249,21 @@ def test_file_that_comes_back():
     assert stored() == {"acme": lines * 2}
 
 
+def test_files_that_get_a_removed_inode():
+    limits = (10**6, 1000)
+    command = set_up("inode", limits, {"acme": limits}, max_files=1, skip_names=["*.gz"])
+    log = "inode/spool/acme/log"
+    for number, (name, text) in enumerate([(".lock", b"1\n"), ("empty", b""), ("a.gz", b"1\n")]):
+        append(log, b"1\n")
+        ship_once(command)
+        assert stored() == {"acme": b"1\n" * (number + 1)}
+        os.remove(log)
+        append(f"inode/spool/acme/{name}", text)  # This is likely to get the same inode.
+    append(log, b"1\n")
+    ship_once(command)
+    assert stored() == {"acme": b"1\n" * 4}
+
+
 def test_refused_line():
     command = set_up("refused", (10**6, 1000), {"acme": (10**6, 1000)})
     before, after = numbered("a", 149), numbered("b", 860)
@@ -380,6 +395,7 @@ if __name__ == "__main__":
     test_leased_file()
     test_sparse_log_and_many_files()
     test_file_that_comes_back()
+    test_files_that_get_a_removed_inode()
     test_refused_line()
     test_removing_odd_files()
     test_removal_through_rotations_and_kills()
