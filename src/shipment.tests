@@ -630,3 +630,60 @@ test "a file that was never begun takes no room, though it has a removed log's i
   append("two.log", "two\n")
   expect shipment.ship_new_lines() and posted() == ["one\n", "two\n"]
 }
+
+// Each takes the place of any earlier file of its number, and so is likely to get its inode.
+table Newcomer | prefix: Str | suffix: Str | has_line: Bool {
+  log          | ""          | ""          | true
+  hidden       | "."         | ""          | true
+  skipped      | ""          | ".gz"       | true
+  empty        | ""          | ""          | false
+  half_a_line  | ""          | ""          | false
+  too_long     | ""          | ""          | false
+}
+
+type Sequel = look | restart | failed_look | hide
+
+data Occupant { name: Text, line: Text, is_begun: Bool = false, is_due: Bool }
+
+test "a file waits for max_files if and only if that many begun files are there" (
+  steps: [(FileNumber, Newcomer, Sequel); 8],
+  has_two_places: Bool,
+) {
+  quota = Quota { max_set_aside_bytes: 4096, max_files: if has_two_places { 2 } else { 1 } }
+  var shipment = new_shipment(quota, ["*.gz"]), files = Map<Int, Occupant>()
+  for number, (drawn, newcomer, sequel) in steps {
+    // Every other file is an ordinary log, so that there's always one that needs room.
+    for (file, kind) in [(drawn, newcomer), ((drawn + number) % 5, Newcomer.log)] {
+      if files.get(file) is some(gone) { io.remove("spool/acme/{gone.name}") }
+      name = "{kind.prefix}{file}{kind.suffix}"
+      line = "{number} {file} {kind.name[..3]}\n"
+      append(name, match kind {
+        :half_a_line => "half"
+        :too_long => "x".repeat(4097)
+        else => if kind.has_line { line } else { "" }
+      })
+
+      files[file] = Occupant { name, line, is_due: kind is :log }
+    }
+
+    if sequel is :restart { shipment = new_shipment(quota, ["*.gz"]) }
+    if sequel is :hide {
+      for _, edit file in files {
+        if not file.is_begun or file.name.starts_with(".") { continue }
+        io.rename("spool/acme/{file.name}", "spool/acme/.{file.name}")
+        file.name = ".{file.name}"
+      }
+    }
+
+    _ = tasks.sleep(3s)
+    Http.by_url[address] = web.reply(if sequel is :failed_look { 503 } else { 204 })
+    _ = shipment.ship_new_lines()
+    for _, edit file in files { file.is_begun = posted().has(file.line) }
+
+    begun = files.count((_, file) => file.is_begun)
+    expect begun <= quota.max_files
+    if sequel is not :failed_look and begun < quota.max_files {
+      expect files.all((_, file) => file.is_begun == file.is_due)
+    }
+  }
+}
