@@ -24,6 +24,7 @@
 12. A skipped file is never changed or removed.
 13. One tenant's patterns never affect another tenant's files.
 14. Files that come and go never stop a tenant's other lines, however large its folder.
+15. A file only waits for `max_files` when that many begun files are there.
 
 ## Other rules
 Allowances:
@@ -112,7 +113,11 @@ Removal:
 - `--collector` and `--report-every` are allowed with it, and aren't used.
 
 What's kept:
-- A file takes a position when its first line is about to go, so an empty file never waits for one.
+- A file is begun, and takes a position, when its first batch is cut or its first line is given room to
+  be set aside. That's before the batch is paid for, since a later run can't tell whether it went.
+- An empty file never waits for a position. A begun file that's emptied or rewritten keeps its own,
+  except on a disk that keeps no creation times, where it can't be told from a new file.
+- A file that can't be opened is taken to be the owner of any position that has its inode.
 - Files that wait for a position get one in their usual order.
 - Missing and skipped files' positions only give way if that makes room, so not while the other files
   already hold `max_files`.

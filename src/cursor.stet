@@ -36,7 +36,12 @@ data Position {
   // The line at `offset`, if the collector has refused it for good. This is saved before the line
   // is set aside, so that it can't be sent as well after a crash.
   refused: RefusedLine? = none,
+  // What the file began with, if that's on its way. There's no tail yet to know the file by.
+  head: Head? = none,
 }
+
+type HeadSize = Int where 0 <= it <= tail_size
+data Head { size: HeadSize, hash: Text }
 
 data RefusedLine { hash: Text, status: u16 }
 
@@ -84,9 +89,27 @@ pub fn Cursor.open(take file: io.File, saved_at: Path) -> Cursor {
   Cursor { file, saved_at, position, suspects: if position.refused is none { 0 } else { 1 } }
 }
 
-// Whether the position at this path is that of a removed file, whose inode this one has got.
-pub fn is_of_removed_file(saved_at: Path, file: io.File) -> Bool {
-  load(saved_at) is some(saved) and saved.created != creation_time(file)
+// Whether the position at this path was saved for this file, and not for a removed one whose inode
+// it has got. If the disk keeps no creation times, a file that was rewritten counts as another.
+pub fn is_position_of(file: io.File, saved_at: Path) -> Bool {
+  position = load(saved_at) else return false
+  if position.created != creation_time(file) { return false }
+  if position.created is not none or position.carries_on_in(file) { return true }
+  sync_log(file)  // A power cut mustn't bring back the lines once their position has gone.
+  false
+}
+
+// Whether some of the file has gone or is on its way, and the bytes that it's known by are the
+// same.
+fn Position.carries_on_in(self, file: io.File) -> Bool {
+  if @offset > 0 {
+    before = min(@offset, tail_size)
+    return file.read_exact(@offset - before, before) is some(tail) and hash(tail) == @tail_hash
+  }
+
+  // Earlier versions saved no head.
+  head = @head else return @unconfirmed is not none or @refused is not none
+  file.read_exact(0, head.size) is some(bytes) and hash(bytes) == head.hash
 }
 
 // A position has this as its creation time while its file is being removed, if the disk keeps none.
@@ -163,6 +186,9 @@ fn load(path: Path) -> Position? {
   if position.long_line_bytes > position.offset { fail io.error(path, :invalid) }
   position
 }
+
+// Whether this file has a saved position, as it does once it has been begun.
+pub fn Cursor.has_position(self) -> Bool { @offset() > 0 or is_position_of(@file, @saved_at) }
 
 pub fn Cursor.offset(self) -> Size { @position.offset }
 pub fn Cursor.unconfirmed_size(self) -> Size? { @position.unconfirmed }
@@ -325,10 +351,18 @@ pub fn Cursor.begin_batch(edit self, body: [u8]) -> Text {
   }
 
   @position.unconfirmed = body.size
+  @note_beginning(body)
   @save()
 
   // The body is part of the key, since the lines after the offset may be rewritten or cut again.
   hash(concat(["{@position.stream} {@position.offset} ", body]))
+}
+
+// Records what the file is known by, as its next bytes are about to go.
+fn Cursor.note_beginning(edit self, next: [u8]) {
+  if @offset() > 0 { return }
+  head = next.first_items(tail_size)
+  @position.head = Head { size: head.size, hash: hash(head) }
 }
 
 // Records that the collector refused the batch that was begun, and so has none of it.
@@ -382,8 +416,6 @@ pub fn Cursor.set_aside(edit self, part: [u8], edit folder: SetAsideFolder) -> P
     SetAsideFolder.reserve(new_size: line_size) returned _
   }
 
-  // The stream is saved first, so that a repeat uses the same name.
-  if not @is_inside_line() { @save() }
   copied = @position.long_line_bytes
   name = "{@position.stream}-{@position.offset - copied}.line"
   path: Path = "{folder.path}/{name}"
@@ -395,6 +427,13 @@ pub fn Cursor.set_aside(edit self, part: [u8], edit folder: SetAsideFolder) -> P
   }
 
   folder.reserve(size, copied + part.size)
+
+  // The stream is saved first, so that a repeat uses the same name.
+  if not @is_inside_line() {
+    @note_beginning(part)
+    @save()
+  }
+
   io.make_folders(folder.path)
   if size < copied { @copy_line_again(path) }
   line_file = io.open_to_write(path)
@@ -447,6 +486,7 @@ pub fn Cursor.advance(edit self, bytes: [u8]) {
   @position.tail_hash = hash(@tail)
   @position.unconfirmed = none
   @position.refused = none
+  @position.head = none
   if @suspects > 0 {
     @suspects = max(@suspects - bytes.count(byte => byte == '\n'), 0)
   }
@@ -467,8 +507,13 @@ pub fn Cursor.close(edit self) {
 
 fn Cursor.save(edit self) {
   // If a power cut took back lines that the position covers, the file would look rewritten, and all
-  // of it would be shipped again. A disk that can't be written has nothing to sync.
-  @file.sync() catch io.Error { reason: :unsupported | :read_only, .. } {}
+  // of it would be shipped again.
+  sync_log(@file)
   io.save(@saved_at, json.encode(@position))
   @has_unsaved_progress = false
+}
+
+// A disk that can't be written has nothing to sync.
+fn sync_log(file: io.File) {
+  file.sync() catch io.Error { reason: :unsupported | :read_only, .. } {}
 }

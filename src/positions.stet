@@ -103,8 +103,8 @@ fn Positions.forget(self, file: MissingFile, durable: Bool) {
 }
 
 // Forgets the position of a file that can't come back.
-pub fn Positions.release(edit self, name: Str) {
-  io.remove(@path_of(name))
+pub fn Positions.release(edit self, name: Str, durable: Bool) {
+  io.remove(@path_of(name), durable)
   _ = @held.swap_remove(name)
 }
 

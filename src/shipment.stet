@@ -134,8 +134,9 @@ fn Shipment.ship_listed_files(edit self) -> Look {
 
   var changed = List<Entry>(), look = Look {}
   for entry in listed.entries {
-    if not is_spool_file(entry) { continue }
-    if @remove_if_due(entry) {
+    if not is_spool_file(entry) {
+      @check_left_alone(folder, entry)
+    } else if @remove_if_due(entry) {
       look.has_removed = true
     } else if not @is_finished(entry) {
       changed.push(entry)
@@ -268,7 +269,7 @@ fn Shipment.resume_removals(edit self, entries: [Entry]) -> Bool {
 // Returns false if the hidden file was put back.
 fn Shipment.finish_removal(edit self, folder: io.Folder, name: Str) -> Bool {
   // A position is only given up once its file's last name is gone, and the folder has been synced.
-  claim before Positions.release(_, released) {
+  claim before Positions.release(_, released, _) {
     io.Folder.sync returned _ and any removal.finish(_, _, _, _) returned removed {
       removed is some(file) and released == position_name(file.stat) and not file.has_other_name
     }
@@ -282,7 +283,10 @@ fn Shipment.finish_removal(edit self, folder: io.Folder, name: Str) -> Bool {
   // brought it back.
   without_blocking(() => folder.sync())
   position = position_name(file.stat)
-  if @positions.has(position) and not file.has_other_name { @positions.release(position) }
+  if @positions.has(position) and not file.has_other_name {
+    @positions.release(position, durable: true)
+  }
+
   true
 }
 
@@ -324,15 +328,31 @@ fn Shipment.find_overlooked(self, folder: io.Folder, absent: Set<Text>) -> List<
   without_blocking(() => listing.list(folder)).filter(entry => {
     entry.stat.kind is :file
       and absent.has(position_name(entry.stat))
-      and not @has_only_the_inode(folder, entry)
+      and @owns_position(folder, entry) != false
   })
 }
 
-// Whether this file is known not to be the one that the position with its inode was saved for.
-fn Shipment.has_only_the_inode(self, folder: io.Folder, entry: Entry) -> Bool {
-  // A file that can't be looked at is reported at its turn.
-  file = (open_listed(folder, entry) catch io.Error(_) { return false }) else return false
-  cursor.is_of_removed_file(@positions.path_of(position_name(entry.stat)), file) catch _ { false }
+// Whether the position with this file's inode is its own, or none if that can't be told now.
+fn Shipment.owns_position(self, folder: io.Folder, entry: Entry) -> Bool? {
+  file = try (open_listed(folder, entry) catch io.Error(_) { return none })
+  cursor.is_position_of(file, @positions.path_of(position_name(entry.stat))) catch _ { return none }
+}
+
+// Frees the room that a file seems to hold, though it was never begun.
+fn Shipment.free_room(edit self, folder: io.Folder, stat: io.Stat) {
+  @make_removals_last(folder)
+  @positions.release(position_name(stat), durable: false)  // The next save makes that last.
+}
+
+// A hidden file gets no turn, at which it would be found to have a removed one's inode.
+fn Shipment.check_left_alone(edit self, folder: io.Folder, entry: Entry) {
+  if entry.stat.kind is not :file or @is_finished(entry) { return }
+  if not @positions.has(position_name(entry.stat)) { return }
+  if removal.name_before_hiding(entry.name) is not none { return }  // Its position may be marked.
+
+  is_owner = @owns_position(folder, entry) else return
+  if not is_owner { @free_room(folder, entry.stat) }
+  @finished[entry.name] = FinishedFile { entry, has_unfinished_line: false }
 }
 
 // A removal that a kill cut short has to last, before its file's position can give way.
@@ -347,8 +367,9 @@ fn Shipment.release_reused_inodes(edit self, folder: io.Folder, changed: [Entry]
   new_files = changed.count(entry => not @positions.has(position_name(entry.stat)))
   if new_files == 0 or new_files <= @positions.room() { return }
   for entry in changed {
-    name = position_name(entry.stat)
-    if @positions.has(name) and @has_only_the_inode(folder, entry) { @positions.release(name) }
+    if @positions.has(position_name(entry.stat)) and @owns_position(folder, entry) == false {
+      @free_room(folder, entry.stat)
+    }
   }
 }
 
@@ -379,7 +400,7 @@ fn Shipment.ship_file(edit self, folder: io.Folder, entry: Entry) -> Bool {
   file = open_listed(folder, entry) else return false
   var place = Cursor.open(file, @positions.path_of(position_name(stat)))
   @ship_up_to(edit place, entry) catch e {
-    place.close()
+    @end_turn(folder, edit place, stat)
     if e is NoRoom(_) {
       @waiting[entry.name] = WaitingFile { entry, room: @aside.room() }
     }
@@ -387,10 +408,15 @@ fn Shipment.ship_file(edit self, folder: io.Folder, entry: Entry) -> Bool {
     fail e
   }
 
-  place.close()
+  @end_turn(folder, edit place, stat)
   has_unfinished_line = place.offset() < stat.size or place.is_inside_line()
   @finished[entry.name] = FinishedFile { entry, has_unfinished_line }
   true
+}
+
+fn Shipment.end_turn(edit self, folder: io.Folder, edit place: Cursor, stat: io.Stat) {
+  place.close()
+  if @positions.has(position_name(stat)) and not place.has_position() { @free_room(folder, stat) }
 }
 
 // Ships up to the size in the listing. Later lines wait for the next pass, since another file may

@@ -224,7 +224,7 @@ def test_sparse_log_and_many_files():
 
     log = ship_once(command, exit_code=1)
     assert log.count(b"max_set_aside_bytes") == 1 and log.count(b"max_files") == 1
-    assert stored() == {"acme": b"line\n" * 49, "bolt": b"fine\n"}
+    assert stored() == {"acme": b"line\n" * 50, "bolt": b"fine\n"}
     assert len(os.listdir("quota/state/acme/positions")) == 50
     assert not os.listdir("quota/state/acme/set-aside")
 
