@@ -1884,3 +1884,34 @@ test "a log between two skipped files gets the only position, and bad patterns a
     expect refusal(each(status_arguments, "{arguments()} --once")).contains("skip_names")
   })
 }
+
+test "a log that's renamed to a skipped name halfway is finished, and isn't removed" {
+  with_shipper(() => {
+    skip_for_acme(`"*.log.1"`, remove_all)
+    append("acme", "app.log", numbered("a", 10))
+    shipper = start_command(arguments())
+    wait(2s)
+    shipper.signal(each(:term, :kill))
+    _ = shipper.wait_for_exit(1s)
+    expect stored("acme") == numbered("a", 3)
+
+    on_machine(() => io.rename("spool/acme/app.log", "spool/acme/app.log.1"))
+    expect status_of("acme") == "1 0 7 21 4s 0" and file_rows() == ["acme/app.log.1 7 21 waiting"]
+    expect ship().exit_code == 0 and stored("acme") == numbered("a", 10)
+    expect status_of("acme") == "1 1 0 0 0s 0" and file_rows() == ["acme/app.log.1 0 0 shipped"]
+  })
+}
+
+test "a begun log that's skipped keeps its position, so a new file waits and nothing is repeated" {
+  with_shipper(() => {
+    append("acme", "app.log", "one\n")
+    _ = ship()
+    skip_for_acme(`"app.log"`, `, "max_files": 1`)
+    append("acme", "next.log", "two\n")
+    outcome = ship()
+    expect outcome.exit_code == 1 and outcome.stderr.contains("max_files")
+
+    limit_acme("max_files", 2)
+    expect ship().exit_code == 0 and stored("acme") == "one\ntwo\n"
+  })
+}
