@@ -276,44 +276,62 @@ test "skipped files give way after missing ones, and the one changed longest ago
   expect shipment.ship_new_lines() and posted()[4..] == ["e\n", "f\n", "b.gz\n", "d\n"]
 }
 
+table Skipping | patterns: config.Patterns {
+  nothing      | ["none"]
+  compressed   | ["*.gz"]
+  everything   | ["*"]
+}
+
+fn Skipping.covers(self, is_gz: Bool) -> Bool {
+  self is :everything or (self is :compressed and is_gz)
+}
+
 type Absence =
   | write(FileNumber)
+  | rewrite(FileNumber)
   | move_out_or_back(FileNumber)
-  | skip_or_stop(FileNumber)
+  | rename(FileNumber)
   | wait_13_hours
-  | restart
+  | restart(Skipping)
 
 data ModelFile {
   number: Int,
   text: Text,
-  sent: Size = 0,  // It has a position if this isn't 0.
+  sent: Size = 0,  // It's begun, and has a position, if this isn't 0.
   away_for: Duration? = none,
-  is_skipped: Bool = false,
+  is_gz: Bool = false,
+  was_begun_as_gz: Bool = false,
 }
 
 fn ModelFile.path(self) -> Path {
-  name = "{@number}" + if @is_skipped { ".gz" } else { "" }
+  name = "{@number}" + if @is_gz { ".gz" } else { "" }
   if @away_for is none { "spool/acme/{name}" } else { "away/{name}" }
 }
 
 // Returns what one pass should send. The files are in the order they were last written.
-fn model_pass(edit files: List<ModelFile>, max_files: Int) -> Text {
+fn model_pass(edit files: List<ModelFile>, max_files: Int, skipping: Skipping) -> Text {
   for edit file in files {
     if file.away_for is some(time) and time > 24h { file.sent = 0 }
   }
 
   var sent = ""
   for at in 0..files.size {
-    if files[at].away_for is not none or files[at].is_skipped { continue }
-    if files[at].sent == 0 and files.count(file => file.sent > 0) == max_files {
-      kept = files.filter(file => file.sent > 0)
-      away = kept.filter(file => file.away_for is not none)
-      giving_way = away.max_by(file => file.away_for else 0s)
-        else kept.first_where(file => file.is_skipped)
-        else continue
-      for edit file in files {
-        if file.number == giving_way.number { file.sent = 0 }
+    if files[at].away_for is not none { continue }
+    if files[at].sent > 0 {
+      if skipping.covers(files[at].is_gz) and skipping.covers(files[at].was_begun_as_gz) {
+        continue
       }
+    } else {
+      if skipping.covers(files[at].is_gz) { continue }
+      if files.count(file => file.sent > 0) == max_files {
+        away = files.filter(file => file.sent > 0 and file.away_for is not none)
+        giving_way = away.max_by(file => file.away_for else 0s) else continue
+        for edit file in files {
+          if file.number == giving_way.number { file.sent = 0 }
+        }
+      }
+
+      files[at].was_begun_as_gz = files[at].is_gz
     }
 
     sent.add(files[at].text[files[at].sent..])
@@ -323,17 +341,18 @@ fn model_pass(edit files: List<ModelFile>, max_files: Int) -> Text {
   sent
 }
 
-test "files that come and go are only sent again after 24 hours away, or if their room was needed" (
+test "a begun file is finished under any name, and only sent again if it's rewritten or was away" (
   steps: [Absence; 32],
   max_files: FewFiles,
 ) {
-  var shipment = new_shipment(Quota { ..ample, max_files }, ["*.gz"]), files = List<ModelFile>()
+  var skipping = Skipping.compressed, files = List<ModelFile>()
+  var shipment = new_shipment(Quota { ..ample, max_files }, skipping.patterns)
   io.make_folders("spool/acme")
   io.make_folders("away")
   for number, step in steps {
     var pause = 1m
     match step {
-      :write(name) => {
+      :write(name) | :rewrite(name) => {
         at = files.find_where(file => file.number == name)
         var file = if at is some(found) {
           files.remove(found)
@@ -341,15 +360,21 @@ test "files that come and go are only sent again after 24 hours away, or if thei
           ModelFile { number: name, text: "" }
         }
 
+        if step is :rewrite(_) and file.away_for is none {
+          io.open_to_write(file.path()).resize(0)
+          file.text = ""
+          file.sent = 0
+        }
+
         io.open_to_write(file.path()).add("{number}\n")
         file.text.add("{number}\n")
         files.push(file)
       }
-      :move_out_or_back(name) | :skip_or_stop(name) => {
+      :move_out_or_back(name) | :rename(name) => {
         if edit files.first_where(file => file.number == name) is some(file) {
           from = file.path()
-          if step is :skip_or_stop(_) {
-            file.is_skipped = not file.is_skipped
+          if step is :rename(_) {
+            file.is_gz = not file.is_gz
           } else {
             file.away_for = if file.away_for is none { 0s } else { none }
           }
@@ -358,12 +383,15 @@ test "files that come and go are only sent again after 24 hours away, or if thei
         }
       }
       :wait_13_hours => pause = 13h
-      :restart => shipment = new_shipment(Quota { ..ample, max_files }, ["*.gz"])
+      :restart(choice) => {
+        skipping = choice
+        shipment = new_shipment(Quota { ..ample, max_files }, skipping.patterns)
+      }
     }
 
     sent_before = posted().size
     _ = shipment.ship_new_lines()
-    expect posted()[sent_before..].join("") == model_pass(edit files, max_files)
+    expect posted()[sent_before..].join("") == model_pass(edit files, max_files, skipping)
     expect io.list_names("state/acme/positions").size == files.count(file => file.sent > 0)
 
     _ = tasks.sleep(pause)
