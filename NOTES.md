@@ -1,11 +1,7 @@
 # Notes
 
 ## Open questions
-- **Should a skipped file's position give way when `max_files` is reached?** A file that was shipped
-  before it was skipped has a position. The ticket says that it takes none of `max_files`, rule 7 that
-  positions stay within that, and rule 4 that no line is stored twice. At the limit, one has to bend.
-  As built, the position gives way, as a missing file's does, so the file is shipped from its
-  beginning if it later stops matching. The other way is to keep it, and make the new file wait.
+None.
 
 ## Rules that must always hold
 1. A batch is charged to its tenant and to the fleet together, or to neither.
@@ -21,10 +17,11 @@
    another file at that moment.
 10. Removal never makes a line be stored twice or go unshipped, even through a kill or a power cut.
 11. `--status` changes nothing, and never calls a file shipped that isn't.
-12. A skipped file is never changed or removed.
+12. A file whose name matches `skip_names` is never changed or removed.
 13. One tenant's patterns never affect another tenant's files.
 14. Files that come and go never stop a tenant's other lines, however large its folder.
 15. A file only waits for `max_files` when that many begun files are there.
+16. Getting a skipped name never strands a begun log, or has a line stored twice.
 
 ## Other rules
 Allowances:
@@ -41,7 +38,7 @@ Allowances:
 
 Spool files:
 - Every regular file directly in a listed tenant's folder is shipped, unless its name begins with a
-  dot or matches `skip_names`. Links, subfolders and unlisted tenants are ignored, and a tenant's
+  dot or it's skipped. Links, subfolders and unlisted tenants are ignored, and a tenant's
   folder can't be a link. The spool itself can be one, and the shipper has to be allowed to read it.
 - A tenant sends one batch at a time. Its files go in the order they were last changed, then by name,
   except that `log.1` or `log-20270107` goes before `log`.
@@ -77,20 +74,20 @@ Spool files:
 Skipped files:
 - A look goes by the names in its listing. So a file that gets a skipped name during its turn is still
   shipped up to the size that was listed.
-- A file that has a position keeps it for as long as it's skipped, and carries on from there if it
-  stops matching. Such positions give way if their room is needed: after those of missing files, and
-  the file that was changed longest ago first.
-- It's a name that's skipped, so a file that also has another name is shipped under that one, and
-  `remove_shipped` may remove that one.
+- A file that's shipped from its beginning again is begun anew, under the name that it has then.
+- A file whose name matches, and whose position is damaged, is skipped. If it's the file that can't be
+  read, and the position with its inode was begun under a name that doesn't match, it's reported.
+- Each of a file's names is judged by itself. So a file that also has a name that doesn't match is
+  shipped under that one, and `remove_shipped` may remove that one.
 - A file that a kill left hidden for its removal goes by its own name, or the first 237 bytes of that.
-  If it's now skipped, it's put back, with no message even if that fails.
+  If that now matches, it's put back, with no message even if that fails.
 
 Removal:
 - A file is first renamed to `.shipper-removing-NAME`, and is checked again there, where rotation
   can't reach it. If it no longer qualifies, it's put back. Such names are the shipper's own.
 - If its name has been taken meanwhile, it's put back as `NAME.kept-1`, or with the next free number.
-  If that would change whether it's skipped, it's `kept-1.NAME`. If that would too, it stays hidden
-  until its own name is free, which counts as a failed removal.
+  If that would change whether its name matches `skip_names`, it's `kept-1.NAME`. If that would too,
+  it stays hidden until its own name is free, which counts as a failed removal.
 - A removed file that has another name keeps its position, so that it isn't shipped again: as that
   name's if it's in the folder, or else as a missing file's.
 - What a kill leaves under a hidden name is removed or put back at the next look, even if the tenant
@@ -117,9 +114,10 @@ What's kept:
   be set aside. That's before the batch is paid for, since a later run can't tell whether it went.
 - An empty file never waits for a position. A begun file that's emptied or rewritten keeps its own,
   except on a disk that keeps no creation times, where it can't be told from a new file.
-- A file that can't be opened is taken to be the owner of any position that has its inode.
+- A begun file that's hidden keeps its room. A hidden or skipped file is opened, when it changes, if
+  there's a position with its inode. If it can't be opened, that position is taken to be its own.
 - Files that wait for a position get one in their usual order.
-- Missing and skipped files' positions only give way if that makes room, so not while the other files
+- Missing files' positions only give way if that makes room, so not while the other files
   already hold `max_files`.
 - A line that's already too long for the tenant's room takes none of it. One that outgrows the room
   while it's being written keeps the part that was copied, and waits.

@@ -54,7 +54,7 @@ With `--files`, each spool file has a row instead. Its state is the first of the
 
 | State | Meaning |
 |-|-|
-| `skipped` | its name matches `skip_names`, so it has nothing waiting and is in no count |
+| `skipped` | `skip_names` leaves it out, so it has nothing waiting and is in no count |
 | `removable` | it's shipped, and `remove_shipped` would remove it now |
 | `shipped` | nothing in it is left to ship |
 | `unfinished` | only a line that lacks its newline is left |
@@ -92,16 +92,26 @@ For rotation that copies and truncates, whether or not it then compresses:
 
     "skip_names": ["*.log.*", "*.log-*"]
 
-A skipped file isn't shipped, opened, changed or removed, and takes none of `max_files`. It has no part
-in the report, the log or the exit code. To try your patterns, run `--status --files` with them.
+A skipped file isn't shipped, changed or removed, and has no part in the report, the log or the exit
+code. To try your patterns, run `--status --files` with them.
+
+A file is *begun* once any of it has been sent or set aside. **A begun file is only skipped if the name
+that it was begun under matches too,** as when you add a pattern to stop a live log. So a log that
+rotation renames to a skipped name is still finished. It's counted and shown like any other, but isn't
+removed while its name matches. These files go by their present name alone:
+- One that was never begun, even if it has a removed log's inode.
+- One that would be shipped from its beginning again, as when a copy is written over it.
+- One that was begun by a version that saved no names, until more of it goes. Its name at that moment
+  then counts as the one that it was begun under.
 
 **A file that stops matching is shipped,** from where it had got to, or from its beginning if none of
 it has gone. So cover every name that a copy will have. `*.log.1` is only enough if that copy never
 becomes `app.log.2`.
 
-**Lines that are only in a skipped file are never shipped.** So if rotation renames the log, don't skip
-its new name, and leave time to finish it before it's compressed, as logrotate's `delaycompress` does.
-Copying and truncating leaves out whatever was still waiting at that moment.
+**Lines that are only in a skipped file are never shipped.** That includes a log that's renamed to a
+skipped name before it's begun. So if rotation renames the log, it's safest not to skip its new name.
+Leave time to finish it before it's compressed, as logrotate's `delaycompress` does. Copying and
+truncating leaves out whatever was still waiting at that moment.
 
 ## Sending set-aside lines again
 The shipper never does this by itself. First mend the cause: put the collector right, or raise
@@ -125,7 +135,7 @@ A tenant's entry may have two more fields, which limit what's kept for it in the
 | Field | Range | Default | What it limits |
 |-|-|-|-|
 | `max_set_aside_bytes` | 4,096 to a trillion | 1 GiB | the files in its set-aside folder, each rounded up to a multiple of 4,096 |
-| `max_files` | 1 to a billion | 100,000 | how many of its files have a saved position |
+| `max_files` | 1 to a billion | 100,000 | how many of its files have a saved position, as each begun file does |
 
 A line that doesn't fit waits, and so does the rest of its file. A file beyond `max_files` waits
 untouched. Either wait is logged once, the tenant's other files carry on, and it ends when there's
@@ -134,8 +144,8 @@ restart. State that's already over a limit is kept, and gets nothing added.
 
 A missing file's position is kept for 24 hours, so that it isn't shipped again if it comes back.
 Those positions count toward `max_files`, but give way, longest missing first, to files that are there.
-A file that had a position before it was skipped keeps it while there's room. Those give way next, and
-such a file is then shipped from its beginning if it stops matching.
+A begun file that's skipped keeps its position for as long as it's there, so a new file may wait for
+it. A file that was never begun takes no room, whether it's hidden, empty or skipped.
 
 Each position takes one block. On a disk with blocks of 4,096 bytes, allow this for each tenant:
 

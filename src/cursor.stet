@@ -38,6 +38,8 @@ data Position {
   refused: RefusedLine? = none,
   // What the file began with, if that's on its way. There's no tail yet to know the file by.
   head: Head? = none,
+  // The file's name when its first bytes were about to go.
+  begun_as: Text? = none,
 }
 
 type HeadSize = Int where 0 <= it <= tail_size
@@ -57,6 +59,7 @@ fn new_position(created: Int?) -> Position {
 
 pub type Cursor {
   file: io.File,
+  name: Text,
   saved_at: Path,
   position: Position,
   tail: List<u8> = [],  // the bytes that `position.tail_hash` was made from, once they've been read
@@ -78,15 +81,17 @@ pub type Cursor {
   }
 
 // Starts from the position that's saved at this path, or from the beginning if there's none.
-pub fn Cursor.open(take file: io.File, saved_at: Path) -> Cursor {
+pub fn Cursor.open(take file: io.File, name: Str, saved_at: Path) -> Cursor {
   created = creation_time(file)
-  position = if load(saved_at) is some(saved) and saved.created == created {
+  var position = if load(saved_at) is some(saved) and saved.created == created {
     saved
   } else {
     new_position(created)
   }
 
-  Cursor { file, saved_at, position, suspects: if position.refused is none { 0 } else { 1 } }
+  // A read only finds that the file was rewritten if there's a tail.
+  if position.head is not none and not position.carries_on_in(file) { position.begun_as = none }
+  Cursor { file, name, saved_at, position, suspects: if position.refused is none { 0 } else { 1 } }
 }
 
 // Whether the position at this path was saved for this file, and not for a removed one whose inode
@@ -112,6 +117,12 @@ fn Position.carries_on_in(self, file: io.File) -> Bool {
   file.read_exact(0, head.size) is some(bytes) and hash(bytes) == head.hash
 }
 
+// The name that this position's file was begun under, if that's known.
+pub fn saved_name(saved_at: Path) -> Text? {
+  position = load(saved_at) catch io.Error { reason: :invalid, .. } { return none }
+  position?.begun_as
+}
+
 // A position has this as its creation time while its file is being removed, if the disk keeps none.
 // No file has it, so if a kill leaves the position behind, it can't pass for a new file's.
 const being_removed = Int.min_value()
@@ -130,7 +141,12 @@ fn replace_creation_time(saved_at: Path, from: Int?, to: Int?) {
 }
 
 // How far a file had been shipped when it had this `stat`.
-pub data Progress { stat: io.Stat, offset: Size = 0, is_inside_line: Bool = false }
+pub data Progress {
+  stat: io.Stat,
+  offset: Size = 0,
+  is_inside_line: Bool = false,
+  begun_as: Text? = none,
+}
 
 pub fn Progress.is_shipped(self) -> Bool { @offset == @stat.size and not @is_inside_line }
 
@@ -160,12 +176,11 @@ pub fn saved_progress(file: io.File, saved_at: Path) -> Progress {
   saved = load(saved_at)
   stat = file.stat()
   position = saved else return Progress { stat }
-  before = min(position.offset, tail_size)
   if position.created == creation_time(file)
       and position.offset <= stat.size
-      and file.read_exact(position.offset - before, before) is some(tail)
-      and hash(tail) == position.tail_hash {
-    Progress { stat, offset: position.offset, is_inside_line: position.long_line_bytes > 0 }
+      and position.carries_on_in(file) {
+    is_inside_line = position.long_line_bytes > 0
+    Progress { stat, offset: position.offset, is_inside_line, begun_as: position.begun_as }
   } else {
     Progress { stat }
   }
@@ -191,6 +206,7 @@ fn load(path: Path) -> Position? {
 pub fn Cursor.has_position(self) -> Bool { @offset() > 0 or is_position_of(@file, @saved_at) }
 
 pub fn Cursor.offset(self) -> Size { @position.offset }
+pub fn Cursor.begun_as(self) -> Text? { @position.begun_as }
 pub fn Cursor.unconfirmed_size(self) -> Size? { @position.unconfirmed }
 
 // Whether a read of this file found these bytes at this offset.
@@ -360,6 +376,7 @@ pub fn Cursor.begin_batch(edit self, body: [u8]) -> Text {
 
 // Records what the file is known by, as its next bytes are about to go.
 fn Cursor.note_beginning(edit self, next: [u8]) {
+  if @position.begun_as is none { @position.begun_as = @name }
   if @offset() > 0 { return }
   head = next.first_items(tail_size)
   @position.head = Head { size: head.size, hash: hash(head) }

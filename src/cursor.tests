@@ -4,7 +4,7 @@ import ./config
 
 with Fs, Disk, FileInfo, FileControl = FakeDisk.new()
 
-fn open_log() -> Cursor { Cursor.open(io.open("log"), "position") }
+fn open_log() -> Cursor { Cursor.open(io.open("log"), "log", "position") }
 
 fn append(text: Str) { io.open_to_write("log").add(text) }
 

@@ -1689,16 +1689,10 @@ test "a file is shipped once it's renamed, or its pattern is taken out" {
 
 test "a file that's skipped for days carries on from its position, and isn't unfinished meanwhile" {
   with_shipper(() => {
+    append("acme", "log.1", "one\ntw")
+    expect reported(ship().stdout, "acme").last() == "1"
     skip_for_acme(`"*.1"`)
-    append("acme", "log", "one\ntw")
-    shipper = start_command("{arguments()} --report-every 2s")
-    wait(3s)
-    expect reported(shipper.stdout(), "acme").last() == "1"
-    on_machine(() => io.rename("spool/acme/log", "spool/acme/log.1"))
-    wait(2s)
-    expect reported(shipper.stdout(), "acme").last() == "0"
-    shipper.signal(:term)
-    expect shipper.wait_for_exit(1s) == 143
+    expect reported(ship().stdout, "acme").last() == "0"
 
     append("acme", "log.1", "o\n")
     wait(49h)
@@ -1719,14 +1713,13 @@ test "a file with a skipped name is still shipped and removed under its other on
   })
 }
 
-test "a skipped file takes none of max_files, even if it was shipped before" {
+test "a skipped file that was never begun takes none of max_files" {
   with_shipper(() => {
     append("acme", "a.gz", "one\n")
-    if each(true, false) { _ = ship() }
     skip_for_acme(`"*.gz"`, `, "max_files": 1`)
     append("acme", "log", "two\n")
     outcome = ship()
-    expect outcome.exit_code == 0 and outcome.stderr == "" and stored("acme").ends_with("two\n")
+    expect outcome.exit_code == 0 and outcome.stderr == "" and stored("acme") == "two\n"
     expect files_kept("positions").size == 1
   })
 }
@@ -1750,8 +1743,9 @@ test "a kill and a power cut repeat nothing of a removed file whose other name i
     )
 
     if operation == 200 { expect outcome is none }  // So no operation was left out.
-    expect ship().exit_code == 0
+    expect ship().exit_code == 1  // The file still has the only position, under its other name.
     power_loss()
+    skip_for_acme(`"*.gz"`, `, "max_files": 2` + remove_all.replace("*", "a"))
     expect ship().exit_code == 0 and stored("acme") == "one\ntwo\n"
     expect spool_names() == ["a.gz", "b"]
   })
@@ -1913,5 +1907,72 @@ test "a begun log that's skipped keeps its position, so a new file waits and not
 
     limit_acme("max_files", 2)
     expect ship().exit_code == 0 and stored("acme") == "one\ntwo\n"
+  })
+}
+
+test "a log is begun once its first batch is on its way, even if that's never confirmed" {
+  with_shipper(() => {
+    skip_for_acme(`"*.1"`)
+    append("acme", "log", "one\n")
+    set_peer("collector", :status(503))
+    _ = ship()
+    set_peer("collector", :ok)
+    on_machine(() => io.rename("spool/acme/log", "spool/acme/log.1"))
+    expect file_rows() == ["acme/log.1 1 4 waiting"]
+    expect ship().exit_code == 0 and stored("acme") == "one\n"
+  })
+}
+
+test "a file that would begin again goes by its skipped name, whether it's rewritten or new" {
+  with_shipper(() => {
+    skip_for_acme(`"*.1"`)
+    append("acme", "log", "one\n")
+    if each(true, false) { set_peer("collector", :status(503)) }
+    _ = ship()
+    set_peer("collector", :ok)
+    on_machine(() => if each(true, false) {
+      io.remove("spool/acme/log")
+    } else {
+      io.rename("spool/acme/log", "spool/acme/log.1")
+      io.open_to_write("spool/acme/log.1").resize(0)
+    })
+
+    append("acme", "log.1", "uno\ndos\nhalf")
+    expect file_rows() == ["acme/log.1 0 0 skipped"]
+    outcome = ship()
+    expect outcome.exit_code == 0 and outcome.stderr == "" and not stored("acme").contains("uno")
+    expect reported(outcome.stdout, "acme")[1..].all(count => count == "0")
+  })
+}
+
+test "a copy that's written over a begun log during its turn isn't shipped under a skipped name" {
+  with_shipper(() => {
+    skip_for_acme(`"*.1"`)
+    append("acme", "log", "one\n")
+    _ = ship()
+    on_machine(() => io.rename("spool/acme/log", "spool/acme/log.1"))
+    append("acme", "log.1", numbered("a", 30))
+    shipper = start_command("{arguments()} --once")
+    wait(1s)
+    on_machine(() => io.open_to_write("spool/acme/log.1").write_at(0, numbered("copy", 30)))
+    expect shipper.wait_for_exit(1m) == 0 and not stored("acme").contains("copy")
+  })
+}
+
+test "a position from before names were saved carries on, and gets the name of its next batch" {
+  with_shipper(() => {
+    append("acme", "log", "one\n")
+    _ = ship()
+    path = "state/acme/positions/{files_kept("positions")[0].name}"
+    saved = read_file(path) else panic("it has a position")
+    (earlier_fields, some(_)) = saved.cut_text(`,"begun_as"`) else panic("the name comes last")
+    write_file(path, earlier_fields + "}")
+
+    skip_for_acme(`"*.1"`)
+    append("acme", "log", "two\n")
+    _ = ship()
+    append("acme", "log", "three\n")
+    on_machine(() => io.rename("spool/acme/log", "spool/acme/log.1"))
+    expect ship().exit_code == 0 and stored("acme") == "one\ntwo\nthree\n"
   })
 }

@@ -13,8 +13,7 @@ data MissingFile { name: Text, since_ms: Int }
 pub type Positions {
   folder: Path,
   pub readonly limit: FileLimit,
-  held: Set<Text> = Set(),          // by files that are there, and aren't skipped
-  skipped: List<Text> = [],         // The first to give way is last.
+  held: Set<Text> = Set(),          // by files that are there
   missing: List<MissingFile> = [],  // After `update`, the longest missing is last.
 }
 
@@ -39,7 +38,6 @@ fn parse_missing(saved: Str) -> MissingFile? {
 pub fn Positions.list(edit self) {
   io.make_folders(@folder)
   @held = Set()
-  @skipped = []
   @missing = []
   for saved in io.list_names(@folder) {
     if saved.starts_with(".") {
@@ -91,13 +89,6 @@ pub fn Positions.update(edit self, present: Set<Text>, now: Moment) {
   @missing.sort_by(file => -file.since_ms)
 }
 
-// Lets a skipped file's position give way, before those that were passed here since `list`.
-pub fn Positions.note_skipped(edit self, name: Str) {
-  if @held.swap_remove(name) { @skipped.push(name) }
-}
-
-pub fn Positions.has_skipped(self) -> Bool { not @skipped.is_empty() }
-
 fn Positions.forget(self, file: MissingFile, durable: Bool) {
   io.remove(@path_while_missing(file), durable)
 }
@@ -110,12 +101,12 @@ pub fn Positions.release(edit self, name: Str, durable: Bool) {
 
 pub fn Positions.has(self, name: Str) -> Bool { @held.has(name) }
 
-// Missing and skipped files don't count here, since they give way.
+// Missing files don't count here, since they give way.
 pub fn Positions.room(self) -> Int { @limit - @held.size }
 
 pub fn Positions.has_room_for(self, name: Str) -> Bool { @has(name) or @room() > 0 }
 
-spec fn Positions.count(self) -> Int { @held.size + @skipped.size + @missing.size }
+spec fn Positions.count(self) -> Int { @held.size + @missing.size }
 
 // Takes the room for a position, before it's saved.
 pub fn Positions.reserve(edit self, name: Str) {
@@ -126,24 +117,17 @@ pub fn Positions.reserve(edit self, name: Str) {
   claim @held == old @held or @count() <= @limit
   claim @held.has_all(old @held)
 
-  // No more files give way than have to, and a skipped one only after all that are missing.
-  claim @missing.is_prefix_of(old @missing) and @skipped.is_prefix_of(old @skipped)
-  claim if succeeds and (@missing != old @missing or @skipped != old @skipped) {
+  // No more files give way than have to.
+  claim @missing.is_prefix_of(old @missing)
+  claim if succeeds and @missing != old @missing {
     not (old @held).has(name) and @count() == @limit
   }
 
-  claim @skipped == old @skipped or @missing.is_empty()
-
   if not @has_room_for(name) { fail TooManyFiles {} }
   if @held.has(name) { return }
-  while @held.size + @skipped.size + @missing.size >= @limit {
-    if @missing.last() is some(file) {
-      @forget(file, durable: true)
-      _ = @missing.pop()
-    } else {
-      io.remove(@path_of(@skipped[@skipped.size - 1]))
-      _ = @skipped.pop()
-    }
+  while @held.size + @missing.size >= @limit {
+    @forget(@missing[@missing.size - 1], durable: true)
+    _ = @missing.pop()
   }
 
   _ = @held.add(name)

@@ -23,9 +23,6 @@ pub data Folders { spool: Path, state: Path }
 pub fn Folders.positions_of(self, tenant: Tenant) -> Path { "{@state}/{tenant.name}/positions" }
 pub fn Folders.set_aside_of(self, tenant: Tenant) -> Path { "{@state}/{tenant.name}/set-aside" }
 
-// What's in the tenant's folder. A skipped file is never opened.
-data Listing { entries: List<Entry> = [], skipped: List<Entry> = [] }
-
 // What has happened in one look at the folder.
 data Look { has_removed: Bool = false, has_missed: Bool = false, is_file_waiting: Bool = false }
 
@@ -123,22 +120,20 @@ fn Shipment.log_once(edit self, problem: Str, message: LogLine) {
 
 // Gives each listed file its turn, whatever happens to the others meanwhile.
 fn Shipment.ship_listed_files(edit self) -> Look {
-  // No file is shipped, or hidden for its removal, by a name that this tenant skips.
-  claim before Shipment.ship_file(_, _, entry) { not (old @tenant).skips(entry.name) }
+  // No file is hidden for its removal by a name that this tenant skips.
   claim before removal.hide(_, name) { not (old @tenant).skips(name) }
 
   // Tenants can write here, so it's opened in a way that follows none of their links.
   folder = without_blocking(() => io.Folder.open_to_read(@spool).subfolder(@tenant.name))
-  var listed = @survey(folder)
-  if @resume_removals(listed.entries + listed.skipped) { listed = @survey(folder) }
+  var entries = @survey(folder)
+  if @resume_removals(entries) { entries = @survey(folder) }
 
   var changed = List<Entry>(), look = Look {}
-  for entry in listed.entries {
-    if not is_spool_file(entry) {
-      @check_left_alone(folder, entry)
-    } else if @remove_if_due(entry) {
+  for entry in entries {
+    if not tasks.yield_now() { fail Stopped {} }
+    if @remove_if_due(entry) {
       look.has_removed = true
-    } else if not @is_finished(entry) {
+    } else if @needs_turn(entry) {
       changed.push(entry)
     }
   }
@@ -152,9 +147,7 @@ fn Shipment.ship_listed_files(edit self) -> Look {
     }
 
     // A rotated log has to stay ahead of its successor.
-    for renamed in renames.take_found(folder) {
-      if not @tenant.skips(renamed.name) { _ = @take_turn(folder, renamed, edit look) }
-    }
+    for renamed in renames.take_found(folder) { _ = @take_turn(folder, renamed, edit look) }
   }
 
   look
@@ -186,25 +179,18 @@ fn Shipment.take_turn(edit self, folder: io.Folder, entry: Entry, edit look: Loo
   was_found
 }
 
-fn split_by_name(take entries: List<Entry>, tenant: Tenant) -> Listing {
-  claim if succeeds {
-    result.entries.all(entry => not tenant.skips(removal.own_name(entry)))
-      and result.skipped.all(entry => tenant.skips(removal.own_name(entry)))
-  }
+// A file with a hidden or skipped name only has a turn if there's a position with its inode.
+fn Shipment.needs_turn(self, entry: Entry) -> Bool {
+  if entry.stat.kind is not :file or @is_finished(entry) { return false }
 
-  if tenant.skip_names is none { return Listing { entries } }
+  // A file that's stuck halfway through its removal may have a marked position, which it still
+  // needs.
+  if removal.name_before_hiding(entry.name) is not none { return false }
+  @has_shippable_name(entry) or @positions.has(position_name(entry.stat))
+}
 
-  var listed = Listing {}
-  for entry in take entries {
-    if not tasks.yield_now() { fail Stopped {} }
-    if tenant.skips(removal.own_name(entry)) {
-      listed.skipped.push(entry)
-    } else {
-      listed.entries.push(entry)
-    }
-  }
-
-  listed
+fn Shipment.has_shippable_name(self, entry: Entry) -> Bool {
+  is_spool_file(entry) and not @tenant.skips(entry.name)
 }
 
 fn Shipment.is_finished(self, entry: Entry) -> Bool {
@@ -218,7 +204,7 @@ fn Shipment.needs_new_position(self, stat: io.Stat) -> Bool {
 // Returns true if it removed the file.
 fn Shipment.remove_if_due(edit self, entry: Entry) -> Bool {
   rule = @tenant.remove_shipped else return false
-  if not tasks.yield_now() { fail Stopped {} }
+  if not @has_shippable_name(entry) { return false }
   if not @may_be_shipped(entry) or not rule.covers(entry.name, entry.stat.modified, Clock.now()) {
     return false
   }
@@ -295,7 +281,7 @@ fn Shipment.open_to_edit(self) -> io.Folder {
 }
 
 // Lists the folder, and brings the positions up to date with it.
-fn Shipment.survey(edit self, folder: io.Folder) -> Listing {
+fn Shipment.survey(edit self, folder: io.Folder) -> List<Entry> {
   var entries = without_blocking(() => listing.list(folder))
   @positions.list()
   absent = @positions.absent_from(position_names(entries))
@@ -304,22 +290,13 @@ fn Shipment.survey(edit self, folder: io.Folder) -> Listing {
     @make_removals_last(folder)
   }
 
-  listed = split_by_name(entries, @tenant)
   unchanged =
-    Set.of(listed.entries.filter_map(entry => if @is_finished(entry) { entry.name } else { none }))
+    Set.of(entries.filter_map(entry => if @is_finished(entry) { entry.name } else { none }))
   @finished.retain((name, _) => unchanged.has(name))
-  var present = position_names(listed.entries)
+  present = position_names(entries)
   @waiting.retain((_, file) => present.has(position_name(file.entry.stat)))
-
-  // A skipped file keeps any position that it has, in case it stops matching.
-  skipped = position_names(listed.skipped.sorted_by(entry => entry.stat.modified).reversed())
-    .keys()
-    .filter(name => not present.has(name))
-  present.extend(skipped)
   @positions.update(present, Clock.now())
-  for name in skipped { @positions.note_skipped(name) }
-  if @positions.has_skipped() { @make_removals_last(folder) }  // One may have had another name.
-  listed
+  entries
 }
 
 // A listing can miss a file that's being renamed. Going on without it would ship its successor
@@ -344,12 +321,19 @@ fn Shipment.free_room(edit self, folder: io.Folder, stat: io.Stat) {
   @positions.release(position_name(stat), durable: false)  // The next save makes that last.
 }
 
-// A hidden file gets no turn, at which it would be found to have a removed one's inode.
-fn Shipment.check_left_alone(edit self, folder: io.Folder, entry: Entry) {
-  if entry.stat.kind is not :file or @is_finished(entry) { return }
-  if not @positions.has(position_name(entry.stat)) { return }
-  if removal.name_before_hiding(entry.name) is not none { return }  // Its position may be marked.
+// Whether a file is known to be left alone without being opened.
+fn Shipment.leaves_alone(self, entry: Entry) -> Bool {
+  if @has_shippable_name(entry) { return false }
+  not is_spool_file(entry)
+    or @tenant.skips_file(
+      entry.name,
+      cursor.saved_name(@positions.path_of(position_name(entry.stat))),
+    )
+}
 
+// A file that's left alone keeps its position, but not a removed one's whose inode it has got.
+fn Shipment.check_left_alone(edit self, folder: io.Folder, entry: Entry) {
+  if not @positions.has(position_name(entry.stat)) { return }
   is_owner = @owns_position(folder, entry) else return
   if not is_owner { @free_room(folder, entry.stat) }
   @finished[entry.name] = FinishedFile { entry, has_unfinished_line: false }
@@ -390,6 +374,11 @@ fn turn_order(entry: Entry) -> (FileTime, Text) { (entry.stat.modified, "{entry.
 fn Shipment.ship_file(edit self, folder: io.Folder, entry: Entry) -> Bool {
   claim before Shipment.ship_up_to(_, _, listed) { listed == entry }
 
+  if @leaves_alone(entry) {
+    @check_left_alone(folder, entry)
+    return true
+  }
+
   stat = entry.stat
   if stat.size > 0 and not @positions.has_room_for(position_name(stat)) { fail TooManyFiles {} }
   if @waiting.get(entry.name) is some(earlier) and entry.is_unchanged_since(earlier.entry) {
@@ -398,7 +387,7 @@ fn Shipment.ship_file(edit self, folder: io.Folder, entry: Entry) -> Bool {
 
   _ = @waiting.swap_remove(entry.name)
   file = open_listed(folder, entry) else return false
-  var place = Cursor.open(file, @positions.path_of(position_name(stat)))
+  var place = Cursor.open(file, entry.name, @positions.path_of(position_name(stat)))
   @ship_up_to(edit place, entry) catch e {
     @end_turn(folder, edit place, stat)
     if e is NoRoom(_) {
@@ -409,7 +398,8 @@ fn Shipment.ship_file(edit self, folder: io.Folder, entry: Entry) -> Bool {
   }
 
   @end_turn(folder, edit place, stat)
-  has_unfinished_line = place.offset() < stat.size or place.is_inside_line()
+  has_unfinished_line = (place.offset() < stat.size or place.is_inside_line())
+    and not @tenant.skips_file(entry.name, place.begun_as())
   @finished[entry.name] = FinishedFile { entry, has_unfinished_line }
   true
 }
@@ -422,14 +412,24 @@ fn Shipment.end_turn(edit self, folder: io.Folder, edit place: Cursor, stat: io.
 // Ships up to the size in the listing. Later lines wait for the next pass, since another file may
 // have got some before them, and so that a file that keeps growing doesn't hold up the others.
 fn Shipment.ship_up_to(edit self, edit place: Cursor, entry: Entry) {
-  // It reads on until it has reached that size or no more lines are complete, and no longer.
+  // It reads on until it has reached that size or no more lines are complete, and no longer. It
+  // only stops for a skipped name if the file wasn't begun, or was begun under one that's skipped
+  // too.
   claim if succeeds {
     place.offset() >= entry.stat.size
       or (last Cursor.next_pieces returned pieces and pieces.is_empty())
+      or (@tenant.skips(entry.name) and if place.begun_as() is some(name) { @tenant.skips(name) })
   }
 
   claim before Cursor.next_pieces(reader, _, end) {
     end == entry.stat.size and (not Cursor.next_pieces called or reader.offset() < end)
+  }
+
+  // Nothing goes under a skipped name, unless the file was begun under one that isn't.
+  claim before Shipment.ship_pieces(_, reader, _, _) {
+    if (old @tenant).skips(entry.name) {
+      reader.begun_as() is some(name) and not (old @tenant).skips(name)
+    }
   }
 
   // Nothing of a file is sent or set aside until there's room for its position.
@@ -442,6 +442,9 @@ fn Shipment.ship_up_to(edit self, edit place: Cursor, entry: Entry) {
     was_over_byte_limit = (place.unconfirmed_size() else 0) > @tenant.limits.max_bytes
     pieces = place.next_pieces(@tenant.limits, entry.stat.size)
     if pieces.is_empty() { return }
+
+    // This comes after each read, which may find that the file has to begin again.
+    if @tenant.skips_file(entry.name, place.begun_as()) { return }
 
     // A read ends with any unconfirmed batch, so that's one piece unless it has too many lines.
     if was_over_byte_limit or (place.unconfirmed_size() is not none and pieces.size > 1) {

@@ -258,24 +258,6 @@ test "missing files give way, longest missing first, and only if that makes room
   expect shipment.ship_new_lines() and posted()[4..] == ["e\n", "b\n", "c\n"]
 }
 
-test "skipped files give way after missing ones, and the one changed longest ago goes first" {
-  var shipment = new_shipment()
-  for name in ["b.gz", "a.gz", "c.gz", "d"] {
-    append(name, "{name}\n")
-    _ = tasks.sleep(1s)
-  }
-
-  expect shipment.ship_new_lines()
-  io.rename("spool/acme/d", "away")
-  for name in ["e", "f"] { append(name, "{name}\n") }
-  shipment = new_shipment(Quota { ..ample, max_files: 4 }, ["*.gz"])
-  expect shipment.ship_new_lines() and io.list_names("state/acme/positions").size == 4
-
-  io.rename("away", "spool/acme/d")
-  shipment = new_shipment()
-  expect shipment.ship_new_lines() and posted()[4..] == ["e\n", "f\n", "b.gz\n", "d\n"]
-}
-
 table Skipping | patterns: config.Patterns {
   nothing      | ["none"]
   compressed   | ["*.gz"]

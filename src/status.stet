@@ -18,8 +18,8 @@ const max_listings = 3
 
 type State = skipped | removable | shipped | unfinished | waiting
 data Backlog { progress: Progress, lines: Int }
-data Measured { entry: Entry, backlog: Backlog }
-data SpoolFile { name: Text, backlog: Backlog?, state: State }  // A skipped one has no backlog.
+data Measured { entry: Entry, backlog: Backlog? }  // A skipped file has no backlog.
+data SpoolFile { name: Text, backlog: Backlog?, state: State }
 
 fn Backlog.bytes(self) -> Int { @progress.stat.size - @progress.offset }
 
@@ -104,42 +104,35 @@ fn Survey.spool_files(edit self, tenant: Tenant) -> List<SpoolFile> {
 }
 
 fn Survey.measure_folder(edit self, tenant: Tenant) -> List<SpoolFile> {
-  // Just the names that this tenant skips are shown as skipped, and those aren't read or counted.
-  claim before measure(_, entry, _) { not tenant.skips(own_name(entry)) }
+  // Only names that this tenant skips are shown as skipped, and just those have nothing counted.
   claim if succeeds {
     every file in result {
-      (file.state is :skipped) == tenant.skips(file.name)
-        and (file.backlog is none) == tenant.skips(file.name)
+      (file.state is :skipped) == (file.backlog is none)
+        and if file.state is :skipped { tenant.skips(file.name) }
     }
   }
 
   folder = io.Folder.open_to_read(@folders.spool).subfolder(tenant.name)
   saved = SavedPositions.find(@folders.positions_of(tenant))
-  var entries = List<Entry>(), measured = Map<Text, Measured>(), unreadable = Set<Int>()
+  var entries = List<Entry>(), measured = Map<Text, Measured>(), unreadable = Set<Text>()
   for _ in 0..max_listings {
     listed = listing.list(folder)
     entries = listed.filter(entry => is_spool_file(Entry { ..entry, name: own_name(entry) }))
     var has_moved = false
     for entry in entries {
-      if tenant.skips(own_name(entry)) { continue }
-      inode = entry.stat.inode
       if measured.get(entry.name) is some(earlier) and entry.is_unchanged_since(earlier.entry) {
         continue
       }
 
       _ = measured.swap_remove(entry.name)
-      if unreadable.has(inode) { continue }
-      found = measure(folder, entry, saved) catch e {
+      if unreadable.has(entry.name) { continue }
+      found = measure(folder, entry, saved, tenant) catch e {
         @note_problem(tenant, e)
-        _ = unreadable.add(inode)
+        _ = unreadable.add(entry.name)
         continue
       }
 
-      if found is some(backlog) {
-        measured[entry.name] = Measured { entry, backlog }
-      } else {
-        has_moved = true
-      }
+      if found is some(file) { measured[entry.name] = file } else { has_moved = true }
     }
 
     // A listing can also miss a file that's being renamed.
@@ -148,8 +141,8 @@ fn Survey.measure_folder(edit self, tenant: Tenant) -> List<SpoolFile> {
 
   entries.filter_map(entry => {
     name = own_name(entry)
-    if tenant.skips(name) { return SpoolFile { name, backlog: none, state: :skipped } }
-    backlog = try measured.get(entry.name)?.backlog
+    file = try measured.get(entry.name)
+    backlog = file.backlog else return SpoolFile { name, backlog: none, state: :skipped }
     state = state_of(folder, entry, backlog, tenant) catch e {
       @note_problem(tenant, e)
       return none
@@ -166,7 +159,10 @@ fn state_of(folder: io.Folder, entry: Entry, backlog: Backlog, tenant: Tenant) -
         and not backlog.progress.is_inside_line)
   }
 
+  claim if succeeds and result is :removable { not tenant.skips(own_name(entry)) }
+
   if tenant.remove_shipped is some(rule)
+      and not tenant.skips(own_name(entry))
       and removal.is_removable(folder, entry.name, own_name(entry), backlog.progress, rule) {
     return :removable
   }
@@ -176,10 +172,16 @@ fn state_of(folder: io.Folder, entry: Entry, backlog: Backlog, tenant: Tenant) -
 }
 
 // Returns none if the name no longer leads to the file that was listed.
-fn measure(folder: io.Folder, entry: Entry, saved: SavedPositions) -> Backlog? {
+fn measure(folder: io.Folder, entry: Entry, saved: SavedPositions, tenant: Tenant) -> Measured? {
+  name = own_name(entry)
+  saved_at = saved.path_of(position_name(entry.stat))
+  skipped = Measured { entry, backlog: none }
+  if tenant.skips(name) and tenant.skips_file(name, cursor.saved_name(saved_at)) { return skipped }
+
   file = folder.open(entry.name) catch io.Error { reason: :missing, .. } { return none }
-  progress = cursor.saved_progress(file, saved.path_of(position_name(entry.stat)))
+  progress = cursor.saved_progress(file, saved_at)
   if not progress.stat.is_same_file(entry.stat) { return none }
+  if tenant.skips_file(name, progress.begun_as) { return skipped }
 
   var lines = 0
   if progress.offset < progress.stat.size {
@@ -188,5 +190,5 @@ fn measure(folder: io.Folder, entry: Entry, saved: SavedPositions) -> Backlog? {
     })
   }
 
-  Backlog { progress, lines }
+  Measured { entry, backlog: Backlog { progress, lines } }
 }

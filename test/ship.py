@@ -364,6 +364,33 @@ def test_skipping_rotated_copies():
     assert file_states(command) == ["shipped"] + ["skipped"] * 5007
 
 
+def test_rotating_to_skipped_names():
+    limits = (10**6, 1000)
+    command = set_up("begun", limits, {"acme": limits}, max_files=1, skip_names=["*.1", "*.gz"])
+    log = b"begun/spool/acme/\xff\n"
+    append(log, b"one\n")
+    ship_once(command)
+    append(log, b"two\n")
+    os.rename(log, log + b".1")
+    assert file_states(command) == ["waiting"]
+    assert ship_once(command) == b"" and stored() == {"acme": b"one\ntwo\n"}
+
+    # An emptied log keeps its room, but what's then copied over it is skipped.
+    os.truncate(log + b".1", 0)
+    append(log, b"three\n")
+    assert b"max_files" in ship_once(command, exit_code=1)
+    append(log + b".1", b"copy\n")
+    assert file_states(command) == ["waiting", "skipped"]
+    ship_once(command, exit_code=1)
+    os.remove(log + b".1")
+    ship_once(command)
+
+    os.remove(log)
+    append(log + b".gz", b"three\nmore\n")  # This is likely to get the same inode.
+    assert file_states(command) == ["skipped"]
+    assert ship_once(command) == b"" and stored() == {"acme": b"one\ntwo\nthree\n"}
+
+
 def test_large_spool():
     most = (10**9, 10**9)
     expected = {f"t{n}": numbered(f"t{n}", 5000) for n in range(200)}
@@ -400,4 +427,5 @@ if __name__ == "__main__":
     test_removing_odd_files()
     test_removal_through_rotations_and_kills()
     test_skipping_rotated_copies()
+    test_rotating_to_skipped_names()
     test_large_spool()
