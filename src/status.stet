@@ -103,6 +103,12 @@ fn Survey.spool_files(edit self, tenant: Tenant) -> List<SpoolFile> {
   }
 }
 
+spec fn skips_only_matches(measured: Map<Text, Measured>, tenant: Tenant) -> Bool {
+  every name, file in measured {
+    if file.backlog is none { tenant.skips(removal.name_before_hiding(name) else name) }
+  }
+}
+
 fn Survey.measure_folder(edit self, tenant: Tenant) -> List<SpoolFile> {
   // Only names that this tenant skips are shown as skipped, and just those have nothing counted.
   claim if succeeds {
@@ -116,10 +122,14 @@ fn Survey.measure_folder(edit self, tenant: Tenant) -> List<SpoolFile> {
   saved = SavedPositions.find(@folders.positions_of(tenant))
   var entries = List<Entry>(), measured = Map<Text, Measured>(), unreadable = Set<Text>()
   for _ in 0..max_listings {
+    invariant skips_only_matches(measured, tenant)
+
     listed = listing.list(folder)
     entries = listed.filter(entry => is_spool_file(Entry { ..entry, name: own_name(entry) }))
     var has_moved = false
     for entry in entries {
+      invariant skips_only_matches(measured, tenant)
+
       if measured.get(entry.name) is some(earlier) and entry.is_unchanged_since(earlier.entry) {
         continue
       }
@@ -173,6 +183,18 @@ fn state_of(folder: io.Folder, entry: Entry, backlog: Backlog, tenant: Tenant) -
 
 // Returns none if the name no longer leads to the file that was listed.
 fn measure(folder: io.Folder, entry: Entry, saved: SavedPositions, tenant: Tenant) -> Measured? {
+  // A file is only skipped if its name matches, and one that matches is only counted if its saved
+  // progress was begun under a name that doesn't.
+  claim if succeeds and result is some(file) {
+    if file.backlog is some(backlog) {
+      if tenant.skips(own_name(entry)) {
+        backlog.progress.begun_as is some(name) and not tenant.skips(name)
+      }
+    } else {
+      tenant.skips(own_name(entry))
+    }
+  }
+
   name = own_name(entry)
   saved_at = saved.path_of(position_name(entry.stat))
   skipped = Measured { entry, backlog: none }
