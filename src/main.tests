@@ -1976,3 +1976,43 @@ test "a position from before names were saved carries on, and gets the name of i
     expect ship().exit_code == 0 and stored("acme") == "one\ntwo\nthree\n"
   })
 }
+
+// Ships with these fields in acme's entry. Returns the exit code and the rest of its report's row.
+fn ship_tiny(acme: Str, error_has: Str = "") -> (Int, Text) {
+  write_tiny_limits(acme)
+  outcome = ship()
+  expect outcome.stderr.contains(error_has)
+  (outcome.exit_code, reported(outcome.stdout, "acme")[1..].join(" "))
+}
+
+test "an operator stops a begun log, and the next one waits until max_files is raised" {
+  with_shipper(() => {
+    append("acme", "app.log", "first\nsecond\n")
+    append("acme", "next.log", "third\n")
+    expect ship_tiny(`, "max_files": 1, "skip_names": ["next.log"]`) == (0, "0 0 0 0 0 0 2 0")
+    expect ship_tiny(`, "max_files": 1, "skip_names": ["app.log"]`, error_has: "max_files")
+      == (1, "0 0 0 0 0 0 0 0")
+    expect file_rows() == ["acme/app.log 0 0 skipped", "acme/next.log 1 6 waiting"]
+    expect ship_tiny(`, "max_files": 2`) == (0, "0 0 0 0 0 0 1 0")
+  })
+}
+
+test "an operator stops a log halfway, and it carries on when the pattern is taken out" {
+  with_shipper(() => {
+    append("acme", "debug.log", "first\nsecond\nthird\n")
+    expect ship_tiny(`, "max_set_aside_bytes": 4096`, error_has: "max_set_aside_bytes")
+      == (1, "0 0 0 0 0 0 1 0")
+    expect ship_tiny(`, "skip_names": ["debug.*"]`) == (0, "0 0 0 0 0 0 0 0")
+    expect ship_tiny("") == (0, "0 0 0 0 0 0 2 0")
+  })
+}
+
+test "a log gets the only position, beside a hidden, an empty and a skipped file" {
+  with_shipper(() => {
+    append("acme", ".lock", "12345\n")
+    append("acme", "error.log", "")
+    append("acme", "old.gz", "garbage\n")
+    append("acme", "two.log", "second\n")
+    expect ship_tiny(`, "max_files": 1, "skip_names": ["*.gz"]`) == (0, "0 0 0 0 0 0 1 0")
+  })
+}
