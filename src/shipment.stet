@@ -35,8 +35,8 @@ pub type Shipment {
   spool: Path,
   positions: Positions,
   aside: SetAsideFolder,
-  // Each file that has been read to its end, by name, so that it's only opened again if it
-  // changes.
+  // Each file that has been read to its end or left alone, by name, so that it's only opened again
+  // if it changes.
   finished: Map<Text, FinishedFile> = Map(),
   // Each file whose next line didn't fit in the set-aside folder. Measuring a line can take long,
   // so that's only done again if the file changes or there's more room.
@@ -345,15 +345,18 @@ fn Shipment.make_removals_last(edit self, folder: io.Folder) {
   without_blocking(() => folder.sync()) catch io.Error(error) { @note_problem(error) }
 }
 
-// A new file that has got a removed one's inode seems to hold its position. If room is short, that
-// would put it ahead of older files that wait.
+// A new file that has got a removed one's inode seems to hold its position until its turn. That
+// mustn't make an earlier file wait, or take a missing file's position.
 fn Shipment.release_reused_inodes(edit self, folder: io.Folder, changed: [Entry]) {
   new_files = changed.count(entry => not @positions.has(position_name(entry.stat)))
-  if new_files == 0 or new_files <= @positions.room() { return }
+  if new_files == 0 { return }
+  is_short = new_files > @positions.room()
   for entry in changed {
-    if @positions.has(position_name(entry.stat)) and @owns_position(folder, entry) == false {
-      @free_room(folder, entry.stat)
-    }
+    if not @positions.has(position_name(entry.stat)) { continue }
+
+    // A log with lines will use that position anyway, and opening them all would slow a restart.
+    if not is_short and entry.stat.size > 0 and @has_shippable_name(entry) { continue }
+    if @owns_position(folder, entry) == false { @free_room(folder, entry.stat) }
   }
 }
 

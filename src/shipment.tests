@@ -697,3 +697,20 @@ test "a file waits for max_files if and only if that many begun files are there"
     }
   }
 }
+
+test "a missing file's position doesn't give way for one that a file with its inode seems to hold" {
+  var shipment = new_shipment(Quota { ..ample, max_files: 2 }, ["*.gz"])
+  for name in ["away", "removed"] { append(name, "{name}\n") }
+  expect shipment.ship_new_lines()
+
+  io.rename("spool/acme/away", "away")
+  append("new", "new\n")
+  io.remove("spool/acme/removed")
+  (name, text) = each((".lock", "12345\n"), ("error.log", ""), ("a.gz", "garbage\n"))
+  append(name, text)
+  expect shipment.ship_new_lines()
+
+  io.remove("spool/acme/new")
+  io.rename("away", "spool/acme/away")
+  expect shipment.ship_new_lines() and posted() == ["away\n", "removed\n", "new\n"]
+}
