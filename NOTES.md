@@ -1,7 +1,11 @@
 # Notes
 
 ## Open questions
-None.
+- **Should the shipper's own removals wait for new lines?** `remove_shipped` removes all that's due at
+  the start of a look, so it works even while the collector is down. That takes a few milliseconds a
+  file, so when thousands fall due at once, as when the rule is first added, new lines wait until
+  they've gone. As built, rule 14 is about files that others make and remove. The other way is to
+  ship between removals, which then stop whenever a batch is stuck.
 
 ## Rules that must always hold
 1. A batch is charged to its tenant and to the fleet together, or to neither.
@@ -116,7 +120,8 @@ What's kept:
   except on a disk that keeps no creation times, where it can't be told from a new file.
 - A begun file that's hidden keeps its room. A hidden or skipped file is opened, when it changes, if
   there's a position with its inode. If it can't be opened, that position is taken to be its own.
-- Files that wait for a position get one in their usual order.
+- Files that wait for a position get one in their usual order. The files that are there are those of
+  the look's listing, so room that's freed during a look may only be used by the next.
 - Missing files' positions only give way if that makes room, so not while the other files
   already hold `max_files`.
 - A line that's already too long for the tenant's room takes none of it. One that outgrows the room

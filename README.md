@@ -209,8 +209,9 @@ its own five tries under `--once`.
   before it no longer match their recorded hash. That it does go back then is only tested, and so are
   keeping that hash, and saving and loading the place.
 - When a file gets its turn, nothing is taken beyond the size that it had when its folder was listed,
-  except to repeat an unconfirmed batch. If the file doesn't change during a read, no complete line
-  within that size is overlooked. Which files get a turn, and in what order, is only tested.
+  except to repeat an unconfirmed batch. If the file doesn't change during a read, and isn't skipped,
+  no complete line within that size is overlooked. Which files get a turn, and in what order, is only
+  tested.
 
 **The collector**
 - A delivery posts just its batch, with its tenant's name and its key. It succeeds only once the
@@ -226,13 +227,13 @@ its own five tries under `--once`.
 - Nothing is written to a set-aside file until room has been taken for all that it will hold, in whole
   blocks. Room is given if and only if the shipper's count then stays within `max_set_aside_bytes`.
 - Nothing of a file is sent or set aside until room has been taken for its position. Room is only given
-  if the shipper's count then stays within `max_files`. That a file only waits when there's no room is
-  only tested, and isn't always so (see REVIEWS.md).
-- To make room, only missing files' positions give way and then skipped ones', and no more than have
-  to. Which files count as missing or skipped, and which of each go first, are only tested.
+  if the shipper's count then stays within `max_files`. That a file only waits when that many begun
+  files are there is only tested.
+- To make room, only missing files' positions give way, and no more than have to. Which files count
+  as missing, and which go first, are only tested.
 - A position only expires if its file wasn't listed, and was marked as missing over 24 hours before.
   Making and reading that mark are only tested, and so is dropping a position whose inode a different
-  file has got.
+  file has got, or whose file was never begun.
 
 That those two counts match what's on the disk, and that the limits are that tenant's, are only tested.
 
@@ -254,14 +255,18 @@ That those two counts match what's on the disk, and that the limits are that ten
   the lines and files, and the tables, are only tested.
 
 **Skipped files**
-- Each tenant gets the patterns of its own entry in the parsed config. No file gets a turn at shipping,
-  or is moved aside for removal, if its name in the listing is one that its tenant skips.
-- A file that was already moved aside for removal isn't deleted if its former name is now skipped.
+- Each tenant gets the patterns of its own entry in the parsed config. No file is moved aside for
+  removal, or shown as removable, if its name in the listing matches them.
+- Nothing is sent or set aside under a name that matches, unless the file's position has a name that
+  doesn't as the one it was begun under. If it has, the name that matches never ends the file's turn.
+- A file that was already moved aside for removal isn't deleted if its former name now matches.
   After a kill, only the first 237 bytes of that name are known.
-- `--status` finds a file skipped, with nothing waiting, if and only if its tenant skips that name.
+- `--status` only finds a file skipped, with nothing waiting, if its name matches. It only counts a
+  file whose name matches if the progress that it found was begun under a name that doesn't.
 
-Matching the patterns is only tested, and so is that a skipped file has no part in the tables' counts,
-the report, the log or the exit code.
+Matching the patterns is only tested. So are saving and forgetting the name that a file was begun under,
+that such a file gets its turn and is counted, and that a skipped file has no part in the tables'
+counts, the report, the log or the exit code.
 
 These proofs are about one run, so they say nothing of crashes, and they take Stet's standard library
 as given. They let any file call or request fail, so that lines do get through is only tested. So is
@@ -278,8 +283,8 @@ handing each tenant's task its own folder and the buckets that were made.
   full quota, unless the state's disk is too small, a disk stops answering, or nobody reads standard
   error. Batches do take turns at a busy fleet's bucket, so a small one can wait behind a large one.
 - Reading on from the right place, through appends, truncation and restarts, and through a rotation
-  at each of a run's file operations. Files that come and go, or are skipped for a while, are compared
-  with a model.
+  at each of a run's file operations. Files that come and go, or are renamed, rewritten or skipped for
+  a while, are compared with a model.
 - A look ends, and ships the logs that stay, however other files keep coming and going.
 - A running shipper leaves nothing that a restarted one would find, whatever the files' times.
 - A rotated log's lines go before its successor's, apart from the cases in NOTES.md.
