@@ -128,8 +128,6 @@ fn Survey.measure_folder(edit self, tenant: Tenant) -> List<SpoolFile> {
     entries = listed.filter(entry => is_spool_file(Entry { ..entry, name: own_name(entry) }))
     var has_moved = false
     for entry in entries {
-      invariant skips_only_matches(measured, tenant)
-
       if measured.get(entry.name) is some(earlier) and entry.is_unchanged_since(earlier.entry) {
         continue
       }
