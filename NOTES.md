@@ -72,6 +72,8 @@ Spool files:
 - The shipper never writes to a spool file, and only removes one under `remove_shipped`. Lines that
   anyone else removes before they're read are lost.
 - A folder is looked at every 10 s even if no change is noticed.
+- Each look lists the whole folder, and a run's first look also checks each file against its position
+  before newer ones go. So new lines wait longer in a larger folder, most of all after a restart.
 - A file that's slow to open, as when its owner has a lease on it, holds up only its own tenant. A
   disk that stops answering altogether can still hold up everyone.
 
