@@ -258,7 +258,7 @@ That those two counts match what's on the disk, and that the limits are that ten
 - Each tenant gets the patterns of its own entry in the parsed config. No file is moved aside for
   removal, or shown as removable, if its name in the listing matches them.
 - Nothing is sent or set aside under a name that matches, unless the file's position has a name that
-  doesn't as the one it was begun under. If it has, the name that matches never ends the file's turn.
+  doesn't as the one it was begun under. Once such a file is being read, its name never stops that.
 - A file that was already moved aside for removal isn't deleted if its former name now matches.
   After a kill, only the first 237 bytes of that name are known.
 - `--status` only finds a file skipped, with nothing waiting, if its name matches. It only counts a
