@@ -1,31 +1,23 @@
 # Notes
 
-## Open questions
-- **Should the shipper's own removals wait for new lines?** `remove_shipped` removes all that's due at
-  the start of a look, so it works even while the collector is down. That takes a few milliseconds a
-  file, so when thousands fall due at once, as when the rule is first added, new lines wait until
-  they've gone. As built, rule 14 is about files that others make and remove. The other way is to
-  ship between removals, which then stop whenever a batch is stuck.
-
 ## Rules that must always hold
 1. A batch is charged to its tenant and to the fleet together, or to neither.
 2. No batch is sent until it's paid for, so neither a tenant nor the fleet outruns its allowance.
 3. A refill never takes a bucket above its capacity, or below its earlier level.
-4. Every line of a spool file is stored or set aside, exactly once and in order, even if the shipper
-   is killed while seeking a refused line.
+4. Every line of a spool file is stored or set aside, exactly once and in order. That holds through a
+   kill or a power cut, even while a refused line is sought or a file is being removed. Getting a
+   skipped name never strands a begun log, or has a line stored twice.
 5. No batch is over the byte limit, and a line that's over it on its own is set aside and reported.
-6. One tenant's backlog or broken spool never stops another tenant's lines.
-7. What's kept for one tenant never grows past its limits, and reaching them stops nobody else.
-8. No line that the collector would accept alone is set aside for its neighbor's refusal.
-9. Only a shipped file in that tenant's own folder is ever removed, even if rotation gives its name to
-   another file at that moment.
-10. Removal never makes a line be stored twice or go unshipped, even through a kill or a power cut.
-11. `--status` changes nothing, and never calls a file shipped that isn't.
-12. A file whose name matches `skip_names` is never changed or removed.
-13. One tenant's patterns never affect another tenant's files.
-14. Files that come and go never stop a tenant's other lines, however large its folder.
-15. A file only waits for `max_files` when that many begun files are there.
-16. Getting a skipped name never strands a begun log, or has a line stored twice.
+6. No line that the collector would accept alone is set aside for its neighbor's refusal.
+7. Tenants are kept apart. What's kept for one never grows past its limits. Its backlog, its broken
+   spool or its reaching those limits never stops another's lines, and its patterns never affect
+   another's files.
+8. Only a shipped file in that tenant's own folder is ever removed, even if rotation gives its name to
+   another file at that moment. A file whose name matches `skip_names` is never changed or removed.
+9. `--status` changes nothing, and never calls a file shipped that isn't.
+10. Files that others make and remove never stop a tenant's other lines, however large its folder.
+    The shipper's own removals go first when they're due, and new lines wait for them.
+11. A file only waits for `max_files` when that many begun files are there.
 
 ## Other rules
 Allowances:

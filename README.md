@@ -82,6 +82,9 @@ qualifies. Each removal is logged, and frees the file's position at once. The sh
 to write to the tenant's folder. A removal that fails is logged once and tried again at each look, and
 holds up no shipping. Set-aside files are never removed.
 
+Removals that are due go first, and the tenant's new lines wait for them. That matters when thousands
+fall due at once, as when the rule is first added: new lines were measured to wait 7 s behind 4,000.
+
 ## Skipping files by name
 Rotation may leave files beside a log that shouldn't be shipped. List them in the tenant's entry, with
 one or more patterns like those of `remove_shipped`. For rotation that compresses:
@@ -298,4 +301,4 @@ handing each tenant's task its own folder and the buckets that were made.
 
 src/main.tests runs the whole program on a simulated machine, and test/ship.py runs the built one.
 slow/large_folders.py times it on folders of up to 45,000 files, and has to be run by hand.
-NOTES.md has the open questions and the finer rules.
+NOTES.md has the rules that must always hold, and the finer ones.
