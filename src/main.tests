@@ -296,7 +296,7 @@ test "Retry-After is obeyed every time, even when new lines come" {
 
 fn refusal(command: Str) -> Text {
   outcome = run_command(command)
-  expect outcome.exit_code == 2
+  expect outcome.exit_code == 2 and outcome.stdout == ""
   outcome.stderr
 }
 
@@ -2014,5 +2014,59 @@ test "a log gets the only position, beside a hidden, an empty and a skipped file
     append("acme", "old.gz", "garbage\n")
     append("acme", "two.log", "second\n")
     expect ship_tiny(`, "max_files": 1, "skip_names": ["*.gz"]`) == (0, "0 0 0 0 0 0 1 0")
+  })
+}
+
+test "an operator sees the files that a kill left hidden, and a run puts them back" {
+  with_shipper(() => {
+    write_file("limits", tiny_limits(100, [("acme", 2, `, "skip_names": ["*.gz"]`)]))
+    append("acme", "app.log", "toolong")
+    append("acme", ".shipper-removing-old.log", "first\n")
+    append("acme", ".shipper-removing-pack.gz", "garbage\n")
+    expect file_rows()
+      == ["acme/app.log 0 7 unfinished", "acme/old.log 1 6 waiting", "acme/pack.gz 0 0 skipped"]
+
+    outcome = ship()
+    expect outcome.exit_code == 0 and outcome.stderr.contains("old.log")
+    expect reported(outcome.stdout, "acme")[1..].join(" ") == "0 0 0 0 0 0 2 1"
+    expect spool_names() == ["app.log", "old.log", "pack.gz"]
+    expect file_rows()
+      == ["acme/app.log 0 0 unfinished", "acme/old.log 0 0 shipped", "acme/pack.gz 0 0 skipped"]
+  })
+}
+
+test "a hidden file whose name was taken is shipped too, though another tenant has no folder" {
+  with_shipper(() => {
+    write_tiny_limits("")
+    on_machine(() => io.remove_tree("spool/bolt"))
+    append("acme", ".shipper-removing-app.log", "first\n")
+    append("acme", "app.log", "second\n")
+    outcome = ship()
+    expect outcome.exit_code == 1 and outcome.stderr.contains("bolt")
+    expect reported(outcome.stdout, "acme")[1..].join(" ") == "0 0 0 0 0 0 2 0"
+    expect reported(outcome.stdout, "bolt")[1..].join(" ") == "0 0 0 0 0 0 0 0"
+
+    status = run_command("{status_arguments} --files")
+    expect status.exit_code == 1 and status.stderr.contains("bolt")
+    expect status.stdout == """
+      file                 lines waiting  bytes waiting    state
+      acme/app.log                     0              0  shipped
+      acme/app.log.kept-1              0              0  shipped
+
+
+      """
+  })
+}
+
+test "a run is refused if its state is in the spool, a field is misspelled, or it has --files" {
+  with_shipper(() => {
+    write_tiny_limits("")
+    append("acme", "app.log", "first\n")
+    in_spool = arguments().replace("--state state", "--state spool/state")
+    expect refusal("{in_spool} --once").contains("inside")
+    expect refusal("{arguments()} --files").contains("--status")
+
+    write_tiny_limits(`, "max_file": 5`)
+    expect refusal("{arguments()} --once").contains("max_file")
   })
 }
