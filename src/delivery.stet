@@ -4,6 +4,7 @@ import backoff
 import tasks
 import web
 import ./batches { Batch }
+import ./canceling { Canceled }
 import ./config { Tenant }
 import ./limiter
 import ./report { Tallies }
@@ -73,12 +74,12 @@ pub fn Collector.deliver(self, tenant: Tenant, batch: Batch, key: Str) {
         if refusal is some(refused)
             and (batch.lines > 1 or refusals_running == refusals_of_lone_line) {
           // Retry-After holds back whatever is sent next.
-          if tasks.sleep(retry_after) is not :woke { fail limiter.Stopped {} }
+          if tasks.sleep(retry_after) is not :woke { fail Canceled {} }
           fail refused
         }
 
         if retries.wait(at_least: retry_after) { continue }
-        if tasks.is_canceled() { fail limiter.Stopped {} }
+        if tasks.is_canceled() { fail Canceled {} }
         fail GaveUp {}
       }
     }

@@ -2,6 +2,7 @@
 import semaphore
 import tasks
 import ./buckets { Allowance, Bucket, Lines, Shortfall, can_afford, has_paid }
+import ./canceling { Canceled }
 
 // The fleet's bucket comes first, and then each tenant's.
 pub locked port Buckets = Slot { get, set }
@@ -75,11 +76,9 @@ fn try_charge(tenant: Size, lines: Lines) -> Shortfall? {
 // How long a batch was held for each bucket.
 pub data Waits { for_tenant: Duration = 0s, for_fleet: Duration = 0s }
 
-// The task was canceled while it waited, and nothing was charged.
-pub data Stopped {}
-
-// Holds a batch until both its tenant and the fleet can afford it, and then charges them. The time
-// that it's held is added to `waits`, even if it's stopped.
+// Holds a batch until both its tenant and the fleet can afford it, and then charges them. If the
+// task is canceled first, nothing is charged. Either way, the time that it was held is added to
+// `waits`.
 pub fn pay(tenant: Size, lines: Lines, edit waits: Waits) {
   claim succeeds == (try_charge returned none)
   claim before try_charge(payer, amount) { payer == tenant and amount == lines }
@@ -92,7 +91,7 @@ pub fn pay(tenant: Size, lines: Lines, edit waits: Waits) {
     if Buckets.get(tenant_key(tenant)).time_to_afford(lines, start) is some(time) {
       ending = tasks.sleep(time)
       waits.for_tenant += Clock.monotonic() - start
-      if ending is not :woke { fail Stopped {} }
+      if ending is not :woke { fail Canceled {} }
       continue
     }
 
@@ -102,11 +101,11 @@ pub fn pay(tenant: Size, lines: Lines, edit waits: Waits) {
         outcome = try_charge(tenant, lines)
         some(:fleet(time)) = outcome else return outcome
         was_held = true
-        if tasks.sleep(time) is not :woke { fail Stopped {} }
+        if tasks.sleep(time) is not :woke { fail Canceled {} }
       }
     }) catch _ {
       if was_held { waits.for_fleet += Clock.monotonic() - start }
-      fail Stopped {}
+      fail Canceled {}
     }
 
     if was_held { waits.for_fleet += Clock.monotonic() - start }

@@ -36,7 +36,7 @@ test "a batch waits for its tenant, and then for the fleet" {
 test "a batch that's canceled while it waits costs nothing" {
   with Buckets = new_buckets(allowance(1, 50), [allowance(5, 50)]) {
     before = (Buckets.get(fleet_key), Buckets.get(tenant_key(0)))
-    expect tasks.limit_waits(each(1s, 5s), () => waits_to_pay(0, 10)) fails Stopped {}
+    expect tasks.limit_waits(each(1s, 5s), () => waits_to_pay(0, 10)) fails Canceled {}
     expect (Buckets.get(fleet_key), Buckets.get(tenant_key(0))) == before
   }
 }
@@ -62,7 +62,7 @@ test "time in the fleet's queue counts as a wait, and a cancel there costs nothi
       },
       () => {
         _ = tasks.sleep(2s)
-        expect tasks.limit_waits(1s, () => waits_to_pay(2, 1)) fails Stopped {}
+        expect tasks.limit_waits(1s, () => waits_to_pay(2, 1)) fails Canceled {}
       },
     )
 

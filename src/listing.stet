@@ -1,9 +1,8 @@
 // Finds the files in a tenant's folder, where others keep making, renaming and removing them.
-import cores
 import file_details
 import io
 import system { FileTime }
-import ./limiter { Stopped }
+import ./canceling { without_blocking }
 
 // A disk's clock may stand still for this long.
 const longest_tick = 2s
@@ -36,11 +35,6 @@ pub fn list(folder: io.Folder) -> List<Entry> {
 
     Entry { name, stat, changed: if is_recent { none } else { found.changed } }
   })
-}
-
-// Lets other tenants carry on while a call waits, as an open does if the file's owner has a lease.
-pub fn without_blocking<T: Owned>(call: concurrent fn() -> T fails io.Error) -> T {
-  cores.without_blocking(call) catch cores.Interrupted(_) { fail Stopped {} }
 }
 
 pub fn is_spool_file(entry: Entry) -> Bool {

@@ -1,7 +1,7 @@
 // Keeps count of one tenant's set-aside folder, so that it never grows past the tenant's limit.
-import cores
 import file_changes
 import io
+import ./canceling { without_blocking }
 import ./config { SetAsideLimit }
 
 const block_size = 4096
@@ -39,12 +39,10 @@ pub fn SetAsideFolder.room(edit self) -> Int {
 
 fn count_files(folder: Path) -> Int {
   io.make_folders(folder)
-  cores.without_blocking(() => {
+  without_blocking(() => {
     _ = file_changes.remove_temps(folder)  // What a crash left of a save would keep its room.
     io.list(folder).sum(entry => counted_size(entry.stat.size))
-  }) catch cores.Interrupted(_) {
-    fail io.error(folder, :canceled)
-  }
+  })
 }
 
 // Returns how large one of its files may become, if it now has this size.

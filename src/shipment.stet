@@ -3,11 +3,11 @@ import io
 import system { FileTime }
 import tasks
 import ./batches { Piece }
+import ./canceling { Canceled, without_blocking }
 import ./config { RemovalRule, Tenant }
 import ./cursor { Cursor, are_next, may_come_next }
 import ./delivery { Collector, Refused }
-import ./limiter { Stopped }
-import ./listing { Entry, Renames, is_spool_file, open_listed, without_blocking }
+import ./listing { Entry, Renames, is_spool_file, open_listed }
 import ./positions { Positions, TooManyFiles, position_name }
 import ./removal
 import ./report { Tallies }
@@ -130,7 +130,7 @@ fn Shipment.ship_listed_files(edit self) -> Look {
 
   var changed = List<Entry>(), look = Look {}
   for entry in entries {
-    if not tasks.yield_now() { fail Stopped {} }
+    if not tasks.yield_now() { fail Canceled {} }
     if @remove_if_due(entry) {
       look.has_removed = true
     } else if @needs_turn(entry) {
@@ -166,7 +166,7 @@ fn Shipment.take_turn(edit self, folder: io.Folder, entry: Entry, edit look: Loo
       }
       NoRoom(_) => @note_line_waits(entry.name)
       io.Error(error) => {
-        if tasks.is_canceled() { fail Stopped {} }
+        if tasks.is_canceled() { fail Canceled {} }
         @note_problem(error)
       }
       else => fail e
@@ -441,7 +441,7 @@ fn Shipment.ship_up_to(edit self, edit place: Cursor, entry: Entry) {
   }
 
   loop {
-    if not tasks.yield_now() { fail Stopped {} }
+    if not tasks.yield_now() { fail Canceled {} }
     was_over_byte_limit = (place.unconfirmed_size() else 0) > @tenant.limits.max_bytes
     pieces = place.next_pieces(@tenant.limits, entry.stat.size)
     if pieces.is_empty() { return }
