@@ -13,7 +13,7 @@ import ./limiter { Buckets, FleetQueue }
 import ./removal
 import ./report { Tallies, Tally }
 import ./shipment { Folders, Shipment }
-import ./status { Survey }
+import ./status { StatusReader }
 import ./watcher
 
 // Nothing reaches the collector by any other way than the one that pays first.
@@ -170,9 +170,10 @@ fn show_status(options: Options) -> u8 {
   claim never uses network
 
   limits = read_config(options.config)
-  var survey = Survey.new(Folders { spool: options.spool.path(), state: options.state.path() })
-  Console.print(if options.files { survey.file_table(limits) } else { survey.tenant_table(limits) })
-  if survey.has_problems { 1 } else { 0 }
+  var reader =
+    StatusReader.new(Folders { spool: options.spool.path(), state: options.state.path() })
+  Console.print(if options.files { reader.file_table(limits) } else { reader.tenant_table(limits) })
+  if reader.has_problems { 1 } else { 0 }
 }
 
 fn main() -> u8 {

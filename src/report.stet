@@ -24,17 +24,17 @@ pub type Tally {
   unfinished: Int = 0,  // lines that still lack their newline
 }
 
-// How many batches had to wait for one bucket, and how long in all.
-data Held { batches: Int = 0, time: Duration = 0s }
+// How many sends had to wait for one bucket, and how long in all. A retry is a send of its own.
+data Held { sends: Int = 0, time: Duration = 0s }
 
 fn Held.add(edit self, time: Duration) {
   if time == 0s { return }
-  @batches += 1
+  @sends += 1
   @time += time
 }
 
 fn Held.describe(self) -> Text {
-  if @batches == 0 { "0" } else { "{@batches} ({@time.float_seconds().to_fixed(1)}s)" }
+  if @sends == 0 { "0" } else { "{@sends} ({@time.float_seconds().to_fixed(1)}s)" }
 }
 
 pub fn Tally.new(tenant: Str) -> Tally { Tally { tenant } }

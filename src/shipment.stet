@@ -125,8 +125,8 @@ fn Shipment.ship_listed_files(edit self) -> Look {
 
   // Tenants can write here, so it's opened in a way that follows none of their links.
   folder = without_blocking(() => io.Folder.open_to_read(@spool).subfolder(@tenant.name))
-  var entries = @survey(folder)
-  if @resume_removals(entries) { entries = @survey(folder) }
+  var entries = @list_and_update_positions(folder)
+  if @resume_removals(entries) { entries = @list_and_update_positions(folder) }
 
   var changed = List<Entry>(), look = Look {}
   for entry in entries {
@@ -280,8 +280,7 @@ fn Shipment.open_to_edit(self) -> io.Folder {
   without_blocking(() => io.Folder.open_to_edit(@spool).subfolder(@tenant.name))
 }
 
-// Lists the folder, and brings the positions up to date with it.
-fn Shipment.survey(edit self, folder: io.Folder) -> List<Entry> {
+fn Shipment.list_and_update_positions(edit self, folder: io.Folder) -> List<Entry> {
   var entries = without_blocking(() => listing.list(folder))
   @positions.list()
   absent = @positions.absent_from(position_names(entries))

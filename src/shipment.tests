@@ -165,10 +165,10 @@ test "a line that waits for room is only read again once its file or the room ha
 
 type FileNumber = Int where 0 <= it <= 4
 type FewFiles = Int where 1 <= it <= 4
-type Churn = write(FileNumber) | remove(FileNumber) | restart(max_files: FewFiles)
+type WriteRemoveOrRestart = write(FileNumber) | remove(FileNumber) | restart(max_files: FewFiles)
 
 test "positions never grow past max_files, and a file only waits if there's no room" (
-  steps: [Churn; 12],
+  steps: [WriteRemoveOrRestart; 12],
 ) {
   var max_files: FewFiles = 2, shipment = new_shipment(Quota { ..ample, max_files })
   var unsent = Map<Int, Text>(), shipped = Set<Int>()  // by each file's number
@@ -268,7 +268,8 @@ fn Skipping.covers(self, is_gz: Bool) -> Bool {
   self is :everything or (self is :compressed and is_gz)
 }
 
-type Absence =
+// A file is written to or moved, time goes by, or the shipper restarts with other names to skip.
+type WriteMoveOrSkip =
   | write(FileNumber)
   | rewrite(FileNumber)
   | move_out_or_back(FileNumber)
@@ -324,7 +325,7 @@ fn model_pass(edit files: List<ModelFile>, max_files: Int, skipping: Skipping) -
 }
 
 test "a begun file is finished under any name, and only sent again if it's rewritten or was away" (
-  steps: [Absence; 32],
+  steps: [WriteMoveOrSkip; 32],
   max_files: FewFiles,
 ) {
   var skipping = Skipping.compressed, files = List<ModelFile>()
@@ -381,10 +382,10 @@ test "a begun file is finished under any name, and only sent again if it's rewri
   }
 }
 
-type Job = line(FileNumber) | half_a_line(FileNumber) | truncate(FileNumber) | look
+type WriteTruncateOrLook = line(FileNumber) | half_a_line(FileNumber) | truncate(FileNumber) | look
 
 test "files are removed just when all their lines have gone, and none waits while there's room" (
-  steps: [Job; 16],
+  steps: [WriteTruncateOrLook; 16],
   max_files: FewFiles,
 ) {
   var shipment = new_shipment(Quota { ..ample, max_files })
@@ -495,14 +496,15 @@ test "new lines go though new files keep getting the inodes of logs that were cl
   expect posted().has("new\n")
 }
 
-type Turnover =
+// What a service does to a job's file while the shipper is looking at the folder.
+type ChangeDuringLook =
   | write(FileNumber)
   | remove(FileNumber)
   | rename(FileNumber)
   | hide_as_for_removal(FileNumber)
 
 // A job's file goes back and forth between two names.
-fn turn_over(step: Turnover) {
+fn change_job_file(step: ChangeDuringLook) {
   :write(file) | :remove(file) | :rename(file) | :hide_as_for_removal(file) = step
   is_renamed = io.exists("spool/acme/{job(file)}.1")
   (name, other) = if is_renamed {
@@ -522,7 +524,7 @@ fn turn_over(step: Turnover) {
 }
 
 test "however other files keep coming and going, a pass ends, and ships a log that stays" (
-  routine: [[Turnover; 3]; 2],
+  routine: [[ChangeDuringLook; 3]; 2],
   has_restarted: Bool,
 ) {
   var shipment = new_shipment()
@@ -532,7 +534,7 @@ test "however other files keep coming and going, a pass ends, and ships a log th
 
   append("live", "first\n")
   _ = ship_during(edit shipment, number => {
-    for step in routine[number % 2] { turn_over(step) }
+    for step in routine[number % 2] { change_job_file(step) }
     if number % 10 == 0 { write_at_once("live", "\n") }
   })
 
@@ -587,7 +589,8 @@ fn Contents.text(self) -> Text {
   }
 }
 
-type Swap =
+// Every file has the same size and modification time, before and after each of these.
+type ChangeThatKeepsTimes =
   | restore(FileNumber, Contents)
   | remove(FileNumber)
   | rename(from: FileNumber, to: FileNumber)
@@ -600,7 +603,7 @@ fn shipment_of_long_lines() -> Shipment {
 }
 
 test "a running shipper leaves nothing that a restarted one would find, whatever the files' times" (
-  rounds: [[Swap; 2]; 8],
+  rounds: [[ChangeThatKeepsTimes; 2]; 8],
 ) {
   var shipment = shipment_of_long_lines()
   io.make_folders("spool/acme")

@@ -23,15 +23,15 @@ data SpoolFile { name: Text, backlog: Backlog?, state: State }
 
 fn Backlog.bytes(self) -> Int { @progress.stat.size - @progress.offset }
 
-pub type Survey { folders: Folders, pub readonly has_problems: Bool = false }
+pub type StatusReader { folders: Folders, pub readonly has_problems: Bool = false }
 
-pub fn Survey.new(folders: Folders) -> Survey { Survey { folders } }
+pub fn StatusReader.new(folders: Folders) -> StatusReader { StatusReader { folders } }
 
 const tenant_headings: List<Text> = [
   "tenant", "files", "shipped", "lines waiting", "bytes waiting", "catch-up", "set aside",
 ]
 
-pub fn Survey.tenant_table(edit self, limits: Config) -> Text {
+pub fn StatusReader.tenant_table(edit self, limits: Config) -> Text {
   var rows: List<List<Text>> = [tenant_headings]
   for tenant in limits.tenant_list() {
     files = @spool_files(tenant).filter_map(file => file.backlog)
@@ -65,7 +65,7 @@ fn catch_up_seconds(lines: Size, tenant_rate: Lines, fleet_rate: Lines) -> Int {
 
 const file_headings: List<Text> = ["file", "lines waiting", "bytes waiting", "state"]
 
-pub fn Survey.file_table(edit self, limits: Config) -> Text {
+pub fn StatusReader.file_table(edit self, limits: Config) -> Text {
   var rows: List<List<Text>> = [file_headings]
   for tenant in limits.tenant_list() {
     for file in @spool_files(tenant).sorted_by(file => system.raw_name_bytes(file.name)) {
@@ -81,12 +81,12 @@ pub fn Survey.file_table(edit self, limits: Config) -> Text {
   report.lay_out(rows)
 }
 
-fn Survey.note_problem(edit self, tenant: Tenant, error: io.Error) {
+fn StatusReader.note_problem(edit self, tenant: Tenant, error: io.Error) {
   Log.line("{tenant.name}: {error}")
   @has_problems = true
 }
 
-fn Survey.count_set_aside(edit self, tenant: Tenant) -> Int {
+fn StatusReader.count_set_aside(edit self, tenant: Tenant) -> Int {
   entries = io.list(@folders.set_aside_of(tenant)) catch e {
     if e.reason is not :missing { @note_problem(tenant, e) }
     return 0
@@ -96,7 +96,7 @@ fn Survey.count_set_aside(edit self, tenant: Tenant) -> Int {
 }
 
 // Returns those of the tenant's files that are skipped or can be read.
-fn Survey.spool_files(edit self, tenant: Tenant) -> List<SpoolFile> {
+fn StatusReader.spool_files(edit self, tenant: Tenant) -> List<SpoolFile> {
   @measure_folder(tenant) catch e {
     @note_problem(tenant, e)
     []
@@ -109,7 +109,7 @@ spec fn skips_only_matches(measured: Map<Text, Measured>, tenant: Tenant) -> Boo
   }
 }
 
-fn Survey.measure_folder(edit self, tenant: Tenant) -> List<SpoolFile> {
+fn StatusReader.measure_folder(edit self, tenant: Tenant) -> List<SpoolFile> {
   // Only names that this tenant skips are shown as skipped, and just those have nothing counted.
   claim if succeeds {
     every file in result {
