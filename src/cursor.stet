@@ -7,18 +7,10 @@ import sha256
 import tasks
 import uuid { Uuid }
 import ./batches { Batch, Piece, ends_a_line, is_right, is_unfinished, is_within_one_line }
-import ./set_aside { NoRoom, SetAsideFolder }
+import ./set_aside { LineCopy, SetAsideFolder, copy_size }
 
 // How many bytes before the offset have to be unchanged for a file to count as the same one.
 const tail_size = 1024
-
-// A line that's too large is copied this much at a time, since it may not fit in memory.
-const copy_size = 256 << 10
-
-// Setting a line aside leaves this much of the state's disk free, in case it's too small for all
-// the tenants' limits. If it filled, no tenant could save a position, and so none could send a
-// batch.
-const reserved_bytes = 16 << 20
 
 data Position {
   // Stands for this file's contents, and is replaced if they are, or if its lines need new keys.
@@ -429,21 +421,14 @@ pub fn Cursor.set_aside(edit self, part: [u8], edit folder: SetAsideFolder) -> P
   // Nothing is written until the folder has room for all that the line's file will hold.
   spec line_size = old @position.long_line_bytes + part.size
   claim before io.File.write_at(_, _, _) { SetAsideFolder.reserve(new_size: line_size) returned _ }
-  claim before Cursor.copy_line_again(_, _) {
+  claim before LineCopy.copy_start_again(_, _) {
     SetAsideFolder.reserve(new_size: line_size) returned _
   }
 
   copied = @position.long_line_bytes
-  name = "{@position.stream}-{@position.offset - copied}.line"
-  path: Path = "{folder.path}/{name}"
-  size = io.stat(path)?.size else 0
-
-  // The start of a line that can't be finished would only take room from the tenant's other files.
-  if copied == 0 and not part.ends_with("\n") {
-    if @is_line_over(folder.largest_size(size)) { fail NoRoom {} }
-  }
-
-  folder.reserve(size, copied + part.size)
+  start = @position.offset - copied
+  line = LineCopy { path: "{folder.path}/{@position.stream}-{start}.line", start, copied }
+  file_size = folder.take_room(line, part, @file)
 
   // The stream is saved first, so that a repeat uses the same name.
   if not @is_inside_line() {
@@ -451,44 +436,8 @@ pub fn Cursor.set_aside(edit self, part: [u8], edit folder: SetAsideFolder) -> P
     @save()
   }
 
-  io.make_folders(folder.path)
-  if size < copied { @copy_line_again(path) }
-  line_file = io.open_to_write(path)
-  if line_file.size() < copied { fail line_file.error(:changed) }
-  line_file.resize(copied)
-  check_room(line_file, part.size)
-  line_file.write_at(copied, part)
-  line_file.sync()
-  path
-}
-
-// Whether the line at the offset already has more than this many bytes.
-fn Cursor.is_line_over(self, max_bytes: Int) -> Bool {
-  var buffer = List.filled(copy_size, u8(0)), size = 0
-  while size <= max_bytes {
-    if not tasks.yield_now() { fail @file.error(:canceled) }
-    count = @file.read_at(@position.offset + size, edit buffer)
-    if count == 0 { return false }
-    if buffer[..count].find('\n') is some(newline) { return size + newline + 1 > max_bytes }
-    size += count
-  }
-
-  true
-}
-
-// Restores what had been set aside of the current line, which may have been removed to make room.
-fn Cursor.copy_line_again(self, path: Path) {
-  size = @position.long_line_bytes
-  remains = io.open_to_write(path)
-  remains.resize(0)  // Only one copy has been given room.
-  check_room(remains, size)
-  io.save_with(path, add => @file.read_with(@position.offset - size, size, add))
-}
-
-fn check_room(file: io.File, bytes: Size) {
-  if Disk.free_space(file.handle) is :ok(free) and free - bytes < reserved_bytes {
-    fail file.error(:full)
-  }
+  folder.write(line, part, file_size, @file)
+  line.path
 }
 
 // Moves past the next bytes. That's saved with the next batch, or by `close`.

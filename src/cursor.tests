@@ -1,6 +1,7 @@
 import system { FakeDisk, no_limit }
 import unix
 import ./config
+import ./set_aside { NoRoom }
 
 with Fs, Disk, FileInfo, FileControl = FakeDisk.new()
 
