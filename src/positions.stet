@@ -1,15 +1,182 @@
-// Decides which of one tenant's files have a saved position, so that there are never more of those
-// than the tenant's limit. A position is named by its spool file's inode. While that file is
-// missing, the name also says since when, which takes no more room and lasts through a restart.
+// What's saved of how far each spool file has been shipped, and one tenant's folder of those
+// positions. A file is known by its inode and not its name, so it's followed when log rotation
+// renames it.
+import codec
 import io
+import json { Json }
+import sha256
 import tasks
+import uuid { Uuid }
 import ./config { FileLimit }
+
+// How many bytes before the offset have to be unchanged for a file to count as the same one.
+pub const tail_size = 1024
+
+pub data Position {
+  // Stands for this file's contents, and is replaced if they are, or if its lines need new keys.
+  stream: Uuid,
+  // The file's creation time, if the disk keeps one, since a new file can get an old one's inode.
+  created: Int?,
+  // Everything before this has been dealt with.
+  offset: Size,
+  tail_hash: Text,
+  // The size of the batch at `offset` that the collector may already have.
+  unconfirmed: Size? = none,
+  // How much of the line at `offset` has been set aside, if `offset` is inside one that's too
+  // large.
+  long_line_bytes: Size = 0,
+  // The line at `offset`, if the collector has refused it for good. This is saved before the line
+  // is set aside, so that it can't be sent as well after a crash.
+  refused: RefusedLine? = none,
+  // What the file began with, if that's on its way. There's no tail yet to know the file by.
+  head: Head? = none,
+  // The file's name when its first bytes were about to go.
+  begun_as: Text? = none,
+}
+
+pub type HeadSize = Int where 0 <= it <= tail_size
+pub data Head { size: HeadSize, hash: Text }
+
+pub data RefusedLine { hash: Text, status: u16 }
+
+pub Position is Json { is_saved = true }
+
+pub fn hash(bytes: [u8]) -> Text { codec.hex(sha256.sha256(bytes)) }
+
+pub fn new_stream() -> Uuid { uuid.v4(Random.bytes(16)) }
+
+pub fn new_position(created: Int?) -> Position {
+  Position { stream: new_stream(), created, offset: 0, tail_hash: hash([]) }
+}
+
+// Whether the position at this path was saved for this file, and not for a removed one whose inode
+// it has got. If the disk keeps no creation times, a file that was rewritten counts as another.
+pub fn is_position_of(file: io.File, saved_at: Path) -> Bool {
+  position = load(saved_at) else return false
+  if position.created != creation_time(file) { return false }
+  if position.created is not none or position.carries_on_in(file) { return true }
+  sync_log(file)  // A power cut mustn't bring back the lines once their position has gone.
+  false
+}
+
+// Whether some of the file has gone or is on its way, and the bytes that it's known by are the
+// same.
+pub fn Position.carries_on_in(self, file: io.File) -> Bool {
+  if @offset > 0 {
+    before = min(@offset, tail_size)
+    return file.read_exact(@offset - before, before) is some(tail) and hash(tail) == @tail_hash
+  }
+
+  // Earlier versions saved no head.
+  head = @head else return @unconfirmed is not none or @refused is not none
+  file.read_exact(0, head.size) is some(bytes) and hash(bytes) == head.hash
+}
+
+// The name that this position's file was begun under, if that's known.
+pub fn saved_name(saved_at: Path) -> Text? {
+  position = load(saved_at) catch io.Error { reason: :invalid, .. } { return none }
+  position?.begun_as
+}
+
+// A position has this as its creation time while its file is being removed, if the disk keeps none.
+// No file has it, so if a kill leaves the position behind, it can't pass for a new file's.
+const being_removed = Int.min_value()
+
+pub fn lacks_creation_time(saved_at: Path) -> Bool {
+  load(saved_at) is some(saved) and saved.created is none
+}
+
+pub fn mark_for_removal(saved_at: Path) { replace_creation_time(saved_at, none, being_removed) }
+pub fn unmark_for_removal(saved_at: Path) { replace_creation_time(saved_at, being_removed, none) }
+
+fn replace_creation_time(saved_at: Path, from: Int?, to: Int?) {
+  if load(saved_at) is some(saved) and saved.created == from {
+    io.save(saved_at, json.encode(Position { ..saved, created: to }))
+  }
+}
+
+// How far a file had been shipped when it had this `stat`.
+pub data Progress {
+  stat: io.Stat,
+  offset: Size = 0,
+  is_inside_line: Bool = false,
+  begun_as: Text? = none,
+}
+
+pub fn Progress.is_shipped(self) -> Bool { @offset == @stat.size and not @is_inside_line }
+
+// Returns the place that a cursor would read on from, and changes nothing.
+pub fn saved_progress(file: io.File, saved_at: Path) -> Progress {
+  // Bytes only count as done if the position that's saved for this very file covers them, and the
+  // ones just before its place are still there.
+  claim if succeeds and result.offset > 0 {
+    result.offset <= result.stat.size and any load(path) returned found {
+      path == saved_at
+        and found is some(position)
+        and result.offset == position.offset
+        and result.is_inside_line == (position.long_line_bytes > 0)
+        and (any creation_time(_) returned created { created == position.created })
+        and any io.File.read_exact(_, at, size) returned read {
+          at == max(position.offset - 1024, 0)
+            and at + size == position.offset
+            and read is some(tail)
+            and hash(tail) == position.tail_hash
+        }
+    }
+  }
+
+  claim if succeeds { io.File.stat(file) returned result.stat }
+
+  // The position comes first, or a running shipper could take it past the size that was found.
+  saved = load(saved_at)
+  stat = file.stat()
+  position = saved else return Progress { stat }
+  if position.created == creation_time(file)
+      and position.offset <= stat.size
+      and position.carries_on_in(file) {
+    is_inside_line = position.long_line_bytes > 0
+    Progress { stat, offset: position.offset, is_inside_line, begun_as: position.begun_as }
+  } else {
+    Progress { stat }
+  }
+}
+
+pub fn creation_time(file: io.File) -> Int? {
+  match FileInfo.id_of(file.handle) {
+    :ok(identity) => identity.created
+    :unsupported => none
+    :failed(reason) => fail file.error(reason)
+  }
+}
+
+// A damaged position is a failure, since starting again would ship the whole file a second time.
+pub fn load(path: Path) -> Position? {
+  contents = io.read(path) catch io.Error { reason: :missing, .. } { return none }
+  position = json.decode_saved<Position>(contents) catch _ { fail io.error(path, :invalid) }
+  if position.long_line_bytes > position.offset { fail io.error(path, :invalid) }
+  position
+}
+
+pub fn Position.save(self, file: io.File, path: Path) {
+  // If a power cut took back lines that the position covers, the file would look rewritten, and all
+  // of it would be shipped again.
+  sync_log(file)
+  io.save(path, json.encode(self))
+}
+
+// A disk that can't be written has nothing to sync.
+fn sync_log(file: io.File) {
+  file.sync() catch io.Error { reason: :unsupported | :read_only, .. } {}
+}
 
 const time_to_keep = 24h
 const missing_mark = ".missing-since-"
 
 data MissingFile { name: Text, since_ms: Int }
 
+// Decides which of one tenant's files have a saved position, so that there are never more of those
+// than the tenant's limit. A position is named by its spool file's inode. While that file is
+// missing, the name also says since when, which takes no more room and lasts through a restart.
 pub type Positions {
   folder: Path,
   pub readonly limit: FileLimit,

@@ -5,9 +5,11 @@ import file_details
 import io
 import system
 import ./config { RemovalRule, Tenant }
-import ./cursor { Progress }
 import ./listing { Entry }
-import ./positions { Positions, position_name }
+import ./positions {
+  Positions, Progress, lacks_creation_time, mark_for_removal, position_name, saved_progress,
+  unmark_for_removal,
+}
 
 const hidden_prefix = ".shipper-removing-"
 const max_name_bytes = 255
@@ -58,7 +60,7 @@ pub fn check(
   // The saved progress of what's there covers all of it, with no line left unfinished. The rule
   // covers it too, nobody is known to be writing to it, and it was still the same after that.
   claim if succeeds and result is some(found) {
-    (any cursor.saved_progress(file, _) returned progress {
+    (any saved_progress(file, _) returned progress {
       (any io.Folder.open(_, path) returned opened { path == at and opened.name == file.name })
         and progress.stat == found.stat
         and progress.offset == found.stat.size
@@ -76,7 +78,7 @@ pub fn check(
   }
 
   details = file_details.metadata_of(file)
-  progress = cursor.saved_progress(file, positions.path_of(position_name(file.stat())))
+  progress = saved_progress(file, positions.path_of(position_name(file.stat())))
   if not is_removable(folder, at, name, progress, rule) { return none }
   Removable { stat: progress.stat, has_other_name: details.links > 1 }
 }
@@ -124,9 +126,9 @@ fn remove_hidden(folder: io.Folder, name: Str, tenant: Tenant, positions: Positi
   hidden = hidden_name(name)
   file = try check(folder, hidden, name, try tenant.remove_shipped, positions)
   saved_at = positions.path_of(position_name(file.stat))
-  if not file.has_other_name and cursor.lacks_creation_time(saved_at) {
+  if not file.has_other_name and lacks_creation_time(saved_at) {
     folder.sync()  // Under its own name, a file with a marked position would be shipped again.
-    cursor.mark_for_removal(saved_at)
+    mark_for_removal(saved_at)
   }
 
   folder.remove(hidden, durable: false)
@@ -136,7 +138,7 @@ fn remove_hidden(folder: io.Folder, name: Str, tenant: Tenant, positions: Positi
 // Gives a hidden file its position back, if an attempt to remove it got as far as marking that.
 fn unmark_position(folder: io.Folder, name: Str, positions: Positions) {
   if folder.stat(hidden_name(name)) is some(stat) and stat.kind is :file {
-    cursor.unmark_for_removal(positions.path_of(position_name(stat)))
+    unmark_for_removal(positions.path_of(position_name(stat)))
   }
 }
 

@@ -311,7 +311,9 @@ fn Shipment.find_overlooked(self, folder: io.Folder, absent: Set<Text>) -> List<
 // Whether the position with this file's inode is its own, or none if that can't be told now.
 fn Shipment.owns_position(self, folder: io.Folder, entry: Entry) -> Bool? {
   file = try (open_listed(folder, entry) catch io.Error(_) { return none })
-  cursor.is_position_of(file, @positions.path_of(position_name(entry.stat))) catch _ { return none }
+  positions.is_position_of(file, @positions.path_of(position_name(entry.stat))) catch _ {
+    return none
+  }
 }
 
 // Frees the room that a file seems to hold, though it was never begun.
@@ -326,7 +328,7 @@ fn Shipment.leaves_alone(self, entry: Entry) -> Bool {
   not is_spool_file(entry)
     or @tenant.skips_file(
       entry.name,
-      cursor.saved_name(@positions.path_of(position_name(entry.stat))),
+      positions.saved_name(@positions.path_of(position_name(entry.stat))),
     )
 }
 

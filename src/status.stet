@@ -5,9 +5,8 @@ import io
 import system
 import ./buckets { Lines }
 import ./config { Config, Tenant }
-import ./cursor { Progress }
 import ./listing { Entry, is_spool_file }
-import ./positions { SavedPositions, position_name }
+import ./positions { Progress, SavedPositions, position_name, saved_name, saved_progress }
 import ./removal { own_name }
 import ./report
 import ./shipment { Folders }
@@ -196,10 +195,10 @@ fn measure(folder: io.Folder, entry: Entry, saved: SavedPositions, tenant: Tenan
   name = own_name(entry)
   saved_at = saved.path_of(position_name(entry.stat))
   skipped = Measured { entry, backlog: none }
-  if tenant.skips(name) and tenant.skips_file(name, cursor.saved_name(saved_at)) { return skipped }
+  if tenant.skips(name) and tenant.skips_file(name, saved_name(saved_at)) { return skipped }
 
   file = folder.open(entry.name) catch io.Error { reason: :missing, .. } { return none }
-  progress = cursor.saved_progress(file, saved_at)
+  progress = saved_progress(file, saved_at)
   if not progress.stat.is_same_file(entry.stat) { return none }
   if tenant.skips_file(name, progress.begun_as) { return skipped }
 
