@@ -2,14 +2,11 @@
 import io
 import tasks
 import ./batches { Batch, Piece, ends_a_line, is_right, is_unfinished, is_within_one_line }
-import ./positions {
-  Head, Position, RefusedLine, creation_time, hash, is_position_of, load, new_position, new_stream,
-  tail_size,
-}
+import ./positions { Head, Position, RefusedLine, hash, new_position, new_stream, tail_size }
 import ./set_aside { LineCopy, SetAsideFolder, copy_size }
 
 pub type Cursor {
-  file: io.File,
+  pub readonly file: io.File,
   name: Text,
   saved_at: Path,
   position: Position,
@@ -33,20 +30,9 @@ pub type Cursor {
 
 // Starts from the position that's saved at this path, or from the beginning if there's none.
 pub fn Cursor.open(take file: io.File, name: Str, saved_at: Path) -> Cursor {
-  created = creation_time(file)
-  var position = if load(saved_at) is some(saved) and saved.created == created {
-    saved
-  } else {
-    new_position(created)
-  }
-
-  // A read only finds that the file was rewritten if there's a tail.
-  if position.head is not none and not position.carries_on_in(file) { position.begun_as = none }
+  position = positions.starting_position(file, saved_at)
   Cursor { file, name, saved_at, position, suspects: if position.refused is none { 0 } else { 1 } }
 }
-
-// Whether this file has a saved position, as it does once it has been begun.
-pub fn Cursor.has_position(self) -> Bool { @offset() > 0 or is_position_of(@file, @saved_at) }
 
 pub fn Cursor.offset(self) -> Size { @position.offset }
 pub fn Cursor.begun_as(self) -> Text? { @position.begun_as }

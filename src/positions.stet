@@ -15,8 +15,8 @@ pub const tail_size = 1024
 pub data Position {
   // Stands for this file's contents, and is replaced if they are, or if its lines need new keys.
   stream: Uuid,
-  // The file's creation time, if the disk keeps one, since a new file can get an old one's inode.
-  created: Int?,
+  // Tells this file from a later one with its inode. It's none if the disk keeps no such times.
+  created: Creation?,
   // Everything before this has been dealt with.
   offset: Size,
   tail_hash: Text,
@@ -34,6 +34,26 @@ pub data Position {
   begun_as: Text? = none,
 }
 
+pub type Creation =
+  | at(Int)
+  // The disk keeps no creation times, and the file is being removed. This matches no file, so if a
+  // kill leaves the position behind, it can't pass for a new file's.
+  | being_removed
+
+// On disk, both are a number.
+pub Creation is StandIn {
+  fn stand_in(self) -> Int {
+    match self {
+      :at(time) => time
+      :being_removed => Int.min_value()
+    }
+  }
+
+  fn from_stand_in(take number: Int) -> Creation? {
+    if number == Int.min_value() { :being_removed } else { :at(number) }
+  }
+}
+
 pub type HeadSize = Int where 0 <= it <= tail_size
 pub data Head { size: HeadSize, hash: Text }
 
@@ -45,31 +65,28 @@ pub fn hash(bytes: [u8]) -> Text { codec.hex(sha256.sha256(bytes)) }
 
 pub fn new_stream() -> Uuid { uuid.v4(Random.bytes(16)) }
 
-pub fn new_position(created: Int?) -> Position {
+pub fn new_position(created: Creation?) -> Position {
   Position { stream: new_stream(), created, offset: 0, tail_hash: hash([]) }
 }
 
-// Whether the position at this path was saved for this file, and not for a removed one whose inode
-// it has got. If the disk keeps no creation times, a file that was rewritten counts as another.
-pub fn is_position_of(file: io.File, saved_at: Path) -> Bool {
-  position = load(saved_at) else return false
-  if position.created != creation_time(file) { return false }
-  if position.created is not none or position.carries_on_in(file) { return true }
-  sync_log(file)  // A power cut mustn't bring back the lines once their position has gone.
-  false
+// A damaged position is a failure, since starting again would ship the whole file a second time.
+fn load(path: Path) -> Position? {
+  contents = io.read(path) catch io.Error { reason: :missing, .. } { return none }
+  position = json.decode_saved<Position>(contents) catch _ { fail io.error(path, :invalid) }
+  if position.long_line_bytes > position.offset { fail io.error(path, :invalid) }
+  position
 }
 
-// Whether some of the file has gone or is on its way, and the bytes that it's known by are the
-// same.
-pub fn Position.carries_on_in(self, file: io.File) -> Bool {
-  if @offset > 0 {
-    before = min(@offset, tail_size)
-    return file.read_exact(@offset - before, before) is some(tail) and hash(tail) == @tail_hash
-  }
+pub fn Position.save(self, file: io.File, path: Path) {
+  // If a power cut took back lines that the position covers, the file would look rewritten, and all
+  // of it would be shipped again.
+  sync_log(file)
+  io.save(path, json.encode(self))
+}
 
-  // Earlier versions saved no head.
-  head = @head else return @unconfirmed is not none or @refused is not none
-  file.read_exact(0, head.size) is some(bytes) and hash(bytes) == head.hash
+// A disk that can't be written has nothing to sync.
+pub fn sync_log(file: io.File) {
+  file.sync() catch io.Error { reason: :unsupported | :read_only, .. } {}
 }
 
 // The name that this position's file was begun under, if that's known.
@@ -78,21 +95,42 @@ pub fn saved_name(saved_at: Path) -> Text? {
   position?.begun_as
 }
 
-// A position has this as its creation time while its file is being removed, if the disk keeps none.
-// No file has it, so if a kill leaves the position behind, it can't pass for a new file's.
-const being_removed = Int.min_value()
+// A position is found by its inode, which a new file may have got from a removed one. So each of
+// the next three readers compares two things: the creation time, and the bytes that the file is
+// known by. They agree that a position with another creation time isn't this file's. They differ if
+// only the bytes have changed, because of what their callers go on to do:
+// - `starting_position` keeps it, since a cursor compares the bytes at each read, and starts again.
+// - `owner_of` leaves a rewritten file its room, if there's a creation time to know it by.
+// - `saved_progress` counts nothing as shipped, since the file may be removed on its word.
 
-pub fn lacks_creation_time(saved_at: Path) -> Bool {
-  load(saved_at) is some(saved) and saved.created is none
+// Returns the position for a cursor to start from, which is the beginning if the file has none.
+pub fn starting_position(file: io.File, saved_at: Path) -> Position {
+  created = creation_time(file)
+  var position = if load(saved_at) is some(saved) and saved.created == created {
+    saved
+  } else {
+    new_position(created)
+  }
+
+  // A read only finds that the file was rewritten if there's a tail.
+  if position.head is not none and not position.carries_on_in(file) { position.begun_as = none }
+  position
 }
 
-pub fn mark_for_removal(saved_at: Path) { replace_creation_time(saved_at, none, being_removed) }
-pub fn unmark_for_removal(saved_at: Path) { replace_creation_time(saved_at, being_removed, none) }
+pub type Owner =
+  | this_file
+  | not_this_file
+  // The bytes differ, and the disk keeps no creation times to tell which it is.
+  | rewritten_or_another
 
-fn replace_creation_time(saved_at: Path, from: Int?, to: Int?) {
-  if load(saved_at) is some(saved) and saved.created == from {
-    io.save(saved_at, json.encode(Position { ..saved, created: to }))
-  }
+// Returns whose the position at this path is.
+pub fn owner_of(file: io.File, saved_at: Path) -> Owner {
+  claim never uses files except [files.read]
+
+  position = load(saved_at) else return :not_this_file
+  if position.created != creation_time(file) { return :not_this_file }
+  if position.created is not none or position.carries_on_in(file) { return :this_file }
+  :rewritten_or_another
 }
 
 // How far a file had been shipped when it had this `stat`.
@@ -141,32 +179,38 @@ pub fn saved_progress(file: io.File, saved_at: Path) -> Progress {
   }
 }
 
-pub fn creation_time(file: io.File) -> Int? {
+fn creation_time(file: io.File) -> Creation? {
   match FileInfo.id_of(file.handle) {
-    :ok(identity) => identity.created
+    :ok(identity) => :at(try identity.created)
     :unsupported => none
     :failed(reason) => fail file.error(reason)
   }
 }
 
-// A damaged position is a failure, since starting again would ship the whole file a second time.
-pub fn load(path: Path) -> Position? {
-  contents = io.read(path) catch io.Error { reason: :missing, .. } { return none }
-  position = json.decode_saved<Position>(contents) catch _ { fail io.error(path, :invalid) }
-  if position.long_line_bytes > position.offset { fail io.error(path, :invalid) }
-  position
+// Whether some of the file has gone or is on its way, and the bytes that it's known by are the
+// same.
+fn Position.carries_on_in(self, file: io.File) -> Bool {
+  if @offset > 0 {
+    before = min(@offset, tail_size)
+    return file.read_exact(@offset - before, before) is some(tail) and hash(tail) == @tail_hash
+  }
+
+  // Earlier versions saved no head.
+  head = @head else return @unconfirmed is not none or @refused is not none
+  file.read_exact(0, head.size) is some(bytes) and hash(bytes) == head.hash
 }
 
-pub fn Position.save(self, file: io.File, path: Path) {
-  // If a power cut took back lines that the position covers, the file would look rewritten, and all
-  // of it would be shipped again.
-  sync_log(file)
-  io.save(path, json.encode(self))
+pub fn lacks_creation_time(saved_at: Path) -> Bool {
+  load(saved_at) is some(saved) and saved.created is none
 }
 
-// A disk that can't be written has nothing to sync.
-fn sync_log(file: io.File) {
-  file.sync() catch io.Error { reason: :unsupported | :read_only, .. } {}
+pub fn mark_for_removal(saved_at: Path) { replace_creation(saved_at, none, :being_removed) }
+pub fn unmark_for_removal(saved_at: Path) { replace_creation(saved_at, :being_removed, none) }
+
+fn replace_creation(saved_at: Path, from: Creation?, to: Creation?) {
+  if load(saved_at) is some(saved) and saved.created == from {
+    io.save(saved_at, json.encode(Position { ..saved, created: to }))
+  }
 }
 
 const time_to_keep = 24h

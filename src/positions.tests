@@ -1,4 +1,5 @@
 import system { FakeDisk }
+import unix
 
 with Fs, Disk, FileInfo, FileControl = FakeDisk.new()
 
@@ -21,4 +22,39 @@ test "a position with no creation time is marked for removal, and unmarked, in p
     == unmarked.replace(`"offset"`, `"created":-9223372036854775808,"offset"`)
   unmark_for_removal("position")
   expect io.read_text("position") == unmarked
+}
+
+test "any saved creation time is written back as it was read" (number: Int) {
+  expect json.encode(json.decode<Creation>("{number}")) == "{number}"
+}
+
+fn answer_creation_time(created: Int?) {
+  FileInfo.id_of.answer_next(:ok(unix.FileIdentity { mount: 1, created }))
+}
+
+test "the three readers only differ about a file with the same creation time and other bytes" {
+  (saved_time, file_time, text, starts_at, owner, shipped_up_to): (
+    Int?,
+    Int?,
+    Str,
+    Int,
+    Owner,
+    Int,
+  ) = each(
+    (100, 100, "a\n", 2, :this_file, 2),
+    (none, none, "a\n", 2, :this_file, 2),
+    (100, 200, "a\n", 0, :not_this_file, 0),
+    (none, 100, "a\n", 0, :not_this_file, 0),
+    (100, 100, "b\n", 2, :this_file, 0),
+    (none, none, "b\n", 2, :rewritten_or_another, 0),
+  )
+  io.save("log", text)
+  log = io.open("log")
+  start = new_position(saved_time.map(time => Creation.at(time)))
+  Position { ..start, offset: 2, tail_hash: hash("a\n") }.save(log, "position")
+
+  for _ in 0..3 { answer_creation_time(file_time) }
+  expect starting_position(log, "position").offset == starts_at
+  expect owner_of(log, "position") == owner
+  expect saved_progress(log, "position").offset == shipped_up_to
 }

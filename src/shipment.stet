@@ -311,9 +311,20 @@ fn Shipment.find_overlooked(self, folder: io.Folder, absent: Set<Text>) -> List<
 // Whether the position with this file's inode is its own, or none if that can't be told now.
 fn Shipment.owns_position(self, folder: io.Folder, entry: Entry) -> Bool? {
   file = try (open_listed(folder, entry) catch io.Error(_) { return none })
-  positions.is_position_of(file, @positions.path_of(position_name(entry.stat))) catch _ {
-    return none
+  saved_at = @positions.path_of(position_name(entry.stat))
+  not (prepare_to_give_up(file, saved_at) catch _ { return none })
+}
+
+// Returns false if the position is this file's own. Otherwise it's made safe to give up.
+fn prepare_to_give_up(file: io.File, saved_at: Path) -> Bool {
+  match positions.owner_of(file, saved_at) {
+    :this_file => return false
+    :not_this_file => {}
+    // A power cut mustn't bring back the lines once their position has gone.
+    :rewritten_or_another => positions.sync_log(file)
   }
+
+  true
 }
 
 // Frees the room that a file seems to hold, though it was never begun.
@@ -410,7 +421,9 @@ fn Shipment.ship_file(edit self, folder: io.Folder, entry: Entry) -> Bool {
 
 fn Shipment.end_turn(edit self, folder: io.Folder, edit place: Cursor, stat: io.Stat) {
   place.close()
-  if @positions.has(position_name(stat)) and not place.has_position() { @free_room(folder, stat) }
+  name = position_name(stat)
+  if not @positions.has(name) or place.offset() > 0 { return }
+  if prepare_to_give_up(place.file, @positions.path_of(name)) { @free_room(folder, stat) }
 }
 
 // Ships up to the size in the listing. Later lines wait for the next pass, since another file may
