@@ -9,12 +9,13 @@ import ./cursor { Cursor, are_next, may_come_next }
 import ./delivery { Collector, Refused }
 import ./listing { Entry, Renames, is_spool_file, open_listed }
 import ./positions { Positions, TooManyFiles, position_name }
+import ./problems { Problems }
 import ./removal
 import ./report { Tallies }
 import ./set_aside { NoRoom, SetAsideFolder }
 
 // A folder is looked at again if a file had left its name by its turn. A tenant can keep that up
-// forever, so a pass ends after this many such looks.
+// forever, so it stops after this many such looks.
 const max_missed_looks = 3
 
 // Each of these has a subfolder for each tenant.
@@ -41,9 +42,8 @@ pub type Shipment {
   // Each file whose next line didn't fit in the set-aside folder. Measuring a line can take long,
   // so that's only done again if the file changes or there's more room.
   waiting: Map<Text, WaitingFile> = Map(),
-  // What has gone wrong in this pass and in the last, so that a lasting problem is logged once.
-  problems: Set<Text> = Set(),
-  earlier_problems: Set<Text> = Set(),
+  problems: Problems,
+  has_logged_wait: Bool = false,  // for room under `max_files`, and that wait hasn't ended
 }
 
 pub fn Shipment.new(tenant: Tenant, collector: Collector, folders: Folders) -> Shipment {
@@ -53,29 +53,30 @@ pub fn Shipment.new(tenant: Tenant, collector: Collector, folders: Folders) -> S
     spool: folders.spool,
     positions: Positions.new(folders.positions_of(tenant), tenant.quota.max_files),
     aside: SetAsideFolder.new(folders.set_aside_of(tenant), tenant.quota.max_set_aside_bytes),
+    problems: Problems.new(tenant.name),
   }
 }
 
-// Makes a pass over the folder, and returns true if all that it found was dealt with.
+// Looks at the folder, and again if a file was missed or a removal has made room for one that
+// waits. Returns true if all that it found was dealt with.
 pub fn Shipment.ship_new_lines(edit self) -> Bool {
-  @earlier_problems = replace(edit @problems, Set())
+  @problems.start_afresh()
   @aside.forget_count()  // The operator may have cleared it.
-  var is_done = false, missed_looks = 0
-  loop {
-    look = @ship_listed_files() catch e {
-      if e is io.Error(error) { @note_problem(error) }
+  var look = Look {}, is_done = false, missed_looks = 0
+  while not is_done {
+    look = Look {}
+    @take_look(edit look) catch e {
+      if e is io.Error(error) { @problems.note_error(error) }
       break
     }
 
-    if not (look.is_file_waiting and look.has_removed) {
-      if look.has_missed { missed_looks += 1 }
-      is_done = not look.has_missed or missed_looks == max_missed_looks
-      if is_done { break }
-    }
-
-    // A wait for room may be over. If it isn't, the next look finds that, and doesn't log it again.
-    if @problems.swap_remove("max_files") { _ = @earlier_problems.add("max_files") }
+    if look.is_file_waiting and look.has_removed { continue }
+    if look.has_missed { missed_looks += 1 }
+    is_done = not look.has_missed or missed_looks == max_missed_looks
   }
+
+  // A wait for room is over unless the last look found it.
+  @has_logged_wait = look.is_file_waiting
 
   // A file with two names counts once.
   unfinished = @finished.filter_map((_, file) => if file.has_unfinished_line {
@@ -85,41 +86,19 @@ pub fn Shipment.ship_new_lines(edit self) -> Bool {
   })
 
   Tallies.set_unfinished(@tenant.id, Set.of(unfinished).size)
-  is_done and @problems.is_empty()
+  is_done and not look.is_file_waiting and @problems.is_empty()
 }
 
-fn Shipment.note_problem(edit self, error: io.Error) {
-  // Stopping makes file calls fail, which isn't worth reporting.
-  if tasks.is_canceled() { return }
-  @log_once("{error}", "{error}")
-}
-
-fn Shipment.note_failed_removal(edit self, name: Str, error: io.Error) {
-  @log_once("{error}", "can't remove {name}: {error}")
-}
-
-fn Shipment.note_line_waits(edit self, name: Str) {
-  @log_once(
-    "max_set_aside_bytes",
-    "a line of {name} waits to be set aside, since it doesn't fit in max_set_aside_bytes ({@aside.limit})",
+fn Shipment.note_file_waits(edit self, name: Str, edit look: Look) {
+  look.is_file_waiting = true
+  if replace(edit @has_logged_wait, true) { return }
+  Log.line(
+    "{@tenant.name}: {name} and any other new files wait, since max_files ({@positions.limit}) has been reached"
   )
-}
-
-fn Shipment.note_file_waits(edit self, name: Str) {
-  @log_once(
-    "max_files",
-    "{name} and any other new files wait, since max_files ({@positions.limit}) has been reached",
-  )
-}
-
-fn Shipment.log_once(edit self, problem: Str, message: LogLine) {
-  if @problems.add(problem) and not @earlier_problems.has(problem) {
-    Log.line("{@tenant.name}: {message}")
-  }
 }
 
 // Gives each listed file its turn, whatever happens to the others meanwhile.
-fn Shipment.ship_listed_files(edit self) -> Look {
+fn Shipment.take_look(edit self, edit look: Look) {
   // No file is hidden for its removal by a name that this tenant skips.
   claim before removal.hide(_, name) { not (old @tenant).skips(name) }
 
@@ -128,7 +107,7 @@ fn Shipment.ship_listed_files(edit self) -> Look {
   var entries = @list_and_update_positions(folder)
   if @resume_removals(entries) { entries = @list_and_update_positions(folder) }
 
-  var changed = List<Entry>(), look = Look {}
+  var changed = List<Entry>()
   for entry in entries {
     if not tasks.yield_now() { fail Canceled {} }
     if @remove_if_due(entry) {
@@ -149,8 +128,6 @@ fn Shipment.ship_listed_files(edit self) -> Look {
     // A rotated log has to stay ahead of its successor.
     for renamed in renames.take_found(folder) { _ = @take_turn(folder, renamed, edit look) }
   }
-
-  look
 }
 
 // Returns false if the name no longer leads to the file that was listed.
@@ -160,14 +137,11 @@ fn Shipment.take_turn(edit self, folder: io.Folder, entry: Entry, edit look: Loo
 
   was_found = @ship_file(folder, entry) catch e {
     match e {
-      TooManyFiles(_) => {
-        look.is_file_waiting = true
-        @note_file_waits(entry.name)
-      }
-      NoRoom(_) => @note_line_waits(entry.name)
+      TooManyFiles(_) => @note_file_waits(entry.name, edit look)
+      NoRoom(_) => @problems.note_line_waits(entry.name, @aside.limit)
       io.Error(error) => {
         if tasks.is_canceled() { fail Canceled {} }
-        @note_problem(error)
+        @problems.note_error(error)
       }
       else => fail e
     }
@@ -210,7 +184,7 @@ fn Shipment.remove_if_due(edit self, entry: Entry) -> Bool {
   }
 
   @remove(entry.name, rule) catch io.Error(error) {
-    @note_failed_removal(entry.name, error)
+    @problems.note_failed_removal(entry.name, error)
     false
   }
 }
@@ -242,7 +216,7 @@ fn Shipment.resume_removals(edit self, entries: [Entry]) -> Bool {
     tasks.uncanceled(forever, () => {
       _ = @finish_removal(@open_to_edit(), name)
     }) catch io.Error(error) {
-      if not @tenant.skips(name) { @note_failed_removal(name, error) }
+      if not @tenant.skips(name) { @problems.note_failed_removal(name, error) }
       continue
     }
 
@@ -354,7 +328,7 @@ fn Shipment.check_left_alone(edit self, folder: io.Folder, entry: Entry) {
 // A removal that a kill cut short has to last, before its file's position can give way.
 fn Shipment.make_removals_last(edit self, folder: io.Folder) {
   if @tenant.remove_shipped is none { return }
-  without_blocking(() => folder.sync()) catch io.Error(error) { @note_problem(error) }
+  without_blocking(() => folder.sync()) catch io.Error(error) { @problems.note_error(error) }
 }
 
 // A new file that has got a removed one's inode seems to hold its position until its turn. That
@@ -426,7 +400,7 @@ fn Shipment.end_turn(edit self, folder: io.Folder, edit place: Cursor, stat: io.
   if prepare_to_give_up(place.file, @positions.path_of(name)) { @free_room(folder, stat) }
 }
 
-// Ships up to the size in the listing. Later lines wait for the next pass, since another file may
+// Ships up to the size in the listing. Later lines wait for the next look, since another file may
 // have got some before them, and so that a file that keeps growing doesn't hold up the others.
 fn Shipment.ship_up_to(edit self, edit place: Cursor, entry: Entry) {
   // It reads on until it has reached that size or no more lines are complete, and no longer. It

@@ -1,4 +1,4 @@
-// These tests make one tenant's passes by hand, so that they can choose what each one finds.
+// These tests have one tenant look at its folder by hand, so that they can choose what it finds.
 import file_details
 import system { FakeDisk, FakeLog }
 import unix
@@ -99,7 +99,7 @@ fn list_now() {
   for file in found { FileInfo.stat.answer_next(:ok(file)) }
 }
 
-test "a file that's renamed after it was listed is shipped in the same pass, and in its turn" {
+test "a file that's renamed after it was listed is shipped at once, and in its turn" {
   append("log", "one\n")
   Fs.time += 1_000_000_000
   append("other", "two\n")
@@ -291,8 +291,8 @@ fn ModelFile.path(self) -> Path {
   if @away_for is none { "spool/acme/{name}" } else { "away/{name}" }
 }
 
-// Returns what one pass should send. The files are in the order they were last written.
-fn model_pass(edit files: List<ModelFile>, max_files: Int, skipping: Skipping) -> Text {
+// Returns what one look should send. The files are in the order they were last written.
+fn model_look(edit files: List<ModelFile>, max_files: Int, skipping: Skipping) -> Text {
   for edit file in files {
     if file.away_for is some(time) and time > 24h { file.sent = 0 }
   }
@@ -374,7 +374,7 @@ test "a begun file is finished under any name, and only sent again if it's rewri
 
     sent_before = posted().size
     _ = shipment.ship_new_lines()
-    expect posted()[sent_before..].join("") == model_pass(edit files, max_files, skipping)
+    expect posted()[sent_before..].join("") == model_look(edit files, max_files, skipping)
     expect io.list_names("state/acme/positions").size == files.count(file => file.sent > 0)
 
     _ = tasks.sleep(pause)
@@ -438,8 +438,8 @@ test "a file that can't be removed once it's hidden is put back, and keeps its p
   expect posted() == ["one\n"]
 }
 
-// Makes a pass while a service takes a step every 2 ms. That's how long this disk takes to list a
-// folder, so it stands for a large one. The pass mustn't wait for the service to stop.
+// Ships while a service takes a step every 2 ms. That's how long this disk takes to list a
+// folder, so it stands for a large one. Shipping mustn't wait for the service to stop.
 fn ship_during(edit shipment: Shipment, step: concurrent fn(Int) fails io.Error) -> Bool {
   _ = tasks.sleep(1s)  // This fills the buckets.
   tasks.cancel_when(
@@ -450,7 +450,7 @@ fn ship_during(edit shipment: Shipment, step: concurrent fn(Int) fails io.Error)
         tasks.uncanceled(forever, () => step(number)) catch e { panic("{e}") }
       }
 
-      panic("the pass should have ended")
+      panic("the looks should have ended")
     },
   )
 }
@@ -523,7 +523,7 @@ fn change_job_file(step: ChangeDuringLook) {
   }
 }
 
-test "however other files keep coming and going, a pass ends, and ships a log that stays" (
+test "however other files keep coming and going, the looks end, and ship a log that stays" (
   routine: [[ChangeDuringLook; 3]; 2],
   has_restarted: Bool,
 ) {
@@ -716,4 +716,16 @@ test "a missing file's position doesn't give way for one that a file with its in
   io.remove("spool/acme/new")
   io.rename("away", "spool/acme/away")
   expect shipment.ship_new_lines() and posted() == ["away\n", "removed\n", "new\n"]
+}
+
+test "a wait for max_files is logged again if it ends and comes back" with Log = FakeLog.new() {
+  var shipment = new_shipment(Quota { ..ample, max_files: 1 })
+  append("0", "line\n")
+  for wait in 1..=2 {
+    expect shipment.ship_new_lines()
+    append("{wait}", "line\n")
+    for _ in 0..3 { expect not shipment.ship_new_lines() }
+    expect Log.lines.size == wait
+    io.remove("spool/acme/{wait - 1}")
+  }
 }

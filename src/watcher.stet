@@ -12,11 +12,11 @@ const settle_time = 200ms
 // A folder is looked at this often even if no change is reported, as none is on a network disk.
 const recheck_time = 10s
 
-// Calls `look` now and after each change to the tenant's folder, until the task is canceled.
-pub fn on_each_change(tenant: Str, look: fn()) {
+// Calls `ship` now and after each change to the tenant's folder, until the task is canceled.
+pub fn on_each_change(tenant: Str, ship: fn()) {
   while not tasks.is_canceled() {
     changed.derive_from_text(tenant).watch(changes => {
-      look()
+      ship()
       _ = changes.wait(recheck_time)
     })
 
