@@ -73,15 +73,8 @@ pub data Tenant {
   skip_names: Patterns? = none,
 }
 
-// Whether this name matches the tenant's `skip_names`.
-pub fn Tenant.skips(self, name: Str) -> Bool {
+pub fn Tenant.matches_skip_names(self, name: Str) -> Bool {
   @skip_names is some(patterns) and patterns.any(pattern => matches(pattern, name))
-}
-
-// Whether a file is left alone. If it's to carry on from where it had got to, it also goes by the
-// name that it was begun under, so that rotation can't strand it.
-pub fn Tenant.skips_file(self, name: Str, begun_as: Str?) -> Bool {
-  @skips(name) and @skips(begun_as else name)
 }
 
 // How much may be kept for one tenant in the state folder.

@@ -141,8 +141,8 @@ fn with_acme_skipping(patterns: Str) -> Text {
 test "a tenant skips the whole names that match any of its own patterns" {
   [acme, bolt] = parse(with_acme_skipping(`["*.gz", "a?"]`)).tenant_list() else panic("two tenants")
   name = each("log.1.gz", "a?")
-  expect acme.skips(name) and not bolt.skips(name)
-  expect not acme.skips(each("OLD.GZ", "x.gz.log", "gz", "ab"))
+  expect acme.matches_skip_names(name) and not bolt.matches_skip_names(name)
+  expect not acme.matches_skip_names(each("OLD.GZ", "x.gz.log", "gz", "ab"))
 }
 
 test "any other skip_names is refused, and the field is named" {

@@ -3,6 +3,7 @@ import file_details
 import io
 import system { FileTime }
 import ./canceling { without_blocking }
+import ./skipping
 
 // A disk's clock may stand still for this long.
 const longest_tick = 2s
@@ -14,6 +15,8 @@ pub data Entry {
   // that was so recent that another change could get the same time.
   changed: FileTime?,
 }
+
+pub fn Entry.is_file(self) -> Bool { @stat.kind is :file }
 
 // Whether what was found in a file when it was listed earlier is sure to be there still.
 pub fn Entry.is_unchanged_since(self, earlier: Entry) -> Bool {
@@ -35,10 +38,6 @@ pub fn list(folder: io.Folder) -> List<Entry> {
 
     Entry { name, stat, changed: if is_recent { none } else { found.changed } }
   })
-}
-
-pub fn is_spool_file(entry: Entry) -> Bool {
-  entry.stat.kind is :file and not entry.name.starts_with(".")
 }
 
 // Returns none if the name no longer leads to the file that was listed.
@@ -69,7 +68,8 @@ pub fn Renames.take_found(edit self, folder: io.Folder) -> List<Entry> {
   start = Clock.monotonic()
   may_list = start >= @next_listing
   if may_list {
-    entries = without_blocking(() => list(folder)).filter(is_spool_file)
+    entries = without_blocking(() => list(folder))
+      .filter(entry => entry.is_file() and not skipping.is_hidden(entry.name))
     @by_inode = Map.of(entries, entry => (entry.stat.inode, entry))
     @next_listing = start + (Clock.monotonic() - start) * 5
   }

@@ -104,7 +104,7 @@ pub fn finish(folder: io.Folder, name: Str, tenant: Tenant, positions: Positions
   }
 
   // A skipped file isn't removed, whatever the rule says.
-  claim if tenant.skips(name) { io.Folder.remove never called }
+  claim if tenant.matches_skip_names(name) { io.Folder.remove never called }
 
   claim if succeeds { (result is not none) == (io.Folder.remove returned _) }
 
@@ -121,7 +121,7 @@ pub fn finish(folder: io.Folder, name: Str, tenant: Tenant, positions: Positions
 
 fn remove_hidden(folder: io.Folder, name: Str, tenant: Tenant, positions: Positions) -> Removable? {
   // An earlier run may have hidden it, before its name was to be skipped.
-  if tenant.skips(name) { return none }
+  if tenant.matches_skip_names(name) { return none }
 
   hidden = hidden_name(name)
   file = try check(folder, hidden, name, try tenant.remove_shipped, positions)
@@ -164,7 +164,7 @@ fn put_back(folder: io.Folder, name: Str, tenant: Tenant) {
 // A new name mustn't keep a file's lines from being shipped, or expose a skipped file.
 fn spare_name(name: Str, number: Int, tenant: Tenant) -> Text? {
   for spare in [fitted("", name, ".kept-{number}"), fitted("kept-{number}.", name, "")] {
-    if tenant.skips(spare) == tenant.skips(name) { return spare }
+    if tenant.matches_skip_names(spare) == tenant.matches_skip_names(name) { return spare }
   }
 
   none

@@ -7,12 +7,13 @@ import ./canceling { Canceled, without_blocking }
 import ./config { RemovalRule, Tenant }
 import ./cursor { Cursor, are_next, may_come_next }
 import ./delivery { Collector, Refused }
-import ./listing { Entry, Renames, is_spool_file, open_listed }
+import ./listing { Entry, Renames, open_listed }
 import ./positions { Positions, TooManyFiles, position_name }
 import ./problems { Problems }
 import ./removal
 import ./report { Tallies }
 import ./set_aside { NoRoom, SetAsideFolder }
+import ./skipping
 
 // A folder is looked at again if a file had left its name by its turn. A tenant can keep that up
 // forever, so it stops after this many such looks.
@@ -100,7 +101,7 @@ fn Shipment.note_file_waits(edit self, name: Str, edit look: Look) {
 // Gives each listed file its turn, whatever happens to the others meanwhile.
 fn Shipment.take_look(edit self, edit look: Look) {
   // No file is hidden for its removal by a name that this tenant skips.
-  claim before removal.hide(_, name) { not (old @tenant).skips(name) }
+  claim before removal.hide(_, name) { not (old @tenant).matches_skip_names(name) }
 
   // Tenants can write here, so it's opened in a way that follows none of their links.
   folder = without_blocking(() => io.Folder.open_to_read(@spool).subfolder(@tenant.name))
@@ -155,16 +156,12 @@ fn Shipment.take_turn(edit self, folder: io.Folder, entry: Entry, edit look: Loo
 
 // A file with a hidden or skipped name only has a turn if there's a position with its inode.
 fn Shipment.needs_turn(self, entry: Entry) -> Bool {
-  if entry.stat.kind is not :file or @is_finished(entry) { return false }
+  if not entry.is_file() or @is_finished(entry) { return false }
 
   // A file that's stuck halfway through its removal may have a marked position, which it still
   // needs.
   if removal.name_before_hiding(entry.name) is not none { return false }
-  @has_shippable_name(entry) or @positions.has(position_name(entry.stat))
-}
-
-fn Shipment.has_shippable_name(self, entry: Entry) -> Bool {
-  is_spool_file(entry) and not @tenant.skips(entry.name)
+  skipping.kind_of(entry.name, @tenant) is :ordinary or @positions.has(position_name(entry.stat))
 }
 
 fn Shipment.is_finished(self, entry: Entry) -> Bool {
@@ -178,7 +175,7 @@ fn Shipment.needs_new_position(self, stat: io.Stat) -> Bool {
 // Returns true if it removed the file.
 fn Shipment.remove_if_due(edit self, entry: Entry) -> Bool {
   rule = @tenant.remove_shipped else return false
-  if not @has_shippable_name(entry) { return false }
+  if not entry.is_file() or skipping.kind_of(entry.name, @tenant) is not :ordinary { return false }
   if not @may_be_shipped(entry) or not rule.covers(entry.name, entry.stat.modified, Clock.now()) {
     return false
   }
@@ -216,7 +213,7 @@ fn Shipment.resume_removals(edit self, entries: [Entry]) -> Bool {
     tasks.uncanceled(forever, () => {
       _ = @finish_removal(@open_to_edit(), name)
     }) catch io.Error(error) {
-      if not @tenant.skips(name) { @problems.note_failed_removal(name, error) }
+      if not @tenant.matches_skip_names(name) { @problems.note_failed_removal(name, error) }
       continue
     }
 
@@ -276,7 +273,7 @@ fn Shipment.list_and_update_positions(edit self, folder: io.Folder) -> List<Entr
 // first, and might give its position away. A new file that only has its inode can wait.
 fn Shipment.find_overlooked(self, folder: io.Folder, absent: Set<Text>) -> List<Entry> {
   without_blocking(() => listing.list(folder)).filter(entry => {
-    entry.stat.kind is :file
+    entry.is_file()
       and absent.has(position_name(entry.stat))
       and @owns_position(folder, entry) != false
   })
@@ -307,16 +304,6 @@ fn Shipment.free_room(edit self, folder: io.Folder, stat: io.Stat) {
   @positions.release(position_name(stat), durable: false)  // The next save makes that last.
 }
 
-// Whether a file is known to be left alone without being opened.
-fn Shipment.leaves_alone(self, entry: Entry) -> Bool {
-  if @has_shippable_name(entry) { return false }
-  not is_spool_file(entry)
-    or @tenant.skips_file(
-      entry.name,
-      positions.saved_name(@positions.path_of(position_name(entry.stat))),
-    )
-}
-
 // A file that's left alone keeps its position, but not a removed one's whose inode it has got.
 fn Shipment.check_left_alone(edit self, folder: io.Folder, entry: Entry) {
   if not @positions.has(position_name(entry.stat)) { return }
@@ -341,14 +328,17 @@ fn Shipment.release_reused_inodes(edit self, folder: io.Folder, changed: [Entry]
     if not @positions.has(position_name(entry.stat)) { continue }
 
     // A log with lines will use that position anyway, and opening them all would slow a restart.
-    if not is_short and entry.stat.size > 0 and @has_shippable_name(entry) { continue }
+    if not is_short and entry.stat.size > 0 and skipping.kind_of(entry.name, @tenant) is :ordinary {
+      continue
+    }
+
     if @owns_position(folder, entry) == false { @free_room(folder, entry.stat) }
   }
 }
 
 // A link or a subfolder may have got a removed file's inode, and mustn't hold on to its position.
 fn position_names(entries: [Entry]) -> Set<Text> {
-  Set.of(entries.filter_map(entry => if entry.stat.kind is :file {
+  Set.of(entries.filter_map(entry => if entry.is_file() {
     position_name(entry.stat)
   } else {
     none
@@ -363,12 +353,13 @@ fn turn_order(entry: Entry) -> (FileTime, Text) { (entry.stat.modified, "{entry.
 fn Shipment.ship_file(edit self, folder: io.Folder, entry: Entry) -> Bool {
   claim before Shipment.ship_up_to(_, _, listed) { listed == entry }
 
-  if @leaves_alone(entry) {
+  stat = entry.stat
+  saved_at = @positions.path_of(position_name(stat))
+  if skipping.is_left_alone_unopened(entry.name, saved_at, @tenant) {
     @check_left_alone(folder, entry)
     return true
   }
 
-  stat = entry.stat
   if stat.size > 0 and not @positions.has_room_for(position_name(stat)) { fail TooManyFiles {} }
   if @waiting.get(entry.name) is some(earlier) and entry.is_unchanged_since(earlier.entry) {
     if @aside.room() <= earlier.room { fail NoRoom {} }
@@ -376,7 +367,7 @@ fn Shipment.ship_file(edit self, folder: io.Folder, entry: Entry) -> Bool {
 
   _ = @waiting.swap_remove(entry.name)
   file = open_listed(folder, entry) else return false
-  var place = Cursor.open(file, entry.name, @positions.path_of(position_name(stat)))
+  var place = Cursor.open(file, entry.name, saved_at)
   @ship_up_to(edit place, entry) catch e {
     @end_turn(folder, edit place, stat)
     if e is NoRoom(_) {
@@ -388,7 +379,7 @@ fn Shipment.ship_file(edit self, folder: io.Folder, entry: Entry) -> Bool {
 
   @end_turn(folder, edit place, stat)
   has_unfinished_line = (place.offset() < stat.size or place.is_inside_line())
-    and not @tenant.skips_file(entry.name, place.begun_as())
+    and not skipping.is_left_alone(entry.name, place.begun_as(), @tenant)
   @finished[entry.name] = FinishedFile { entry, has_unfinished_line }
   true
 }
@@ -403,13 +394,16 @@ fn Shipment.end_turn(edit self, folder: io.Folder, edit place: Cursor, stat: io.
 // Ships up to the size in the listing. Later lines wait for the next look, since another file may
 // have got some before them, and so that a file that keeps growing doesn't hold up the others.
 fn Shipment.ship_up_to(edit self, edit place: Cursor, entry: Entry) {
+  proved require not skipping.is_hidden(entry.name)
+
   // It reads on until it has reached that size or no more lines are complete, and no longer. It
   // only stops for a skipped name if the file wasn't begun, or was begun under one that's skipped
   // too.
   claim if succeeds {
     place.offset() >= entry.stat.size
       or (last Cursor.next_pieces returned pieces and pieces.is_empty())
-      or (@tenant.skips(entry.name) and if place.begun_as() is some(name) { @tenant.skips(name) })
+      or (@tenant.matches_skip_names(entry.name)
+        and if place.begun_as() is some(name) { @tenant.matches_skip_names(name) })
   }
 
   claim before Cursor.next_pieces(reader, _, end) {
@@ -418,8 +412,8 @@ fn Shipment.ship_up_to(edit self, edit place: Cursor, entry: Entry) {
 
   // Nothing goes under a skipped name, unless the file was begun under one that isn't.
   claim before Shipment.ship_pieces(_, reader, _, _) {
-    if (old @tenant).skips(entry.name) {
-      reader.begun_as() is some(name) and not (old @tenant).skips(name)
+    if (old @tenant).matches_skip_names(entry.name) {
+      reader.begun_as() is some(name) and not (old @tenant).matches_skip_names(name)
     }
   }
 
@@ -435,7 +429,7 @@ fn Shipment.ship_up_to(edit self, edit place: Cursor, entry: Entry) {
     if pieces.is_empty() { return }
 
     // This comes after each read, which may find that the file has to begin again.
-    if @tenant.skips_file(entry.name, place.begun_as()) { return }
+    if skipping.is_left_alone(entry.name, place.begun_as(), @tenant) { return }
 
     // A read ends with any unconfirmed batch, so that's one piece unless it has too many lines.
     if was_over_byte_limit or (place.unconfirmed_size() is not none and pieces.size > 1) {

@@ -5,20 +5,22 @@ import io
 import system
 import ./buckets { Lines }
 import ./config { Config, Tenant }
-import ./listing { Entry, is_spool_file }
-import ./positions { Progress, SavedPositions, position_name, saved_name, saved_progress }
+import ./listing { Entry }
+import ./positions { Progress, SavedPositions, position_name, saved_progress }
 import ./removal { own_name }
 import ./report
 import ./shipment { Folders }
+import ./skipping
 
 // A folder is listed again if its names change while it's being read. A tenant can keep that up
 // forever, so a file that's still moving after this many listings is left out.
 const max_listings = 3
 
-type State = skipped | removable | shipped | unfinished | waiting
+type State = removable | shipped | unfinished | waiting
 data Backlog { progress: Progress, lines: Int }
 data Measured { entry: Entry, backlog: Backlog? }  // A skipped file has no backlog.
-data SpoolFile { name: Text, backlog: Backlog?, state: State }
+type Finding = skipped | counted(Backlog, State)
+data SpoolFile { name: Text, finding: Finding }
 
 fn Backlog.bytes(self) -> Int { @progress.stat.size - @progress.offset }
 
@@ -33,7 +35,8 @@ const tenant_headings: List<Text> = [
 pub fn StatusReader.tenant_table(edit self, limits: Config) -> Text {
   var rows: List<List<Text>> = [tenant_headings]
   for tenant in limits.tenant_list() {
-    files = @spool_files(tenant).filter_map(file => file.backlog)
+    files = @spool_files(tenant)
+      .filter_map(file => if file.finding is :counted(backlog, _) { backlog } else { none })
 
     // A file with two names is only shipped once.
     backlogs = Map.of(files, file => (file.progress.stat.inode, file)).values()
@@ -68,12 +71,11 @@ pub fn StatusReader.file_table(edit self, limits: Config) -> Text {
   var rows: List<List<Text>> = [file_headings]
   for tenant in limits.tenant_list() {
     for file in @spool_files(tenant).sorted_by(file => system.raw_name_bytes(file.name)) {
-      rows.push([
-        "{tenant.name}/{file.name}",
-        "{file.backlog?.lines else 0}",
-        "{file.backlog?.bytes() else 0}",
-        file.state.name,
-      ])
+      name = "{tenant.name}/{file.name}"
+      rows.push(match file.finding {
+        :skipped => [name, "0", "0", "skipped"]
+        :counted(backlog, state) => [name, "{backlog.lines}", "{backlog.bytes()}", state.name]
+      })
     }
   }
 
@@ -104,16 +106,17 @@ fn StatusReader.spool_files(edit self, tenant: Tenant) -> List<SpoolFile> {
 
 spec fn skips_only_matches(measured: Map<Text, Measured>, tenant: Tenant) -> Bool {
   every name, file in measured {
-    if file.backlog is none { tenant.skips(removal.name_before_hiding(name) else name) }
+    if file.backlog is none {
+      tenant.matches_skip_names(removal.name_before_hiding(name) else name)
+    }
   }
 }
 
 fn StatusReader.measure_folder(edit self, tenant: Tenant) -> List<SpoolFile> {
-  // Only names that this tenant skips are shown as skipped, and just those have nothing counted.
+  // Only names that this tenant skips are shown as skipped, with nothing counted.
   claim if succeeds {
     every file in result {
-      (file.state is :skipped) == (file.backlog is none)
-        and if file.state is :skipped { tenant.skips(file.name) }
+      if file.finding is :skipped { tenant.matches_skip_names(file.name) }
     }
   }
 
@@ -124,7 +127,7 @@ fn StatusReader.measure_folder(edit self, tenant: Tenant) -> List<SpoolFile> {
     invariant skips_only_matches(measured, tenant)
 
     listed = listing.list(folder)
-    entries = listed.filter(entry => is_spool_file(Entry { ..entry, name: own_name(entry) }))
+    entries = listed.filter(entry => entry.is_file() and not skipping.is_hidden(own_name(entry)))
     var has_moved = false
     for entry in entries {
       if measured.get(entry.name) is some(earlier) and entry.is_unchanged_since(earlier.entry) {
@@ -149,13 +152,13 @@ fn StatusReader.measure_folder(edit self, tenant: Tenant) -> List<SpoolFile> {
   entries.filter_map(entry => {
     name = own_name(entry)
     file = try measured.get(entry.name)
-    backlog = file.backlog else return SpoolFile { name, backlog: none, state: :skipped }
+    backlog = file.backlog else return SpoolFile { name, finding: :skipped }
     state = state_of(folder, entry, backlog, tenant) catch e {
       @note_problem(tenant, e)
       return none
     }
 
-    SpoolFile { name, backlog, state }
+    SpoolFile { name, finding: :counted(backlog, state) }
   })
 }
 
@@ -166,10 +169,10 @@ fn state_of(folder: io.Folder, entry: Entry, backlog: Backlog, tenant: Tenant) -
         and not backlog.progress.is_inside_line)
   }
 
-  claim if succeeds and result is :removable { not tenant.skips(own_name(entry)) }
+  claim if succeeds and result is :removable { not tenant.matches_skip_names(own_name(entry)) }
 
   if tenant.remove_shipped is some(rule)
-      and not tenant.skips(own_name(entry))
+      and skipping.kind_of(own_name(entry), tenant) is :ordinary
       and removal.is_removable(folder, entry.name, own_name(entry), backlog.progress, rule) {
     return :removable
   }
@@ -180,27 +183,29 @@ fn state_of(folder: io.Folder, entry: Entry, backlog: Backlog, tenant: Tenant) -
 
 // Returns none if the name no longer leads to the file that was listed.
 fn measure(folder: io.Folder, entry: Entry, saved: SavedPositions, tenant: Tenant) -> Measured? {
+  proved require not skipping.is_hidden(own_name(entry))
+
   // A file is only skipped if its name matches, and one that matches is only counted if its saved
   // progress was begun under a name that doesn't.
   claim if succeeds and result is some(file) {
     if file.backlog is some(backlog) {
-      if tenant.skips(own_name(entry)) {
-        backlog.progress.begun_as is some(name) and not tenant.skips(name)
+      if tenant.matches_skip_names(own_name(entry)) {
+        backlog.progress.begun_as is some(name) and not tenant.matches_skip_names(name)
       }
     } else {
-      tenant.skips(own_name(entry))
+      tenant.matches_skip_names(own_name(entry))
     }
   }
 
   name = own_name(entry)
   saved_at = saved.path_of(position_name(entry.stat))
   skipped = Measured { entry, backlog: none }
-  if tenant.skips(name) and tenant.skips_file(name, saved_name(saved_at)) { return skipped }
+  if skipping.is_left_alone_unopened(name, saved_at, tenant) { return skipped }
 
   file = folder.open(entry.name) catch io.Error { reason: :missing, .. } { return none }
   progress = saved_progress(file, saved_at)
   if not progress.stat.is_same_file(entry.stat) { return none }
-  if tenant.skips_file(name, progress.begun_as) { return skipped }
+  if skipping.is_left_alone(name, progress.begun_as, tenant) { return skipped }
 
   var lines = 0
   if progress.offset < progress.stat.size {
