@@ -7,6 +7,7 @@ import ./canceling { Canceled, without_blocking }
 import ./config { RemovalRule, Tenant }
 import ./cursor { Cursor, are_next, may_come_next }
 import ./delivery { Collector, Refused }
+import ./ledger { Ledger, position_names }
 import ./listing { Entry, Renames, open_listed }
 import ./positions { Positions, TooManyFiles, position_name }
 import ./problems { Problems }
@@ -28,22 +29,12 @@ pub fn Folders.set_aside_of(self, tenant: Tenant) -> Path { "{@state}/{tenant.na
 // What has happened in one look at the folder.
 data Look { has_removed: Bool = false, has_missed: Bool = false, is_file_waiting: Bool = false }
 
-data FinishedFile { entry: Entry, has_unfinished_line: Bool }
-data WaitingFile { entry: Entry, room: Int }
-
 pub type Shipment {
   tenant: Tenant,
   collector: Collector,
   spool: Path,
-  positions: Positions,
   aside: SetAsideFolder,
-  // Each file that has been read to its end or left alone, by name, so that it's only opened again
-  // if it changes.
-  finished: Map<Text, FinishedFile> = Map(),
-  // Each file whose next line didn't fit in the set-aside folder. Measuring a line can take long,
-  // so that's only done again if the file changes or there's more room.
-  waiting: Map<Text, WaitingFile> = Map(),
-  problems: Problems,
+  ledger: Ledger,
   has_logged_wait: Bool = false,  // for room under `max_files`, and that wait hasn't ended
 }
 
@@ -52,22 +43,24 @@ pub fn Shipment.new(tenant: Tenant, collector: Collector, folders: Folders) -> S
     tenant,
     collector,
     spool: folders.spool,
-    positions: Positions.new(folders.positions_of(tenant), tenant.quota.max_files),
     aside: SetAsideFolder.new(folders.set_aside_of(tenant), tenant.quota.max_set_aside_bytes),
-    problems: Problems.new(tenant.name),
+    ledger: Ledger.new(
+      Positions.new(folders.positions_of(tenant), tenant.quota.max_files),
+      Problems.new(tenant.name),
+    ),
   }
 }
 
 // Looks at the folder, and again if a file was missed or a removal has made room for one that
 // waits. Returns true if all that it found was dealt with.
 pub fn Shipment.ship_new_lines(edit self) -> Bool {
-  @problems.start_afresh()
+  @ledger.problems.start_afresh()
   @aside.forget_count()  // The operator may have cleared it.
   var look = Look {}, is_done = false, missed_looks = 0
   while not is_done {
     look = Look {}
     @take_look(edit look) catch e {
-      if e is io.Error(error) { @problems.note_error(error) }
+      if e is io.Error(error) { @ledger.problems.note_error(error) }
       break
     }
 
@@ -79,22 +72,15 @@ pub fn Shipment.ship_new_lines(edit self) -> Bool {
   // A wait for room is over unless the last look found it.
   @has_logged_wait = look.is_file_waiting
 
-  // A file with two names counts once.
-  unfinished = @finished.filter_map((_, file) => if file.has_unfinished_line {
-    file.entry.stat.inode
-  } else {
-    none
-  })
-
-  Tallies.set_unfinished(@tenant.id, Set.of(unfinished).size)
-  is_done and not look.is_file_waiting and @problems.is_empty()
+  Tallies.set_unfinished(@tenant.id, @ledger.count_unfinished())
+  is_done and not look.is_file_waiting and @ledger.problems.is_empty()
 }
 
 fn Shipment.note_file_waits(edit self, name: Str, edit look: Look) {
   look.is_file_waiting = true
   if replace(edit @has_logged_wait, true) { return }
   Log.line(
-    "{@tenant.name}: {name} and any other new files wait, since max_files ({@positions.limit}) has been reached"
+    "{@tenant.name}: {name} and any other new files wait, since max_files ({@ledger.positions.limit}) has been reached"
   )
 }
 
@@ -134,15 +120,15 @@ fn Shipment.take_look(edit self, edit look: Look) {
 // Returns false if the name no longer leads to the file that was listed.
 fn Shipment.take_turn(edit self, folder: io.Folder, entry: Entry, edit look: Look) -> Bool {
   // The room that a removal has made belongs to the files that were already waiting.
-  if look.is_file_waiting and @needs_new_position(entry.stat) { return true }
+  if look.is_file_waiting and @ledger.needs_new_position(entry) { return true }
 
   was_found = @ship_file(folder, entry) catch e {
     match e {
       TooManyFiles(_) => @note_file_waits(entry.name, edit look)
-      NoRoom(_) => @problems.note_line_waits(entry.name, @aside.limit)
+      NoRoom(_) => @ledger.problems.note_line_waits(entry.name, @aside.limit)
       io.Error(error) => {
         if tasks.is_canceled() { fail Canceled {} }
-        @problems.note_error(error)
+        @ledger.problems.note_error(error)
       }
       else => fail e
     }
@@ -156,20 +142,12 @@ fn Shipment.take_turn(edit self, folder: io.Folder, entry: Entry, edit look: Loo
 
 // A file with a hidden or skipped name only has a turn if there's a position with its inode.
 fn Shipment.needs_turn(self, entry: Entry) -> Bool {
-  if not entry.is_file() or @is_finished(entry) { return false }
+  if not entry.is_file() or @ledger.outcome_of(entry) is not none { return false }
 
   // A file that's stuck halfway through its removal may have a marked position, which it still
   // needs.
   if removal.name_before_hiding(entry.name) is not none { return false }
-  skipping.kind_of(entry.name, @tenant) is :ordinary or @positions.has(position_name(entry.stat))
-}
-
-fn Shipment.is_finished(self, entry: Entry) -> Bool {
-  @finished.get(entry.name) is some(file) and entry.is_unchanged_since(file.entry)
-}
-
-fn Shipment.needs_new_position(self, stat: io.Stat) -> Bool {
-  stat.size > 0 and not @positions.has(position_name(stat))
+  skipping.kind_of(entry.name, @tenant) is :ordinary or @ledger.has_position(entry)
 }
 
 // Returns true if it removed the file.
@@ -181,20 +159,20 @@ fn Shipment.remove_if_due(edit self, entry: Entry) -> Bool {
   }
 
   @remove(entry.name, rule) catch io.Error(error) {
-    @problems.note_failed_removal(entry.name, error)
+    @ledger.problems.note_failed_removal(entry.name, error)
     false
   }
 }
 
 // Rules out the files that are known not to be shipped, without opening them.
 fn Shipment.may_be_shipped(self, entry: Entry) -> Bool {
-  if @is_finished(entry) { return not @finished[entry.name].has_unfinished_line }
-  not @needs_new_position(entry.stat)
+  if @ledger.outcome_of(entry) is some(outcome) { return outcome is :shipped }
+  not @ledger.needs_new_position(entry)
 }
 
 fn Shipment.remove(edit self, name: Str, rule: RemovalRule) -> Bool {
   folder = @open_to_edit()
-  if without_blocking(() => removal.check(folder, name, name, rule, @positions)) is none {
+  if without_blocking(() => removal.check(folder, name, name, rule, @ledger.positions)) is none {
     return false
   }
 
@@ -213,7 +191,7 @@ fn Shipment.resume_removals(edit self, entries: [Entry]) -> Bool {
     tasks.uncanceled(forever, () => {
       _ = @finish_removal(@open_to_edit(), name)
     }) catch io.Error(error) {
-      if not @tenant.matches_skip_names(name) { @problems.note_failed_removal(name, error) }
+      if not @tenant.matches_skip_names(name) { @ledger.problems.note_failed_removal(name, error) }
       continue
     }
 
@@ -232,16 +210,17 @@ fn Shipment.finish_removal(edit self, folder: io.Folder, name: Str) -> Bool {
     }
   }
 
-  file = without_blocking(() => removal.finish(folder, name, @tenant, @positions)) else return false
+  file = without_blocking(() => removal.finish(folder, name, @tenant, @ledger.positions))
+    else return false
   Log.line("{@tenant.name}: removed {name}, which was shipped")
-  _ = @finished.swap_remove(name)
+  @ledger.forget_outcome(name)
 
   // Without its position, a file would be shipped again under its other name, or if a power cut
   // brought it back.
   without_blocking(() => folder.sync())
   position = position_name(file.stat)
-  if @positions.has(position) and not file.has_other_name {
-    @positions.release(position, durable: true)
+  if @ledger.positions.has(position) and not file.has_other_name {
+    @ledger.positions.release(position, durable: true)
   }
 
   true
@@ -253,19 +232,14 @@ fn Shipment.open_to_edit(self) -> io.Folder {
 
 fn Shipment.list_and_update_positions(edit self, folder: io.Folder) -> List<Entry> {
   var entries = without_blocking(() => listing.list(folder))
-  @positions.list()
-  absent = @positions.absent_from(position_names(entries))
+  @ledger.positions.list()
+  absent = @ledger.positions.absent_from(position_names(entries))
   if not absent.is_empty() {
     entries.append(@find_overlooked(folder, absent))
     @make_removals_last(folder)
   }
 
-  unchanged =
-    Set.of(entries.filter_map(entry => if @is_finished(entry) { entry.name } else { none }))
-  @finished.retain((name, _) => unchanged.has(name))
-  present = position_names(entries)
-  @waiting.retain((_, file) => present.has(position_name(file.entry.stat)))
-  @positions.update(present, Clock.now())
+  @ledger.update(entries)
   entries
 }
 
@@ -282,7 +256,7 @@ fn Shipment.find_overlooked(self, folder: io.Folder, absent: Set<Text>) -> List<
 // Whether the position with this file's inode is its own, or none if that can't be told now.
 fn Shipment.owns_position(self, folder: io.Folder, entry: Entry) -> Bool? {
   file = try (open_listed(folder, entry) catch io.Error(_) { return none })
-  saved_at = @positions.path_of(position_name(entry.stat))
+  saved_at = @ledger.position_path(entry)
   not (prepare_to_give_up(file, saved_at) catch _ { return none })
 }
 
@@ -301,31 +275,31 @@ fn prepare_to_give_up(file: io.File, saved_at: Path) -> Bool {
 // Frees the room that a file seems to hold, though it was never begun.
 fn Shipment.free_room(edit self, folder: io.Folder, stat: io.Stat) {
   @make_removals_last(folder)
-  @positions.release(position_name(stat), durable: false)  // The next save makes that last.
+  @ledger.positions.release(position_name(stat), durable: false)  // The next save makes that last.
 }
 
 // A file that's left alone keeps its position, but not a removed one's whose inode it has got.
 fn Shipment.check_left_alone(edit self, folder: io.Folder, entry: Entry) {
-  if not @positions.has(position_name(entry.stat)) { return }
+  if not @ledger.has_position(entry) { return }
   is_owner = @owns_position(folder, entry) else return
   if not is_owner { @free_room(folder, entry.stat) }
-  @finished[entry.name] = FinishedFile { entry, has_unfinished_line: false }
+  @ledger.settle(entry, :left_alone)
 }
 
 // A removal that a kill cut short has to last, before its file's position can give way.
 fn Shipment.make_removals_last(edit self, folder: io.Folder) {
   if @tenant.remove_shipped is none { return }
-  without_blocking(() => folder.sync()) catch io.Error(error) { @problems.note_error(error) }
+  without_blocking(() => folder.sync()) catch io.Error(error) { @ledger.problems.note_error(error) }
 }
 
 // A new file that has got a removed one's inode seems to hold its position until its turn. That
 // mustn't make an earlier file wait, or take a missing file's position.
 fn Shipment.release_reused_inodes(edit self, folder: io.Folder, changed: [Entry]) {
-  new_files = changed.count(entry => not @positions.has(position_name(entry.stat)))
+  new_files = changed.count(entry => not @ledger.has_position(entry))
   if new_files == 0 { return }
-  is_short = new_files > @positions.room()
+  is_short = new_files > @ledger.positions.room()
   for entry in changed {
-    if not @positions.has(position_name(entry.stat)) { continue }
+    if not @ledger.has_position(entry) { continue }
 
     // A log with lines will use that position anyway, and opening them all would slow a restart.
     if not is_short and entry.stat.size > 0 and skipping.kind_of(entry.name, @tenant) is :ordinary {
@@ -334,15 +308,6 @@ fn Shipment.release_reused_inodes(edit self, folder: io.Folder, changed: [Entry]
 
     if @owns_position(folder, entry) == false { @free_room(folder, entry.stat) }
   }
-}
-
-// A link or a subfolder may have got a removed file's inode, and mustn't hold on to its position.
-fn position_names(entries: [Entry]) -> Set<Text> {
-  Set.of(entries.filter_map(entry => if entry.is_file() {
-    position_name(entry.stat)
-  } else {
-    none
-  }))
 }
 
 // The oldest file goes first, so that a rotated log is finished before its successor begins. They
@@ -354,41 +319,47 @@ fn Shipment.ship_file(edit self, folder: io.Folder, entry: Entry) -> Bool {
   claim before Shipment.ship_up_to(_, _, listed) { listed == entry }
 
   stat = entry.stat
-  saved_at = @positions.path_of(position_name(stat))
+  saved_at = @ledger.position_path(entry)
   if skipping.is_left_alone_unopened(entry.name, saved_at, @tenant) {
     @check_left_alone(folder, entry)
     return true
   }
 
-  if stat.size > 0 and not @positions.has_room_for(position_name(stat)) { fail TooManyFiles {} }
-  if @waiting.get(entry.name) is some(earlier) and entry.is_unchanged_since(earlier.entry) {
-    if @aside.room() <= earlier.room { fail NoRoom {} }
+  if stat.size > 0 and not @ledger.positions.has_room_for(position_name(stat)) {
+    fail TooManyFiles {}
   }
 
-  _ = @waiting.swap_remove(entry.name)
+  if @ledger.too_little_room(entry) is some(room) and @aside.room() <= room { fail NoRoom {} }
+
+  @ledger.forget_too_little_room(entry.name)
   file = open_listed(folder, entry) else return false
   var place = Cursor.open(file, entry.name, saved_at)
   @ship_up_to(edit place, entry) catch e {
     @end_turn(folder, edit place, stat)
-    if e is NoRoom(_) {
-      @waiting[entry.name] = WaitingFile { entry, room: @aside.room() }
-    }
-
+    if e is NoRoom(_) { @ledger.note_too_little_room(entry, @aside.room()) }
     fail e
   }
 
   @end_turn(folder, edit place, stat)
-  has_unfinished_line = (place.offset() < stat.size or place.is_inside_line())
-    and not skipping.is_left_alone(entry.name, place.begun_as(), @tenant)
-  @finished[entry.name] = FinishedFile { entry, has_unfinished_line }
+  @ledger.settle(
+    entry,
+    if skipping.is_left_alone(entry.name, place.begun_as(), @tenant) {
+      :left_alone
+    } else if place.offset() < stat.size or place.is_inside_line() {
+      :unfinished_line
+    } else {
+      :shipped
+    },
+  )
+
   true
 }
 
 fn Shipment.end_turn(edit self, folder: io.Folder, edit place: Cursor, stat: io.Stat) {
   place.close()
   name = position_name(stat)
-  if not @positions.has(name) or place.offset() > 0 { return }
-  if prepare_to_give_up(place.file, @positions.path_of(name)) { @free_room(folder, stat) }
+  if not @ledger.positions.has(name) or place.offset() > 0 { return }
+  if prepare_to_give_up(place.file, @ledger.positions.path_of(name)) { @free_room(folder, stat) }
 }
 
 // Ships up to the size in the listing. Later lines wait for the next look, since another file may
@@ -438,7 +409,7 @@ fn Shipment.ship_up_to(edit self, edit place: Cursor, entry: Entry) {
       )
     }
 
-    @positions.reserve(position_name(entry.stat))
+    @ledger.positions.reserve(position_name(entry.stat))
 
     // After a refusal, the cursor cuts the same lines smaller.
     @ship_pieces(edit place, pieces, entry.name) catch Refused(_) {}
