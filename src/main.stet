@@ -28,7 +28,7 @@ claim never uses cursor.Cursor.note_refusal except [Shipment.ship_piece]
 
 // A spool file is only removed where it's proved to have been checked.
 claim never uses io.Folder.remove except [removal.finish]
-claim never uses removal.finish except [Shipment.finish_removal]
+claim never uses removal.finish except [removal.finish_and_release]
 
 // A bucket only changes in a charge of both.
 claim never uses Buckets.set except [limiter.try_charge]

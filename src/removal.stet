@@ -4,17 +4,22 @@
 import file_details
 import io
 import system
+import tasks
+import ./canceling { without_blocking }
 import ./config { RemovalRule, Tenant }
+import ./ledger { Ledger }
 import ./listing { Entry }
 import ./positions {
   Positions, Progress, lacks_creation_time, mark_for_removal, position_name, saved_progress,
   unmark_for_removal,
 }
+import ./problems { Problems }
+import ./skipping
 
 const hidden_prefix = ".shipper-removing-"
 const max_name_bytes = 255
 
-pub data Removable { stat: io.Stat, has_other_name: Bool }
+data Removable { stat: io.Stat, has_other_name: Bool }
 
 fn hidden_name(name: Str) -> Text { fitted(hidden_prefix, name, "") }
 
@@ -34,6 +39,93 @@ fn fitted(prefix: Str, name: Str, suffix: Str) -> Text {
   "{prefix}{kept}{suffix}"
 }
 
+// Returns true if it removed the file. A failure is noted in the ledger.
+pub fn remove_if_due(spool: Path, entry: Entry, tenant: Tenant, edit ledger: Ledger) -> Bool {
+  rule = tenant.remove_shipped else return false
+  if not entry.is_file() or skipping.kind_of(entry.name, tenant) is not :ordinary { return false }
+  if not may_be_shipped(entry, ledger)
+      or not rule.covers(entry.name, entry.stat.modified, Clock.now()) {
+    return false
+  }
+
+  remove(spool, entry.name, rule, tenant, edit ledger) catch io.Error(error) {
+    ledger.problems.note_failed_removal(entry.name, error)
+    false
+  }
+}
+
+// Rules out the files that are known not to be shipped, without opening them.
+fn may_be_shipped(entry: Entry, ledger: Ledger) -> Bool {
+  if ledger.outcome_of(entry) is some(outcome) { return outcome is :shipped }
+  not ledger.needs_new_position(entry)
+}
+
+fn remove(spool: Path, name: Str, rule: RemovalRule, tenant: Tenant, edit ledger: Ledger) -> Bool {
+  folder = open_to_edit(spool, tenant)
+  if without_blocking(() => check(folder, name, name, rule, ledger.positions)) is none {
+    return false
+  }
+
+  // A signal mustn't leave the file hidden, or its position behind.
+  tasks.uncanceled(forever, () => {
+    without_blocking(() => hide(folder, name))
+      and finish_and_release(folder, name, tenant, edit ledger)
+  })
+}
+
+// Deals with the files that a crash or a failure left hidden. Returns true if that changed the
+// folder.
+pub fn resume(spool: Path, entries: [Entry], tenant: Tenant, edit ledger: Ledger) -> Bool {
+  var has_changed = false
+  for entry in entries {
+    name = name_before_hiding(entry.name) else continue
+    tasks.uncanceled(forever, () => {
+      _ = finish_and_release(open_to_edit(spool, tenant), name, tenant, edit ledger)
+    }) catch io.Error(error) {
+      if not tenant.matches_skip_names(name) { ledger.problems.note_failed_removal(name, error) }
+      continue
+    }
+
+    has_changed = true
+  }
+
+  has_changed
+}
+
+// Removes a hidden file and gives up its position. Returns false if the file was put back.
+fn finish_and_release(folder: io.Folder, name: Str, tenant: Tenant, edit ledger: Ledger) -> Bool {
+  // A position is only given up once its file's last name is gone, and the folder has been synced.
+  claim before Positions.release(_, released, _) {
+    io.Folder.sync returned _ and any finish(_, _, _, _) returned removed {
+      removed is some(file) and released == position_name(file.stat) and not file.has_other_name
+    }
+  }
+
+  file = without_blocking(() => finish(folder, name, tenant, ledger.positions)) else return false
+  Log.line("{tenant.name}: removed {name}, which was shipped")
+  ledger.forget_outcome(name)
+
+  // Without its position, a file would be shipped again under its other name, or if a power cut
+  // brought it back.
+  without_blocking(() => folder.sync())
+  position = position_name(file.stat)
+  if ledger.positions.has(position) and not file.has_other_name {
+    ledger.positions.release(position, durable: true)
+  }
+
+  true
+}
+
+// A removal that a kill cut short has to last, before its file's position can give way.
+pub fn make_durable(folder: io.Folder, tenant: Tenant, edit problems: Problems) {
+  if tenant.remove_shipped is none { return }
+  without_blocking(() => folder.sync()) catch io.Error(error) { problems.note_error(error) }
+}
+
+fn open_to_edit(spool: Path, tenant: Tenant) -> io.Folder {
+  without_blocking(() => io.Folder.open_to_edit(spool).subfolder(tenant.name))
+}
+
 // Whether the file that has this progress may be removed now. It's at `name`, or hidden from there.
 pub fn is_removable(
   folder: io.Folder,
@@ -50,7 +142,7 @@ pub fn is_removable(
 }
 
 // Returns none unless what's there now is a file that may be removed.
-pub fn check(
+fn check(
   folder: io.Folder,
   at: Str,
   name: Str,
@@ -84,14 +176,14 @@ pub fn check(
 }
 
 // Returns false if nothing has that name any more.
-pub fn hide(folder: io.Folder, name: Str) -> Bool {
+fn hide(folder: io.Folder, name: Str) -> Bool {
   move(folder, name, hidden_name(name)) catch io.Error { reason: :missing, .. } { return false }
   true
 }
 
 // Removes what was hidden from this name and returns it, or else puts it back. The removal isn't
 // durable until the folder is synced.
-pub fn finish(folder: io.Folder, name: Str, tenant: Tenant, positions: Positions) -> Removable? {
+fn finish(folder: io.Folder, name: Str, tenant: Tenant, positions: Positions) -> Removable? {
   // Only the hidden name is removed, under a rule, and once what has that name has been checked.
   claim before io.Folder.remove(parent, path, _) {
     path == hidden_name(name) and any check(checked_in, at, own_name, used, _) returned found {

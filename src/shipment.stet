@@ -4,7 +4,7 @@ import system { FileTime }
 import tasks
 import ./batches { Piece }
 import ./canceling { Canceled, without_blocking }
-import ./config { RemovalRule, Tenant }
+import ./config { Tenant }
 import ./cursor { Cursor, are_next, may_come_next }
 import ./delivery { Collector, Refused }
 import ./ledger { Ledger, position_names }
@@ -92,12 +92,14 @@ fn Shipment.take_look(edit self, edit look: Look) {
   // Tenants can write here, so it's opened in a way that follows none of their links.
   folder = without_blocking(() => io.Folder.open_to_read(@spool).subfolder(@tenant.name))
   var entries = @list_and_update_positions(folder)
-  if @resume_removals(entries) { entries = @list_and_update_positions(folder) }
+  if removal.resume(@spool, entries, @tenant, edit @ledger) {
+    entries = @list_and_update_positions(folder)
+  }
 
   var changed = List<Entry>()
   for entry in entries {
     if not tasks.yield_now() { fail Canceled {} }
-    if @remove_if_due(entry) {
+    if removal.remove_if_due(@spool, entry, @tenant, edit @ledger) {
       look.has_removed = true
     } else if @needs_turn(entry) {
       changed.push(entry)
@@ -136,7 +138,10 @@ fn Shipment.take_turn(edit self, folder: io.Folder, entry: Entry, edit look: Loo
     return true
   }
 
-  if was_found and @remove_if_due(entry) { look.has_removed = true }
+  if was_found and removal.remove_if_due(@spool, entry, @tenant, edit @ledger) {
+    look.has_removed = true
+  }
+
   was_found
 }
 
@@ -150,93 +155,13 @@ fn Shipment.needs_turn(self, entry: Entry) -> Bool {
   skipping.kind_of(entry.name, @tenant) is :ordinary or @ledger.has_position(entry)
 }
 
-// Returns true if it removed the file.
-fn Shipment.remove_if_due(edit self, entry: Entry) -> Bool {
-  rule = @tenant.remove_shipped else return false
-  if not entry.is_file() or skipping.kind_of(entry.name, @tenant) is not :ordinary { return false }
-  if not @may_be_shipped(entry) or not rule.covers(entry.name, entry.stat.modified, Clock.now()) {
-    return false
-  }
-
-  @remove(entry.name, rule) catch io.Error(error) {
-    @ledger.problems.note_failed_removal(entry.name, error)
-    false
-  }
-}
-
-// Rules out the files that are known not to be shipped, without opening them.
-fn Shipment.may_be_shipped(self, entry: Entry) -> Bool {
-  if @ledger.outcome_of(entry) is some(outcome) { return outcome is :shipped }
-  not @ledger.needs_new_position(entry)
-}
-
-fn Shipment.remove(edit self, name: Str, rule: RemovalRule) -> Bool {
-  folder = @open_to_edit()
-  if without_blocking(() => removal.check(folder, name, name, rule, @ledger.positions)) is none {
-    return false
-  }
-
-  // A signal mustn't leave the file hidden, or its position behind.
-  tasks.uncanceled(forever, () => {
-    without_blocking(() => removal.hide(folder, name)) and @finish_removal(folder, name)
-  })
-}
-
-// Deals with the files that a crash or a failure left hidden. Returns true if that changed the
-// folder.
-fn Shipment.resume_removals(edit self, entries: [Entry]) -> Bool {
-  var has_changed = false
-  for entry in entries {
-    name = removal.name_before_hiding(entry.name) else continue
-    tasks.uncanceled(forever, () => {
-      _ = @finish_removal(@open_to_edit(), name)
-    }) catch io.Error(error) {
-      if not @tenant.matches_skip_names(name) { @ledger.problems.note_failed_removal(name, error) }
-      continue
-    }
-
-    has_changed = true
-  }
-
-  has_changed
-}
-
-// Returns false if the hidden file was put back.
-fn Shipment.finish_removal(edit self, folder: io.Folder, name: Str) -> Bool {
-  // A position is only given up once its file's last name is gone, and the folder has been synced.
-  claim before Positions.release(_, released, _) {
-    io.Folder.sync returned _ and any removal.finish(_, _, _, _) returned removed {
-      removed is some(file) and released == position_name(file.stat) and not file.has_other_name
-    }
-  }
-
-  file = without_blocking(() => removal.finish(folder, name, @tenant, @ledger.positions))
-    else return false
-  Log.line("{@tenant.name}: removed {name}, which was shipped")
-  @ledger.forget_outcome(name)
-
-  // Without its position, a file would be shipped again under its other name, or if a power cut
-  // brought it back.
-  without_blocking(() => folder.sync())
-  position = position_name(file.stat)
-  if @ledger.positions.has(position) and not file.has_other_name {
-    @ledger.positions.release(position, durable: true)
-  }
-
-  true
-}
-
-fn Shipment.open_to_edit(self) -> io.Folder {
-  without_blocking(() => io.Folder.open_to_edit(@spool).subfolder(@tenant.name))
-}
-
 fn Shipment.list_and_update_positions(edit self, folder: io.Folder) -> List<Entry> {
   var entries = without_blocking(() => listing.list(folder))
   @ledger.positions.list()
   absent = @ledger.positions.absent_from(position_names(entries))
   if not absent.is_empty() {
     entries.append(@find_overlooked(folder, absent))
-    @make_removals_last(folder)
+    removal.make_durable(folder, @tenant, edit @ledger.problems)
   }
 
   @ledger.update(entries)
@@ -274,7 +199,7 @@ fn prepare_to_give_up(file: io.File, saved_at: Path) -> Bool {
 
 // Frees the room that a file seems to hold, though it was never begun.
 fn Shipment.free_room(edit self, folder: io.Folder, stat: io.Stat) {
-  @make_removals_last(folder)
+  removal.make_durable(folder, @tenant, edit @ledger.problems)
   @ledger.positions.release(position_name(stat), durable: false)  // The next save makes that last.
 }
 
@@ -284,12 +209,6 @@ fn Shipment.check_left_alone(edit self, folder: io.Folder, entry: Entry) {
   is_owner = @owns_position(folder, entry) else return
   if not is_owner { @free_room(folder, entry.stat) }
   @ledger.settle(entry, :left_alone)
-}
-
-// A removal that a kill cut short has to last, before its file's position can give way.
-fn Shipment.make_removals_last(edit self, folder: io.Folder) {
-  if @tenant.remove_shipped is none { return }
-  without_blocking(() => folder.sync()) catch io.Error(error) { @ledger.problems.note_error(error) }
 }
 
 // A new file that has got a removed one's inode seems to hold its position until its turn. That

@@ -4,7 +4,7 @@ import system { FakeDisk, FakeLog }
 import unix
 import web
 import ./buckets { Allowance }
-import ./config { Quota }
+import ./config { Quota, RemovalRule }
 import ./limiter { Buckets, FleetQueue }
 import ./report { Tally }
 
