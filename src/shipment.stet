@@ -7,8 +7,9 @@ import ./canceling { Canceled, without_blocking }
 import ./config { Tenant }
 import ./cursor { Cursor, are_next, may_come_next }
 import ./delivery { Collector, Refused }
-import ./ledger { Ledger, position_names }
+import ./ledger { Ledger }
 import ./listing { Entry, Renames, open_listed }
+import ./ownership
 import ./positions { Positions, TooManyFiles, position_name }
 import ./problems { Problems }
 import ./removal
@@ -91,9 +92,9 @@ fn Shipment.take_look(edit self, edit look: Look) {
 
   // Tenants can write here, so it's opened in a way that follows none of their links.
   folder = without_blocking(() => io.Folder.open_to_read(@spool).subfolder(@tenant.name))
-  var entries = @list_and_update_positions(folder)
+  var entries = ownership.list_and_update(folder, @tenant, edit @ledger)
   if removal.resume(@spool, entries, @tenant, edit @ledger) {
-    entries = @list_and_update_positions(folder)
+    entries = ownership.list_and_update(folder, @tenant, edit @ledger)
   }
 
   var changed = List<Entry>()
@@ -106,7 +107,7 @@ fn Shipment.take_look(edit self, edit look: Look) {
     }
   }
 
-  @release_reused_inodes(folder, changed)
+  ownership.check_before_turns(folder, changed, @tenant, edit @ledger)
   var renames = Renames.new()
   for entry in changed.sorted_by(turn_order) {
     if not @take_turn(folder, entry, edit look) {
@@ -155,80 +156,6 @@ fn Shipment.needs_turn(self, entry: Entry) -> Bool {
   skipping.kind_of(entry.name, @tenant) is :ordinary or @ledger.has_position(entry)
 }
 
-fn Shipment.list_and_update_positions(edit self, folder: io.Folder) -> List<Entry> {
-  var entries = without_blocking(() => listing.list(folder))
-  @ledger.positions.list()
-  absent = @ledger.positions.absent_from(position_names(entries))
-  if not absent.is_empty() {
-    entries.append(@find_overlooked(folder, absent))
-    removal.make_durable(folder, @tenant, edit @ledger.problems)
-  }
-
-  @ledger.update(entries)
-  entries
-}
-
-// A listing can miss a file that's being renamed. Going on without it would ship its successor
-// first, and might give its position away. A new file that only has its inode can wait.
-fn Shipment.find_overlooked(self, folder: io.Folder, absent: Set<Text>) -> List<Entry> {
-  without_blocking(() => listing.list(folder)).filter(entry => {
-    entry.is_file()
-      and absent.has(position_name(entry.stat))
-      and @owns_position(folder, entry) != false
-  })
-}
-
-// Whether the position with this file's inode is its own, or none if that can't be told now.
-fn Shipment.owns_position(self, folder: io.Folder, entry: Entry) -> Bool? {
-  file = try (open_listed(folder, entry) catch io.Error(_) { return none })
-  saved_at = @ledger.position_path(entry)
-  not (prepare_to_give_up(file, saved_at) catch _ { return none })
-}
-
-// Returns false if the position is this file's own. Otherwise it's made safe to give up.
-fn prepare_to_give_up(file: io.File, saved_at: Path) -> Bool {
-  match positions.owner_of(file, saved_at) {
-    :this_file => return false
-    :not_this_file => {}
-    // A power cut mustn't bring back the lines once their position has gone.
-    :rewritten_or_another => positions.sync_log(file)
-  }
-
-  true
-}
-
-// Frees the room that a file seems to hold, though it was never begun.
-fn Shipment.free_room(edit self, folder: io.Folder, stat: io.Stat) {
-  removal.make_durable(folder, @tenant, edit @ledger.problems)
-  @ledger.positions.release(position_name(stat), durable: false)  // The next save makes that last.
-}
-
-// A file that's left alone keeps its position, but not a removed one's whose inode it has got.
-fn Shipment.check_left_alone(edit self, folder: io.Folder, entry: Entry) {
-  if not @ledger.has_position(entry) { return }
-  is_owner = @owns_position(folder, entry) else return
-  if not is_owner { @free_room(folder, entry.stat) }
-  @ledger.settle(entry, :left_alone)
-}
-
-// A new file that has got a removed one's inode seems to hold its position until its turn. That
-// mustn't make an earlier file wait, or take a missing file's position.
-fn Shipment.release_reused_inodes(edit self, folder: io.Folder, changed: [Entry]) {
-  new_files = changed.count(entry => not @ledger.has_position(entry))
-  if new_files == 0 { return }
-  is_short = new_files > @ledger.positions.room()
-  for entry in changed {
-    if not @ledger.has_position(entry) { continue }
-
-    // A log with lines will use that position anyway, and opening them all would slow a restart.
-    if not is_short and entry.stat.size > 0 and skipping.kind_of(entry.name, @tenant) is :ordinary {
-      continue
-    }
-
-    if @owns_position(folder, entry) == false { @free_room(folder, entry.stat) }
-  }
-}
-
 // The oldest file goes first, so that a rotated log is finished before its successor begins. They
 // can have the same time, and then the slash sorts "log" after "log.1" and "log-20270107".
 fn turn_order(entry: Entry) -> (FileTime, Text) { (entry.stat.modified, "{entry.name}/") }
@@ -240,7 +167,8 @@ fn Shipment.ship_file(edit self, folder: io.Folder, entry: Entry) -> Bool {
   stat = entry.stat
   saved_at = @ledger.position_path(entry)
   if skipping.is_left_alone_unopened(entry.name, saved_at, @tenant) {
-    @check_left_alone(folder, entry)
+    was_checked = ownership.release_unless_own(folder, entry, @tenant, edit @ledger)
+    if was_checked { @ledger.settle(entry, :left_alone) }
     return true
   }
 
@@ -254,12 +182,12 @@ fn Shipment.ship_file(edit self, folder: io.Folder, entry: Entry) -> Bool {
   file = open_listed(folder, entry) else return false
   var place = Cursor.open(file, entry.name, saved_at)
   @ship_up_to(edit place, entry) catch e {
-    @end_turn(folder, edit place, stat)
+    @end_turn(folder, edit place, entry)
     if e is NoRoom(_) { @ledger.note_too_little_room(entry, @aside.room()) }
     fail e
   }
 
-  @end_turn(folder, edit place, stat)
+  @end_turn(folder, edit place, entry)
   @ledger.settle(
     entry,
     if skipping.is_left_alone(entry.name, place.begun_as(), @tenant) {
@@ -274,11 +202,13 @@ fn Shipment.ship_file(edit self, folder: io.Folder, entry: Entry) -> Bool {
   true
 }
 
-fn Shipment.end_turn(edit self, folder: io.Folder, edit place: Cursor, stat: io.Stat) {
+fn Shipment.end_turn(edit self, folder: io.Folder, edit place: Cursor, entry: Entry) {
   place.close()
-  name = position_name(stat)
-  if not @ledger.positions.has(name) or place.offset() > 0 { return }
-  if prepare_to_give_up(place.file, @ledger.positions.path_of(name)) { @free_room(folder, stat) }
+
+  // Past the beginning, the position that was saved is this file's.
+  if place.offset() == 0 {
+    _ = ownership.release_unless_own(folder, entry, @tenant, edit @ledger, opened: place.file)
+  }
 }
 
 // Ships up to the size in the listing. Later lines wait for the next look, since another file may
