@@ -12,6 +12,7 @@ import ./delivery { Collector }
 import ./limiter { Buckets, FleetQueue }
 import ./removal
 import ./report { Tallies, Tally }
+import ./sending { Sender }
 import ./shipment { Folders, Shipment }
 import ./status { StatusReader }
 import ./watcher
@@ -21,10 +22,10 @@ claim never uses network except [Collector.attempt]
 
 // Lines are only sent, set aside and moved past where that's proved to go together.
 claim never uses Collector.attempt except [Collector.deliver]
-claim never uses Collector.deliver except [Shipment.ship_piece]
-claim never uses cursor.Cursor.advance except [Shipment.ship_piece]
-claim never uses cursor.Cursor.set_aside except [Shipment.ship_piece]
-claim never uses cursor.Cursor.note_refusal except [Shipment.ship_piece]
+claim never uses Collector.deliver except [Sender.ship_piece]
+claim never uses cursor.Cursor.advance except [Sender.ship_piece]
+claim never uses cursor.Cursor.set_aside except [Sender.ship_piece]
+claim never uses cursor.Cursor.note_refusal except [Sender.ship_piece]
 
 // A spool file is only removed where it's proved to have been checked.
 claim never uses io.Folder.remove except [removal.finish]

@@ -1,19 +1,20 @@
-// Ships one tenant's spool folder, a batch at a time, so that its lines arrive in order.
+// Looks at one tenant's spool folder, and gives its files their turns one at a time, so that its
+// lines arrive in order.
 import io
 import system { FileTime }
 import tasks
-import ./batches { Piece }
 import ./canceling { Canceled, without_blocking }
 import ./config { Tenant }
-import ./cursor { Cursor, are_next, may_come_next }
-import ./delivery { Collector, Refused }
-import ./ledger { Ledger }
+import ./cursor { Cursor }
+import ./delivery { Collector }
+import ./ledger { Ledger, Outcome }
 import ./listing { Entry, Renames, open_listed }
 import ./ownership
 import ./positions { Positions, TooManyFiles, position_name }
 import ./problems { Problems }
 import ./removal
 import ./report { Tallies }
+import ./sending { Sender }
 import ./set_aside { NoRoom, SetAsideFolder }
 import ./skipping
 
@@ -32,9 +33,8 @@ data Look { has_removed: Bool = false, has_missed: Bool = false, is_file_waiting
 
 pub type Shipment {
   tenant: Tenant,
-  collector: Collector,
   spool: Path,
-  aside: SetAsideFolder,
+  sender: Sender,
   ledger: Ledger,
   has_logged_wait: Bool = false,  // for room under `max_files`, and that wait hasn't ended
 }
@@ -42,9 +42,11 @@ pub type Shipment {
 pub fn Shipment.new(tenant: Tenant, collector: Collector, folders: Folders) -> Shipment {
   Shipment {
     tenant,
-    collector,
     spool: folders.spool,
-    aside: SetAsideFolder.new(folders.set_aside_of(tenant), tenant.quota.max_set_aside_bytes),
+    sender: Sender {
+      collector,
+      aside: SetAsideFolder.new(folders.set_aside_of(tenant), tenant.quota.max_set_aside_bytes),
+    },
     ledger: Ledger.new(
       Positions.new(folders.positions_of(tenant), tenant.quota.max_files),
       Problems.new(tenant.name),
@@ -56,7 +58,7 @@ pub fn Shipment.new(tenant: Tenant, collector: Collector, folders: Folders) -> S
 // waits. Returns true if all that it found was dealt with.
 pub fn Shipment.ship_new_lines(edit self) -> Bool {
   @ledger.problems.start_afresh()
-  @aside.forget_count()  // The operator may have cleared it.
+  @sender.aside.forget_count()  // The operator may have cleared it.
   var look = Look {}, is_done = false, missed_looks = 0
   while not is_done {
     look = Look {}
@@ -128,7 +130,7 @@ fn Shipment.take_turn(edit self, folder: io.Folder, entry: Entry, edit look: Loo
   was_found = @ship_file(folder, entry) catch e {
     match e {
       TooManyFiles(_) => @note_file_waits(entry.name, edit look)
-      NoRoom(_) => @ledger.problems.note_line_waits(entry.name, @aside.limit)
+      NoRoom(_) => @ledger.problems.note_line_waits(entry.name, @sender.aside.limit)
       io.Error(error) => {
         if tasks.is_canceled() { fail Canceled {} }
         @ledger.problems.note_error(error)
@@ -146,7 +148,8 @@ fn Shipment.take_turn(edit self, folder: io.Folder, entry: Entry, edit look: Loo
   was_found
 }
 
-// A file with a hidden or skipped name only has a turn if there's a position with its inode.
+// A file whose name isn't ordinary only has a turn if there's a position with its inode. It's then
+// either finished, or left alone once that position has been checked.
 fn Shipment.needs_turn(self, entry: Entry) -> Bool {
   if not entry.is_file() or @ledger.outcome_of(entry) is not none { return false }
 
@@ -162,9 +165,10 @@ fn turn_order(entry: Entry) -> (FileTime, Text) { (entry.stat.modified, "{entry.
 
 // Returns false if the name no longer leads to the file that was listed.
 fn Shipment.ship_file(edit self, folder: io.Folder, entry: Entry) -> Bool {
-  claim before Shipment.ship_up_to(_, _, listed) { listed == entry }
+  claim before Sender.ship_up_to(_, _, listed, tenant, _) {
+    listed == entry and tenant == old @tenant
+  }
 
-  stat = entry.stat
   saved_at = @ledger.position_path(entry)
   if skipping.is_left_alone_unopened(entry.name, saved_at, @tenant) {
     was_checked = ownership.release_unless_own(folder, entry, @tenant, edit @ledger)
@@ -172,34 +176,35 @@ fn Shipment.ship_file(edit self, folder: io.Folder, entry: Entry) -> Bool {
     return true
   }
 
-  if stat.size > 0 and not @ledger.positions.has_room_for(position_name(stat)) {
+  if entry.stat.size > 0 and not @ledger.positions.has_room_for(position_name(entry.stat)) {
     fail TooManyFiles {}
   }
 
-  if @ledger.too_little_room(entry) is some(room) and @aside.room() <= room { fail NoRoom {} }
+  if @ledger.too_little_room(entry) is some(room) and @sender.aside.room() <= room {
+    fail NoRoom {}
+  }
 
   @ledger.forget_too_little_room(entry.name)
   file = open_listed(folder, entry) else return false
   var place = Cursor.open(file, entry.name, saved_at)
-  @ship_up_to(edit place, entry) catch e {
+  @sender.ship_up_to(edit place, entry, @tenant, edit @ledger.positions) catch e {
     @end_turn(folder, edit place, entry)
-    if e is NoRoom(_) { @ledger.note_too_little_room(entry, @aside.room()) }
+    if e is NoRoom(_) { @ledger.note_too_little_room(entry, @sender.aside.room()) }
     fail e
   }
 
   @end_turn(folder, edit place, entry)
-  @ledger.settle(
-    entry,
-    if skipping.is_left_alone(entry.name, place.begun_as(), @tenant) {
-      :left_alone
-    } else if place.offset() < stat.size or place.is_inside_line() {
-      :unfinished_line
-    } else {
-      :shipped
-    },
-  )
-
+  @ledger.settle(entry, outcome_of_turn(entry, place, @tenant))
   true
+}
+
+fn outcome_of_turn(entry: Entry, place: Cursor, tenant: Tenant) -> Outcome {
+  if skipping.is_left_alone(entry.name, place.begun_as(), tenant) { return :left_alone }
+  if place.offset() < entry.stat.size or place.is_inside_line() {
+    :unfinished_line
+  } else {
+    :shipped
+  }
 }
 
 fn Shipment.end_turn(edit self, folder: io.Folder, edit place: Cursor, entry: Entry) {
@@ -209,144 +214,4 @@ fn Shipment.end_turn(edit self, folder: io.Folder, edit place: Cursor, entry: En
   if place.offset() == 0 {
     _ = ownership.release_unless_own(folder, entry, @tenant, edit @ledger, opened: place.file)
   }
-}
-
-// Ships up to the size in the listing. Later lines wait for the next look, since another file may
-// have got some before them, and so that a file that keeps growing doesn't hold up the others.
-fn Shipment.ship_up_to(edit self, edit place: Cursor, entry: Entry) {
-  proved require not skipping.is_hidden(entry.name)
-
-  // It reads on until it has reached that size or no more lines are complete, and no longer. It
-  // only stops for a skipped name if the file wasn't begun, or was begun under one that's skipped
-  // too.
-  claim if succeeds {
-    place.offset() >= entry.stat.size
-      or (last Cursor.next_pieces returned pieces and pieces.is_empty())
-      or (@tenant.matches_skip_names(entry.name)
-        and if place.begun_as() is some(name) { @tenant.matches_skip_names(name) })
-  }
-
-  claim before Cursor.next_pieces(reader, _, end) {
-    end == entry.stat.size and (not Cursor.next_pieces called or reader.offset() < end)
-  }
-
-  // Nothing goes under a skipped name, unless the file was begun under one that isn't.
-  claim before Shipment.ship_pieces(_, reader, _, _) {
-    if (old @tenant).matches_skip_names(entry.name) {
-      reader.begun_as() is some(name) and not (old @tenant).matches_skip_names(name)
-    }
-  }
-
-  // Nothing of a file is sent or set aside until there's room for its position.
-  claim before Shipment.ship_pieces(_, _, _, _) {
-    any Positions.reserve(_, name) returned _ { name == position_name(entry.stat) }
-  }
-
-  loop {
-    if not tasks.yield_now() { fail Canceled {} }
-    was_over_byte_limit = (place.unconfirmed_size() else 0) > @tenant.limits.max_bytes
-    pieces = place.next_pieces(@tenant.limits, entry.stat.size)
-    if pieces.is_empty() { return }
-
-    // This comes after each read, which may find that the file has to begin again.
-    if skipping.is_left_alone(entry.name, place.begun_as(), @tenant) { return }
-
-    // A read ends with any unconfirmed batch, so that's one piece unless it has too many lines.
-    if was_over_byte_limit or (place.unconfirmed_size() is not none and pieces.size > 1) {
-      Log.line(
-        "{@tenant.name}: warning: the limits were lowered, so the unconfirmed batch at byte {place.offset()} of {entry.name} is cut again, and its lines may be stored twice"
-      )
-    }
-
-    @ledger.positions.reserve(position_name(entry.stat))
-
-    // After a refusal, the cursor cuts the same lines smaller.
-    @ship_pieces(edit place, pieces, entry.name) catch Refused(_) {}
-    if place.offset() >= entry.stat.size { return }
-  }
-}
-
-fn Shipment.ship_pieces(edit self, edit place: Cursor, pieces: [Piece], name: Str) {
-  proved require are_next(pieces, place, @tenant.limits)
-  claim Cursor.next_pieces never called
-
-  for at, piece in pieces {
-    invariant pieces[at..].flat_map(later => later.bytes()).is_prefix_of(place.ahead)
-
-    @ship_piece(edit place, piece, name)
-  }
-}
-
-fn Shipment.ship_piece(edit self, edit place: Cursor, piece: Piece, name: Str) {
-  proved require piece.bytes().is_prefix_of(place.ahead)
-    and may_come_next(piece, place.is_inside_line(), @tenant.limits)
-
-  // The cursor only moves past the very bytes that the collector has confirmed for this tenant, or
-  // that are set aside.
-  claim before Cursor.advance(_, passed) {
-    passed == piece.bytes()
-      and (Cursor.set_aside(part: passed) returned _
-        or any Collector.deliver(_, sender, sent, _) returned _ {
-          sender == old @tenant and piece == :batch(sent) and sent.body == passed
-        })
-  }
-
-  // A line that isn't too large is only set aside if it's the one that was refused for good.
-  claim before Cursor.set_aside(reader, part, _) {
-    piece is :too_large(_) or reader.refusal_of(part) is not none
-  }
-
-  claim before Cursor.note_refusal(_, refused, _) {
-    piece == :batch(refused) and Collector.deliver(batch: refused) failed Refused
-  }
-
-  // That's done once, and the cursor follows if and only if it succeeds.
-  claim Collector.deliver.calls.size + Cursor.set_aside.calls.size <= 1
-  claim if succeeds {
-    place.offset() == (old place).offset() + piece.bytes().size
-      and place.ahead == (old place).ahead[piece.bytes().size..]
-      and place.is_inside_line() == not batches.ends_a_line(piece.bytes())
-  } else {
-    place.is_at(old place)
-  }
-
-  claim succeeds == (Collector.deliver returned _ or Cursor.set_aside returned _)
-
-  // A batch goes with its own key, once that's saved.
-  claim before Collector.deliver(_, _, sent, key) {
-    any Cursor.begin_batch(_, body) returned saved_key { body == sent.body and saved_key == key }
-  }
-
-  // A line that's set aside is counted and logged before the cursor enters it.
-  claim before Cursor.advance(moved, _) {
-    if Cursor.set_aside called and not moved.is_inside_line() {
-      Tallies.add_set_aside(old @tenant.id) called and Log.line called
-    }
-  }
-
-  match piece {
-    :too_large(part) => @set_aside(edit place, part, name, "is too large to send")
-    :batch(batch) => if place.refusal_of(batch.body) is some(status) {
-      @set_aside(edit place, batch.body, name, "was refused with status {status}")
-    } else {
-      key = place.begin_batch(batch.body)
-      @collector.deliver(@tenant, batch, key) catch Refused(refused) {
-        place.note_refusal(batch, refused.status)
-        fail refused
-      }
-    }
-  }
-
-  place.advance(piece.bytes())
-}
-
-fn Shipment.set_aside(edit self, edit place: Cursor, part: [u8], name: Str, why: LogLine) {
-  proved require part.is_prefix_of(place.ahead)
-
-  path = place.set_aside(part, edit @aside)
-  if place.is_inside_line() { return }
-  Tallies.add_set_aside(@tenant.id)
-  Log.line(
-    "{@tenant.name}: the line at byte {place.offset()} of {name} {why}, and is set aside in {path.display()}"
-  )
 }

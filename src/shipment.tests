@@ -3,6 +3,7 @@ import file_details
 import system { FakeDisk, FakeLog }
 import unix
 import web
+import ./batches
 import ./buckets { Allowance }
 import ./config { Quota, RemovalRule }
 import ./limiter { Buckets, FleetQueue }
