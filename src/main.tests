@@ -1,16 +1,16 @@
 // These tests run the real main on a simulated machine, against a fake collector.
 import file_details
 import io
+import json
 import sim
 import system { FileTime }
 import server/scenarios {
   CommandResult, FakeResponse, PeerRequest, Peers, becomes_true, main_host, peer_address,
   power_loss, read_file, run_command, set_peer, start_command, wait, write_file,
 }
-
-// The fleet's allowance is less than the tenants' together.
-const limits = `{"max_batch_bytes": 20, "fleet": {"lines_per_second": 6, "burst": 4}, "tenants": {`
-  + `"acme": {"lines_per_second": 2, "burst": 3}, "bolt": {"lines_per_second": 5, "burst": 10}}}`
+import ./harness/limits {
+  Fleet, Limits, Removal, TenantLimits, configure_acme, remove_all, tiny, usual, write_limits,
+}
 
 data Arrival { tenant: Text, key: Text, body: Text, at: Moment }
 
@@ -62,7 +62,8 @@ fn stored(tenant: Str) -> Text {
 }
 
 fn with_shipper(scene: fn()) {
-  files: [(Str, [u8])] = [("limits", limits), ("spool/acme/.keep", ""), ("spool/bolt/.keep", "")]
+  config = json.encode(usual)
+  files: [(Str, [u8])] = [("limits", config), ("spool/acme/.keep", ""), ("spool/bolt/.keep", "")]
   _ = peer_address("collector")
   scenarios.run(main, autostart: false, files: files, scene)
 }
@@ -313,7 +314,7 @@ test "it refuses to start with a bad setting, or beside another shipper" {
     expect refusal(arguments()) == "shipper: another shipper is using state\n"
     expect first.wait_for_exit(1m) == 0
 
-    write_file("limits", limits.replace("3", "0"))
+    configure_acme(burst: 0)
     expect refusal(arguments()).contains("tenants.acme.burst")
   })
 }
@@ -508,7 +509,7 @@ fn reported(output: Str, tenant: Str) -> List<Text> {
 
 test "the report counts waits for the fleet, and failed sends" {
   with_shipper(() => {
-    write_file("limits", limits.replace(`"lines_per_second": 6`, `"lines_per_second": 1`))
+    write_limits(Limits { ..usual, fleet: Fleet { ..usual.fleet, lines_per_second: 1 } })
     append("bolt", "log", "b\n")
     set_peer("collector", :status(503))
     row = reported(ship().stdout, "bolt")
@@ -624,7 +625,12 @@ test "a batch that's unconfirmed when the limits are lowered is cut to fit them"
     append("acme", "log", "a\nb\nc\n")
     set_peer("collector", :status(413))
     _ = ship()
-    write_file("limits", each(limits.replace("20", "2"), limits.replace("3", "1")))
+    if each(true, false) {
+      write_limits(Limits { ..usual, max_batch_bytes: 2 })
+    } else {
+      configure_acme(burst: 1)
+    }
+
     set_peer("collector", :ok)
     outcome = ship()
     expect outcome.exit_code == 0
@@ -645,7 +651,7 @@ test "there's no warning if an unconfirmed batch still fits the limits, or is go
     }
 
     append("acme", "log", "cc\nd\ne\nf\n")
-    write_file("limits", limits.replace("20", "4").replace("3", "2"))
+    configure_acme(Limits { ..usual, max_batch_bytes: 4 }, burst: 2)
     set_peer("collector", :ok)
     expect ship().stderr == "" and stored("acme").ends_with("cc\nd\ne\nf\n")
   })
@@ -772,11 +778,6 @@ test "a service's lines arrive in the order written, however its log is rotated 
   })
 }
 
-// Gives acme's entry in the config one more field.
-fn limit_acme(field: Str, value: Int) {
-  write_file("limits", limits.replace(`"burst": 3`, `"burst": 3, ` + "\"{field}\": {value}"))
-}
-
 fn too_large(letter: Str, size: Int = 21) -> Text { letter.repeat(size - 1) + "\n" }
 
 // Runs the shipper, and returns its exit code and how many lines it set aside for acme and bolt.
@@ -792,12 +793,12 @@ test "a line waits while its tenant's set-aside folder is full, in this run and 
     append("acme", "log", lines.join("") + "after\n")
     append("acme", "other", "other\n")
     append("bolt", "log", too_large("d"))
-    limit_acme("max_set_aside_bytes", 12_287)
+    configure_acme(max_set_aside_bytes: 12_287)
     expect ship_and_count_set_aside() == (1, "2", "1") and stored("acme") == "other\n"
     expect ship_and_count_set_aside() == (1, "0", "0")
     expect ship().stderr.contains("max_set_aside_bytes")
 
-    limit_acme("max_set_aside_bytes", 12_288)
+    configure_acme(max_set_aside_bytes: 12_288)
     expect ship_and_count_set_aside() == (0, "1", "0") and stored("acme") == "other\nafter\n"
     expect lines_set_aside("acme").sorted() == lines
   })
@@ -805,7 +806,7 @@ test "a line waits while its tenant's set-aside folder is full, in this run and 
 
 test "a wait for room to set lines aside is logged once, and ends when the folder is cleared" {
   with_shipper(() => {
-    limit_acme("max_set_aside_bytes", 4096)
+    configure_acme(max_set_aside_bytes: 4096)
     for name in ["a", "b", "c"] { append("acme", name, "{too_large(name)}{name}\n") }
     shipper = start_command(arguments())
     wait(1m)
@@ -825,7 +826,7 @@ test "a line that doesn't fit takes none of the room, and isn't reported as set 
     huge = too_large("a", 8193)
     append("acme", "a", each(huge, huge.replace("\n", "a")))
     append("acme", "b", too_large("b", 8192) + "after\n")
-    limit_acme("max_set_aside_bytes", 8192)
+    configure_acme(max_set_aside_bytes: 8192)
     expect ship_and_count_set_aside() == (1, "1", "0")
     expect lines_set_aside("acme") == [too_large("b", 8192)] and stored("acme") == "after\n"
   })
@@ -852,7 +853,7 @@ test "a set-aside folder never grows past its limit, and every line gets there o
       written.get_or_insert(name, "").add(text)
       append("bolt", "log", too_large("b"))
 
-      limit_acme("max_set_aside_bytes", write.limit)
+      configure_acme(max_set_aside_bytes: write.limit)
       before = files_kept("set-aside")
       _ = ship()
       after = files_kept("set-aside")
@@ -860,7 +861,7 @@ test "a set-aside folder never grows past its limit, and every line gets there o
       expect lines_set_aside("bolt").size == number + 1
     }
 
-    write_file("limits", limits)
+    write_limits(usual)
     expect ship().exit_code == 0
     expect lines_set_aside("acme").map(line => copy line.trim_suffix("\n")).sorted()
       == written.values().flat_map(text => text.words().map(line => copy line)).sorted()
@@ -871,23 +872,23 @@ test "files beyond max_files wait, while those with positions and other tenants 
   with_shipper(() => {
     for name in ["a", "b", "c"] { append("acme", name, too_large(name)) }
     append("bolt", "log", too_large("d"))
-    limit_acme("max_files", 2)
+    configure_acme(max_files: 2)
     expect ship_and_count_set_aside() == (1, "2", "1") and files_kept("positions").size == 2
 
     for name in ["a", "b", "c"] { append("acme", name, "{name}\n") }
-    limit_acme("max_files", each(1, 2))
+    configure_acme(max_files: each(1, 2))
     outcome = ship()
     expect outcome.exit_code == 1 and outcome.stderr.contains("max_files")
     expect stored("acme") == "a\nb\n" and files_kept("positions").size == 2
 
-    limit_acme("max_files", 3)
+    configure_acme(max_files: 3)
     expect ship_and_count_set_aside() == (0, "1", "0") and stored("acme") == "a\nb\nc\n"
   })
 }
 
 test "a wait for a position is logged once, and ends when a file is removed" {
   with_shipper(() => {
-    limit_acme("max_files", 1)
+    configure_acme(max_files: 1)
     for name in ["a", "b", "c"] { append("acme", name, "{name}\n") }
     shipper = start_command(arguments())
     wait(1m)
@@ -903,7 +904,7 @@ test "a wait for a position is logged once, and ends when a file is removed" {
 
 test "a file with no whole line takes no position, and an empty one doesn't wait for one" {
   with_shipper(() => {
-    limit_acme("max_files", 1)
+    configure_acme(max_files: 1)
     for (name, text) in [("a", "half"), ("b", "b\n"), ("c", "")] { append("acme", name, text) }
     expect ship().exit_code == 0 and stored("acme") == "b\n"
   })
@@ -997,7 +998,7 @@ test "whatever fails while a refused line is sought, it's stored or set aside, a
   set_time_limit(120s)
   with_shipper(() => {
     write_file("spool/acme/log", "a\nb!\nc\n")
-    limit_acme("max_set_aside_bytes", 4096)
+    configure_acme(max_set_aside_bytes: 4096)
     _ = simulate(ship)
 
     append("acme", "log", "d\n")
@@ -1013,7 +1014,7 @@ test "whatever fails while a refused line is sought, it's stored or set aside, a
 
 test "a refused line waits for room without being sent again, and other files carry on" {
   with_shipper(() => {
-    limit_acme("max_set_aside_bytes", 4096)
+    configure_acme(max_set_aside_bytes: 4096)
     append("acme", "log", "a!\nb!\nc\n")
     append("acme", "other", "other\n")
     outcome = ship()
@@ -1039,11 +1040,12 @@ test "a refused line waits for room without being sent again, and other files ca
 test "one bad line among 1,000 is found in 15 requests, and full batches follow" {
   set_time_limit(120s)
   with_shipper(() => {
-    most = `{"lines_per_second": 1000, "burst": 1000}`
-    write_file(
-      "limits",
-      "\{\"max_batch_bytes\": 65536, \"fleet\": {most}, \"tenants\": \{\"acme\": {most}}}",
-    )
+    write_limits(Limits {
+      max_batch_bytes: 65536,
+      fleet: Fleet { lines_per_second: 1000, burst: 1000 },
+      tenants: Map.of_pairs([("acme", TenantLimits { lines_per_second: 1000, burst: 1000 })]),
+    })
+
     Peers.max_bytes = 65536
     bad = each(0, 1, 149, 499, 500, 998, 999)
     lines: List<Text> = List.filled_by(bad + 2001, at => if at == bad { "!\n" } else { "{at}\n" })
@@ -1083,7 +1085,7 @@ fn all_files() -> List<(Text, io.Stat)> {
 
 test "--status shows each tenant's backlog, and makes no state folder" {
   with_shipper(() => {
-    write_file("limits", limits.replace(`"lines_per_second": 6`, `"lines_per_second": 3`))
+    write_limits(Limits { ..usual, fleet: Fleet { ..usual.fleet, lines_per_second: 3 } })
     append("acme", "app.log", "first\nsecond\nthird\n")
     append("acme", "app.log.1", "older\nab")
     append("acme", "app.log.2", "oldest\n")
@@ -1225,15 +1227,6 @@ test "--status doesn't go with --once, --files needs it, and only it needs no co
   })
 }
 
-// Gives acme a rule for removal, and any other fields.
-fn remove_from_acme(names: Str, after_seconds: Int = 0, fields: Str = "") {
-  rule = "\{\"names\": [{names}], \"after_seconds\": {after_seconds}}"
-  write_file(
-    "limits",
-    limits.replace(`"burst": 3`, `"burst": 3, "remove_shipped": ` + rule + fields),
-  )
-}
-
 // Returns each row of --files, with single spaces.
 fn file_rows() -> List<Text> {
   outcome = run_command("{status_arguments} --files")
@@ -1250,7 +1243,7 @@ test "--files shows each spool file's state" {
     append("bolt", "empty.log.1", "")
     _ = ship()
     append("bolt", "app.log", "north\nsou")
-    remove_from_acme(`"*.log.*", "APP.*", "app.lo?"`)
+    configure_acme(remove_shipped: Removal { names: ["*.log.*", "APP.*", "app.lo?"] })
     before = all_files()
     stdout = """
       file              lines waiting  bytes waiting       state
@@ -1270,7 +1263,7 @@ test "--files shows each spool file's state" {
 
 test "a file isn't removable while it's too young, or open for writing" {
   with_shipper(() => {
-    remove_from_acme(`"*"`, 60)
+    configure_acme(remove_shipped: Removal { names: ["*"], after_seconds: 60 })
     append("acme", "log", "")
     wait(59s)
     expect file_rows() == ["acme/log 0 0 shipped"]
@@ -1310,7 +1303,7 @@ test "just the shipped files that match are removed, and their positions go with
     on_machine(() => file_details.make_symlink("../bolt/app.log.1", "spool/acme/app.log.8"))
     if each(true, false) { expect ship().exit_code == 0 and spool_names().size == 9 }
 
-    remove_from_acme(`"*.log.*", "APP.*", "app.lo?"`)
+    configure_acme(remove_shipped: Removal { names: ["*.log.*", "APP.*", "app.lo?"] })
     outcome = ship()
     expect outcome.exit_code == 0 and stored("acme") == "one\none\nolder\n"
     expect spool_names()
@@ -1324,7 +1317,7 @@ test "just the shipped files that match are removed, and their positions go with
 
 test "a file goes right after its last line is confirmed, though others have a backlog" {
   with_shipper(() => {
-    remove_from_acme(`"*"`)
+    configure_acme(remove_shipped: remove_all)
     append("acme", "a", "one\n")
     append("acme", "b", numbered("b", 100))
     Peers.answer_for_acme = FakeResponse { status: 503 }
@@ -1347,7 +1340,7 @@ test "a file that an earlier run shipped goes first, even if the collector is do
       file_details.set_times("spool/acme/a", FileTime.from_seconds(0), FileTime.from_seconds(0))
     })
 
-    remove_from_acme(`"*"`)
+    configure_acme(remove_shipped: remove_all)
     set_peer("collector", :down)
     expect ship().exit_code == 1 and spool_names() == ["a"]
   })
@@ -1355,7 +1348,7 @@ test "a file that an earlier run shipped goes first, even if the collector is do
 
 test "a shipped file goes once it has a matching name, is old enough and has no writer" {
   with_shipper(() => {
-    remove_from_acme(`"log.*"`, 60)
+    configure_acme(remove_shipped: Removal { names: ["log.*"], after_seconds: 60 })
     for name in ["log", "log.2", "log.3"] { append("acme", name, "{name}\n") }
     var writer: io.File? = on_machine(() => io.open_to_write("spool/acme/log.3"))
     _ = start_command(arguments())
@@ -1375,7 +1368,7 @@ test "a shipped file goes once it has a matching name, is old enough and has no 
 
 test "a removal that fails is logged once, is tried again, and holds up no shipping" {
   with_shipper(() => {
-    remove_from_acme(`"a"`)
+    configure_acme(remove_shipped: Removal { names: ["a"] })
     for name in ["a", "b"] { append("acme", name, "{name}\n") }
     on_machine(() => {
       for path in ["spool", "spool/acme"] { file_details.chmod(system.any_path(path), 0o555) }
@@ -1394,7 +1387,7 @@ test "a removal that fails is logged once, is tried again, and holds up no shipp
 
 test "removing one of a file's names doesn't ship it again under another" {
   with_shipper(() => {
-    remove_from_acme(`"log.*"`)
+    configure_acme(remove_shipped: Removal { names: ["log.*"] })
     append("acme", "log.1", "one\n")
     other: Path = if each(true, false) { "spool/acme/same" } else { "elsewhere" }
     on_machine(() => file_details.make_hard_link("spool/acme/log.1", other))
@@ -1415,7 +1408,7 @@ test "whatever happens to its name during a removal, no line is lost or repeated
   with_shipper(() => {
     append("acme", "log.1", "one\n")
     _ = ship()
-    remove_from_acme(`"log.1"`)
+    configure_acme(remove_shipped: Removal { names: ["log.1"] })
     meddling = each(Meddling.all)
     operation = each(1..=110)
     (_, outcome) = sim.pause_at_file_operation(operation, 1m, ship, _ => {
@@ -1450,7 +1443,7 @@ test "whatever fails during removals, each line is stored once, and each file go
     _ = ship()
     write_file("spool/acme/b", "b\n")
     write_file("spool/acme/c", "half")
-    remove_from_acme(`"*"`)
+    configure_acme(remove_shipped: remove_all)
     _ = simulate(ship)
 
     expect ship().exit_code == 0 and stored("acme") == "a\nb\n" and spool_names() == ["c"]
@@ -1463,7 +1456,9 @@ test "a file that a kill left hidden is shown by its name, and put back if it ca
   with_shipper(() => {
     append("acme", ".shipper-removing-log", "one\n")
     expect file_rows() == ["acme/log 1 4 waiting"]
-    if each(true, false) { remove_from_acme(`"log"`, 60) }
+    if each(true, false) {
+      configure_acme(remove_shipped: Removal { names: ["log"], after_seconds: 60 })
+    }
 
     if each(true, false) {
       expect ship().exit_code == 0 and stored("acme") == "one\n" and spool_names() == ["log"]
@@ -1482,7 +1477,7 @@ test "a signal or a kill at any moment of a removal loses nothing, though the na
   with_shipper(() => {
     append("acme", "log", "one\n")
     _ = ship()
-    remove_from_acme(`"log"`)
+    configure_acme(remove_shipped: Removal { names: ["log"] })
     is_killed = each(true, false)
     operation = each(1..=110)
     shipper = start_command("{arguments()} --once")
@@ -1507,7 +1502,7 @@ test "a signal or a kill at any moment of a removal loses nothing, though the na
 
 test "one --once ships and removes more files than max_files, whatever other names they have" {
   with_shipper(() => {
-    remove_from_acme(`"job-*"`, fields: `, "max_files": 1`)
+    configure_acme(max_files: 1, remove_shipped: Removal { names: ["job-*"] })
     has_links = each(true, false)
     for name in ["job-1", "job-2", "job-3"] {
       append("acme", name, "{name}\n")
@@ -1525,7 +1520,7 @@ test "one --once ships and removes more files than max_files, whatever other nam
 
 test "the room that a removal makes goes to the files that waited, in their order" {
   with_shipper(() => {
-    remove_from_acme(`"job-*"`, fields: `, "max_files": 1`)
+    configure_acme(max_files: 1, remove_shipped: Removal { names: ["job-*"] })
     append("acme", "job-held", "one\nt")
     _ = ship()
     oldest = each("job-old", "stays")
@@ -1544,19 +1539,11 @@ test "the room that a removal makes goes to the files that waited, in their orde
   })
 }
 
-// Returns a config in which every line of over four bytes is set aside.
-fn tiny_limits(fleet_rate: Int, tenants: [(Str, Int, Str)]) -> Text {
-  entries = tenants.map(((name, rate, fields)) => {
-    "\"{name}\": \{\"lines_per_second\": {rate}, \"burst\": 100{fields}}"
-  })
-
-  fleet = "\{\"lines_per_second\": {fleet_rate}, \"burst\": 100}"
-  "\{\"max_batch_bytes\": 4, \"fleet\": {fleet}, \"tenants\": \{{entries.join(", ")}}}"
-}
-
 test "an operator sees what's removable, has it removed, and sees what's left" {
   with_shipper(() => {
-    write_file("limits", tiny_limits(3, [("acme", 2, ""), ("bolt", 100, "")]))
+    var limits = Limits { ..tiny, fleet: Fleet { ..tiny.fleet, lines_per_second: 3 } }
+    limits.tenants["bolt"].lines_per_second = 100
+    write_limits(limits)
     append("acme", "app.log", "first\nsecond\nthird\n")
     append("acme", "app.log.1", "older\nab")
     append("acme", "app.log.2", "oldest\n")
@@ -1564,9 +1551,9 @@ test "an operator sees what's removable, has it removed, and sees what's left" {
     append("bolt", "empty.log", "")
     expect ship_and_count_set_aside() == (0, "5", "4")
 
-    acme = `, "remove_shipped": {"names": ["*.log.*", "APP.*", "app.lo?"], "after_seconds": 0}`
-    bolt = `, "remove_shipped": {"names": ["*"], "after_seconds": 3600}`
-    write_file("limits", tiny_limits(3, [("acme", 2, acme), ("bolt", 100, bolt)]))
+    rule = Removal { names: ["*.log.*", "APP.*", "app.lo?"] }
+    limits.tenants["bolt"].remove_shipped = Removal { names: ["*"], after_seconds: 3600 }
+    configure_acme(limits, remove_shipped: rule)
     expect file_rows() == [
       "acme/app.log 0 0 shipped",
       "acme/app.log.1 0 2 unfinished",
@@ -1580,21 +1567,24 @@ test "an operator sees what's removable, has it removed, and sees what's left" {
     expect reported(outcome.stdout, "acme")[1..].join(" ") == "0 0 0 0 0 0 0 1"
     expect status_of("acme") == "2 1 0 2 0s 5" and status_of("bolt") == "2 2 0 0 0s 4"
 
-    write_file("limits", tiny_limits(3, [("acme", 2, acme.replace("0}", "-1}"))]))
+    configure_acme(limits, remove_shipped: Removal { ..rule, after_seconds: -1 })
     expect refusal("{arguments()} --once").contains("after_seconds")
   })
 }
 
 test "a file whose line waits to be set aside isn't removed, and --status shows that line" {
   with_shipper(() => {
-    rule = `, "remove_shipped": {"names": ["job-*"], "after_seconds": 0}`
-    cole = `, "max_files": 1` + rule
-    bolt = `, "max_set_aside_bytes": 4096` + rule
-    write_file("limits", tiny_limits(100, [
-      ("cole", 100, cole),
-      ("bolt", 100, bolt),
-      ("acme", 100, ""),
-    ]))
+    fast = TenantLimits { lines_per_second: 100, burst: 100 }
+    removing = TenantLimits { ..fast, remove_shipped: Removal { names: ["job-*"] } }
+    write_limits(Limits {
+      ..tiny,
+      tenants: Map.of_pairs([
+        ("cole", TenantLimits { ..removing, max_files: 1 }),
+        ("bolt", TenantLimits { ..removing, max_set_aside_bytes: 4096 }),
+        ("acme", fast),
+      ]),
+    })
+
     on_machine(() => io.rename("spool/acme", "spool/cole"))
     for (name, text) in [("1", "first\n"), ("2", "second\n"), ("3", "third\n"), ("", "")] {
       append("cole", "job-{name}", text)
@@ -1623,7 +1613,7 @@ test "after a kill during a removal, a new file with the same inode and lines is
   with_shipper(() => {
     write_file("spool/acme/a", "done\n")
     _ = ship()
-    remove_from_acme(`"*"`)
+    configure_acme(remove_shipped: remove_all)
     shipper = start_command("{arguments()} --once")
     operation = each(1..=130)
     (_, outcome) = sim.pause_at_file_operation(
@@ -1640,20 +1630,11 @@ test "after a kill during a removal, a new file with the same inode and lines is
   })
 }
 
-fn skip_for_acme(patterns: Str, fields: Str = "") {
-  write_file(
-    "limits",
-    limits.replace(`"burst": 3`, `"burst": 3, "skip_names": ` + "[{patterns}]{fields}"),
-  )
-}
-
-const remove_all = `, "remove_shipped": {"names": ["*"], "after_seconds": 0}`
-
 fn spool_entries() -> List<io.Entry> { on_machine(() => io.list("spool/acme")) }
 
 test "a skipped file isn't shipped, reported, logged or removed, and other tenants' are shipped" {
   with_shipper(() => {
-    skip_for_acme(`"*.gz", "*.tmp"`, each("", remove_all))
+    configure_acme(remove_shipped: each(none, remove_all), skip_names: ["*.gz", "*.tmp"])
     append("acme", "a.gz", "one\n{too_large("x")}half")
     append("acme", "empty.gz", "")
     append("acme", "locked.tmp", "two\n")
@@ -1671,7 +1652,7 @@ test "a skipped file isn't shipped, reported, logged or removed, and other tenan
 
 test "a file is shipped once it's renamed, or its pattern is taken out" {
   with_shipper(() => {
-    skip_for_acme(`"*.gz", "*.tmp"`)
+    configure_acme(skip_names: ["*.gz", "*.tmp"])
     append("acme", "a.gz", "one\n")
     append("acme", "upload.tmp", "two\n")
     shipper = start_command(arguments())
@@ -1682,7 +1663,7 @@ test "a file is shipped once it's renamed, or its pattern is taken out" {
 
     shipper.signal(:term)
     expect shipper.wait_for_exit(1s) == 143 and shipper.stderr() == ""
-    skip_for_acme(`"*.tmp"`)
+    configure_acme(skip_names: ["*.tmp"])
     expect ship().exit_code == 0 and stored("acme") == "two\none\n"
   })
 }
@@ -1691,7 +1672,7 @@ test "a file that's skipped for days carries on from its position, and isn't unf
   with_shipper(() => {
     append("acme", "log.1", "one\ntw")
     expect reported(ship().stdout, "acme").last() == "1"
-    skip_for_acme(`"*.1"`)
+    configure_acme(skip_names: ["*.1"])
     expect reported(ship().stdout, "acme").last() == "0"
 
     append("acme", "log.1", "o\n")
@@ -1704,11 +1685,11 @@ test "a file that's skipped for days carries on from its position, and isn't unf
 
 test "a file with a skipped name is still shipped and removed under its other one" {
   with_shipper(() => {
-    skip_for_acme(`"*.gz"`, remove_all)
+    configure_acme(remove_shipped: remove_all, skip_names: ["*.gz"])
     append("acme", "log", "one\n")
     on_machine(() => file_details.make_hard_link("spool/acme/log", "spool/acme/a.gz"))
     expect ship().exit_code == 0 and stored("acme") == "one\n" and spool_names() == ["a.gz"]
-    write_file("limits", limits)
+    write_limits(usual)
     expect ship().exit_code == 0 and stored("acme") == "one\n"
   })
 }
@@ -1716,7 +1697,7 @@ test "a file with a skipped name is still shipped and removed under its other on
 test "a skipped file that was never begun takes none of max_files" {
   with_shipper(() => {
     append("acme", "a.gz", "one\n")
-    skip_for_acme(`"*.gz"`, `, "max_files": 1`)
+    configure_acme(max_files: 1, skip_names: ["*.gz"])
     append("acme", "log", "two\n")
     outcome = ship()
     expect outcome.exit_code == 0 and outcome.stderr == "" and stored("acme") == "two\n"
@@ -1732,7 +1713,7 @@ test "a kill and a power cut repeat nothing of a removed file whose other name i
     on_machine(() => file_details.make_hard_link("spool/acme/a", "spool/acme/a.gz"))
     write_file("spool/acme/b", "two\n")
     on_machine(() => io.sync("spool/acme"))
-    skip_for_acme(`"*.gz"`, `, "max_files": 1` + remove_all.replace("*", "a"))
+    configure_acme(max_files: 1, remove_shipped: Removal { names: ["a"] }, skip_names: ["*.gz"])
     shipper = start_command("{arguments()} --once")
     operation = each(1..=200)
     (_, outcome) = sim.pause_at_file_operation(
@@ -1745,7 +1726,7 @@ test "a kill and a power cut repeat nothing of a removed file whose other name i
     if operation == 200 { expect outcome is none }  // So no operation was left out.
     expect ship().exit_code == 1  // The file still has the only position, under its other name.
     power_loss()
-    skip_for_acme(`"*.gz"`, `, "max_files": 2` + remove_all.replace("*", "a"))
+    configure_acme(max_files: 2, remove_shipped: Removal { names: ["a"] }, skip_names: ["*.gz"])
     expect ship().exit_code == 0 and stored("acme") == "one\ntwo\n"
     expect spool_names() == ["a.gz", "b"]
   })
@@ -1763,7 +1744,7 @@ test "a file that a kill left hidden is put back with no message, if it's now sk
       ("a.gz", true, ".shipper-removing-a.gz a.gz"),
     )
     if is_taken { append("acme", "a.gz", "two\n") }
-    skip_for_acme("\"{pattern}\"", remove_all)
+    configure_acme(remove_shipped: remove_all, skip_names: [pattern])
 
     outcome = ship()
     expect outcome.exit_code == 0 and outcome.stderr == ""
@@ -1777,11 +1758,11 @@ test "a file with lines to ship is never put back under a name that's skipped" {
     wait(1s)
     append("acme", "a.log", "two\n")
     if each(true, false) {
-      skip_for_acme(`"*.log.*", ".*"`)
+      configure_acme(skip_names: ["*.log.*", ".*"])
       expect ship().exit_code == 0 and stored("acme") == "one\ntwo\n"
       expect spool_names() == ["a.log", "kept-1.a.log"]
     } else {
-      skip_for_acme(`"*-*"`)
+      configure_acme(skip_names: ["*-*"])
       outcome = ship()
       expect outcome.exit_code == 1 and outcome.stderr.contains("can't remove a.log")
       on_machine(() => io.remove("spool/acme/a.log"))
@@ -1802,7 +1783,7 @@ test "--status leaves a skipped file out of every count, and --files shows it as
       io.make_folders("spool/acme/folder.gz")
     })
 
-    skip_for_acme(`"*.gz"`, remove_all)
+    configure_acme(remove_shipped: remove_all, skip_names: ["*.gz"])
     before = all_files()
     expect status_of("acme") == "1 0 1 4 1s 0"
     expect file_rows() == [
@@ -1817,14 +1798,9 @@ test "--status leaves a skipped file out of every count, and --files shows it as
   })
 }
 
-fn write_tiny_limits(acme: Str) {
-  write_file("limits", tiny_limits(100, [("acme", 2, acme), ("bolt", 2, "")]))
-}
-
 test "an operator tries some patterns, ships with them, and takes one out" {
   with_shipper(() => {
-    skip_names = `, "skip_names": ["*.gz", "*.tmp"]`
-    write_tiny_limits(skip_names)
+    configure_acme(tiny, skip_names: ["*.gz", "*.tmp"])
     append("acme", "app.log", "first\nsecond\n")
     append("acme", "app.log.2.gz", "garbage\nmore")
     append("acme", "empty.gz", "")
@@ -1848,7 +1824,7 @@ test "an operator tries some patterns, ships with them, and takes one out" {
       """
     expect run_command("{status_arguments} --files") == CommandResult { stdout }
 
-    write_tiny_limits(skip_names + remove_all)
+    configure_acme(tiny, remove_shipped: remove_all, skip_names: ["*.gz", "*.tmp"])
     expect ship_and_count_set_aside() == (0, "4", "1")
     expect file_rows() == [
       "acme/app.log.2.gz 0 0 skipped",
@@ -1857,14 +1833,14 @@ test "an operator tries some patterns, ships with them, and takes one out" {
       "bolt/app.log.2.gz 0 0 shipped",
     ]
 
-    write_tiny_limits(`, "skip_names": ["*.gz"]`)
+    configure_acme(tiny, skip_names: ["*.gz"])
     expect ship_and_count_set_aside() == (0, "1", "0")
   })
 }
 
 test "a log between two skipped files gets the only position, and bad patterns are refused" {
   with_shipper(() => {
-    write_tiny_limits(`, "skip_names": ["*.gz", "*.tmp"], "max_files": 1`)
+    configure_acme(tiny, max_files: 1, skip_names: ["*.gz", "*.tmp"])
     append("acme", "a.gz", "garbage\n")
     append("acme", "app.log", "first\nsecond\n")
     append("acme", "z.tmp", "uploading\n")
@@ -1874,14 +1850,14 @@ test "a log between two skipped files gets the only position, and bad patterns a
     expect reported(outcome.stdout, "acme")[1..].join(" ") == "0 0 0 0 0 0 2 0"
     expect reported(outcome.stdout, "bolt")[1..].join(" ") == "0 0 0 0 0 0 1 1"
 
-    write_tiny_limits(`, "skip_names": ` + each(`["*.gz", ""]`, `[]`))
+    configure_acme(tiny, skip_names: if each(true, false) { ["*.gz", ""] } else { [] })
     expect refusal(each(status_arguments, "{arguments()} --once")).contains("skip_names")
   })
 }
 
 test "a log that's renamed to a skipped name halfway is finished, and isn't removed" {
   with_shipper(() => {
-    skip_for_acme(`"*.log.1"`, remove_all)
+    configure_acme(remove_shipped: remove_all, skip_names: ["*.log.1"])
     append("acme", "app.log", numbered("a", 10))
     shipper = start_command(arguments())
     wait(2s)
@@ -1900,19 +1876,19 @@ test "a begun log that's skipped keeps its position, so a new file waits and not
   with_shipper(() => {
     append("acme", "app.log", "one\n")
     _ = ship()
-    skip_for_acme(`"app.log"`, `, "max_files": 1`)
+    configure_acme(max_files: 1, skip_names: ["app.log"])
     append("acme", "next.log", "two\n")
     outcome = ship()
     expect outcome.exit_code == 1 and outcome.stderr.contains("max_files")
 
-    limit_acme("max_files", 2)
+    configure_acme(max_files: 2)
     expect ship().exit_code == 0 and stored("acme") == "one\ntwo\n"
   })
 }
 
 test "a log is begun once its first batch is on its way, even if that's never confirmed" {
   with_shipper(() => {
-    skip_for_acme(`"*.1"`)
+    configure_acme(skip_names: ["*.1"])
     append("acme", "log", "one\n")
     set_peer("collector", :status(503))
     _ = ship()
@@ -1925,7 +1901,7 @@ test "a log is begun once its first batch is on its way, even if that's never co
 
 test "a file that would begin again goes by its skipped name, whether it's rewritten or new" {
   with_shipper(() => {
-    skip_for_acme(`"*.1"`)
+    configure_acme(skip_names: ["*.1"])
     append("acme", "log", "one\n")
     if each(true, false) { set_peer("collector", :status(503)) }
     _ = ship()
@@ -1947,7 +1923,7 @@ test "a file that would begin again goes by its skipped name, whether it's rewri
 
 test "a copy that's written over a begun log during its turn isn't shipped under a skipped name" {
   with_shipper(() => {
-    skip_for_acme(`"*.1"`)
+    configure_acme(skip_names: ["*.1"])
     append("acme", "log", "one\n")
     _ = ship()
     on_machine(() => io.rename("spool/acme/log", "spool/acme/log.1"))
@@ -1968,7 +1944,7 @@ test "a position from before names were saved carries on, and gets the name of i
     (earlier_fields, some(_)) = saved.cut_text(`,"begun_as"`) else panic("the name comes last")
     write_file(path, earlier_fields + "}")
 
-    skip_for_acme(`"*.1"`)
+    configure_acme(skip_names: ["*.1"])
     append("acme", "log", "two\n")
     _ = ship()
     append("acme", "log", "three\n")
@@ -1977,9 +1953,8 @@ test "a position from before names were saved carries on, and gets the name of i
   })
 }
 
-// Ships with these fields in acme's entry. Returns the exit code and the rest of its report's row.
-fn ship_tiny(acme: Str, error_has: Str = "") -> (Int, Text) {
-  write_tiny_limits(acme)
+// Returns the exit code and the rest of acme's row in the report.
+fn ship_acme(error_has: Str = "") -> (Int, Text) {
   outcome = ship()
   expect outcome.stderr.contains(error_has)
   (outcome.exit_code, reported(outcome.stdout, "acme")[1..].join(" "))
@@ -1989,21 +1964,25 @@ test "an operator stops a begun log, and the next one waits until max_files is r
   with_shipper(() => {
     append("acme", "app.log", "first\nsecond\n")
     append("acme", "next.log", "third\n")
-    expect ship_tiny(`, "max_files": 1, "skip_names": ["next.log"]`) == (0, "0 0 0 0 0 0 2 0")
-    expect ship_tiny(`, "max_files": 1, "skip_names": ["app.log"]`, error_has: "max_files")
-      == (1, "0 0 0 0 0 0 0 0")
+    configure_acme(tiny, max_files: 1, skip_names: ["next.log"])
+    expect ship_acme() == (0, "0 0 0 0 0 0 2 0")
+    configure_acme(tiny, max_files: 1, skip_names: ["app.log"])
+    expect ship_acme(error_has: "max_files") == (1, "0 0 0 0 0 0 0 0")
     expect file_rows() == ["acme/app.log 0 0 skipped", "acme/next.log 1 6 waiting"]
-    expect ship_tiny(`, "max_files": 2`) == (0, "0 0 0 0 0 0 1 0")
+    configure_acme(tiny, max_files: 2)
+    expect ship_acme() == (0, "0 0 0 0 0 0 1 0")
   })
 }
 
 test "an operator stops a log halfway, and it carries on when the pattern is taken out" {
   with_shipper(() => {
     append("acme", "debug.log", "first\nsecond\nthird\n")
-    expect ship_tiny(`, "max_set_aside_bytes": 4096`, error_has: "max_set_aside_bytes")
-      == (1, "0 0 0 0 0 0 1 0")
-    expect ship_tiny(`, "skip_names": ["debug.*"]`) == (0, "0 0 0 0 0 0 0 0")
-    expect ship_tiny("") == (0, "0 0 0 0 0 0 2 0")
+    configure_acme(tiny, max_set_aside_bytes: 4096)
+    expect ship_acme(error_has: "max_set_aside_bytes") == (1, "0 0 0 0 0 0 1 0")
+    configure_acme(tiny, skip_names: ["debug.*"])
+    expect ship_acme() == (0, "0 0 0 0 0 0 0 0")
+    write_limits(tiny)
+    expect ship_acme() == (0, "0 0 0 0 0 0 2 0")
   })
 }
 
@@ -2013,13 +1992,14 @@ test "a log gets the only position, beside a hidden, an empty and a skipped file
     append("acme", "error.log", "")
     append("acme", "old.gz", "garbage\n")
     append("acme", "two.log", "second\n")
-    expect ship_tiny(`, "max_files": 1, "skip_names": ["*.gz"]`) == (0, "0 0 0 0 0 0 1 0")
+    configure_acme(tiny, max_files: 1, skip_names: ["*.gz"])
+    expect ship_acme() == (0, "0 0 0 0 0 0 1 0")
   })
 }
 
 test "an operator sees the files that a kill left hidden, and a run puts them back" {
   with_shipper(() => {
-    write_file("limits", tiny_limits(100, [("acme", 2, `, "skip_names": ["*.gz"]`)]))
+    configure_acme(tiny, skip_names: ["*.gz"])
     append("acme", "app.log", "toolong")
     append("acme", ".shipper-removing-old.log", "first\n")
     append("acme", ".shipper-removing-pack.gz", "garbage\n")
@@ -2037,7 +2017,7 @@ test "an operator sees the files that a kill left hidden, and a run puts them ba
 
 test "a hidden file whose name was taken is shipped too, though another tenant has no folder" {
   with_shipper(() => {
-    write_tiny_limits("")
+    write_limits(tiny)
     on_machine(() => io.remove_tree("spool/bolt"))
     append("acme", ".shipper-removing-app.log", "first\n")
     append("acme", "app.log", "second\n")
@@ -2060,13 +2040,15 @@ test "a hidden file whose name was taken is shipped too, though another tenant h
 
 test "a run is refused if its state is in the spool, a field is misspelled, or it has --files" {
   with_shipper(() => {
-    write_tiny_limits("")
+    write_limits(tiny)
     append("acme", "app.log", "first\n")
     in_spool = arguments().replace("--state state", "--state spool/state")
     expect refusal("{in_spool} --once").contains("inside")
     expect refusal("{arguments()} --files").contains("--status")
 
-    write_tiny_limits(`, "max_file": 5`)
+    configure_acme(tiny, max_files: 5)
+    config = read_file("limits") else panic("it was written")
+    write_file("limits", config.replace("max_files", "max_file"))
     expect refusal("{arguments()} --once").contains("max_file")
   })
 }
