@@ -11,6 +11,7 @@ import server/scenarios {
 import ./harness/limits {
   Fleet, Limits, Removal, TenantLimits, configure_acme, remove_all, tiny, usual, write_limits,
 }
+import ./harness/tables { FileRow, ReportRow, StatusRow, parse_files, parse_status, reported }
 
 data Arrival { tenant: Text, key: Text, body: Text, at: Moment }
 
@@ -470,7 +471,7 @@ test "a batch that's confirmed 9 s after a signal is reported, and isn't repeate
     shipper = start_command(arguments())
     wait(1s)
     shipper.signal(:hup)
-    expect shipper.wait_for_exit(10s) == 129 and reported(shipper.stdout(), "acme")[1] == "1"
+    expect shipper.wait_for_exit(10s) == 129 and reported(shipper.stdout(), "acme").lines == 1
     expect ship().exit_code == 0 and Peers.arrivals.size == 1
   })
 }
@@ -482,7 +483,7 @@ test "a signal waits at most 10 s for an answer, and the report is still printed
     shipper = start_command(arguments())
     wait(1s)
     shipper.signal(:term)
-    expect shipper.wait_for_exit(10s) == 143 and reported(shipper.stdout(), "acme")[1] == "0"
+    expect shipper.wait_for_exit(10s) == 143 and reported(shipper.stdout(), "acme").lines == 0
   })
 }
 
@@ -501,20 +502,14 @@ test "the report has what each tenant sent, what waited and what was set aside" 
   })
 }
 
-// Returns the words of a tenant's row in the latest report.
-fn reported(output: Str, tenant: Str) -> List<Text> {
-  row = output.lines().last_where(line => line.starts_with(tenant)) else panic("it has a row")
-  row.words().map(word => copy word)
-}
-
 test "the report counts waits for the fleet, and failed sends" {
   with_shipper(() => {
     write_limits(Limits { ..usual, fleet: Fleet { ..usual.fleet, lines_per_second: 1 } })
     append("bolt", "log", "b\n")
     set_peer("collector", :status(503))
     row = reported(ship().stdout, "bolt")
-    expect row[..5] == ["bolt", "0", "0", "0", "1"] and row[6] != "0"
-    expect row[row.size - 3] == "5"
+    expect row.lines == 0 and row.batches == 0 and row.bytes == 0 and row.failed_sends == 5
+    expect row.waited_for_tenant.starts_with("1 (") and row.waited_for_fleet != "0"
   })
 }
 
@@ -522,8 +517,14 @@ test "the report adds up over batches and files" {
   with_shipper(() => {
     sim.set_max_delay(0ms)
     for name in ["a", "b"] { append("acme", name, "1\n2\n3\n{"x".repeat(30)}\nhalf") }
-    expect reported(ship().stdout, "acme")
-      == ["acme", "6", "2", "12", "2", "(3.0s)", "0", "0", "2", "2"]
+    expect reported(ship().stdout, "acme") == ReportRow {
+      lines: 6,
+      batches: 2,
+      bytes: 12,
+      waited_for_tenant: "2 (3.0s)",
+      set_aside: 2,
+      unfinished: 2,
+    }
   })
 }
 
@@ -538,7 +539,7 @@ test "the last report has the wait that a signal ended, and the unfinished lines
     shipper.signal(:term)
     expect shipper.wait_for_exit(1s) == 143
     expect reported(shipper.stdout(), "acme")
-      == ["acme", "0", "0", "0", "1", "(1.0s)", "0", "0", "1", "2"]
+      == ReportRow { waited_for_tenant: "1 (1.0s)", set_aside: 1, unfinished: 2 }
   })
 }
 
@@ -552,11 +553,8 @@ test "whenever a run is stopped, a backlog's reported waits add up to the length
     shipper.signal(:term)
     expect shipper.wait_for_exit(1s) == 143
     for tenant in ["acme", "bolt"] {
-      row = reported(shipper.stdout(), tenant)
-      waits = row
-        .filter_map(word => try word.strip_suffix("s)"))
-        .map(time => time.trim_prefix("(").to_float() else panic("a time"))
-      expect (waits.sum() - F64(seconds)).abs() < 0.15  // Each of the two is rounded to 0.1 s.
+      waited = reported(shipper.stdout(), tenant).seconds_waited()
+      expect (waited - F64(seconds)).abs() < 0.15  // Each of the two is rounded to 0.1 s.
     }
   })
 }
@@ -565,11 +563,11 @@ test "the report is printed regularly, and at a signal" {
   with_shipper(() => {
     shipper = start_command("{arguments()} --report-every 10s")
     wait(25s)
-    expect shipper.stdout().count("acme") == 2 and reported(shipper.stdout(), "acme")[1] == "0"
+    expect shipper.stdout().count("acme") == 2 and reported(shipper.stdout(), "acme").lines == 0
     append("acme", "log", "one\n")
     wait(1s)
     shipper.signal(:int)
-    expect shipper.wait_for_exit(1s) == 130 and reported(shipper.stdout(), "acme")[1] == "1"
+    expect shipper.wait_for_exit(1s) == 130 and reported(shipper.stdout(), "acme").lines == 1
   })
 }
 
@@ -780,11 +778,16 @@ test "a service's lines arrive in the order written, however its log is rotated 
 
 fn too_large(letter: Str, size: Int = 21) -> Text { letter.repeat(size - 1) + "\n" }
 
-// Runs the shipper, and returns its exit code and how many lines it set aside for acme and bolt.
-fn ship_and_count_set_aside() -> (Int, Text, Text) {
+// A run's exit code, and how many lines it set aside for each tenant.
+data SetAsideCounts { exit_code: Int, acme: Int, bolt: Int }
+
+fn ship_and_count_set_aside() -> SetAsideCounts {
   outcome = ship()
-  rows = ["acme", "bolt"].map(tenant => reported(outcome.stdout, tenant).reversed())
-  (outcome.exit_code, rows[0][1], rows[1][1])
+  SetAsideCounts {
+    exit_code: outcome.exit_code,
+    acme: reported(outcome.stdout, "acme").set_aside,
+    bolt: reported(outcome.stdout, "bolt").set_aside,
+  }
 }
 
 test "a line waits while its tenant's set-aside folder is full, in this run and the next" {
@@ -794,12 +797,14 @@ test "a line waits while its tenant's set-aside folder is full, in this run and 
     append("acme", "other", "other\n")
     append("bolt", "log", too_large("d"))
     configure_acme(max_set_aside_bytes: 12_287)
-    expect ship_and_count_set_aside() == (1, "2", "1") and stored("acme") == "other\n"
-    expect ship_and_count_set_aside() == (1, "0", "0")
+    expect ship_and_count_set_aside() == SetAsideCounts { exit_code: 1, acme: 2, bolt: 1 }
+    expect stored("acme") == "other\n"
+    expect ship_and_count_set_aside() == SetAsideCounts { exit_code: 1, acme: 0, bolt: 0 }
     expect ship().stderr.contains("max_set_aside_bytes")
 
     configure_acme(max_set_aside_bytes: 12_288)
-    expect ship_and_count_set_aside() == (0, "1", "0") and stored("acme") == "other\nafter\n"
+    expect ship_and_count_set_aside() == SetAsideCounts { exit_code: 0, acme: 1, bolt: 0 }
+    expect stored("acme") == "other\nafter\n"
     expect lines_set_aside("acme").sorted() == lines
   })
 }
@@ -827,7 +832,7 @@ test "a line that doesn't fit takes none of the room, and isn't reported as set 
     append("acme", "a", each(huge, huge.replace("\n", "a")))
     append("acme", "b", too_large("b", 8192) + "after\n")
     configure_acme(max_set_aside_bytes: 8192)
-    expect ship_and_count_set_aside() == (1, "1", "0")
+    expect ship_and_count_set_aside() == SetAsideCounts { exit_code: 1, acme: 1, bolt: 0 }
     expect lines_set_aside("acme") == [too_large("b", 8192)] and stored("acme") == "after\n"
   })
 }
@@ -873,7 +878,8 @@ test "files beyond max_files wait, while those with positions and other tenants 
     for name in ["a", "b", "c"] { append("acme", name, too_large(name)) }
     append("bolt", "log", too_large("d"))
     configure_acme(max_files: 2)
-    expect ship_and_count_set_aside() == (1, "2", "1") and files_kept("positions").size == 2
+    expect ship_and_count_set_aside() == SetAsideCounts { exit_code: 1, acme: 2, bolt: 1 }
+    expect files_kept("positions").size == 2
 
     for name in ["a", "b", "c"] { append("acme", name, "{name}\n") }
     configure_acme(max_files: each(1, 2))
@@ -882,7 +888,8 @@ test "files beyond max_files wait, while those with positions and other tenants 
     expect stored("acme") == "a\nb\n" and files_kept("positions").size == 2
 
     configure_acme(max_files: 3)
-    expect ship_and_count_set_aside() == (0, "1", "0") and stored("acme") == "a\nb\nc\n"
+    expect ship_and_count_set_aside() == SetAsideCounts { exit_code: 0, acme: 1, bolt: 0 }
+    expect stored("acme") == "a\nb\nc\n"
   })
 }
 
@@ -956,7 +963,7 @@ test "a line that the collector refuses is set aside and reported, and the other
     expect Peers.arrivals.map(arrival => arrival.body.count("\n")) == [2, 4, 3]
 
     row = reported(outcome.stdout, "bolt")
-    expect row[1] == "9" and row.last_items(3) == ["4", "1", "0"]
+    expect row.lines == 9 and row.failed_sends == 4 and row.set_aside == 1 and row.unfinished == 0
     expect outcome.stderr.contains(
       `"bolt": the line at byte 4 of log was refused with status 400, and is set aside in "state/bolt/`
     )
@@ -1072,11 +1079,10 @@ test "a collector that refuses batches for their size gets every line, and none 
 
 const status_arguments = "--config limits --spool spool --state state --status"
 
-// Returns a tenant's files, shipped, lines waiting, bytes waiting, catch-up and set aside.
-fn status_of(tenant: Str, exit_code: Int = 0) -> Text {
+fn status_of(tenant: Str, exit_code: Int = 0) -> StatusRow {
   outcome = run_command(status_arguments)
   expect outcome.exit_code == exit_code
-  reported(outcome.stdout, tenant)[1..].join(" ")
+  parse_status(outcome.stdout, tenant)
 }
 
 fn all_files() -> List<(Text, io.Stat)> {
@@ -1105,7 +1111,8 @@ test "--status shows each tenant's backlog, and makes no state folder" {
 
     append("bolt", "app.log", too_large("x"))
     _ = ship()
-    expect status_of("acme") == "3 2 0 2 0s 0" and status_of("bolt") == "2 2 0 0 0s 1"
+    expect status_of("acme") == StatusRow { files: 3, shipped: 2, bytes: 2 }
+    expect status_of("bolt") == StatusRow { files: 2, shipped: 2, set_aside: 1 }
   })
 }
 
@@ -1114,12 +1121,12 @@ test "--status works beside a running shipper, and an unconfirmed batch is waiti
     append("acme", "log", "one\n")
     _ = start_command(arguments())
     wait(3s)
-    expect status_of("acme") == "1 1 0 0 0s 0"
+    expect status_of("acme") == StatusRow { files: 1, shipped: 1 }
 
     Peers.answer_for_acme = FakeResponse { status: 503 }
     append("acme", "log", "two\nthree\n")
     wait(3s)
-    expect status_of("acme") == "1 0 2 10 1s 0"
+    expect status_of("acme") == StatusRow { files: 1, lines: 2, bytes: 10, catch_up: 1s }
   })
 }
 
@@ -1127,8 +1134,11 @@ test "all of a file is waiting if it would be shipped from its beginning again" 
   with_shipper(() => {
     append("acme", "log", "one\ntwo\n")
     _ = ship()
-    (text, expected) =
-      each(("uno\ndos\n", "1 0 2 8 1s 0"), ("one\n", "1 0 1 4 1s 0"), ("", "1 1 0 0 0s 0"))
+    (text, expected) = each(
+      ("uno\ndos\n", StatusRow { files: 1, lines: 2, bytes: 8, catch_up: 1s }),
+      ("one\n", StatusRow { files: 1, lines: 1, bytes: 4, catch_up: 1s }),
+      ("", StatusRow { files: 1, shipped: 1 }),
+    )
     on_machine(() => io.open_to_write("spool/acme/log").resize(0))
     append("acme", "log", text)
     expect status_of("acme") == expected
@@ -1144,7 +1154,8 @@ test "--status finds the position of a file that has come back, and leaves it as
     on_machine(() => io.rename("away", "spool/acme/log"))
     write_file("state/acme/positions/.left-by-a-crash", "")
     before = all_files()
-    expect status_of("acme") == "1 1 0 0 0s 0" and all_files() == before
+    expect status_of("acme") == StatusRow { files: 1, shipped: 1 }
+    expect all_files() == before
   })
 }
 
@@ -1152,7 +1163,7 @@ test "--status adds up the lines of a file with two names once" {
   with_shipper(() => {
     append("acme", "log", "one\n")
     on_machine(() => file_details.make_hard_link("spool/acme/log", "spool/acme/same"))
-    expect status_of("acme") == "2 0 1 4 1s 0"
+    expect status_of("acme") == StatusRow { files: 2, lines: 1, bytes: 4, catch_up: 1s }
   })
 }
 
@@ -1163,11 +1174,14 @@ test "--status names what it can't read, leaves that out and exits with 1" {
     append("acme", "b", "b\n")
     position = "state/acme/positions/{files_kept("positions")[0].name}"
     (path, expected) = each(
-      ("spool/acme", "0 0 0 0 0s 1"),
-      ("spool/acme/b", "1 1 0 0 0s 1"),
-      ("state/acme/positions", "0 0 0 0 0s 1"),
-      (position, "1 0 1 2 1s 1"),
-      ("state/acme/set-aside", "2 1 1 2 1s 0"),
+      ("spool/acme", StatusRow { set_aside: 1 }),
+      ("spool/acme/b", StatusRow { files: 1, shipped: 1, set_aside: 1 }),
+      ("state/acme/positions", StatusRow { set_aside: 1 }),
+      (position, StatusRow { files: 1, lines: 1, bytes: 2, catch_up: 1s, set_aside: 1 }),
+      (
+        "state/acme/set-aside",
+        StatusRow { files: 2, shipped: 1, lines: 1, bytes: 2, catch_up: 1s },
+      ),
     )
     if path == position and each(true, false) {
       write_file(path, "damaged")
@@ -1195,7 +1209,8 @@ test "a rotation at any moment of a --status hides no backlog" {
     )
 
     if operation == 40 { expect rotation is none }  // So no operation was left out.
-    expect row is "1 0 1 4 1s 0" | "2 1 1 4 1s 0"
+    expect row == StatusRow { files: 1, lines: 1, bytes: 4, catch_up: 1s }
+      or row == StatusRow { files: 2, shipped: 1, lines: 1, bytes: 4, catch_up: 1s }
   })
 }
 
@@ -1214,7 +1229,8 @@ test "--status never calls a file shipped that has replaced a shipped one of its
     })
 
     if operation == 60 { expect swap is none }  // So no operation was left out.
-    expect rows == ["acme/1.log 0 0 shipped"] or rows == ["acme/2.log 1 9 waiting"]
+    expect rows == [FileRow { file: "acme/1.log", state: :shipped }]
+      or rows == [FileRow { file: "acme/2.log", lines: 1, bytes: 9, state: :waiting }]
   })
 }
 
@@ -1227,11 +1243,10 @@ test "--status doesn't go with --once, --files needs it, and only it needs no co
   })
 }
 
-// Returns each row of --files, with single spaces.
-fn file_rows() -> List<Text> {
+fn file_rows() -> List<FileRow> {
   outcome = run_command("{status_arguments} --files")
   expect outcome.exit_code == 0
-  outcome.stdout.trim().lines()[1..].map(row => row.words().list().join(" "))
+  parse_files(outcome.stdout)
 }
 
 test "--files shows each spool file's state" {
@@ -1266,11 +1281,11 @@ test "a file isn't removable while it's too young, or open for writing" {
     configure_acme(remove_shipped: Removal { names: ["*"], after_seconds: 60 })
     append("acme", "log", "")
     wait(59s)
-    expect file_rows() == ["acme/log 0 0 shipped"]
+    expect file_rows() == [FileRow { file: "acme/log", state: :shipped }]
     wait(1s)
-    expect file_rows() == ["acme/log 0 0 removable"]
+    expect file_rows() == [FileRow { file: "acme/log", state: :removable }]
     writer = on_machine(() => io.open_to_write("spool/acme/log"))
-    expect file_rows() == ["acme/log 0 0 shipped"]
+    expect file_rows() == [FileRow { file: "acme/log", state: :shipped }]
     on_machine(() => writer.add("still open"))
   })
 }
@@ -1281,8 +1296,7 @@ test "--files goes by the names' bytes, and no name can break its table" {
       append("acme", name, "")
     }
 
-    expect file_rows().map(row => copy row.cut(' ').0)
-      == ["acme/B", "acme/a", "acme/a�b", "acme/�", "acme/é"]
+    expect file_rows().map(row => row.file) == ["acme/B", "acme/a", "acme/a�b", "acme/�", "acme/é"]
   })
 }
 
@@ -1455,7 +1469,7 @@ test "whatever fails during removals, each line is stored once, and each file go
 test "a file that a kill left hidden is shown by its name, and put back if it can't be removed" {
   with_shipper(() => {
     append("acme", ".shipper-removing-log", "one\n")
-    expect file_rows() == ["acme/log 1 4 waiting"]
+    expect file_rows() == [FileRow { file: "acme/log", lines: 1, bytes: 4, state: :waiting }]
     if each(true, false) {
       configure_acme(remove_shipped: Removal { names: ["log"], after_seconds: 60 })
     }
@@ -1549,23 +1563,24 @@ test "an operator sees what's removable, has it removed, and sees what's left" {
     append("acme", "app.log.2", "oldest\n")
     append("bolt", "app.log", "north\nsouth\neast\nwest\n")
     append("bolt", "empty.log", "")
-    expect ship_and_count_set_aside() == (0, "5", "4")
+    expect ship_and_count_set_aside() == SetAsideCounts { exit_code: 0, acme: 5, bolt: 4 }
 
     rule = Removal { names: ["*.log.*", "APP.*", "app.lo?"] }
     limits.tenants["bolt"].remove_shipped = Removal { names: ["*"], after_seconds: 3600 }
     configure_acme(limits, remove_shipped: rule)
     expect file_rows() == [
-      "acme/app.log 0 0 shipped",
-      "acme/app.log.1 0 2 unfinished",
-      "acme/app.log.2 0 0 removable",
-      "bolt/app.log 0 0 shipped",
-      "bolt/empty.log 0 0 shipped",
+      FileRow { file: "acme/app.log", state: :shipped },
+      FileRow { file: "acme/app.log.1", bytes: 2, state: :unfinished },
+      FileRow { file: "acme/app.log.2", state: :removable },
+      FileRow { file: "bolt/app.log", state: :shipped },
+      FileRow { file: "bolt/empty.log", state: :shipped },
     ]
 
     outcome = ship()
     expect outcome.exit_code == 0 and outcome.stderr.contains("app.log.2")
-    expect reported(outcome.stdout, "acme")[1..].join(" ") == "0 0 0 0 0 0 0 1"
-    expect status_of("acme") == "2 1 0 2 0s 5" and status_of("bolt") == "2 2 0 0 0s 4"
+    expect reported(outcome.stdout, "acme") == ReportRow { unfinished: 1 }
+    expect status_of("acme") == StatusRow { files: 2, shipped: 1, bytes: 2, set_aside: 5 }
+    expect status_of("bolt") == StatusRow { files: 2, shipped: 2, set_aside: 4 }
 
     configure_acme(limits, remove_shipped: Removal { ..rule, after_seconds: -1 })
     expect refusal("{arguments()} --once").contains("after_seconds")
@@ -1644,7 +1659,7 @@ test "a skipped file isn't shipped, reported, logged or removed, and other tenan
 
     outcome = ship()
     expect outcome.exit_code == 0 and outcome.stderr == ""
-    expect reported(outcome.stdout, "acme")[1..].all(count => count == "0")
+    expect reported(outcome.stdout, "acme") == ReportRow {}
     expect stored("acme") == "" and stored("bolt") == "three\n"
     expect spool_entries() == before and files_kept("positions").is_empty()
   })
@@ -1671,9 +1686,9 @@ test "a file is shipped once it's renamed, or its pattern is taken out" {
 test "a file that's skipped for days carries on from its position, and isn't unfinished meanwhile" {
   with_shipper(() => {
     append("acme", "log.1", "one\ntw")
-    expect reported(ship().stdout, "acme").last() == "1"
+    expect reported(ship().stdout, "acme").unfinished == 1
     configure_acme(skip_names: ["*.1"])
-    expect reported(ship().stdout, "acme").last() == "0"
+    expect reported(ship().stdout, "acme").unfinished == 0
 
     append("acme", "log.1", "o\n")
     wait(49h)
@@ -1785,13 +1800,13 @@ test "--status leaves a skipped file out of every count, and --files shows it as
 
     configure_acme(remove_shipped: remove_all, skip_names: ["*.gz"])
     before = all_files()
-    expect status_of("acme") == "1 0 1 4 1s 0"
+    expect status_of("acme") == StatusRow { files: 1, lines: 1, bytes: 4, catch_up: 1s }
     expect file_rows() == [
-      "acme/locked.gz 0 0 skipped",
-      "acme/log 1 4 waiting",
-      "acme/old.gz 0 0 skipped",
-      "acme/same.gz 0 0 skipped",
-      "acme/shipped.gz 0 0 skipped",
+      FileRow { file: "acme/locked.gz", state: :skipped },
+      FileRow { file: "acme/log", lines: 1, bytes: 4, state: :waiting },
+      FileRow { file: "acme/old.gz", state: :skipped },
+      FileRow { file: "acme/same.gz", state: :skipped },
+      FileRow { file: "acme/shipped.gz", state: :skipped },
     ]
 
     expect all_files() == before and run_command(status_arguments).stderr == ""
@@ -1809,7 +1824,8 @@ test "an operator tries some patterns, ships with them, and takes one out" {
     append("acme", "x.gz.log", "inner\n")
     append("acme", ".hidden.gz", "hidden\n")
     append("bolt", "app.log.2.gz", "north\n")
-    expect status_of("acme") == "3 0 4 25 2s 0" and status_of("bolt") == "1 0 1 6 1s 0"
+    expect status_of("acme") == StatusRow { files: 3, lines: 4, bytes: 25, catch_up: 2s }
+    expect status_of("bolt") == StatusRow { files: 1, lines: 1, bytes: 6, catch_up: 1s }
     stdout = """
       file               lines waiting  bytes waiting    state
       acme/OLD.GZ                    1              6  waiting
@@ -1825,16 +1841,16 @@ test "an operator tries some patterns, ships with them, and takes one out" {
     expect run_command("{status_arguments} --files") == CommandResult { stdout }
 
     configure_acme(tiny, remove_shipped: remove_all, skip_names: ["*.gz", "*.tmp"])
-    expect ship_and_count_set_aside() == (0, "4", "1")
+    expect ship_and_count_set_aside() == SetAsideCounts { exit_code: 0, acme: 4, bolt: 1 }
     expect file_rows() == [
-      "acme/app.log.2.gz 0 0 skipped",
-      "acme/empty.gz 0 0 skipped",
-      "acme/upload.tmp 0 0 skipped",
-      "bolt/app.log.2.gz 0 0 shipped",
+      FileRow { file: "acme/app.log.2.gz", state: :skipped },
+      FileRow { file: "acme/empty.gz", state: :skipped },
+      FileRow { file: "acme/upload.tmp", state: :skipped },
+      FileRow { file: "bolt/app.log.2.gz", state: :shipped },
     ]
 
     configure_acme(tiny, skip_names: ["*.gz"])
-    expect ship_and_count_set_aside() == (0, "1", "0")
+    expect ship_and_count_set_aside() == SetAsideCounts { exit_code: 0, acme: 1, bolt: 0 }
   })
 }
 
@@ -1847,8 +1863,8 @@ test "a log between two skipped files gets the only position, and bad patterns a
     append("bolt", "app.log", "north\nab")
     outcome = ship()
     expect outcome.exit_code == 0
-    expect reported(outcome.stdout, "acme")[1..].join(" ") == "0 0 0 0 0 0 2 0"
-    expect reported(outcome.stdout, "bolt")[1..].join(" ") == "0 0 0 0 0 0 1 1"
+    expect reported(outcome.stdout, "acme") == ReportRow { set_aside: 2 }
+    expect reported(outcome.stdout, "bolt") == ReportRow { set_aside: 1, unfinished: 1 }
 
     configure_acme(tiny, skip_names: if each(true, false) { ["*.gz", ""] } else { [] })
     expect refusal(each(status_arguments, "{arguments()} --once")).contains("skip_names")
@@ -1866,9 +1882,11 @@ test "a log that's renamed to a skipped name halfway is finished, and isn't remo
     expect stored("acme") == numbered("a", 3)
 
     on_machine(() => io.rename("spool/acme/app.log", "spool/acme/app.log.1"))
-    expect status_of("acme") == "1 0 7 21 4s 0" and file_rows() == ["acme/app.log.1 7 21 waiting"]
+    expect status_of("acme") == StatusRow { files: 1, lines: 7, bytes: 21, catch_up: 4s }
+    expect file_rows() == [FileRow { file: "acme/app.log.1", lines: 7, bytes: 21, state: :waiting }]
     expect ship().exit_code == 0 and stored("acme") == numbered("a", 10)
-    expect status_of("acme") == "1 1 0 0 0s 0" and file_rows() == ["acme/app.log.1 0 0 shipped"]
+    expect status_of("acme") == StatusRow { files: 1, shipped: 1 }
+    expect file_rows() == [FileRow { file: "acme/app.log.1", state: :shipped }]
   })
 }
 
@@ -1894,7 +1912,7 @@ test "a log is begun once its first batch is on its way, even if that's never co
     _ = ship()
     set_peer("collector", :ok)
     on_machine(() => io.rename("spool/acme/log", "spool/acme/log.1"))
-    expect file_rows() == ["acme/log.1 1 4 waiting"]
+    expect file_rows() == [FileRow { file: "acme/log.1", lines: 1, bytes: 4, state: :waiting }]
     expect ship().exit_code == 0 and stored("acme") == "one\n"
   })
 }
@@ -1914,10 +1932,10 @@ test "a file that would begin again goes by its skipped name, whether it's rewri
     })
 
     append("acme", "log.1", "uno\ndos\nhalf")
-    expect file_rows() == ["acme/log.1 0 0 skipped"]
+    expect file_rows() == [FileRow { file: "acme/log.1", state: :skipped }]
     outcome = ship()
     expect outcome.exit_code == 0 and outcome.stderr == "" and not stored("acme").contains("uno")
-    expect reported(outcome.stdout, "acme")[1..].all(count => count == "0")
+    expect reported(outcome.stdout, "acme") == ReportRow {}
   })
 }
 
@@ -1953,11 +1971,11 @@ test "a position from before names were saved carries on, and gets the name of i
   })
 }
 
-// Returns the exit code and the rest of acme's row in the report.
-fn ship_acme(error_has: Str = "") -> (Int, Text) {
+// Returns acme's row in the report.
+fn ship_acme(exit_code: Int = 0, error_has: Str = "") -> ReportRow {
   outcome = ship()
-  expect outcome.stderr.contains(error_has)
-  (outcome.exit_code, reported(outcome.stdout, "acme")[1..].join(" "))
+  expect outcome.exit_code == exit_code and outcome.stderr.contains(error_has)
+  reported(outcome.stdout, "acme")
 }
 
 test "an operator stops a begun log, and the next one waits until max_files is raised" {
@@ -1965,12 +1983,15 @@ test "an operator stops a begun log, and the next one waits until max_files is r
     append("acme", "app.log", "first\nsecond\n")
     append("acme", "next.log", "third\n")
     configure_acme(tiny, max_files: 1, skip_names: ["next.log"])
-    expect ship_acme() == (0, "0 0 0 0 0 0 2 0")
+    expect ship_acme() == ReportRow { set_aside: 2 }
     configure_acme(tiny, max_files: 1, skip_names: ["app.log"])
-    expect ship_acme(error_has: "max_files") == (1, "0 0 0 0 0 0 0 0")
-    expect file_rows() == ["acme/app.log 0 0 skipped", "acme/next.log 1 6 waiting"]
+    expect ship_acme(exit_code: 1, error_has: "max_files") == ReportRow {}
+    expect file_rows() == [
+      FileRow { file: "acme/app.log", state: :skipped },
+      FileRow { file: "acme/next.log", lines: 1, bytes: 6, state: :waiting },
+    ]
     configure_acme(tiny, max_files: 2)
-    expect ship_acme() == (0, "0 0 0 0 0 0 1 0")
+    expect ship_acme() == ReportRow { set_aside: 1 }
   })
 }
 
@@ -1978,11 +1999,11 @@ test "an operator stops a log halfway, and it carries on when the pattern is tak
   with_shipper(() => {
     append("acme", "debug.log", "first\nsecond\nthird\n")
     configure_acme(tiny, max_set_aside_bytes: 4096)
-    expect ship_acme(error_has: "max_set_aside_bytes") == (1, "0 0 0 0 0 0 1 0")
+    expect ship_acme(exit_code: 1, error_has: "max_set_aside_bytes") == ReportRow { set_aside: 1 }
     configure_acme(tiny, skip_names: ["debug.*"])
-    expect ship_acme() == (0, "0 0 0 0 0 0 0 0")
+    expect ship_acme() == ReportRow {}
     write_limits(tiny)
-    expect ship_acme() == (0, "0 0 0 0 0 0 2 0")
+    expect ship_acme() == ReportRow { set_aside: 2 }
   })
 }
 
@@ -1993,7 +2014,7 @@ test "a log gets the only position, beside a hidden, an empty and a skipped file
     append("acme", "old.gz", "garbage\n")
     append("acme", "two.log", "second\n")
     configure_acme(tiny, max_files: 1, skip_names: ["*.gz"])
-    expect ship_acme() == (0, "0 0 0 0 0 0 1 0")
+    expect ship_acme() == ReportRow { set_aside: 1 }
   })
 }
 
@@ -2003,15 +2024,21 @@ test "an operator sees the files that a kill left hidden, and a run puts them ba
     append("acme", "app.log", "toolong")
     append("acme", ".shipper-removing-old.log", "first\n")
     append("acme", ".shipper-removing-pack.gz", "garbage\n")
-    expect file_rows()
-      == ["acme/app.log 0 7 unfinished", "acme/old.log 1 6 waiting", "acme/pack.gz 0 0 skipped"]
+    expect file_rows() == [
+      FileRow { file: "acme/app.log", bytes: 7, state: :unfinished },
+      FileRow { file: "acme/old.log", lines: 1, bytes: 6, state: :waiting },
+      FileRow { file: "acme/pack.gz", state: :skipped },
+    ]
 
     outcome = ship()
     expect outcome.exit_code == 0 and outcome.stderr.contains("old.log")
-    expect reported(outcome.stdout, "acme")[1..].join(" ") == "0 0 0 0 0 0 2 1"
+    expect reported(outcome.stdout, "acme") == ReportRow { set_aside: 2, unfinished: 1 }
     expect spool_names() == ["app.log", "old.log", "pack.gz"]
-    expect file_rows()
-      == ["acme/app.log 0 0 unfinished", "acme/old.log 0 0 shipped", "acme/pack.gz 0 0 skipped"]
+    expect file_rows() == [
+      FileRow { file: "acme/app.log", state: :unfinished },
+      FileRow { file: "acme/old.log", state: :shipped },
+      FileRow { file: "acme/pack.gz", state: :skipped },
+    ]
   })
 }
 
@@ -2023,8 +2050,8 @@ test "a hidden file whose name was taken is shipped too, though another tenant h
     append("acme", "app.log", "second\n")
     outcome = ship()
     expect outcome.exit_code == 1 and outcome.stderr.contains("bolt")
-    expect reported(outcome.stdout, "acme")[1..].join(" ") == "0 0 0 0 0 0 2 0"
-    expect reported(outcome.stdout, "bolt")[1..].join(" ") == "0 0 0 0 0 0 0 0"
+    expect reported(outcome.stdout, "acme") == ReportRow { set_aside: 2 }
+    expect reported(outcome.stdout, "bolt") == ReportRow {}
 
     status = run_command("{status_arguments} --files")
     expect status.exit_code == 1 and status.stderr.contains("bolt")

@@ -6,6 +6,7 @@ import web
 import ./batches
 import ./buckets { Allowance }
 import ./config { Quota, RemovalRule }
+import ./harness/tables { reported }
 import ./limiter { Buckets, FleetQueue }
 import ./report { Tally }
 
@@ -35,6 +36,8 @@ fn append(name: Str, text: Str) {
 
 // The body of every request, including repeats.
 fn posted() -> List<Text> { Http.sent.map(request => request.body.utf8_lossy()) }
+
+fn unfinished_lines() -> Int { reported(report.format(1), "acme").unfinished }
 
 test "a file that one listing misses during its rename isn't shipped again" {
   var shipment = new_shipment()
@@ -128,11 +131,11 @@ test "a file that's rewritten to the same size is shipped again" {
 test "a line stops counting as unfinished when it ends, or its file is removed" {
   var shipment = new_shipment()
   for name in ["a", "b"] { append(name, "half") }
-  expect shipment.ship_new_lines() and Tallies.row(0).last() == "2"
+  expect shipment.ship_new_lines() and unfinished_lines() == 2
   append("a", "\n")
-  expect shipment.ship_new_lines() and Tallies.row(0).last() == "1"
+  expect shipment.ship_new_lines() and unfinished_lines() == 1
   io.remove("spool/acme/b")
-  expect shipment.ship_new_lines() and Tallies.row(0).last() == "0"
+  expect shipment.ship_new_lines() and unfinished_lines() == 0
 }
 
 test "a problem is logged again if it comes back" with Log = FakeLog.new() {
@@ -620,9 +623,9 @@ test "a running shipper leaves nothing that a restarted one would find, whatever
       }
     }
 
-    running = (shipment.ship_new_lines(), Http.sent.size, Tallies.row(0).last())
+    running = (shipment.ship_new_lines(), Http.sent.size, unfinished_lines())
     var restarted = shipment_of_long_lines()
-    expect (restarted.ship_new_lines(), Http.sent.size, Tallies.row(0).last()) == running
+    expect (restarted.ship_new_lines(), Http.sent.size, unfinished_lines()) == running
   }
 }
 
