@@ -4,6 +4,7 @@ import io
 import json
 import sim
 import system { FileTime }
+import unix
 import server/scenarios {
   CommandResult, FakeResponse, PeerRequest, Peers, becomes_true, main_host, peer_address,
   power_loss, read_file, run_command, set_peer, start_command, wait, write_file,
@@ -82,6 +83,28 @@ fn on_machine<R>(calls: fn() -> R fails io.Error) -> R {
 
 fn append(tenant: Str, name: Str, text: Str) {
   on_machine(() => io.open_to_write("spool/{tenant}/{name}").add(text))
+}
+
+// Tries each of a run's file operations in turn as the moment for `interrupt`. The run has to have
+// fewer than `limit` of them, and at least `min_operations`. Returns what `run` did, and whether it
+// was interrupted.
+fn at_each_file_operation<R>(
+  limit: Int,
+  run: concurrent fn() -> R,
+  interrupt: concurrent fn(),
+  min_operations: Int = 1,
+) -> (R, Bool) {
+  operation = each(1..=limit)
+  (outcome, interruption) = sim.pause_at_file_operation(operation, 1m, run, _ => interrupt())
+  if operation <= min_operations { expect interruption is not none }
+  if operation == limit { expect interruption is none }  // So no operation was left out.
+  (outcome, interruption is not none)
+}
+
+// Runs --once, and tries each of its file operations in turn as the moment for this signal.
+fn signal_at_each_file_operation(limit: Int, signal: unix.SignalKind) {
+  shipper = start_command("{arguments()} --once")
+  _ = at_each_file_operation(limit, () => shipper.wait_for_exit(1m), () => shipper.signal(signal))
 }
 
 fn numbered(prefix: Str, count: Int) -> Text {
@@ -406,18 +429,15 @@ test "a rotation at any moment of a run loses and repeats nothing" {
     append("bolt", "log", "one\n")
     _ = ship()
     append("bolt", "log", "two\n")
-    operation = each(1..=90)
-    (_, rotation) = sim.pause_at_file_operation(operation, 1m, ship, _ => {
+    (_, was_rotated) = at_each_file_operation(90, ship, () => {
       append("bolt", "log", "three\n")
       on_machine(() => io.rename("spool/bolt/log", "spool/bolt/log.1"))
       wait(10ms)  // Files are ordered by their times.
       append("bolt", "log", "four\n")
-    })
+    }, min_operations: 20)
 
-    if operation <= 20 { expect rotation is not none }
-    if operation == 90 { expect rotation is none }  // So no operation was left out.
     expect ship().exit_code == 0
-    expect stored("bolt") == if rotation is none { "one\ntwo\n" } else { "one\ntwo\nthree\nfour\n" }
+    expect stored("bolt") == if was_rotated { "one\ntwo\nthree\nfour\n" } else { "one\ntwo\n" }
   })
 }
 
@@ -1197,18 +1217,15 @@ test "--status names what it can't read, leaves that out and exits with 1" {
 test "a rotation at any moment of a --status hides no backlog" {
   with_shipper(() => {
     append("acme", "log", "one\n")
-    operation = each(1..=40)
-    (row, rotation) = sim.pause_at_file_operation(
-      operation,
-      1m,
+    (row, _) = at_each_file_operation(
+      40,
       () => status_of("acme"),
-      _ => {
+      () => {
         on_machine(() => io.rename("spool/acme/log", "spool/acme/log.1"))
         append("acme", "log", "")
       },
     )
 
-    if operation == 40 { expect rotation is none }  // So no operation was left out.
     expect row == StatusRow { files: 1, lines: 1, bytes: 4, catch_up: 1s }
       or row == StatusRow { files: 2, shipped: 1, lines: 1, bytes: 4, catch_up: 1s }
   })
@@ -1221,14 +1238,12 @@ test "--status never calls a file shipped that has replaced a shipped one of its
     on_machine(() => file_details.set_times("spool/acme/1.log", at_epoch, at_epoch))
     _ = ship()
     wait(1m)
-    operation = each(1..=60)
-    (rows, swap) = sim.pause_at_file_operation(operation, 1m, file_rows, _ => {
+    (rows, _) = at_each_file_operation(60, file_rows, () => {
       on_machine(() => io.remove("spool/acme/1.log"))
       append("acme", "2.log", "job 2 ok\n")
       on_machine(() => file_details.set_times("spool/acme/2.log", at_epoch, at_epoch))
     })
 
-    if operation == 60 { expect swap is none }  // So no operation was left out.
     expect rows == [FileRow { file: "acme/1.log", state: :shipped }]
       or rows == [FileRow { file: "acme/2.log", lines: 1, bytes: 9, state: :waiting }]
   })
@@ -1424,8 +1439,7 @@ test "whatever happens to its name during a removal, no line is lost or repeated
     _ = ship()
     configure_acme(remove_shipped: Removal { names: ["log.1"] })
     meddling = each(Meddling.all)
-    operation = each(1..=110)
-    (_, outcome) = sim.pause_at_file_operation(operation, 1m, ship, _ => {
+    (_, has_meddled) = at_each_file_operation(110, ship, () => {
       if meddling is not :append_line and read_file("spool/acme/log.1") is not none {
         on_machine(() => io.rename("spool/acme/log.1", "spool/acme/log.2"))
       }
@@ -1437,8 +1451,7 @@ test "whatever happens to its name during a removal, no line is lost or repeated
       }
     })
 
-    if operation == 110 { expect outcome is none }  // So no operation was left out.
-    if outcome is none { return }
+    if not has_meddled { return }
     expect ship().exit_code == 0
     if meddling is :replace_with_folder {
       expect stored("acme") == "one\n" and spool_names().has("log.1")
@@ -1493,18 +1506,7 @@ test "a signal or a kill at any moment of a removal loses nothing, though the na
     _ = ship()
     configure_acme(remove_shipped: Removal { names: ["log"] })
     is_killed = each(true, false)
-    operation = each(1..=110)
-    shipper = start_command("{arguments()} --once")
-    (_, outcome) = sim.pause_at_file_operation(
-      operation,
-      1m,
-      () => shipper.wait_for_exit(1m),
-      _ => {
-        shipper.signal(if is_killed { :kill } else { :term })
-      },
-    )
-
-    if operation == 110 { expect outcome is none }  // So no operation was left out.
+    signal_at_each_file_operation(110, if is_killed { :kill } else { :term })
     if not is_killed {
       expect spool_names() == if files_kept("positions").is_empty() { [] } else { ["log"] }
     }
@@ -1629,16 +1631,7 @@ test "after a kill during a removal, a new file with the same inode and lines is
     write_file("spool/acme/a", "done\n")
     _ = ship()
     configure_acme(remove_shipped: remove_all)
-    shipper = start_command("{arguments()} --once")
-    operation = each(1..=130)
-    (_, outcome) = sim.pause_at_file_operation(
-      operation,
-      1m,
-      () => shipper.wait_for_exit(1m),
-      _ => { shipper.signal(:kill) },
-    )
-
-    if operation == 130 { expect outcome is none }  // So no operation was left out.
+    signal_at_each_file_operation(130, :kill)
     if each(true, false) { power_loss() }
     write_file("spool/acme/b", "done\n")
     expect ship().exit_code == 0 and stored("acme") == "done\ndone\n" and spool_names().is_empty()
@@ -1729,16 +1722,7 @@ test "a kill and a power cut repeat nothing of a removed file whose other name i
     write_file("spool/acme/b", "two\n")
     on_machine(() => io.sync("spool/acme"))
     configure_acme(max_files: 1, remove_shipped: Removal { names: ["a"] }, skip_names: ["*.gz"])
-    shipper = start_command("{arguments()} --once")
-    operation = each(1..=200)
-    (_, outcome) = sim.pause_at_file_operation(
-      operation,
-      1m,
-      () => shipper.wait_for_exit(1m),
-      _ => { shipper.signal(:kill) },
-    )
-
-    if operation == 200 { expect outcome is none }  // So no operation was left out.
+    signal_at_each_file_operation(200, :kill)
     expect ship().exit_code == 1  // The file still has the only position, under its other name.
     power_loss()
     configure_acme(max_files: 2, remove_shipped: Removal { names: ["a"] }, skip_names: ["*.gz"])
