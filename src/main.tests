@@ -1,114 +1,36 @@
-// These tests run the real main on a simulated machine, against a fake collector.
+// Runs the real main on a simulated machine, against a fake collector. The tests here are of its
+// command line. The rest are in scenes/, by subject, and what they share is in harness/.
 import file_details
 import io
 import json
 import sim
 import system { FileTime }
-import unix
 import server/scenarios {
-  CommandResult, FakeResponse, PeerRequest, Peers, becomes_true, main_host, peer_address,
-  power_loss, read_file, run_command, set_peer, start_command, wait, write_file,
+  CommandResult, FakeResponse, Peers, becomes_true, main_host, peer_address, power_loss, read_file,
+  run_command, set_peer, start_command, wait, write_file,
+}
+import ./harness/collector { FakeCollector, keeps_to, stored }
+import ./harness/commands {
+  SetAsideCounts, arguments, at_each_file_operation, file_rows, refusal, ship, ship_acme,
+  ship_and_count_set_aside, signal_at_each_file_operation, status_arguments, status_of,
+}
+import ./harness/files {
+  all_files, append, files_kept, lines_set_aside, numbered, on_machine, spool_entries, spool_names,
+  too_large,
 }
 import ./harness/limits {
   Fleet, Limits, Removal, TenantLimits, configure_acme, remove_all, tiny, usual, write_limits,
 }
-import ./harness/tables { FileRow, ReportRow, StatusRow, parse_files, parse_status, reported }
-
-data Arrival { tenant: Text, key: Text, body: Text, at: Moment }
-
-shared type FakeCollector {
-  arrivals: List<Arrival> = [],  // every request that it stored, including repeats
-  // If this is set, acme's batches get it and aren't stored.
-  answer_for_acme: FakeResponse? = none,
-  turned_away_at: List<Moment> = [],
-  is_strict: Bool = true,     // If so, it refuses any batch that has a line with a !.
-  refuses_over: Int? = none,  // It also refuses any batch of more bytes than this.
-  refusals: List<Arrival> = [],
-  max_bytes: Int = 20,  // the config's limit
-}
-
-FakeCollector is Peers {
-  fn respond(edit self, request: PeerRequest) -> FakeResponse {
-    expect request.route == ["POST"]
-      and request.body.size <= @max_bytes
-      and request.body.ends_with("\n")
-    tenant = request.header("x-tenant") else panic("a batch names its tenant")
-    key = request.header("idempotency-key") else panic("a batch has a key")
-    if tenant == "acme" and @answer_for_acme is some(answer) {
-      @turned_away_at.push(request.at)
-      return answer
-    }
-
-    arrival = Arrival { tenant, key, body: request.body, at: request.at }
-    if (@is_strict and request.body.contains("!"))
-        or request.body.size > (@refuses_over else @max_bytes) {
-      @refusals.push(arrival)
-      return FakeResponse { status: 400 }
-    }
-
-    @arrivals.push(arrival)
-    FakeResponse {}
-  }
-}
+import ./harness/tables { FileRow, ReportRow, StatusRow, reported }
 
 with scenarios, Peers = FakeCollector {}
 
-// What the collector has stored for a tenant, if it drops repeats by their key.
-fn stored(tenant: Str) -> Text {
-  var keys = Set<Text>(), lines = ""
-  for arrival in Peers.arrivals {
-    if keys.add(arrival.key) and arrival.tenant == tenant { lines.add(arrival.body) }
-  }
-
-  lines
-}
-
-fn with_shipper(scene: fn()) {
+// Runs a scene on a machine that has the usual config, and an empty folder for each tenant.
+pub fn with_shipper(scene: fn()) {
   config = json.encode(usual)
   files: [(Str, [u8])] = [("limits", config), ("spool/acme/.keep", ""), ("spool/bolt/.keep", "")]
   _ = peer_address("collector")
   scenarios.run(main, autostart: false, files: files, scene)
-}
-
-fn arguments() -> Text {
-  "--config limits --spool spool --state state --collector {peer_address("collector")}"
-}
-
-fn ship() -> CommandResult { run_command("{arguments()} --once") }
-
-// Runs file calls as another program on the machine would.
-fn on_machine<R>(calls: fn() -> R fails io.Error) -> R {
-  main_host().run_function(() => calls() catch e { panic("{e}") })
-}
-
-fn append(tenant: Str, name: Str, text: Str) {
-  on_machine(() => io.open_to_write("spool/{tenant}/{name}").add(text))
-}
-
-// Tries each of a run's file operations in turn as the moment for `interrupt`. The run has to have
-// fewer than `limit` of them, and at least `min_operations`. Returns what `run` did, and whether it
-// was interrupted.
-fn at_each_file_operation<R>(
-  limit: Int,
-  run: concurrent fn() -> R,
-  interrupt: concurrent fn(),
-  min_operations: Int = 1,
-) -> (R, Bool) {
-  operation = each(1..=limit)
-  (outcome, interruption) = sim.pause_at_file_operation(operation, 1m, run, _ => interrupt())
-  if operation <= min_operations { expect interruption is not none }
-  if operation == limit { expect interruption is none }  // So no operation was left out.
-  (outcome, interruption is not none)
-}
-
-// Runs --once, and tries each of its file operations in turn as the moment for this signal.
-fn signal_at_each_file_operation(limit: Int, signal: unix.SignalKind) {
-  shipper = start_command("{arguments()} --once")
-  _ = at_each_file_operation(limit, () => shipper.wait_for_exit(1m), () => shipper.signal(signal))
-}
-
-fn numbered(prefix: Str, count: Int) -> Text {
-  List.filled_by(count, n => "{prefix}{n}\n").join("")
 }
 
 test "each tenant's lines are shipped once, and a later run ships only what's new" {
@@ -317,12 +239,6 @@ test "Retry-After is obeyed every time, even when new lines come" {
 
     expect retry_gaps().size == 9 and retry_gaps().all(gap => 60s <= gap <= 61s)
   })
-}
-
-fn refusal(command: Str) -> Text {
-  outcome = run_command(command)
-  expect outcome.exit_code == 2 and outcome.stdout == ""
-  outcome.stderr
 }
 
 test "it refuses to start with a bad setting, or beside another shipper" {
@@ -601,20 +517,6 @@ test "shipping goes on when nobody reads the report" {
   })
 }
 
-// Whether every stretch of time has no more of these lines than the allowance gives. The collector
-// sees a batch a few milliseconds after it's paid for, which is the margin here.
-fn keeps_to(arrivals: [Arrival], lines_per_second: Int, burst: Int) -> Bool {
-  for first, start in arrivals {
-    var lines = 0
-    for arrival in arrivals[first..] {
-      lines += arrival.body.count("\n")
-      if 1s * (lines - burst) > (arrival.at - start.at + 50ms) * lines_per_second { return false }
-    }
-  }
-
-  true
-}
-
 fn expect_allowances_kept() {
   expect keeps_to(Peers.arrivals, 6, 4)
   expect keeps_to(Peers.arrivals.filter(arrival => arrival.tenant == "acme"), 2, 3)
@@ -672,17 +574,6 @@ test "there's no warning if an unconfirmed batch still fits the limits, or is go
     configure_acme(Limits { ..usual, max_batch_bytes: 4 }, burst: 2)
     set_peer("collector", :ok)
     expect ship().stderr == "" and stored("acme").ends_with("cc\nd\ne\nf\n")
-  })
-}
-
-fn lines_set_aside(tenant: Str) -> List<Text> {
-  on_machine(() => {
-    folder: Path = "state/{tenant}/set-aside"
-    if io.exists(folder) {
-      io.list_names(folder).map(name => io.read_text("{folder}/{name}"))
-    } else {
-      []
-    }
   })
 }
 
@@ -796,20 +687,6 @@ test "a service's lines arrive in the order written, however its log is rotated 
   })
 }
 
-fn too_large(letter: Str, size: Int = 21) -> Text { letter.repeat(size - 1) + "\n" }
-
-// A run's exit code, and how many lines it set aside for each tenant.
-data SetAsideCounts { exit_code: Int, acme: Int, bolt: Int }
-
-fn ship_and_count_set_aside() -> SetAsideCounts {
-  outcome = ship()
-  SetAsideCounts {
-    exit_code: outcome.exit_code,
-    acme: reported(outcome.stdout, "acme").set_aside,
-    bolt: reported(outcome.stdout, "bolt").set_aside,
-  }
-}
-
 test "a line waits while its tenant's set-aside folder is full, in this run and the next" {
   with_shipper(() => {
     lines = [too_large("a"), too_large("b"), too_large("c")]
@@ -855,10 +732,6 @@ test "a line that doesn't fit takes none of the room, and isn't reported as set 
     expect ship_and_count_set_aside() == SetAsideCounts { exit_code: 1, acme: 1, bolt: 0 }
     expect lines_set_aside("acme") == [too_large("b", 8192)] and stored("acme") == "after\n"
   })
-}
-
-fn files_kept(folder: Str) -> List<io.Entry> {
-  on_machine(() => io.list("state/acme/{folder}") catch io.Error { reason: :missing, .. } { [] })
 }
 
 type LongSize = Int where 21 <= it <= 9000
@@ -1097,18 +970,6 @@ test "a collector that refuses batches for their size gets every line, and none 
   })
 }
 
-const status_arguments = "--config limits --spool spool --state state --status"
-
-fn status_of(tenant: Str, exit_code: Int = 0) -> StatusRow {
-  outcome = run_command(status_arguments)
-  expect outcome.exit_code == exit_code
-  parse_status(outcome.stdout, tenant)
-}
-
-fn all_files() -> List<(Text, io.Stat)> {
-  on_machine(() => io.walk(".", _ => true).map(entry => (entry.name, entry.stat)))
-}
-
 test "--status shows each tenant's backlog, and makes no state folder" {
   with_shipper(() => {
     write_limits(Limits { ..usual, fleet: Fleet { ..usual.fleet, lines_per_second: 3 } })
@@ -1258,12 +1119,6 @@ test "--status doesn't go with --once, --files needs it, and only it needs no co
   })
 }
 
-fn file_rows() -> List<FileRow> {
-  outcome = run_command("{status_arguments} --files")
-  expect outcome.exit_code == 0
-  parse_files(outcome.stdout)
-}
-
 test "--files shows each spool file's state" {
   with_shipper(() => {
     append("acme", "app.log", "first\n")
@@ -1313,10 +1168,6 @@ test "--files goes by the names' bytes, and no name can break its table" {
 
     expect file_rows().map(row => row.file) == ["acme/B", "acme/a", "acme/a�b", "acme/�", "acme/é"]
   })
-}
-
-fn spool_names(tenant: Str = "acme") -> List<Text> {
-  on_machine(() => io.list_names("spool/{tenant}")).filter(name => name != ".keep")
 }
 
 test "just the shipped files that match are removed, and their positions go with them" {
@@ -1638,8 +1489,6 @@ test "after a kill during a removal, a new file with the same inode and lines is
   })
 }
 
-fn spool_entries() -> List<io.Entry> { on_machine(() => io.list("spool/acme")) }
-
 test "a skipped file isn't shipped, reported, logged or removed, and other tenants' are shipped" {
   with_shipper(() => {
     configure_acme(remove_shipped: each(none, remove_all), skip_names: ["*.gz", "*.tmp"])
@@ -1953,13 +1802,6 @@ test "a position from before names were saved carries on, and gets the name of i
     on_machine(() => io.rename("spool/acme/log", "spool/acme/log.1"))
     expect ship().exit_code == 0 and stored("acme") == "one\ntwo\nthree\n"
   })
-}
-
-// Returns acme's row in the report.
-fn ship_acme(exit_code: Int = 0, error_has: Str = "") -> ReportRow {
-  outcome = ship()
-  expect outcome.exit_code == exit_code and outcome.stderr.contains(error_has)
-  reported(outcome.stdout, "acme")
 }
 
 test "an operator stops a begun log, and the next one waits until max_files is raised" {
