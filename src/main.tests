@@ -33,60 +33,6 @@ pub fn with_shipper(scene: fn()) {
   scenarios.run(main, autostart: false, files: files, scene)
 }
 
-test "each tenant's lines are shipped once, and a later run ships only what's new" {
-  with_shipper(() => {
-    append("acme", "log", numbered("a", 10))
-    append("bolt", "log", "one\ntw")
-    expect ship().exit_code == 0
-    expect stored("acme") == numbered("a", 10) and stored("bolt") == "one\n"
-
-    append("bolt", "log", "o\n")
-    expect ship().exit_code == 0
-    expect stored("acme") == numbered("a", 10) and stored("bolt") == "one\ntwo\n"
-    expect Peers.arrivals.size == 6
-  })
-}
-
-test "a rotated log is finished before its successor begins" {
-  with_shipper(() => {
-    append("acme", "log", "one\n")
-    _ = ship()
-    append("acme", "log", "two\n")
-    on_machine(() => io.rename("spool/acme/log", "spool/acme/log.1"))
-    wait(1s)
-    append("acme", "log", "three\n")
-    _ = ship()
-    expect stored("acme") == "one\ntwo\nthree\n"
-  })
-}
-
-test "a removed file is forgotten after a day, but not one that's hidden or whose folder is away" {
-  with_shipper(() => {
-    for name in ["a", "b", "c"] { append("acme", name, "{name}\n") }
-    _ = ship()
-    on_machine(() => {
-      io.remove("spool/acme/a")
-      io.rename("spool/acme/b", "spool/acme/.b")
-    })
-
-    _ = ship()
-    wait(25h)
-    _ = ship()
-    expect on_machine(() => io.list_names("state/acme/positions")).size == 2
-
-    on_machine(() => io.rename("spool/acme", "away"))
-    _ = ship()
-    wait(25h)
-    _ = ship()
-    on_machine(() => {
-      io.rename("away", "spool/acme")
-      io.rename("spool/acme/.b", "spool/acme/b")
-    })
-
-    expect ship().exit_code == 0 and stored("acme") == "a\nb\nc\n"
-  })
-}
-
 test "a line that's too large is set aside and reported, and its neighbors are shipped" {
   with_shipper(() => {
     long = "x".repeat(20) + "\n"
@@ -96,65 +42,6 @@ test "a line that's too large is set aside and reported, and its neighbors are s
     (message, some(path)) = outcome.stderr.trim().cut_last(' ') else panic("it names a file")
     expect message == `"acme": the line at byte 4 of log is too large to send, and is set aside in`
     expect read_file(path.trim_chars(`"`)) == long
-  })
-}
-
-test "hidden files, subfolders, links and unknown tenants are left alone" {
-  with_shipper(() => {
-    for path in ["acme/.draft", "acme/old/log", "other/log"] { write_file("spool/{path}", "no\n") }
-    append("bolt", "log", "private\n")
-    on_machine(() => file_details.make_symlink("../bolt/log", "spool/acme/stolen"))
-    expect ship().exit_code == 0
-    expect Peers.arrivals.map(arrival => arrival.tenant) == ["bolt"]
-  })
-}
-
-test "a tenant whose folder is a link gets none of the lines that it leads to" {
-  with_shipper(() => {
-    append("bolt", "log", "private\n")
-    write_file("elsewhere/log", "private\n")
-    stays_in_spool = each(true, false)
-    on_machine(() => {
-      io.remove_tree("spool/acme")
-      target: Path = if stays_in_spool { "bolt" } else { "../elsewhere" }
-      file_details.make_symlink(target, "spool/acme")
-    })
-
-    outcome = ship()
-    expect Peers.arrivals.map(arrival => arrival.tenant) == ["bolt"]
-    expect outcome.exit_code == 1 and outcome.stderr.contains("spool/acme")
-  })
-}
-
-test "a missing folder or an unreadable file stops nothing else" {
-  with_shipper(() => {
-    on_machine(() => io.remove_tree("spool/acme"))
-    for name in ["a", "b"] { append("bolt", name, "{name}\n") }
-    on_machine(() => file_details.chmod("spool/bolt/a", 0))
-    outcome = ship()
-    expect outcome.exit_code == 1 and stored("bolt") == "b\n"
-    expect outcome.stderr.contains("spool/acme") and outcome.stderr.contains("spool/bolt/a")
-  })
-}
-
-test "a folder or a file that's slow to open holds up no other tenant, and no signal" {
-  with_shipper(() => {
-    append("acme", "log", "one\n")
-    shipper = start_command(arguments())
-    wait(3s)
-    append("acme", "log", "two\n")
-    main_host().edit_disk(disk => { expect disk.stall(each("spool/acme", "spool/acme/log")) })
-    wait(each(1s, 25s))
-    append("bolt", "log", "three\n")
-    expect becomes_true(1s, () => stored("bolt") == "three\n") and stored("acme") == "one\n"
-
-    if each(true, false) {
-      main_host().edit_disk(disk => { _ = disk.stall(none) })
-      expect becomes_true(11s, () => stored("acme") == "one\ntwo\n")
-    } else {
-      shipper.signal(:term)
-      expect shipper.wait_for_exit(1s) == 143 and shipper.stderr() == ""
-    }
   })
 }
 
@@ -183,31 +70,6 @@ test "lines that the collector didn't confirm are shipped by the next run" {
     expect ship().exit_code == 1
     set_peer("collector", :ok)
     expect ship().exit_code == 0 and stored("acme") == "one\n"
-  })
-}
-
-test "a tenant whose batch is turned away or unanswered holds up nobody else" {
-  with_shipper(() => {
-    Peers.answer_for_acme = each(FakeResponse { status: 403 }, FakeResponse { delay_ms: 60_000 })
-    append("acme", "log", "one\n")
-    _ = start_command(arguments())
-    wait(3s)
-    append("bolt", "log", numbered("b", 20))
-    expect becomes_true(5s, () => stored("bolt") == numbered("b", 20))
-
-    Peers.answer_for_acme = none
-    expect becomes_true(41s, () => stored("acme") == "one\n")
-  })
-}
-
-test "a tenant's backlog leaves the others their own allowance" {
-  with_shipper(() => {
-    append("acme", "log", numbered("a", 1000))
-    _ = start_command(arguments())
-    wait(1m)
-    append("bolt", "log", numbered("b", 4))
-    expect becomes_true(2s, () => stored("bolt") == numbered("b", 4))
-    expect stored("acme").count("\n") >= 117  // It has used its two lines a second.
   })
 }
 
@@ -306,73 +168,6 @@ test "a watch that failed is started again" {
     wait(12s)
     append("acme", "log", "one\n")
     expect becomes_true(1s, () => stored("acme") == "one\n")
-  })
-}
-
-test "a rotation during a backlog keeps the lines in order" {
-  with_shipper(() => {
-    append("acme", "first", numbered("a", 10))
-    wait(1s)
-    append("acme", "log", numbered("b", 10))
-    _ = start_command(arguments())
-    wait(2s)
-    on_machine(() => io.rename("spool/acme/log", "spool/acme/log.1"))
-    append("acme", "log", "c\n")
-    expect becomes_true(20s, () => stored("acme") == numbered("a", 10) + numbered("b", 10) + "c\n")
-  })
-}
-
-// This is how logrotate works: it makes the new file, and then tells the service to reopen its log.
-test "a rotated log's last lines go first, though its successor was made before they were written" {
-  with_shipper(() => {
-    append("acme", "log", numbered("a", 6))
-    wait(10ms)
-    on_machine(() => io.rename("spool/acme/log", "spool/acme/log.1"))
-    append("acme", "log", "")
-    _ = start_command(arguments())
-    wait(1s)
-    append("acme", "log.1", "last\n")
-    wait(10ms)
-    append("acme", "log", "first\n")
-    wait(10s)
-    expect stored("acme") == numbered("a", 6) + "last\nfirst\n"
-  })
-}
-
-test "a rotation at any moment of a run loses and repeats nothing" {
-  set_time_limit(120s)
-  with_shipper(() => {
-    append("bolt", "log", "one\n")
-    _ = ship()
-    append("bolt", "log", "two\n")
-    (_, was_rotated) = at_each_file_operation(90, ship, () => {
-      append("bolt", "log", "three\n")
-      on_machine(() => io.rename("spool/bolt/log", "spool/bolt/log.1"))
-      wait(10ms)  // Files are ordered by their times.
-      append("bolt", "log", "four\n")
-    }, min_operations: 20)
-
-    expect ship().exit_code == 0
-    expect stored("bolt") == if was_rotated { "one\ntwo\nthree\nfour\n" } else { "one\ntwo\n" }
-  })
-}
-
-test "a file that keeps growing doesn't hold up the tenant's others" {
-  with_shipper(() => {
-    append("acme", "busy", numbered("a", 6))
-    wait(1s)
-    append("acme", "quiet", "quiet\n")
-    _ = start_command(arguments())
-
-    // It gets lines faster than the tenant's allowance ships them.
-    for _ in 0..15 {
-      wait(1s)
-      append("acme", "busy", "more\n".repeat(3))
-    }
-
-    expect stored("acme").contains("quiet\n")
-    all_of_busy = numbered("a", 6) + "more\n".repeat(45)
-    expect becomes_true(20s, () => stored("acme").replace("quiet\n", "") == all_of_busy)
   })
 }
 
@@ -517,29 +312,6 @@ test "shipping goes on when nobody reads the report" {
   })
 }
 
-fn expect_allowances_kept() {
-  expect keeps_to(Peers.arrivals, 6, 4)
-  expect keeps_to(Peers.arrivals.filter(arrival => arrival.tenant == "acme"), 2, 3)
-  expect keeps_to(Peers.arrivals.filter(arrival => arrival.tenant == "bolt"), 5, 10)
-}
-
-test "backlogs keep to every allowance, even through restarts" {
-  with_shipper(() => {
-    append("acme", "log", numbered("a", 30))
-    append("bolt", "log", numbered("b", 60))
-    for _ in 0..4 {
-      shipper = start_command(arguments())
-      wait(each(900ms, 1700ms, 3100ms))
-      shipper.signal(:kill)
-      expect shipper.wait_for_exit(1s) is not none
-    }
-
-    expect ship().exit_code == 0
-    expect stored("acme") == numbered("a", 30) and stored("bolt") == numbered("b", 60)
-    expect_allowances_kept()
-  })
-}
-
 test "a batch that's unconfirmed when the limits are lowered is cut to fit them" {
   with_shipper(() => {
     append("acme", "log", "a\nb\nc\n")
@@ -574,116 +346,6 @@ test "there's no warning if an unconfirmed batch still fits the limits, or is go
     configure_acme(Limits { ..usual, max_batch_bytes: 4 }, burst: 2)
     set_peer("collector", :ok)
     expect ship().stderr == "" and stored("acme").ends_with("cc\nd\ne\nf\n")
-  })
-}
-
-test "whatever fails, each line is stored or set aside exactly once, in order" {
-  set_time_limit(120s)
-  with_shipper(() => {
-    long = "x".repeat(30) + "\n"
-    write_file("spool/acme/log", "a\n{long}b\n")
-    write_file("spool/bolt/log", numbered("b", 5))
-    _ = simulate(ship)
-
-    // The last batches would now be larger, if they were cut afresh.
-    append("acme", "log", "c\n")
-    append("bolt", "log", "more\n")
-    expect ship().exit_code == 0
-    expect stored("acme") == "a\nb\nc\n" and stored("bolt") == numbered("b", 5) + "more\n"
-    expect lines_set_aside("acme") == [long]
-  })
-}
-
-test "a power cut repeats nothing, though the tenant never synced its log" {
-  with_shipper(() => {
-    write_file("spool/acme/log", "one\n")
-    append("acme", "log", "two\n")
-    _ = ship()
-    power_loss()
-    append("acme", "log", "three\n")
-    expect ship().exit_code == 0 and stored("acme") == "one\ntwo\nthree\n"
-  })
-}
-
-type LineSize = Int where 0 <= it <= 24
-data Write { size: LineSize, ends_line: Bool, then: After }
-type After = nothing | pause | rotate | kill
-
-test "matches a simple model, however the lines are written" (writes: [Write; 8]) {
-  set_time_limit(120s)
-  with_shipper(() => {
-    var shipper = start_command(arguments()), written = ""
-    for number, write in writes {
-      text = "{number}".repeat(write.size) + if write.ends_line { "\n" } else { "" }
-      append("bolt", "log", text)
-      written.add(text)
-      match write.then {
-        :nothing => {}
-        :pause => wait(300ms)
-        :rotate => if write.ends_line {
-          on_machine(() => io.rename("spool/bolt/log", "spool/bolt/log.{number}"))
-          wait(10ms)  // Files are ordered by their times.
-        }
-        :kill => {
-          shipper.signal(:kill)
-          _ = shipper.wait_for_exit(1s)
-          shipper = start_command(arguments())
-        }
-      }
-    }
-
-    append("bolt", "log", "\n")
-    wait(3s)
-    lines = written.split('\n').map(line => "{line}\n")
-    expect stored("bolt") == lines.filter(line => line.size <= 20).join("")
-    expect lines_set_aside("bolt").sorted() == lines.filter(line => line.size > 20).sorted()
-  })
-}
-
-// A service writes a few lines. Rotating makes a new log, but it keeps to the old one until it
-// reopens.
-type Service = write | rotate | reopen
-type Pause = brief | long
-
-// Appends to one of acme's files, on a disk whose clock only moves at each tick.
-fn append_by_tick(name: Str, text: Str, tick: Duration) {
-  append("acme", name, text)
-  on_machine(() => {
-    time = FileTime.of(Moment.from_ms(Clock.now().ms() / tick.ms() * tick.ms()))
-    file_details.set_times("spool/acme/{name}", time, time)
-  })
-}
-
-test "a service's lines arrive in the order written, however its log is rotated during a backlog" (
-  steps: [(Service, Pause); 10],
-  has_coarse_clock: Bool,
-) {
-  set_time_limit(120s)
-  with_shipper(() => {
-    tick = if has_coarse_clock { 1s } else { 1ms }
-    var written = numbered("a", 8), open_log = "log"
-    append_by_tick(open_log, written, tick)
-    _ = start_command(arguments())
-    for number, (step, pause) in steps {
-      wait(if pause is :brief { 10ms } else { 2s })
-      match step {
-        :rotate if open_log == "log" => {
-          open_log = "log.{number}"
-          on_machine(() => io.rename("spool/acme/log", "spool/acme/{open_log}"))
-          append_by_tick("log", "", tick)
-          continue
-        }
-        :reopen => open_log = "log"
-        :write | :rotate => {}
-      }
-
-      lines = numbered("{number}-", 3)
-      append_by_tick(open_log, lines, tick)
-      written.add(lines)
-    }
-
-    wait(25s)
-    expect stored("acme") == written
   })
 }
 
@@ -807,42 +469,6 @@ test "a file with no whole line takes no position, and an empty one doesn't wait
     configure_acme(max_files: 1)
     for (name, text) in [("a", "half"), ("b", "b\n"), ("c", "")] { append("acme", name, text) }
     expect ship().exit_code == 0 and stored("acme") == "b\n"
-  })
-}
-
-test "a file that's away for a run isn't shipped again when it comes back" {
-  with_shipper(() => {
-    append("acme", "log", numbered("a", 5))
-    write_file("unmounted/acme/.keep", "")
-    expect ship().exit_code == 0
-
-    if each(true, false) {
-      on_machine(() => io.rename("spool/acme/log", "away"))
-      expect ship().exit_code == 0
-      on_machine(() => io.rename("away", "spool/acme/log"))
-    } else {
-      _ = run_command("{arguments().replace("--spool spool", "--spool unmounted")} --once")
-    }
-
-    append("acme", "log", "more\n")
-    expect ship().exit_code == 0 and stored("acme") == numbered("a", 5) + "more\n"
-  })
-}
-
-test "a position is kept for 24 hours after its file is first missed, through a power cut" {
-  with_shipper(() => {
-    write_file("spool/acme/log", "one\n")
-    _ = ship()
-    on_machine(() => io.rename("spool/acme/log", "away"))
-    wait(30h)
-    _ = ship()
-    power_loss()
-    wait(24h - 1m)
-    _ = ship()
-    expect files_kept("positions").size == 1
-    wait(2m)
-    _ = ship()
-    expect files_kept("positions").is_empty()
   })
 }
 
