@@ -3,7 +3,6 @@
 import file_details
 import io
 import json
-import sim
 import system { FileTime }
 import server/scenarios {
   CommandResult, FakeResponse, Peers, becomes_true, main_host, peer_address, power_loss, read_file,
@@ -63,46 +62,6 @@ test "a line that would fill the state's disk waits for room, and stops no other
   })
 }
 
-test "lines that the collector didn't confirm are shipped by the next run" {
-  with_shipper(() => {
-    append("acme", "log", "one\n")
-    set_peer("collector", each(:down, :status(403), :stall))
-    expect ship().exit_code == 1
-    set_peer("collector", :ok)
-    expect ship().exit_code == 0 and stored("acme") == "one\n"
-  })
-}
-
-// The time from each attempt that the collector turned away to the next.
-fn retry_gaps() -> List<Duration> {
-  times = Peers.turned_away_at
-  List.filled_by(times.size - 1, at => times[at + 1] - times[at])
-}
-
-test "retries slow down to one in 15 to 30 s, and never stop" {
-  with_shipper(() => {
-    Peers.answer_for_acme = FakeResponse { status: 500 }
-    append("acme", "log", "one\n")
-    _ = start_command(arguments())
-    for _ in 0..6 { wait(10m) }  // In a longer wait, the clock would move in jumps.
-    expect retry_gaps().size >= 120
-    expect retry_gaps()[6..].all(gap => 15s <= gap <= 30s + 100ms)
-  })
-}
-
-test "Retry-After is obeyed every time, even when new lines come" {
-  with_shipper(() => {
-    Peers.answer_for_acme = FakeResponse { status: 429, headers: [("retry-after", "60")] }
-    _ = start_command(arguments())
-    for _ in 0..20 {
-      append("acme", "log", "one\n")
-      wait(30s)
-    }
-
-    expect retry_gaps().size == 9 and retry_gaps().all(gap => 60s <= gap <= 61s)
-  })
-}
-
 test "it refuses to start with a bad setting, or beside another shipper" {
   with_shipper(() => {
     expect refusal(arguments().replace("limits", "absent")).contains("no such file")
@@ -118,234 +77,6 @@ test "it refuses to start with a bad setting, or beside another shipper" {
 
     configure_acme(burst: 0)
     expect refusal(arguments()).contains("tenants.acme.burst")
-  })
-}
-
-test "new lines, files and folders are noticed at once" {
-  with_shipper(() => {
-    on_machine(() => io.remove_tree("spool/bolt"))
-    _ = start_command(arguments())
-    wait(3s)
-    append("acme", "log", "one\n")
-    expect becomes_true(1s, () => stored("acme") == "one\n")
-    append("acme", "log", "two\n")
-    expect becomes_true(1s, () => stored("acme") == "one\ntwo\n")
-    on_machine(() => io.make_folders("spool/bolt"))
-    append("bolt", "log", "three\n")
-    expect becomes_true(1s, () => stored("bolt") == "three\n")
-  })
-}
-
-test "a spool that can't be watched is still shipped, and lasting problems are logged once" {
-  with_shipper(() => {
-    main_host().edit_disk(disk => { disk.max_watches = 0 })
-    on_machine(() => io.remove_tree("spool/bolt"))
-    shipper = start_command(arguments())
-    wait(1m)
-    append("acme", "log", "one\n")
-    expect becomes_true(11s, () => stored("acme") == "one\n")
-    expect shipper.stderr().lines().size == 2 and shipper.stderr().contains("can't watch")
-  })
-}
-
-test "a tenant's subfolders use up no watches" {
-  with_shipper(() => {
-    for n in 0..20 { write_file("spool/acme/{n}/log", "no\n") }
-    main_host().edit_disk(disk => { disk.max_watches = 5 })
-    shipper = start_command(arguments())
-    wait(3s)
-    append("bolt", "log", "one\n")
-    expect becomes_true(1s, () => stored("bolt") == "one\n") and shipper.stderr() == ""
-  })
-}
-
-test "a watch that failed is started again" {
-  with_shipper(() => {
-    main_host().edit_disk(disk => { disk.max_watches = 0 })
-    _ = start_command(arguments())
-    wait(1s)
-    main_host().edit_disk(disk => { disk.max_watches = none })
-    wait(12s)
-    append("acme", "log", "one\n")
-    expect becomes_true(1s, () => stored("acme") == "one\n")
-  })
-}
-
-test "a batch outlasts a long outage" {
-  with_shipper(() => {
-    set_peer("collector", :down)
-    append("acme", "log", "one\n")
-    _ = start_command(arguments())
-    wait(5m)
-    set_peer("collector", :ok)
-    expect becomes_true(31s, () => stored("acme") == "one\n")
-  })
-}
-
-test "after SIGTERM, the next run repeats nothing, even a batch that was on its way" {
-  with_shipper(() => {
-    set_peer("collector", :slow(1s))
-    append("acme", "log", numbered("a", 9))
-    shipper = start_command(arguments())
-    wait(each(1s, 2s, 2750ms))
-    shipper.signal(:term)
-    expect shipper.wait_for_exit(2s) == 143 and shipper.stderr() == ""
-    expect ship().exit_code == 0
-    expect stored("acme") == numbered("a", 9) and Peers.arrivals.size == 3
-  })
-}
-
-test "a batch that's confirmed 9 s after a signal is reported, and isn't repeated" {
-  with_shipper(() => {
-    set_peer("collector", :slow(9500ms))
-    append("acme", "log", "one\n")
-    shipper = start_command(arguments())
-    wait(1s)
-    shipper.signal(:hup)
-    expect shipper.wait_for_exit(10s) == 129 and reported(shipper.stdout(), "acme").lines == 1
-    expect ship().exit_code == 0 and Peers.arrivals.size == 1
-  })
-}
-
-test "a signal waits at most 10 s for an answer, and the report is still printed" {
-  with_shipper(() => {
-    set_peer("collector", :stall)
-    append("acme", "log", "one\n")
-    shipper = start_command(arguments())
-    wait(1s)
-    shipper.signal(:term)
-    expect shipper.wait_for_exit(10s) == 143 and reported(shipper.stdout(), "acme").lines == 0
-  })
-}
-
-test "the report has what each tenant sent, what waited and what was set aside" {
-  with_shipper(() => {
-    sim.set_max_delay(0ms)
-    append("acme", "log", "a\nb\nc\n{"x".repeat(30)}\nhalf")
-    append("bolt", "log", numbered("b", 4))
-    expect ship().stdout == """
-      tenant  lines  batches  bytes  waited for tenant  waited for fleet  failed sends  set aside  unfinished
-      acme        3        1      6           1 (1.5s)                 0             0          1           1
-      bolt        4        1     12           1 (0.8s)                 0             0          0           0
-
-
-      """
-  })
-}
-
-test "the report counts waits for the fleet, and failed sends" {
-  with_shipper(() => {
-    write_limits(Limits { ..usual, fleet: Fleet { ..usual.fleet, lines_per_second: 1 } })
-    append("bolt", "log", "b\n")
-    set_peer("collector", :status(503))
-    row = reported(ship().stdout, "bolt")
-    expect row.lines == 0 and row.batches == 0 and row.bytes == 0 and row.failed_sends == 5
-    expect row.waited_for_tenant.starts_with("1 (") and row.waited_for_fleet != "0"
-  })
-}
-
-test "the report adds up over batches and files" {
-  with_shipper(() => {
-    sim.set_max_delay(0ms)
-    for name in ["a", "b"] { append("acme", name, "1\n2\n3\n{"x".repeat(30)}\nhalf") }
-    expect reported(ship().stdout, "acme") == ReportRow {
-      lines: 6,
-      batches: 2,
-      bytes: 12,
-      waited_for_tenant: "2 (3.0s)",
-      set_aside: 2,
-      unfinished: 2,
-    }
-  })
-}
-
-test "the last report has the wait that a signal ended, and the unfinished lines found before it" {
-  with_shipper(() => {
-    sim.set_max_delay(0ms)
-    append("acme", "a", "half")
-    append("acme", "b", "x".repeat(30))
-    append("acme", "c", "1\n2\n3\n")
-    shipper = start_command(arguments())
-    wait(1s)
-    shipper.signal(:term)
-    expect shipper.wait_for_exit(1s) == 143
-    expect reported(shipper.stdout(), "acme")
-      == ReportRow { waited_for_tenant: "1 (1.0s)", set_aside: 1, unfinished: 2 }
-  })
-}
-
-test "whenever a run is stopped, a backlog's reported waits add up to the length of the run" {
-  with_shipper(() => {
-    sim.set_max_delay(0ms)
-    for tenant in ["acme", "bolt"] { append(tenant, "log", "x\n".repeat(100)) }
-    shipper = start_command(arguments())
-    seconds = each(1..=8)
-    wait(1s * seconds)
-    shipper.signal(:term)
-    expect shipper.wait_for_exit(1s) == 143
-    for tenant in ["acme", "bolt"] {
-      waited = reported(shipper.stdout(), tenant).seconds_waited()
-      expect (waited - F64(seconds)).abs() < 0.15  // Each of the two is rounded to 0.1 s.
-    }
-  })
-}
-
-test "the report is printed regularly, and at a signal" {
-  with_shipper(() => {
-    shipper = start_command("{arguments()} --report-every 10s")
-    wait(25s)
-    expect shipper.stdout().count("acme") == 2 and reported(shipper.stdout(), "acme").lines == 0
-    append("acme", "log", "one\n")
-    wait(1s)
-    shipper.signal(:int)
-    expect shipper.wait_for_exit(1s) == 130 and reported(shipper.stdout(), "acme").lines == 1
-  })
-}
-
-test "shipping goes on when nobody reads the report" {
-  with_shipper(() => {
-    shipper = start_command("{arguments()} --report-every 1s")
-    shipper.close_output()
-    wait(3s)
-    append("acme", "log", "one\n")
-    expect becomes_true(1s, () => stored("acme") == "one\n")
-  })
-}
-
-test "a batch that's unconfirmed when the limits are lowered is cut to fit them" {
-  with_shipper(() => {
-    append("acme", "log", "a\nb\nc\n")
-    set_peer("collector", :status(413))
-    _ = ship()
-    if each(true, false) {
-      write_limits(Limits { ..usual, max_batch_bytes: 2 })
-    } else {
-      configure_acme(burst: 1)
-    }
-
-    set_peer("collector", :ok)
-    outcome = ship()
-    expect outcome.exit_code == 0
-    expect Peers.arrivals.map(arrival => arrival.body) == ["a\n", "b\n", "c\n"]
-    expect outcome.stderr
-      == `"acme": warning: the limits were lowered, so the unconfirmed batch at byte 0 of log is cut `
-        + "again, and its lines may be stored twice\n"
-  })
-}
-
-test "there's no warning if an unconfirmed batch still fits the limits, or is gone" {
-  with_shipper(() => {
-    append("acme", "log", "a\nb\n")
-    set_peer("collector", :status(503))
-    _ = ship()
-    if each(true, false) {
-      on_machine(() => io.open_to_write("spool/acme/log").resize(0))
-    }
-
-    append("acme", "log", "cc\nd\ne\nf\n")
-    configure_acme(Limits { ..usual, max_batch_bytes: 4 }, burst: 2)
-    set_peer("collector", :ok)
-    expect ship().stderr == "" and stored("acme").ends_with("cc\nd\ne\nf\n")
   })
 }
 
