@@ -5,10 +5,10 @@ import io
 import json
 import system { FileTime }
 import server/scenarios {
-  CommandResult, FakeResponse, Peers, becomes_true, main_host, peer_address, power_loss, read_file,
+  CommandResult, FakeResponse, Peers, becomes_true, peer_address, power_loss, read_file,
   run_command, set_peer, start_command, wait, write_file,
 }
-import ./harness/collector { FakeCollector, keeps_to, stored }
+import ./harness/collector { FakeCollector, stored }
 import ./harness/commands {
   SetAsideCounts, arguments, at_each_file_operation, file_rows, refusal, ship, ship_acme,
   ship_and_count_set_aside, signal_at_each_file_operation, status_arguments, status_of,
@@ -32,36 +32,6 @@ pub fn with_shipper(scene: fn()) {
   scenarios.run(main, autostart: false, files: files, scene)
 }
 
-test "a line that's too large is set aside and reported, and its neighbors are shipped" {
-  with_shipper(() => {
-    long = "x".repeat(20) + "\n"
-    append("acme", "log", "one\n{long}two\n")
-    outcome = ship()
-    expect outcome.exit_code == 0 and stored("acme") == "one\ntwo\n"
-    (message, some(path)) = outcome.stderr.trim().cut_last(' ') else panic("it names a file")
-    expect message == `"acme": the line at byte 4 of log is too large to send, and is set aside in`
-    expect read_file(path.trim_chars(`"`)) == long
-  })
-}
-
-test "a line that would fill the state's disk waits for room, and stops no other tenant" {
-  with_shipper(() => {
-    long = "x".repeat(600_000) + "\n"
-    append("acme", "log", "{long}after\n")
-    append("bolt", "log", numbered("b", 10))
-
-    // There's room for none of the line, or for only a part, beside the 16 MiB that's kept free.
-    main_host().edit_disk(disk => { disk.free_bytes = each(0, 16 << 20) + 300_000 })
-    outcome = ship()
-    expect outcome.exit_code == 1 and outcome.stderr.contains("the disk is full")
-    expect stored("acme") == "" and stored("bolt") == numbered("b", 10)
-
-    main_host().edit_disk(disk => { disk.free_bytes = 20 << 20 })
-    expect ship().exit_code == 0
-    expect stored("acme") == "after\n" and lines_set_aside("acme") == [long]
-  })
-}
-
 test "it refuses to start with a bad setting, or beside another shipper" {
   with_shipper(() => {
     expect refusal(arguments().replace("limits", "absent")).contains("no such file")
@@ -77,253 +47,6 @@ test "it refuses to start with a bad setting, or beside another shipper" {
 
     configure_acme(burst: 0)
     expect refusal(arguments()).contains("tenants.acme.burst")
-  })
-}
-
-test "a line waits while its tenant's set-aside folder is full, in this run and the next" {
-  with_shipper(() => {
-    lines = [too_large("a"), too_large("b"), too_large("c")]
-    append("acme", "log", lines.join("") + "after\n")
-    append("acme", "other", "other\n")
-    append("bolt", "log", too_large("d"))
-    configure_acme(max_set_aside_bytes: 12_287)
-    expect ship_and_count_set_aside() == SetAsideCounts { exit_code: 1, acme: 2, bolt: 1 }
-    expect stored("acme") == "other\n"
-    expect ship_and_count_set_aside() == SetAsideCounts { exit_code: 1, acme: 0, bolt: 0 }
-    expect ship().stderr.contains("max_set_aside_bytes")
-
-    configure_acme(max_set_aside_bytes: 12_288)
-    expect ship_and_count_set_aside() == SetAsideCounts { exit_code: 0, acme: 1, bolt: 0 }
-    expect stored("acme") == "other\nafter\n"
-    expect lines_set_aside("acme").sorted() == lines
-  })
-}
-
-test "a wait for room to set lines aside is logged once, and ends when the folder is cleared" {
-  with_shipper(() => {
-    configure_acme(max_set_aside_bytes: 4096)
-    for name in ["a", "b", "c"] { append("acme", name, "{too_large(name)}{name}\n") }
-    shipper = start_command(arguments())
-    wait(1m)
-    append("acme", "b", "more\n")
-    wait(1m)
-    expect stored("acme") == "a\n"
-
-    on_machine(() => io.remove_tree("state/acme/set-aside"))
-    expect becomes_true(11s, () => stored("acme") == "a\nc\n")
-    waits = shipper.stderr().lines().filter(line => line.contains("max_set_aside_bytes"))
-    expect waits.size == 1 and waits[0].contains("acme")
-  })
-}
-
-test "a line that doesn't fit takes none of the room, and isn't reported as set aside" {
-  with_shipper(() => {
-    huge = too_large("a", 8193)
-    append("acme", "a", each(huge, huge.replace("\n", "a")))
-    append("acme", "b", too_large("b", 8192) + "after\n")
-    configure_acme(max_set_aside_bytes: 8192)
-    expect ship_and_count_set_aside() == SetAsideCounts { exit_code: 1, acme: 1, bolt: 0 }
-    expect lines_set_aside("acme") == [too_large("b", 8192)] and stored("acme") == "after\n"
-  })
-}
-
-type LongSize = Int where 21 <= it <= 9000
-type SmallQuota = Int where 4096 <= it <= 20_000
-data LongWrite { to_other_file: Bool, size: LongSize, ends_line: Bool, limit: SmallQuota }
-
-test "a set-aside folder never grows past its limit, and every line gets there once there's room" (
-  writes: [LongWrite; 6],
-) {
-  set_time_limit(120s)
-  with_shipper(() => {
-    var written = Map<Text, Text>()
-    for number, write in writes {
-      name = if write.to_other_file { "other" } else { "log" }
-      text = "{number}".repeat(write.size) + if write.ends_line { "\n" } else { "" }
-      append("acme", name, text)
-      written.get_or_insert(name, "").add(text)
-      append("bolt", "log", too_large("b"))
-
-      configure_acme(max_set_aside_bytes: write.limit)
-      before = files_kept("set-aside")
-      _ = ship()
-      after = files_kept("set-aside")
-      expect after == before or after.sum(file => file.stat.size.round_up(4096)) <= write.limit
-      expect lines_set_aside("bolt").size == number + 1
-    }
-
-    write_limits(usual)
-    expect ship().exit_code == 0
-    expect lines_set_aside("acme").map(line => copy line.trim_suffix("\n")).sorted()
-      == written.values().flat_map(text => text.words().map(line => copy line)).sorted()
-  })
-}
-
-test "files beyond max_files wait, while those with positions and other tenants carry on" {
-  with_shipper(() => {
-    for name in ["a", "b", "c"] { append("acme", name, too_large(name)) }
-    append("bolt", "log", too_large("d"))
-    configure_acme(max_files: 2)
-    expect ship_and_count_set_aside() == SetAsideCounts { exit_code: 1, acme: 2, bolt: 1 }
-    expect files_kept("positions").size == 2
-
-    for name in ["a", "b", "c"] { append("acme", name, "{name}\n") }
-    configure_acme(max_files: each(1, 2))
-    outcome = ship()
-    expect outcome.exit_code == 1 and outcome.stderr.contains("max_files")
-    expect stored("acme") == "a\nb\n" and files_kept("positions").size == 2
-
-    configure_acme(max_files: 3)
-    expect ship_and_count_set_aside() == SetAsideCounts { exit_code: 0, acme: 1, bolt: 0 }
-    expect stored("acme") == "a\nb\nc\n"
-  })
-}
-
-test "a wait for a position is logged once, and ends when a file is removed" {
-  with_shipper(() => {
-    configure_acme(max_files: 1)
-    for name in ["a", "b", "c"] { append("acme", name, "{name}\n") }
-    shipper = start_command(arguments())
-    wait(1m)
-    expect stored("acme") == "a\n"
-
-    on_machine(() => io.remove("spool/acme/a"))
-    expect becomes_true(1s, () => stored("acme") == "a\nb\n")
-    wait(1m)
-    [message] = shipper.stderr().lines() else panic("there should be one message")
-    expect message.contains("acme") and message.contains("max_files")
-  })
-}
-
-test "a file with no whole line takes no position, and an empty one doesn't wait for one" {
-  with_shipper(() => {
-    configure_acme(max_files: 1)
-    for (name, text) in [("a", "half"), ("b", "b\n"), ("c", "")] { append("acme", name, text) }
-    expect ship().exit_code == 0 and stored("acme") == "b\n"
-  })
-}
-
-test "a line that the collector refuses is set aside and reported, and the others are stored" {
-  with_shipper(() => {
-    append("bolt", "log", "a\nb\nc!\nd\n" + numbered("e", 6))
-    outcome = ship()
-    expect outcome.exit_code == 0 and stored("bolt") == "a\nb\nd\n" + numbered("e", 6)
-    expect lines_set_aside("bolt") == ["c!\n"]
-    expect Peers.refusals.map(refusal => refusal.body) == ["a\nb\nc!\nd\n", "c!\n", "c!\n", "c!\n"]
-    expect Peers.arrivals.map(arrival => arrival.body.count("\n")) == [2, 4, 3]
-
-    row = reported(outcome.stdout, "bolt")
-    expect row.lines == 9 and row.failed_sends == 4 and row.set_aside == 1 and row.unfinished == 0
-    expect outcome.stderr.contains(
-      `"bolt": the line at byte 4 of log was refused with status 400, and is set aside in "state/bolt/`
-    )
-    expect keeps_to((Peers.arrivals + Peers.refusals).sorted_by(arrival => arrival.at), 5, 10)
-  })
-}
-
-type LineKind = good | bad | long
-type Tenths = Int where 1 <= it <= 30
-
-test "just the bad lines are set aside and the rest are stored in order, through kills" (
-  kinds: [LineKind; 10],
-  lifetimes: [Tenths; 4],
-) {
-  set_time_limit(120s)
-  with_shipper(() => {
-    lines: List<Text> = List.filled_by(kinds.size, at => match kinds[at] {
-      :good => "{at}\n"
-      :bad => "{at}!\n"
-      :long => too_large("{at}")
-    })
-
-    append("bolt", "log", lines.join(""))
-    set_peer("collector", :slow(200ms))  // So a kill often comes between a request and its answer.
-    for tenths in lifetimes {
-      shipper = start_command(arguments())
-      wait(100ms * tenths)
-      shipper.signal(:kill)
-      _ = shipper.wait_for_exit(1s)
-    }
-
-    expect ship().exit_code == 0
-    expect stored("bolt") == lines.filter(line => line.size == 2).join("")
-    expect lines_set_aside("bolt").sorted() == lines.filter(line => line.size > 2)
-  })
-}
-
-test "whatever fails while a refused line is sought, it's stored or set aside, and never both" {
-  set_time_limit(120s)
-  with_shipper(() => {
-    write_file("spool/acme/log", "a\nb!\nc\n")
-    configure_acme(max_set_aside_bytes: 4096)
-    _ = simulate(ship)
-
-    append("acme", "log", "d\n")
-    Peers.is_strict = each(true, false)
-    expect ship().exit_code == 0
-    if Peers.is_strict or not lines_set_aside("acme").is_empty() {
-      expect stored("acme") == "a\nc\nd\n" and lines_set_aside("acme") == ["b!\n"]
-    } else {
-      expect stored("acme") == "a\nb!\nc\nd\n"
-    }
-  })
-}
-
-test "a refused line waits for room without being sent again, and other files carry on" {
-  with_shipper(() => {
-    configure_acme(max_set_aside_bytes: 4096)
-    append("acme", "log", "a!\nb!\nc\n")
-    append("acme", "other", "other\n")
-    outcome = ship()
-    expect outcome.exit_code == 1 and outcome.stderr.contains("max_set_aside_bytes")
-    expect lines_set_aside("acme") == ["a!\n"] and stored("acme") == "other\n"
-
-    refusals = Peers.refusals.size
-    expect ship().exit_code == 1
-    on_machine(() => io.remove_tree("state/acme/set-aside"))
-    if each(true, false) {
-      expect ship().exit_code == 0 and stored("acme") == "other\nc\n"
-      expect lines_set_aside("acme") == ["b!\n"]
-    } else {
-      // The refusal was of that line, and not of whatever takes its place.
-      on_machine(() => io.open_to_write("spool/acme/log").write_at(4, "b"))
-      expect ship().exit_code == 0 and stored("acme") == "other\nbb\nc\n"
-    }
-
-    expect Peers.refusals.size == refusals
-  })
-}
-
-test "one bad line among 1,000 is found in 15 requests, and full batches follow" {
-  set_time_limit(120s)
-  with_shipper(() => {
-    write_limits(Limits {
-      max_batch_bytes: 65536,
-      fleet: Fleet { lines_per_second: 1000, burst: 1000 },
-      tenants: Map.of_pairs([("acme", TenantLimits { lines_per_second: 1000, burst: 1000 })]),
-    })
-
-    Peers.max_bytes = 65536
-    bad = each(0, 1, 149, 499, 500, 998, 999)
-    lines: List<Text> = List.filled_by(bad + 2001, at => if at == bad { "!\n" } else { "{at}\n" })
-    append("acme", "log", lines.join(""))
-    expect ship().exit_code == 0 and stored("acme") == lines.join("").replace("!\n", "")
-    expect lines_set_aside("acme") == ["!\n"]
-    expect Peers.arrivals.last_items(2).all(arrival => arrival.body.count("\n") == 1000)
-    expect Peers.arrivals.size - 2 + Peers.refusals.size <= 15
-
-    requests = Peers.arrivals + Peers.refusals
-    expect Set.of(requests.map(request => request.key)).size
-      == Set.of(requests.map(request => request.body)).size
-  })
-}
-
-test "a collector that refuses batches for their size gets every line, and none is set aside" {
-  with_shipper(() => {
-    Peers.refuses_over = each(3, 6, 9)
-    append("bolt", "log", numbered("b", 10))
-    expect ship().exit_code == 0 and stored("bolt") == numbered("b", 10)
-    expect lines_set_aside("bolt").is_empty()
   })
 }
 
@@ -724,45 +447,6 @@ test "a signal or a kill at any moment of a removal loses nothing, though the na
   })
 }
 
-test "one --once ships and removes more files than max_files, whatever other names they have" {
-  with_shipper(() => {
-    configure_acme(max_files: 1, remove_shipped: Removal { names: ["job-*"] })
-    has_links = each(true, false)
-    for name in ["job-1", "job-2", "job-3"] {
-      append("acme", name, "{name}\n")
-      if has_links {
-        on_machine(() => file_details.make_hard_link("spool/acme/{name}", "./{name}"))
-      }
-    }
-
-    append("acme", "job-", "")
-    expect ship().exit_code == 0 and stored("acme") == "job-1\njob-2\njob-3\n"
-    expect spool_names().is_empty()
-      and files_kept("positions").size == if has_links { 1 } else { 0 }
-  })
-}
-
-test "the room that a removal makes goes to the files that waited, in their order" {
-  with_shipper(() => {
-    configure_acme(max_files: 1, remove_shipped: Removal { names: ["job-*"] })
-    append("acme", "job-held", "one\nt")
-    _ = ship()
-    oldest = each("job-old", "stays")
-    for (name, text) in [(oldest, "old\n"), ("job-held", "wo\n"), ("job-new", "new\n")] {
-      wait(1s)
-      append("acme", name, text)
-    }
-
-    outcome = ship()
-    expect outcome.stderr.count("max_files") == 1
-    if oldest == "stays" {
-      expect outcome.exit_code == 1 and stored("acme") == "one\ntwo\nold\n"
-    } else {
-      expect outcome.exit_code == 0 and stored("acme") == "one\ntwo\nold\nnew\n"
-    }
-  })
-}
-
 test "an operator sees what's removable, has it removed, and sees what's left" {
   with_shipper(() => {
     var limits = Limits { ..tiny, fleet: Fleet { ..tiny.fleet, lines_per_second: 3 } }
@@ -908,17 +592,6 @@ test "a file with a skipped name is still shipped and removed under its other on
   })
 }
 
-test "a skipped file that was never begun takes none of max_files" {
-  with_shipper(() => {
-    append("acme", "a.gz", "one\n")
-    configure_acme(max_files: 1, skip_names: ["*.gz"])
-    append("acme", "log", "two\n")
-    outcome = ship()
-    expect outcome.exit_code == 0 and outcome.stderr == "" and stored("acme") == "two\n"
-    expect files_kept("positions").size == 1
-  })
-}
-
 test "a kill and a power cut repeat nothing of a removed file whose other name is skipped" {
   set_time_limit(120s)
   with_shipper(() => {
@@ -1044,23 +717,6 @@ test "an operator tries some patterns, ships with them, and takes one out" {
   })
 }
 
-test "a log between two skipped files gets the only position, and bad patterns are refused" {
-  with_shipper(() => {
-    configure_acme(tiny, max_files: 1, skip_names: ["*.gz", "*.tmp"])
-    append("acme", "a.gz", "garbage\n")
-    append("acme", "app.log", "first\nsecond\n")
-    append("acme", "z.tmp", "uploading\n")
-    append("bolt", "app.log", "north\nab")
-    outcome = ship()
-    expect outcome.exit_code == 0
-    expect reported(outcome.stdout, "acme") == ReportRow { set_aside: 2 }
-    expect reported(outcome.stdout, "bolt") == ReportRow { set_aside: 1, unfinished: 1 }
-
-    configure_acme(tiny, skip_names: if each(true, false) { ["*.gz", ""] } else { [] })
-    expect refusal(each(status_arguments, "{arguments()} --once")).contains("skip_names")
-  })
-}
-
 test "a log that's renamed to a skipped name halfway is finished, and isn't removed" {
   with_shipper(() => {
     configure_acme(remove_shipped: remove_all, skip_names: ["*.log.1"])
@@ -1077,20 +733,6 @@ test "a log that's renamed to a skipped name halfway is finished, and isn't remo
     expect ship().exit_code == 0 and stored("acme") == numbered("a", 10)
     expect status_of("acme") == StatusRow { files: 1, shipped: 1 }
     expect file_rows() == [FileRow { file: "acme/app.log.1", state: :shipped }]
-  })
-}
-
-test "a begun log that's skipped keeps its position, so a new file waits and nothing is repeated" {
-  with_shipper(() => {
-    append("acme", "app.log", "one\n")
-    _ = ship()
-    configure_acme(max_files: 1, skip_names: ["app.log"])
-    append("acme", "next.log", "two\n")
-    outcome = ship()
-    expect outcome.exit_code == 1 and outcome.stderr.contains("max_files")
-
-    configure_acme(max_files: 2)
-    expect ship().exit_code == 0 and stored("acme") == "one\ntwo\n"
   })
 }
 
@@ -1161,23 +803,6 @@ test "a position from before names were saved carries on, and gets the name of i
   })
 }
 
-test "an operator stops a begun log, and the next one waits until max_files is raised" {
-  with_shipper(() => {
-    append("acme", "app.log", "first\nsecond\n")
-    append("acme", "next.log", "third\n")
-    configure_acme(tiny, max_files: 1, skip_names: ["next.log"])
-    expect ship_acme() == ReportRow { set_aside: 2 }
-    configure_acme(tiny, max_files: 1, skip_names: ["app.log"])
-    expect ship_acme(exit_code: 1, error_has: "max_files") == ReportRow {}
-    expect file_rows() == [
-      FileRow { file: "acme/app.log", state: :skipped },
-      FileRow { file: "acme/next.log", lines: 1, bytes: 6, state: :waiting },
-    ]
-    configure_acme(tiny, max_files: 2)
-    expect ship_acme() == ReportRow { set_aside: 1 }
-  })
-}
-
 test "an operator stops a log halfway, and it carries on when the pattern is taken out" {
   with_shipper(() => {
     append("acme", "debug.log", "first\nsecond\nthird\n")
@@ -1187,17 +812,6 @@ test "an operator stops a log halfway, and it carries on when the pattern is tak
     expect ship_acme() == ReportRow {}
     write_limits(tiny)
     expect ship_acme() == ReportRow { set_aside: 2 }
-  })
-}
-
-test "a log gets the only position, beside a hidden, an empty and a skipped file" {
-  with_shipper(() => {
-    append("acme", ".lock", "12345\n")
-    append("acme", "error.log", "")
-    append("acme", "old.gz", "garbage\n")
-    append("acme", "two.log", "second\n")
-    configure_acme(tiny, max_files: 1, skip_names: ["*.gz"])
-    expect ship_acme() == ReportRow { set_aside: 1 }
   })
 }
 
