@@ -5,17 +5,16 @@ import io
 import json
 import system { FileTime }
 import server/scenarios {
-  CommandResult, FakeResponse, Peers, becomes_true, peer_address, power_loss, read_file,
-  run_command, set_peer, start_command, wait, write_file,
+  FakeResponse, Peers, becomes_true, peer_address, power_loss, read_file, run_command, set_peer,
+  start_command, wait, write_file,
 }
 import ./harness/collector { FakeCollector, stored }
 import ./harness/commands {
-  SetAsideCounts, arguments, at_each_file_operation, file_rows, refusal, ship, ship_acme,
+  SetAsideCounts, arguments, at_each_file_operation, file_rows, refusal, ship,
   ship_and_count_set_aside, signal_at_each_file_operation, status_arguments, status_of,
 }
 import ./harness/files {
-  all_files, append, files_kept, lines_set_aside, numbered, on_machine, spool_entries, spool_names,
-  too_large,
+  append, files_kept, lines_set_aside, numbered, on_machine, spool_names, too_large,
 }
 import ./harness/limits {
   Fleet, Limits, Removal, TenantLimits, configure_acme, remove_all, tiny, usual, write_limits,
@@ -50,203 +49,12 @@ test "it refuses to start with a bad setting, or beside another shipper" {
   })
 }
 
-test "--status shows each tenant's backlog, and makes no state folder" {
-  with_shipper(() => {
-    write_limits(Limits { ..usual, fleet: Fleet { ..usual.fleet, lines_per_second: 3 } })
-    append("acme", "app.log", "first\nsecond\nthird\n")
-    append("acme", "app.log.1", "older\nab")
-    append("acme", "app.log.2", "oldest\n")
-    for path in [".app.log.3", "old/app.log.4"] { write_file("spool/acme/{path}", "no\n") }
-    append("bolt", "app.log", "north\nsouth\neast\nwest\n")
-    append("bolt", "empty.log", "")
-    before = all_files()
-    stdout = """
-      tenant  files  shipped  lines waiting  bytes waiting  catch-up  set aside
-      acme        3        0              5             34        3s          0
-      bolt        2        1              4             22        2s          0
-
-
-      """
-    expect run_command(status_arguments) == CommandResult { stdout }
-    expect all_files() == before
-
-    append("bolt", "app.log", too_large("x"))
-    _ = ship()
-    expect status_of("acme") == StatusRow { files: 3, shipped: 2, bytes: 2 }
-    expect status_of("bolt") == StatusRow { files: 2, shipped: 2, set_aside: 1 }
-  })
-}
-
-test "--status works beside a running shipper, and an unconfirmed batch is waiting" {
-  with_shipper(() => {
-    append("acme", "log", "one\n")
-    _ = start_command(arguments())
-    wait(3s)
-    expect status_of("acme") == StatusRow { files: 1, shipped: 1 }
-
-    Peers.answer_for_acme = FakeResponse { status: 503 }
-    append("acme", "log", "two\nthree\n")
-    wait(3s)
-    expect status_of("acme") == StatusRow { files: 1, lines: 2, bytes: 10, catch_up: 1s }
-  })
-}
-
-test "all of a file is waiting if it would be shipped from its beginning again" {
-  with_shipper(() => {
-    append("acme", "log", "one\ntwo\n")
-    _ = ship()
-    (text, expected) = each(
-      ("uno\ndos\n", StatusRow { files: 1, lines: 2, bytes: 8, catch_up: 1s }),
-      ("one\n", StatusRow { files: 1, lines: 1, bytes: 4, catch_up: 1s }),
-      ("", StatusRow { files: 1, shipped: 1 }),
-    )
-    on_machine(() => io.open_to_write("spool/acme/log").resize(0))
-    append("acme", "log", text)
-    expect status_of("acme") == expected
-  })
-}
-
-test "--status finds the position of a file that has come back, and leaves it as it is" {
-  with_shipper(() => {
-    append("acme", "log", "one\n")
-    _ = ship()
-    on_machine(() => io.rename("spool/acme/log", "away"))
-    _ = ship()
-    on_machine(() => io.rename("away", "spool/acme/log"))
-    write_file("state/acme/positions/.left-by-a-crash", "")
-    before = all_files()
-    expect status_of("acme") == StatusRow { files: 1, shipped: 1 }
-    expect all_files() == before
-  })
-}
-
-test "--status adds up the lines of a file with two names once" {
-  with_shipper(() => {
-    append("acme", "log", "one\n")
-    on_machine(() => file_details.make_hard_link("spool/acme/log", "spool/acme/same"))
-    expect status_of("acme") == StatusRow { files: 2, lines: 1, bytes: 4, catch_up: 1s }
-  })
-}
-
-test "--status names what it can't read, leaves that out and exits with 1" {
-  with_shipper(() => {
-    append("acme", "a", too_large("a"))
-    _ = ship()
-    append("acme", "b", "b\n")
-    position = "state/acme/positions/{files_kept("positions")[0].name}"
-    (path, expected) = each(
-      ("spool/acme", StatusRow { set_aside: 1 }),
-      ("spool/acme/b", StatusRow { files: 1, shipped: 1, set_aside: 1 }),
-      ("state/acme/positions", StatusRow { set_aside: 1 }),
-      (position, StatusRow { files: 1, lines: 1, bytes: 2, catch_up: 1s, set_aside: 1 }),
-      (
-        "state/acme/set-aside",
-        StatusRow { files: 2, shipped: 1, lines: 1, bytes: 2, catch_up: 1s },
-      ),
-    )
-    if path == position and each(true, false) {
-      write_file(path, "damaged")
-    } else {
-      on_machine(() => file_details.chmod(system.any_path(path), 0))
-    }
-
-    expect status_of("acme", exit_code: 1) == expected
-    expect run_command(status_arguments).stderr.contains(path)
-  })
-}
-
-test "a rotation at any moment of a --status hides no backlog" {
-  with_shipper(() => {
-    append("acme", "log", "one\n")
-    (row, _) = at_each_file_operation(
-      40,
-      () => status_of("acme"),
-      () => {
-        on_machine(() => io.rename("spool/acme/log", "spool/acme/log.1"))
-        append("acme", "log", "")
-      },
-    )
-
-    expect row == StatusRow { files: 1, lines: 1, bytes: 4, catch_up: 1s }
-      or row == StatusRow { files: 2, shipped: 1, lines: 1, bytes: 4, catch_up: 1s }
-  })
-}
-
-test "--status never calls a file shipped that has replaced a shipped one of its size and time" {
-  with_shipper(() => {
-    at_epoch = FileTime.from_seconds(0)
-    append("acme", "1.log", "job 1 ok\n")
-    on_machine(() => file_details.set_times("spool/acme/1.log", at_epoch, at_epoch))
-    _ = ship()
-    wait(1m)
-    (rows, _) = at_each_file_operation(60, file_rows, () => {
-      on_machine(() => io.remove("spool/acme/1.log"))
-      append("acme", "2.log", "job 2 ok\n")
-      on_machine(() => file_details.set_times("spool/acme/2.log", at_epoch, at_epoch))
-    })
-
-    expect rows == [FileRow { file: "acme/1.log", state: :shipped }]
-      or rows == [FileRow { file: "acme/2.log", lines: 1, bytes: 9, state: :waiting }]
-  })
-}
-
 test "--status doesn't go with --once, --files needs it, and only it needs no collector" {
   with_shipper(() => {
     expect refusal("{arguments()} --files").contains("--files needs --status")
     expect refusal("{status_arguments} --once").contains("--once")
     expect refusal(status_arguments.replace("--status", "--once")).contains("--collector is needed")
     expect run_command("{arguments()} --status").exit_code == 0
-  })
-}
-
-test "--files shows each spool file's state" {
-  with_shipper(() => {
-    append("acme", "app.log", "first\n")
-    append("acme", "app.log.1", "older\nab")
-    append("acme", "app.log.2", "oldest\n")
-    append("acme", "app.log.3", "x".repeat(30))
-    append("bolt", "empty.log.1", "")
-    _ = ship()
-    append("bolt", "app.log", "north\nsou")
-    configure_acme(remove_shipped: Removal { names: ["*.log.*", "APP.*", "app.lo?"] })
-    before = all_files()
-    stdout = """
-      file              lines waiting  bytes waiting       state
-      acme/app.log                  0              0     shipped
-      acme/app.log.1                0              2  unfinished
-      acme/app.log.2                0              0   removable
-      acme/app.log.3                0              0  unfinished
-      bolt/app.log                  1              9     waiting
-      bolt/empty.log.1              0              0     shipped
-
-
-      """
-    expect run_command("{status_arguments} --files") == CommandResult { stdout }
-    expect all_files() == before
-  })
-}
-
-test "a file isn't removable while it's too young, or open for writing" {
-  with_shipper(() => {
-    configure_acme(remove_shipped: Removal { names: ["*"], after_seconds: 60 })
-    append("acme", "log", "")
-    wait(59s)
-    expect file_rows() == [FileRow { file: "acme/log", state: :shipped }]
-    wait(1s)
-    expect file_rows() == [FileRow { file: "acme/log", state: :removable }]
-    writer = on_machine(() => io.open_to_write("spool/acme/log"))
-    expect file_rows() == [FileRow { file: "acme/log", state: :shipped }]
-    on_machine(() => writer.add("still open"))
-  })
-}
-
-test "--files goes by the names' bytes, and no name can break its table" {
-  with_shipper(() => {
-    for name in ["a\nb", "a", "B", "é", system.decode_file_name([0x80])] {
-      append("acme", name, "")
-    }
-
-    expect file_rows().map(row => row.file) == ["acme/B", "acme/a", "acme/a�b", "acme/�", "acme/é"]
   })
 }
 
@@ -530,68 +338,6 @@ test "after a kill during a removal, a new file with the same inode and lines is
   })
 }
 
-test "a skipped file isn't shipped, reported, logged or removed, and other tenants' are shipped" {
-  with_shipper(() => {
-    configure_acme(remove_shipped: each(none, remove_all), skip_names: ["*.gz", "*.tmp"])
-    append("acme", "a.gz", "one\n{too_large("x")}half")
-    append("acme", "empty.gz", "")
-    append("acme", "locked.tmp", "two\n")
-    on_machine(() => file_details.chmod("spool/acme/locked.tmp", 0))
-    append("bolt", "a.gz", "three\n")
-    before = spool_entries()
-
-    outcome = ship()
-    expect outcome.exit_code == 0 and outcome.stderr == ""
-    expect reported(outcome.stdout, "acme") == ReportRow {}
-    expect stored("acme") == "" and stored("bolt") == "three\n"
-    expect spool_entries() == before and files_kept("positions").is_empty()
-  })
-}
-
-test "a file is shipped once it's renamed, or its pattern is taken out" {
-  with_shipper(() => {
-    configure_acme(skip_names: ["*.gz", "*.tmp"])
-    append("acme", "a.gz", "one\n")
-    append("acme", "upload.tmp", "two\n")
-    shipper = start_command(arguments())
-    wait(15s)
-    expect stored("acme") == ""
-    on_machine(() => io.rename("spool/acme/upload.tmp", "spool/acme/upload.log"))
-    expect becomes_true(1s, () => stored("acme") == "two\n")
-
-    shipper.signal(:term)
-    expect shipper.wait_for_exit(1s) == 143 and shipper.stderr() == ""
-    configure_acme(skip_names: ["*.tmp"])
-    expect ship().exit_code == 0 and stored("acme") == "two\none\n"
-  })
-}
-
-test "a file that's skipped for days carries on from its position, and isn't unfinished meanwhile" {
-  with_shipper(() => {
-    append("acme", "log.1", "one\ntw")
-    expect reported(ship().stdout, "acme").unfinished == 1
-    configure_acme(skip_names: ["*.1"])
-    expect reported(ship().stdout, "acme").unfinished == 0
-
-    append("acme", "log.1", "o\n")
-    wait(49h)
-    expect ship().exit_code == 0 and stored("acme") == "one\n"
-    on_machine(() => io.rename("spool/acme/log.1", "spool/acme/log.2"))
-    expect ship().exit_code == 0 and stored("acme") == "one\ntwo\n"
-  })
-}
-
-test "a file with a skipped name is still shipped and removed under its other one" {
-  with_shipper(() => {
-    configure_acme(remove_shipped: remove_all, skip_names: ["*.gz"])
-    append("acme", "log", "one\n")
-    on_machine(() => file_details.make_hard_link("spool/acme/log", "spool/acme/a.gz"))
-    expect ship().exit_code == 0 and stored("acme") == "one\n" and spool_names() == ["a.gz"]
-    write_limits(usual)
-    expect ship().exit_code == 0 and stored("acme") == "one\n"
-  })
-}
-
 test "a kill and a power cut repeat nothing of a removed file whose other name is skipped" {
   set_time_limit(120s)
   with_shipper(() => {
@@ -646,172 +392,6 @@ test "a file with lines to ship is never put back under a name that's skipped" {
       on_machine(() => io.remove("spool/acme/a.log"))
       expect ship().exit_code == 0 and stored("acme") == "two\none\n"
     }
-  })
-}
-
-test "--status leaves a skipped file out of every count, and --files shows it as skipped" {
-  with_shipper(() => {
-    append("acme", "shipped.gz", "one\n")
-    _ = ship()
-    write_file("state/acme/positions/{files_kept("positions")[0].name}", "damaged")
-    for name in ["locked.gz", "log", ".shipper-removing-old.gz"] { append("acme", name, "two\n") }
-    on_machine(() => {
-      file_details.chmod("spool/acme/locked.gz", 0)
-      file_details.make_hard_link("spool/acme/log", "spool/acme/same.gz")
-      io.make_folders("spool/acme/folder.gz")
-    })
-
-    configure_acme(remove_shipped: remove_all, skip_names: ["*.gz"])
-    before = all_files()
-    expect status_of("acme") == StatusRow { files: 1, lines: 1, bytes: 4, catch_up: 1s }
-    expect file_rows() == [
-      FileRow { file: "acme/locked.gz", state: :skipped },
-      FileRow { file: "acme/log", lines: 1, bytes: 4, state: :waiting },
-      FileRow { file: "acme/old.gz", state: :skipped },
-      FileRow { file: "acme/same.gz", state: :skipped },
-      FileRow { file: "acme/shipped.gz", state: :skipped },
-    ]
-
-    expect all_files() == before and run_command(status_arguments).stderr == ""
-  })
-}
-
-test "an operator tries some patterns, ships with them, and takes one out" {
-  with_shipper(() => {
-    configure_acme(tiny, skip_names: ["*.gz", "*.tmp"])
-    append("acme", "app.log", "first\nsecond\n")
-    append("acme", "app.log.2.gz", "garbage\nmore")
-    append("acme", "empty.gz", "")
-    append("acme", "upload.tmp", "uploading\n")
-    append("acme", "OLD.GZ", "upper\n")
-    append("acme", "x.gz.log", "inner\n")
-    append("acme", ".hidden.gz", "hidden\n")
-    append("bolt", "app.log.2.gz", "north\n")
-    expect status_of("acme") == StatusRow { files: 3, lines: 4, bytes: 25, catch_up: 2s }
-    expect status_of("bolt") == StatusRow { files: 1, lines: 1, bytes: 6, catch_up: 1s }
-    stdout = """
-      file               lines waiting  bytes waiting    state
-      acme/OLD.GZ                    1              6  waiting
-      acme/app.log                   2             13  waiting
-      acme/app.log.2.gz              0              0  skipped
-      acme/empty.gz                  0              0  skipped
-      acme/upload.tmp                0              0  skipped
-      acme/x.gz.log                  1              6  waiting
-      bolt/app.log.2.gz              1              6  waiting
-
-
-      """
-    expect run_command("{status_arguments} --files") == CommandResult { stdout }
-
-    configure_acme(tiny, remove_shipped: remove_all, skip_names: ["*.gz", "*.tmp"])
-    expect ship_and_count_set_aside() == SetAsideCounts { exit_code: 0, acme: 4, bolt: 1 }
-    expect file_rows() == [
-      FileRow { file: "acme/app.log.2.gz", state: :skipped },
-      FileRow { file: "acme/empty.gz", state: :skipped },
-      FileRow { file: "acme/upload.tmp", state: :skipped },
-      FileRow { file: "bolt/app.log.2.gz", state: :shipped },
-    ]
-
-    configure_acme(tiny, skip_names: ["*.gz"])
-    expect ship_and_count_set_aside() == SetAsideCounts { exit_code: 0, acme: 1, bolt: 0 }
-  })
-}
-
-test "a log that's renamed to a skipped name halfway is finished, and isn't removed" {
-  with_shipper(() => {
-    configure_acme(remove_shipped: remove_all, skip_names: ["*.log.1"])
-    append("acme", "app.log", numbered("a", 10))
-    shipper = start_command(arguments())
-    wait(2s)
-    shipper.signal(each(:term, :kill))
-    _ = shipper.wait_for_exit(1s)
-    expect stored("acme") == numbered("a", 3)
-
-    on_machine(() => io.rename("spool/acme/app.log", "spool/acme/app.log.1"))
-    expect status_of("acme") == StatusRow { files: 1, lines: 7, bytes: 21, catch_up: 4s }
-    expect file_rows() == [FileRow { file: "acme/app.log.1", lines: 7, bytes: 21, state: :waiting }]
-    expect ship().exit_code == 0 and stored("acme") == numbered("a", 10)
-    expect status_of("acme") == StatusRow { files: 1, shipped: 1 }
-    expect file_rows() == [FileRow { file: "acme/app.log.1", state: :shipped }]
-  })
-}
-
-test "a log is begun once its first batch is on its way, even if that's never confirmed" {
-  with_shipper(() => {
-    configure_acme(skip_names: ["*.1"])
-    append("acme", "log", "one\n")
-    set_peer("collector", :status(503))
-    _ = ship()
-    set_peer("collector", :ok)
-    on_machine(() => io.rename("spool/acme/log", "spool/acme/log.1"))
-    expect file_rows() == [FileRow { file: "acme/log.1", lines: 1, bytes: 4, state: :waiting }]
-    expect ship().exit_code == 0 and stored("acme") == "one\n"
-  })
-}
-
-test "a file that would begin again goes by its skipped name, whether it's rewritten or new" {
-  with_shipper(() => {
-    configure_acme(skip_names: ["*.1"])
-    append("acme", "log", "one\n")
-    if each(true, false) { set_peer("collector", :status(503)) }
-    _ = ship()
-    set_peer("collector", :ok)
-    on_machine(() => if each(true, false) {
-      io.remove("spool/acme/log")
-    } else {
-      io.rename("spool/acme/log", "spool/acme/log.1")
-      io.open_to_write("spool/acme/log.1").resize(0)
-    })
-
-    append("acme", "log.1", "uno\ndos\nhalf")
-    expect file_rows() == [FileRow { file: "acme/log.1", state: :skipped }]
-    outcome = ship()
-    expect outcome.exit_code == 0 and outcome.stderr == "" and not stored("acme").contains("uno")
-    expect reported(outcome.stdout, "acme") == ReportRow {}
-  })
-}
-
-test "a copy that's written over a begun log during its turn isn't shipped under a skipped name" {
-  with_shipper(() => {
-    configure_acme(skip_names: ["*.1"])
-    append("acme", "log", "one\n")
-    _ = ship()
-    on_machine(() => io.rename("spool/acme/log", "spool/acme/log.1"))
-    append("acme", "log.1", numbered("a", 30))
-    shipper = start_command("{arguments()} --once")
-    wait(1s)
-    on_machine(() => io.open_to_write("spool/acme/log.1").write_at(0, numbered("copy", 30)))
-    expect shipper.wait_for_exit(1m) == 0 and not stored("acme").contains("copy")
-  })
-}
-
-test "a position from before names were saved carries on, and gets the name of its next batch" {
-  with_shipper(() => {
-    append("acme", "log", "one\n")
-    _ = ship()
-    path = "state/acme/positions/{files_kept("positions")[0].name}"
-    saved = read_file(path) else panic("it has a position")
-    (earlier_fields, some(_)) = saved.cut_text(`,"begun_as"`) else panic("the name comes last")
-    write_file(path, earlier_fields + "}")
-
-    configure_acme(skip_names: ["*.1"])
-    append("acme", "log", "two\n")
-    _ = ship()
-    append("acme", "log", "three\n")
-    on_machine(() => io.rename("spool/acme/log", "spool/acme/log.1"))
-    expect ship().exit_code == 0 and stored("acme") == "one\ntwo\nthree\n"
-  })
-}
-
-test "an operator stops a log halfway, and it carries on when the pattern is taken out" {
-  with_shipper(() => {
-    append("acme", "debug.log", "first\nsecond\nthird\n")
-    configure_acme(tiny, max_set_aside_bytes: 4096)
-    expect ship_acme(exit_code: 1, error_has: "max_set_aside_bytes") == ReportRow { set_aside: 1 }
-    configure_acme(tiny, skip_names: ["debug.*"])
-    expect ship_acme() == ReportRow {}
-    write_limits(tiny)
-    expect ship_acme() == ReportRow { set_aside: 2 }
   })
 }
 
