@@ -11,7 +11,7 @@ import sys
 import time
 
 sys.path.insert(0, str(pathlib.Path(__file__).resolve().parent.parent / "test"))
-from ship import append, arrivals, set_up, start_collector, stored, wait_until
+from ship import append, arrivals, run_tests, running, set_up, stored, wait_until
 
 LONGEST_DELAY = 10
 
@@ -42,10 +42,8 @@ class Service:
 
     @contextlib.contextmanager
     def shipper(self):
-        shipper = subprocess.Popen(self.command, stdout=subprocess.DEVNULL)
-        try:
+        with running(self.command) as shipper:
             yield
-        finally:
             shipper.terminate()
             shipper.wait(20)
 
@@ -65,13 +63,21 @@ def repeat(step, per_second, seconds):
         step()
 
 
-def test_restart_while_the_oldest_are_removed(files, per_second):
+def restart_while_the_oldest_are_removed(files, per_second):
     service = Service(f"restart-{files}", files)
     with service.shipper():
         repeat(service.replace_oldest, per_second, 15)
     with service.shipper():
         repeat(service.replace_oldest, per_second, 30)
         service.expect_prompt_lines(files)
+
+
+def test_restart_with_a_fast_turnover():
+    restart_while_the_oldest_are_removed(20_000, 100)
+
+
+def test_restart_with_a_larger_folder():
+    restart_while_the_oldest_are_removed(45_000, 20)
 
 
 def test_clearing_out_shipped_logs():
@@ -84,7 +90,4 @@ def test_clearing_out_shipped_logs():
         service.expect_prompt_lines(30_000)
 
 
-start_collector()
-test_restart_while_the_oldest_are_removed(20_000, 100)
-test_restart_while_the_oldest_are_removed(45_000, 20)
-test_clearing_out_shipped_logs()
+run_tests(globals())

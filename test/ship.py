@@ -86,6 +86,17 @@ def ship_once(command, exit_code=0):
     return run.stderr
 
 
+@contextlib.contextmanager
+def running(command, stdout=subprocess.DEVNULL, stderr=None):
+    """Starts a shipper that keeps watching, and kills it at the end of the block."""
+    shipper = subprocess.Popen(command, stdout=stdout, stderr=stderr)
+    try:
+        yield shipper
+    finally:
+        shipper.kill()
+        shipper.wait()
+
+
 def wait_until(condition, seconds=8):  # 8 s is too soon for a recheck to stand in for the watch.
     deadline = time.monotonic() + seconds
     while not condition():
@@ -98,8 +109,7 @@ def test_watching():
     log = "watch/spool/acme/log"
     os.mkfifo("watch/spool/acme/pipe")
     os.symlink("../../limits.json", "watch/spool/acme/link")
-    shipper = subprocess.Popen(command + ["--report-every", "1s"], stdout=subprocess.PIPE)
-    try:
+    with running(command + ["--report-every", "1s"], stdout=subprocess.PIPE) as shipper:
         assert shipper.stdout.readline().startswith(b"tenant")
         shipper.stdout.close()
         time.sleep(1.5)  # It goes on, though a report can't be printed.
@@ -115,15 +125,12 @@ def test_watching():
 
         shipper.terminate()
         assert shipper.wait(20) == -signal.SIGTERM
-    finally:
-        shipper.kill()
 
 
 def test_files_with_one_size_and_time():
     command = set_up("same", (1000, 100), {"acme": (1000, 100)})
-    shipper = subprocess.Popen(command, stdout=subprocess.DEVNULL)
     expected = b""
-    try:
+    with running(command):
         for number, name in enumerate(["1.log", "2.log", "2.log"]):
             if number == 1:
                 os.remove("same/spool/acme/1.log")  # The next is likely to get its inode.
@@ -133,23 +140,16 @@ def test_files_with_one_size_and_time():
             expected += line
             wait_until(lambda: stored() == {"acme": expected})
             time.sleep(0.5)  # It has finished with the file.
-    finally:
-        shipper.kill()
-        shipper.wait()
 
 
 def test_watching_many_tenants():
     limits = (10**6, 1000)
     expected = {f"t{n}": b"line %d\n" % n for n in range(300)}
     command = set_up("many", limits, {tenant: limits for tenant in expected})
-    shipper = subprocess.Popen(command, stdout=subprocess.DEVNULL)
-    try:
+    with running(command):
         for tenant, line in expected.items():
             append(f"many/spool/{tenant}/log", line)
         wait_until(lambda: stored() == expected, seconds=60)
-    finally:
-        shipper.kill()
-        shipper.wait()
 
 
 def test_rates_through_kills():
@@ -160,10 +160,8 @@ def test_rates_through_kills():
 
     start = time.monotonic()
     for _ in range(4):
-        shipper = subprocess.Popen(command, stdout=subprocess.DEVNULL)
-        time.sleep(0.3)
-        shipper.kill()
-        shipper.wait()
+        with running(command):
+            time.sleep(0.3)
     ship_once(command)
 
     assert stored() == expected
@@ -201,16 +199,12 @@ def test_leased_file():
     signal.signal(signal.SIGIO, signal.SIG_IGN)  # This asks for the lease back.
     with open("lease/spool/acme/log", "rb") as log:
         fcntl.fcntl(log, fcntl.F_SETLEASE, fcntl.F_WRLCK)
-        shipper = subprocess.Popen(command, stdout=subprocess.DEVNULL)
-        try:
+        with running(command):
             wait_until(lambda: fcntl.fcntl(log, fcntl.F_GETLEASE) != fcntl.F_WRLCK)  # It's waiting.
             append("lease/spool/bolt/log", b"free\n")
             wait_until(lambda: stored() == {"bolt": b"free\n"})
             fcntl.fcntl(log, fcntl.F_SETLEASE, fcntl.F_UNLCK)
             wait_until(lambda: stored() == {"acme": b"held\n", "bolt": b"free\n"})
-        finally:
-            shipper.kill()
-            shipper.wait()
 
 
 def test_sparse_log_and_many_files():
@@ -322,13 +316,9 @@ def test_removal_through_rotations_and_kills():
     service = threading.Thread(target=write_jobs)
     service.start()
     while service.is_alive():
-        shipper = subprocess.Popen(command, stdout=subprocess.DEVNULL, stderr=subprocess.DEVNULL)
-        try:
+        with running(command, stderr=subprocess.DEVNULL):
             time.sleep(0.1)
             file_states(command)
-        finally:
-            shipper.kill()
-            shipper.wait()
     ship_once(command)
     assert sorted(stored()["acme"].splitlines(keepends=True)) == sorted(lines)
     assert not os.listdir(folder)
@@ -412,20 +402,14 @@ def start_collector():
     threading.Thread(target=collector.serve_forever, daemon=True).start()
 
 
-if __name__ == "__main__":
+def run_tests(names):
+    """Runs each function whose name begins with test_, in the order they're written."""
     start_collector()
-    test_watching()
-    test_files_with_one_size_and_time()
-    test_watching_many_tenants()
-    test_rates_through_kills()
-    test_odd_files()
-    test_leased_file()
-    test_sparse_log_and_many_files()
-    test_file_that_comes_back()
-    test_files_that_get_a_removed_inode()
-    test_refused_line()
-    test_removing_odd_files()
-    test_removal_through_rotations_and_kills()
-    test_skipping_rotated_copies()
-    test_rotating_to_skipped_names()
-    test_large_spool()
+    for name, test in list(names.items()):
+        if name.startswith("test_"):
+            print(name, flush=True)
+            test()
+
+
+if __name__ == "__main__":
+    run_tests(globals())
