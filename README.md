@@ -185,6 +185,16 @@ aside if it's refused three times running, and full batches follow. One bad line
 takes at most 15 requests to find. Each is charged, each refusal is a failed send, and each smaller batch has
 its own five tries under `--once`.
 
+## Known limits
+- Everything is shipped again, with no message, if the spool and the state are copied to another disk,
+  or if the system begins to report files' creation times. So is a log that's replaced by a longer copy
+  of itself, as `rsync` does.
+- An earlier version of the shipper can't read this one's positions.
+- A line that's larger than `max_set_aside_bytes` stops its file until that limit is raised.
+- At `max_files`, a file with no whole line is reported as waiting too.
+- Removing files that have other hard links is slow when `max_files` is low.
+- `--status --files` can, rarely, make a service's non-blocking open of a removable file fail.
+
 ## What's proved
 **Allowances**
 - The buckets are made once, empty, with the allowances of the parsed config, and each tenant's id
