@@ -1,48 +1,108 @@
 # Tenant log shipper
-Watches each tenant's spool folder, splits new lines into batches, and posts them to one collector.
-Tenants are shipped concurrently. Each batch is held until both its tenant's token bucket and the
-fleet's can pay for it, at a token a line.
+This program is for a hosting team that sends many tenants' logs to one central collector. Each
+tenant's services write their logs in that tenant's own folder of a *spool*. The shipper watches those
+folders, splits the new lines into batches, and posts the batches to the collector.
+
+Each tenant has paid for so many lines a second, and the collector only takes so many from the whole
+*fleet* of tenants. Each of those allowances is a token bucket, and a line costs one token. A batch is
+held until both its tenant's bucket and the fleet's can pay for it, and is then charged to both. A line
+that can never be sent is *set aside* in a file and reported.
+
+It's proved that nothing is sent until both buckets have paid for it, and that splitting keeps every
+line once and in order. What happens through a crash is only tested. The full lists are in
+[What's proved](#whats-proved) and [What's only tested](#whats-only-tested).
+
+## Trying it
+You need Stet and Python 3. From the project's folder, build the program, and make a config and two
+tenants' logs:
+
+```sh
+stet build
+mkdir -p tmp/demo/spool/acme tmp/demo/spool/bolt
+cd tmp/demo
+seq 300 > spool/acme/app.log
+seq 20 > spool/bolt/app.log
+cat > limits.json <<'END'
+{
+  "max_batch_bytes": 65536,
+  "fleet": {"lines_per_second": 1000, "burst": 500},
+  "tenants": {
+    "acme": {"lines_per_second": 100, "burst": 100},
+    "bolt": {"lines_per_second": 2000, "burst": 2000}
+  }
+}
+END
+../main --config limits.json --spool spool --state state --status
+```
+
+The last command shows what's waiting to be shipped:
+
+```text
+tenant  files  shipped  lines waiting  bytes waiting  catch-up  set aside
+acme        1        0            300           1092        3s          0
+bolt        1        0             20             51        1s          0
+```
+
+Now start the small collector that comes with the project, and ship the logs to it:
+
+```sh
+python3 ../../example/collector.py 8080 > collected.log &
+sleep 1
+../main --config limits.json --spool spool --state state \
+  --collector http://127.0.0.1:8080/ingest --once
+kill $!
+```
+
+That takes three seconds, because the buckets start empty and acme has 100 lines a second. All 320
+lines are then in collected.log, and the shipper prints a report like this:
+
+```text
+tenant  lines  batches  bytes  waited for tenant  waited for fleet  failed sends  set aside  unfinished
+acme      300        3   1092           3 (3.0s)                 0             0          0           0
+bolt       20        1     51           1 (0.0s)          1 (0.0s)             0          0           0
+```
 
 ## Running it
-`stet build` writes the program to tmp/main, beside a TLS helper that has to stay with it. Give it a
-config, a folder for each tenant, and the address of your collector:
+`stet build` writes the program to tmp/main, beside a TLS helper that has to stay with it.
 
-    mkdir -p spool/acme spool/bolt
-    seq 300 > spool/acme/app.log
-    seq 20 > spool/bolt/app.log
-    cat > limits.json <<'END'
-    {
-      "max_batch_bytes": 65536,
-      "fleet": {"lines_per_second": 1000, "burst": 500},
-      "tenants": {
-        "acme": {"lines_per_second": 100, "burst": 100},
-        "bolt": {"lines_per_second": 2000, "burst": 2000}
-      }
-    }
-    END
-    tmp/main --config limits.json --spool spool --state state \
-      --collector http://localhost:8080/ingest --once
+With `--once`, it ships what's there and exits. Without that, it keeps watching until a signal stops it.
+Either way, it saves a *position* for each file in the state folder, so the next run carries on from
+there. It exits with 2 if it can't start. With `--once` it exits with 1 if a file couldn't be shipped or
+is waiting for room, a batch failed five times, or a removal failed.
 
-Without `--once` it keeps watching until a signal stops it, and the next run carries on from there.
-It knows that a file has changed by its name, inode, size and times, including the status change time
-that `tar` and `cp -p` can't put back. On a disk that doesn't keep that time, a file that's replaced
-with all the rest unchanged waits for a restart.
+In the config, `burst` is a bucket's capacity. Rates and bursts go from 1 to a billion, and
+`max_batch_bytes` goes up to 1 GiB. Each busy tenant holds a few open files, and about three times that
+byte limit in memory. Keep the limit low enough for a batch to be sent and answered in 10 s.
 
-It exits with 2 if it can't start. With `--once` it exits with 1 if a file couldn't be shipped or is
-waiting for room, a batch failed five times, or a removal failed.
+The shipper works in *looks*. In each one, it lists a tenant's folder and gives each file that has
+changed a turn. It knows that a file has changed by its name, inode, size and times, including the
+status change time that `tar` and `cp -p` can't put back. On a disk that doesn't keep that time, a file
+that's replaced with all the rest unchanged waits for a restart.
 
-`burst` is a bucket's capacity. Rates and bursts go from 1 to a billion, and the byte limit up to
-1 GiB. Each busy tenant holds a few open files, and about three times the byte limit in
-memory. Keep that limit low enough for a batch to be sent and answered in 10 s.
+## What the collector gets
+Each batch is a POST of whole lines, exactly as they are in the file. The `x-tenant` header names the
+tenant, and a 2xx status confirms the batch. After a crash or a lost reply, a batch is sent again with
+the same `idempotency-key` header. **The collector has to drop those repeats,** or it will store some
+lines twice. It can answer one with a 2xx, or with a 409 and `x-already-done: 1`.
+
+**A 400 or a 422 has to mean that the collector has stored none of that batch,** now or earlier. Its
+lines are sent again in smaller batches with new keys, until a refused line is alone. That line is set
+aside if it's refused three times running, and full batches follow. One bad line in a batch of 1,000
+takes at most 15 requests to find. Each is charged, each refusal is a failed send, and each smaller
+batch has its own five tries under `--once`.
+
+## The report
+The shipper prints this run's totals when it ends, and every minute or as often as `--report-every` says.
+
+A "waited" column has the number of sends that were held for that bucket, and their total wait.
+A wait is counted when it ends, or when a signal ends it. "Unfinished" counts lines that still lack
+their newline, in the files that have been read to their end. A line that's too large for any batch,
+or that the collector refuses, is copied to a file in state/TENANT/set-aside, and a message on
+standard error says why and where.
 
 ## Seeing the backlog
-`--status` prints how far behind each tenant is. It needs no collector, changes nothing, and works
-beside a running shipper, from its saved progress. Before the run above, it shows:
-
-    $ tmp/main --config limits.json --spool spool --state state --status
-    tenant  files  shipped  lines waiting  bytes waiting  catch-up  set aside
-    acme        1        0            300           1092        3s          0
-    bolt        1        0             20             51        1s          0
+`--status` prints how far behind each tenant is. It needs no collector and changes nothing. It goes by
+the saved positions, so it works beside a running shipper.
 
 A file is *shipped* when all of it is stored or set aside, and it has no unfinished line. Any other
 bytes are *waiting*, including an unconfirmed batch, and all of a file that would be shipped from its
@@ -159,31 +219,6 @@ The margin is for the folders themselves and a save that's under way. With the d
 aside. Then add the 16 MiB that setting lines aside always leaves free, and any state that's over a
 limit or belongs to a tenant that's no longer listed. On a smaller disk, tenants can still crowd each
 other out.
-
-## The report
-It prints this run's totals when it ends, and every minute or `--report-every`:
-
-    tenant  lines  batches  bytes  waited for tenant  waited for fleet  failed sends  set aside  unfinished
-    acme      300        3   1092           3 (3.0s)                 0             0          0           0
-    bolt       20        1     51           1 (0.0s)          1 (0.0s)             0          0           0
-
-A "waited" column has the number of sends that were held for that bucket, and their total wait.
-A wait is counted when it ends, or when a signal ends it. "Unfinished" counts lines that still lack
-their newline, in the files that have been read to their end. A line that's too large for any batch,
-or that the collector refuses, is copied to a file in state/TENANT/set-aside, and a message on
-standard error says why and where.
-
-## What the collector gets
-Each batch is a POST of whole lines, exactly as they are in the file. The `x-tenant` header names
-the tenant, and a 2xx status confirms the batch. After a crash or a lost reply, a batch is sent
-again with the same `idempotency-key` header. **The collector has to drop those repeats,** or it
-will store some lines twice. It can answer one with a 2xx, or with a 409 and `x-already-done: 1`.
-
-**A 400 or a 422 has to mean that the collector has stored none of that batch,** now or earlier. Its
-lines are sent again in smaller batches with new keys, until a refused line is alone. That line is set
-aside if it's refused three times running, and full batches follow. One bad line in a batch of 1,000
-takes at most 15 requests to find. Each is charged, each refusal is a failed send, and each smaller batch has
-its own five tries under `--once`.
 
 ## Known limits
 - Everything is shipped again, with no message, if the spool and the state are copied to another disk,
