@@ -231,119 +231,96 @@ other out.
 - `--status --files` can, rarely, make a service's non-blocking open of a removable file fail.
 
 ## What's proved
+Everything in this section is proved, for one run of the shipper. The proofs say nothing of crashes,
+let any file call or request fail, and take Stet's standard library as given.
+
 **Allowances**
-- The buckets are made once, empty, with the allowances of the parsed config, and each tenant's id
-  leads to its own. Parsing the config is only tested.
-- A charge reads its tenant's bucket and the fleet's. If both can afford the batch it stores both
-  charged, and otherwise both unchanged. No other code stores a bucket. Making that one step among
-  concurrent tasks is only tested.
+- The buckets are made once, empty, from the parsed config, and each tenant's id leads to its own.
+- A charge stores its tenant's bucket and the fleet's both charged if both can afford the batch, and
+  otherwise both unchanged. No other code stores a bucket.
 - A refill adds exactly what the rate earns, up to the capacity, and never lowers a bucket.
-- However many charges are tried, one after another, they let through no more lines than each bucket
-  held plus what its rate has earned since.
-- Each HTTP request, including a retry, follows its own single charge for that tenant and that many
-  lines, and nothing else uses the network. That a waiting batch gets its turn is only tested.
+- Charges that are made one after another let through no more than each bucket held and has since earned.
+- Each request, including a retry, follows its own single charge for that tenant and that many lines.
+  Nothing else uses the network.
 
 **Lines**
-- Splitting keeps each line whole, exactly once and in order. It stops at an unfinished last line, or
-  after 1,000 batches and long lines, and the next read goes on from there. Only a line that's over
-  the limit on its own counts as too large, up to its newline.
-- Every batch that's posted is whole lines, within its tenant's limits, and counted right.
+- Splitting keeps each line whole, exactly once and in order. Only a line that's over the limit on its
+  own counts as too large. Every batch is whole lines, within its tenant's limits, and counted right.
 - What's posted or set aside is the bytes that a read found at the shipper's place in the file.
-- That place only moves forward past those very bytes, once the collector has confirmed them or
-  they've been written and synced as set aside. Such a line is counted and logged before that. The
-  message, and that a line's parts end up together in one file, even if its start has to be copied
-  again, are only tested.
-- If a file doesn't change during a read, the place only goes back to the beginning if the 1,024 bytes
-  before it no longer match their recorded hash. That it does go back then is only tested, and so are
-  keeping that hash, and saving and loading the place.
-- When a file gets its turn, nothing is taken beyond the size that it had when its folder was listed,
-  except to repeat an unconfirmed batch. If the file doesn't change during a read, and isn't skipped,
-  no complete line within that size is overlooked. Which files get a turn, and in what order, is only
-  tested.
+- That place only moves forward past those bytes once the collector has confirmed them, or they've been
+  written and synced as set aside. A set-aside line is counted and logged before that.
+- A file's turn takes nothing beyond its listed size, except to repeat an unconfirmed batch.
+- If a file doesn't change during a read, and isn't skipped, no whole line within that size is
+  overlooked. The place then only goes back if the 1,024 bytes before it don't match their recorded hash.
 
 **The collector**
-- A delivery posts just its batch, with its tenant's name and its key. It succeeds only once the
-  collector has answered with a 2xx, or with a 409 that says it has the batch. That those answers are
-  accepted is only tested.
-- A delivery only tries again after a failure, and after a wait that's given the delay found in that
-  failure. Reading Retry-After, and how long the wait really lasts, are only tested.
-- A delivery only ends as refused after a 400 or a 422, and for a lone line after three running.
-- A line that isn't too large is only set aside if it has the hash that was recorded when a batch of
-  one line was refused. Keeping that record through a restart, and the search itself, are only tested.
+- A delivery posts just its batch, with its tenant's name and its key. It only succeeds after a 2xx, or
+  a 409 that says that the collector has the batch.
+- It only tries again after a failure, and after a wait that's given the delay found in that failure.
+- It only ends as refused after a 400 or a 422, and for a lone line after three running. A line that
+  isn't too large is only set aside if it has the hash that was recorded for such a lone line.
 
-**What's kept**
+**Room in the state folder,** by the shipper's own counts
 - Nothing is written to a set-aside file until room has been taken for all that it will hold, in whole
-  blocks. Room is given if and only if the shipper's count then stays within `max_set_aside_bytes`.
-- Nothing of a file is sent or set aside until room has been taken for its position. Room is only given
-  if the shipper's count then stays within `max_files`. That a file only waits when that many begun
-  files are there is only tested.
-- To make room, only missing files' positions give way, and no more than have to. Which files count
-  as missing, and which go first, are only tested.
+  blocks. That's given if and only if the count stays within `max_set_aside_bytes`.
+- Nothing of a file is sent or set aside until room has been taken for its position. That's only given
+  if the count stays within `max_files`. Only positions that are marked as missing give way, and no more
+  than have to.
 - A position only expires if its file wasn't listed, and was marked as missing over 24 hours before.
-  Making and reading that mark are only tested, and so is dropping a position whose inode a different
-  file has got, or whose file was never begun.
-
-That those two counts match what's on the disk, and that the limits are that tenant's, are only tested.
 
 **Removal and `--status`**
-- A removal only deletes the hidden name that a file is first moved to, and only after the file there
-  has passed a check against `remove_shipped`. That the check uses the right folder, rule and position
-  is only tested, and so is that nothing else changes the spool.
-- That check only passes if the saved progress covers the whole file with no line unfinished, the rule
-  covers it, the system doesn't say that it's open for writing, and its size and time are still the
-  same. Matching a rule's patterns and age is only tested, and so is that files do get removed.
+- A removal only deletes the hidden name that a file is first moved to, once the file there has passed
+  a check: its saved progress covers all of it with no line unfinished, the rule covers it, the system
+  doesn't say that it's open for writing, and its size and time are still the same.
 - Saved progress only counts if the file's creation time, and the 1,024 bytes before the shipper's
-  place, still match what was saved. Earlier bytes aren't compared, so a file that was edited further
-  back still counts as shipped, and can be removed.
-- A removal only gives up a position once the folder has been synced, and if the check found no other
-  name for the file.
-- `--status` only reads files, and doesn't use the network. `--files` calls a file shipped or removable
-  if and only if the saved progress that it found covers all of it, with no line unfinished.
-- A catch-up time is the first whole second by which both rates have earned that many lines. Counting
-  the lines and files, and the tables, are only tested.
+  place, match what was saved. So a file that was edited further back can still be removed as shipped.
+- A removal only gives up a position once the folder is synced, and if it found no other name for the file.
+- `--status` only reads files, and doesn't use the network. It calls a counted file shipped or removable
+  if and only if the progress that it found covers all of it, with no line unfinished.
+- A catch-up time is the first whole second by which both rates have earned that many lines.
 
 **Skipped files**
-- Each tenant gets the patterns of its own entry in the parsed config. No file is moved aside for
-  removal, or shown as removable, if its name in the listing matches them.
-- Nothing is sent or set aside under a name that matches, unless the file's position has a name that
-  doesn't as the one it was begun under. Once such a file is being read, its name never stops that.
-- A file that was already moved aside for removal isn't deleted if its former name now matches.
-  After a kill, only the first 237 bytes of that name are known.
-- `--status` only finds a file skipped, with nothing waiting, if its name matches. It only counts a
-  file whose name matches if the progress that it found was begun under a name that doesn't.
-
-Matching the patterns is only tested. So are saving and forgetting the name that a file was begun under,
-that such a file gets its turn and is counted, and that a skipped file has no part in the tables'
-counts, the report, the log or the exit code.
-
-These proofs are about one run, so they say nothing of crashes, and they take Stet's standard library
-as given. They let any file call or request fail, so that lines do get through is only tested. So is
-handing each tenant's task its own folder and the buckets that were made.
-
-## What's checked at run time
-- The config's names and ranges, as it's read.
-- That no charge is for more lines than a bucket holds, and that the HTTP client makes no retries of
-  its own. Only a bug could break either, and the shipper would panic.
+- Each tenant gets the patterns of its own entry in the parsed config.
+- No file is moved for removal, or shown as removable, if its listed name matches them. One that was
+  already moved isn't deleted if its former name matches. After a kill, only 237 bytes of that are known.
+- A file whose name matches is only sent, set aside or counted by `--status` if its position was begun
+  under a name that doesn't. Once such a file is being read, its name never stops that.
+- `--status` only finds a file skipped if its name matches.
 
 ## What's only tested
-- Concurrent charges match some one-at-a-time order.
-- No tenant is held up by another's backlog, failing batch, broken folder, leased file, huge line or
-  full quota, unless the state's disk is too small, a disk stops answering, or nobody reads standard
-  error. Batches do take turns at a busy fleet's bucket, so a small one can wait behind a large one.
-- Reading on from the right place, through appends, truncation and restarts, and through a rotation
-  at each of a run's file operations. Files that come and go, or are renamed, rewritten or skipped for
-  a while, are compared with a model.
-- A look ends, and ships the logs that stay, however other files keep coming and going.
-- A running shipper leaves nothing that a restarted one would find, whatever the files' times.
-- A rotated log's lines go before its successor's, apart from the cases in NOTES.md.
-- A repeated batch has the same key and a new one has a new key, so each line is stored once and in
-  order, through simulated kills, power cuts, disk faults and network faults. That includes those
-  during the search for a refused line, which is stored or set aside and never both.
-- Removal loses and repeats no line, through a rotation, a signal or a kill at each of a run's file
-  operations, and through simulated power cuts and disk faults. Which files go is compared with a model.
-- The warning when lowered limits cut an unconfirmed batch again.
-- Watching, signals and the report.
+Nothing in this section is proved. That includes that lines do get through at all, that a waiting batch
+gets its turn, and that files do get removed.
 
-src/main.tests runs the whole program on a simulated machine, and test/ship.py runs the built one.
-slow/large_folders.py times it on folders of up to 45,000 files, and has to be run by hand.
-NOTES.md has the rules that must always hold, and the finer ones.
+- **Crashes and faults.** Each line is stored once and in order through simulated kills, power cuts,
+  disk faults and network faults, even during a removal or the search for a refused line. A repeated
+  batch has the same key, and a new one has a new key. A refused line is never both stored and set aside.
+- **Allowances.** Concurrent charges match some one-at-a-time order. The config is parsed right, and each
+  tenant's task is handed its own folder, its own limits and the buckets that were made.
+- **Tenants.** None is held up by another's backlog, failing batch, broken folder, leased file, huge line
+  or full quota, unless the state's disk is too small, a disk stops answering, or nobody reads standard
+  error. A small batch can still wait behind a large one at a busy fleet's bucket.
+- **Lines.** The place and its hash are kept, saved and loaded right through appends, truncation, restarts
+  and rotation, and a rewritten file begins again. A long line's parts end up together in one file.
+- **Turns.** The right files get turns, and a rotated log goes before its successor, apart from the cases
+  in NOTES.md. A look ends and ships the logs that stay, however other files come and go. A running
+  shipper leaves nothing that a restarted one would find.
+- **The collector.** Its confirmations are accepted, and Retry-After is read and waited for. A refused
+  line is found, and is remembered through a restart.
+- **Room.** The counts match what's on the disk, and a file only waits when `max_files` begun files are
+  there. The right positions are marked as missing, give way first, or are dropped as another file's.
+- **Removal.** The check uses the right folder, rule and position, and the rule's patterns and age are
+  matched right. Nothing else changes the spool.
+- **Skipped files.** The patterns are matched right, and the name that a file was begun under is saved
+  and forgotten right. A begun log that gets a skipped name still has its turn and is counted. A skipped
+  file has no part in the counts, the report, the log or the exit code.
+- **The rest.** The tests also cover watching, signals, the messages, the report, and the counts and tables
+  of `--status`.
+
+Two things are checked as the shipper runs. The config's names and ranges are checked as it's read. And
+the shipper would panic if a bug made it charge more lines than a bucket holds, or let the HTTP client
+make retries of its own.
+
+`stet prove` checks the proofs, and `stet test --scripts` runs the tests. Those in src/scenes run the
+whole program on a simulated machine, and those in test/ run the built one. slow/large_folders.py times
+it on folders of up to 45,000 files, and has to be run by hand. NOTES.md has the rules that must always
+hold, and the finer ones that this page leaves out.
