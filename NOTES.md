@@ -20,13 +20,14 @@
 11. A file only waits for `max_files` when that many begun files are there.
 
 ## Other rules
+These are the ones that neither SPEC.md nor README.md gives.
+
 Allowances:
 - A rate is a token bucket's, so any T seconds may carry `burst + T × lines_per_second` lines. For a
   limit on every single second, choose a fleet rate and burst that add up to it.
 - A batch may be exactly as large as the byte limit. A line's newline counts, since it's sent.
-- Buckets start empty, so a restart earns nobody a new burst, and the first batches wait.
 - A batch has no more lines than the smaller of its two buckets holds.
-- Every attempt to send a batch is charged, including a retry. Setting a line aside costs nothing.
+- Setting a line aside costs no tokens.
 - Batches whose tenants can afford them take turns at the fleet's bucket, in the order they came. So
   a busy fleet is shared by burst, and not by the rate that was paid for.
 - The config is read once, at the start. An unknown field is refused.
@@ -43,31 +44,29 @@ Spool files:
 - A file that's renamed before its turn is sought in another listing, and keeps its turn. Those listings
   get at most a fifth of a look's time, so while other files keep going, a log that was renamed a
   moment before its turn can be overtaken. One that was written to as well waits for the next look.
-- If a file had left its name by its turn, the folder is looked at again, up to three times in all. So
-  `--once` can leave a file that moves in each of the three, or that came during the run.
+- If a file had left its name by its turn, the folder is looked at again at once, up to three times in
+  all. So `--once` can leave a file that moves in each of the three, or that came during the run. It's
+  also looked at again at once if a removal has made room for a file that waits.
 - A file that can't be shipped doesn't hold back its tenant's later ones, so if a rotated log is
   unreadable or waits for room, its successor's lines go first. They can also go first if a listing
   misses it during its rename before any of it was shipped, and `log.1` goes before `log.2` if their
   times are equal.
 - A last line waits for its newline, even with `--once`.
-- A renamed file is followed. A copy is a new file and is shipped in full, unless it's skipped.
-  Rotating by copying and truncating can lose lines with no message.
+- A renamed file is followed, and a copy is a new file. The lines that copying and truncating leaves out
+  are lost with no message.
 - A file is shipped from its beginning again if it's seen truncated, or if the 1,024 bytes before the
   shipper's place change. So one that's emptied and gets those same bytes back between two looks
   passes for unchanged.
 - A file is missing from the first look that lists its folder without it. One that's only hidden or
   skipped, or whose whole folder is away, isn't missing. The 24 hours go by the system's clock, and
-  start again if it comes back. One that was moved to another disk comes back as a copy.
+  start again if it comes back.
 - On a disk that keeps no creation times, a file that comes back is known only by its inode and the
   1,024 bytes before the shipper's place. So if a new file gets the inode of one whose position is
   still kept, and has those same bytes, its lines up to that place aren't shipped.
-- The shipper never writes to a spool file, and only removes one under `remove_shipped`. Lines that
-  anyone else removes before they're read are lost.
+- The shipper never writes to a spool file. Lines that others remove before they're read are lost.
 - A folder is looked at every 10 s even if no change is noticed.
 - Each look lists the whole folder, and a run's first look also checks each file against its position
   before newer ones go. So new lines wait longer in a larger folder, most of all after a restart.
-- A file that's slow to open, as when its owner has a lease on it, holds up only its own tenant. A
-  disk that stops answering altogether can still hold up everyone.
 
 Skipped files:
 - A look goes by the names in its listing. So a file that gets a skipped name during its turn is still
@@ -77,8 +76,6 @@ Skipped files:
   read, and the position with its inode was begun under a name that doesn't match, it's reported.
 - Each of a file's names is judged by itself. So a file that also has a name that doesn't match is
   shipped under that one, and `remove_shipped` may remove that one.
-- A file that a kill left hidden for its removal goes by its own name, or the first 237 bytes of that.
-  If that now matches, it's put back, with no message even if that fails.
 
 Removal:
 - A file is first renamed to `.shipper-removing-NAME`, and is checked again there, where rotation
@@ -89,15 +86,13 @@ Removal:
 - A removed file that has another name keeps its position, so that it isn't shipped again: as that
   name's if it's in the folder, or else as a missing file's.
 - What a kill leaves under a hidden name is removed or put back at the next look, even if the tenant
-  no longer has `remove_shipped`. Only the first 237 bytes of its name are known then.
+  no longer has `remove_shipped`. It goes by its own name, or the first 237 bytes of that. If that now
+  matches `skip_names`, it's put back, with no message even if that fails.
 - A kill just after a removal can leave the position behind, which is then a missing file's. It
   never passes for a new file's, even on a disk that keeps no creation times.
-- A file whose time is in the future is kept until then, even if `after_seconds` is 0.
-- A file that gets a matching name while it's being shipped goes at the next look.
 
 `--status`:
-- It goes by the saved positions, so it may count as waiting a batch that has just been confirmed, or
-  a file whose removal is under way.
+- It may count as waiting a batch that has just been confirmed, or a file whose removal is under way.
 - The part of an unfinished line that has been set aside isn't waiting, but its file is `unfinished`.
 - `--files` has the tenants in the config's order. A character that isn't safe to print is shown as �.
 - A file with two names counts as two files, but its lines and bytes are only added up once.
@@ -121,18 +116,17 @@ What's kept:
 - A line that's already too long for the tenant's room takes none of it. One that outgrows the room
   while it's being written keeps the part that was copied, and waits.
 - The set-aside folder is counted afresh at each look that needs it, with any files that others put
-  there.
+  there. A look that's repeated at once keeps the count.
 - A wait for either limit names the first file that it holds up, and is only logged again if it ends
   and comes back.
 
 Failures:
-- A batch is an HTTP POST with no credentials, and each attempt gets 10 s in all. One that needs longer
-  never gets through, and holds up its tenant until the byte limit is lowered.
+- A batch is posted with no credentials. One that needs more than its 10 s never gets through, and
+  holds up its tenant until the byte limit is lowered.
 - A batch that fails with anything but a 400 or a 422 is never skipped. It holds up its own tenant,
   and is tried again after up to 30 s, or as long as the collector's Retry-After says, up to a day.
 - A 400 or a 422 is always taken to be about the lines. So a collector that gives one to every request
-  has each tenant's lines set aside, up to its `max_set_aside_bytes`. The shipper never sends those
-  again by itself.
+  has each tenant's lines set aside, up to its `max_set_aside_bytes`.
 - After a refusal, half of the lines that are still in doubt go as soon as they're paid for and any
   Retry-After is over. A lone line is tried again like any failed batch, with the same key.
 - A lone line's three refusals have to come in one run, with no other failure between them. They
@@ -142,9 +136,9 @@ Failures:
   so its lines may be stored twice. A warning is logged each time.
 - A missing tenant folder, an unreadable file or a damaged position is logged once, and tried again
   at each look. To ship such a file from its beginning, remove the position that the message names.
-- A line isn't set aside if that would leave less than 16 MiB free on the state's disk. Its file
-  waits there, and the disk is reported as full. The shipper never removes a set-aside file. If you
-  remove one before its line has ended, the line is copied again from its start.
+- If setting a line aside would use the 16 MiB that's kept free, its file waits there, and the disk is
+  reported as full.
+- If a set-aside file is removed before its line has ended, the line is copied again from its start.
 - A signal lets the batches that are on their way finish, for up to 10 s. The positions are then
   saved and the report is printed, unless that's still not done 15 s after the signal.
 - Only one shipper can use a state folder, and neither it nor the spool may be inside the other.
