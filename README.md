@@ -92,7 +92,7 @@ takes at most 15 requests to find. Each is charged, each refusal is a failed sen
 batch has its own five tries under `--once`.
 
 ## The report
-The shipper prints this run's totals when it ends, and every minute or as often as `--report-every` says.
+The shipper prints this run's totals when it ends, and every minute or `--report-every`.
 
 A "waited" column has the number of sends that were held for that bucket, and their total wait.
 A wait is counted when it ends, or when a signal ends it. "Unfinished" counts lines that still lack
@@ -239,23 +239,27 @@ let any file call or request fail, and take Stet's standard library as given.
 - A charge stores its tenant's bucket and the fleet's both charged if both can afford the batch, and
   otherwise both unchanged. No other code stores a bucket.
 - A refill adds exactly what the rate earns, up to the capacity, and never lowers a bucket.
-- Charges that are made one after another let through no more than each bucket held and has since earned.
+- Charges that are made one after another let through no more than each bucket held and has since
+  earned.
 - Each request, including a retry, follows its own single charge for that tenant and that many lines.
   Nothing else uses the network.
 
 **Lines**
-- Splitting keeps each line whole, exactly once and in order. Only a line that's over the limit on its
-  own counts as too large. Every batch is whole lines, within its tenant's limits, and counted right.
+- Splitting keeps each line whole, exactly once and in order. It stops at an unfinished last line, or
+  after 1,000 batches and long lines, and the next read goes on from there. Only a line that's over
+  the limit on its own counts as too large. Every batch is whole lines, within its tenant's limits,
+  and counted right.
 - What's posted or set aside is the bytes that a read found at the shipper's place in the file.
-- That place only moves forward past those bytes once the collector has confirmed them, or they've been
-  written and synced as set aside. A set-aside line is counted and logged before that.
+- That place only moves forward past those bytes once the collector has confirmed them, or they've
+  been written and synced as set aside. A set-aside line is counted and logged before that.
 - A file's turn takes nothing beyond its listed size, except to repeat an unconfirmed batch.
 - If a file doesn't change during a read, and isn't skipped, no whole line within that size is
-  overlooked. The place then only goes back if the 1,024 bytes before it don't match their recorded hash.
+  overlooked. The place then only goes back if the 1,024 bytes before it don't match their recorded
+  hash.
 
 **The collector**
-- A delivery posts just its batch, with its tenant's name and its key. It only succeeds after a 2xx, or
-  a 409 that says that the collector has the batch.
+- A delivery posts just its batch, with its tenant's name and its key. It only succeeds after a 2xx,
+  or a 409 that says that the collector has the batch.
 - It only tries again after a failure, and after a wait that's given the delay found in that failure.
 - It only ends as refused after a 400 or a 422, and for a lone line after three running. A line that
   isn't too large is only set aside if it has the hash that was recorded for such a lone line.
@@ -264,8 +268,8 @@ let any file call or request fail, and take Stet's standard library as given.
 - Nothing is written to a set-aside file until room has been taken for all that it will hold, in whole
   blocks. That's given if and only if the count stays within `max_set_aside_bytes`.
 - Nothing of a file is sent or set aside until room has been taken for its position. That's only given
-  if the count stays within `max_files`. Only positions that are marked as missing give way, and no more
-  than have to.
+  if the count stays within `max_files`. Only positions that are marked as missing give way, and no
+  more than have to.
 - A position only expires if its file wasn't listed, and was marked as missing over 24 hours before.
 
 **Removal and `--status`**
@@ -274,15 +278,17 @@ let any file call or request fail, and take Stet's standard library as given.
   doesn't say that it's open for writing, and its size and time are still the same.
 - Saved progress only counts if the file's creation time, and the 1,024 bytes before the shipper's
   place, match what was saved. So a file that was edited further back can still be removed as shipped.
-- A removal only gives up a position once the folder is synced, and if it found no other name for the file.
-- `--status` only reads files, and doesn't use the network. It calls a counted file shipped or removable
-  if and only if the progress that it found covers all of it, with no line unfinished.
+- A removal only gives up a position once the folder is synced, and if it found no other name for the
+  file.
+- `--status` only reads files, and doesn't use the network. `--files` calls a counted file shipped or
+  removable if and only if the progress that it found covers all of it, with no line unfinished.
 - A catch-up time is the first whole second by which both rates have earned that many lines.
 
 **Skipped files**
 - Each tenant gets the patterns of its own entry in the parsed config.
 - No file is moved for removal, or shown as removable, if its listed name matches them. One that was
-  already moved isn't deleted if its former name matches. After a kill, only 237 bytes of that are known.
+  already moved isn't deleted if its former name matches. After a kill, only 237 bytes of that are
+  known.
 - A file whose name matches is only sent, set aside or counted by `--status` if its position was begun
   under a name that doesn't. Once such a file is being read, its name never stops that.
 - `--status` only finds a file skipped if its name matches.
@@ -293,28 +299,31 @@ gets its turn, and that files do get removed.
 
 - **Crashes and faults.** Each line is stored once and in order through simulated kills, power cuts,
   disk faults and network faults, even during a removal or the search for a refused line. A repeated
-  batch has the same key, and a new one has a new key. A refused line is never both stored and set aside.
-- **Allowances.** Concurrent charges match some one-at-a-time order. The config is parsed right, and each
-  tenant's task is handed its own folder, its own limits and the buckets that were made.
-- **Tenants.** None is held up by another's backlog, failing batch, broken folder, leased file, huge line
-  or full quota, unless the state's disk is too small, a disk stops answering, or nobody reads standard
-  error. A small batch can still wait behind a large one at a busy fleet's bucket.
-- **Lines.** The place and its hash are kept, saved and loaded right through appends, truncation, restarts
-  and rotation, and a rewritten file begins again. A long line's parts end up together in one file.
-- **Turns.** The right files get turns, and a rotated log goes before its successor, apart from the cases
-  in NOTES.md. A look ends and ships the logs that stay, however other files come and go. A running
-  shipper leaves nothing that a restarted one would find.
+  batch has the same key, and a new one has a new key. A refused line is never both stored and set
+  aside.
+- **Allowances.** Concurrent charges match some one-at-a-time order. The config is parsed right, and
+  each tenant's task is handed its own folder, its own limits and the buckets that were made.
+- **Tenants.** None is held up by another's backlog, failing batch, broken folder, leased file, huge
+  line or full quota, unless the state's disk is too small, a disk stops answering, or nobody reads
+  standard error. A small batch can still wait behind a large one at a busy fleet's bucket.
+- **Lines.** The place and its hash are kept, saved and loaded right through appends, truncation,
+  restarts and rotation, and a rewritten file begins again. A long line's parts end up together in one
+  file.
+- **Turns.** The right files get turns, and a rotated log goes before its successor, apart from the
+  cases in NOTES.md. A look ends and ships the logs that stay, however other files come and go. A
+  running shipper leaves nothing that a restarted one would find.
 - **The collector.** Its confirmations are accepted, and Retry-After is read and waited for. A refused
   line is found, and is remembered through a restart.
-- **Room.** The counts match what's on the disk, and a file only waits when `max_files` begun files are
-  there. The right positions are marked as missing, give way first, or are dropped as another file's.
+- **Room.** The counts match what's on the disk, and a file only waits when `max_files` begun files
+  are there. The right positions are marked as missing, give way first, or are dropped as another
+  file's.
 - **Removal.** The check uses the right folder, rule and position, and the rule's patterns and age are
   matched right. Nothing else changes the spool.
 - **Skipped files.** The patterns are matched right, and the name that a file was begun under is saved
-  and forgotten right. A begun log that gets a skipped name still has its turn and is counted. A skipped
-  file has no part in the counts, the report, the log or the exit code.
-- **The rest.** The tests also cover watching, signals, the messages, the report, and the counts and tables
-  of `--status`.
+  and forgotten right. A begun log that gets a skipped name still has its turn and is counted. A
+  skipped file has no part in the counts, the report, the log or the exit code.
+- **The rest.** The tests also cover watching, signals, the messages, the report, and the counts and
+  tables of `--status`.
 
 Two things are checked as the shipper runs. The config's names and ranges are checked as it's read. And
 the shipper would panic if a bug made it charge more lines than a bucket holds, or let the HTTP client
